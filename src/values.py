@@ -1,0 +1,347 @@
+"""Applies one of Python's own operations to plain data, so that its result is exactly Python's."""
+import builtins
+import datetime
+import decimal
+import math
+import operator
+import re
+import string
+import sys
+import warnings
+
+from stet import Action, Computed, Object, Raised, Value
+
+warnings.simplefilter("ignore")
+
+MAX_SIZE = 100_000  # Anything larger counts as unknown, so that a script can't fill the memory.
+MAX_DEPTH = 16
+GAP = "…"
+
+
+class Unknowable(BaseException):
+    """The result depends on something that isn't known."""
+
+
+def refuse(*_):
+    raise Unknowable
+
+
+class Placeholder:
+    """Stands for a value that Python isn't given. It can be moved about, but not looked at."""
+
+    def __init__(self, value, wording=None):
+        self.value, self.wording = value, wording or GAP
+
+    __eq__ = __bool__ = __hash__ = __str__ = __repr__ = __format__ = refuse
+
+
+class Unordered(set):
+    """A set's order differs from run to run, so whatever depends on it is unknown."""
+
+    __iter__ = __repr__ = pop = refuse
+
+
+def members(prefix, owner, names):
+    return {prefix + name: getattr(owner, name) for name in names}
+
+
+def public(owner):
+    return [name for name in dir(owner) if not name.startswith("_")]
+
+
+def is_exception_class(thing):
+    return isinstance(thing, type) and issubclass(thing, BaseException)
+
+
+# All that may be called. None of it reads or changes anything but its arguments.
+PURE = {
+    **members("", builtins, """abs all any bool chr dict divmod enumerate filter float format hex int
+        isinstance len list map max min ord range repr reversed round set sorted str sum tuple
+        zip""".split()),
+    **{name: thing for name, thing in vars(builtins).items() if is_exception_class(thing)},
+    **members("str.", str, public(str)),
+    **members("math.", math, "ceil fabs floor inf isclose isfinite isinf isnan log pi sqrt trunc".split()),
+    **members("re.", re, """A ASCII I IGNORECASE S DOTALL X VERBOSE compile error escape findall
+        fullmatch match search split sub""".split()),
+    **members("string.", string, """ascii_letters ascii_lowercase ascii_uppercase capwords digits
+        hexdigits punctuation whitespace""".split()),
+    **members("decimal.", decimal, ["Decimal", "InvalidOperation"]),
+    **members("datetime.", datetime, ["date", "datetime", "timedelta"]),
+    "datetime.datetime.strptime": datetime.datetime.strptime,
+    "datetime.date.fromisoformat": datetime.date.fromisoformat,
+    "exit": sys.exit,
+    "quit": sys.exit,
+    "sys.exit": sys.exit,
+}
+IGNORES_ORDER = (all, any, max, min, sorted, sum)
+READS_THE_CLOCK = {"astimezone", "fromtimestamp", "now", "timestamp", "today", "utcnow"}
+
+ITERATORS = (enumerate, filter, map, zip, type(iter(())))
+VIEWS = (type({}.keys()), type({}.values()), type({}.items()))
+IMMUTABLE = (range, slice, re.Match, re.Pattern, decimal.Decimal, datetime.date, datetime.timedelta)
+
+
+def is_same(left, right):
+    """Whether two equal numbers or texts are one object is up to the interpreter."""
+    sides = (left, right)
+    if any(isinstance(side, Placeholder) and not isinstance(side.value, Value.closure) for side in sides):
+        raise Unknowable
+    if not any(side is None or isinstance(side, (bool, list, dict, set)) for side in sides):
+        raise Unknowable
+    return left is right
+
+
+def format_field(value, conversion, spec):
+    return format({"": lambda same: same, "s": str, "r": repr, "a": ascii}[conversion](value), spec)
+
+
+def unpack(items, count):
+    items = tuple(items)
+    if len(items) != count:
+        raise ValueError(f"expected {count} values to unpack, got {len(items)}")
+    return items
+
+
+OPERATORS = {
+    **members("", operator, """add sub mul truediv floordiv mod pow lshift rshift and_ or_ xor iadd isub
+        imul itruediv ifloordiv imod ipow ilshift irshift iand ior ixor neg pos invert not_ truth eq ne
+        lt le gt ge getitem setitem delitem""".split()),
+    "in": lambda item, items: item in items,
+    "is": is_same,
+    "slice": slice,
+    "tuple": lambda *items: items,
+    "list": lambda *items: list(items),
+    "set": lambda *items: set(items),
+    "dict": lambda *items: dict(zip(items[::2], items[1::2])),
+    "items": tuple,
+    "iterate": iter,
+    "unpack": unpack,
+    "format": format_field,
+    "concat": lambda *parts: "".join(parts),
+}
+
+
+def check_size(name, operands):
+    """Refuses what could be huge before it's computed."""
+    numbers = [abs(each) for each in operands if type(each) is int]
+    largest = max(numbers, default=0)
+    if name in ("pow", "ipow", "lshift", "ilshift") and len(numbers) == 2 and numbers[1] > 1000:
+        raise Unknowable
+    is_repeat = name in ("mul", "imul") and any(type(each) in (str, list, tuple) for each in operands)
+    if (is_repeat or name in ("center", "ljust", "rjust", "zfill")) and largest > MAX_SIZE:
+        raise Unknowable
+    if name != "in" and any(type(each) is range and each[MAX_SIZE:] for each in operands):
+        raise Unknowable
+
+
+class Workspace:
+    """Turns values into Python's objects and back, keeping track of which are the same object."""
+
+    def __init__(self, objects, next_id):
+        self.objects, self.next_id = objects, next_id
+        self.built = {}  # by the object's id
+        self.origins = {}  # by Python's id, with the thing itself so that the id isn't reused
+        self.changed = {}
+        self.has_placeholder = False
+
+    def placeholder(self, value, wording=None):
+        self.has_placeholder = True
+        return Placeholder(value, wording)
+
+    def remember(self, thing, value):
+        self.origins[id(thing)] = (thing, value)
+        return thing
+
+    def decode(self, value):
+        match value:
+            case Value.text(plain) | Value.bool(plain):
+                return plain
+            case Value.integer(digits):
+                return int(digits)
+            case Value.float(digits):
+                return float(digits)
+            case Value.tuple(items):
+                return tuple(map(self.decode, items))
+            case Value.object(number):
+                return self.built[number] if number in self.built else self.build(number)
+            case Value.named(name) if name in PURE:
+                return self.remember(PURE[name], value)
+            case Value.made(operation) | Value.iterator(operation):
+                return self.remember(self.apply(operation), value)
+            case Value.unknown(unknown):
+                return self.placeholder(value, unknown.wording)
+        return None if value == Value.nothing else self.placeholder(value)
+
+    def build(self, number):
+        def empty(kind):  # It's registered first, since it may contain itself.
+            return self.built.setdefault(number, self.remember(kind(), Value.object(number)))
+
+        match self.objects[number]:
+            case Object.list(items):
+                empty(list).extend(map(self.decode, items))
+            case Object.set(items):
+                empty(Unordered).update(map(self.decode, items))
+            case Object.dict(keys, items):
+                empty(dict).update(zip(map(self.decode, keys), map(self.decode, items)))
+            case _:
+                return self.placeholder(Value.object(number))
+        return self.built[number]
+
+    def apply(self, operation):
+        operands = [self.decode(each) for each in operation.operands]
+        check_size(getattr(operation.action, "_0", ""), operands)
+        split = len(operands) - len(operation.keywords)
+        operands, keywords = operands[:split], dict(zip(operation.keywords, operands[split:]))
+        match operation.action:
+            case Action.operator(name):
+                return OPERATORS[name](*operands)
+            case Action.attribute(name):
+                return self.member(operands[0], name)
+            case Action.method(name):
+                return self.member(operands[0], name)(*operands[1:], **keywords)
+
+        function, *arguments = operands
+        if function is isinstance and any(isinstance(each, Placeholder) for each in arguments):
+            raise Unknowable
+        if any(function is each for each in IGNORES_ORDER) and "key" not in keywords:
+            arguments = [list(set.__iter__(each)) if isinstance(each, set) else each for each in arguments]
+        result = function(*arguments, **keywords)
+        return iter(tuple(result)) if function is reversed else result
+
+    def member(self, owner, name):
+        if isinstance(owner, Placeholder) or name.startswith("_") or name in READS_THE_CLOCK:
+            raise Unknowable
+        return getattr(owner, name)
+
+    def encode(self, thing, depth=0):
+        kind = type(thing)
+        if depth > MAX_DEPTH or kind in (str, tuple) and len(thing) > MAX_SIZE:
+            raise Unknowable
+        if thing is None:
+            return Value.nothing
+        if kind is bool:
+            return Value.bool(thing)
+        if kind is int and thing.bit_length() < 10_000:
+            return Value.integer(str(thing))
+        if kind is float and not math.isnan(thing):  # A NaN is only in a list if it's the same object.
+            return Value.float(repr(thing))
+        if kind is str and not re.search("[\ud800-\udfff]", thing):
+            return Value.text(thing)
+        if kind is tuple:
+            return Value.tuple([self.encode(each, depth + 1) for each in thing])
+        if kind is Placeholder:
+            return thing.value
+        if id(thing) in self.origins:
+            return self.origins[id(thing)][1]
+        if kind not in (list, set, dict):
+            raise Unknowable
+
+        number, self.next_id = self.next_id, self.next_id + 1
+        self.remember(thing, Value.object(number))
+        self.changed[number] = self.encode_object(thing)
+        return Value.object(number)
+
+    def encode_object(self, thing):
+        if len(thing) > MAX_SIZE:
+            raise Unknowable
+        if isinstance(thing, list):
+            return Object.list([self.encode(each) for each in thing])
+        if isinstance(thing, set):
+            return Object.set([self.encode(each) for each in set.__iter__(thing)])
+        return Object.dict([self.encode(each) for each in thing], [self.encode(each) for each in thing.values()])
+
+    def encode_result(self, result, operation):
+        if id(result) in self.origins:
+            return self.origins[id(result)][1]
+        if type(result) is type(iter(())):  # reversed() keeps the items as they are now.
+            items = self.encode(tuple(result))
+            return Value.iterator(operation._replace(action=Action.operator("iterate"), operands=[items]))
+        if nesting(operation.operands) < MAX_DEPTH:
+            if isinstance(result, ITERATORS):
+                return Value.iterator(operation)
+            # Making it again gives the same result only if no operand can change meanwhile.
+            if isinstance(result, VIEWS) or isinstance(result, IMMUTABLE) and not self.objects:
+                return Value.made(operation)
+        return self.encode(result)
+
+
+def nesting(values):
+    inner = [each._0.operands for each in values if isinstance(each, (Value.made, Value.iterator))]
+    inner += [each._0 for each in values if isinstance(each, Value.tuple)]
+    return 1 + max(map(nesting, inner), default=0)
+
+
+def wording(operation, workspace):
+    """What's known of a text that's built from unknown parts."""
+    operands = [workspace.decode(each) for each in operation.operands]
+
+    def shown(part):
+        return part.wording if isinstance(part, Placeholder) else part
+
+    def shown_all(parts):
+        if isinstance(parts, dict):
+            return {key: shown(part) for key, part in parts.items()}
+        return tuple(map(shown, parts)) if isinstance(parts, tuple) else shown(parts)
+
+    match operation.action:
+        case Action.operator("add" | "iadd" | "concat"):
+            return "".join(map(shown, operands))
+        case Action.operator("format"):
+            return operands[0].wording
+        case Action.operator("mod"):
+            return re.sub(r"(%(?:\(\w+\))?)[-+#0-9.]*[diouxXeEfFgGr]", r"\1s", operands[0]) % shown_all(operands[1])
+        case Action.method("format"):
+            split = len(operands) - len(operation.keywords)
+            keywords = dict(zip(operation.keywords, map(shown, operands[split:])))
+            template = re.sub(r"[!:][^{}]*\}", "}", operands[0]) if "{{" not in operands[0] else operands[0]
+            return template.format(*map(shown, operands[1:split]), **keywords)
+
+
+def unknown_result(operation, objects):
+    try:
+        text = wording(operation, Workspace(objects, 0))
+        text.encode()
+    except (Exception, Unknowable):  # It isn't text, or its template is unknown too.
+        text = None
+    return Computed.unknown(text)
+
+
+def class_name(kind):
+    return kind.__name__ if kind.__module__ == "builtins" else f"{kind.__module__}.{kind.__name__}"
+
+
+def describe(error):
+    try:
+        message = str(error).encode(errors="replace").decode()
+    except Unknowable:
+        message = GAP
+    is_clean = isinstance(error, SystemExit) and (isinstance(error.code, Placeholder) or error.code in (None, 0))
+    return Raised([class_name(kind) for kind in type(error).__mro__[:-1]], message, is_clean)
+
+
+def compute(operation, objects, next_id):
+    first = operation.operands[0] if operation.operands else None
+    if operation.action == Action.call and isinstance(first, Value.named) and first._0 not in PURE:
+        return Computed.outside
+
+    workspace = Workspace(objects, next_id)
+    try:
+        result = workspace.apply(operation)
+    except (Unknowable, MemoryError, RecursionError):
+        return unknown_result(operation, objects)
+    except BaseException as error:
+        # Python's own code rejects a placeholder by its type.
+        if isinstance(error, TypeError) and workspace.has_placeholder:
+            return unknown_result(operation, objects)
+        return Computed.raised(describe(error))
+
+    try:
+        value = workspace.encode_result(result, operation)
+        # Only the first operand is ever changed.
+        if isinstance(first, Value.object) and first._0 in workspace.built:
+            after = workspace.encode_object(workspace.built[first._0])
+            if after != objects[first._0]:
+                workspace.changed[first._0] = after
+        return Computed.known(value, workspace.changed)
+    except (Unknowable, RecursionError):
+        return Computed.unknown(None)

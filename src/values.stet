@@ -1,0 +1,64 @@
+// The script's values, as far as its source and the replies tell them, and the port that works out
+// what Python makes of them. values.py answers the port. It only ever sees data, and never the
+// script's code.
+
+// A piece of the script, for messages.
+pub data Source { line: Int, text: Text }
+
+pub data Unknown {
+  // Where it came from, outside the script. It's none if the replies alone decide the value, which
+  // only happens while the script is being mapped.
+  origin: Source? = none,
+
+  // What's known of a text, such as "Is … wiped?".
+  wording: Text? = none,
+
+  // The functions that it may be, or may hold. They could ask questions.
+  callables: List<Value> = [],
+}
+
+pub data Closure { function: Int, scope: Int }
+
+pub type Value =
+  | nothing
+  | bool(Bool)
+  | integer(Text)  // Numbers are kept as Python writes them, since only Python computes with them.
+  | float(Text)
+  | text(Text)
+  | tuple(List<Value>)
+  | object(Int)  // the id of an Object, which several values may share
+  | closure(Closure)
+  | named(Text)          // a built-in or an import, such as int or os.path.exists
+  | made(Operation)      // a range, a match or the like, which Python makes again when it's needed
+  | iterator(Operation)  // the same, for something that's used up as it's read
+  | unknown(Unknown)
+
+// The values that can change.
+pub type Object =
+  | list(List<Value>)
+  | set(List<Value>)
+  | dict(keys: List<Value>, items: List<Value>)
+  | unknown(Unknown)
+
+// The first operand is the function for a call, and the receiver for a method or an attribute.
+pub type Action = operator(Text) | call | method(Text) | attribute(Text)
+
+// `keywords` names the last operands.
+pub data Operation { action: Action, operands: List<Value>, keywords: List<Text> = [] }
+
+pub data Raised {
+  classes: List<Text>,  // the exception's class, and then those that it inherits from
+  message: Text,
+  is_clean_exit: Bool,  // as with sys.exit(0)
+}
+
+pub type Computed =
+  | known(Value, objects: Map<Int, Object>)  // with the objects that it made or changed
+  | raised(Raised)
+  | unknown(wording: Text?)
+  | outside  // a call of something that may look beyond its arguments
+
+pub port Python {
+  // `objects` has all that the operands lead to. New ones are numbered from `next_id`.
+  compute(operation: Operation, objects: Map<Int, Object>, next_id: Int) readonly -> Computed
+}
