@@ -5,3 +5,5 @@ limits src/main.stet
   may read args
 
 foreign src/values sandboxed
+
+foreign src/syntax sandboxed

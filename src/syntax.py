@@ -1,0 +1,303 @@
+"""Reads the script with ast, and translates it to the nodes in syntax.stet. It's never run."""
+import ast
+import builtins
+import itertools
+import re
+import sys
+import warnings
+
+from stet import (Action, Application, Assignment, BadScript, Branch, Node, Script, Source, Unknown,
+                  Value, Variable)
+
+warnings.simplefilter("ignore")
+sys.setrecursionlimit(5000)  # Each `elif` is a level deeper than the last.
+
+BUILTINS = {*dir(builtins), "exit", "quit", "help", "__file__", "__builtins__"}
+NOTHING = 0  # the first node, which gives None
+OPERATORS = {
+    ast.Add: "add", ast.Sub: "sub", ast.Mult: "mul", ast.Div: "truediv", ast.FloorDiv: "floordiv",
+    ast.Mod: "mod", ast.Pow: "pow", ast.LShift: "lshift", ast.RShift: "rshift", ast.BitAnd: "and_",
+    ast.BitOr: "or_", ast.BitXor: "xor", ast.USub: "neg", ast.UAdd: "pos", ast.Invert: "invert",
+    ast.Eq: "eq", ast.NotEq: "ne", ast.Lt: "lt", ast.LtE: "le", ast.Gt: "gt", ast.GtE: "ge",
+    ast.In: "in", ast.NotIn: "in", ast.Is: "is", ast.IsNot: "is",
+}
+
+
+class Unsupported(Exception):
+    """The statement that's being translated uses something that has no translation."""
+
+
+def source(node):
+    text = ast.unparse(node).strip().partition("\n")[0]
+    return Source(node.lineno, text if len(text) <= 100 else text[:99] + "…")
+
+
+def is_starred(node):
+    return isinstance(node, ast.Starred)
+
+
+class Translator(ast.NodeVisitor):
+    def __init__(self, silent_modules):
+        self.silent_modules = {*sys.stdlib_module_names, *silent_modules}
+        self.numbers = itertools.count(1)
+        self.nodes = [Node.constant(Value.nothing)]
+
+    def generic_visit(self, node):
+        raise Unsupported
+
+    def block(self, statements):
+        return self.sequence(*[self.statement(each) for each in statements], NOTHING)
+
+    def statement(self, node):
+        try:
+            return self.visit(node)
+        except Unsupported:
+            return self.add(Node.unfollowable(source(node)))
+
+    # Building blocks. Like the visit methods, they return the id of the node that they add.
+
+    def add(self, node):
+        self.nodes.append(node)
+        return len(self.nodes) - 1
+
+    def constant(self, value):
+        return self.add(Node.constant(value))
+
+    def literal(self, plain):
+        if isinstance(plain, bool):
+            return self.constant(Value.bool(plain))
+        return self.constant(Value.text(plain) if isinstance(plain, str) else Value.integer(str(plain)))
+
+    def named(self, name):
+        return self.constant(Value.named(name))
+
+    def unknown(self, node):
+        return self.constant(Value.unknown(Unknown(source(node), None, [])))
+
+    def sequence(self, *nodes):
+        return nodes[0] if len(nodes) == 1 else self.add(Node.sequence(list(nodes)))
+
+    def variable(self, name):
+        return Variable(name, 0, name in BUILTINS)
+
+    def temporary(self, value, node):
+        """Returns a node that saves the value, and one that reads it back."""
+        variable = Variable(f"${next(self.numbers)}", 0, False)
+        return self.add(Node.assign(Assignment(variable, value))), self.add(Node.variable(variable, source(node)))
+
+    def apply(self, node, action, operands, keywords=(), is_spread=False):
+        site = next(self.numbers)
+        return self.add(Node.apply(Application(site, source(node), action, list(operands), list(keywords), is_spread)))
+
+    def operate(self, node, name, *operands):
+        return self.apply(node, Action.operator(name), operands)
+
+    def branch(self, node, test, then, otherwise):
+        return self.add(Node.branch(Branch(source(node), test, then, otherwise)))
+
+    def test(self, node):
+        """Gives True or False, so that `unknown and False` is known to be false."""
+        if not isinstance(node, ast.BoolOp):
+            return self.add(Node.truth(self.visit(node), source(node)))
+        result = self.test(node.values[-1])
+        for each in reversed(node.values[:-1]):
+            sides = (result, self.literal(False)) if isinstance(node.op, ast.And) else (self.literal(True), result)
+            result = self.branch(each, self.test(each), *sides)
+        return result
+
+    def items(self, node, elements):
+        """A tuple of the elements, with the starred ones spread out."""
+        if not any(map(is_starred, elements)):
+            return self.operate(node, "tuple", *map(self.visit, elements))
+        result = self.operate(node, "tuple")
+        for each in elements:
+            part = self.operate(each, "items", self.visit(each.value)) if is_starred(each) else self.items(node, [each])
+            result = self.operate(node, "add", result, part)
+        return result
+
+    # Expressions
+
+    def visit_Constant(self, node):
+        value = node.value
+        if isinstance(value, float):
+            return self.constant(Value.float(repr(value)))
+        if isinstance(value, int) or isinstance(value, str) and not re.search("[\ud800-\udfff]", value):
+            return self.literal(value)
+        return NOTHING if value is None else self.unknown(node)
+
+    def visit_Name(self, node):
+        if node.id == "__name__":
+            return self.literal("__main__")
+        return self.add(Node.variable(self.variable(node.id), source(node)))
+
+    def visit_Attribute(self, node):
+        return self.apply(node, Action.attribute(node.attr), [self.visit(node.value)])
+
+    def visit_Subscript(self, node):
+        return self.operate(node, "getitem", self.visit(node.value), self.visit(node.slice))
+
+    def visit_Slice(self, node):
+        parts = [self.visit(each) if each else NOTHING for each in (node.lower, node.upper, node.step)]
+        return self.operate(node, "slice", *parts)
+
+    def visit_Tuple(self, node):
+        return self.items(node, node.elts)
+
+    def visit_List(self, node):
+        kind = "list" if isinstance(node, ast.List) else "set"
+        if any(map(is_starred, node.elts)):
+            return self.apply(node, Action.call, [self.named(kind), self.items(node, node.elts)])
+        return self.operate(node, kind, *map(self.visit, node.elts))
+
+    visit_Set = visit_List
+
+    def visit_Dict(self, node):
+        if None in node.keys:
+            return self.generic_visit(node)
+        return self.operate(node, "dict", *(self.visit(each) for pair in zip(node.keys, node.values) for each in pair))
+
+    def visit_JoinedStr(self, node):
+        return self.operate(node, "concat", *map(self.visit, node.values))
+
+    def visit_FormattedValue(self, node):
+        conversion = self.literal(chr(node.conversion) if node.conversion > 0 else "")
+        spec = self.visit(node.format_spec) if node.format_spec else self.literal("")
+        return self.operate(node.value, "format", self.visit(node.value), conversion, spec)
+
+    def visit_UnaryOp(self, node):
+        if isinstance(node.op, ast.Not):
+            return self.operate(node, "not_", self.test(node.operand))
+        return self.operate(node, OPERATORS[type(node.op)], self.visit(node.operand))
+
+    def visit_BinOp(self, node):
+        if type(node.op) not in OPERATORS:
+            return self.generic_visit(node)
+        return self.operate(node, OPERATORS[type(node.op)], self.visit(node.left), self.visit(node.right))
+
+    def visit_BoolOp(self, node):
+        result = self.visit(node.values[-1])
+        for each in reversed(node.values[:-1]):
+            save, saved = self.temporary(self.visit(each), each)
+            sides = (result, saved) if isinstance(node.op, ast.And) else (saved, result)
+            result = self.branch(each, self.add(Node.truth(save, source(each))), *sides)
+        return result
+
+    def visit_Compare(self, node):
+        def compare(left, links):
+            (op, right), *rest = links
+            save, saved = self.temporary(self.visit(right), right) if rest else (self.visit(right), None)
+            result = self.operate(node, OPERATORS[type(op)], left, save)
+            if isinstance(op, (ast.NotIn, ast.IsNot)):
+                result = self.operate(node, "not_", result)
+            return self.branch(node, result, compare(saved, rest), self.literal(False)) if rest else result
+
+        return compare(self.visit(node.left), list(zip(node.ops, node.comparators)))
+
+    def visit_IfExp(self, node):
+        return self.branch(node.test, self.test(node.test), self.visit(node.body), self.visit(node.orelse))
+
+    def visit_NamedExpr(self, node):
+        return self.store(node.target, self.visit(node.value))
+
+    def visit_Call(self, node):
+        keywords = [each.arg for each in node.keywords]
+        if None in keywords:
+            return self.generic_visit(node)
+        is_method = isinstance(node.func, ast.Attribute)
+        is_spread = any(map(is_starred, node.args))
+        operands = [self.visit(node.func.value if is_method else node.func)]
+        operands += [self.items(node, node.args)] if is_spread else map(self.visit, node.args)
+        operands += [self.visit(each.value) for each in node.keywords]
+        return self.apply(node, Action.method(node.func.attr) if is_method else Action.call, operands, keywords, is_spread)
+
+    # Assignments
+
+    def assign(self, name, value):
+        return self.add(Node.assign(Assignment(self.variable(name), value)))
+
+    def store(self, target, value):
+        if isinstance(target, ast.Name):
+            return self.assign(target.id, value)
+
+        save, saved = self.temporary(value, target)  # Python works out the value before the target.
+        match target:
+            case ast.Subscript():
+                return self.sequence(save, self.operate(target, "setitem", self.visit(target.value), self.visit(target.slice), saved))
+            case ast.Attribute() if target.attr != "stdin":
+                return self.sequence(save, self.apply(target, Action.call, [self.named("setattr"), self.visit(target.value), saved]))
+            case ast.Tuple(elts) | ast.List(elts):
+                unpack, items = self.temporary(self.operate(target, "unpack", saved, self.literal(len(elts))), target)
+                stores = [self.store(each, self.operate(target, "getitem", items, self.literal(at))) for at, each in enumerate(elts)]
+                return self.sequence(save, unpack, *stores)
+        raise Unsupported
+
+    def visit_Assign(self, node):
+        if len(node.targets) == 1:
+            return self.store(node.targets[0], self.visit(node.value))
+        save, saved = self.temporary(self.visit(node.value), node)
+        return self.sequence(save, *(self.store(each, saved) for each in node.targets))
+
+    def visit_AnnAssign(self, node):
+        return self.store(node.target, self.visit(node.value)) if node.value else NOTHING
+
+    def visit_AugAssign(self, node):
+        target = node.target
+        if type(node.op) not in OPERATORS:
+            raise Unsupported
+
+        def combined(current):
+            return self.operate(node, "i" + OPERATORS[type(node.op)].rstrip("_"), current, self.visit(node.value))
+
+        if not isinstance(target, ast.Subscript):
+            return self.store(target, combined(self.visit(target)))
+        save_owner, owner = self.temporary(self.visit(target.value), target)
+        save_key, key = self.temporary(self.visit(target.slice), target)
+        value = combined(self.operate(target, "getitem", owner, key))
+        return self.sequence(save_owner, save_key, self.operate(target, "setitem", owner, key, value))
+
+    def visit_Delete(self, node):
+        if not all(isinstance(each, ast.Subscript) for each in node.targets):
+            raise Unsupported
+        return self.sequence(*(self.operate(each, "delitem", self.visit(each.value), self.visit(each.slice)) for each in node.targets))
+
+    # Other statements
+
+    def visit_Expr(self, node):
+        return self.visit(node.value)
+
+    def visit_Pass(self, node):
+        return NOTHING
+
+    def visit_If(self, node):
+        return self.branch(node.test, self.test(node.test), self.block(node.body), self.block(node.orelse))
+
+    def load_module(self, node, module):
+        is_silent = module.partition(".")[0] in self.silent_modules
+        return NOTHING if is_silent else self.add(Node.unfollowable(source(node)))
+
+    def visit_Import(self, node):
+        steps = []
+        for each in node.names:
+            module = each.name if each.asname else each.name.partition(".")[0]
+            steps += [self.load_module(node, each.name), self.assign(each.asname or module, self.named(module))]
+        return self.sequence(*steps)
+
+    def visit_ImportFrom(self, node):
+        if node.level or node.names[0].name == "*":
+            raise Unsupported
+        stores = [self.assign(each.asname or each.name, self.named(f"{node.module}.{each.name}")) for each in node.names]
+        return self.sequence(self.load_module(node, node.module), *stores)
+
+
+def parse(source, silent_modules):
+    try:
+        tree = ast.parse(bytes(source))
+        compile(tree, "script", "exec", dont_inherit=True)  # This finds errors such as a stray `break`.
+        translator = Translator(silent_modules)
+        return Script(translator.block(tree.body), translator.nodes)
+    except SyntaxError as error:
+        raise BadScript(error.lineno or None, error.msg)
+    except ValueError as error:
+        raise BadScript(None, str(error))
+    except (RecursionError, MemoryError):
+        raise BadScript(None, "it's nested too deeply")
