@@ -1,0 +1,125 @@
+// The script's variables and objects at one point of a walk. Where two ways through the script
+// meet, their memories are joined, and whatever they disagree on becomes unknown.
+import ./values { Object, Source, Unknown, Value }
+
+// Scopes and objects are numbered together, in the order that they're made.
+pub const module_scope = 0
+
+pub data Scope {
+  parent: Int?,
+  variables: Map<Text, Value> = Map(),
+  maybe_unset: Set<Text> = Set(),  // the variables that only some ways here have assigned
+}
+
+pub data Memory { scopes: Map<Int, Scope> = Map(), objects: Map<Int, Frozen<Object>> = Map() }
+
+fn contents(object: Object) -> List<Value> {
+  match object {
+    :list(items) | :set(items) => items
+    :dict(keys, items) => keys + items
+    :unknown(unknown) => [:unknown(unknown)]
+  }
+}
+
+pub fn Memory.scope(self, id: Int) -> edit Scope {
+  @scopes.get(id) else panic("a scope is kept while anything can use it")
+}
+
+fn Memory.object(self, id: Int) -> read Object {
+  (@objects.get(id) else panic("objects are never removed")).value
+}
+
+// Gives an object that has been forgotten as an unknown value.
+pub fn Memory.resolve(self, value: Value) -> Value {
+  if value is :object(id) and @object(id) is :unknown(unknown) { :unknown(unknown) } else { value }
+}
+
+// What a value holds directly.
+pub fn Memory.parts(self, value: Value) -> List<Value> {
+  match value {
+    :tuple(items) => items
+    :object(id) => contents(@object(id))
+    :made(operation) | :iterator(operation) => operation.operands
+    :unknown(unknown) => unknown.callables
+    :nothing | :bool(_) | :integer(_) | :float(_) | :text(_) | :closure(_) | :named(_) => []
+  }
+}
+
+// All that some values lead to.
+pub data Reachable { objects: Set<Int>, summary: Unknown }
+
+pub fn Memory.reach(self, roots: [Value]) -> Reachable {
+  var found = Reachable { objects: Set(), summary: Unknown {} }, waiting = roots.reversed()
+  while waiting.pop() is some(value) {
+    match value {
+      :object(id) if found.objects.has(id) => continue
+      :object(id) => found.objects.add(id)
+      :closure(_) | :named(_) => found.summary.callables.push_unique(value)
+      :unknown(unknown) => found.summary.origin = found.summary.origin else unknown.origin
+      else => {}
+    }
+
+    waiting.append(@parts(value))
+  }
+
+  found
+}
+
+// Returns an unknown value that stands for any of `values`. A change made through it could be a
+// change to any object that they lead to, so those objects become unknown too.
+pub fn Memory.forget(edit self, values: [Value], origin: Source?) -> Unknown {
+  found = @reach(values)
+  unknown = Unknown { ..found.summary, origin: found.summary.origin else origin }
+  for id in found.objects { @objects[id] = Frozen.of(:unknown(unknown)) }
+  unknown
+}
+
+// Returns a value that stands for both. `origin` is what decides between them.
+pub fn Memory.either(edit self, first: Value, second: Value, origin: Source?) -> Value {
+  if first == second { return first }
+
+  if first is :tuple(firsts) and second is :tuple(seconds) and firsts.size == seconds.size {
+    return :tuple(List.filled_by(firsts.size, at => @either(firsts[at], seconds[at], origin)))
+  }
+
+  :unknown(@forget([first, second], origin))
+}
+
+fn Memory.join_objects(edit self, other: Memory, origin: Source?) {
+  var disputed = List<Int>()
+  for id, object in other.objects {
+    if @objects.get_or_insert(id, object) != object { disputed.push(id) }
+  }
+
+  for id in disputed {
+    var values = other.parts(:object(id))
+    values.extend([:object(id), :unknown(other.reach([:object(id)]).summary)])
+    _ = @forget(values, origin)
+  }
+}
+
+fn Memory.join_scope(edit self, id: Int, theirs: Scope, origin: Source?) {
+  // A way on which a variable is unset would crash on reading it, so the other way's value stands.
+  edit mine = @scope(id)
+  mine.maybe_unset.add_all(theirs.maybe_unset)
+  mine.maybe_unset.extend(mine.variables.keys().filter(name => not theirs.variables.has(name)))
+  var disputed = List<(Text, Value, Value)>()
+  for name, their_value in theirs.variables {
+    if not mine.variables.has(name) { mine.maybe_unset.add(name) }
+    my_value = mine.variables.get_or_insert(name, their_value)
+    if my_value != their_value { disputed.push((name, my_value, their_value)) }
+  }
+
+  for (name, first, second) in disputed {
+    value = @either(first, second, origin)
+    @scope(id).variables[name] = value
+  }
+}
+
+// Afterwards this memory holds for both ways. `origin` is what decides between them.
+pub fn Memory.join(edit self, other: Memory, origin: Source?) {
+  @join_objects(other, origin)
+  for id, scope in other.scopes {
+    if @scopes.has(id) { @join_scope(id, scope, origin) } else { @scopes[id] = scope }
+  }
+}
