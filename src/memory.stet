@@ -46,7 +46,7 @@ pub fn Memory.parts(self, value: Value) -> List<Value> {
 }
 
 // All that some values lead to.
-pub data Reachable { objects: Set<Int>, summary: Unknown }
+pub data Reachable { objects: Set<Int>, summary: Unknown, has_unknown: Bool = false }
 
 pub fn Memory.reach(self, roots: [Value]) -> Reachable {
   var found = Reachable { objects: Set(), summary: Unknown {} }, waiting = roots.reversed()
@@ -55,7 +55,10 @@ pub fn Memory.reach(self, roots: [Value]) -> Reachable {
       :object(id) if found.objects.has(id) => continue
       :object(id) => found.objects.add(id)
       :closure(_) | :named(_) => found.summary.callables.push_unique(value)
-      :unknown(unknown) => found.summary.origin = found.summary.origin else unknown.origin
+      :unknown(unknown) => {
+        found.has_unknown = true
+        found.summary.origin = found.summary.origin else unknown.origin
+      }
       else => {}
     }
 
@@ -63,6 +66,10 @@ pub fn Memory.reach(self, roots: [Value]) -> Reachable {
   }
 
   found
+}
+
+pub fn Memory.objects_in(self, found: Reachable) -> Map<Int, Object> {
+  Map.of(found.objects.keys(), id => (id, copy @object(id)))
 }
 
 // Returns an unknown value that stands for any of `values`. A change made through it could be a

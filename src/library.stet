@@ -1,0 +1,61 @@
+// What's taken for granted about the parts of Python's library that reach outside the script.
+
+pub type Role =
+  | asks
+  | prints
+  | harmless      // It doesn't fail, keep its arguments or call them.
+  | unfollowable  // It reads replies by some other way, or runs code that isn't in the source.
+  | other
+
+const printers: List<Text> = ["print", "sys.stdout.write", "sys.stderr.write"]
+
+const harmless: List<Text> = [
+  "logging.critical", "logging.debug", "logging.error", "logging.exception", "logging.info",
+  "logging.warning", "os.system", "signal.signal", "sys.stderr.flush", "sys.stdout.flush",
+  "time.sleep", "traceback.print_exc",
+]
+
+// Each covers whatever is inside it, too.
+const unfollowable: List<Text> = [
+  "__builtins__", "__import__", "__main__", "breakpoint", "builtins", "cmd", "code", "curses",
+  "eval", "exec", "fileinput", "getpass.getpass", "globals", "help", "importlib", "locals",
+  "msvcrt", "os._exit", "os.abort", "os.dup2", "os.execl", "os.execlp", "os.execv", "os.execvp",
+  "os.fdopen", "os.fork", "os.read", "pdb", "pty", "runpy", "sys.__stdin__", "sys.modules",
+  "sys.stdin", "vars",
+]
+
+pub fn role(name: Str) -> Role {
+  if name == "input" { return :asks }
+  if printers.has(name) { return :prints }
+  if harmless.has(name) { return :harmless }
+  is_unfollowable = unfollowable.any(outer => {
+    name.strip_prefix(outer) is some(rest) and (rest.is_empty() or rest.starts_with("."))
+  })
+
+  if is_unfollowable { :unfollowable } else { :other }
+}
+
+// Whether a function or method of this name leaves its arguments as they are.
+pub fn only_reads(name: Str) -> Bool {
+  name is "deepcopy" | "dump" | "dumps" | "pprint" | "write" | "writerow" | "writerows"
+}
+
+// Whether a list's, set's or dict's method or operator of this name can change it.
+pub fn changes_receiver(name: Str) -> Bool {
+  name is "add" | "append" | "clear" | "discard" | "extend" | "insert" | "pop" | "popitem"
+      | "remove" | "reverse" | "setdefault" | "sort" | "update"
+    or name.ends_with("_update")
+}
+
+// Whether an operator can change its first operand.
+pub fn changes_operand(name: Str) -> Bool {
+  name is "setitem" | "delitem" | "iadd" | "isub" | "imul" | "iand" | "ior" | "ixor"
+}
+
+// Whether an operator's result is a new Bool or text, which shares nothing with its operands.
+pub fn only_inspects(name: Str) -> Bool {
+  name is "eq" | "ne" | "in" | "is" | "not_" | "truth" | "format" | "concat"
+}
+
+expect role("sys.stdin.readline") == :unfollowable
+expect role("codecs.open") == :other

@@ -1,0 +1,158 @@
+// Operators, methods, and calls of anything that the script doesn't define.
+part of walk
+
+fn Walker.apply(edit self, at: Application) -> Value {
+  var operands = List<Value>()
+  for node in at.operands { operands.push(@run(node)) }
+  if at.is_spread {
+    :tuple(arguments) = operands[1] else return @call_unseen(operands, at.source)
+    operands = operands[..1] + arguments + operands[2..]
+  }
+
+  operation = Operation { action: at.action, operands, keywords: at.keywords }
+  match at.action {
+    :operator(_) => @compute(operation, at.source)
+    :call => @call(operation, at)
+    :method(name) => @call_method(name, operation, at)
+    :attribute(name) => @attribute(name, operation, at.source)
+  }
+}
+
+fn Walker.named(edit self, name: Str, source: Source) -> Value {
+  if library.role(name) is :unfollowable { @lose_track(source) } else { :named(name) }
+}
+
+fn Walker.truth(edit self, value: Value, source: Source) -> Value {
+  match value {
+    :bool(_) => value
+    :nothing => :bool(false)
+    :closure(_) => :bool(true)
+    else => @compute(Operation { action: :operator("truth"), operands: [value] }, source)
+  }
+}
+
+fn Walker.attribute(edit self, name: Str, operation: Operation, source: Source) -> Value {
+  if operation.operands is [:named(owner)] { return @named("{owner}.{name}", source) }
+
+  // This may be a method such as `append`, which could change its owner at any time.
+  value = @compute(operation, source)
+  if value is :unknown(_) { @release(operation.operands, source) }
+  value
+}
+
+fn Walker.call_method(edit self, name: Str, operation: Operation, at: Application) -> Value {
+  arguments = operation.operands[1..]
+  match @world.memory.resolve(operation.operands[0]) {
+    :named(owner) => {
+      function = @named("{owner}.{name}", at.source)
+      @call(Operation { ..operation, action: :call, operands: [function] + arguments }, at)
+    }
+    :unknown(Unknown { origin: some(_), .. }) | :closure(_) => {
+      @release(operation.operands[..1], at.source)
+      @call_outside(name, arguments, at.source)
+    }
+    else => @compute(operation, at.source)
+  }
+}
+
+fn Walker.call(edit self, operation: Operation, at: Application) -> Value {
+  arguments = operation.operands[1..]
+  match @world.memory.resolve(operation.operands[0]) {
+    :named(name) => match library.role(name) {
+      :asks if arguments.size <= 1 and operation.keywords.is_empty() =>
+        @ask(arguments.first() else :text(""), at)
+      :asks => @throw(error("TypeError", "input() takes only a prompt"))
+      :prints => {
+        @print(arguments)
+        if name == "print" { :nothing } else { :unknown(Unknown { origin: at.source }) }
+      }
+      :harmless => :unknown(Unknown { origin: at.source })
+      :unfollowable => @lose_track(at.source)
+      :other if name == "open" and arguments.first() is some(:integer("0") | :text("/dev/stdin")) =>
+        @lose_track(at.source)
+      :other => @compute(operation, at.source)
+    }
+    :unknown(_) | :closure(_) => @call_unseen(operation.operands, at.source)
+    else => @compute(operation, at.source)
+  }
+}
+
+// Has Python work the operation out, as far as its operands are known.
+fn Walker.compute(edit self, operation: Operation, source: Source) -> Value {
+  found = @world.memory.reach(operation.operands)
+  match Python.compute(operation, @world.memory.objects_in(found), @next_id) {
+    :known(value, objects) => {
+      for id, object in objects {
+        @world.memory.objects[id] = Frozen.of(object)
+        @next_id = max(@next_id, id + 1)
+      }
+
+      // map() and filter() call their function later, when nobody is looking.
+      if value is :iterator(_) { @release(found.summary.callables, source) }
+      value
+    }
+    :raised(raised) => @throw(raised)
+    :unknown(wording) => :unknown(Unknown { ..@unknown_result(operation, source), wording })
+    :outside => {
+      :named(name) = operation.operands[0] else panic("only a named function is outside")
+      @call_outside(name.cut_last('.').1 else name, operation.operands[1..], source)
+    }
+  }
+}
+
+// Forgets whatever the operation may have changed, and whatever its result may share with its
+// operands.
+fn Walker.unknown_result(edit self, operation: Operation, source: Source) -> Unknown {
+  operands = operation.operands
+  found = @world.memory.reach(operands)
+  origin = if found.has_unknown { found.summary.origin } else { source }
+  parts = operands.flat_map(operand => @world.memory.parts(operand))
+  shared: List<Value> = match operation.action {
+    :operator(name) if library.only_inspects(name) => []
+    :operator(name) if library.changes_operand(name) => operands
+    :method(name) if library.changes_receiver(name) => operands
+    :method("get") => parts + operands[1..]
+    :call if operands[0] is :named("min" | "max") => operands
+    else => parts
+  }
+
+  // A function that's passed to sorted() or the like gets called.
+  if operation.action is :call | :method("sort") {
+    @release(operands[1..].flat_map(operand => functions_in(operand)), source)
+  }
+
+  unknown = @world.memory.forget(shared, origin)
+  Unknown { ..unknown, origin }
+}
+
+fn functions_in(value: Value) -> List<Value> {
+  match value {
+    :closure(_) | :named(_) => [value]
+    :unknown(unknown) => unknown.callables
+    else => []
+  }
+}
+
+// A call of something in Python's library, or of a method of what that returned.
+fn Walker.call_outside(edit self, name: Str, arguments: [Value], source: Source) -> Value {
+  if library.only_reads(name) {
+    return @call_unseen(@world.memory.reach(arguments).summary.callables, source)
+  }
+
+  @call_unseen(arguments, source)
+}
+
+// A call of code that isn't walked through.
+fn Walker.call_unseen(edit self, values: [Value], source: Source) -> Value {
+  @release(values, source)
+  :unknown(Unknown { origin: source })
+}
+
+// Hands values to code that isn't walked through, which may change them or call them.
+fn Walker.release(edit self, values: [Value], source: Source) {
+  for callable in @world.memory.forget(values, source).callables {
+    if callable is :named(name) and library.role(name) is :asks | :unfollowable {
+      _ = @lose_track(source)
+    }
+  }
+}
