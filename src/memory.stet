@@ -82,7 +82,7 @@ pub fn Memory.forget(edit self, values: [Value], origin: Source?) -> Unknown {
 }
 
 // Returns a value that stands for both. `origin` is what decides between them.
-pub fn Memory.either(edit self, first: Value, second: Value, origin: Source?) -> Value {
+pub fn Memory.either(edit self, take first: Value, second: Value, origin: Source?) -> Value {
   if first == second { return first }
 
   if first is :tuple(firsts) and second is :tuple(seconds) and firsts.size == seconds.size {

@@ -4,12 +4,18 @@ part of walk
 fn Walker.apply(edit self, at: Application) -> Value {
   var operands = List<Value>()
   for node in at.operands { operands.push(@run(node)) }
-  if at.is_spread {
-    :tuple(arguments) = operands[1] else return @call_unseen(operands, at.source)
-    operands = operands[..1] + arguments + operands[2..]
+  if at.is_spread and operands[1] is not :tuple(_) { return @call_unseen(operands, at.source) }
+
+  operation = Operation {
+    action: at.action,
+    operands: if at.is_spread {
+      operands[..1] + @world.memory.parts(operands[1]) + operands[2..]
+    } else {
+      operands
+    },
+    keywords: at.keywords,
   }
 
-  operation = Operation { action: at.action, operands, keywords: at.keywords }
   match at.action {
     :operator(_) => @compute(operation, at.source)
     :call => @call(operation, at)

@@ -1,0 +1,48 @@
+// Gives each of the script's questions a name of its own.
+import ./names
+import ./outline { Asking, Entry, Place }
+
+pub type Questions { names: Map<Place, Text> = Map(), taken: Set<Text> = Set() }
+  // No two questions have the same name, so one's answer can't be given to the other.
+  claim every place, name in @names {
+    @taken.has(name)
+      and every other_place, other in @names { other != name or other_place == place }
+  }
+
+fn preferred_name(asking: Asking) -> Text {
+  from_prompt = names.from_wording(asking.wording)
+  if not from_prompt.is_empty() { return from_prompt }
+  from_heading = names.from_wording(asking.heading else "")
+  if from_heading.is_empty() { "line_{asking.line}" } else { from_heading }
+}
+
+fn Questions.name(edit self, place: Place, preferred: Str) {
+  if @names.has(place) { return }
+
+  var name: Text = preferred, number = 1
+  while @taken.has(name) {
+    number += 1
+    name = "{preferred}_{number}"
+  }
+
+  @taken.add(name)
+  @names[place] = name
+}
+
+fn Questions.add(edit self, entries: [Entry]) {
+  for entry in entries {
+    if entry is :question(asking) { @name(asking.place, preferred_name(asking)) }
+    @add(entry.children())
+  }
+}
+
+pub fn Questions.new(entries: [Entry]) -> Questions {
+  var questions = Questions {}
+  questions.add(entries)
+  questions
+}
+
+// The column that answers the question at this place.
+pub fn Questions.column(self, place: Place) -> Text? { @names.get(place) }
+
+pub fn Questions.has_column(self, column: Str) -> Bool { @taken.has(column) }

@@ -1,0 +1,41 @@
+import ./syntax { Parser }
+import ./walk
+
+fn tree(source: Str) -> Text {
+  entries = walk.map(Parser.parse(source, []))
+  draw(entries, Questions(entries)).trim_end()
+}
+
+test "each question is under the conditions that lead to it" {
+  script = """
+    import os, sys
+    if input('Powers on? [y/n] ') != 'y':
+        sys.exit()
+    kind = input('Kind: ')
+    if kind == 'ssd': input('Notes: ')
+    elif kind == 'hdd': input('Notes: ')
+    elif kind == 'none': print('no drive')
+    else: sys.exit('Bad kind')
+    if os.path.exists('/dev/sr0'):
+        print('Is the tray empty?')
+        input('> ')
+    input()
+    """
+  expect tree(script) == """
+    ? powers_on  "Powers on? [y/n] "  (line 2)
+    if not (input('Powers on? [y/n] ') != 'y'):  (line 2)
+      ? kind  "Kind: "  (line 4)
+      if kind == 'ssd':  (line 5)
+        ? notes  "Notes: "  (line 5)
+      else if kind == 'hdd':  (line 6)
+        ? notes_2  "Notes: "  (line 6)
+      else if not (kind == 'none'):  (line 7)
+        the script fails
+      if os.path.exists('/dev/sr0'):  (line 9)  [unknowable: os.path.exists('/dev/sr0'), line 9]
+        ? is_the_tray_empty  "> "  (line 11)
+      ? line_12  ""  (line 12)
+    """
+}
+
+expect tree("print('hello')") == "no questions"
+expect tree("import helpers") == "can't follow import helpers  (line 1)"
