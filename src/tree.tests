@@ -1,10 +1,4 @@
-import ./syntax { Parser }
-import ./walk
-
-fn tree(source: Str) -> Text {
-  entries = walk.map(Parser.parse(source, []))
-  draw(entries, Questions(entries)).trim_end()
-}
+import ./trial { tree_of }
 
 test "each question is under the conditions that lead to it" {
   script = """
@@ -21,7 +15,7 @@ test "each question is under the conditions that lead to it" {
         input('> ')
     input()
     """
-  expect tree(script) == """
+  expect tree_of(script) == """
     ? powers_on  "Powers on? [y/n] "  (line 2)
     if not (input('Powers on? [y/n] ') != 'y'):  (line 2)
       ? kind  "Kind: "  (line 4)
@@ -37,5 +31,5 @@ test "each question is under the conditions that lead to it" {
     """
 }
 
-expect tree("print('hello')") == "no questions"
-expect tree("import helpers") == "can't follow import helpers  (line 1)"
+expect tree_of("print('hello')") == "no questions"
+expect tree_of("import helpers") == "can't follow import helpers  (line 1)"

@@ -1,4 +1,5 @@
 import ./syntax { Parser }
+import ./trial { planned }
 
 // The prompts and the unfollowable code that a walk meets. A ! marks what's unknowable.
 fn met(source: Str) -> List<Text> { describe(map(Parser.parse(source, [])), "") }
@@ -31,3 +32,52 @@ test "a list that the library may have changed is unknown" {
   expect met("import json\np = ['a', 'b']\njson.dumps(p)\ninput(p[0])") == ["a"]
   expect met("p = ['a']\nadd = p.insert\nadd(0, 'b')\ninput(p[0])") == ["…"]
 }
+
+const branching = """
+  import sys
+  if input('Powers on? ').strip().lower() in ('y', 'yes'):
+      if 0 <= int(input('Battery: ')) < 50: input('Swap it? ')
+  elif input('Scrap? ') == 'y': sys.exit(0)
+  if input('Grade: ') not in ['A', 'B']: sys.exit('Bad grade')
+  """
+
+test "a machine gets the replies on its own route, in the script's order" {
+  expect planned(branching, "grade=A swap_it=n battery=49 powers_on=YES") == "YES 49 n A."
+  expect planned(branching, "grade=A swap_it=n battery=50 powers_on=y") == "y 50 A."
+  expect planned(branching, "grade=A powers_on=n scrap=y") == "n y."
+}
+
+test "a missing or rejected answer is refused" {
+  expect planned(branching, "powers_on=y grade=A") == "y, missing battery"
+  expect planned(branching, "powers_on=y battery=full grade=A") == "y full, fails with ValueError"
+  expect planned(branching, "powers_on=n scrap=n grade=Z") == "n n Z, fails with SystemExit"
+  expect planned(branching, "powers_on=n{each("\n", "\r")}y") == ", line break in powers_on"
+}
+
+test "the plan stops at a question that depends on something unknowable" {
+  start = "import os, sys\nreply = input('a')\n"
+  rest = each(
+    "if os.cpu_count() > 2: input('b')",
+    "os.cpu_count() > 2 or input('b')",
+    "if os.cpu_count() > 2: sys.exit()\ninput('b')",
+    "if os.cpu_count() > 2: reply = ''\nif reply: input('b')",
+  )
+
+  expect planned(start + rest, "a=1 b=2") == "1, unknowable os.cpu_count()"
+}
+
+test "something unknowable that no question depends on doesn't stop the plan" {
+  start = "import os, sys\nreply = input('a')\n"
+  rest = each(
+    "if os.cpu_count() > 2: print('fast')\ninput('b')",
+    "if reply == '9' and os.cpu_count() > 2: input('c')\ninput('b')",
+    "input(f'b [\{os.getcwd()}]')",
+    "input('b')\nif os.cpu_count() > 2: sys.exit(1)",
+    "row = \{'at': os.getcwd(), 'a': reply}\nif row['a'] == '1': input('b')",
+  )
+
+  expect planned(start + rest, "a=1 b=2") == "1 2."
+}
+
+expect planned("input('a')\neval('1')\ninput('b')", "a=1 b=2") == "1, unfollowable eval"
+expect planned("raw_input('a')", "a=1") == ", fails with NameError"

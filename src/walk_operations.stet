@@ -67,7 +67,7 @@ fn Walker.call(edit self, operation: Operation, at: Application) -> Value {
     :named(name) => match library.role(name) {
       :asks if arguments.size <= 1 and operation.keywords.is_empty() =>
         @ask(arguments.first() else :text(""), at)
-      :asks => @throw(error("TypeError", "input() takes only a prompt"))
+      :asks => @throw(error("TypeError", "input() takes only a prompt"), at.source)
       :prints => {
         @print(arguments)
         if name == "print" { :nothing } else { :unknown(Unknown { origin: at.source }) }
@@ -97,7 +97,7 @@ fn Walker.compute(edit self, operation: Operation, source: Source) -> Value {
       if value is :iterator(_) { @release(found.summary.callables, source) }
       value
     }
-    :raised(raised) => @throw(raised)
+    :raised(raised) => @throw(raised, source)
     :unknown(wording) => :unknown(Unknown { ..@unknown_result(operation, source), wording })
     :outside => {
       :named(name) = operation.operands[0] else panic("only a named function is outside")
