@@ -1,7 +1,10 @@
 import cli
 import io
 import system
+import ./answers { Table }
+import ./output { Output, WouldOverwrite }
 import ./questions { Questions }
+import ./report
 import ./syntax { Parser, Script }
 import ./tree
 import ./walk
@@ -14,6 +17,7 @@ data Options {
 
 type Command =
   | tree(script: cli.File)  // print the script's questions, and the conditions that lead to them
+  | plan(script: cli.File, answers: cli.File, folder: cli.File)  // write each machine's replies
 
 Options is cli.Cli { silent_modules as "--silent MODULE", command as "COMMAND" }
 
@@ -25,11 +29,63 @@ fn read_script(path: Path, silent_modules: [Text]) -> Script {
   }
 }
 
-fn run(options: Options) -> u8 {
-  :tree(file) = options.command
-  entries = walk.map(read_script(file.path(), options.silent_modules))
+fn read_table(path: Path) -> Table {
+  answers.read_table(io.read_text(path)) catch answers.BadTable(e) {
+    fail BadInput { path, line: e.line, problem: e.problem }
+  }
+}
+
+fn warn(message: Str) { io.print_error("prompt-planner: warning: {message}") }
+
+fn print_tree(script: Script) -> u8 {
+  entries = walk.map(script)
   io.write_stdout(tree.draw(entries, Questions(entries)))
   0
+}
+
+// Returns 1 if any machine is left without a reply file.
+fn plan_batch(script: Script, table: Table, folder: Output) -> u8 {
+  entries = walk.map(script)
+  questions = Questions(entries)
+  for column in table.columns[1..] {
+    if column.is_empty() or questions.has_column(column) { continue }
+    warn("the column {column} isn't a question of the script's")
+  }
+
+  others = folder.other_reply_files()
+  if others.first() is some(name) {
+    warn(
+      "the folder has {others.size.with_noun("reply file", "reply files")} from another batch, such as {name}"
+    )
+  }
+
+  folder.save_tree(tree.draw(entries, questions))
+  var summaries = "", routes = "", ready = 0
+  for machine in table.machines {
+    plan = walk.plan(script, questions, machine)
+    folder.save_plan(machine.name, plan)
+    if plan.ending is :complete { ready += 1 }
+    summaries.add("{report.summary(machine.name, plan)}\n")
+    routes.add(report.route(machine.name, plan))
+  }
+
+  // Printing comes last, so that a closed pipe can't cut the batch short.
+  folder.save_routes(routes)
+  total = table.machines.size
+  io.write_stdout("{summaries}{ready} of {total.with_noun("machine", "machines")} ready\n")
+  if ready == total { 0 } else { 1 }
+}
+
+fn run(options: Options) -> u8 {
+  match options.command {
+    :tree(script_file) => print_tree(read_script(script_file.path(), options.silent_modules))
+    :plan(script_file, table_file, folder) => {
+      script = read_script(script_file.path(), options.silent_modules)
+      table = read_table(table_file.path())
+      inputs: List<Path> = [script_file.path(), table_file.path()]
+      plan_batch(script, table, Output.prepare(folder.path(), table.machines, inputs))
+    }
+  }
 }
 
 fn main() -> u8 {
@@ -37,6 +93,7 @@ fn main() -> u8 {
   run(options) catch failure {
     message = match failure {
       BadInput(e) => "{e.path}{e.line.map(line => ":{line}") else ""}: {e.problem}"
+      WouldOverwrite(e) => "{e.input} would be overwritten by the output"
       io.Error(e) => "{e.unquoted()}"
     }
 

@@ -1,13 +1,30 @@
 // These tests run the real main on a simulated machine.
-import server/scenarios { CommandResult, run_command, write_file }
+import server/scenarios { CommandResult, check_concurrent, read_file, run_command, write_file }
 
 const script = """
+  import os
   if input('Powers on? ') == 'y':
       if input('Grade: ') not in ('A', 'B'): exit('Bad grade')
+  elif os.path.exists('/dev/sda'): input('Wipe it? ')
+  input('Notes: ')
+  """
+
+const batch = """
+  machine,notes,grade,powers_on
+  LT1,<enter>,A,y
+  LT2,dented,,y
+  LT3,dented,Z,y
+  LT4,dented,,n
   """
 
 fn with_tool(scene: fn()) {
-  scenarios.run(main, autostart: false, files: [("grade.py", script)], scene)
+  files: List<(Str, [u8])> = [
+    ("grade.py", script),
+    ("batch.csv", batch),
+    ("good.csv", "machine,notes,grade,powers_on\nLT2,ok,B,y\nLT4,ok,A,y"),
+  ]
+
+  scenarios.run(main, autostart: false, files: files, scene)
 }
 
 test "the tree is printed" with scenarios {
@@ -21,5 +38,65 @@ test "a script that can't be read is reported" with scenarios {
     write_file("bad.py", "x = 1\nx = = 2\n")
     expect run_command("tree bad.py")
       == CommandResult { exit_code: 2, stderr: "prompt-planner: bad.py:2: invalid syntax\n" }
+  })
+}
+
+test "a batch gets its reply files, its tree and its routes" with scenarios {
+  report = """
+    LT1: ready: 3 replies
+    LT2: missing: no answer for grade ("Grade: ", line 3)
+    LT3: rejected: after "Z" for grade, the script fails on line 3 (SystemExit: Bad grade)
+    LT4: stopped after 1 reply: the question on line 4 depends on os.path.exists('/dev/sda') (line 4)
+    1 of 4 machines ready
+
+    """
+  with_tool(() => {
+    expect run_command("plan grade.py batch.csv out")
+      == CommandResult { exit_code: 1, stdout: report }
+    expect read_file("out/LT1.replies") == "y\nA\n\n"
+    expect read_file("out/LT4.partial") == "n\n"
+    for name in ["LT1.partial", "LT2.replies", "LT2.partial", "LT3.replies", "LT4.replies"] {
+      expect read_file("out/{name}") is none
+    }
+
+    expect read_file("out/questions.txt") == run_command("tree grade.py").stdout
+    expect (try read_file("out/routes.txt")).contains(`  grade ("Grade: ", line 3): "A"`)
+  })
+}
+
+test "a machine doesn't keep a file from an earlier run" with scenarios {
+  with_tool(() => {
+    expect run_command("plan grade.py good.csv out").exit_code == 0
+    expect read_file("out/LT2.replies") == "y\nB\nok\n"
+    expect run_command("plan grade.py batch.csv out").exit_code == 1
+    expect read_file("out/LT2.replies") is none and read_file("out/LT4.replies") is none
+
+    expect run_command("plan grade.py good.csv out").stderr
+      == "prompt-planner: warning: the folder has 1 reply file from another batch, such as LT1.replies\n"
+    expect read_file("out/LT4.partial") is none and read_file("out/LT1.replies") is not none
+  })
+}
+
+test "two batches at once act as if one ran after the other" with scenarios {
+  with_tool(() => check_concurrent("plan grade.py good.csv out", "plan grade.py batch.csv out"))
+}
+
+test "a column that answers nothing gets a warning" with scenarios {
+  with_tool(() => {
+    write_file("typo.csv", "machine,grde\n")
+    expect run_command("plan grade.py typo.csv out").stderr
+      == "prompt-planner: warning: the column grde isn't a question of the script's\n"
+  })
+}
+
+test "a bad table, or an input among the outputs, changes nothing" with scenarios {
+  with_tool(() => {
+    write_file("routes.txt", batch)
+    expect run_command("plan grade.py routes.txt .").exit_code == 2
+    expect read_file("routes.txt") == batch and read_file("LT1.replies") is none
+
+    write_file("twice.csv", "machine\nLT1\nLT1\n")
+    expect run_command("plan grade.py twice.csv out").stderr
+      == "prompt-planner: twice.csv:3: LT1 is in the table twice\n"
   })
 }

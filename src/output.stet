@@ -1,0 +1,77 @@
+// The output folder. No other module changes a file.
+import io
+import ./answers { Machine }
+import ./route { Answered, Plan }
+
+const tree_file = "questions.txt"
+const routes_file = "routes.txt"
+
+fn reply_file(machine: Str) -> Text { "{machine}.replies" }
+fn partial_file(machine: Str) -> Text { "{machine}.partial" }
+
+fn reply_lines(replies: [Answered]) -> List<u8> {
+  // Split into lines, the file is exactly the replies, in order. The last line is ended too.
+  claim result.parts('\n') == replies.map(each => each.reply.bytes) + [[]]
+
+  var lines = List<u8>()
+  for each in replies {
+    lines.extend(each.reply)
+    lines.push('\n')
+  }
+
+  lines
+}
+
+pub data WouldOverwrite { input: Path }
+pub type Output { folder: Path, lock: io.Lock }
+
+// Removes what an earlier run wrote for these machines. That comes before anything is written, so
+// that a run which is cut short leaves no mix of old and new.
+pub fn Output.prepare(folder: Path, machines: [Machine], inputs: [Path]) -> Output {
+  io.make_folders(folder)
+  lock = io.lock("{folder}/")
+  var names: List<Text> = [tree_file, routes_file]
+  for machine in machines {
+    names.extend([reply_file(machine.name), partial_file(machine.name)])
+  }
+
+  for name in names {
+    for input in inputs {
+      if io.is_same_file("{folder}/{name}", input) { fail WouldOverwrite { input } }
+    }
+  }
+
+  for name in names { io.remove("{folder}/{name}", durable: false) }
+  io.sync(folder)
+  Output { folder, lock }
+}
+
+// Reply files that are left from other batches.
+pub fn Output.other_reply_files(self) -> List<Text> {
+  io.list_names(@folder).filter(name => name.ends_with(reply_file("")))
+}
+
+pub fn Output.save_tree(self, tree: Str) { io.save("{@folder}/{tree_file}", tree) }
+pub fn Output.save_routes(self, routes: Str) { io.save("{@folder}/{routes_file}", routes) }
+
+fn Output.save_replies(self, machine: Str, replies: [Answered]) {
+  io.save("{@folder}/{reply_file(machine)}", reply_lines(replies))
+}
+
+pub fn Output.save_plan(self, machine: Str, plan: Plan) {
+  // Nothing is written for a machine with a missing or rejected answer.
+  claim if plan.ending is :refused(_) { io.save never called }
+
+  // Only a plan that reaches the end of the script gets a reply file, and each of those does.
+  claim before Output.save_replies(_, name, replies) {
+    plan.ending is :complete and name == machine and replies == plan.replies
+  }
+
+  claim if succeeds and plan.ending is :complete { Output.save_replies returned _ }
+
+  match plan.ending {
+    :complete => @save_replies(machine, plan.replies)
+    :stopped(_) => io.save("{@folder}/{partial_file(machine)}", reply_lines(plan.replies))
+    :refused(_) => {}
+  }
+}

@@ -1,0 +1,54 @@
+// Says what became of each machine, for the person who runs the batch.
+import json
+import printf
+import ./route { Obstacle, Plan, Question, Refusal }
+
+fn described(question: Question) -> Text {
+  "{question.column} ({json.quote(question.wording)}, line {question.line})"
+}
+
+fn why_stopped(obstacle: Obstacle) -> Text {
+  match obstacle {
+    :unknowable(line, origin) =>
+      "the question on line {line} depends on {origin.text} (line {origin.line})"
+    :unfollowable(source) => "can't follow {source.text} (line {source.line})"
+  }
+}
+
+fn why_refused(refusal: Refusal, plan: Plan) -> Text {
+  after_last: Text = match plan.replies.last() {
+    some(last) => "after {json.quote(last.reply)} for {last.question.column}"
+    none => "before its first question"
+  }
+
+  match refusal {
+    :missing(question) => "missing: no answer for {described(question)}"
+    :has_line_break(question) => "rejected: the answer for {described(question)} has a line break"
+    :script_fails(line, raised) => {
+      error = "{raised.classes[0]}: {raised.message}"
+      "rejected: {after_last}, the script fails on line {line} ({error})"
+    }
+  }
+}
+
+pub fn summary(machine: Str, plan: Plan) -> Text {
+  count = plan.replies.size.with_noun("reply", "replies")
+  status = match plan.ending {
+    :complete => "ready: {count}"
+    :stopped(obstacle) => "stopped after {count}: {why_stopped(obstacle)}"
+    :refused(refusal) => why_refused(refusal, plan)
+  }
+
+  printf.replace_control_chars("{machine}: {status}")
+}
+
+// The summary, and then each question on the machine's route with its reply.
+pub fn route(machine: Str, plan: Plan) -> Text {
+  var text = "{summary(machine, plan)}\n"
+  for each in plan.replies {
+    line = "  {described(each.question)}: {json.quote(each.reply)}"
+    text.add("{printf.replace_control_chars(line)}\n")
+  }
+
+  text
+}
