@@ -35,6 +35,8 @@ pub fn role(name: Str) -> Role {
   if is_unfollowable { :unfollowable } else { :other }
 }
 
+pub fn exits(name: Str) -> Bool { name is "exit" | "quit" | "sys.exit" | "SystemExit" }
+
 // Whether a function or method of this name leaves its arguments as they are.
 pub fn only_reads(name: Str) -> Bool {
   name is "deepcopy" | "dump" | "dumps" | "pprint" | "write" | "writerow" | "writerows"

@@ -9,6 +9,10 @@ pub data Scope {
   parent: Int?,
   variables: Map<Text, Value> = Map(),
   maybe_unset: Set<Text> = Set(),  // the variables that only some ways here have assigned
+
+  // The variables that a function reads or writes, once it may be called at any time.
+  exposed: Set<Text> = Set(),
+  volatile: Set<Text> = Set(),
 }
 
 pub data Memory { scopes: Map<Int, Scope> = Map(), objects: Map<Int, Frozen<Object>> = Map() }
@@ -23,6 +27,16 @@ fn contents(object: Object) -> List<Value> {
 
 pub fn Memory.scope(self, id: Int) -> edit Scope {
   @scopes.get(id) else panic("a scope is kept while anything can use it")
+}
+
+// The scope that's `hops` out from this one.
+pub fn Memory.outer_scope(self, id: Int, hops: Int) -> Int {
+  var outer = id
+  for _ in 0..hops {
+    outer = @scope(outer).parent else panic("the script's scopes nest so deep")
+  }
+
+  outer
 }
 
 fn Memory.object(self, id: Int) -> read Object {
@@ -108,6 +122,8 @@ fn Memory.join_objects(edit self, other: Memory, origin: Source?) {
 fn Memory.join_scope(edit self, id: Int, theirs: Scope, origin: Source?) {
   // A way on which a variable is unset would crash on reading it, so the other way's value stands.
   edit mine = @scope(id)
+  mine.exposed.add_all(theirs.exposed)
+  mine.volatile.add_all(theirs.volatile)
   mine.maybe_unset.add_all(theirs.maybe_unset)
   mine.maybe_unset.extend(mine.variables.keys().filter(name => not theirs.variables.has(name)))
   var disputed = List<(Text, Value, Value)>()

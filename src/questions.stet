@@ -1,8 +1,12 @@
 // Gives each of the script's questions a name of its own.
 import ./names
-import ./outline { Asking, Entry, Place }
+import ./outline { Asking, Entry, Place, Step }
 
-pub type Questions { names: Map<Place, Text> = Map(), taken: Set<Text> = Set() }
+pub type Questions {
+  names: Map<Place, Text> = Map(),
+  taken: Set<Text> = Set(),
+  repeating: Set<List<Step>> = Set(),
+}
   // No two questions have the same name, so one's answer can't be given to the other.
   claim every place, name in @names {
     @taken.has(name)
@@ -31,7 +35,8 @@ fn Questions.name(edit self, place: Place, preferred: Str) {
 
 fn Questions.add(edit self, entries: [Entry]) {
   for entry in entries {
-    if entry is :question(asking) { @name(asking.place, preferred_name(asking)) }
+    if entry is :question(asking) { @name(@locate(asking.place).0, preferred_name(asking)) }
+    if entry is :recursion(_, steps) { @repeating.add(@locate(Place { steps, site: 0 }).0.steps) }
     @add(entry.children())
   }
 }
@@ -42,7 +47,27 @@ pub fn Questions.new(entries: [Entry]) -> Questions {
   questions
 }
 
-// The column that answers the question at this place.
-pub fn Questions.column(self, place: Place) -> Text? { @names.get(place) }
+// Splits a place into what's the same each time that its question is asked, and the rounds.
+fn Questions.locate(self, place: Place) -> (Place, List<Int>) {
+  var steps = List<Step>(), rounds = List<Int>()
+  for step in place.steps {
+    steps.push(Step { ..step, round: 0 })
+    if @repeating.has(steps) { rounds.push(step.round) }
+  }
 
-pub fn Questions.has_column(self, column: Str) -> Bool { @taken.has(column) }
+  (Place { steps, site: place.site }, rounds)
+}
+
+// The column that answers the question at this place.
+pub fn Questions.column(self, place: Place) -> Text? {
+  (fixed, rounds) = @locate(place)
+  names.column(try @names.get(fixed), rounds)
+}
+
+// The question's name, with #N for each number that its columns may have.
+pub fn Questions.pattern(self, place: Place) -> Text? {
+  (fixed, rounds) = @locate(place)
+  "{try @names.get(fixed)}{"#N".repeat(rounds.size)}"
+}
+
+pub fn Questions.has_column(self, column: Str) -> Bool { @taken.has(column.cut('#').0) }

@@ -28,6 +28,10 @@ pub type Route { pub readonly machine: read Machine, pub readonly replies: List<
 
 pub fn Route.new(machine: Machine) -> Route { Route { machine } }
 
+pub fn Route.has_answered(self, column: Str) -> Bool {
+  @replies.any(each => each.question.column == column)
+}
+
 pub fn Route.answer(edit self, question: Question) -> Reply {
   claim succeeds
     == (@machine.answers.get(question.column) is some(cell)

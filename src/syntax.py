@@ -5,9 +5,11 @@ import itertools
 import re
 import sys
 import warnings
+from typing import NamedTuple
 
-from stet import (Action, Application, Assignment, BadScript, Branch, Node, Script, Source, Unknown,
-                  Value, Variable)
+import scopes
+from stet import (Action, Application, Assignment, BadScript, Branch, Effects, Function, Node,
+                  Parameters, Script, Source, Unknown, Value, Variable)
 
 warnings.simplefilter("ignore")
 sys.setrecursionlimit(5000)  # Each `elif` is a level deeper than the last.
@@ -21,6 +23,9 @@ OPERATORS = {
     ast.Eq: "eq", ast.NotEq: "ne", ast.Lt: "lt", ast.LtE: "le", ast.Gt: "gt", ast.GtE: "ge",
     ast.In: "in", ast.NotIn: "in", ast.Is: "is", ast.IsNot: "is",
 }
+OPPOSITES = {
+    ast.Eq: ast.NotEq, ast.NotEq: ast.Eq, ast.In: ast.NotIn, ast.NotIn: ast.In, ast.Is: ast.IsNot, ast.IsNot: ast.Is,
+}
 
 
 class Unsupported(Exception):
@@ -32,8 +37,24 @@ def source(node):
     return Source(node.lineno, text if len(text) <= 100 else text[:99] + "…")
 
 
+def opposite(node):
+    match node:
+        case ast.UnaryOp(ast.Not(), operand):
+            return source(operand).text
+        case ast.Compare(left, [op], right) if type(op) in OPPOSITES:
+            return source(ast.copy_location(ast.Compare(left, [OPPOSITES[type(op)]()], right), node)).text
+        case ast.Name() | ast.Call():
+            return f"not {source(node).text}"
+    return f"not ({source(node).text})"
+
+
 def is_starred(node):
     return isinstance(node, ast.Starred)
+
+
+class Scope(NamedTuple):
+    locals: set
+    globals: set
 
 
 class Translator(ast.NodeVisitor):
@@ -41,9 +62,14 @@ class Translator(ast.NodeVisitor):
         self.silent_modules = {*sys.stdlib_module_names, *silent_modules}
         self.numbers = itertools.count(1)
         self.nodes = [Node.constant(Value.nothing)]
+        self.functions = []
+        self.scopes = []  # of the functions around the current node, innermost first
 
     def generic_visit(self, node):
-        raise Unsupported
+        """An expression with no translation is treated as a call of a function with no body."""
+        if not isinstance(node, ast.expr):
+            raise Unsupported
+        return self.apply(node, Action.call, [self.define_opaque(node, source(node).text)])
 
     def block(self, statements):
         return self.sequence(*[self.statement(each) for each in statements], NOTHING)
@@ -78,12 +104,20 @@ class Translator(ast.NodeVisitor):
         return nodes[0] if len(nodes) == 1 else self.add(Node.sequence(list(nodes)))
 
     def variable(self, name):
-        return Variable(name, 0, name in BUILTINS)
+        for hops, scope in enumerate(self.scopes):
+            if name in scope.globals:
+                break
+            if name in scope.locals:
+                return Variable(name, hops, False)
+        return self.global_variable(name)
+
+    def global_variable(self, name):
+        return Variable(name, len(self.scopes), name in BUILTINS)
 
     def temporary(self, value, node):
         """Returns a node that saves the value, and one that reads it back."""
         variable = Variable(f"${next(self.numbers)}", 0, False)
-        return self.add(Node.assign(Assignment(variable, value))), self.add(Node.variable(variable, source(node)))
+        return self.add(Node.assign(Assignment(source(node), variable, value))), self.add(Node.variable(variable, source(node)))
 
     def apply(self, node, action, operands, keywords=(), is_spread=False):
         site = next(self.numbers)
@@ -93,7 +127,7 @@ class Translator(ast.NodeVisitor):
         return self.apply(node, Action.operator(name), operands)
 
     def branch(self, node, test, then, otherwise):
-        return self.add(Node.branch(Branch(source(node), test, then, otherwise)))
+        return self.add(Node.branch(Branch(source(node), opposite(node), test, then, otherwise)))
 
     def test(self, node):
         """Gives True or False, so that `unknown and False` is known to be false."""
@@ -212,12 +246,12 @@ class Translator(ast.NodeVisitor):
 
     # Assignments
 
-    def assign(self, name, value):
-        return self.add(Node.assign(Assignment(self.variable(name), value)))
+    def assign(self, node, name, value):
+        return self.add(Node.assign(Assignment(source(node), self.variable(name), value)))
 
     def store(self, target, value):
         if isinstance(target, ast.Name):
-            return self.assign(target.id, value)
+            return self.assign(target, target.id, value)
 
         save, saved = self.temporary(value, target)  # Python works out the value before the target.
         match target:
@@ -260,6 +294,70 @@ class Translator(ast.NodeVisitor):
             raise Unsupported
         return self.sequence(*(self.operate(each, "delitem", self.visit(each.value), self.visit(each.slice)) for each in node.targets))
 
+    # Functions
+
+    def effects(self, node):
+        inside = list(ast.walk(node))
+        reads = [self.variable(name) for name in sorted(scopes.free_names([node]))]
+        walruses = {each.target.id for each in scopes.same_scope([node]) if isinstance(each, ast.NamedExpr)}
+        writes = [self.global_variable(name) for name in sorted(scopes.declared(inside, ast.Global))]
+        writes += [self.variable(name) for name in sorted(scopes.declared(inside, ast.Nonlocal) | walruses)]
+        return Effects(reads, writes, self.library_names(inside))
+
+    def library_names(self, nodes):
+        """Such as sys.stdin, whichever name sys was imported under."""
+        names = {ast.unparse(each) for each in nodes if isinstance(each, ast.Attribute) and isinstance(each.value, ast.Name)}
+        names |= {f"sys.{each.attr}" for each in nodes if isinstance(each, ast.Attribute) and each.attr in ("stdin", "exit")}
+        for each in nodes:
+            if isinstance(each, (ast.Import, ast.ImportFrom)):
+                prefix = f"{each.module}." if isinstance(each, ast.ImportFrom) else ""
+                modules = [prefix + alias.name for alias in each.names]
+                names |= {name if self.is_silent(name) else "__import__" for name in modules}
+        return sorted(names)
+
+    def define_opaque(self, node, name):
+        self.functions.append(Function(name, Parameters([], [], None, []), None, self.effects(node), False))
+        return self.add(Node.define(len(self.functions) - 1, []))
+
+    def define(self, node, name):
+        arguments, inside = node.args, list(scopes.same_scope(scopes.body_of(node)))
+        positional = [each.arg for each in arguments.posonlyargs + arguments.args]
+        keyword_only = [each.arg for each in arguments.kwonlyargs]
+        defaults = dict(zip(positional[len(positional) - len(arguments.defaults):], arguments.defaults))
+        defaults |= {name: value for name, value in zip(keyword_only, arguments.kw_defaults) if value}
+        parameters = Parameters(positional, keyword_only, arguments.vararg and arguments.vararg.arg, list(defaults))
+
+        body, defined_before = None, len(self.functions)
+        is_generator = any(isinstance(each, (ast.Yield, ast.YieldFrom)) for each in inside)
+        if not (is_generator or arguments.kwarg or isinstance(node, ast.AsyncFunctionDef)):
+            self.scopes.insert(0, Scope(scopes.local_names(node), scopes.declared(inside, ast.Global)))
+            body = self.visit(node.body) if isinstance(node, ast.Lambda) else self.block(node.body)
+            self.scopes.pop(0)
+
+        makes_closures = len(self.functions) > defined_before
+        values = [self.visit(each) for each in defaults.values()]
+        self.functions.append(Function(name, parameters, body, self.effects(node), makes_closures))
+        return self.add(Node.define(len(self.functions) - 1, values))
+
+    def visit_Lambda(self, node):
+        return self.define(node, "lambda")
+
+    def visit_FunctionDef(self, node):
+        function = self.define(node, node.name)
+        for decorator in reversed(node.decorator_list):
+            function = self.apply(decorator, Action.call, [self.visit(decorator), function])
+        return self.assign(node, node.name, function)
+
+    visit_AsyncFunctionDef = visit_FunctionDef
+
+    def visit_ClassDef(self, node):
+        definition = self.assign(node, node.name, self.define_opaque(node, node.name))
+        runs_code = node.decorator_list or any(isinstance(each, ast.Call) for each in scopes.same_scope(node.body))
+        return self.apply(node, Action.call, [definition]) if runs_code else definition
+
+    def visit_Return(self, node):
+        return self.add(Node.returns(self.visit(node.value) if node.value else NOTHING, source(node)))
+
     # Other statements
 
     def visit_Expr(self, node):
@@ -268,24 +366,28 @@ class Translator(ast.NodeVisitor):
     def visit_Pass(self, node):
         return NOTHING
 
+    visit_Global = visit_Nonlocal = visit_Pass
+
     def visit_If(self, node):
         return self.branch(node.test, self.test(node.test), self.block(node.body), self.block(node.orelse))
 
+    def is_silent(self, module):
+        return module.partition(".")[0] in self.silent_modules
+
     def load_module(self, node, module):
-        is_silent = module.partition(".")[0] in self.silent_modules
-        return NOTHING if is_silent else self.add(Node.unfollowable(source(node)))
+        return NOTHING if self.is_silent(module) else self.add(Node.unfollowable(source(node)))
 
     def visit_Import(self, node):
         steps = []
         for each in node.names:
             module = each.name if each.asname else each.name.partition(".")[0]
-            steps += [self.load_module(node, each.name), self.assign(each.asname or module, self.named(module))]
+            steps += [self.load_module(node, each.name), self.assign(node, each.asname or module, self.named(module))]
         return self.sequence(*steps)
 
     def visit_ImportFrom(self, node):
         if node.level or node.names[0].name == "*":
             raise Unsupported
-        stores = [self.assign(each.asname or each.name, self.named(f"{node.module}.{each.name}")) for each in node.names]
+        stores = [self.assign(node, each.asname or each.name, self.named(f"{node.module}.{each.name}")) for each in node.names]
         return self.sequence(self.load_module(node, node.module), *stores)
 
 
@@ -294,7 +396,7 @@ def parse(source, silent_modules):
         tree = ast.parse(bytes(source))
         compile(tree, "script", "exec", dont_inherit=True)  # This finds errors such as a stray `break`.
         translator = Translator(silent_modules)
-        return Script(translator.block(tree.body), translator.nodes)
+        return Script(translator.block(tree.body), translator.nodes, translator.functions)
     except SyntaxError as error:
         raise BadScript(error.lineno or None, error.msg)
     except ValueError as error:

@@ -11,7 +11,7 @@ pub data Variable {
   is_builtin: Bool,  // whether the name means something even if it's never assigned
 }
 
-pub data Assignment { target: Variable, value: NodeId }
+pub data Assignment { source: Source, target: Variable, value: NodeId }
 
 pub data Application {
   site: Int,  // tells it from every other place in the script
@@ -22,7 +22,31 @@ pub data Application {
   is_spread: Bool,       // whether the second operand is a tuple of all the positional arguments
 }
 
-pub data Branch { source: Source, test: NodeId, then: NodeId, otherwise: NodeId }
+// `opposite` is the text of the condition, negated.
+pub data Branch { source: Source, opposite: Text, test: NodeId, then: NodeId, otherwise: NodeId }
+
+// What a function could do, for when it's called by code that isn't walked through. The variables
+// are as seen from where it's defined.
+pub data Effects {
+  reads: List<Variable>,
+  writes: List<Variable>,
+  library_names: List<Text>,  // all that may be one, such as sys.stdin
+}
+
+pub data Parameters {
+  positional: List<Text>,
+  keyword_only: List<Text>,
+  rest: Text?,            // as in *args
+  defaulted: List<Text>,  // in the order of a Closure's defaults
+}
+
+pub data Function {
+  name: Text,
+  parameters: Parameters,
+  body: NodeId?,  // none for what can't be walked through, such as a class or a generator
+  effects: Effects,
+  makes_closures: Bool,
+}
 
 pub type Node =
   | constant(Value)
@@ -32,9 +56,11 @@ pub type Node =
   | apply(Application)
   | truth(NodeId, Source)
   | branch(Branch)
+  | define(function: Size, defaults: List<NodeId>)
+  | returns(NodeId, Source)
   | unfollowable(Source)  // something that might ask questions of its own
 
-pub data Script { body: NodeId, nodes: List<Node> }
+pub data Script { body: NodeId, nodes: List<Node>, functions: List<Function> }
 pub data BadScript { line: Int?, problem: Text }
 
 pub port Parser {

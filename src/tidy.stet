@@ -1,10 +1,18 @@
 // Cuts an outline down to its questions and what decides whether they're asked.
-import ./outline { Entry, Fork }
+import ./outline { Call, Entry, Fork, Jump, any_within }
+
+// Whether a `return` among the entries leaves the function that they're in.
+fn has_return(entries: [Entry]) -> Bool {
+  entries.any(
+    entry => entry is :jump(:returns) or entry is not :call(_) and has_return(entry.children())
+  )
+}
 
 fn always_jumps(entries: [Entry]) -> Bool {
   match entries.last() {
-    some(:ends(_)) => true
+    some(:jump(_)) => true
     some(:fork(fork)) => always_jumps(fork.then) and always_jumps(fork.otherwise)
+    some(:call(call)) => always_jumps(call.entries) and not has_return(call.entries)
     else => false
   }
 }
@@ -26,23 +34,39 @@ fn nested(entries: [Entry]) -> List<Entry> {
   copy entries
 }
 
-// `is_last` says that the script has nothing left to ask after these entries.
-fn trimmed(entries: [Entry], is_last: Bool) -> List<Entry> {
+// A call is shown as what's in it, unless a `return` needs to say what it leaves.
+fn trimmed_call(call: Call, idle: [Jump]) -> List<Entry> {
+  entries = trimmed(call.entries, idle.filter(jump => jump == :ends) + [:returns])
+  matters = any_within(entries, entry => match entry {
+    :question(_) | :unfollowable(_) | :jump(:ends | :crashes) => true
+    :recursion(name, _) => name != call.name
+    else => false
+  })
+
+  if not matters { return [] }
+  is_named = has_return(entries)
+    or any_within(entries, entry => entry is :recursion(name, _) and name == call.name)
+  if is_named { [:call(Call { ..call, entries })] } else { entries }
+}
+
+// `idle` has the jumps that would skip nothing if they came at the end of these entries.
+fn trimmed(entries: [Entry], idle: [Jump]) -> List<Entry> {
   var kept = List<Entry>()  // in reverse
   for entry in reverse nested(entries) {
-    nothing_follows = is_last and kept.is_empty()
+    idle_here: [Jump] = if kept.is_empty() { idle } else { [] }
     match entry {
-      :ends(is_clean) => if not (is_clean and nothing_follows) { kept.push(entry) }
+      :jump(jump) => if not idle_here.has(jump) { kept.push(entry) }
       :fork(fork) => {
-        then = trimmed(fork.then, nothing_follows)
-        otherwise = trimmed(fork.otherwise, nothing_follows)
+        then = trimmed(fork.then, idle_here)
+        otherwise = trimmed(fork.otherwise, idle_here)
         if then.size + otherwise.size > 0 { kept.push(:fork(Fork { ..fork, then, otherwise })) }
       }
-      :question(_) | :unfollowable(_) => kept.push(entry)
+      :call(call) => kept.append(trimmed_call(call, idle_here).reversed())
+      :question(_) | :recursion(_, _) | :unfollowable(_) => kept.push(entry)
     }
   }
 
   kept.reversed()
 }
 
-pub fn tidy(entries: [Entry]) -> List<Entry> { trimmed(entries, is_last: true) }
+pub fn tidy(entries: [Entry]) -> List<Entry> { trimmed(entries, [:ends]) }

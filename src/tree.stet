@@ -1,7 +1,7 @@
 // Draws the question tree.
 import json
 import printf
-import ./outline { Entry, Fork }
+import ./outline { Doubt, Entry, Fork, Jump }
 import ./questions { Questions }
 import ./tidy { tidy }
 import ./values { Source }
@@ -18,13 +18,14 @@ fn unknowable(origin: Source?) -> Text {
 }
 
 fn Drawing.fork(edit self, depth: Int, fork: Fork, keyword: Str) {
-  note = "(line {fork.source.line}){unknowable(fork.origin)}"
+  Doubt { source, origin, opposite } = fork.doubt
+  note = "(line {source.line}){unknowable(origin)}"
   if fork.then.is_empty() {
-    @line(depth, "{keyword} not ({fork.source.text}):  {note}")
+    @line(depth, "{keyword} {opposite else "not ({source.text})"}:  {note}")
     return @entries(depth + 1, fork.otherwise)
   }
 
-  @line(depth, "{keyword} {fork.source.text}:  {note}")
+  @line(depth, "{keyword} {source.text}:  {note}")
   @entries(depth + 1, fork.then)
   match fork.otherwise {
     [] => {}
@@ -36,15 +37,26 @@ fn Drawing.fork(edit self, depth: Int, fork: Fork, keyword: Str) {
   }
 }
 
+table jump_text(jump: Jump) -> Str {
+  :returns => "return"
+  :ends    => "the script ends"
+  :crashes => "the script fails"
+}
+
 fn Drawing.entries(edit self, depth: Int, entries: [Entry]) {
   for entry in entries {
     match entry {
       :question(asking) => {
-        column = @questions.column(asking.place) else panic("every question has a name")
+        column = @questions.pattern(asking.place) else panic("every question has a name")
         @line(depth, "? {column}  {json.quote(asking.wording)}  (line {asking.line})")
       }
       :fork(fork) => @fork(depth, fork, "if")
-      :ends(is_clean) => @line(depth, if is_clean { "the script ends" } else { "the script fails" })
+      :call(call) => {
+        @line(depth, "in {call.name}():")
+        @entries(depth + 1, call.entries)
+      }
+      :recursion(name, _) => @line(depth, "go through {name}() again")
+      :jump(jump) => @line(depth, jump_text(jump))
       :unfollowable(source) => @line(depth, "can't follow {source.text}  (line {source.line})")
     }
   }

@@ -17,13 +17,13 @@ test "each question is under the conditions that lead to it" {
     """
   expect tree_of(script) == """
     ? powers_on  "Powers on? [y/n] "  (line 2)
-    if not (input('Powers on? [y/n] ') != 'y'):  (line 2)
+    if input('Powers on? [y/n] ') == 'y':  (line 2)
       ? kind  "Kind: "  (line 4)
       if kind == 'ssd':  (line 5)
         ? notes  "Notes: "  (line 5)
       else if kind == 'hdd':  (line 6)
         ? notes_2  "Notes: "  (line 6)
-      else if not (kind == 'none'):  (line 7)
+      else if kind != 'none':  (line 7)
         the script fails
       if os.path.exists('/dev/sr0'):  (line 9)  [unknowable: os.path.exists('/dev/sr0'), line 9]
         ? is_the_tray_empty  "> "  (line 11)

@@ -17,7 +17,7 @@ pub data Unknown {
   callables: List<Value> = [],
 }
 
-pub data Closure { function: Int, scope: Int }
+pub data Closure { function: Size, scope: Int, defaults: List<Value> }
 
 pub type Value =
   | nothing

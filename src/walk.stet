@@ -5,13 +5,13 @@
 import ./answers { Machine }
 import ./library
 import ./memory { Memory, Scope, module_scope }
-import ./outline { Asking, Entry, Fork, Place }
+import ./outline { Asking, Call, Doubt, Entry, Fork, Place, Step }
 import ./questions { Questions }
 import ./route { Ending, Obstacle, Plan, Question, Refusal, Route }
-import ./syntax { Application, Assignment, Branch, NodeId, Script, Variable }
-import ./values { Operation, Python, Raised, Source, Unknown, Value }
+import ./syntax { Application, Assignment, Branch, NodeId, Parameters, Script, Variable }
+import ./values { Closure, Operation, Python, Raised, Source, Unknown, Value }
 
-part walk_operations, walk_questions
+part walk_functions, walk_operations, walk_questions
 
 // The script's state on one way through it.
 type World { memory: Memory = Memory {}, heading: Text? = none }
@@ -26,16 +26,16 @@ type Leg { arrival: Arrival?, entries: List<Entry> }
 // The way that's being walked has jumped elsewhere, so it doesn't reach the end of the node.
 type Diverted {}
 
+type Target = caller | handler(Raised)
+
 // A way that has jumped, and is waiting for the walk to reach the place where it lands.
 type Exit {
-  raised: Raised,
+  target: Target,
+  arrival: Arrival,
   source: Source,
   origin: Source?,  // what decides whether it's taken
   is_conditional: Bool,
 }
-
-// A condition that isn't known, on the way to where the walk is now.
-type Doubt { source: Source, origin: Source? }
 
 type Planning { questions: read Questions, route: Route, obstacle: Obstacle? = none }
 
@@ -45,7 +45,10 @@ type Walker {
   world: World,
   scope: Int = module_scope,
   next_id: Int = module_scope + 1,
-  doubts: List<Doubt> = [],
+  steps: List<Step> = [],
+  frames: List<Frame> = [],
+  effort: Int = 0,
+  doubts: List<Doubt> = [],  // the conditions around the walk
   exits: List<Exit> = [],
   entries: List<Entry> = [],
 }
@@ -73,13 +76,17 @@ fn Walker.finish(edit self, body: NodeId) -> Ending {
   if @planning?.obstacle is some(obstacle) { return :stopped(obstacle) }
 
   // A failure that only some ways lead to is down to something unknowable, not to the answers.
-  can_succeed = reaches_end or @exits.any(exit => exit.raised.is_clean_exit)
-  failure = @exits.last_where(exit => {
-    not exit.raised.is_clean_exit and not (exit.is_conditional and can_succeed)
-  }) else return :complete
+  can_succeed = reaches_end or @exits.any(exit => exit.target.is_clean_exit())
+  for exit in reverse @exits {
+    :handler(raised) = exit.target else panic("any other jump has landed")
+    if raised.is_clean_exit or exit.is_conditional and can_succeed { continue }
+    return :refused(:script_fails(exit.source.line, raised))
+  }
 
-  :refused(:script_fails(failure.source.line, failure.raised))
+  :complete
 }
+
+fn Target.is_clean_exit(self) -> Bool { self is :handler(raised) and raised.is_clean_exit }
 
 fn Walker.run(edit self, id: NodeId) -> Value {
   script = @script
@@ -95,18 +102,33 @@ fn Walker.run(edit self, id: NodeId) -> Value {
     :apply(application) => @apply(application)
     :truth(node, source) => @truth(@run(node), source)
     :branch(branch) => @branch(branch)
+    :define(function, defaults) => {
+      :closure(Closure { function, scope: @scope, defaults: @run_all(defaults) })
+    }
+    :returns(node, source) => @jump(:caller, @run(node), source)
     :unfollowable(source) => @lose_track(source)
   }
 }
 
+fn Walker.run_all(edit self, nodes: [NodeId]) -> List<Value> {
+  var values = List<Value>()
+  for node in nodes { values.push(@run(node)) }
+  values
+}
+
 fn Walker.take_world(edit self) -> World { replace(edit @world, World {}) }
 
-// Walks a node from the current world, which it uses up.
-fn Walker.follow(edit self, id: NodeId) -> Leg {
+// Walks a part of the script from the current world, which it uses up.
+fn Walker.leg(edit self, walk: fn(edit Walker) -> Value fails Diverted | Refusal) -> Leg {
   outer = replace(edit @entries, [])
-  arrival: Arrival? = (Arrival { value: @run(id), world: @take_world() }) catch Diverted {} { none }
+  arrival: Arrival? = (Arrival { value: walk(edit self), world: @take_world() }) catch Diverted {} {
+    none
+  }
+
   Leg { arrival, entries: replace(edit @entries, outer) }
 }
+
+fn Walker.follow(edit self, id: NodeId) -> Leg { @leg(walker => walker.run(id)) }
 
 // Carries on from where several ways meet. `origin` is what decides between them.
 fn Walker.meet(edit self, take arrivals: List<Arrival>, origin: Source?) -> Value {
@@ -129,33 +151,72 @@ fn Walker.branch(edit self, branch: Branch) -> Value {
   }
 
   origin = @world.memory.reach([test]).summary.origin
+  doubt = Doubt { source: branch.source, origin, opposite: branch.opposite }
+  @fork(doubt, (walker, holds) => walker.run(if holds { branch.then } else { branch.otherwise }))
+}
+
+// Walks both sides of a condition that isn't known.
+fn Walker.fork(
+  edit self,
+  doubt: Doubt,
+  side: fn(edit Walker, Bool) -> Value fails Diverted | Refusal,
+) -> Value {
   before = copy @world
-  @doubts.push(Doubt { source: branch.source, origin })
-  then = @follow(branch.then)
+  @doubts.push(doubt)
+  then = @leg(walker => side(edit walker, true))
   @world = before
-  otherwise = @follow(branch.otherwise)
+  otherwise = @leg(walker => side(edit walker, false))
   _ = @doubts.pop()
-  source = branch.source
-  @entries.push(:fork(Fork { source, origin, then: then.entries, otherwise: otherwise.entries }))
-  @meet([take then.arrival, take otherwise.arrival].filter_map(each => each), origin)
+  @entries.push(:fork(Fork { doubt, then: then.entries, otherwise: otherwise.entries }))
+  @meet([take then.arrival, take otherwise.arrival].filter_map(each => each), doubt.origin)
 }
 
-// What outside the script decides whether the walk gets here, leaving out the first `skipped`
-// exits.
-fn Walker.origin(self, skipped: Int = 0) -> Source? {
-  if @doubts.first_where(doubt => doubt.origin is not none) is some(doubt) { return doubt.origin }
-  @exits[skipped..].first_where(exit => exit.origin is not none)?.origin
+fn origin_of(exits: [Exit]) -> Source? {
+  exits.first_where(exit => exit.origin is not none)?.origin
 }
 
-fn Walker.throw(edit self, raised: Raised, source: Source) -> never {
-  @entries.push(:ends(raised.is_clean_exit))
-  origin = @origin(skipped: @exits.size)
-  @exits.push(Exit { raised, source, origin, is_conditional: not @doubts.is_empty() })
+// What outside the script decides whether the conditions around the walk hold.
+fn Walker.origin(self) -> Source? {
+  @doubts.first_where(doubt => doubt.origin is not none)?.origin
+}
+
+fn Walker.jump(edit self, take target: Target, take value: Value, source: Source) -> never {
+  @entries.push(:jump(match target {
+    :caller => :returns
+    :handler(raised) => if raised.is_clean_exit { :ends } else { :crashes }
+  }))
+
+  arrival = Arrival { world: @take_world(), value }
+  is_conditional = not @doubts.is_empty()
+  @exits.push(Exit { target, arrival, source, origin: @origin(), is_conditional })
   fail Diverted {}
 }
 
+fn Walker.throw(edit self, take raised: Raised, source: Source) -> never {
+  @jump(:handler(raised), :nothing, source)
+}
+
+// Carries on from `arrival` and from the exits since `mark` that were heading for `target`.
+fn Walker.land(edit self, mark: Int, target: Target, take arrival: Arrival?) -> Value {
+  origin = origin_of(@exits[mark..])
+  var arrivals = List<Arrival>()
+  if take arrival is some(last) { arrivals.push(last) }
+  for exit in take @exits.split_off(mark) {
+    if exit.target == target {
+      arrivals.push(exit.arrival)
+    } else {
+      // It's only taken if the ones that land here aren't.
+      @exits.push(Exit { ..exit, origin: exit.origin else origin })
+    }
+  }
+
+  @meet(arrivals, origin)
+}
+
 fn Walker.load(edit self, variable: Variable, source: Source) -> Value {
-  scope = @world.memory.scope(@scope)
+  scope = @world.memory.scope(@world.memory.outer_scope(@scope, variable.hops))
+  if scope.volatile.has(variable.name) { return :unknown(Unknown { origin: source }) }
+
   value = scope.variables.get(variable.name) else {
     if variable.is_builtin { return @named(variable.name, source) }
     @throw(error("NameError", "name '{variable.name}' is not defined"), source)
@@ -174,7 +235,10 @@ fn error(class: Str, message: Str) -> Raised {
 
 fn Walker.assign(edit self, assignment: Assignment) -> Value {
   value = @run(assignment.value)
-  @bind(@scope, assignment.target.name, value)
+  target = assignment.target
+  scope = @world.memory.outer_scope(@scope, target.hops)
+  if @world.memory.scope(scope).exposed.has(target.name) { @release([value], assignment.source) }
+  @bind(scope, target.name, value)
   value
 }
 

@@ -8,7 +8,7 @@ fn describe(entries: [Entry], mark: Str) -> List<Text> {
   entries.flat_map(entry => match entry {
     :question(asking) => ["{mark}{asking.wording}"]
     :unfollowable(source) => ["lost: {source.text}"]
-    :fork(Fork { origin: some(_), .. }) => describe(entry.children(), "!")
+    :fork(fork) if fork.doubt.origin is not none => describe(entry.children(), "!")
     else => describe(entry.children(), mark)
   })
 }

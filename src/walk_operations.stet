@@ -2,8 +2,7 @@
 part of walk
 
 fn Walker.apply(edit self, at: Application) -> Value {
-  var operands = List<Value>()
-  for node in at.operands { operands.push(@run(node)) }
+  operands = @run_all(at.operands)
   if at.is_spread and operands[1] is not :tuple(_) { return @call_unseen(operands, at.source) }
 
   operation = Operation {
@@ -78,7 +77,8 @@ fn Walker.call(edit self, operation: Operation, at: Application) -> Value {
         @lose_track(at.source)
       :other => @compute(operation, at.source)
     }
-    :unknown(_) | :closure(_) => @call_unseen(operation.operands, at.source)
+    :closure(closure) => @call_closure(closure, operation, at)
+    :unknown(unknown) => @call_any(unknown.callables, unknown.origin, operation, at)
     else => @compute(operation, at.source)
   }
 }
@@ -152,13 +152,4 @@ fn Walker.call_outside(edit self, name: Str, arguments: [Value], source: Source)
 fn Walker.call_unseen(edit self, values: [Value], source: Source) -> Value {
   @release(values, source)
   :unknown(Unknown { origin: source })
-}
-
-// Hands values to code that isn't walked through, which may change them or call them.
-fn Walker.release(edit self, values: [Value], source: Source) {
-  for callable in @world.memory.forget(values, source).callables {
-    if callable is :named(name) and library.role(name) is :asks | :unfollowable {
-      _ = @lose_track(source)
-    }
-  }
 }

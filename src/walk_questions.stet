@@ -27,13 +27,19 @@ fn Walker.print(edit self, arguments: [Value]) {
 
 // Why the walk may or may not get here. It's none if every way through the script does.
 fn Walker.uncertainty(self) -> Source? {
-  @origin() else @doubts.first()?.source else @exits.first()?.source
+  @origin() else origin_of(@exits) else @doubts.first()?.source else @exits.first()?.source
 }
 
 fn Walker.ask(edit self, prompt: Value, at: Application) -> Value {
   wording = @wording(prompt, at.source)
   heading = @world.heading.take()
-  asking = Asking { place: Place { site: at.site }, line: at.source.line, wording, heading }
+  asking = Asking {
+    place: Place { steps: @steps, site: at.site },
+    line: at.source.line,
+    wording,
+    heading,
+  }
+
   if @planning is not none { return :text(@answer(asking, at.source)) }
 
   @entries.push(:question(asking))
@@ -46,6 +52,9 @@ fn Walker.answer(edit self, asking: Asking, source: Source) -> Text {
   edit planning = @planning else panic("only a plan has answers")
   if planning.obstacle is some(obstacle) { @stop(obstacle) }
   column = planning.questions.column(asking.place) else @stop(:unfollowable(source))
+
+  // The map didn't foresee that this question would come up twice.
+  if planning.route.has_answered(column) { @stop(:unfollowable(source)) }
   planning.route.answer(Question { column, wording: asking.wording, line: asking.line })
 }
 

@@ -1,0 +1,209 @@
+// Calls of the script's own functions.
+part of walk
+
+// These keep a walk short. Past either, a call is treated as code that can't be walked through.
+const max_call_depth = 100
+const max_effort = 20_000  // calls and rounds of loops
+
+// A call that's being walked through.
+type Frame {
+  closure: Closure,
+  steps: List<Step>,
+  recursions: List<Recursion> = [],  // the calls of itself that the map has met
+}
+
+type Recursion { world: World, arguments: Map<Text, Value> }
+
+// Gives each parameter its value, or returns none if the call doesn't fit.
+fn match_arguments(
+  parameters: Parameters,
+  defaults: [Value],
+  call: Operation,
+) -> Map<Text, Value>? {
+  first_keyword = call.operands.size - call.keywords.size
+  positional = call.operands[1..first_keyword]
+  count = min(positional.size, parameters.positional.size)
+  names = parameters.positional + parameters.keyword_only
+  var values = Map<Text, Value>()
+  for at in 0..count { values[names[at]] = positional[at] }
+  for at, keyword in call.keywords {
+    if values.has(keyword) or not names.has(keyword) { return none }
+    values[keyword] = call.operands[first_keyword + at]
+  }
+
+  for at, name in parameters.defaulted { _ = values.get_or_insert(name, defaults[at]) }
+  if values.size < names.size { return none }
+
+  match parameters.rest {
+    some(rest) => values[rest] = :tuple(copy positional[count..])
+    none => if count < positional.size { return none }
+  }
+
+  values
+}
+
+fn Walker.call_closure(
+  edit self,
+  closure: Closure,
+  operation: Operation,
+  at: Application,
+) -> Value {
+  script = @script
+  function = script.functions[closure.function]
+  @effort += 1
+  if function.body is none or @frames.size >= max_call_depth or @effort > max_effort {
+    return @call_unseen(operation.operands, at.source)
+  }
+
+  arguments = match_arguments(function.parameters, closure.defaults, operation)
+    else @throw(error("TypeError", "wrong arguments for {function.name}()"), at.source)
+
+  // A function that calls itself asks the same questions again, as a loop does.
+  var steps = @steps + [Step { site: at.site, function: closure.function, round: 1 }]
+  if @frames.find_last_where(frame => frame.closure == closure) is some(earlier) {
+    steps = @frames[earlier].steps
+    if @planning is none {
+      @frames[earlier].recursions.push(Recursion { world: @world, arguments })
+      @entries.push(:recursion(function.name, steps))
+      return :unknown(Unknown {})
+    }
+
+    if @uncertainty() is not none { return @call_unseen(operation.operands, at.source) }
+    steps[steps.size - 1].round += 1
+  }
+
+  mark = @exits.size
+  frame = Frame { closure, steps }
+  leg = if @planning is none { @map_call(frame, arguments) } else { @enter(frame, arguments).0 }
+  @entries.push(:call(Call { name: function.name, entries: leg.entries }))
+  @land(mark, :caller, leg.arrival)
+}
+
+// Walks a function's body. Its `return`s are left among the exits.
+fn Walker.enter(edit self, frame: Frame, arguments: Map<Text, Value>) -> (Leg, List<Recursion>) {
+  script = @script
+  function = script.functions[frame.closure.function]
+  scope = @next_id
+  @next_id += 1
+  @world.memory.scopes[scope] = Scope { parent: frame.closure.scope }
+  for name, value in arguments { @bind(scope, name, value) }
+
+  mark = @exits.size
+  outer_steps = replace(edit @steps, frame.steps)
+  outer_scope = replace(edit @scope, scope)
+  @frames.push(frame)
+  var leg = @follow(function.body else panic("the caller has checked"))
+  finished = @frames.pop() else panic("it was pushed")
+  @scope = outer_scope
+  @steps = outer_steps
+
+  if not function.makes_closures {
+    if edit leg.arrival is some(arrival) { _ = arrival.world.memory.scopes.swap_remove(scope) }
+    for edit exit in @exits[mark..] { _ = exit.arrival.world.memory.scopes.swap_remove(scope) }
+  }
+
+  (leg, finished.recursions)
+}
+
+// If the function calls itself, this walks it a second time, with whatever a call of it changes
+// taken as unknown. That stands for all of the calls.
+fn Walker.map_call(edit self, frame: Frame, take arguments: Map<Text, Value>) -> Leg {
+  mark = @exits.size
+  before = copy @world
+  (leg, recursions) = @enter(frame, arguments)
+  if recursions.is_empty() { return leg }
+
+  @world = before
+  if leg.arrival is some(arrival) { @world.join(arrival.world, none) }
+  for exit in @exits.split_off(mark) { @world.join(exit.arrival.world, none) }
+  for recursion in recursions {
+    @world.join(recursion.world, none)
+    for name, value in recursion.arguments {
+      // A text is kept as it was first, since it may be the prompt that names the question.
+      edit first = arguments.get(name) else panic("every call has every parameter")
+      if first is not :text(_) { first = @world.memory.either(first, value, none) }
+    }
+  }
+
+  @enter(frame, arguments).0
+}
+
+// A call of a function that isn't known, such as one that a reply picks from a dict.
+fn Walker.call_any(
+  edit self,
+  callables: [Value],
+  origin: Source?,
+  operation: Operation,
+  at: Application,
+) -> Value {
+  [callable, ..] = callables else return @call_unseen(operation.operands[1..], at.source)
+  chosen = Operation {
+    action: :call,
+    keywords: copy operation.keywords,
+    operands: [callable] + operation.operands[1..],
+  }
+
+  if callables.size == 1 and origin is none { return @call(chosen, at) }
+
+  name: Text = match callable {
+    :closure(closure) => @script.functions[closure.function].name
+    :named(full_name) => full_name
+    else => panic("nothing else is callable")
+  }
+
+  source = Source { ..at.source, text: "{at.source.text} calls {name}" }
+  @fork(Doubt { source, origin }, (walker, holds) => {
+    if holds {
+      walker.call(chosen, at)
+    } else {
+      walker.call_any(callables[1..], origin, operation, at)
+    }
+  })
+}
+
+// Hands values to code that isn't walked through, which may change them or call them, now or later.
+fn Walker.release(edit self, values: [Value], source: Source) {
+  var callables = @world.memory.forget(values, source).callables, at = 0
+  while at < callables.size {
+    if callables[at] is :closure(closure) {
+      reached = @expose(copy closure)
+      for each in @world.memory.forget(reached, source).callables { callables.push_unique(each) }
+    }
+
+    at += 1
+  }
+
+  names = callables.filter_map(each => if each is :named(name) { copy name } else { none })
+  if names.any(name => library.role(name) is :asks | :unfollowable) { _ = @lose_track(source) }
+  if names.any(name => library.exits(name)) {
+    doubt = Doubt { source: Source { ..source, text: "{source.text} exits" }, origin: source }
+    _ = @fork(doubt, (walker, exits) => {
+      if exits { walker.throw(clean_exit(), source) }
+      :nothing
+    })
+  }
+}
+
+fn clean_exit() -> Raised {
+  Raised { classes: ["SystemExit", "BaseException"], message: "", is_clean_exit: true }
+}
+
+// Marks the variables that a function uses as open to it from now on, and returns what it can
+// reach.
+fn Walker.expose(edit self, closure: Closure) -> List<Value> {
+  script = @script
+  effects = script.functions[closure.function].effects
+  var reached = closure.defaults + effects.library_names.map(name => Value.named(name))
+  for variable in effects.reads + effects.writes {
+    edit scope = @world.memory.scope(@world.memory.outer_scope(closure.scope, variable.hops))
+    scope.exposed.add(variable.name)
+    if effects.writes.has(variable) { scope.volatile.add(variable.name) }
+    if scope.variables.get(variable.name) is some(value) {
+      reached.push(value)
+    } else if variable.is_builtin {
+      reached.push(:named(variable.name))
+    }
+  }
+
+  reached
+}
