@@ -139,6 +139,13 @@ fn Memory.join_scope(edit self, id: Int, theirs: Scope, origin: Source?) {
   }
 }
 
+// Whether joining has changed anything that an earlier memory had. What's been added since can only
+// be reached through such a change.
+pub fn Memory.differs_from(self, earlier: Memory) -> Bool {
+  earlier.objects.any((id, object) => @objects.get(id) != object)
+    or earlier.scopes.any((id, scope) => @scope(id) != scope)
+}
+
 // Afterwards this memory holds for both ways. `origin` is what decides between them.
 pub fn Memory.join(edit self, other: Memory, origin: Source?) {
   @join_objects(other, origin)

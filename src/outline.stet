@@ -1,8 +1,9 @@
 // What a walk through the whole script finds, in the script's order.
 import ./values { Source }
 
-// A call of one of the script's functions. If that calls itself, `round` counts the calls.
-pub data Step { site: Int, function: Int, round: Int }
+// A round of a loop, or else a call of a function, whose rounds are the calls that it makes of
+// itself. Rounds count from 1, and 0 stands for any of them.
+pub data Step { site: Int, function: Int?, round: Int }
 
 // Where a question is asked. A function's questions have a place for each call of it.
 pub data Place { steps: List<Step>, site: Int }
@@ -23,13 +24,20 @@ pub data Doubt {
 
 pub data Fork { doubt: Doubt, then: List<Entry>, otherwise: List<Entry> }
 
-pub type Jump = returns | ends | crashes
+pub type Jump = returns | breaks | continues | ends | crashes
 pub data Call { name: Text, entries: List<Entry> }
+
+pub type LoopKind =
+  | unrolled                  // The source tells its rounds, and each has questions of its own.
+  | repeats(origin: Source?)  // One round stands for them all.
+
+pub data Loop { source: Source, steps: List<Step>, kind: LoopKind, rounds: List<List<Entry>> }
 
 pub type Entry =
   | question(Asking)
   | fork(Fork)
   | call(Call)
+  | repeat(Loop)
   | recursion(name: Text, steps: List<Step>)  // The steps lead to the call that's made again.
   | jump(Jump)
   | unfollowable(Source)
@@ -38,6 +46,7 @@ pub fn Entry.children(self) -> List<Entry> {
   match self {
     :fork(fork) => fork.then + fork.otherwise
     :call(call) => call.entries
+    :repeat(repeat) => repeat.rounds.flat_map(round => round)
     :question(_) | :recursion(_, _) | :jump(_) | :unfollowable(_) => []
   }
 }

@@ -33,10 +33,18 @@ fn Questions.name(edit self, place: Place, preferred: Str) {
   @names[place] = name
 }
 
+// Notes that the last of these steps can have any number of rounds.
+fn Questions.add_repeating(edit self, steps: [Step]) {
+  last = steps.size - 1
+  outer = @locate(Place { steps: copy steps[..last], site: 0 }).0.steps
+  @repeating.add(outer + [Step { ..steps[last], round: 0 }])
+}
+
 fn Questions.add(edit self, entries: [Entry]) {
   for entry in entries {
     if entry is :question(asking) { @name(@locate(asking.place).0, preferred_name(asking)) }
-    if entry is :recursion(_, steps) { @repeating.add(@locate(Place { steps, site: 0 }).0.steps) }
+    if entry is :recursion(_, steps) { @add_repeating(steps) }
+    if entry is :repeat(repeat) and repeat.kind is not :unrolled { @add_repeating(repeat.steps) }
     @add(entry.children())
   }
 }
@@ -52,7 +60,11 @@ fn Questions.locate(self, place: Place) -> (Place, List<Int>) {
   var steps = List<Step>(), rounds = List<Int>()
   for step in place.steps {
     steps.push(Step { ..step, round: 0 })
-    if @repeating.has(steps) { rounds.push(step.round) }
+    if @repeating.has(steps) {
+      rounds.push(step.round)
+    } else if step.function is none {
+      steps[steps.size - 1] = step
+    }
   }
 
   (Place { steps, site: place.site }, rounds)

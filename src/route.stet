@@ -18,6 +18,7 @@ pub type Refusal =
   | missing(Question)
   | has_line_break(Question)
   | script_fails(line: Int, raised: Raised)
+  | never_ends
 
 pub type Ending = complete | stopped(Obstacle) | refused(Refusal)
 pub data Plan { replies: List<Answered>, ending: Ending }

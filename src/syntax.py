@@ -8,8 +8,8 @@ import warnings
 from typing import NamedTuple
 
 import scopes
-from stet import (Action, Application, Assignment, BadScript, Branch, Effects, Function, Node,
-                  Parameters, Script, Source, Unknown, Value, Variable)
+from stet import (Action, Application, Assignment, BadScript, Branch, Effects, Function, Iteration,
+                  Loop, Node, Parameters, Script, Source, Unknown, Value, Variable)
 
 warnings.simplefilter("ignore")
 sys.setrecursionlimit(5000)  # Each `elif` is a level deeper than the last.
@@ -33,7 +33,7 @@ class Unsupported(Exception):
 
 
 def source(node):
-    text = ast.unparse(node).strip().partition("\n")[0]
+    text = ast.unparse(node).strip().partition("\n")[0].removesuffix(":")
     return Source(node.lineno, text if len(text) <= 100 else text[:99] + "…")
 
 
@@ -64,6 +64,7 @@ class Translator(ast.NodeVisitor):
         self.nodes = [Node.constant(Value.nothing)]
         self.functions = []
         self.scopes = []  # of the functions around the current node, innermost first
+        self.on_break = NOTHING  # what a `break` has to do before it leaves the current loop
 
     def generic_visit(self, node):
         """An expression with no translation is treated as a call of a function with no body."""
@@ -293,6 +294,49 @@ class Translator(ast.NodeVisitor):
         if not all(isinstance(each, ast.Subscript) for each in node.targets):
             raise Unsupported
         return self.sequence(*(self.operate(each, "delitem", self.visit(each.value), self.visit(each.slice)) for each in node.targets))
+
+    # Loops
+
+    def loop(self, node, iteration, body):
+        return self.add(Node.repeat(Loop(next(self.numbers), source(node), iteration, body)))
+
+    def each(self, node, items, target, body):
+        item = Variable(f"${next(self.numbers)}", 0, False)
+        store = self.store(target, self.add(Node.variable(item, source(target))))
+        return self.loop(node, Iteration(items, item.name), self.sequence(store, body()))
+
+    def loop_with_else(self, node, make_loop):
+        outer = self.on_break
+        ran_out = Variable(f"${next(self.numbers)}", 0, False)
+        start, stop = (self.add(Node.assign(Assignment(source(node), ran_out, self.literal(each)))) for each in (True, False))
+        self.on_break = stop if node.orelse else NOTHING
+        try:
+            loop = make_loop()
+        finally:
+            self.on_break = outer
+        if not node.orelse:
+            return loop
+        condition = Source(node.lineno, "the loop runs out")
+        test = self.add(Node.variable(ran_out, condition))
+        otherwise = Branch(condition, "the loop is left early", test, self.block(node.orelse), NOTHING)
+        return self.sequence(start, loop, self.add(Node.branch(otherwise)))
+
+    def visit_For(self, node):
+        items = self.visit(node.iter)
+        return self.loop_with_else(node, lambda: self.each(node, items, node.target, lambda: self.block(node.body)))
+
+    def visit_While(self, node):
+        def make_loop():
+            leave = self.add(Node.breaks(source(node.test)))
+            return self.loop(node, None, self.branch(node.test, self.test(node.test), self.block(node.body), leave))
+
+        return self.loop_with_else(node, make_loop)
+
+    def visit_Break(self, node):
+        return self.sequence(self.on_break, self.add(Node.breaks(source(node))))
+
+    def visit_Continue(self, node):
+        return self.add(Node.continues(source(node)))
 
     # Functions
 

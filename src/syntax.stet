@@ -25,6 +25,11 @@ pub data Application {
 // `opposite` is the text of the condition, negated.
 pub data Branch { source: Source, opposite: Text, test: NodeId, then: NodeId, otherwise: NodeId }
 
+// A `for` gives its variable each item in turn. A `while` has no items, and its test is in its
+// body.
+pub data Iteration { items: NodeId, variable: Text }
+pub data Loop { site: Int, source: Source, iteration: Iteration?, body: NodeId }
+
 // What a function could do, for when it's called by code that isn't walked through. The variables
 // are as seen from where it's defined.
 pub data Effects {
@@ -56,6 +61,9 @@ pub type Node =
   | apply(Application)
   | truth(NodeId, Source)
   | branch(Branch)
+  | repeat(Loop)
+  | breaks(Source)
+  | continues(Source)
   | define(function: Size, defaults: List<NodeId>)
   | returns(NodeId, Source)
   | unfollowable(Source)  // something that might ask questions of its own

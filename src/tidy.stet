@@ -1,18 +1,21 @@
 // Cuts an outline down to its questions and what decides whether they're asked.
-import ./outline { Call, Entry, Fork, Jump, any_within }
+import ./outline { Call, Entry, Fork, Jump, Loop, any_within }
 
-// Whether a `return` among the entries leaves the function that they're in.
-fn has_return(entries: [Entry]) -> Bool {
-  entries.any(
-    entry => entry is :jump(:returns) or entry is not :call(_) and has_return(entry.children())
-  )
+// Whether there's a jump of this kind that leaves the entries, and not just a part of them.
+pub fn has_jump(entries: [Entry], jump: Jump) -> Bool {
+  entries.any(entry => match entry {
+    :jump(found) => found == jump
+    :call(_) if jump is :returns => false
+    :repeat(_) if jump is :breaks | :continues => false
+    else => has_jump(entry.children(), jump)
+  })
 }
 
 fn always_jumps(entries: [Entry]) -> Bool {
   match entries.last() {
     some(:jump(_)) => true
     some(:fork(fork)) => always_jumps(fork.then) and always_jumps(fork.otherwise)
-    some(:call(call)) => always_jumps(call.entries) and not has_return(call.entries)
+    some(:call(call)) => always_jumps(call.entries) and not has_jump(call.entries, :returns)
     else => false
   }
 }
@@ -44,9 +47,27 @@ fn trimmed_call(call: Call, idle: [Jump]) -> List<Entry> {
   })
 
   if not matters { return [] }
-  is_named = has_return(entries)
+  is_named = has_jump(entries, :returns)
     or any_within(entries, entry => entry is :recursion(name, _) and name == call.name)
   if is_named { [:call(Call { ..call, entries })] } else { entries }
+}
+
+// An unrolled loop is shown as its rounds, unless a jump needs to say what it leaves.
+fn trimmed_loop(repeat: Loop, idle: [Jump]) -> List<Entry> {
+  rounds = List.filled_by(repeat.rounds.size, at => {
+    is_last = repeat.kind is :unrolled and at == repeat.rounds.size - 1
+    trimmed(repeat.rounds[at], if is_last { idle + [:breaks, :continues] } else { [:continues] })
+  })
+
+  entries = rounds.flat_map(round => round)
+  matters = has_jump(entries, :returns) and not idle.has(:returns) or any_within(entries, entry => {
+    entry is :question(_) | :unfollowable(_) | :recursion(_, _) | :jump(:ends | :crashes)
+  })
+
+  if not matters { return [] }
+  is_named =
+    repeat.kind is not :unrolled or has_jump(entries, :breaks) or has_jump(entries, :continues)
+  if is_named { [:repeat(Loop { ..repeat, rounds })] } else { entries }
 }
 
 // `idle` has the jumps that would skip nothing if they came at the end of these entries.
@@ -62,6 +83,7 @@ fn trimmed(entries: [Entry], idle: [Jump]) -> List<Entry> {
         if then.size + otherwise.size > 0 { kept.push(:fork(Fork { ..fork, then, otherwise })) }
       }
       :call(call) => kept.append(trimmed_call(call, idle_here).reversed())
+      :repeat(repeat) => kept.append(trimmed_loop(repeat, idle_here).reversed())
       :question(_) | :recursion(_, _) | :unfollowable(_) => kept.push(entry)
     }
   }

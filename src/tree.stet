@@ -1,9 +1,9 @@
 // Draws the question tree.
 import json
 import printf
-import ./outline { Doubt, Entry, Fork, Jump }
+import ./outline { Doubt, Entry, Fork, Jump, Loop }
 import ./questions { Questions }
-import ./tidy { tidy }
+import ./tidy { has_jump, tidy }
 import ./values { Source }
 
 type Drawing { questions: read Questions, text: Text = "" }
@@ -37,10 +37,24 @@ fn Drawing.fork(edit self, depth: Int, fork: Fork, keyword: Str) {
   }
 }
 
+fn Drawing.repeat(edit self, depth: Int, repeat: Loop) {
+  // A `while` has its test among its entries.
+  title = if repeat.source.text.starts_with("while ") { "repeat" } else { repeat.source.text }
+  origin = if repeat.kind is :repeats(found) { found } else { none }
+  @line(depth, "{title}:  (line {repeat.source.line}){unknowable(origin)}")
+  shows_rounds = repeat.rounds.size > 1 and repeat.rounds.any(round => has_jump(round, :continues))
+  for at, round in repeat.rounds {
+    if shows_rounds { @line(depth + 1, "round {at + 1}:") }
+    @entries(if shows_rounds { depth + 2 } else { depth + 1 }, round)
+  }
+}
+
 table jump_text(jump: Jump) -> Str {
-  :returns => "return"
-  :ends    => "the script ends"
-  :crashes => "the script fails"
+  :returns   => "return"
+  :breaks    => "leave the loop"
+  :continues => "go on to the next round"
+  :ends      => "the script ends"
+  :crashes   => "the script fails"
 }
 
 fn Drawing.entries(edit self, depth: Int, entries: [Entry]) {
@@ -55,6 +69,7 @@ fn Drawing.entries(edit self, depth: Int, entries: [Entry]) {
         @line(depth, "in {call.name}():")
         @entries(depth + 1, call.entries)
       }
+      :repeat(repeat) => @repeat(depth, repeat)
       :recursion(name, _) => @line(depth, "go through {name}() again")
       :jump(jump) => @line(depth, jump_text(jump))
       :unfollowable(source) => @line(depth, "can't follow {source.text}  (line {source.line})")

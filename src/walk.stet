@@ -5,13 +5,13 @@
 import ./answers { Machine }
 import ./library
 import ./memory { Memory, Scope, module_scope }
-import ./outline { Asking, Call, Doubt, Entry, Fork, Place, Step }
+import ./outline { Asking, Call, Doubt, Entry, Fork, LoopKind, Place, Step }
 import ./questions { Questions }
 import ./route { Ending, Obstacle, Plan, Question, Refusal, Route }
-import ./syntax { Application, Assignment, Branch, NodeId, Parameters, Script, Variable }
-import ./values { Closure, Operation, Python, Raised, Source, Unknown, Value }
+import ./syntax { Application, Assignment, Branch, Loop, NodeId, Parameters, Script, Variable }
+import ./values { Closure, Object, Operation, Python, Raised, Source, Unknown, Value }
 
-part walk_functions, walk_operations, walk_questions
+part walk_functions, walk_loops, walk_operations, walk_questions
 
 // The script's state on one way through it.
 type World { memory: Memory = Memory {}, heading: Text? = none }
@@ -26,7 +26,7 @@ type Leg { arrival: Arrival?, entries: List<Entry> }
 // The way that's being walked has jumped elsewhere, so it doesn't reach the end of the node.
 type Diverted {}
 
-type Target = caller | handler(Raised)
+type Target = caller | loop_end | next_round | handler(Raised)
 
 // A way that has jumped, and is waiting for the walk to reach the place where it lands.
 type Exit {
@@ -83,7 +83,7 @@ fn Walker.finish(edit self, body: NodeId) -> Ending {
     return :refused(:script_fails(exit.source.line, raised))
   }
 
-  :complete
+  if can_succeed { :complete } else { :refused(:never_ends) }
 }
 
 fn Target.is_clean_exit(self) -> Bool { self is :handler(raised) and raised.is_clean_exit }
@@ -102,6 +102,9 @@ fn Walker.run(edit self, id: NodeId) -> Value {
     :apply(application) => @apply(application)
     :truth(node, source) => @truth(@run(node), source)
     :branch(branch) => @branch(branch)
+    :repeat(repeat) => @repeat(repeat)
+    :breaks(source) => @jump(:loop_end, :nothing, source)
+    :continues(source) => @jump(:next_round, :nothing, source)
     :define(function, defaults) => {
       :closure(Closure { function, scope: @scope, defaults: @run_all(defaults) })
     }
@@ -183,6 +186,8 @@ fn Walker.origin(self) -> Source? {
 fn Walker.jump(edit self, take target: Target, take value: Value, source: Source) -> never {
   @entries.push(:jump(match target {
     :caller => :returns
+    :loop_end => :breaks
+    :next_round => :continues
     :handler(raised) => if raised.is_clean_exit { :ends } else { :crashes }
   }))
 

@@ -3,7 +3,7 @@ part of walk
 
 // These keep a walk short. Past either, a call is treated as code that can't be walked through.
 const max_call_depth = 100
-const max_effort = 20_000  // calls and rounds of loops
+const max_effort = 100_000  // calls and rounds of loops
 
 // A call that's being walked through.
 type Frame {

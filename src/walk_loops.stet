@@ -1,0 +1,156 @@
+// Loops. One is walked round by round for as long as its rounds are known. If that doesn't get to
+// its end, one round is walked with whatever a round changes taken as unknown, to stand for the
+// rest.
+part of walk
+
+const max_rounds = 10_000
+
+// A loop over laptops may never end by itself, and the map has no answers to run out of.
+const max_mapped_while_rounds = 100
+
+// Each pass makes something more unknown, so a few are enough unless the loop makes new functions.
+const max_passes = 50
+
+// What a `for` goes through. Its items are listed again if the loop changes what they come from.
+type Items { iterable: Value, listed: Value = :nothing, listed_from: List<Frozen<Object>>? = none }
+
+fn Walker.list_items(edit self, edit items: Items, source: Source) {
+  objects = @world.memory.reach([items.iterable]).objects.map(id => @world.memory.objects[id])
+  if items.listed_from == objects { return }
+
+  items.listed =
+    @compute(Operation { action: :operator("items"), operands: [items.iterable] }, source)
+  items.listed_from = objects
+}
+
+fn Walker.repeat(edit self, repeat: Loop) -> Value {
+  var items: Items? = none
+  if repeat.iteration is some(iteration) {
+    var found = Items { iterable: @run(iteration.items) }
+    @list_items(edit found, repeat.source)
+    items = found
+  }
+
+  mark = @exits.size
+  before = if @planning is none { copy @world } else { World {} }
+  var rounds = List<List<Entry>>(), kind = LoopKind.unrolled
+  var has_world = true
+  has_ended = @unroll(repeat, edit items, edit rounds) catch Diverted {} {
+    has_world = false
+    true
+  }
+
+  if not has_ended {
+    // In the map, a question has the same name in every round, so the first ones are walked again.
+    if @planning is none {
+      @world = before
+      @exits.truncate(mark)
+    }
+
+    (entries, origin) = @summarize(repeat, items, mark)
+    rounds = [entries]
+    kind = :repeats(origin)
+    has_world = false
+  }
+
+  steps = @steps + [Step { site: repeat.site, function: none, round: 0 }]
+  @entries.push(:repeat(outline.Loop { source: repeat.source, steps, kind, rounds }))
+  @land(
+    mark,
+    :loop_end,
+    if has_world { Arrival { world: @take_world(), value: :nothing } } else { none },
+  )
+}
+
+// Walks one round, as far as where the next would start.
+fn Walker.round(edit self, repeat: Loop, number: Int, item: Value?) -> Leg {
+  if repeat.iteration is some(iteration) and item is some(value) {
+    @bind(@scope, iteration.variable, value)
+  }
+
+  @effort += 1
+  @steps.push(Step { site: repeat.site, function: none, round: number })
+  leg = @leg(walker => {
+    mark = walker.exits.size
+    body = walker.follow(repeat.body)
+    walker.entries = body.entries
+    walker.land(mark, :next_round, body.arrival)
+  })
+
+  _ = @steps.pop()
+  leg
+}
+
+// Returns true if the items ran out, and false if the next round isn't known.
+fn Walker.unroll(
+  edit self,
+  repeat: Loop,
+  edit items: Items?,
+  edit rounds: List<List<Entry>>,
+) -> Bool {
+  mark = @exits.size
+  limit = if @planning is none and items is none { max_mapped_while_rounds } else { max_rounds }
+  for number in 1..=limit {
+    var item: Value? = none
+    if edit items is some(source) {
+      @list_items(edit source, repeat.source)
+      :tuple(values) = source.listed else return false
+      if values.size > limit { return false }
+      item = values.get(number - 1) else return true
+    } else if @exits.size > mark {
+      return false
+    }
+
+    if @effort > max_effort { return false }
+    leg = @round(repeat, number, item)
+    rounds.push(leg.entries)
+    @world = (leg.arrival else fail Diverted {}).world
+  }
+
+  false
+}
+
+// Walks any number of rounds. Returns the entries of one, and what outside the script decides how
+// many there are. Every way out of the loop is left among the exits.
+fn Walker.summarize(edit self, repeat: Loop, items: Items?, mark: Int) -> (List<Entry>, Source?) {
+  var item: Value? = none, origin = origin_of(@exits[mark..])
+  if items is some(source) {
+    unknown = @world.memory.forget(@world.memory.parts(source.iterable) + [source.listed], none)
+    origin = origin else unknown.origin
+    item = :unknown(unknown)
+  }
+
+  first_exit = @exits.size
+  var start = @take_world(), entries = List<Entry>(), passes = 0
+  @doubts.push(Doubt { source: repeat.source, origin })
+  loop {
+    @exits.truncate(first_exit)
+    @world = copy start
+    leg = @round(repeat, 0, item)
+    entries = leg.entries
+    next = leg.arrival else break
+    earlier = copy start.memory
+    start.join(next.world, origin else origin_of(@exits[first_exit..]))
+    if not start.memory.differs_from(earlier) { break }
+
+    passes += 1
+    if passes == max_passes {
+      entries.append(@leg(walker => walker.lose_track(repeat.source)).entries)
+      break
+    }
+  }
+
+  _ = @doubts.pop()
+  if items is not none {
+    arrival = Arrival { world: start, value: :nothing }
+    @exits.push(Exit {
+      target: :loop_end,
+      arrival,
+      source: repeat.source,
+      origin,
+      is_conditional: true,
+    })
+  }
+
+  (entries, origin)
+}

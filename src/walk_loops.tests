@@ -1,0 +1,75 @@
+import ./trial { planned, tree_of }
+
+test "a loop over a fixed list has a question for each item" {
+  script = """
+    for number, part in enumerate(['screen', 'lid'], 1):
+        if input(f'\{number}. \{part} ok? ') == 'y': continue
+        input('Why? ')
+    """
+  expect tree_of(script) == """
+    ? 1_screen_ok  "1. screen ok? "  (line 2)
+    if input(f'\{number}. \{part} ok? ') != 'y':  (line 2)
+      ? why  "Why? "  (line 3)
+    ? 2_lid_ok  "2. lid ok? "  (line 2)
+    if input(f'\{number}. \{part} ok? ') != 'y':  (line 2)
+      ? why_2  "Why? "  (line 3)
+    """
+  expect planned(script, "1_screen_ok=y 2_lid_ok=n why=no why_2=bent") == "y n bent."
+}
+
+test "a loop whose rounds depend on a reply numbers its columns" {
+  script = """
+    total = 0
+    for i in range(int(input('Drives: '))):
+        total += int(input(f'Size of drive \{i + 1}: '))
+    if total > 500: input('Resell? ')
+    """
+  expect tree_of(script) == """
+    ? drives  "Drives: "  (line 2)
+    for i in range(int(input('Drives: '))):  (line 2)
+      ? size_of_drive#N  "Size of drive …: "  (line 3)
+    if total > 500:  (line 4)
+      ? resell  "Resell? "  (line 4)
+    """
+  answers = "size_of_drive=250 size_of_drive#2=251 resell=y"
+  expect planned(script, "drives=0 {answers}") == "0."
+  expect planned(script, "drives=2 {answers}") == "2 250 251 y."
+  expect planned(script, "drives=3 {answers}") == "3 250 251, missing size_of_drive#3"
+}
+
+test "a column's number is its round, even if earlier rounds skipped the question" {
+  script = """
+    found = []
+    while input('Another drive? ') == 'y':
+        for _ in range(int(input('Faults: '))): found.append(input('Fault: '))
+    """
+  answers = "another_drive=y faults=0 fault=x another_drive#2=y faults#2=2 fault#2=a fault#2#2=b"
+  expect planned(script, "{answers} another_drive#3=n") == "y 0 y 2 a b n."
+}
+
+test "a loop's else is for when it runs out" {
+  script = "for p in 'ab':\n  if input(p) == 'n': break\nelse: input('c')"
+  expect planned(script, "a=y b=y c=1") == "y y 1."
+  expect planned(script, "a=n b=y c=1") == "n."
+}
+
+test "a list that grows during its loop is gone through to its new end" {
+  script = "ps = ['a']\nfor p in ps:\n  if input('q') == 'y': ps.append('b')"
+  expect planned(script, "q=y q#2=n") == "y n."
+}
+
+test "a loop that's unknowable stops the plan only if a question depends on it" {
+  count = "import os\nn = m = k = 0\nfor f in os.listdir():\n  k = m; m = n; n += 1\n"
+  expect planned(count + "input('a')", "a=1") == "1."
+  expect planned(count + "if k: input('a')", "a=1") == ", unknowable os.listdir()"
+  expect planned(count + "  input('a')", "a=1") == ", unknowable os.listdir()"
+
+  wait = "import os\nwhile True:\n  input('a')\n  if os.listdir(): break"
+  expect planned(wait, "a=1 a#2=2") == "1, unknowable os.listdir()"
+  expect planned("for p in \{'a', 'b'}: input(p)", "a=1 b=2").starts_with(", unknowable")
+}
+
+test "a long loop is skipped over, and an endless one is refused" {
+  expect planned("n = 0\nfor i in range(10 ** 9): n += i\ninput('a')", "a=1") == "1."
+  expect planned("input('a')\nwhile True: pass", "a=1") == "1, never ends"
+}
