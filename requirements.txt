@@ -1,2 +1,2 @@
 # The Python side uses only the standard library.
-# files: src/scopes.py
+# files: src/retries.py src/scopes.py

@@ -51,7 +51,7 @@ pub fn changes_receiver(name: Str) -> Bool {
 
 // Whether an operator can change its first operand.
 pub fn changes_operand(name: Str) -> Bool {
-  name is "setitem" | "delitem" | "iadd" | "isub" | "imul" | "iand" | "ior" | "ixor"
+  name is "setitem" | "overwrite" | "delitem" | "iadd" | "isub" | "imul" | "iand" | "ior" | "ixor"
 }
 
 // Whether an operator's result is a new Bool or text, which shares nothing with its operands.

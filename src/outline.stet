@@ -29,16 +29,22 @@ pub data Call { name: Text, entries: List<Entry> }
 
 pub type LoopKind =
   | unrolled                  // The source tells its rounds, and each has questions of its own.
+  | tries(Int)                // It's unrolled, but each round after the first only asks again.
+  | retries                   // It asks again after a bad reply, any number of times.
   | repeats(origin: Source?)  // One round stands for them all.
 
 pub data Loop { source: Source, steps: List<Step>, kind: LoopKind, rounds: List<List<Entry>> }
 
+// `steps` lead to the call that's made again.
+pub data Recursion { name: Text, steps: List<Step>, is_retry: Bool }
+
 pub type Entry =
   | question(Asking)
+  | retry(Asking)  // the previous question, asked again
   | fork(Fork)
   | call(Call)
   | repeat(Loop)
-  | recursion(name: Text, steps: List<Step>)  // The steps lead to the call that's made again.
+  | recursion(Recursion)
   | jump(Jump)
   | unfollowable(Source)
 
@@ -47,11 +53,19 @@ pub fn Entry.children(self) -> List<Entry> {
     :fork(fork) => fork.then + fork.otherwise
     :call(call) => call.entries
     :repeat(repeat) => repeat.rounds.flat_map(round => round)
-    :question(_) | :recursion(_, _) | :jump(_) | :unfollowable(_) => []
+    :question(_) | :retry(_) | :recursion(_) | :jump(_) | :unfollowable(_) => []
   }
 }
 
 // Whether any of the entries, or anything inside them, passes the test.
 pub fn any_within(entries: [Entry], test: fn(Entry) -> Bool) -> Bool {
   entries.any(entry => test(entry) or any_within(entry.children(), test))
+}
+
+// The questions among the entries and inside them, including those that are asked again.
+pub fn askings(entries: [Entry]) -> List<Asking> {
+  entries.flat_map(entry => match entry {
+    :question(asking) | :retry(asking) => [asking]
+    else => askings(entry.children())
+  })
 }

@@ -5,7 +5,9 @@ import ./outline { Asking, Entry, Place, Step }
 pub type Questions {
   names: Map<Place, Text> = Map(),
   taken: Set<Text> = Set(),
-  repeating: Set<List<Step>> = Set(),
+
+  // The loops and calls that can have any number of rounds, and whether those are only retries.
+  repeating: Map<List<Step>, Bool> = Map(),
 }
   // No two questions have the same name, so one's answer can't be given to the other.
   claim every place, name in @names {
@@ -33,18 +35,31 @@ fn Questions.name(edit self, place: Place, preferred: Str) {
   @names[place] = name
 }
 
-// Notes that the last of these steps can have any number of rounds.
-fn Questions.add_repeating(edit self, steps: [Step]) {
+// The steps to a loop or a call, as `repeating` would have them.
+fn Questions.any_round(self, steps: [Step]) -> List<Step> {
   last = steps.size - 1
-  outer = @locate(Place { steps: copy steps[..last], site: 0 }).0.steps
-  @repeating.add(outer + [Step { ..steps[last], round: 0 }])
+  @locate(Place { steps: copy steps[..last], site: 0 }).0.steps + [Step { ..steps[last], round: 0 }]
+}
+
+// Whether the last of these steps is a loop that gathers any number of replies.
+pub fn Questions.gathers(self, steps: [Step]) -> Bool { @repeating.get(@any_round(steps)) == false }
+
+// Notes that the last of these steps can have any number of rounds.
+fn Questions.add_repeating(edit self, steps: [Step], is_retry: Bool) {
+  edit only_retries = @repeating.get_or_insert(@any_round(steps), true)
+  only_retries = only_retries and is_retry
 }
 
 fn Questions.add(edit self, entries: [Entry]) {
   for entry in entries {
-    if entry is :question(asking) { @name(@locate(asking.place).0, preferred_name(asking)) }
-    if entry is :recursion(_, steps) { @add_repeating(steps) }
-    if entry is :repeat(repeat) and repeat.kind is not :unrolled { @add_repeating(repeat.steps) }
+    match entry {
+      :question(asking) => @name(@locate(asking.place).0, preferred_name(asking))
+      :recursion(recursion) => @add_repeating(recursion.steps, recursion.is_retry)
+      :repeat(repeat) if repeat.kind is :retries | :repeats(_) =>
+        @add_repeating(repeat.steps, repeat.kind is :retries)
+      else => {}
+    }
+
     @add(entry.children())
   }
 }
@@ -78,8 +93,11 @@ pub fn Questions.column(self, place: Place) -> Text? {
 
 // The question's name, with #N for each number that its columns may have.
 pub fn Questions.pattern(self, place: Place) -> Text? {
-  (fixed, rounds) = @locate(place)
-  "{try @names.get(fixed)}{"#N".repeat(rounds.size)}"
+  fixed = @locate(place).0
+  prefixes = List.filled_by(fixed.steps.size, at => copy fixed.steps[..at + 1])
+  only_retries = prefixes.filter_map(steps => @repeating.get(steps))
+  numbers = (only_retries.find_last_where(only => not only) else -1) + 1
+  "{try @names.get(fixed)}{"#N".repeat(numbers)}"
 }
 
 pub fn Questions.has_column(self, column: Str) -> Bool { @taken.has(column.cut('#').0) }

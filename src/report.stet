@@ -24,6 +24,7 @@ fn why_refused(refusal: Refusal, plan: Plan) -> Text {
   match refusal {
     :missing(question) => "missing: no answer for {described(question)}"
     :has_line_break(question) => "rejected: the answer for {described(question)} has a line break"
+    :asked_again(line) => "rejected: {after_last}, the script asks again on line {line}"
     :never_ends => "rejected: {after_last}, the script never ends"
     :script_fails(line, raised) => {
       error = "{raised.classes[0]}: {raised.message}"

@@ -17,6 +17,7 @@ pub type Obstacle =
 pub type Refusal =
   | missing(Question)
   | has_line_break(Question)
+  | asked_again(line: Int)  // after the latest reply
   | script_fails(line: Int, raised: Raised)
   | never_ends
 

@@ -7,9 +7,10 @@ import sys
 import warnings
 from typing import NamedTuple
 
+import retries
 import scopes
 from stet import (Action, Application, Assignment, BadScript, Branch, Effects, Function, Iteration,
-                  Loop, Node, Parameters, Script, Source, Unknown, Value, Variable)
+                  Loop, Node, Parameters, Purpose, Script, Source, Unknown, Value, Variable)
 
 warnings.simplefilter("ignore")
 sys.setrecursionlimit(5000)  # Each `elif` is a level deeper than the last.
@@ -58,7 +59,8 @@ class Scope(NamedTuple):
 
 
 class Translator(ast.NodeVisitor):
-    def __init__(self, silent_modules):
+    def __init__(self, tree, silent_modules):
+        self.purposes, self.refinements = retries.purposes(tree), retries.refinements(tree)
         self.silent_modules = {*sys.stdlib_module_names, *silent_modules}
         self.numbers = itertools.count(1)
         self.nodes = [Node.constant(Value.nothing)]
@@ -248,7 +250,13 @@ class Translator(ast.NodeVisitor):
     # Assignments
 
     def assign(self, node, name, value):
-        return self.add(Node.assign(Assignment(source(node), self.variable(name), value)))
+        variable = self.variable(name)
+        purpose = self.purposes.get(node, Purpose.keeps if variable.hops else Purpose.checks)
+        return self.add(Node.assign(Assignment(source(node), variable, value, purpose, node in self.refinements)))
+
+    def set_item(self, target, owner, key, value):
+        is_kept = self.purposes.get(target, Purpose.keeps) == Purpose.keeps
+        return self.operate(target, "setitem" if is_kept else "overwrite", owner, key, value)
 
     def store(self, target, value):
         if isinstance(target, ast.Name):
@@ -257,7 +265,7 @@ class Translator(ast.NodeVisitor):
         save, saved = self.temporary(value, target)  # Python works out the value before the target.
         match target:
             case ast.Subscript():
-                return self.sequence(save, self.operate(target, "setitem", self.visit(target.value), self.visit(target.slice), saved))
+                return self.sequence(save, self.set_item(target, self.visit(target.value), self.visit(target.slice), saved))
             case ast.Attribute() if target.attr != "stdin":
                 return self.sequence(save, self.apply(target, Action.call, [self.named("setattr"), self.visit(target.value), saved]))
             case ast.Tuple(elts) | ast.List(elts):
@@ -288,7 +296,7 @@ class Translator(ast.NodeVisitor):
         save_owner, owner = self.temporary(self.visit(target.value), target)
         save_key, key = self.temporary(self.visit(target.slice), target)
         value = combined(self.operate(target, "getitem", owner, key))
-        return self.sequence(save_owner, save_key, self.operate(target, "setitem", owner, key, value))
+        return self.sequence(save_owner, save_key, self.set_item(target, owner, key, value))
 
     def visit_Delete(self, node):
         if not all(isinstance(each, ast.Subscript) for each in node.targets):
@@ -303,7 +311,7 @@ class Translator(ast.NodeVisitor):
     def each(self, node, items, target, body):
         item = Variable(f"${next(self.numbers)}", 0, False)
         store = self.store(target, self.add(Node.variable(item, source(target))))
-        return self.loop(node, Iteration(items, item.name), self.sequence(store, body()))
+        return self.loop(node, Iteration(items, item.name, retries.may_count_tries(node)), self.sequence(store, body()))
 
     def loop_with_else(self, node, make_loop):
         outer = self.on_break
@@ -439,7 +447,7 @@ def parse(source, silent_modules):
     try:
         tree = ast.parse(bytes(source))
         compile(tree, "script", "exec", dont_inherit=True)  # This finds errors such as a stray `break`.
-        translator = Translator(silent_modules)
+        translator = Translator(tree, silent_modules)
         return Script(translator.block(tree.body), translator.nodes, translator.functions)
     except SyntaxError as error:
         raise BadScript(error.lineno or None, error.msg)

@@ -11,7 +11,19 @@ pub data Variable {
   is_builtin: Bool,  // whether the name means something even if it's never assigned
 }
 
-pub data Assignment { source: Source, target: Variable, value: NodeId }
+// What an assignment means for a loop that asks a question.
+pub type Purpose =
+  | checks    // It's only working, or a count of the tries.
+  | keeps     // It's something to show for the round.
+  | replaces  // It's a new value for a variable that the loop has tested.
+
+pub data Assignment {
+  source: Source,
+  target: Variable,
+  value: NodeId,
+  purpose: Purpose = :checks,
+  is_refinement: Bool = false,  // as in `reply = reply.strip()`
+}
 
 pub data Application {
   site: Int,  // tells it from every other place in the script
@@ -27,7 +39,7 @@ pub data Branch { source: Source, opposite: Text, test: NodeId, then: NodeId, ot
 
 // A `for` gives its variable each item in turn. A `while` has no items, and its test is in its
 // body.
-pub data Iteration { items: NodeId, variable: Text }
+pub data Iteration { items: NodeId, variable: Text, may_count_tries: Bool }
 pub data Loop { site: Int, source: Source, iteration: Iteration?, body: NodeId }
 
 // What a function could do, for when it's called by code that isn't walked through. The variables

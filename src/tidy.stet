@@ -41,27 +41,43 @@ fn nested(entries: [Entry]) -> List<Entry> {
 fn trimmed_call(call: Call, idle: [Jump]) -> List<Entry> {
   entries = trimmed(call.entries, idle.filter(jump => jump == :ends) + [:returns])
   matters = any_within(entries, entry => match entry {
-    :question(_) | :unfollowable(_) | :jump(:ends | :crashes) => true
-    :recursion(name, _) => name != call.name
+    :question(_) | :retry(_) | :unfollowable(_) | :jump(:ends | :crashes) => true
+    :recursion(recursion) => recursion.name != call.name
     else => false
   })
 
   if not matters { return [] }
   is_named = has_jump(entries, :returns)
-    or any_within(entries, entry => entry is :recursion(name, _) and name == call.name)
+    or any_within(entries, entry => entry is :recursion(recursion) and recursion.name == call.name)
   if is_named { [:call(Call { ..call, entries })] } else { entries }
+}
+
+// For a loop at the end of its function, where the two come to the same.
+fn returns_as_breaks(entries: [Entry]) -> List<Entry> {
+  entries.map(entry => match entry {
+    :jump(:returns) => :jump(:breaks)
+    :fork(Fork { doubt, then, otherwise }) =>
+      :fork(Fork { doubt, then: returns_as_breaks(then), otherwise: returns_as_breaks(otherwise) })
+    else => entry
+  })
 }
 
 // An unrolled loop is shown as its rounds, unless a jump needs to say what it leaves.
 fn trimmed_loop(repeat: Loop, idle: [Jump]) -> List<Entry> {
   rounds = List.filled_by(repeat.rounds.size, at => {
     is_last = repeat.kind is :unrolled and at == repeat.rounds.size - 1
-    trimmed(repeat.rounds[at], if is_last { idle + [:breaks, :continues] } else { [:continues] })
+    round = if idle.has(:returns) {
+      returns_as_breaks(repeat.rounds[at])
+    } else {
+      repeat.rounds[at]
+    }
+
+    trimmed(round, if is_last { idle + [:breaks, :continues] } else { [:continues] })
   })
 
   entries = rounds.flat_map(round => round)
-  matters = has_jump(entries, :returns) and not idle.has(:returns) or any_within(entries, entry => {
-    entry is :question(_) | :unfollowable(_) | :recursion(_, _) | :jump(:ends | :crashes)
+  matters = has_jump(entries, :returns) or any_within(entries, entry => {
+    entry is :question(_) | :retry(_) | :unfollowable(_) | :recursion(_) | :jump(:ends | :crashes)
   })
 
   if not matters { return [] }
@@ -84,7 +100,7 @@ fn trimmed(entries: [Entry], idle: [Jump]) -> List<Entry> {
       }
       :call(call) => kept.append(trimmed_call(call, idle_here).reversed())
       :repeat(repeat) => kept.append(trimmed_loop(repeat, idle_here).reversed())
-      :question(_) | :recursion(_, _) | :unfollowable(_) => kept.push(entry)
+      :question(_) | :retry(_) | :recursion(_) | :unfollowable(_) => kept.push(entry)
     }
   }
 

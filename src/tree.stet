@@ -6,7 +6,7 @@ import ./questions { Questions }
 import ./tidy { has_jump, tidy }
 import ./values { Source }
 
-type Drawing { questions: read Questions, text: Text = "" }
+type Drawing { questions: read Questions, text: Text = "", is_in_retry_loop: Bool = false }
 
 fn Drawing.line(edit self, depth: Int, line: Str) {
   @text.add("{"  ".repeat(depth)}{printf.replace_control_chars(line)}\n")
@@ -37,16 +37,28 @@ fn Drawing.fork(edit self, depth: Int, fork: Fork, keyword: Str) {
   }
 }
 
+// A `while` has its test among its entries.
+fn title(repeat: Loop) -> Str {
+  if repeat.source.text.starts_with("while ") { "repeat" } else { repeat.source.text }
+}
+
 fn Drawing.repeat(edit self, depth: Int, repeat: Loop) {
-  // A `while` has its test among its entries.
-  title = if repeat.source.text.starts_with("while ") { "repeat" } else { repeat.source.text }
-  origin = if repeat.kind is :repeats(found) { found } else { none }
-  @line(depth, "{title}:  (line {repeat.source.line}){unknowable(origin)}")
+  line = "(line {repeat.source.line})"
+  @line(depth, match repeat.kind {
+    :retries => "until a reply is accepted:  {line}"
+    :tries(count) => "until a reply is accepted, at most {count} times:  {line}"
+    :repeats(origin) => "{title(repeat)}:  {line}{unknowable(origin)}"
+    :unrolled => "{title(repeat)}:  {line}"
+  })
+
+  outer = replace(edit @is_in_retry_loop, repeat.kind is :retries | :tries(_))
   shows_rounds = repeat.rounds.size > 1 and repeat.rounds.any(round => has_jump(round, :continues))
   for at, round in repeat.rounds {
     if shows_rounds { @line(depth + 1, "round {at + 1}:") }
     @entries(if shows_rounds { depth + 2 } else { depth + 1 }, round)
   }
+
+  @is_in_retry_loop = outer
 }
 
 table jump_text(jump: Jump) -> Str {
@@ -70,7 +82,12 @@ fn Drawing.entries(edit self, depth: Int, entries: [Entry]) {
         @entries(depth + 1, call.entries)
       }
       :repeat(repeat) => @repeat(depth, repeat)
-      :recursion(name, _) => @line(depth, "go through {name}() again")
+      :retry(asking) =>
+        @line(depth, "ask again  {json.quote(asking.wording)}  (line {asking.line})")
+      :recursion(recursion) if recursion.is_retry => @line(depth, "ask again")
+      :recursion(recursion) => @line(depth, "go through {recursion.name}() again")
+      :jump(:breaks) if @is_in_retry_loop => @line(depth, "accept the reply")
+      :jump(:continues) if @is_in_retry_loop => @line(depth, "ask again")
       :jump(jump) => @line(depth, jump_text(jump))
       :unfollowable(source) => @line(depth, "can't follow {source.text}  (line {source.line})")
     }

@@ -22,6 +22,7 @@ pub fn planned(source: Str, answers: Str) -> Text {
     :stopped(:unfollowable(code)) => ", unfollowable {code.text}"
     :refused(:missing(question)) => ", missing {question.column}"
     :refused(:has_line_break(question)) => ", line break in {question.column}"
+    :refused(:asked_again(_)) => ", asked again"
     :refused(:never_ends) => ", never ends"
     :refused(:script_fails(_, raised)) => ", fails with {raised.classes[0]}"
   }

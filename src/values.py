@@ -107,6 +107,7 @@ OPERATORS = {
         imul itruediv ifloordiv imod ipow ilshift irshift iand ior ixor neg pos invert not_ truth eq ne
         lt le gt ge getitem setitem delitem""".split()),
     "in": lambda item, items: item in items,
+    "overwrite": operator.setitem,
     "is": is_same,
     "slice": slice,
     "tuple": lambda *items: items,

@@ -5,18 +5,22 @@
 import ./answers { Machine }
 import ./library
 import ./memory { Memory, Scope, module_scope }
-import ./outline { Asking, Call, Doubt, Entry, Fork, LoopKind, Place, Step }
+import ./outline { Asking, Call, Doubt, Entry, Fork, LoopKind, Place, Recursion, Step }
 import ./questions { Questions }
+import ./recent { Holder, Recent, Sighting }
 import ./route { Ending, Obstacle, Plan, Question, Refusal, Route }
 import ./syntax { Application, Assignment, Branch, Loop, NodeId, Parameters, Script, Variable }
-import ./values { Closure, Object, Operation, Python, Raised, Source, Unknown, Value }
+import ./values { Action, Closure, Object, Operation, Python, Raised, Source, Unknown, Value }
 
 part walk_functions, walk_loops, walk_operations, walk_questions
 
 // The script's state on one way through it.
-type World { memory: Memory = Memory {}, heading: Text? = none }
+type World { memory: Memory = Memory {}, recent: Recent = Recent {} }
 
-fn World.join(edit self, other: World, origin: Source?) { @memory.join(other.memory, origin) }
+fn World.join(edit self, other: World, origin: Source?) {
+  @memory.join(other.memory, origin)
+  @recent.join(other.recent)
+}
 
 type Arrival { world: World, value: Value }
 
@@ -48,7 +52,9 @@ type Walker {
   steps: List<Step> = [],
   frames: List<Frame> = [],
   effort: Int = 0,
-  doubts: List<Doubt> = [],  // the conditions around the walk
+  questions_met: Int = 0,
+  replacing: Holder? = none,  // the variable whose new value is being worked out
+  doubts: List<Doubt> = [],   // the conditions around the walk
   exits: List<Exit> = [],
   entries: List<Entry> = [],
 }
@@ -117,6 +123,11 @@ fn Walker.run_all(edit self, nodes: [NodeId]) -> List<Value> {
   var values = List<Value>()
   for node in nodes { values.push(@run(node)) }
   values
+}
+
+fn Walker.new_id(edit self) -> Int {
+  @next_id += 1
+  @next_id - 1
 }
 
 fn Walker.take_world(edit self) -> World { replace(edit @world, World {}) }
@@ -239,11 +250,31 @@ fn error(class: Str, message: Str) -> Raised {
 }
 
 fn Walker.assign(edit self, assignment: Assignment) -> Value {
-  value = @run(assignment.value)
-  target = assignment.target
-  scope = @world.memory.outer_scope(@scope, target.hops)
-  if @world.memory.scope(scope).exposed.has(target.name) { @release([value], assignment.source) }
-  @bind(scope, target.name, value)
+  name = assignment.target.name
+  scope = @world.memory.outer_scope(@scope, assignment.target.hops)
+  value = @run_for(Holder { scope, name }, assignment)
+  if assignment.purpose is :keeps { @world.recent.note_change(scope) }
+  if @world.memory.scope(scope).exposed.has(name) { @release([value], assignment.source) }
+  @bind(scope, name, value)
+  value
+}
+
+// Works out an assignment's value, and keeps track of which variable has the latest reply.
+fn Walker.run_for(edit self, target: Holder, assignment: Assignment) -> Value {
+  met_before = @questions_met
+  if assignment.purpose is :replaces and @world.recent.holder == target { @replacing = target }
+  value = @run(assignment.value) catch Diverted {} {
+    @replacing = none
+    fail Diverted {}
+  }
+
+  if @replacing == target { @replacing = none }
+  if @questions_met > met_before {
+    @world.recent.holder = target
+  } else if @world.recent.holder == target and not assignment.is_refinement {
+    @world.recent.holder = none
+  }
+
   value
 }
 

@@ -9,10 +9,11 @@ const max_effort = 100_000  // calls and rounds of loops
 type Frame {
   closure: Closure,
   steps: List<Step>,
-  recursions: List<Recursion> = [],  // the calls of itself that the map has met
+  questions_met: Int,                // before the call
+  recursions: List<InnerCall> = [],  // the calls of itself that the map has met
 }
 
-type Recursion { world: World, arguments: Map<Text, Value> }
+type InnerCall { world: World, arguments: Map<Text, Value> }
 
 // Gives each parameter its value, or returns none if the call doesn't fit.
 fn match_arguments(
@@ -63,8 +64,9 @@ fn Walker.call_closure(
   if @frames.find_last_where(frame => frame.closure == closure) is some(earlier) {
     steps = @frames[earlier].steps
     if @planning is none {
-      @frames[earlier].recursions.push(Recursion { world: @world, arguments })
-      @entries.push(:recursion(function.name, steps))
+      @frames[earlier].recursions.push(InnerCall { world: @world, arguments })
+      is_retry = @questions_met == @frames[earlier].questions_met + 1 and not @world.recent.has_kept
+      @entries.push(:recursion(Recursion { name: function.name, steps, is_retry }))
       return :unknown(Unknown {})
     }
 
@@ -73,18 +75,17 @@ fn Walker.call_closure(
   }
 
   mark = @exits.size
-  frame = Frame { closure, steps }
+  frame = Frame { closure, steps, questions_met: @questions_met }
   leg = if @planning is none { @map_call(frame, arguments) } else { @enter(frame, arguments).0 }
   @entries.push(:call(Call { name: function.name, entries: leg.entries }))
   @land(mark, :caller, leg.arrival)
 }
 
 // Walks a function's body. Its `return`s are left among the exits.
-fn Walker.enter(edit self, frame: Frame, arguments: Map<Text, Value>) -> (Leg, List<Recursion>) {
+fn Walker.enter(edit self, frame: Frame, arguments: Map<Text, Value>) -> (Leg, List<InnerCall>) {
   script = @script
   function = script.functions[frame.closure.function]
-  scope = @next_id
-  @next_id += 1
+  scope = @new_id()
   @world.memory.scopes[scope] = Scope { parent: frame.closure.scope }
   for name, value in arguments { @bind(scope, name, value) }
 
@@ -125,7 +126,7 @@ fn Walker.map_call(edit self, frame: Frame, take arguments: Map<Text, Value>) ->
     }
   }
 
-  @enter(frame, arguments).0
+  @enter(Frame { ..frame, questions_met: @questions_met }, arguments).0
 }
 
 // A call of a function that isn't known, such as one that a reply picks from a dict.

@@ -23,6 +23,20 @@ fn Walker.list_items(edit self, edit items: Items, source: Source) {
   items.listed_from = objects
 }
 
+// Whether the first round, and any round, each ask one question in the same words.
+fn is_one_question(first: [Entry], general: [Entry]) -> Bool {
+  outline.askings(first) is [one]
+    and outline.askings(general) is [other]
+    and one.wording == other.wording
+}
+
+fn only_asks_again(rounds: [List<Entry>]) -> Bool {
+  rounds.size > 1 and rounds[1..].all(round => {
+    outline.any_within(round, entry => entry is :retry(_))
+      and not outline.any_within(round, entry => entry is :question(_))
+  })
+}
+
 fn Walker.repeat(edit self, repeat: Loop) -> Value {
   var items: Items? = none
   if repeat.iteration is some(iteration) {
@@ -47,10 +61,16 @@ fn Walker.repeat(edit self, repeat: Loop) -> Value {
       @exits.truncate(mark)
     }
 
-    (entries, origin) = @summarize(repeat, items, mark)
-    rounds = [entries]
-    kind = :repeats(origin)
+    summary = @summarize(repeat, items, mark)
+    is_retry = items is none
+      and not summary.has_kept
+      and is_one_question(rounds.first() else [], summary.entries)
+    kind = if is_retry { :retries } else { :repeats(summary.origin) }
+    rounds = [summary.entries]
     has_world = false
+  } else if only_asks_again(rounds) {
+    kind = :tries(rounds.size)
+    rounds.truncate(1)
   }
 
   steps = @steps + [Step { site: repeat.site, function: none, round: 0 }]
@@ -89,6 +109,9 @@ fn Walker.unroll(
   edit rounds: List<List<Entry>>,
 ) -> Bool {
   mark = @exits.size
+  id = @new_id()
+  steps = @steps + [Step { site: repeat.site, function: none, round: 0 }]
+  gathers = @planning is some(planning) and planning.questions.gathers(steps)
   limit = if @planning is none and items is none { max_mapped_while_rounds } else { max_rounds }
   for number in 1..=limit {
     var item: Value? = none
@@ -102,6 +125,13 @@ fn Walker.unroll(
     }
 
     if @effort > max_effort { return false }
+    match repeat.iteration {
+      some(iteration) => if gathers or not iteration.may_count_tries {
+        @world.recent.note_change(id)
+      }
+      none => if gathers { @world.recent.needs_complaint = true }
+    }
+
     leg = @round(repeat, number, item)
     rounds.push(leg.entries)
     @world = (leg.arrival else fail Diverted {}).world
@@ -110,9 +140,14 @@ fn Walker.unroll(
   false
 }
 
-// Walks any number of rounds. Returns the entries of one, and what outside the script decides how
-// many there are. Every way out of the loop is left among the exits.
-fn Walker.summarize(edit self, repeat: Loop, items: Items?, mark: Int) -> (List<Entry>, Source?) {
+type Summary {
+  entries: List<Entry>,
+  origin: Source?,  // what outside the script decides how many rounds there are
+  has_kept: Bool,   // whether a round may keep something after its last question
+}
+
+// Walks any number of rounds. Every way out of the loop is left among the exits.
+fn Walker.summarize(edit self, repeat: Loop, items: Items?, mark: Int) -> Summary {
   var item: Value? = none, origin = origin_of(@exits[mark..])
   if items is some(source) {
     unknown = @world.memory.forget(@world.memory.parts(source.iterable) + [source.listed], none)
@@ -121,7 +156,7 @@ fn Walker.summarize(edit self, repeat: Loop, items: Items?, mark: Int) -> (List<
   }
 
   first_exit = @exits.size
-  var start = @take_world(), entries = List<Entry>(), passes = 0
+  var start = @take_world(), entries = List<Entry>(), has_kept = false, passes = 0
   @doubts.push(Doubt { source: repeat.source, origin })
   loop {
     @exits.truncate(first_exit)
@@ -129,6 +164,7 @@ fn Walker.summarize(edit self, repeat: Loop, items: Items?, mark: Int) -> (List<
     leg = @round(repeat, 0, item)
     entries = leg.entries
     next = leg.arrival else break
+    has_kept = next.world.recent.has_kept
     earlier = copy start.memory
     start.join(next.world, origin else origin_of(@exits[first_exit..]))
     if not start.memory.differs_from(earlier) { break }
@@ -152,5 +188,5 @@ fn Walker.summarize(edit self, repeat: Loop, items: Items?, mark: Int) -> (List<
     })
   }
 
-  (entries, origin)
+  Summary { entries, origin, has_kept }
 }

@@ -83,8 +83,26 @@ fn Walker.call(edit self, operation: Operation, at: Application) -> Value {
   }
 }
 
+// Whether this puts something in, or takes it out of, a list, a set or a dict.
+fn is_keeping(action: Action) -> Bool {
+  match action {
+    :operator(name) => library.changes_operand(name) and name != "overwrite"
+    :method(name) => library.changes_receiver(name)
+    :call | :attribute(_) => false
+  }
+}
+
 // Has Python work the operation out, as far as its operands are known.
 fn Walker.compute(edit self, operation: Operation, source: Source) -> Value {
+  if is_keeping(operation.action) {
+    match operation.operands[0] {
+      :object(id) => @world.recent.note_change(id)
+      :unknown(_) if operation.action is :method(_) | :operator("setitem") =>
+        @world.recent.has_kept = true
+      else => {}
+    }
+  }
+
   found = @world.memory.reach(operation.operands)
   match Python.compute(operation, @world.memory.objects_in(found), @next_id) {
     :known(value, objects) => {
@@ -151,5 +169,6 @@ fn Walker.call_outside(edit self, name: Str, arguments: [Value], source: Source)
 // A call of code that isn't walked through.
 fn Walker.call_unseen(edit self, values: [Value], source: Source) -> Value {
   @release(values, source)
+  @world.recent.has_kept = true
   :unknown(Unknown { origin: source })
 }

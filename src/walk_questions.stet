@@ -20,9 +20,7 @@ fn Walker.wording(edit self, value: Value, source: Source) -> Text {
 }
 
 fn Walker.print(edit self, arguments: [Value]) {
-  if arguments is [:text(text)] and (text.trim().ends_with("?") or text.trim().ends_with(":")) {
-    @world.heading = text.trim()
-  }
+  @world.recent.note_print(if arguments is [:text(text)] { text } else { "" })
 }
 
 // Why the walk may or may not get here. It's none if every way through the script does.
@@ -32,25 +30,24 @@ fn Walker.uncertainty(self) -> Source? {
 
 fn Walker.ask(edit self, prompt: Value, at: Application) -> Value {
   wording = @wording(prompt, at.source)
-  heading = @world.heading.take()
-  asking = Asking {
-    place: Place { steps: @steps, site: at.site },
-    line: at.source.line,
-    wording,
-    heading,
-  }
+  place = Place { steps: @steps, site: at.site }
+  asking = Asking { place, line: at.source.line, wording, heading: @world.recent.heading }
+  question = Sighting { sites: @steps.map(step => step.site) + [at.site], wording }
+  is_retry = @world.recent.is_retry(question, @replacing)
+  @world.recent = Recent { question, first_newer_id: @next_id }
+  @questions_met += 1
+  if @planning is not none { return :text(@answer(asking, is_retry, at.source)) }
 
-  if @planning is not none { return :text(@answer(asking, at.source)) }
-
-  @entries.push(:question(asking))
+  @entries.push(if is_retry { :retry(asking) } else { :question(asking) })
   :unknown(Unknown {})
 }
 
-fn Walker.answer(edit self, asking: Asking, source: Source) -> Text {
+fn Walker.answer(edit self, asking: Asking, is_retry: Bool, source: Source) -> Text {
   if @uncertainty() is some(origin) { @stop(:unknowable(asking.line, origin)) }
 
   edit planning = @planning else panic("only a plan has answers")
   if planning.obstacle is some(obstacle) { @stop(obstacle) }
+  if is_retry { fail Refusal.asked_again(asking.line) }
   column = planning.questions.column(asking.place) else @stop(:unfollowable(source))
 
   // The map didn't foresee that this question would come up twice.

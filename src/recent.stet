@@ -1,0 +1,46 @@
+// What the script has done since its latest question. That tells whether the next question is the
+// same one again because the reply was bad.
+
+// A question, whatever round of its loops it's in.
+pub data Sighting { sites: List<Int>, wording: Text }
+pub data Holder { scope: Int, name: Text }
+
+pub data Recent {
+  question: Sighting? = none,
+  first_newer_id: Int = 0,  // Scopes, objects and loops from this id on came after the question.
+  holder: Holder? = none,   // the variable that got the reply
+  has_kept: Bool = false,
+  has_printed: Bool = false,
+
+  // In a loop that gathers several replies, a good one may have no effect, as when it isn't a new
+  // maximum. So there a reply only counts as bad if the script prints something.
+  needs_complaint: Bool = false,
+  heading: Text? = none,  // the latest line that was printed and looks like a question
+}
+
+// A change to something that's newer than the question is only working, as in a checksum.
+pub fn Recent.note_change(edit self, id: Int) {
+  if id < @first_newer_id { @has_kept = true }
+}
+
+pub fn Recent.note_print(edit self, text: Str) {
+  @has_printed = true
+  line = text.trim()
+  if line.ends_with("?") or line.ends_with(":") { @heading = line }
+}
+
+// `replacing` is the variable that the next reply will go in, if a loop has tested what's in it.
+pub fn Recent.is_retry(self, next: Sighting, replacing: Holder?) -> Bool {
+  is_same = @question == next or replacing is not none and replacing == @holder
+  is_same and not @has_kept and (@has_printed or not @needs_complaint)
+}
+
+// Afterwards, a question is a retry only if it is on both ways.
+pub fn Recent.join(edit self, other: Recent) {
+  if @question != other.question { @question = none }
+  if @holder != other.holder { @holder = none }
+  @first_newer_id = max(@first_newer_id, other.first_newer_id)
+  @has_kept = @has_kept or other.has_kept
+  @has_printed = @has_printed and other.has_printed
+  @needs_complaint = @needs_complaint or other.needs_complaint
+}

@@ -1,0 +1,79 @@
+import ./trial { planned, tree_of }
+
+// Ways to ask for a grade until it's A or B. Each is followed by one more question.
+const retry_loops: List<Text> = [
+  "while True:\n  g = input('Grade')\n  if g in 'AB': break\n  print('Bad')",
+  "g = input('Grade')\nwhile g not in 'AB':\n  g = input(f'\{g} is bad. Again')",
+  "g = input('Grade')\ng = g.upper()\nwhile True:\n  if g in 'AB': break\n  g = input('Again')",
+  "g = None\nwhile g not in ['A', 'B']: g = input('Grade')",
+  "ok = False\nwhile not ok:\n  g = input('Grade')\n  g = g.strip()\n  ok = g in 'AB'",
+  "while input('Grade') not in 'AB': pass",
+  "while (g := input('Grade')) not in 'AB': print(g)",
+  "for attempt in range(3):\n  if input('Grade') in 'AB': break\nelse: exit(1)",
+  "n = 0\nwhile n < 3:\n  if input('Grade') in 'AB': break\n  n += 1",
+  "def ask():\n  g = input('Grade')\n  return g if g in 'AB' else ask()\nask()",
+  "r = dict()\nwhile True:\n  r['g'] = input('Grade')\n  if r['g'] in 'AB': break",
+  "import os, time\nwhile input('Grade') not in 'AB': time.sleep(1); os.system('clear')",
+  "def ok(g):\n  n = 0\n  for c in g: n += ord(c)\n  return n < 67\nwhile not ok(input('Grade')): pass",
+]
+
+test "a reply that makes the script ask again is rejected, even with another to follow" {
+  script = retry_loops[each(0..retry_loops.size)] + "\ninput('Notes')"
+  expect planned(script, "grade=B notes=x") == "B x."
+  expect planned(script, "grade=Z grade#2=A again=A notes=x") == "Z, asked again"
+  expect tree_of(script).contains("? grade  ")
+  expect tree_of(script).contains("until a reply is accepted")
+    or tree_of(script).contains("ask again")
+}
+
+// Ways to ask for parts until the reply is "end".
+const gathering_loops: List<Text> = [
+  "ps = []\nwhile True:\n  p = input('Part')\n  if p == 'end': break\n  ps.append(p)",
+  "t = ''\nwhile (p := input('Part')) != 'end': t = t + p",
+  "n = 0\nwhile True:\n  if input('Part') == 'end': break\n  n += 1\nprint(n)",
+  "f = open('log', 'w')\nwhile (p := input('Part')) != 'end': f.write(p)",
+  "n = 0\nwhile (p := input('Part')) != 'end':\n  if p == 'fan': n += 2",
+  "def add(p):\n  global t\n  t += p\nt = ''\nwhile (p := input('Part')) != 'end': add(p)",
+]
+
+test "a loop that keeps its replies isn't rejecting them" {
+  script = gathering_loops[each(0..gathering_loops.size)]
+  expect planned(script, "part=lid part#2=lid part#3=end") == "lid lid end."
+  expect tree_of(script).contains("? part#N  ")
+}
+
+test "a loop can both gather and reject" {
+  script = """
+    parts = []
+    while (part := input('Part')) != 'end':
+        if part in ('lid', 'fan'): parts.append(part)
+        else: print('No such part')
+    """
+  expect planned(script, "part=lid part#2=fan part#3=end") == "lid fan end."
+  expect planned(script, "part=lid part#2=fin part#3=end") == "lid fin, asked again"
+}
+
+test "a loop that's counted by a reply isn't counting tries" {
+  script = "for i in range(int(input('Drives'))):\n  if input('Wiped') != 'y': break"
+  expect planned(script, "drives=2 wiped=y wiped#2=y") == "2 y y."
+}
+
+test "the tree shows which replies are accepted" {
+  script = """
+    def confirm(prompt):
+        while True:
+            reply = input(prompt).lower()
+            if reply in ('y', 'yes'): return True
+            if reply in ('n', 'no'): return False
+            print('Say y or n')
+    confirm('Wiped? ')
+    """
+  expect tree_of(script) == """
+    until a reply is accepted:  (line 2)
+      ? wiped  "Wiped? "  (line 3)
+      if reply in ('y', 'yes'):  (line 4)
+        accept the reply
+      else if reply in ('n', 'no'):  (line 5)
+        accept the reply
+    """
+}
