@@ -24,7 +24,7 @@ pub data Doubt {
 
 pub data Fork { doubt: Doubt, then: List<Entry>, otherwise: List<Entry> }
 
-pub type Jump = returns | breaks | continues | ends | crashes
+pub type Jump = returns | breaks | continues | raises | ends | crashes
 pub data Call { name: Text, entries: List<Entry> }
 
 pub type LoopKind =

@@ -27,7 +27,7 @@ fn why_refused(refusal: Refusal, plan: Plan) -> Text {
     :asked_again(line) => "rejected: {after_last}, the script asks again on line {line}"
     :never_ends => "rejected: {after_last}, the script never ends"
     :script_fails(line, raised) => {
-      error = "{raised.classes[0]}: {raised.message}"
+      error = "{raised.classes.first() else "an error"}: {raised.message}"
       "rejected: {after_last}, the script fails on line {line} ({error})"
     }
   }

@@ -9,13 +9,17 @@ from typing import NamedTuple
 
 import retries
 import scopes
-from stet import (Action, Application, Assignment, BadScript, Branch, Effects, Function, Iteration,
-                  Loop, Node, Parameters, Purpose, Script, Source, Unknown, Value, Variable)
+from stet import (Action, Application, Assignment, Attempt, BadScript, Branch, Effects, Function,
+                  Handler, Iteration, Loop, Node, Parameters, Purpose, Script, Source, Unknown, Value,
+                  Variable)
 
 warnings.simplefilter("ignore")
 sys.setrecursionlimit(5000)  # Each `elif` is a level deeper than the last.
 
 BUILTINS = {*dir(builtins), "exit", "quit", "help", "__file__", "__builtins__"}
+# The parts of the standard library that some machines lack.
+OPTIONAL_MODULES = {"curses", "fcntl", "grp", "msvcrt", "pwd", "readline", "resource", "syslog", "termios",
+                    "tkinter", "tty", "winreg", "winsound"}
 NOTHING = 0  # the first node, which gives None
 OPERATORS = {
     ast.Add: "add", ast.Sub: "sub", ast.Mult: "mul", ast.Div: "truediv", ast.FloorDiv: "floordiv",
@@ -65,6 +69,7 @@ class Translator(ast.NodeVisitor):
         self.numbers = itertools.count(1)
         self.nodes = [Node.constant(Value.nothing)]
         self.functions = []
+        self.exception_classes = {name for name in BUILTINS if name.endswith(("Error", "Exception"))}
         self.scopes = []  # of the functions around the current node, innermost first
         self.on_break = NOTHING  # what a `break` has to do before it leaves the current loop
 
@@ -100,8 +105,8 @@ class Translator(ast.NodeVisitor):
     def named(self, name):
         return self.constant(Value.named(name))
 
-    def unknown(self, node):
-        return self.constant(Value.unknown(Unknown(source(node), None, [])))
+    def unknown(self, node, wording=None):
+        return self.constant(Value.unknown(Unknown(source(node), wording, [])))
 
     def sequence(self, *nodes):
         return nodes[0] if len(nodes) == 1 else self.add(Node.sequence(list(nodes)))
@@ -403,12 +408,53 @@ class Translator(ast.NodeVisitor):
     visit_AsyncFunctionDef = visit_FunctionDef
 
     def visit_ClassDef(self, node):
+        is_exception = node.bases and all(ast.unparse(each) in self.exception_classes for each in node.bases)
+        if is_exception and not node.decorator_list and not retries.may_ask(ast.walk(node)):
+            self.exception_classes.add(node.name)
+            made = self.operate(node, "exception_class", self.literal(node.name), *map(self.visit, node.bases))
+            return self.assign(node, node.name, made)
+
         definition = self.assign(node, node.name, self.define_opaque(node, node.name))
         runs_code = node.decorator_list or any(isinstance(each, ast.Call) for each in scopes.same_scope(node.body))
         return self.apply(node, Action.call, [definition]) if runs_code else definition
 
     def visit_Return(self, node):
         return self.add(Node.returns(self.visit(node.value) if node.value else NOTHING, source(node)))
+
+    # Exceptions
+
+    def handler(self, node, classes, body):
+        text = source(classes).text if classes else "an error"
+        caught = self.visit(classes) if classes else self.named("BaseException")
+        return Handler(Source(node.lineno, f"{text} is raised"), f"{text} isn't raised", caught, body)
+
+    def visit_Try(self, node):
+        body, handlers = self.block(node.body), []
+        for each in node.handlers:
+            bind = self.assign(each, each.name, self.unknown(each, wording="…")) if each.name else NOTHING
+            handlers.append(self.handler(each, each.type, self.sequence(bind, self.block(each.body))))
+        if handlers:
+            body = self.add(Node.attempt(Attempt(body, handlers, self.block(node.orelse))))
+        return self.add(Node.cleanup(body, self.block(node.finalbody))) if node.finalbody else body
+
+    def visit_Raise(self, node):
+        return self.add(Node.raises(node.exc and self.visit(node.exc), source(node)))
+
+    def visit_Assert(self, node):
+        error = self.apply(node, Action.call, [self.named("AssertionError"), *([self.visit(node.msg)] if node.msg else [])])
+        return self.branch(node.test, self.test(node.test), NOTHING, self.add(Node.raises(error, source(node))))
+
+    def visit_With(self, node):
+        body = self.block(node.body)
+        for each in reversed(node.items):
+            manager = each.context_expr
+            if isinstance(manager, ast.Call) and ast.unparse(manager.func).endswith("suppress"):
+                classes = ast.copy_location(ast.Tuple(manager.args, ast.Load()), manager)
+                body = self.add(Node.attempt(Attempt(body, [self.handler(node, classes, NOTHING)], NOTHING)))
+            else:
+                entered = self.apply(manager, Action.method("__enter__"), [self.visit(manager)])
+                body = self.sequence(self.store(each.optional_vars, entered) if each.optional_vars else entered, body)
+        return body
 
     # Other statements
 
@@ -427,7 +473,11 @@ class Translator(ast.NodeVisitor):
         return module.partition(".")[0] in self.silent_modules
 
     def load_module(self, node, module):
-        return NOTHING if self.is_silent(module) else self.add(Node.unfollowable(source(node)))
+        if not self.is_silent(module):
+            return self.add(Node.unfollowable(source(node)))
+        if module.partition(".")[0] in sys.stdlib_module_names - OPTIONAL_MODULES:
+            return NOTHING
+        return self.apply(node, Action.call, [self.named("import")])  # This call may fail.
 
     def visit_Import(self, node):
         steps = []

@@ -42,6 +42,9 @@ pub data Branch { source: Source, opposite: Text, test: NodeId, then: NodeId, ot
 pub data Iteration { items: NodeId, variable: Text, may_count_tries: Bool }
 pub data Loop { site: Int, source: Source, iteration: Iteration?, body: NodeId }
 
+pub data Handler { source: Source, opposite: Text, classes: NodeId, body: NodeId }
+pub data Attempt { body: NodeId, handlers: List<Handler>, otherwise: NodeId }
+
 // What a function could do, for when it's called by code that isn't walked through. The variables
 // are as seen from where it's defined.
 pub data Effects {
@@ -76,6 +79,9 @@ pub type Node =
   | repeat(Loop)
   | breaks(Source)
   | continues(Source)
+  | attempt(Attempt)
+  | cleanup(body: NodeId, final: NodeId)
+  | raises(NodeId?, Source)  // With no node, it raises the exception that's being handled.
   | define(function: Size, defaults: List<NodeId>)
   | returns(NodeId, Source)
   | unfollowable(Source)  // something that might ask questions of its own

@@ -13,7 +13,7 @@ pub fn has_jump(entries: [Entry], jump: Jump) -> Bool {
 
 fn always_jumps(entries: [Entry]) -> Bool {
   match entries.last() {
-    some(:jump(_)) => true
+    some(:jump(jump)) => jump is not :raises  // What follows a `raise` may be its handler.
     some(:fork(fork)) => always_jumps(fork.then) and always_jumps(fork.otherwise)
     some(:call(call)) => always_jumps(call.entries) and not has_jump(call.entries, :returns)
     else => false
@@ -41,7 +41,7 @@ fn nested(entries: [Entry]) -> List<Entry> {
 fn trimmed_call(call: Call, idle: [Jump]) -> List<Entry> {
   entries = trimmed(call.entries, idle.filter(jump => jump == :ends) + [:returns])
   matters = any_within(entries, entry => match entry {
-    :question(_) | :retry(_) | :unfollowable(_) | :jump(:ends | :crashes) => true
+    :question(_) | :retry(_) | :unfollowable(_) | :jump(:raises | :ends | :crashes) => true
     :recursion(recursion) => recursion.name != call.name
     else => false
   })
@@ -77,7 +77,11 @@ fn trimmed_loop(repeat: Loop, idle: [Jump]) -> List<Entry> {
 
   entries = rounds.flat_map(round => round)
   matters = has_jump(entries, :returns) or any_within(entries, entry => {
-    entry is :question(_) | :retry(_) | :unfollowable(_) | :recursion(_) | :jump(:ends | :crashes)
+    entry is :question(_)
+      | :retry(_)
+      | :unfollowable(_)
+      | :recursion(_)
+      | :jump(:raises | :ends | :crashes)
   })
 
   if not matters { return [] }

@@ -65,6 +65,7 @@ table jump_text(jump: Jump) -> Str {
   :returns   => "return"
   :breaks    => "leave the loop"
   :continues => "go on to the next round"
+  :raises    => "raise an error"
   :ends      => "the script ends"
   :crashes   => "the script fails"
 }

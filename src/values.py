@@ -30,7 +30,7 @@ class Placeholder:
     """Stands for a value that Python isn't given. It can be moved about, but not looked at."""
 
     def __init__(self, value, wording=None):
-        self.value, self.wording = value, wording or GAP
+        self.value, self.wording, self.is_text = value, wording or GAP, wording is not None
 
     __eq__ = __bool__ = __hash__ = __str__ = __repr__ = __format__ = refuse
 
@@ -102,6 +102,25 @@ def unpack(items, count):
     return items
 
 
+def throw(error):
+    raise error
+
+
+def exception_class(name, *bases):
+    return type(name, bases, {"__module__": "__main__", "__init__": lambda *_, **__: None})
+
+
+def class_name(kind):
+    return kind.__name__ if kind.__module__ == "builtins" else f"{kind.__module__}.{kind.__name__}"
+
+
+def class_names(classes):
+    """A class that isn't known has an empty name."""
+    if isinstance(classes, tuple):
+        return tuple(name for each in classes for name in class_names(each))
+    return (class_name(classes) if is_exception_class(classes) else "",)
+
+
 OPERATORS = {
     **members("", operator, """add sub mul truediv floordiv mod pow lshift rshift and_ or_ xor iadd isub
         imul itruediv ifloordiv imod ipow ilshift irshift iand ior ixor neg pos invert not_ truth eq ne
@@ -117,6 +136,9 @@ OPERATORS = {
     "items": tuple,
     "iterate": iter,
     "unpack": unpack,
+    "raise": throw,
+    "exception_class": exception_class,
+    "class_names": class_names,
     "format": format_field,
     "concat": lambda *parts: "".join(parts),
 }
@@ -260,6 +282,8 @@ class Workspace:
         if nesting(operation.operands) < MAX_DEPTH:
             if isinstance(result, ITERATORS):
                 return Value.iterator(operation)
+            if isinstance(result, BaseException) or is_exception_class(result):
+                return Value.made(operation)
             # Making it again gives the same result only if no operand can change meanwhile.
             if isinstance(result, VIEWS) or isinstance(result, IMMUTABLE) and not self.objects:
                 return Value.made(operation)
@@ -289,6 +313,8 @@ def wording(operation, workspace):
             return "".join(map(shown, operands))
         case Action.operator("format"):
             return operands[0].wording
+        case Action.call if operands[0] is str:
+            return operands[1].wording
         case Action.operator("mod"):
             return re.sub(r"(%(?:\(\w+\))?)[-+#0-9.]*[diouxXeEfFgGr]", r"\1s", operands[0]) % shown_all(operands[1])
         case Action.method("format"):
@@ -307,16 +333,13 @@ def unknown_result(operation, objects):
     return Computed.unknown(text)
 
 
-def class_name(kind):
-    return kind.__name__ if kind.__module__ == "builtins" else f"{kind.__module__}.{kind.__name__}"
-
-
 def describe(error):
     try:
         message = str(error).encode(errors="replace").decode()
     except Unknowable:
         message = GAP
-    is_clean = isinstance(error, SystemExit) and (isinstance(error.code, Placeholder) or error.code in (None, 0))
+    code = error.code if isinstance(error, SystemExit) else 1
+    is_clean = not code.is_text if isinstance(code, Placeholder) else code is None or isinstance(code, int) and code == 0
     return Raised([class_name(kind) for kind in type(error).__mro__[:-1]], message, is_clean)
 
 

@@ -47,7 +47,8 @@ pub type Action = operator(Text) | call | method(Text) | attribute(Text)
 pub data Operation { action: Action, operands: List<Value>, keywords: List<Text> = [] }
 
 pub data Raised {
-  classes: List<Text>,  // the exception's class, and then those that it inherits from
+  // the exception's class, and then those that it inherits from, if it's known
+  classes: List<Text>,
   message: Text,
   is_clean_exit: Bool,  // as with sys.exit(0)
 }

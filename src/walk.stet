@@ -9,17 +9,31 @@ import ./outline { Asking, Call, Doubt, Entry, Fork, LoopKind, Place, Recursion,
 import ./questions { Questions }
 import ./recent { Holder, Recent, Sighting }
 import ./route { Ending, Obstacle, Plan, Question, Refusal, Route }
-import ./syntax { Application, Assignment, Branch, Loop, NodeId, Parameters, Script, Variable }
+import ./syntax {
+  Application, Assignment, Attempt, Branch, Handler, Loop, NodeId, Parameters, Script, Variable,
+}
 import ./values { Action, Closure, Object, Operation, Python, Raised, Source, Unknown, Value }
 
-part walk_functions, walk_loops, walk_operations, walk_questions
+part walk_exceptions, walk_functions, walk_loops, walk_operations, walk_questions
 
 // The script's state on one way through it.
-type World { memory: Memory = Memory {}, recent: Recent = Recent {} }
+type World {
+  memory: Memory = Memory {},
+  recent: Recent = Recent {},
+  replies: Size = 0,            // how many it has certainly read
+  mishap: Source? = none,       // something that has failed on one of the ways here
+  out_of_step: Source? = none,  // what makes the ways here read different numbers of replies
+}
 
 fn World.join(edit self, other: World, origin: Source?) {
   @memory.join(other.memory, origin)
   @recent.join(other.recent)
+  @out_of_step = @out_of_step else other.out_of_step
+  @mishap = @mishap else other.mishap
+  if @replies != other.replies {
+    @replies = min(@replies, other.replies)
+    @out_of_step = @out_of_step else origin else @mishap else panic("only a mishap skips a reply")
+  }
 }
 
 type Arrival { world: World, value: Value }
@@ -41,7 +55,8 @@ type Exit {
   is_conditional: Bool,
 }
 
-type Planning { questions: read Questions, route: Route, obstacle: Obstacle? = none }
+type Stop { obstacle: Obstacle, replies: Size }
+type Planning { questions: read Questions, route: Route, stop: Stop? = none }
 
 type Walker {
   script: read Script,
@@ -56,6 +71,8 @@ type Walker {
   replacing: Holder? = none,  // the variable whose new value is being worked out
   doubts: List<Doubt> = [],   // the conditions around the walk
   exits: List<Exit> = [],
+  mishaps: List<Mishap>? = none,  // for the nearest `try`, if there is one
+  handling: List<Caught> = [],
   entries: List<Entry> = [],
 }
 
@@ -74,12 +91,16 @@ pub fn plan(script: Script, questions: Questions, machine: Machine) -> Plan {
   var walker = Walker(script, Planning { questions, route: Route(machine) })
   ending = walker.finish(script.body) catch Refusal(refusal) { :refused(refusal) }
   planning = walker.planning else panic("it was made with one")
+  if planning.stop is some(stop) and ending is :stopped(_) {
+    return Plan { replies: copy planning.route.replies[..stop.replies], ending }
+  }
+
   Plan { replies: planning.route.replies, ending }
 }
 
 fn Walker.finish(edit self, body: NodeId) -> Ending {
   reaches_end = @follow(body).arrival is not none
-  if @planning?.obstacle is some(obstacle) { return :stopped(obstacle) }
+  if @planning?.stop is some(stop) { return :stopped(stop.obstacle) }
 
   // A failure that only some ways lead to is down to something unknowable, not to the answers.
   can_succeed = reaches_end or @exits.any(exit => exit.target.is_clean_exit())
@@ -111,6 +132,9 @@ fn Walker.run(edit self, id: NodeId) -> Value {
     :repeat(repeat) => @repeat(repeat)
     :breaks(source) => @jump(:loop_end, :nothing, source)
     :continues(source) => @jump(:next_round, :nothing, source)
+    :attempt(attempt) => @attempt(attempt)
+    :cleanup(body, final) => @cleanup(body, final)
+    :raises(node, source) => @raise(node, source)
     :define(function, defaults) => {
       :closure(Closure { function, scope: @scope, defaults: @run_all(defaults) })
     }
@@ -199,7 +223,9 @@ fn Walker.jump(edit self, take target: Target, take value: Value, source: Source
     :caller => :returns
     :loop_end => :breaks
     :next_round => :continues
-    :handler(raised) => if raised.is_clean_exit { :ends } else { :crashes }
+    :handler(raised) if raised.is_clean_exit => :ends
+    :handler(raised) if @mishaps is none or raised.classes.has("SystemExit") => :crashes
+    :handler(_) => :raises
   }))
 
   arrival = Arrival { world: @take_world(), value }
@@ -242,6 +268,7 @@ fn Walker.load(edit self, variable: Variable, source: Source) -> Value {
     return @world.memory.either(value, :named(variable.name), source)
   }
 
+  if scope.maybe_unset.has(variable.name) { @may_fail(name_errors, source, source) }
   if value is :named(name) { @named(name, source) } else { value }
 }
 

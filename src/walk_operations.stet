@@ -37,7 +37,10 @@ fn Walker.truth(edit self, value: Value, source: Source) -> Value {
 }
 
 fn Walker.attribute(edit self, name: Str, operation: Operation, source: Source) -> Value {
-  if operation.operands is [:named(owner)] { return @named("{owner}.{name}", source) }
+  if operation.operands is [:named(owner)] {
+    @may_fail(attribute_errors, source, source)
+    return @named("{owner}.{name}", source)
+  }
 
   // This may be a method such as `append`, which could change its owner at any time.
   value = @compute(operation, source)
@@ -146,6 +149,13 @@ fn Walker.unknown_result(edit self, operation: Operation, source: Source) -> Unk
   }
 
   unknown = @world.memory.forget(shared, origin)
+  match operation.action {
+    :operator(name) if library.only_inspects(name) => {}
+    :operator("unpack" | "items") | :call | :method(_) => @may_fail(any_error, source, origin)
+    :operator(_) => @may_fail(operator_errors, source, origin)
+    :attribute(_) => @may_fail(attribute_errors, source, origin)
+  }
+
   Unknown { ..unknown, origin }
 }
 
@@ -170,5 +180,6 @@ fn Walker.call_outside(edit self, name: Str, arguments: [Value], source: Source)
 fn Walker.call_unseen(edit self, values: [Value], source: Source) -> Value {
   @release(values, source)
   @world.recent.has_kept = true
+  @may_fail(any_error, source, source)
   :unknown(Unknown { origin: source })
 }

@@ -25,7 +25,11 @@ fn Walker.print(edit self, arguments: [Value]) {
 
 // Why the walk may or may not get here. It's none if every way through the script does.
 fn Walker.uncertainty(self) -> Source? {
-  @origin() else origin_of(@exits) else @doubts.first()?.source else @exits.first()?.source
+  @world.out_of_step
+    else @origin()
+    else origin_of(@exits)
+    else @doubts.first()?.source
+    else @exits.first()?.source
 }
 
 fn Walker.ask(edit self, prompt: Value, at: Application) -> Value {
@@ -46,18 +50,26 @@ fn Walker.answer(edit self, asking: Asking, is_retry: Bool, source: Source) -> T
   if @uncertainty() is some(origin) { @stop(:unknowable(asking.line, origin)) }
 
   edit planning = @planning else panic("only a plan has answers")
-  if planning.obstacle is some(obstacle) { @stop(obstacle) }
+  if planning.stop is some(stop) { @stop(stop.obstacle) }
   if is_retry { fail Refusal.asked_again(asking.line) }
   column = planning.questions.column(asking.place) else @stop(:unfollowable(source))
 
   // The map didn't foresee that this question would come up twice.
   if planning.route.has_answered(column) { @stop(:unfollowable(source)) }
+  @world.replies += 1
   planning.route.answer(Question { column, wording: asking.wording, line: asking.line })
 }
 
+// The walk goes on along the other ways, since a handler may turn out to stop the plan sooner.
 fn Walker.stop(edit self, take obstacle: Obstacle) -> never {
+  var replies = @world.replies
+  for exit in @exits { replies = min(replies, exit.arrival.world.replies) }
+
   edit planning = @planning else panic("only a plan stops")
-  if planning.obstacle is none { planning.obstacle = obstacle }
+  if planning.stop is not some(earlier) or replies < earlier.replies {
+    planning.stop = Stop { obstacle, replies }
+  }
+
   fail Diverted {}
 }
 

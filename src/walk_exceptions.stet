@@ -1,0 +1,227 @@
+// Exceptions. One that the script is known to raise is an exit, like a `return`. One that a call or
+// an unknown value might raise is a mishap. Almost any line could have one, so a mishap only counts
+// once a handler catches it. One that nothing catches ends the script, and can't reorder its
+// questions.
+part of walk
+
+// `classes` are those whose handlers may catch it.
+type Mishap { classes: List<Text>, world: World, origin: Source? }
+
+// What a handler is dealing with.
+type Caught { raised: List<Raised> = [], mishaps: List<List<Text>> = [] }
+
+const any_error: List<Text> = []
+const name_errors: List<Text> = ["NameError", "UnboundLocalError", "Exception", "BaseException"]
+
+// An attribute is seldom missing, unless the script is looking out for just that.
+const attribute_errors: List<Text> = ["AttributeError"]
+
+const operator_errors: List<Text> = [
+  "ArithmeticError", "IndexError", "KeyError", "LookupError", "OverflowError", "TypeError",
+  "ZeroDivisionError", "Exception", "BaseException",
+]
+
+fn Walker.may_fail(edit self, classes: [Text], source: Source, origin: Source?) {
+  if @mishaps is none { return }
+  blamed = if @planning is none { origin } else { origin else source }
+  world = World { ..@world, mishap: source }
+  @add_mishap(Mishap { classes: copy classes, world, origin: blamed })
+}
+
+fn Walker.add_mishap(edit self, take mishap: Mishap) {
+  edit mishaps = @mishaps else return
+  edit same =
+    mishaps.first_where(other => other.classes == mishap.classes) else return mishaps.push(mishap)
+
+  same.origin = same.origin else mishap.origin
+  same.world.join(mishap.world, same.origin)
+}
+
+fn unknown_error(source: Source) -> Raised {
+  Raised { classes: any_error, message: source.text, is_clean_exit: false }
+}
+
+fn Walker.raise(edit self, node: NodeId?, source: Source) -> never {
+  if node is some(exception) {
+    _ = @compute(Operation { action: :operator("raise"), operands: [@run(exception)] }, source)
+    @throw(unknown_error(source), source)
+  }
+
+  caught = @handling.last() else @throw(error("RuntimeError", "nothing to raise again"), source)
+  for classes in caught.mishaps { @may_fail(classes, source, @origin()) }
+  first = caught.raised.first() else fail Diverted {}
+  is_known = caught.raised.all(each => each.classes == first.classes)
+  @throw(if is_known { first } else { unknown_error(source) }, source)
+}
+
+// The classes that a handler names.
+type Net { names: List<Text>, may_catch_unknown: Bool }
+
+fn Net.catches_all(self) -> Bool { @names.has("Exception") or @names.has("BaseException") }
+
+fn Net.may_catch(self, classes: [Text]) -> Bool {
+  if classes.is_empty() { @may_catch_unknown } else { classes.any(class => @names.has(class)) }
+}
+
+// The handler's classes are worked out in the current world.
+fn Walker.net(edit self, handler: Handler) -> Net {
+  operation = Operation { action: :operator("class_names"), operands: [@run(handler.classes)] }
+  names = @world.memory.parts(@compute(operation, handler.source))
+    .map(name => if name is :text(text) { copy text } else { panic("the operator gives texts") })
+
+  // Nobody is at the keyboard, and the script's own classes only come from its own code.
+  exposed = @world.memory.scope(module_scope).exposed
+  may_catch_unknown = names.any(name => match name.strip_prefix("__main__.") {
+    some(own) => exposed.has(own)
+    none => name is not "KeyboardInterrupt" | "EOFError" | "SystemExit"
+  })
+
+  Net { names, may_catch_unknown }
+}
+
+// What has come out of a `try`'s body, and no handler so far has certainly caught.
+type Uncaught { thrown: List<Exit>, mishaps: List<Mishap> }
+
+fn Uncaught.any_world(self) -> World? {
+  if @thrown.first() is some(exit) { exit.arrival.world } else { @mishaps.first()?.world }
+}
+
+// Walks a handler, if anything may reach it. It's known to be reached if `is_only_way` says that
+// the body's one way out is an exception, and the handler names that.
+fn Walker.handle(
+  edit self,
+  handler: Handler,
+  edit uncaught: Uncaught,
+  is_only_way: Bool,
+) -> (Doubt, Leg)? {
+  @world = try uncaught.any_world()
+  net = @net(handler) catch Diverted {} { return none }
+  var caught = Caught {}, arrivals = List<Arrival>(), origin: Source? = none, is_known = false
+  for exit in take replace(edit uncaught.thrown, []) {
+    :handler(raised) = exit.target else panic("only exceptions are here")
+    if net.may_catch(raised.classes) {
+      caught.raised.push(raised)
+      arrivals.push(exit.arrival)
+      origin = origin else exit.origin
+      if net.catches_all() or not raised.classes.is_empty() {
+        is_known = is_only_way
+        continue
+      }
+    }
+
+    uncaught.thrown.push(exit)
+  }
+
+  for mishap in uncaught.mishaps {
+    if not net.may_catch(mishap.classes) { continue }
+    caught.mishaps.push(mishap.classes)
+    arrivals.push(Arrival { world: mishap.world, value: :nothing })
+    origin = origin else mishap.origin
+  }
+
+  if arrivals.is_empty() { return none }
+  if net.catches_all() {
+    uncaught.mishaps.retain(mishap => not net.may_catch(mishap.classes))
+  }
+
+  doubt = Doubt { source: handler.source, origin, opposite: handler.opposite }
+  if not is_known { @doubts.push(doubt) }
+  @handling.push(caught)
+  leg = @leg(walker => {
+    _ = walker.meet(arrivals, origin)
+    walker.run(handler.body)
+  })
+
+  _ = @handling.pop()
+  if not is_known { _ = @doubts.pop() }
+  (doubt, leg)
+}
+
+// Takes the exceptions out of the exits from `start` to `end`.
+fn Walker.take_thrown(edit self, start: Int, end: Int) -> List<Exit> {
+  var thrown = List<Exit>()
+  for at, exit in take @exits.split_off(start) {
+    if start + at < end and exit.target is :handler(_) {
+      thrown.push(exit)
+    } else {
+      @exits.push(exit)
+    }
+  }
+
+  thrown
+}
+
+fn Walker.attempt(edit self, attempt: Attempt) -> Value {
+  start = @exits.size
+  outer = replace(edit @mishaps, some([]))
+  Leg { arrival, entries: body_entries } = @follow(attempt.body)
+  mishaps = replace(edit @mishaps, outer) else panic("it was set above")
+  end = @exits.size
+  is_only_way = arrival is none and end == start + 1
+
+  var arrivals = List<Arrival>(), entries = body_entries
+  if take arrival is some(normal) {
+    @world = normal.world
+    leg = @follow(attempt.otherwise)
+    entries.append(leg.entries)
+    if leg.arrival is some(finished) { arrivals.push(finished) }
+  }
+
+  var origin = origin_of(@exits[start..]), forks = List<Fork>()
+  var uncaught = Uncaught { thrown: @take_thrown(start, end), mishaps }
+  for handler in attempt.handlers {
+    (doubt, leg) = @handle(handler, edit uncaught, is_only_way) else continue
+    origin = origin else doubt.origin
+    forks.push(Fork { doubt, then: leg.entries, otherwise: [] })
+    if leg.arrival is some(handled) { arrivals.push(handled) }
+  }
+
+  @exits.append(take uncaught.thrown)
+  for edit exit in @exits[start..] { exit.origin = exit.origin else origin }
+  for mishap in take uncaught.mishaps { @add_mishap(mishap) }
+  @entries.append(with_handlers(entries, forks))
+  @meet(arrivals, origin)
+}
+
+// The handlers are shown after the body's last question or `raise`, as alternatives to the rest of
+// it.
+fn with_handlers(take entries: List<Entry>, handlers: [Fork]) -> List<Entry> {
+  last = entries.find_last_where(entry => {
+    outline.any_within([entry], inner => inner is :question(_) | :retry(_) | :jump(:raises))
+  })
+
+  var rest = entries.split_off((last else -1) + 1)
+  for fork in reverse handlers { rest = [:fork(Fork { ..fork, otherwise: rest })] }
+  entries + rest
+}
+
+// Every way out of the body goes through `final`, and then on to where it was heading.
+fn Walker.cleanup(edit self, body: NodeId, final: NodeId) -> Value {
+  mark = @exits.size
+  outer = replace(edit @mishaps, @mishaps.map(_ => List<Mishap>()))
+  leg = @follow(body)
+  @entries.append(leg.entries)
+  mishaps = replace(edit @mishaps, outer) else []
+  exits = @exits.split_off(mark)
+
+  for mishap in mishaps { @clean_up_after(mishap, final) }
+
+  var arrivals = exits.map(exit => Arrival { world: exit.arrival.world, value: :nothing })
+  if leg.arrival is some(arrival) { arrivals.push(arrival) }
+  _ = @meet(arrivals, origin_of(exits))
+  _ = @run(final)
+  for exit in exits {
+    @exits.push(Exit { ..exit, arrival: Arrival { ..exit.arrival, world: @world } })
+  }
+
+  if leg.arrival is none { fail Diverted {} }
+  :nothing
+}
+
+fn Walker.clean_up_after(edit self, mishap: Mishap, final: NodeId) {
+  @world = mishap.world
+  if mishap.origin is some(source) { @doubts.push(Doubt { source, origin: source }) }
+  leg = @follow(final)
+  if mishap.origin is not none { _ = @doubts.pop() }
+  if leg.arrival is some(arrival) { @add_mishap(Mishap { ..mishap, world: arrival.world }) }
+}

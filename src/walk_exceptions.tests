@@ -1,0 +1,102 @@
+import ./trial { planned, tree_of }
+
+const ask_number = """
+  def ask_number(prompt):
+      while True:
+          try:
+              number = int(input(prompt))
+              if 0 <= number <= 100: return number
+          except ValueError:
+              print('Not a number')
+  if ask_number('Battery: ') < 50: input('Swap? ')
+  """
+
+test "a reply that a handler asks for again is rejected" {
+  expect planned(ask_number, "battery=4_9 swap=y") == "4_9 y."
+  expect planned(ask_number, "battery=4.9 swap=y") == "4.9, asked again"
+  expect planned(ask_number, "battery=101 swap=y") == "101, asked again"
+  expect tree_of(ask_number) == """
+    until a reply is accepted:  (line 2)
+      ? battery  "Battery: "  (line 4)
+      if ValueError isn't raised:  (line 6)
+        if 0 <= number <= 100:  (line 5)
+          accept the reply
+    if ask_number('Battery: ') < 50:  (line 8)
+      ? swap  "Swap? "  (line 8)
+    """
+}
+
+test "an exception goes to the first handler of its class, by way of each finally" {
+  script = """
+    class Scrap(Exception): pass
+    class Swollen(Scrap): pass
+    def check():
+        try:
+            reply = input('a')
+            if reply == 'swollen': raise Swollen('battery')
+            assert reply != 'bad'
+            return 1 / int(reply)
+        except KeyError: input('never')
+        except ArithmeticError: raise
+        finally: input('b')
+    try: check()
+    except (Scrap, ZeroDivisionError): input('c')
+    else: input('d')
+    """
+  expect planned(script, "a=1 b=b c=c d=d") == "1 b d."
+  expect planned(script, "a=0 b=b c=c d=d") == "0 b c."
+  expect planned(script, "a=swollen b=b c=c d=d") == "swollen b c."
+  expect planned(script, "a=bad b=b c=c d=d") == "bad b, fails with AssertionError"
+}
+
+test "a call that may fail stops the plan where the failure could first change the questions" {
+  start = "input('a')\ntry:\n  open('f')\n  input('b')\n"
+  rest = each(
+    "except OSError: input('c')",
+    "except OSError: pass\ninput('c')",
+    "except OSError: exit()\ninput('c')",
+  )
+
+  expect planned(start + rest, "a=1 b=2 c=3") == "1, unknowable open('f')"
+}
+
+test "a call that may fail doesn't stop the plan if the questions are the same either way" {
+  start = "input('a')\ntry: log = open('f')\n"
+  rest = each("except OSError: log = None", "except OSError: raise", "finally: print()")
+  expect planned("{start}{rest}\ninput('b')", "a=1 b=2") == "1 2."
+}
+
+test "a return that a failure would skip is unknowable" {
+  script = "def f():\n  try:\n    open('f')\n    return input('a')\n  except OSError: pass\nf()\ninput('b')"
+  expect planned(script, "a=1 b=2") == ", unknowable open('f')"
+}
+
+test "a handler around the whole script changes nothing" {
+  script = """
+    def main():
+        with open('log', 'a') as log: log.write(input('a'))
+        int(input('b'))
+    try: main()
+    except KeyboardInterrupt: input('c')
+    except Exception as e: exit(f'Failed: \{e}')
+    """
+  expect planned(script, "a=1 b=2") == "1 2."
+  expect planned(script, "a=1 b=x") == "1 x, fails with SystemExit"
+}
+
+test "a script that's written for both Pythons is followed as Python 3 would run it" {
+  script = "try: input = raw_input\nexcept NameError: pass\ninput('a')"
+  expect planned(script, "a=1") == "1."
+}
+
+test "a module that some machines lack is unknowable" {
+  script = "try:\n  import winreg\nexcept ImportError: input('a')"
+  expect planned(script, "a=1") == ", unknowable import winreg"
+  expect planned(script.replace("winreg", "json"), "a=1") == "."
+}
+
+test "contextlib.suppress is a handler" {
+  script =
+    "from contextlib import suppress\nwith suppress(ValueError):\n  int(input('a'))\n  input('b')"
+  expect planned(script, "a=x b=2") == "x."
+}
