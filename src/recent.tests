@@ -14,6 +14,7 @@ const retry_loops: List<Text> = [
   "def ask():\n  g = input('Grade')\n  return g if g in 'AB' else ask()\nask()",
   "r = dict()\nwhile True:\n  r['g'] = input('Grade')\n  if r['g'] in 'AB': break",
   "import os, time\nwhile input('Grade') not in 'AB': time.sleep(1); os.system('clear')",
+  "while not all(c in 'AB' for c in [c for c in input('Grade')]): pass",
   "def ok(g):\n  n = 0\n  for c in g: n += ord(c)\n  return n < 67\nwhile not ok(input('Grade')): pass",
 ]
 

@@ -23,19 +23,27 @@ def declared(nodes, kind):
     return {name for node in nodes if isinstance(node, kind) for name in node.names}
 
 
-def local_names(definition):
-    nodes = list(same_scope(body_of(definition)))
-    targets = {id(each) for node in nodes if isinstance(node, ast.comprehension) for each in ast.walk(node.target)}
-    names = {each.arg for each in ast.iter_child_nodes(definition.args) if isinstance(each, ast.arg)}
+def bound_names(nodes):
+    """The names that the nodes bind, apart from a comprehension's own."""
+    targets = {each for node in nodes if isinstance(node, ast.comprehension) for each in ast.walk(node.target)}
+    names = set()
     for node in nodes:
         match node:
-            case ast.Name(name, ast.Store() | ast.Del()) if id(node) not in targets:
+            case ast.Name(name, ast.Store() | ast.Del()) if node not in targets:
                 names.add(name)
             case ast.alias(name, alias):
                 names.add(alias or name.partition(".")[0])
-            case ast.FunctionDef(name) | ast.AsyncFunctionDef(name) | ast.ClassDef(name) | ast.ExceptHandler(name=str(name)):
+            case ast.FunctionDef(name) | ast.AsyncFunctionDef(name) | ast.ClassDef(name):
                 names.add(name)
-    return names - declared(nodes, (ast.Global, ast.Nonlocal))
+            case ast.ExceptHandler(name=str(name)):
+                names.add(name)
+    return names
+
+
+def local_names(function):
+    nodes = list(same_scope(body_of(function)))
+    parameters = {each.arg for each in ast.iter_child_nodes(function.args) if isinstance(each, ast.arg)}
+    return (parameters | bound_names(nodes)) - declared(nodes, (ast.Global, ast.Nonlocal))
 
 
 def free_names(roots):

@@ -20,6 +20,8 @@ BUILTINS = {*dir(builtins), "exit", "quit", "help", "__file__", "__builtins__"}
 # The parts of the standard library that some machines lack.
 OPTIONAL_MODULES = {"curses", "fcntl", "grp", "msvcrt", "pwd", "readline", "resource", "syslog", "termios",
                     "tkinter", "tty", "winreg", "winsound"}
+# These read all of a generator at once, so it can be run as a list.
+CONSUMERS = {"dict", "list", "max", "min", "set", "sorted", "sum", "tuple"}
 NOTHING = 0  # the first node, which gives None
 OPERATORS = {
     ast.Add: "add", ast.Sub: "sub", ast.Mult: "mul", ast.Div: "truediv", ast.FloorDiv: "floordiv",
@@ -60,17 +62,19 @@ def is_starred(node):
 class Scope(NamedTuple):
     locals: set
     globals: set
+    renamed: dict  # the variables of the comprehensions around the current node, which are run inline
 
 
 class Translator(ast.NodeVisitor):
     def __init__(self, tree, silent_modules):
         self.purposes, self.refinements = retries.purposes(tree), retries.refinements(tree)
         self.silent_modules = {*sys.stdlib_module_names, *silent_modules}
+        self.module_names = scopes.bound_names(list(scopes.same_scope(tree.body)))
         self.numbers = itertools.count(1)
         self.nodes = [Node.constant(Value.nothing)]
         self.functions = []
         self.exception_classes = {name for name in BUILTINS if name.endswith(("Error", "Exception"))}
-        self.scopes = []  # of the functions around the current node, innermost first
+        self.scopes = [Scope(set(), set(), {})]  # around the current node, from the innermost to the module
         self.on_break = NOTHING  # what a `break` has to do before it leaves the current loop
 
     def generic_visit(self, node):
@@ -113,6 +117,8 @@ class Translator(ast.NodeVisitor):
 
     def variable(self, name):
         for hops, scope in enumerate(self.scopes):
+            if name in scope.renamed:
+                return Variable(scope.renamed[name], hops, False)
             if name in scope.globals:
                 break
             if name in scope.locals:
@@ -120,12 +126,21 @@ class Translator(ast.NodeVisitor):
         return self.global_variable(name)
 
     def global_variable(self, name):
-        return Variable(name, len(self.scopes), name in BUILTINS)
+        return Variable(name, len(self.scopes) - 1, name in BUILTINS)
+
+    def new_temporary(self):
+        return Variable(f"${next(self.numbers)}", 0, False)
+
+    def read(self, variable, node):
+        return self.add(Node.variable(variable, source(node)))
+
+    def write(self, variable, value, node):
+        return self.add(Node.assign(Assignment(source(node), variable, value)))
 
     def temporary(self, value, node):
         """Returns a node that saves the value, and one that reads it back."""
-        variable = Variable(f"${next(self.numbers)}", 0, False)
-        return self.add(Node.assign(Assignment(source(node), variable, value))), self.add(Node.variable(variable, source(node)))
+        variable = self.new_temporary()
+        return self.write(variable, value, node), self.read(variable, node)
 
     def apply(self, node, action, operands, keywords=(), is_spread=False):
         site = next(self.numbers)
@@ -170,7 +185,7 @@ class Translator(ast.NodeVisitor):
     def visit_Name(self, node):
         if node.id == "__name__":
             return self.literal("__main__")
-        return self.add(Node.variable(self.variable(node.id), source(node)))
+        return self.read(self.variable(node.id), node)
 
     def visit_Attribute(self, node):
         return self.apply(node, Action.attribute(node.attr), [self.visit(node.value)])
@@ -247,8 +262,15 @@ class Translator(ast.NodeVisitor):
             return self.generic_visit(node)
         is_method = isinstance(node.func, ast.Attribute)
         is_spread = any(map(is_starred, node.args))
+        arguments = node.args
+        if len(arguments) == 1 and isinstance(generator := arguments[0], ast.GeneratorExp):
+            if self.is_builtin(node.func, {"all", "any"}):
+                return self.search(node, generator, wanted=node.func.id == "any")
+            if self.is_builtin(node.func, CONSUMERS) or is_method and node.func.attr == "join":
+                arguments = [ast.copy_location(ast.ListComp(generator.elt, generator.generators), generator)]
+
         operands = [self.visit(node.func.value if is_method else node.func)]
-        operands += [self.items(node, node.args)] if is_spread else map(self.visit, node.args)
+        operands += [self.items(node, arguments)] if is_spread else map(self.visit, arguments)
         operands += [self.visit(each.value) for each in node.keywords]
         return self.apply(node, Action.method(node.func.attr) if is_method else Action.call, operands, keywords, is_spread)
 
@@ -314,14 +336,14 @@ class Translator(ast.NodeVisitor):
         return self.add(Node.repeat(Loop(next(self.numbers), source(node), iteration, body)))
 
     def each(self, node, items, target, body):
-        item = Variable(f"${next(self.numbers)}", 0, False)
-        store = self.store(target, self.add(Node.variable(item, source(target))))
+        item = self.new_temporary()
+        store = self.store(target, self.read(item, target))
         return self.loop(node, Iteration(items, item.name, retries.may_count_tries(node)), self.sequence(store, body()))
 
     def loop_with_else(self, node, make_loop):
         outer = self.on_break
-        ran_out = Variable(f"${next(self.numbers)}", 0, False)
-        start, stop = (self.add(Node.assign(Assignment(source(node), ran_out, self.literal(each)))) for each in (True, False))
+        ran_out = self.new_temporary()
+        start, stop = (self.write(ran_out, self.literal(each), node) for each in (True, False))
         self.on_break = stop if node.orelse else NOTHING
         try:
             loop = make_loop()
@@ -350,6 +372,66 @@ class Translator(ast.NodeVisitor):
 
     def visit_Continue(self, node):
         return self.add(Node.continues(source(node)))
+
+    # Comprehensions
+
+    def is_builtin(self, node, names):
+        return isinstance(node, ast.Name) and node.id in names and self.variable(node.id).is_builtin and node.id not in self.module_names
+
+    def comprehension(self, node, start, add_item, after_loop=NOTHING):
+        """`start` follows the first iterable, which may ask a question, and `after_loop` follows each of the inner loops."""
+        def clause(at, items):
+            each = node.generators[at]
+
+            def body():
+                tests = [(test, self.test(test)) for test in each.ifs]
+                if at + 1 < len(node.generators):
+                    result = self.sequence(clause(at + 1, self.visit(node.generators[at + 1].iter)), after_loop)
+                else:
+                    result = add_item()
+                for test, holds in reversed(tests):
+                    result = self.branch(test, holds, self.sequence(result, NOTHING), NOTHING)
+                return result
+
+            header = ast.copy_location(ast.For(each.target, each.iter, [], []), node)
+            return self.each(header, items, each.target, body)
+
+        save, first_items = self.temporary(self.visit(node.generators[0].iter), node)
+        names = {name.id for each in node.generators for name in ast.walk(each.target) if isinstance(name, ast.Name)}
+        outer = self.scopes[0]
+        self.scopes[0] = outer._replace(renamed=outer.renamed | {name: f"{name}${next(self.numbers)}" for name in names})
+        try:
+            return self.sequence(save, start, clause(0, first_items))
+        finally:
+            self.scopes[0] = outer
+
+    def visit_ListComp(self, node):
+        kind, method = ("list", "append") if isinstance(node, ast.ListComp) else ("set", "add")
+        start, result = self.temporary(self.operate(node, kind), node)
+        loop = self.comprehension(node, start, lambda: self.apply(node, Action.method(method), [result, self.visit(node.elt)]))
+        return self.sequence(loop, result)
+
+    visit_SetComp = visit_ListComp
+
+    def visit_DictComp(self, node):
+        start, result = self.temporary(self.operate(node, "dict"), node)
+        loop = self.comprehension(node, start, lambda: self.operate(node, "setitem", result, self.visit(node.key), self.visit(node.value)))
+        return self.sequence(loop, result)
+
+    def search(self, node, generator, wanted):
+        """any() and all() stop at the first item that settles them."""
+        name = self.new_temporary()
+        leave, result = self.add(Node.breaks(source(node))), self.read(name, node)
+
+        def on(test_node, test, then):
+            return self.branch(test_node, test, *((then, NOTHING) if wanted else (NOTHING, then)))
+
+        def check_item():
+            return on(generator.elt, self.test(generator.elt), self.sequence(self.write(name, self.literal(wanted), node), leave))
+
+        start = self.write(name, self.literal(not wanted), node)
+        loop = self.comprehension(generator, start, check_item, after_loop=on(node, result, leave))
+        return self.sequence(loop, result)
 
     # Functions
 
@@ -387,7 +469,7 @@ class Translator(ast.NodeVisitor):
         body, defined_before = None, len(self.functions)
         is_generator = any(isinstance(each, (ast.Yield, ast.YieldFrom)) for each in inside)
         if not (is_generator or arguments.kwarg or isinstance(node, ast.AsyncFunctionDef)):
-            self.scopes.insert(0, Scope(scopes.local_names(node), scopes.declared(inside, ast.Global)))
+            self.scopes.insert(0, Scope(scopes.local_names(node), scopes.declared(inside, ast.Global), {}))
             body = self.visit(node.body) if isinstance(node, ast.Lambda) else self.block(node.body)
             self.scopes.pop(0)
 

@@ -307,7 +307,9 @@ fn Walker.run_for(edit self, target: Holder, assignment: Assignment) -> Value {
 
 fn Walker.bind(edit self, id: Int, name: Str, value: Value) {
   // Nothing keeps track of how much of an iterator has been read, so it can't be read twice.
-  kept = if value is :iterator(_) { :unknown(@world.memory.forget([value], none)) } else { value }
+  // The translator's own variables, which start with $, are only read once.
+  is_lost = value is :iterator(_) and not name.starts_with("$")
+  kept = if is_lost { :unknown(@world.memory.forget([value], none)) } else { value }
   edit scope = @world.memory.scope(id)
   scope.variables[name] = kept
   _ = scope.maybe_unset.swap_remove(name)

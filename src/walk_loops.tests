@@ -73,3 +73,28 @@ test "a long loop is skipped over, and an endless one is refused" {
   expect planned("n = 0\nfor i in range(10 ** 9): n += i\ninput('a')", "a=1") == "1."
   expect planned("input('a')\nwhile True: pass", "a=1") == "1, never ends"
 }
+
+test "a comprehension asks in order, and leaves other variables alone" {
+  script = """
+    p = 'kept'
+    found = \{p: input(p) for p in ['a', 'b', 'c'] if p != 'b'}
+    if p == 'kept' and sum(int(n) for n in found.values()) == 4: input('d')
+    """
+  expect planned(script, "a=1 b=2 c=3 d=4") == "1 3 4."
+}
+
+test "any and all stop asking once they're settled" {
+  script = "if all(input(p + q) == 'y' for p in 'ab' for q in 'cd'): input('e')"
+  expect planned(script, "ac=y ad=n bc=y bd=y e=1") == "y n."
+  expect planned(script, "ac=y ad=y bc=y bd=y e=1") == "y y y y 1."
+  expect planned(script.replace("all", "any"), "ac=n ad=n bc=y bd=y e=1") == "n n y 1."
+}
+
+test "a generator that's read later can't be followed if it asks" {
+  expect planned("g = (input(p) for p in 'ab')", "a=1 b=2").starts_with(", unfollowable")
+}
+
+expect planned("[input(p) for _, p in enumerate('ab')]", "a=1 b=2") == "1 2."
+
+expect planned("e = enumerate('ab')\nlist(e)\nif list(e): input('a')", "a=1")
+  == ", unknowable list(e)"
