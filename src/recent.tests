@@ -70,11 +70,11 @@ test "the tree shows which replies are accepted" {
     confirm('Wiped? ')
     """
   expect tree_of(script) == """
-    until a reply is accepted:  (line 2)
-      ? wiped  "Wiped? "  (line 3)
-      if reply in ('y', 'yes'):  (line 4)
-        accept the reply
-      else if reply in ('n', 'no'):  (line 5)
-        accept the reply
+    ? wiped  "Wiped? "  (line 3)
+      until a reply is accepted:  (line 2)
+        if reply in ('y', 'yes'):  (line 4)
+          accept the reply
+        else if reply in ('n', 'no'):  (line 5)
+          accept the reply
     """
 }

@@ -150,7 +150,9 @@ class Translator(ast.NodeVisitor):
         return self.apply(node, Action.operator(name), operands)
 
     def branch(self, node, test, then, otherwise):
-        return self.add(Node.branch(Branch(source(node), opposite(node), test, then, otherwise)))
+        names = dict.fromkeys(each.id for each in ast.walk(node) if isinstance(each, ast.Name))
+        mentions = [self.variable(name) for name in names]
+        return self.add(Node.branch(Branch(source(node), opposite(node), mentions, test, then, otherwise)))
 
     def test(self, node):
         """Gives True or False, so that `unknown and False` is known to be false."""
@@ -353,7 +355,7 @@ class Translator(ast.NodeVisitor):
             return loop
         condition = Source(node.lineno, "the loop runs out")
         test = self.add(Node.variable(ran_out, condition))
-        otherwise = Branch(condition, "the loop is left early", test, self.block(node.orelse), NOTHING)
+        otherwise = Branch(condition, "the loop is left early", [], test, self.block(node.orelse), NOTHING)
         return self.sequence(start, loop, self.add(Node.branch(otherwise)))
 
     def visit_For(self, node):

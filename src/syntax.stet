@@ -34,8 +34,14 @@ pub data Application {
   is_spread: Bool,       // whether the second operand is a tuple of all the positional arguments
 }
 
-// `opposite` is the text of the condition, negated.
-pub data Branch { source: Source, opposite: Text, test: NodeId, then: NodeId, otherwise: NodeId }
+pub data Branch {
+  source: Source,
+  opposite: Text,            // the condition's text, negated
+  mentions: List<Variable>,  // the variables in the condition
+  test: NodeId,
+  then: NodeId,
+  otherwise: NodeId,
+}
 
 // A `for` gives its variable each item in turn. A `while` has no items, and its test is in its
 // body.

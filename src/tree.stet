@@ -18,8 +18,9 @@ fn unknowable(origin: Source?) -> Text {
 }
 
 fn Drawing.fork(edit self, depth: Int, fork: Fork, keyword: Str) {
-  Doubt { source, origin, opposite } = fork.doubt
-  note = "(line {source.line}){unknowable(origin)}"
+  Doubt { source, origin, opposite, facts } = fork.doubt
+  known: Text = if facts.is_empty() { "" } else { ", with {facts.join(", ")}" }
+  note = "(line {source.line}{known}){unknowable(origin)}"
   if fork.then.is_empty() {
     @line(depth, "{keyword} {opposite else "not ({source.text})"}:  {note}")
     return @entries(depth + 1, fork.otherwise)
@@ -37,28 +38,33 @@ fn Drawing.fork(edit self, depth: Int, fork: Fork, keyword: Str) {
   }
 }
 
-// A `while` has its test among its entries.
-fn title(repeat: Loop) -> Str {
-  if repeat.source.text.starts_with("while ") { "repeat" } else { repeat.source.text }
+fn Drawing.rounds(edit self, depth: Int, entries: [Entry], is_retry_loop: Bool) {
+  outer = replace(edit @is_in_retry_loop, is_retry_loop)
+  @entries(depth, entries)
+  @is_in_retry_loop = outer
+}
+
+// The question comes first where it can, so that the questions line up, and its rules go below it.
+fn Drawing.retry_loop(edit self, depth: Int, repeat: Loop) {
+  limit: Text = if repeat.kind is :tries(count) { ", at most {count} times" } else { "" }
+  title = "until a reply is accepted{limit}:  (line {repeat.source.line})"
+  round = repeat.rounds[0]
+  first_rule = if round is [:question(_), ..] { 1 } else { 0 }
+  @entries(depth, round[..first_rule])
+  @line(depth + first_rule, title)
+  @rounds(depth + first_rule + 1, round[first_rule..], is_retry_loop: true)
 }
 
 fn Drawing.repeat(edit self, depth: Int, repeat: Loop) {
-  line = "(line {repeat.source.line})"
-  @line(depth, match repeat.kind {
-    :retries => "until a reply is accepted:  {line}"
-    :tries(count) => "until a reply is accepted, at most {count} times:  {line}"
-    :repeats(origin) => "{title(repeat)}:  {line}{unknowable(origin)}"
-    :unrolled => "{title(repeat)}:  {line}"
-  })
-
-  outer = replace(edit @is_in_retry_loop, repeat.kind is :retries | :tries(_))
+  // A `while` has its test among its entries.
+  title = if repeat.source.text.starts_with("while ") { "repeat" } else { repeat.source.text }
+  origin = if repeat.kind is :repeats(found) { found } else { none }
+  @line(depth, "{title}:  (line {repeat.source.line}){unknowable(origin)}")
   shows_rounds = repeat.rounds.size > 1 and repeat.rounds.any(round => has_jump(round, :continues))
   for at, round in repeat.rounds {
     if shows_rounds { @line(depth + 1, "round {at + 1}:") }
-    @entries(if shows_rounds { depth + 2 } else { depth + 1 }, round)
+    @rounds(if shows_rounds { depth + 2 } else { depth + 1 }, round, is_retry_loop: false)
   }
-
-  @is_in_retry_loop = outer
 }
 
 table jump_text(jump: Jump) -> Str {
@@ -82,6 +88,7 @@ fn Drawing.entries(edit self, depth: Int, entries: [Entry]) {
         @line(depth, "in {call.name}():")
         @entries(depth + 1, call.entries)
       }
+      :repeat(repeat) if repeat.kind is :retries | :tries(_) => @retry_loop(depth, repeat)
       :repeat(repeat) => @repeat(depth, repeat)
       :retry(asking) =>
         @line(depth, "ask again  {json.quote(asking.wording)}  (line {asking.line})")

@@ -189,8 +189,24 @@ fn Walker.branch(edit self, branch: Branch) -> Value {
   }
 
   origin = @world.memory.reach([test]).summary.origin
-  doubt = Doubt { source: branch.source, origin, opposite: branch.opposite }
+  facts: List<Text> = if @planning is none { @facts(branch.mentions) } else { [] }
+  doubt = Doubt { source: branch.source, origin, opposite: branch.opposite, facts }
   @fork(doubt, (walker, holds) => walker.run(if holds { branch.then } else { branch.otherwise }))
+}
+
+const max_fact_size = 80
+
+// The values of those variables that are known, and short enough to show.
+fn Walker.facts(self, variables: [Variable]) -> List<Text> {
+  memory = @world.memory
+  variables.filter_map(variable => {
+    value = try memory.scope(memory.outer_scope(@scope, variable.hops)).variables.get(variable.name)
+    operation = Operation { action: :call, operands: [:named("repr"), value] }
+    shown = Python.compute(operation, memory.objects_in(memory.reach([value])), @next_id)
+    :known(:text(text), _) = shown else return none
+    if text.size > max_fact_size or value is :named(_) { return none }
+    "{variable.name.cut('$').0} = {text}"
+  })
 }
 
 // Walks both sides of a condition that isn't known.

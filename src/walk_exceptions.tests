@@ -16,11 +16,11 @@ test "a reply that a handler asks for again is rejected" {
   expect planned(ask_number, "battery=4.9 swap=y") == "4.9, asked again"
   expect planned(ask_number, "battery=101 swap=y") == "101, asked again"
   expect tree_of(ask_number) == """
-    until a reply is accepted:  (line 2)
-      ? battery  "Battery: "  (line 4)
-      if ValueError isn't raised:  (line 6)
-        if 0 <= number <= 100:  (line 5)
-          accept the reply
+    ? battery  "Battery: "  (line 4)
+      until a reply is accepted:  (line 2)
+        if ValueError isn't raised:  (line 6)
+          if 0 <= number <= 100:  (line 5)
+            accept the reply
     if ask_number('Battery: ') < 50:  (line 8)
       ? swap  "Swap? "  (line 8)
     """

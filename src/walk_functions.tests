@@ -15,10 +15,10 @@ const helpers = """
 test "each call of a helper is a question of its own" {
   expect tree_of(helpers) == """
     ? is_the_screen_damaged  "Is the screen damaged? [y/n] "  (line 2)
-    if confirm(f'Is the \{part} damaged?'):  (line 4)
+    if confirm(f'Is the \{part} damaged?'):  (line 4, with part = 'screen')
       ? describe_it  "Describe it: "  (line 5)
     ? is_the_lid_damaged  "Is the lid damaged? [y/n] "  (line 2)
-    if confirm(f'Is the \{part} damaged?'):  (line 4)
+    if confirm(f'Is the \{part} damaged?'):  (line 4, with part = 'lid')
       ? describe_it_2  "Describe it: "  (line 5)
     """
   answers = "is_the_screen_damaged=n is_the_lid_damaged=y describe_it=none describe_it_2=bent"

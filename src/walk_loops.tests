@@ -8,10 +8,10 @@ test "a loop over a fixed list has a question for each item" {
     """
   expect tree_of(script) == """
     ? 1_screen_ok  "1. screen ok? "  (line 2)
-    if input(f'\{number}. \{part} ok? ') != 'y':  (line 2)
+    if input(f'\{number}. \{part} ok? ') != 'y':  (line 2, with number = 1, part = 'screen')
       ? why  "Why? "  (line 3)
     ? 2_lid_ok  "2. lid ok? "  (line 2)
-    if input(f'\{number}. \{part} ok? ') != 'y':  (line 2)
+    if input(f'\{number}. \{part} ok? ') != 'y':  (line 2, with number = 2, part = 'lid')
       ? why_2  "Why? "  (line 3)
     """
   expect planned(script, "1_screen_ok=y 2_lid_ok=n why=no why_2=bent") == "y n bent."
