@@ -72,7 +72,9 @@ fn plan_batch(script: Script, table: Table, folder: Output) -> u8 {
   // Printing comes last, so that a closed pipe can't cut the batch short.
   folder.save_routes(routes)
   total = table.machines.size
-  io.write_stdout("{summaries}{ready} of {total.with_noun("machine", "machines")} ready\n")
+  io.write_stdout(
+    "{summaries}{ready.with_commas()} of {total.with_noun("machine", "machines")} ready\n"
+  )
   if ready == total { 0 } else { 1 }
 }
 

@@ -1,6 +1,6 @@
 // Gives each of the script's questions a name of its own.
 import ./names
-import ./outline { Asking, Entry, Place, Step }
+import ./outline { Asking, Entry, Loop, Place, Step, askings }
 
 pub type Questions {
   names: Map<Place, Text> = Map(),
@@ -8,6 +8,7 @@ pub type Questions {
 
   // The loops and calls that can have any number of rounds, and whether those are only retries.
   repeating: Map<List<Step>, Bool> = Map(),
+  busy_loops: Set<Int> = Set(),  // the sites of those with more than one question in a round
 }
   // No two questions have the same name, so one's answer can't be given to the other.
   claim every place, name in @names {
@@ -50,13 +51,21 @@ fn Questions.add_repeating(edit self, steps: [Step], is_retry: Bool) {
   only_retries = only_retries and is_retry
 }
 
+fn Questions.add_loop(edit self, repeat: Loop) {
+  if repeat.kind is :retries | :repeats(_) { @add_repeating(repeat.steps, repeat.kind is :retries) }
+  if repeat.rounds.any(round => askings(round).size > 1) {
+    @busy_loops.add(repeat.steps[repeat.steps.size - 1].site)
+  }
+}
+
+pub fn Questions.is_busy_loop(self, site: Int) -> Bool { @busy_loops.has(site) }
+
 fn Questions.add(edit self, entries: [Entry]) {
   for entry in entries {
     match entry {
       :question(asking) => @name(@locate(asking.place).0, preferred_name(asking))
       :recursion(recursion) => @add_repeating(recursion.steps, recursion.is_retry)
-      :repeat(repeat) if repeat.kind is :retries | :repeats(_) =>
-        @add_repeating(repeat.steps, repeat.kind is :retries)
+      :repeat(repeat) => @add_loop(repeat)
       else => {}
     }
 

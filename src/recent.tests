@@ -59,6 +59,26 @@ test "a loop that's counted by a reply isn't counting tries" {
   expect planned(script, "drives=2 wiped=y wiped#2=y") == "2 y y."
 }
 
+test "a short loop that can end early isn't counting tries unless it complains" {
+  script = "for i in range(2):\n  if input('Wiped') != 'y': break"
+  expect planned(script, "wiped=y wiped_2=y") == "y y."
+}
+
+test "a round that starts with the question that ended the last one isn't asking again" {
+  script = "for i in range(2):\n  while input('a') == 'y':\n    if input('b') == 'y': exit()\n  for j in '': break\n  print()"
+  expect planned(script, "a=n a_2=n") == "n n."
+}
+
+test "using one variable for several questions isn't asking again" {
+  script = each(
+    "r = input('a')\nwhile r == 'y':\n  r = input('b')\n  if r == 'y': r = input('c')",
+    "def f():\n  input('b')\n  return input('c')\nr = input('a')\nwhile r == 'y': r = f()",
+    "r = input('a')\nfor p in 'bc':\n  if r == 'y': r = input(p)",
+  )
+
+  expect planned(script, "a=y b=y c=n") == "y y n."
+}
+
 test "the tree shows which replies are accepted" {
   script = """
     def confirm(prompt):

@@ -27,7 +27,8 @@ fn why_refused(refusal: Refusal, plan: Plan) -> Text {
     :asked_again(line) => "rejected: {after_last}, the script asks again on line {line}"
     :never_ends => "rejected: {after_last}, the script never ends"
     :script_fails(line, raised) => {
-      error = "{raised.classes.first() else "an error"}: {raised.message}"
+      error =
+        "{(raised.classes.first() else "an error").trim_prefix("__main__.")}: {raised.message}"
       "rejected: {after_last}, the script fails on line {line} ({error})"
     }
   }

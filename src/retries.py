@@ -51,12 +51,15 @@ def may_ask(nodes):
 
 
 def leaves_early(loop):
-    return any(isinstance(each, (ast.Break, ast.Return)) for each in same_scope(loop.body))
+    inside = set(same_scope(loop.body))
+    in_inner_loops = {each for node in inside if isinstance(node, (ast.For, ast.While)) for each in same_scope(node.body)}
+    return any(isinstance(each, ast.Return) or isinstance(each, ast.Break) and each not in in_inner_loops for each in inside)
 
 
 def may_count_tries(loop):
-    """As in `for attempt in range(3)`, with a way out for a good reply."""
-    return isinstance(loop.iter, ast.Call) and ast.unparse(loop.iter.func) == "range" and leaves_early(loop)
+    """As in `for attempt in range(3)`, with a way out for a good reply and a word about a bad one."""
+    is_counted = isinstance(loop.iter, ast.Call) and ast.unparse(loop.iter.func) == "range"
+    return is_counted and leaves_early(loop) and bool(loop.orelse or "print" in texts(reads(same_scope(loop.body))))
 
 
 def purposes_in_loop(loop, scope):
@@ -71,6 +74,7 @@ def purposes_in_loop(loop, scope):
                 if isinstance(each, ast.Name) and isinstance(each.ctx, ast.Store)}
     set_afresh = texts(target for target, statement in stores if not builds_on(target, statement))
     reply_can_end_it = leaves_early(loop) or set_afresh & texts(reads(test))
+    may_retry = isinstance(loop, ast.While) or may_count_tries(loop)
     for target, statement in stores:
         text = ast.unparse(target)
         read_earlier = texts(each for each in reads(inside) if each.lineno < statement.lineno or each in test)
@@ -79,7 +83,7 @@ def purposes_in_loop(loop, scope):
         elif text not in set_afresh:
             counts_tries = counts_by_one(statement) and reply_can_end_it and text not in read_outside
             yield target, Purpose.checks if counts_tries else Purpose.keeps
-        elif text in read_earlier and not builds_on(target, statement):
+        elif may_retry and text in read_earlier and not builds_on(target, statement):
             yield target, Purpose.replaces
         else:
             yield target, Purpose.checks if text in read_inside else Purpose.keeps

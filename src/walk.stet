@@ -56,10 +56,11 @@ type Exit {
 }
 
 type Stop { obstacle: Obstacle, replies: Size }
-type Planning { questions: read Questions, route: Route, stop: Stop? = none }
+type Planning { route: Route, stop: Stop? = none }
 
 type Walker {
   script: read Script,
+  questions: read Questions,
   planning: Planning?,  // none while mapping
   world: World,
   scope: Int = module_scope,
@@ -76,19 +77,24 @@ type Walker {
   entries: List<Entry> = [],
 }
 
-fn Walker.new(script: Script, take planning: Planning?) -> Walker {
+fn Walker.new(script: Script, questions: Questions, take planning: Planning?) -> Walker {
   var world = World {}
   world.memory.scopes[module_scope] = Scope { parent: none }
-  Walker { script, planning, world }
+  Walker { script, questions, planning, world }
 }
 
-pub fn map(script: Script) -> List<Entry> {
-  var walker = Walker(script, none)
+fn map_with(script: Script, questions: Questions) -> List<Entry> {
+  var walker = Walker(script, questions, none)
   (walker.follow(script.body) catch Refusal(_) { panic("a map has no answers to refuse") }).entries
 }
 
+// The first walk finds the loops that ask several questions, which the second needs to know.
+pub fn map(script: Script) -> List<Entry> {
+  map_with(script, Questions(map_with(script, Questions([]))))
+}
+
 pub fn plan(script: Script, questions: Questions, machine: Machine) -> Plan {
-  var walker = Walker(script, Planning { questions, route: Route(machine) })
+  var walker = Walker(script, questions, Planning { route: Route(machine) })
   ending = walker.finish(script.body) catch Refusal(refusal) { :refused(refusal) }
   planning = walker.planning else panic("it was made with one")
   if planning.stop is some(stop) and ending is :stopped(_) {
@@ -305,7 +311,12 @@ fn Walker.assign(edit self, assignment: Assignment) -> Value {
 // Works out an assignment's value, and keeps track of which variable has the latest reply.
 fn Walker.run_for(edit self, target: Holder, assignment: Assignment) -> Value {
   met_before = @questions_met
-  if assignment.purpose is :replaces and @world.recent.holder == target { @replacing = target }
+
+  // A loop with several questions may just be using one variable for them all.
+  is_replacement = assignment.purpose is :replaces
+    and @world.recent.holder == target
+    and not @questions.is_busy_loop(@steps[@steps.size - 1].site)
+  if is_replacement { @replacing = target }
   value = @run(assignment.value) catch Diverted {} {
     @replacing = none
     fail Diverted {}

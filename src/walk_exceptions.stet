@@ -1,7 +1,7 @@
 // Exceptions. One that the script is known to raise is an exit, like a `return`. One that a call or
 // an unknown value might raise is a mishap. Almost any line could have one, so a mishap only counts
-// once a handler catches it. One that nothing catches ends the script, and can't reorder its
-// questions.
+// once a handler or a `finally` meets it. One that nothing catches ends the script, and can't
+// reorder its questions.
 part of walk
 
 // `classes` are those whose handlers may catch it.
@@ -198,10 +198,10 @@ fn with_handlers(take entries: List<Entry>, handlers: [Fork]) -> List<Entry> {
 // Every way out of the body goes through `final`, and then on to where it was heading.
 fn Walker.cleanup(edit self, body: NodeId, final: NodeId) -> Value {
   mark = @exits.size
-  outer = replace(edit @mishaps, @mishaps.map(_ => List<Mishap>()))
+  outer = replace(edit @mishaps, some([]))
   leg = @follow(body)
   @entries.append(leg.entries)
-  mishaps = replace(edit @mishaps, outer) else []
+  mishaps = replace(edit @mishaps, outer) else panic("it was set above")
   exits = @exits.split_off(mark)
 
   for mishap in mishaps { @clean_up_after(mishap, final) }

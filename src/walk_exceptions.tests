@@ -54,6 +54,7 @@ test "a call that may fail stops the plan where the failure could first change t
   rest = each(
     "except OSError: input('c')",
     "except OSError: pass\ninput('c')",
+    "finally: input('c')",
     "except OSError: exit()\ninput('c')",
   )
 

@@ -62,7 +62,7 @@ fn Walker.call_closure(
   // A function that calls itself asks the same questions again, as a loop does.
   var steps = @steps + [Step { site: at.site, function: closure.function, round: 1 }]
   if @frames.find_last_where(frame => frame.closure == closure) is some(earlier) {
-    steps = @frames[earlier].steps
+    steps = copy @frames[earlier].steps
     if @planning is none {
       @frames[earlier].recursions.push(InnerCall { world: @world, arguments })
       is_retry = @questions_met == @frames[earlier].questions_met + 1 and not @world.recent.has_kept
@@ -75,24 +75,33 @@ fn Walker.call_closure(
   }
 
   mark = @exits.size
-  frame = Frame { closure, steps, questions_met: @questions_met }
-  leg = if @planning is none { @map_call(frame, arguments) } else { @enter(frame, arguments).0 }
+  leg = if @planning is none {
+    @map_call(closure, steps, arguments)
+  } else {
+    @enter(closure, steps, arguments).0
+  }
+
   @entries.push(:call(Call { name: function.name, entries: leg.entries }))
   @land(mark, :caller, leg.arrival)
 }
 
 // Walks a function's body. Its `return`s are left among the exits.
-fn Walker.enter(edit self, frame: Frame, arguments: Map<Text, Value>) -> (Leg, List<InnerCall>) {
+fn Walker.enter(
+  edit self,
+  closure: Closure,
+  steps: [Step],
+  arguments: Map<Text, Value>,
+) -> (Leg, List<InnerCall>) {
   script = @script
-  function = script.functions[frame.closure.function]
+  function = script.functions[closure.function]
   scope = @new_id()
-  @world.memory.scopes[scope] = Scope { parent: frame.closure.scope }
+  @world.memory.scopes[scope] = Scope { parent: closure.scope }
   for name, value in arguments { @bind(scope, name, value) }
 
   mark = @exits.size
-  outer_steps = replace(edit @steps, frame.steps)
+  outer_steps = replace(edit @steps, copy steps)
   outer_scope = replace(edit @scope, scope)
-  @frames.push(frame)
+  @frames.push(Frame { closure, steps: copy steps, questions_met: @questions_met })
   var leg = @follow(function.body else panic("the caller has checked"))
   finished = @frames.pop() else panic("it was pushed")
   @scope = outer_scope
@@ -106,27 +115,49 @@ fn Walker.enter(edit self, frame: Frame, arguments: Map<Text, Value>) -> (Leg, L
   (leg, finished.recursions)
 }
 
-// If the function calls itself, this walks it a second time, with whatever a call of it changes
-// taken as unknown. That stands for all of the calls.
-fn Walker.map_call(edit self, frame: Frame, take arguments: Map<Text, Value>) -> Leg {
+// If the function calls itself, this walks it again with whatever a call of it changes taken as
+// unknown, until one walk stands for all of the calls.
+fn Walker.map_call(
+  edit self,
+  closure: Closure,
+  steps: [Step],
+  take arguments: Map<Text, Value>,
+) -> Leg {
   mark = @exits.size
-  before = copy @world
-  (leg, recursions) = @enter(frame, arguments)
-  if recursions.is_empty() { return leg }
+  var passes = 0
+  loop {
+    var start = copy @world
+    (leg, inner_calls) = @enter(closure, steps, arguments)
+    passes += 1
+    if inner_calls.is_empty() or passes == max_passes { return leg }
 
-  @world = before
-  if leg.arrival is some(arrival) { @world.join(arrival.world, none) }
-  for exit in @exits.split_off(mark) { @world.join(exit.arrival.world, none) }
-  for recursion in recursions {
-    @world.join(recursion.world, none)
-    for name, value in recursion.arguments {
-      // A text is kept as it was first, since it may be the prompt that names the question.
-      edit first = arguments.get(name) else panic("every call has every parameter")
-      if first is not :text(_) { first = @world.memory.either(first, value, none) }
+    earlier = copy start.memory
+    earlier_arguments = copy arguments
+    if leg.arrival is some(arrival) { start.join(arrival.world, none) }
+    for exit in @exits[mark..] { start.join(exit.arrival.world, none) }
+    for call in inner_calls {
+      start.join(call.world, none)
+      for name, edit value in arguments {
+        widen(edit value, call.arguments[name], edit start.memory)
+      }
     }
+
+    if not start.memory.differs_from(earlier) and arguments == earlier_arguments { return leg }
+    @exits.truncate(mark)
+    @world = start
+  }
+}
+
+// A text keeps its first wording, since it may be the prompt that names a question.
+fn widen(edit argument: Value, other: Value, edit memory: Memory) {
+  wording: Text? = match argument {
+    :text(text) => text
+    :unknown(unknown) => unknown.wording
+    else => none
   }
 
-  @enter(Frame { ..frame, questions_met: @questions_met }, arguments).0
+  argument = memory.either(argument, other, none)
+  if edit argument is :unknown(unknown) { unknown.wording = wording }
 }
 
 // A call of a function that isn't known, such as one that a reply picks from a dict.

@@ -67,6 +67,11 @@ test "a function that calls itself takes the next column each time" {
   expect planned(script, "size=1 more=y") == "1 y, missing size#2"
 }
 
+test "a question that only a later call reaches is on the map" {
+  script = "def f(p):\n  if p == 'b': input('c')\n  if input(p) == 'y': f('b')\nf('a')"
+  expect planned(script, "a=y c#2=1 a#2=n") == "y 1 n."
+}
+
 test "a return that's unknowable stops the plan only inside its function" {
   script = "import os\ndef f():\n  if os.cpu_count(): return\n  "
   expect planned(script + "print()\nf()\ninput('a')", "a=1") == "1."

@@ -111,7 +111,8 @@ fn Walker.unroll(
   mark = @exits.size
   id = @new_id()
   steps = @steps + [Step { site: repeat.site, function: none, round: 0 }]
-  gathers = @planning is some(planning) and planning.questions.gathers(steps)
+  gathers = @planning is not none and @questions.gathers(steps)
+  is_busy = @questions.is_busy_loop(repeat.site)
   limit = if @planning is none and items is none { max_mapped_while_rounds } else { max_rounds }
   for number in 1..=limit {
     var item: Value? = none
@@ -126,7 +127,7 @@ fn Walker.unroll(
 
     if @effort > max_effort { return false }
     match repeat.iteration {
-      some(iteration) => if gathers or not iteration.may_count_tries {
+      some(iteration) => if gathers or is_busy or not iteration.may_count_tries {
         @world.recent.note_change(id)
       }
       none => if gathers { @world.recent.needs_complaint = true }

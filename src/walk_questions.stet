@@ -52,7 +52,7 @@ fn Walker.answer(edit self, asking: Asking, is_retry: Bool, source: Source) -> T
   edit planning = @planning else panic("only a plan has answers")
   if planning.stop is some(stop) { @stop(stop.obstacle) }
   if is_retry { fail Refusal.asked_again(asking.line) }
-  column = planning.questions.column(asking.place) else @stop(:unfollowable(source))
+  column = @questions.column(asking.place) else @stop(:unfollowable(source))
 
   // The map didn't foresee that this question would come up twice.
   if planning.route.has_answered(column) { @stop(:unfollowable(source)) }
