@@ -4,6 +4,7 @@ stet 55 sha384:26ddffcae810c9e652173bd82c143449b901fbec22662ef3d37be99e9c436ea6b
 limits src/main.stet
   may read args
   may edit $3
+  only src/output may use files except files.read
 
 foreign src/values sandboxed
 

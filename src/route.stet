@@ -27,6 +27,12 @@ pub data Plan { replies: List<Answered>, ending: Ending }
 pub type Route { pub readonly machine: read Machine, pub readonly replies: List<Answered> = [] }
   // Each reply is the machine's own answer to that question.
   claim every each in @replies { @machine.answers.get(each.question.column) == each.reply }
+  // No answer is given twice.
+  claim every at in 0..@replies.size {
+    every earlier in 0..at {
+      @replies[earlier].question.column != @replies[at].question.column
+    }
+  }
 
 pub fn Route.new(machine: Machine) -> Route { Route { machine } }
 
@@ -35,6 +41,8 @@ pub fn Route.has_answered(self, column: Str) -> Bool {
 }
 
 pub fn Route.answer(edit self, question: Question) -> Reply {
+  require not @has_answered(question.column)
+
   claim succeeds
     == (@machine.answers.get(question.column) is some(cell)
       and not cell.has('\n')
