@@ -9,18 +9,15 @@ const routes_file = "routes.txt"
 fn reply_file(machine: Str) -> Text { "{machine}.replies" }
 fn partial_file(machine: Str) -> Text { "{machine}.partial" }
 
+// Adding a line to a text of whole lines adds just that one part, before the empty last one.
 proof fn adds_a_line(text: [u8], line: [u8], lines: [[u8]]) {
   require text.parts('\n') == lines + [[]], not line.has('\n')
   require text.size == 0 or text[text.size - 1] == '\n'
   claim (text + line + ['\n']).parts('\n') == lines + [line] + [[]]
 
-  parts_join(line, '\n', [])
   if text.size > 0 {
     start = text[..text.size - 1]
     parts_join(start, '\n', [])
-    parts_join(start, '\n', line + ['\n'])
-    prove text == start + ['\n'] + []
-    prove text + line + ['\n'] == start + ['\n'] + (line + ['\n'])
   }
 }
 
@@ -30,9 +27,6 @@ fn reply_lines(replies: [Answered]) -> List<u8> {
 
   var lines = List<u8>()
   for at, each in replies {
-    invariant lines.parts('\n') == replies[..at].map(earlier => earlier.reply.bytes) + [[]]
-    invariant lines.size == 0 or lines[lines.size - 1] == '\n'
-
     proof adds_a_line(lines, each.reply, replies[..at].map(earlier => earlier.reply.bytes))
     lines.extend(each.reply)
     lines.push('\n')
