@@ -100,3 +100,13 @@ test "a bad table, or an input among the outputs, changes nothing" with scenario
       == "prompt-planner: twice.csv:3: LT1 is in the table twice\n"
   })
 }
+
+test "a missing round says which reply led to it" with scenarios {
+  with_tool(() => {
+    write_file("loop.py", "while input('More? ') == 'y': open('log')")
+    write_file("loop.csv", "machine,more\nLT1,y")
+    expect run_command("plan loop.py loop.csv out").stdout.starts_with(
+      `LT1: missing: after "y" for more, the script goes round again, with no answer for more#2 (`
+    )
+  })
+}

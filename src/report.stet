@@ -22,6 +22,8 @@ fn why_refused(refusal: Refusal, plan: Plan) -> Text {
   }
 
   match refusal {
+    :missing(question) if question.column.has('#') =>
+      "missing: {after_last}, the script goes round again, with no answer for {described(question)}"
     :missing(question) => "missing: no answer for {described(question)}"
     :has_line_break(question) => "rejected: the answer for {described(question)} has a line break"
     :asked_again(line) => "rejected: {after_last}, the script asks again on line {line}"

@@ -328,9 +328,12 @@ class Translator(ast.NodeVisitor):
         return self.sequence(save_owner, save_key, self.set_item(target, owner, key, value))
 
     def visit_Delete(self, node):
-        if not all(isinstance(each, ast.Subscript) for each in node.targets):
-            raise Unsupported
-        return self.sequence(*(self.operate(each, "delitem", self.visit(each.value), self.visit(each.slice)) for each in node.targets))
+        def delete(target):
+            if isinstance(target, ast.Subscript):
+                return self.operate(target, "delitem", self.visit(target.value), self.visit(target.slice))
+            return self.store(target, self.unknown(node))
+
+        return self.sequence(*map(delete, node.targets))
 
     # Loops
 
@@ -472,8 +475,10 @@ class Translator(ast.NodeVisitor):
         is_generator = any(isinstance(each, (ast.Yield, ast.YieldFrom)) for each in inside)
         if not (is_generator or arguments.kwarg or isinstance(node, ast.AsyncFunctionDef)):
             self.scopes.insert(0, Scope(scopes.local_names(node), scopes.declared(inside, ast.Global), {}))
-            body = self.visit(node.body) if isinstance(node, ast.Lambda) else self.block(node.body)
-            self.scopes.pop(0)
+            try:
+                body = self.visit(node.body) if isinstance(node, ast.Lambda) else self.block(node.body)
+            finally:
+                self.scopes.pop(0)
 
         makes_closures = len(self.functions) > defined_before
         values = [self.visit(each) for each in defaults.values()]

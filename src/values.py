@@ -69,6 +69,7 @@ PURE = {
     **members("datetime.", datetime, ["date", "datetime", "timedelta"]),
     "datetime.datetime.strptime": datetime.datetime.strptime,
     "datetime.date.fromisoformat": datetime.date.fromisoformat,
+    "collections.OrderedDict": dict,  # Older scripts use it for what a dict now does.
     "exit": sys.exit,
     "quit": sys.exit,
     "sys.exit": sys.exit,
@@ -246,7 +247,7 @@ class Workspace:
             return Value.bool(thing)
         if kind is int and thing.bit_length() < 10_000:
             return Value.integer(str(thing))
-        if kind is float and not math.isnan(thing):  # A NaN is only in a list if it's the same object.
+        if kind is float:
             return Value.float(repr(thing))
         if kind is str and not re.search("[\ud800-\udfff]", thing):
             return Value.text(thing)

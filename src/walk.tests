@@ -81,3 +81,10 @@ test "something unknowable that no question depends on doesn't stop the plan" {
 
 expect planned("input('a')\neval('1')\ninput('b')", "a=1 b=2") == "1, unfollowable eval"
 expect planned("raw_input('a')", "a=1") == ", fails with NameError"
+expect planned("x = 1\ndel x\ninput('a')", "a=1") == "1."
+expect planned("while not float(input('a')) > 0: pass", "a=nan") == "nan, asked again"
+
+test "an OrderedDict is followed as a dict" {
+  script = "from collections import OrderedDict as D\nfor p in D([('b', 1), ('a', 2)]): input(p)"
+  expect planned(script, "a=1 b=2") == "2 1."
+}
