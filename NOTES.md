@@ -8,6 +8,7 @@
   but the spec makes no exception.
 - **Is a failing exit code a rejection?** It's taken as one, as is a crash, since `sys.exit("Bad grade")`
   is how many scripts refuse a reply. A script that reports "scrap" by its exit code gets no file for it.
+  One that answers a bad reply by ending with code 0, or by using a default, is taken to have accepted it.
 
 ## Rules that must always hold
 1. A reply file has exactly the replies that the script would ask for, in that order.
@@ -15,3 +16,26 @@
 3. A machine with a missing or rejected answer has no reply file, not even one from an earlier run.
 4. Nothing is guessed: the plan stops at a question that depends on something the source doesn't tell.
 5. The script is never run, and neither it nor the table is ever changed.
+
+## Other rules
+- A question's name is the words of its prompt, without hints in brackets or parts that vary. If that
+  leaves nothing, it's the line printed before it that ends in `?` or `:`, or else `line_N`.
+- Questions that would share a name get `_2`, `_3` and so on, in the tree's order. So editing the script
+  can renumber them.
+- A reply is rejected if the script comes straight back to the same question, having only tested the
+  reply, printed, or counted the try. In a loop that also gathers replies, it has to have printed something.
+- If a loop keeps or logs anything, changes its prompt or asks several questions, going round isn't a
+  rejection. It needs the next round's column, so a bad reply is reported as that column missing.
+- An answer with a line break is rejected, and so are answers that leave the script running forever.
+- Answers that make the script fail are rejected, even if something unknowable might have ended it first.
+- A library call is assumed not to fail, unless the script would survive that and go on to ask other questions.
+  `print`, `logging`, `time.sleep` and `os.system` are assumed never to fail.
+- Programs that the script starts are assumed not to read its standard input.
+- A script that only ends on Ctrl-C or at the end of its input can't be planned, since it always asks for more.
+- A set's order is unknowable. So is a value of over 100,000 items, and what a loop works out past 10,000
+  rounds, or a script past 100,000 rounds and calls in all or 100 calls deep.
+- A heading may be the prompt itself. The table is UTF-8, separated by commas, semicolons, tabs or bars.
+  Answers aren't trimmed. A column that matches no question gets a warning.
+- The whole table is refused, and the folder left as it was, if two columns or two machines have the same
+  name (ignoring case), a row has the wrong number of cells, or a machine's name can't be a file's.
+- Reply files of machines that aren't in the table are left in the folder, with a warning.

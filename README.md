@@ -1,3 +1,71 @@
 # Prompt Answer Planner
 
-Turns named answers into the replies that an interactive Python script would ask for. See SPEC.md.
+Reads an interactive Python 3 script, without running it, and finds its questions, the conditions that
+lead to each and the loops that ask again. Given a table of answers, it writes each machine's replies in
+the order in which the script would ask for them.
+
+Build it with `stet build`, which needs Python 3.11 or later and a C compiler. That writes tmp/main, and
+a folder tmp/main.foreign that has to stay beside it.
+
+## Using it
+First see what the script asks. Each `?` line begins with the name of the question's column.
+
+    tmp/main tree example/grade.py
+
+Then fill in a CSV file like example/answers.csv, with a row for each machine, and plan the batch.
+
+    tmp/main plan example/grade.py example/answers.csv tmp/batch
+
+    LT0001: ready: 8 replies
+    LT0002: ready: 2 replies
+    LT0003: rejected: after "two" for how_many_drives, the script asks again on line 22
+    LT0004: missing: no answer for is_the_keyboard_damaged ("Is the keyboard damaged? [y/n] ", line 13)
+    LT0005: stopped after 6 replies: the question on line 42 depends on os.path.exists('/usr/bin/nwipe') (line 41)
+    2 of 5 machines ready
+
+Now the script can run unattended.
+
+    (cd tmp && python3 ../example/grade.py < batch/LT0001.replies)
+
+| In the folder | What it has |
+|-|-|
+| MACHINE.replies | One reply on each line, in UTF-8, for a machine that's ready |
+| MACHINE.partial | The replies up to where a plan stopped. A person has to answer the rest |
+| questions.txt | The question tree |
+| routes.txt | Each machine's questions, with their columns and replies |
+
+It exits with 0 if every machine is ready, 1 if some aren't, and 2 if the command, the script or the
+table is wrong, or a file can't be read or written.
+
+## The table
+- The first column names the machine. It's an answer too, if its heading is a question's name.
+- A blank cell is a missing answer, which only matters if the machine's route reaches that question.
+  For an empty reply, write `<enter>`.
+- A question that the tree shows as `size#N` can come up many times. Its columns are `size`, `size#2` and
+  so on, by the round of its loop. In two loops, `size#2#3` is the third inner round of the second outer one.
+
+## What it can follow
+It follows `input()` through conditions, loops, functions, comprehensions and exceptions, and works out
+text, numbers, lists, dicts, sets and regular expressions with Python's own rules. Files, the clock, the
+command line, other programs and instances of the script's classes are unknowable. They stop a plan only
+where a question depends on them.
+
+A plan also stops at code that might ask questions out of sight: `sys.stdin`, `getpass`, `eval`, `match`,
+`import *`, starred unpacking, a class or generator that asks, or a module from outside Python's standard
+library. If you know that such a module asks nothing, say so, as in `--silent psutil`.
+
+## What's proved, and what's tested
+Proved, for every input:
+- A reply is only added to a machine's route if it's that machine's answer in the column asked for, and
+  has no line break. No column is used twice, which is also checked on every call.
+- No two of a script's questions get the same name.
+- The lines written for a plan are exactly its replies, in order.
+- When a plan is saved, nothing is written if it has a missing or rejected answer, and it gets a reply
+  file only if it's complete.
+
+Only tested: reading the script and the table, finding the route and each question's column, deciding that
+a reply is rejected or a question unknowable, the tree, and removing an earlier run's files. One test
+generates scripts, plans them, and compares each plan with real runs under Python.
+
+Enforced as it runs: the program can change nothing outside the output folder and can start no other
+program, and its Python side is given no files and no network.

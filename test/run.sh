@@ -1,0 +1,33 @@
+#!/bin/sh
+# Runs the built program, $PROGRAM, on the example and on a large batch. It starts in an empty folder.
+set -eu
+example=$(cd "$(dirname "$0")/../example" && pwd)
+
+code=0
+"$PROGRAM" plan "$example/grade.py" "$example/answers.csv" out > report || code=$?
+test "$code" = 1
+test "$(cd out && echo *)" = "LT0001.replies LT0002.replies LT0005.partial questions.txt routes.txt"
+
+# The script writes grades.csv, so it hasn't been run until now.
+test ! -e grades.csv
+for file in out/*.replies; do python3 "$example/grade.py" < "$file" > /dev/null; done
+printf 'LT0001,B\r\nLT0002,scrap\r\n' | cmp - grades.csv
+
+# Nor is anything run that a script only mentions.
+cat > touch.py <<'PYTHON'
+import os, pathlib
+open("opened", "w")
+os.system("touch ran")
+pathlib.Path("touched").touch()
+input("Grade: ")
+PYTHON
+printf 'machine,grade\nLT1,A\n' > one.csv
+"$PROGRAM" plan touch.py one.csv one > report
+test "$(cat one/LT1.replies)" = A
+for name in opened ran touched; do test ! -e "$name"; done
+
+head -n 1 "$example/answers.csv" > large.csv
+seq -f 'LT%04g,y,yes,cracked,n,2,y,y' 2000 >> large.csv
+"$PROGRAM" plan "$example/grade.py" large.csv large > report
+test "$(tail -n 1 report)" = "2,000 of 2,000 machines ready"
+printf 'LT2000\ny\nyes\ncracked\nn\n2\ny\ny\n' | cmp - large/LT2000.replies
