@@ -64,27 +64,26 @@ pub fn Output.other_reply_files(self) -> List<Text> {
   io.list_names(@folder).filter(name => name.ends_with(reply_file("")))
 }
 
-pub fn Output.save_tree(self, tree: Str) { io.save("{@folder}/{tree_file}", tree) }
-pub fn Output.save_routes(self, routes: Str) { io.save("{@folder}/{routes_file}", routes) }
+fn Output.save(self, name: Str, contents: [u8]) { io.save("{@folder}/{name}", contents) }
 
-fn Output.save_replies(self, machine: Str, replies: [Answered]) {
-  io.save("{@folder}/{reply_file(machine)}", reply_lines(replies))
-}
+pub fn Output.save_tree(self, tree: Str) { @save(tree_file, tree) }
+pub fn Output.save_routes(self, routes: Str) { @save(routes_file, routes) }
 
 pub fn Output.save_plan(self, machine: Str, plan: Plan) {
-  // Nothing is written for a machine with a missing or rejected answer.
+  // Nothing is written for a machine with a missing or rejected answer, and any other gets a file.
   claim if plan.ending is :refused(_) { io.save never called }
+  claim if succeeds and plan.ending is not :refused(_) { io.save returned _ }
+  claim never uses files except [Output.save]
 
-  // Only a plan that reaches the end of the script gets a reply file, and each of those does.
-  claim before Output.save_replies(_, name, replies) {
-    plan.ending is :complete and name == machine and replies == plan.replies
+  // It's a reply file only if the plan reaches the end of the script, and it has just the replies.
+  claim before Output.save(_, name, contents) {
+    name.ends_with(".replies") == (plan.ending is :complete)
+      and contents.parts('\n') == plan.replies.map(each => each.reply.bytes) + [[]]
   }
 
-  claim if succeeds and plan.ending is :complete { Output.save_replies returned _ }
-
   match plan.ending {
-    :complete => @save_replies(machine, plan.replies)
-    :stopped(_) => io.save("{@folder}/{partial_file(machine)}", reply_lines(plan.replies))
+    :complete => @save(reply_file(machine), reply_lines(plan.replies))
+    :stopped(_) => @save(partial_file(machine), reply_lines(plan.replies))
     :refused(_) => {}
   }
 }
