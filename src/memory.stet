@@ -76,7 +76,8 @@ pub fn Memory.reach(self, roots: [Value]) -> Reachable {
       else => {}
     }
 
-    waiting.append(@parts(value))
+    // Keeping the order means that forgetting the same thing twice changes nothing.
+    waiting.append(@parts(value).reversed())
   }
 
   found

@@ -69,6 +69,11 @@ test "a loop that's unknowable stops the plan only if a question depends on it" 
   expect planned("for p in \{'a', 'b'}: input(p)", "a=1 b=2").starts_with(", unknowable")
 }
 
+test "a loop settles when a variable may be any of several functions" {
+  script = "import os\nf = abs\nfor p in os.listdir():\n  f = [int, str, len][p]\ninput('a')"
+  expect planned(script, "a=1") == "1."
+}
+
 test "a long loop is skipped over, and an endless one is refused" {
   expect planned("n = 0\nfor i in range(10 ** 9): n += i\ninput('a')", "a=1") == "1."
   expect planned("input('a')\nwhile True: pass", "a=1") == "1, never ends"
