@@ -75,7 +75,7 @@ class Translator(ast.NodeVisitor):
         self.functions = []
         self.exception_classes = {name for name in BUILTINS if name.endswith(("Error", "Exception"))}
         self.scopes = [Scope(set(), set(), {})]  # around the current node, from the innermost to the module
-        self.on_break = NOTHING  # what a `break` has to do before it leaves the current loop
+        self.on_break = self.on_next_round = NOTHING  # what the current loop's `else` needs done then
 
     def generic_visit(self, node):
         """An expression with no translation is treated as a call of a function with no body."""
@@ -346,14 +346,15 @@ class Translator(ast.NodeVisitor):
         return self.loop(node, Iteration(items, item.name, retries.may_count_tries(node)), self.sequence(store, body()))
 
     def loop_with_else(self, node, make_loop):
-        outer = self.on_break
+        """A flag says whether the `else` runs. A `finally` can cancel a `break`, so each round sets it again."""
+        outer = self.on_break, self.on_next_round
         ran_out = self.new_temporary()
         start, stop = (self.write(ran_out, self.literal(each), node) for each in (True, False))
-        self.on_break = stop if node.orelse else NOTHING
+        self.on_break, self.on_next_round = (stop, start) if node.orelse else (NOTHING, NOTHING)
         try:
-            loop = make_loop()
+            loop = make_loop(lambda: self.sequence(self.block(node.body), self.on_next_round, NOTHING))
         finally:
-            self.on_break = outer
+            self.on_break, self.on_next_round = outer
         if not node.orelse:
             return loop
         condition = Source(node.lineno, "the loop runs out")
@@ -363,12 +364,12 @@ class Translator(ast.NodeVisitor):
 
     def visit_For(self, node):
         items = self.visit(node.iter)
-        return self.loop_with_else(node, lambda: self.each(node, items, node.target, lambda: self.block(node.body)))
+        return self.loop_with_else(node, lambda body: self.each(node, items, node.target, body))
 
     def visit_While(self, node):
-        def make_loop():
+        def make_loop(body):
             leave = self.add(Node.breaks(source(node.test)))
-            return self.loop(node, None, self.branch(node.test, self.test(node.test), self.block(node.body), leave))
+            return self.loop(node, None, self.branch(node.test, self.test(node.test), body(), leave))
 
         return self.loop_with_else(node, make_loop)
 
@@ -376,7 +377,7 @@ class Translator(ast.NodeVisitor):
         return self.sequence(self.on_break, self.add(Node.breaks(source(node))))
 
     def visit_Continue(self, node):
-        return self.add(Node.continues(source(node)))
+        return self.sequence(self.on_next_round, self.add(Node.continues(source(node))))
 
     # Comprehensions
 

@@ -85,6 +85,11 @@ test "a handler around the whole script changes nothing" {
   expect planned(script, "a=1 b=x") == "1 x, fails with SystemExit"
 }
 
+test "a finally that cancels a break leaves the loop's else to run" {
+  script = "for p in 'a':\n  try: break\n  finally: continue\nelse: input('a')"
+  expect planned(script, "a=1") == "1."
+}
+
 test "a script that's written for both Pythons is followed as Python 3 would run it" {
   script = "try: input = raw_input\nexcept NameError: pass\ninput('a')"
   expect planned(script, "a=1") == "1."
