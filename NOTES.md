@@ -34,8 +34,11 @@
 - A script that only ends on Ctrl-C or at the end of its input can't be planned, since it always asks for more.
 - A set's order is unknowable. So is a value of over 100,000 items, and what a loop works out past 10,000
   rounds, or a script past 100,000 rounds and calls in all or 100 calls deep.
-- A heading may be the prompt itself. The table is UTF-8, separated by commas, semicolons, tabs or bars.
-  Answers aren't trimmed. A column that matches no question gets a warning.
-- The whole table is refused, and the folder left as it was, if two columns or two machines have the same
-  name (ignoring case), a row has the wrong number of cells, or a machine's name can't be a file's.
+- A heading may be the prompt itself, unless that's another question's name. Failing both, it may differ from
+  a prompt in case and punctuation, or leave out its hints, but not give other hints.
+- The table is UTF-8, separated by commas, semicolons, tabs or bars. Answers aren't trimmed. A column that
+  matches no question, or a round that its question can't have, gets a warning and answers nothing.
+- The whole table is refused, and the folder left as it was, if a heading could mean two questions, two
+  columns or two machines have the same name (ignoring case), a row has the wrong number of cells, or a
+  machine's name can't be a file's.
 - Reply files of machines that aren't in the table are left in the folder, with a warning.

@@ -1,6 +1,7 @@
 // Reads the table of answers, which has a row for each machine and a column for each question.
 import csv
 import unicode
+import ./headings { Label }
 import ./names
 
 // A blank cell is a missing answer, so the empty reply needs a spelling of its own.
@@ -14,7 +15,10 @@ pub data Machine {
   answers: Map<Text, Text>,  // by column, without the blank cells
 }
 
-pub data Table { columns: List<Text>, machines: List<Machine> }
+// A column has no name if its heading isn't a question's.
+pub data Column { heading: Text, name: Text? }
+
+pub data Table { columns: List<Column>, machines: List<Machine> }
 pub data BadTable { line: Int, problem: Text }
 
 // The machine's name becomes the name of its file.
@@ -30,24 +34,38 @@ fn next_row(edit reader: csv.Reader) -> Bool {
   }
 }
 
-fn read_columns(edit reader: csv.Reader) -> List<Text> {
+// A spreadsheet's export often has columns with no words in their headings.
+pub fn Column.is_spare(self) -> Bool { @name is none and names.words(@heading).is_empty() }
+
+fn read_column(heading: Str, labels: [Label], line: Int) -> Column {
+  name = headings.column(heading, labels) catch e {
+    choices = e.columns.join(" or ")
+    fail BadTable { line, problem: "the heading \"{heading}\" could mean {choices}" }
+  }
+
+  Column { heading, name }
+}
+
+fn read_columns(edit reader: csv.Reader, labels: [Label]) -> List<Column> {
   if not next_row(edit reader) { fail BadTable { line: 1, problem: "there are no headings" } }
 
-  columns = reader.row.map(heading => names.from_heading(heading))
+  columns = reader.row.map(heading => read_column(heading.trim(), labels, reader.line))
   var seen = Set<Text>()
   for column in columns {
-    if seen.has(column) and not column.is_empty() {
-      fail BadTable { line: reader.line, problem: "two columns are named {column}" }
+    if column.is_spare() { continue }
+    name = column.name else unicode.lower(column.heading)
+    if seen.has(name) {
+      fail BadTable { line: reader.line, problem: "two columns are named {name}" }
     }
 
-    seen.add(column)
+    seen.add(name)
   }
 
   columns
 }
 
 // The first column is the machine's name. It's an answer too, if its heading names a question.
-fn read_machine(columns: [Text], cells: [Text], line: Int) -> Machine {
+fn read_machine(columns: [Column], cells: [Text], line: Int) -> Machine {
   if cells.size != columns.size {
     fail BadTable { line, problem: "expected {columns.size} cells, but found {cells.size}" }
   }
@@ -60,15 +78,16 @@ fn read_machine(columns: [Text], cells: [Text], line: Int) -> Machine {
   var answers = Map<Text, Text>()
   for at, cell in cells {
     if cell.is_blank() { continue }
-    answers[columns[at]] = if cell.trim().equals_no_case_ascii(enter) { "" } else { cell }
+    column = columns[at].name else continue
+    answers[column] = if cell.trim().equals_no_case_ascii(enter) { "" } else { cell }
   }
 
   Machine { name, answers }
 }
 
-pub fn read_table(text: Str) -> Table {
+pub fn read_table(text: Str, labels: [Label]) -> Table {
   var reader = csv.reader(text, csv.guess_separator(text))
-  columns = read_columns(edit reader)
+  columns = read_columns(edit reader, labels)
   var machines = List<Machine>(), seen = Set<Text>()
   while next_row(edit reader) {
     if reader.row.all(cell => cell.is_blank()) { continue }

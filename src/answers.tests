@@ -1,29 +1,36 @@
+fn table_of(text: Str) -> Table {
+  questions: List<Text> = ["serial", "powers_on", "notes", "size", "grade"]
+  read_table(text, questions.map(name => Label { name, prompt: name, numbers: 1 }))
+}
+
 test "cells are kept as written, and blank ones are missing" {
-  table = read_table("Serial,Powers on? [y/n],notes,size#2\nLT1, y,<Enter>, \n,,,\n")
-  expect table.columns == ["serial", "powers_on", "notes", "size#2"]
+  table = table_of("Serial,Powers on? [y/n],notes,size#2\nLT1, y,<Enter>, \n,,,\n")
+  expect table.columns.filter_map(column => column.name)
+    == ["serial", "powers_on", "notes", "size#2"]
   answers = Map<Text, Text>.of_pairs([("serial", "LT1"), ("powers_on", " y"), ("notes", "")])
   expect table.machines == [Machine { name: "LT1", answers }]
 }
 
 test "a spreadsheet's export is read" {
-  table = read_table("\u{feff}machine;size;;\r\nLT1;1,5;;\r\n")
+  table = table_of("\u{feff}machine;size;;\r\nLT1;1,5;;\r\n")
   expect table.machines[0].answers.get("size") == "1,5"
 }
 
 test "a name that can't be a file's is refused" {
   name = each("", "..", ".hidden", "a/b", "a\\b", "a\u{1b}b", "x".repeat(241))
-  expect read_table("machine,grade\n{name},A\n") fails BadTable { line: 2, .. }
+  expect table_of("machine,grade\n{name},A\n") fails BadTable { line: 2, .. }
 }
 
 test "a table that could be read in two ways is refused" {
-  expect read_table("") fails BadTable { line: 1, .. }
-  expect read_table("machine,Grade?,grade#1\n") fails BadTable { line: 1, .. }
-  expect read_table("machine,grade\nLT1,A\nlt1,B\n") fails BadTable { line: 3, .. }
-  expect read_table("machine,grade\nLT1,A,B\n") fails BadTable { line: 2, .. }
-  expect read_table("machine,grade\nLT1,\"A\n") fails BadTable { line: 2, .. }
+  expect table_of("") fails BadTable { line: 1, .. }
+  expect table_of("machine,Grade?,grade#1\n") fails BadTable { line: 1, .. }
+  expect table_of("machine,Owner,owner\n") fails BadTable { line: 1, .. }
+  expect table_of("machine,grade\nLT1,A\nlt1,B\n") fails BadTable { line: 3, .. }
+  expect table_of("machine,grade\nLT1,A,B\n") fails BadTable { line: 2, .. }
+  expect table_of("machine,grade\nLT1,\"A\n") fails BadTable { line: 2, .. }
 }
 
 test "any text is read or refused" (text: Text) {
-  table = read_table(text) catch _ { return }
+  table = table_of(text) catch _ { return }
   expect table.machines.all(machine => not machine.name.contains("/"))
 }

@@ -29,8 +29,8 @@ fn read_script(path: Path, silent_modules: [Text]) -> Script {
   }
 }
 
-fn read_table(path: Path) -> Table {
-  answers.read_table(io.read_text(path)) catch answers.BadTable(e) {
+fn read_table(path: Path, questions: Questions) -> Table {
+  answers.read_table(io.read_text(path), questions.labels()) catch answers.BadTable(e) {
     fail BadInput { path, line: e.line, problem: e.problem }
   }
 }
@@ -44,12 +44,10 @@ fn print_tree(script: Script) -> u8 {
 }
 
 // Returns 1 if any machine is left without a reply file.
-fn plan_batch(script: Script, table: Table, folder: Output) -> u8 {
-  entries = walk.map(script)
-  questions = Questions(entries)
+fn plan_batch(script: Script, questions: Questions, table: Table, folder: Output) -> u8 {
   for column in table.columns[1..] {
-    if column.is_empty() or questions.has_column(column) { continue }
-    warn("the column {column} isn't a question of the script's")
+    if column.name is not none or column.is_spare() { continue }
+    warn("the column {column.heading} isn't a question of the script's")
   }
 
   others = folder.other_reply_files()
@@ -59,7 +57,6 @@ fn plan_batch(script: Script, table: Table, folder: Output) -> u8 {
     )
   }
 
-  folder.save_tree(tree.draw(entries, questions))
   var summaries = "", routes = "", ready = 0
   for machine in table.machines {
     plan = walk.plan(script, questions, machine)
@@ -83,9 +80,13 @@ fn run(options: Options) -> u8 {
     :tree(script_file) => print_tree(read_script(script_file.path(), options.silent_modules))
     :plan(script_file, table_file, folder) => {
       script = read_script(script_file.path(), options.silent_modules)
-      table = read_table(table_file.path())
+      entries = walk.map(script)
+      questions = Questions(entries)
+      table = read_table(table_file.path(), questions)
       inputs: List<Path> = [script_file.path(), table_file.path()]
-      plan_batch(script, table, Output.prepare(folder.path(), table.machines, inputs))
+      prepared = Output.prepare(folder.path(), table.machines, inputs)
+      prepared.save_tree(tree.draw(entries, questions))
+      plan_batch(script, questions, table, prepared)
     }
   }
 }

@@ -89,6 +89,27 @@ test "a column that answers nothing gets a warning" with scenarios {
   })
 }
 
+test "an answer only goes to the question that its heading names" with scenarios {
+  with_tool(() => {
+    write_file(
+      "s.py",
+      "if input('Boots? ') == 'y': input('Size (GB): ')\nelse: input('Size (inches): ')",
+    )
+    write_file("one.csv", "machine,Boots?,Size (inches):\nA,y,15")
+    expect run_command("plan s.py one.csv out").stdout
+      .starts_with("A: missing: no answer for size (")
+    expect read_file("out/A.replies") is none
+
+    write_file("both.csv", "machine,Boots?,Size (inches):,Size (GB):\nA,y,15,500\nB,n,15,500")
+    expect run_command("plan s.py both.csv out").exit_code == 0
+    expect read_file("out/A.replies") == "y\n500\n" and read_file("out/B.replies") == "n\n15\n"
+
+    write_file("vague.csv", "machine,Boots?,Size\nA,y,15")
+    stderr = "prompt-planner: vague.csv:1: the heading \"Size\" could mean size or size_2\n"
+    expect run_command("plan s.py vague.csv out") == CommandResult { exit_code: 2, stderr }
+  })
+}
+
 test "a bad table, or an input among the outputs, changes nothing" with scenarios {
   with_tool(() => {
     write_file("routes.txt", batch)

@@ -1,10 +1,11 @@
 // Gives each of the script's questions a name of its own.
+import ./headings { Label }
 import ./names
 import ./outline { Asking, Entry, Loop, Place, Step, askings }
 
 pub type Questions {
   names: Map<Place, Text> = Map(),
-  taken: Set<Text> = Set(),
+  prompts: Map<Text, Text> = Map(),  // by name
 
   // The loops and calls that can have any number of rounds, and whether those are only retries.
   repeating: Map<List<Step>, Bool> = Map(),
@@ -12,27 +13,29 @@ pub type Questions {
 }
   // No two questions have the same name, so one's answer can't be given to the other.
   claim every place, name in @names {
-    @taken.has(name)
+    @prompts.has(name)
       and every other_place, other in @names { other != name or other_place == place }
   }
 
-fn preferred_name(asking: Asking) -> Text {
-  from_prompt = names.from_wording(asking.wording)
-  if not from_prompt.is_empty() { return from_prompt }
-  from_heading = names.from_wording(asking.heading else "")
-  if from_heading.is_empty() { "line_{asking.line}" } else { from_heading }
+// A prompt with no words leaves it to the line before it to say what's being asked.
+fn prompt_of(asking: Asking) -> Text {
+  if names.from_wording(asking.wording).is_empty() and asking.heading is some(line) { return line }
+  asking.wording
 }
 
-fn Questions.name(edit self, place: Place, preferred: Str) {
+fn Questions.name(edit self, place: Place, asking: Asking) {
   if @names.has(place) { return }
 
-  var name: Text = preferred, number = 1
-  while @taken.has(name) {
+  prompt = prompt_of(asking)
+  words = names.from_wording(prompt)
+  preferred: Text = if words.is_empty() { "line_{asking.line}" } else { words }
+  var name = preferred, number = 1
+  while @prompts.has(name) {
     number += 1
     name = "{preferred}_{number}"
   }
 
-  @taken.add(name)
+  @prompts[name] = prompt
   @names[place] = name
 }
 
@@ -63,7 +66,7 @@ pub fn Questions.is_busy_loop(self, site: Int) -> Bool { @busy_loops.has(site) }
 fn Questions.add(edit self, entries: [Entry]) {
   for entry in entries {
     match entry {
-      :question(asking) => @name(@locate(asking.place).0, preferred_name(asking))
+      :question(asking) => @name(@locate(asking.place).0, asking)
       :recursion(recursion) => @add_repeating(recursion.steps, recursion.is_retry)
       :repeat(repeat) => @add_loop(repeat)
       else => {}
@@ -100,13 +103,19 @@ pub fn Questions.column(self, place: Place) -> Text? {
   names.column(try @names.get(fixed), rounds)
 }
 
+// How many numbers a question's columns may have.
+fn Questions.numbers(self, fixed: Place) -> Size {
+  prefixes = List.filled_by(fixed.steps.size, at => copy fixed.steps[..at + 1])
+  only_retries = prefixes.filter_map(steps => @repeating.get(steps))
+  (only_retries.find_last_where(only => not only) else -1) + 1
+}
+
 // The question's name, with #N for each number that its columns may have.
 pub fn Questions.pattern(self, place: Place) -> Text? {
   fixed = @locate(place).0
-  prefixes = List.filled_by(fixed.steps.size, at => copy fixed.steps[..at + 1])
-  only_retries = prefixes.filter_map(steps => @repeating.get(steps))
-  numbers = (only_retries.find_last_where(only => not only) else -1) + 1
-  "{try @names.get(fixed)}{"#N".repeat(numbers)}"
+  "{try @names.get(fixed)}{"#N".repeat(@numbers(fixed))}"
 }
 
-pub fn Questions.has_column(self, column: Str) -> Bool { @taken.has(column.cut('#').0) }
+pub fn Questions.labels(self) -> List<Label> {
+  @names.map((place, name) => Label { name, prompt: @prompts[name], numbers: @numbers(place) })
+}

@@ -1,0 +1,57 @@
+import ./questions { Questions }
+import ./syntax { Parser }
+import ./walk
+
+// The columns that a heading could mean, with a - for a round that can't come up.
+fn meant(script: Str, heading: Str) -> Text {
+  labels = Questions(walk.map(Parser.parse(script, []))).labels()
+  meanings(heading.trim(), labels).map(each => each.column() else "-").join(" ")
+}
+
+const sizes = "input('Size (GB): ')\ninput('Size (inches): ')"
+
+test "a prompt reaches its own question, though another has the same words" {
+  expect meant(sizes, "Size (GB):") == "size"
+  expect meant(sizes, " Size (inches): ") == "size_2"
+  expect meant(sizes, "size [Inches]") == "size_2"
+  expect meant(sizes, "Size") == "size size_2"
+}
+
+test "a prompt isn't taken for the number that tells two other questions apart" {
+  script = "input('Size: ')\ninput('Size: ')\n"
+  expect meant(script + "input('Size 2: ')", each("Size 2:", "size 2")) == "size_2_2"
+  expect meant(script, "Size 2:") == ""
+  expect meant(script, "Size:") == "size size_2"
+  expect meant(script, "size") == "size"
+  expect meant(script, each("size_2", "Size_2")) == "size_2"
+}
+
+test "a heading may leave out a hint, but not change it" {
+  expect meant("input('Powers on? [y/n] ')", "Powers on") == "powers_on"
+  expect meant("input('Notes: ')", "Notes (optional)") == "notes"
+  expect meant("input('Size (GB): ')", "Size (inches):") == ""
+  expect meant("input(f'Size (\{input()}): ')", "Size (inches):") == ""
+}
+
+test "a number at a heading's end is a round, unless it's in the prompt" {
+  drives = "for _ in range(int(input())): input('Drive size (GB)')"
+  expect meant(drives, " Drive size (GB)#2 ") == "drive_size#2"
+  expect meant(drives, "drive_size#1") == "drive_size"
+  expect meant(drives, each("drive_size#0", "drive_size#1#2")) == "-"
+  expect meant("input('Drive #1')\ninput('Drive #2')", "Drive #2") == "drive_2"
+  expect meant("input('Serial')", "Serial #") == "serial"
+  expect meant("input('Grade')\ninput('Grade 2')", "grade#2") == "-"
+}
+
+test "a question with no words of its own goes by the line before it" {
+  script = "print('Is it clean?')\ninput('> ')\ninput()"
+  expect meant(script, "Is it clean?") == "is_it_clean"
+  expect meant(script, "Line_3") == "line_3"
+  expect meant(script, each("", "?")) == ""
+}
+
+test "a column's own name is a heading for it" (wording: Text, rounds: List<u8>) {
+  label = Label { name: names.from_wording(wording), prompt: wording, numbers: rounds.size }
+  heading = names.column(label.name, rounds.map(round => Int(round) + 1))
+  expect column(heading, [label]) == heading
+}
