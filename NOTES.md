@@ -19,7 +19,8 @@
 
 ## Other rules
 - A question's name is the words of its prompt, without hints in brackets or parts that vary. If that
-  leaves nothing, it's the line printed before it that ends in `?` or `:`, or else `line_N`.
+  leaves nothing, it's the line printed before it that ends in `?` or `:`, if every way there prints the
+  same one, or else `line_N`.
 - Questions that would share a name get `_2`, `_3` and so on, in the tree's order. So editing the script
   can renumber them.
 - A reply is rejected if the script comes straight back to the same question, having only tested the

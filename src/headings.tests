@@ -55,3 +55,15 @@ test "a column's own name is a heading for it" (wording: Text, rounds: List<u8>)
   heading = names.column(label.name, rounds.map(round => Int(round) + 1))
   expect column(heading, [label]) == heading
 }
+
+test "a line that only some ways print doesn't name the question after it" {
+  otherwise = each("print('Color?')", "pass")
+  script = "if input('Boots?') == 'y': print('Size?')\nelse: {otherwise}\ninput('> ')"
+  expect meant(script, each("Size?", "Color?")) == ""
+  expect meant(script, "line_3") == "line_3"
+}
+
+test "a complaint doesn't take the place of the line that names a question" {
+  script = "print('Grade?')\nwhile input('> ') not in 'AB': print('Try again:')"
+  expect meant(script, "Grade?") == "grade"
+}

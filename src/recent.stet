@@ -35,6 +35,12 @@ pub fn Recent.is_retry(self, next: Sighting, replacing: Holder?) -> Bool {
   is_same and not @has_kept and (@has_printed or not @needs_complaint)
 }
 
+// A line can only name the next question if every way there prints it. This isn't a part of `join`,
+// since a loop's question keeps the name that it had in the first round.
+pub fn Recent.agree_on_heading(edit self, other: Recent) {
+  if @heading != other.heading { @heading = none }
+}
+
 // Afterwards, a question is a retry only if it is on both ways.
 pub fn Recent.join(edit self, other: Recent) {
   if @question != other.question { @question = none }

@@ -182,6 +182,7 @@ fn Walker.meet(edit self, take arrivals: List<Arrival>, origin: Source?) -> Valu
   var value = first
   while arrivals.pop() is some(arrival) {
     @world.join(arrival.world, origin)
+    @world.recent.agree_on_heading(arrival.world.recent)
     value = @world.memory.either(value, arrival.value, origin)
   }
 
