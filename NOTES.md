@@ -16,6 +16,8 @@
 3. A machine with a missing or rejected answer has no reply file, not even one from an earlier run.
 4. Nothing is guessed: the plan stops at a question that depends on something the source doesn't tell.
 5. The script is never run, and neither it nor the table is ever changed.
+6. A plan only uses columns that the tree shows. Where the tree says that the script asks again, the reply
+   is rejected.
 
 ## Other rules
 - A question's name is the words of its prompt, without hints in brackets or parts that vary. If that

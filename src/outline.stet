@@ -63,6 +63,12 @@ pub fn any_within(entries: [Entry], test: fn(Entry) -> Bool) -> Bool {
   entries.any(entry => test(entry) or any_within(entry.children(), test))
 }
 
+// Whether the first question among the entries is the previous one, asked again.
+pub fn starts_with_retry(entries: [Entry]) -> Bool {
+  first = entries.first_where(entry => not askings([entry]).is_empty()) else return false
+  first is :retry(_) or starts_with_retry(first.children())
+}
+
 // The questions among the entries and inside them, including those that are asked again.
 pub fn askings(entries: [Entry]) -> List<Asking> {
   entries.flat_map(entry => match entry {

@@ -6,6 +6,7 @@ import ./outline { Asking, Entry, Loop, Place, Step, askings }
 pub type Questions {
   names: Map<Place, Text> = Map(),
   prompts: Map<Text, Text> = Map(),  // by name
+  retries: Set<Place> = Set(),       // where the previous question is asked again
 
   // The loops and calls that can have any number of rounds, and whether those are only retries.
   repeating: Map<List<Step>, Bool> = Map(),
@@ -55,7 +56,7 @@ fn Questions.add_repeating(edit self, steps: [Step], is_retry: Bool) {
 }
 
 fn Questions.add_loop(edit self, repeat: Loop) {
-  if repeat.kind is :retries | :repeats(_) { @add_repeating(repeat.steps, repeat.kind is :retries) }
+  if repeat.kind is not :unrolled { @add_repeating(repeat.steps, repeat.kind is not :repeats(_)) }
   if repeat.rounds.any(round => askings(round).size > 1) {
     @busy_loops.add(repeat.steps[repeat.steps.size - 1].site)
   }
@@ -67,6 +68,7 @@ fn Questions.add(edit self, entries: [Entry]) {
   for entry in entries {
     match entry {
       :question(asking) => @name(@locate(asking.place).0, asking)
+      :retry(asking) => @retries.add(@locate(asking.place).0)
       :recursion(recursion) => @add_repeating(recursion.steps, recursion.is_retry)
       :repeat(repeat) => @add_loop(repeat)
       else => {}
@@ -97,10 +99,20 @@ fn Questions.locate(self, place: Place) -> (Place, List<Int>) {
   (Place { steps, site: place.site }, rounds)
 }
 
-// The column that answers the question at this place.
+// The column that answers the question at this place. It only has the numbers that the tree shows,
+// so every try at a question has the same one.
 pub fn Questions.column(self, place: Place) -> Text? {
   (fixed, rounds) = @locate(place)
-  names.column(try @names.get(fixed), rounds)
+  names.column(try @names.get(fixed), rounds.first_items(@numbers(fixed)))
+}
+
+// Whether the tree shows this place as asking again.
+pub fn Questions.is_retry(self, place: Place) -> Bool { @retries.has(@locate(place).0) }
+
+// Whether this place is past the first round of a loop that the tree shows as only asking again.
+pub fn Questions.is_later_try(self, place: Place) -> Bool {
+  (fixed, rounds) = @locate(place)
+  rounds[@numbers(fixed)..].any(round => round != 1)
 }
 
 // How many numbers a question's columns may have.

@@ -41,6 +41,11 @@ pub fn Recent.agree_on_heading(edit self, other: Recent) {
   if @heading != other.heading { @heading = none }
 }
 
+// Whether joining has changed what a map would take for a retry.
+pub fn Recent.differs_from(self, earlier: Recent) -> Bool {
+  @question != earlier.question or @holder != earlier.holder or @has_kept != earlier.has_kept
+}
+
 // Afterwards, a question is a retry only if it is on both ways.
 pub fn Recent.join(edit self, other: Recent) {
   if @question != other.question { @question = none }

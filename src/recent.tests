@@ -15,6 +15,8 @@ const retry_loops: List<Text> = [
   "r = dict()\nwhile True:\n  r['g'] = input('Grade')\n  if r['g'] in 'AB': break",
   "import os, time\nwhile input('Grade') not in 'AB': time.sleep(1); os.system('clear')",
   "while not all(c in 'AB' for c in [c for c in input('Grade')]): pass",
+  "def ask(p):\n  g = input(p)\n  return g if g in 'AB' else ask('Again')\nask('Grade')",
+  "g = input('Grade')\nfor n in range(3):\n  if g in 'AB': break\n  print('Bad')\n  g = input(f'Try \{n}')",
   "def ok(g):\n  n = 0\n  for c in g: n += ord(c)\n  return n < 67\nwhile not ok(input('Grade')): pass",
 ]
 
@@ -35,12 +37,42 @@ const gathering_loops: List<Text> = [
   "f = open('log', 'w')\nwhile (p := input('Part')) != 'end': f.write(p)",
   "n = 0\nwhile (p := input('Part')) != 'end':\n  if p == 'fan': n += 2",
   "def add(p):\n  global t\n  t += p\nt = ''\nwhile (p := input('Part')) != 'end': add(p)",
+
+  // These do their keeping before the question.
+  "ps, p = [], ''\nwhile p != 'end':\n  ps.append(p)\n  p = input('Part')",
+  "n = 0\nwhile True:\n  n += 1\n  if input('Part') == 'end': break\nprint(n)",
+  "import subprocess\nwhile True:\n  subprocess.call('scan')\n  if input('Part') == 'end': break",
+  "def f():\n  open('log')\n  if input('Part') != 'end': f()\nf()",
+  "def f(n):\n  if input(f'Part (\{n})') != 'end': f(n + 1)\nf(1)",
 ]
 
 test "a loop that keeps its replies isn't rejecting them" {
   script = gathering_loops[each(0..gathering_loops.size)]
   expect planned(script, "part=lid part#2=lid part#3=end") == "lid lid end."
   expect tree_of(script).contains("? part#N  ")
+  expect not tree_of(script).contains("accept") and not tree_of(script).contains("ask again")
+}
+
+test "a loop that keeps each reply after its question can start from an earlier one" {
+  script = "p = input('First')\nwhile p != 'end':\n  p = input('Next')\n  open(p)"
+  expect planned(script, "first=lid next=fan next#2=end") == "lid fan end."
+  expect tree_of(script).contains("? next#N  ")
+}
+
+test "what the tree shows as asking again is rejected, even if a reply changes the prompt" {
+  (script, shown) = each(
+    (
+      "g = input('a')\nwhile True:\n  r = input(f'Grade (\{g})')\n  if r in 'AB': break\n  g = r",
+      "accepted",
+    ),
+    (
+      "g = input('a')\nfor n in range(3):\n  if input(f'Grade (\{g * n})') in 'AB': break\n  print()",
+      "at most 3 times",
+    ),
+  )
+
+  expect tree_of(script).contains("? grade  ") and tree_of(script).contains(shown)
+  expect planned(script, "a=x grade=Z grade#2=A grade_2=A") == "x Z, asked again"
 }
 
 test "a loop can both gather and reject" {

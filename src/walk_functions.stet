@@ -9,11 +9,12 @@ const max_effort = 100_000  // calls and rounds of loops
 type Frame {
   closure: Closure,
   steps: List<Step>,
-  questions_met: Int,                // before the call
+  questions_met: Int,  // before the call
+  may_retry: Bool,  // false once the map has seen that a call of itself does more than ask again
   recursions: List<InnerCall> = [],  // the calls of itself that the map has met
 }
 
-type InnerCall { world: World, arguments: Map<Text, Value> }
+type InnerCall { world: World, arguments: Map<Text, Value>, is_retry: Bool }
 
 // Gives each parameter its value, or returns none if the call doesn't fit.
 fn match_arguments(
@@ -64,8 +65,10 @@ fn Walker.call_closure(
   if @frames.find_last_where(frame => frame.closure == closure) is some(earlier) {
     steps = copy @frames[earlier].steps
     if @planning is none {
-      @frames[earlier].recursions.push(InnerCall { world: @world, arguments })
-      is_retry = @questions_met == @frames[earlier].questions_met + 1 and not @world.recent.has_kept
+      edit frame = @frames[earlier]
+      is_retry =
+        frame.may_retry and @questions_met == frame.questions_met + 1 and not @world.recent.has_kept
+      frame.recursions.push(InnerCall { world: @world, arguments, is_retry })
       @entries.push(:recursion(Recursion { name: function.name, steps, is_retry }))
       return :unknown(Unknown {})
     }
@@ -91,6 +94,7 @@ fn Walker.enter(
   closure: Closure,
   steps: [Step],
   arguments: Map<Text, Value>,
+  may_retry: Bool = true,
 ) -> (Leg, List<InnerCall>) {
   script = @script
   function = script.functions[closure.function]
@@ -101,7 +105,7 @@ fn Walker.enter(
   mark = @exits.size
   outer_steps = replace(edit @steps, copy steps)
   outer_scope = replace(edit @scope, scope)
-  @frames.push(Frame { closure, steps: copy steps, questions_met: @questions_met })
+  @frames.push(Frame { closure, steps: copy steps, questions_met: @questions_met, may_retry })
   var leg = @follow(function.body else panic("the caller has checked"))
   finished = @frames.pop() else panic("it was pushed")
   @scope = outer_scope
@@ -124,13 +128,15 @@ fn Walker.map_call(
   take arguments: Map<Text, Value>,
 ) -> Leg {
   mark = @exits.size
-  var passes = 0
+  var passes = 0, may_retry = true, first_wording: Text? = none
   loop {
     var start = copy @world
-    (leg, inner_calls) = @enter(closure, steps, arguments)
+    (leg, inner_calls) = @enter(closure, steps, arguments, may_retry)
     passes += 1
     if inner_calls.is_empty() or passes == max_passes { return leg }
 
+    wording = outline.askings(leg.entries).first()?.wording
+    if passes == 1 { first_wording = wording }
     earlier = copy start.memory
     earlier_arguments = copy arguments
     if leg.arrival is some(arrival) { start.join(arrival.world, none) }
@@ -142,7 +148,17 @@ fn Walker.map_call(
       }
     }
 
-    if not start.memory.differs_from(earlier) and arguments == earlier_arguments { return leg }
+    if not start.memory.differs_from(earlier) and arguments == earlier_arguments {
+      retries_hold = inner_calls.all(call => {
+        not call.is_retry
+          or wording == first_wording
+            and @asks_again(call.world, walker => walker.enter(closure, steps, arguments).0)
+      })
+
+      if retries_hold { return leg }
+      may_retry = false
+    }
+
     @exits.truncate(mark)
     @world = start
   }

@@ -62,9 +62,11 @@ fn Walker.repeat(edit self, repeat: Loop) -> Value {
     }
 
     summary = @summarize(repeat, items, mark)
-    is_retry = items is none
-      and not summary.has_kept
+    is_retry = @planning is none
+      and items is none
       and is_one_question(rounds.first() else [], summary.entries)
+      and summary.after_round is some(world)
+      and @asks_again(world, walker => walker.round(repeat, 0, none))
     kind = if is_retry { :retries } else { :repeats(summary.origin) }
     rounds = [summary.entries]
     has_world = false
@@ -143,8 +145,8 @@ fn Walker.unroll(
 
 type Summary {
   entries: List<Entry>,
-  origin: Source?,  // what outside the script decides how many rounds there are
-  has_kept: Bool,   // whether a round may keep something after its last question
+  origin: Source?,      // what outside the script decides how many rounds there are
+  after_round: World?,  // where a round leaves off, if there can be another
 }
 
 // Walks any number of rounds. Every way out of the loop is left among the exits.
@@ -157,7 +159,7 @@ fn Walker.summarize(edit self, repeat: Loop, items: Items?, mark: Int) -> Summar
   }
 
   first_exit = @exits.size
-  var start = @take_world(), entries = List<Entry>(), has_kept = false, passes = 0
+  var start = @take_world(), entries = List<Entry>(), after_round: World? = none, passes = 0
   @doubts.push(Doubt { source: repeat.source, origin })
   loop {
     @exits.truncate(first_exit)
@@ -165,10 +167,13 @@ fn Walker.summarize(edit self, repeat: Loop, items: Items?, mark: Int) -> Summar
     leg = @round(repeat, 0, item)
     entries = leg.entries
     next = leg.arrival else break
-    has_kept = next.world.recent.has_kept
-    earlier = copy start.memory
+    after_round = next.world
+    earlier = copy start
     start.join(next.world, origin else origin_of(@exits[first_exit..]))
-    if not start.memory.differs_from(earlier) { break }
+    if not start.memory.differs_from(earlier.memory)
+        and not start.recent.differs_from(earlier.recent) {
+      break
+    }
 
     passes += 1
     if passes == max_passes {
@@ -189,5 +194,5 @@ fn Walker.summarize(edit self, repeat: Loop, items: Items?, mark: Int) -> Summar
     })
   }
 
-  Summary { entries, origin, has_kept }
+  Summary { entries, origin, after_round }
 }

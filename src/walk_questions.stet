@@ -46,16 +46,37 @@ fn Walker.ask(edit self, prompt: Value, at: Application) -> Value {
   :unknown(Unknown {})
 }
 
+// Tries one more round or call, to see whether it only asks again. The map then calls the same
+// things retries as a plan does, whether they come before the question or after it.
+fn Walker.asks_again(
+  edit self,
+  take world: World,
+  walk: fn(edit Walker) -> Leg fails Refusal,
+) -> Bool {
+  mark = @exits.size
+  mishaps = replace(edit @mishaps, none)
+  @world = world
+  leg = walk(edit self)
+  @exits.truncate(mark)
+  @mishaps = mishaps
+  outline.starts_with_retry(leg.entries)
+}
+
 fn Walker.answer(edit self, asking: Asking, is_retry: Bool, source: Source) -> Text {
   if @uncertainty() is some(origin) { @stop(:unknowable(asking.line, origin)) }
 
   edit planning = @planning else panic("only a plan has answers")
   if planning.stop is some(stop) { @stop(stop.obstacle) }
-  if is_retry { fail Refusal.asked_again(asking.line) }
+  if is_retry or @questions.is_retry(asking.place) { fail Refusal.asked_again(asking.line) }
   column = @questions.column(asking.place) else @stop(:unfollowable(source))
 
-  // The map didn't foresee that this question would come up twice.
-  if planning.route.has_answered(column) { @stop(:unfollowable(source)) }
+  if planning.route.has_answered(column) {
+    if @questions.is_later_try(asking.place) { fail Refusal.asked_again(asking.line) }
+
+    // The map didn't foresee that this question would come up twice.
+    @stop(:unfollowable(source))
+  }
+
   @world.replies += 1
   planning.route.answer(Question { column, wording: asking.wording, line: asking.line })
 }
