@@ -26,9 +26,11 @@
 - Questions that would share a name get `_2`, `_3` and so on, in the tree's order. So editing the script
   can renumber them.
 - A reply is rejected if the script comes straight back to the same question, having only tested the
-  reply, printed, or counted the try. In a loop that also gathers replies, it has to have printed something.
-- If a loop keeps or logs anything, changes its prompt or asks several questions, going round isn't a
-  rejection. It needs the next round's column, so a bad reply is reported as that column missing.
+  reply, printed, cleared the screen or counted the try. Calls of `logging`, `time.sleep` and `os.system`
+  don't count as doing more. In a loop that also gathers replies, it has to have printed something.
+- If a loop keeps anything, writes a file, makes another call that reaches outside the script, changes its
+  prompt or asks several questions, going round isn't by itself a rejection. The tree shows `#N`, and the plan
+  needs the next round's column, so a bad reply is reported as that column missing.
 - An answer with a line break is rejected, and so are answers that leave the script running forever.
 - Answers that make the script fail are rejected, even if something unknowable might have ended it first.
 - A library call is assumed not to fail, unless the script would survive that and go on to ask other questions.

@@ -35,6 +35,12 @@ pub fn role(name: Str) -> Role {
   if is_unfollowable { :unfollowable } else { :other }
 }
 
+pub fn runs_program(name: Str) -> Bool {
+  name is "subprocess.call" | "subprocess.check_call" | "subprocess.run"
+}
+
+pub fn clears_screen(command: Str) -> Bool { command is "clear" | "cls" | "reset" }
+
 pub fn exits(name: Str) -> Bool { name is "exit" | "quit" | "sys.exit" | "SystemExit" }
 
 // Whether a function or method of this name leaves its arguments as they are.

@@ -14,6 +14,9 @@ const retry_loops: List<Text> = [
   "def ask():\n  g = input('Grade')\n  return g if g in 'AB' else ask()\nask()",
   "r = dict()\nwhile True:\n  r['g'] = input('Grade')\n  if r['g'] in 'AB': break",
   "import os, time\nwhile input('Grade') not in 'AB': time.sleep(1); os.system('clear')",
+  "import subprocess\nwhile True:\n  subprocess.call('clear')\n  if input('Grade') in 'AB': break",
+  "from subprocess import run\nwhile input('Grade') not in 'AB': run(['clear'], check=True)",
+  "import os, subprocess as s\nwhile input('Grade') not in 'AB': s.call('cls' if os.name == 'nt' else 'clear')",
   "while not all(c in 'AB' for c in [c for c in input('Grade')]): pass",
   "def ask(p):\n  g = input(p)\n  return g if g in 'AB' else ask('Again')\nask('Grade')",
   "g = input('Grade')\nfor n in range(3):\n  if g in 'AB': break\n  print('Bad')\n  g = input(f'Try \{n}')",

@@ -78,12 +78,32 @@ fn Walker.call(edit self, operation: Operation, at: Application) -> Value {
       :unfollowable => @lose_track(at.source)
       :other if name == "open" and arguments.first() is some(:integer("0") | :text("/dev/stdin")) =>
         @lose_track(at.source)
+      :other if library.runs_program(name) and @clears_screen(arguments, at) => {
+        // Unlike any other program, this leaves nothing to show for a round of a loop.
+        @release(arguments[1..], at.source)
+        @may_fail(any_error, at.source, at.source)
+        :unknown(Unknown { origin: at.source })
+      }
       :other => @compute(operation, at.source)
     }
     :closure(closure) => @call_closure(closure, operation, at)
     :unknown(unknown) => @call_any(unknown.callables, unknown.origin, operation, at)
     else => @compute(operation, at.source)
   }
+}
+
+// Whether a program's command line only clears the screen.
+fn Walker.clears_screen(self, arguments: [Value], at: Application) -> Bool {
+  command = arguments.first() else return false
+  if command is :text(text) { return library.clears_screen(text) }
+  if @world.memory.parts(command) is [:text(text)] { return library.clears_screen(text) }
+
+  // In `'cls' if os.name == 'nt' else 'clear'`, it isn't known which, but either does.
+  nodes = @script.nodes
+  nodes[at.operands[1]] is :branch(choice)
+    and [choice.then, choice.otherwise].all(
+      side => nodes[side] is :constant(:text(text)) and library.clears_screen(text)
+    )
 }
 
 // Whether this puts something in, or takes it out of, a list, a set or a dict.
