@@ -9,6 +9,12 @@ const retry_loops: List<Text> = [
   "ok = False\nwhile not ok:\n  g = input('Grade')\n  g = g.strip()\n  ok = g in 'AB'",
   "while input('Grade') not in 'AB': pass",
   "while (g := input('Grade')) not in 'AB': print(g)",
+  "while (g := input('Grade')) not in ('A', 'B'): print('Try again')",
+  "while True:\n  if (g := input('Grade')) in 'AB': break",
+  "while True:\n  r = input('Grade')\n  g = r.lower()\n  if r in 'AB': break\nprint(g)",
+  "while True:\n  try:\n    g = input('Grade')\n    low = g.lower()\n    n = int(g, 16)\n  except ValueError: continue\n  break",
+  "ok = False\nwhile not ok:\n  r = input('Grade')\n  if r in 'AB':\n    ok = True\n    g = r",
+  "import os\nwhile input('Grade') not in 'AB': _ = os.system('clear')",
   "for attempt in range(3):\n  if input('Grade') in 'AB': break\nelse: exit(1)",
   "n = 0\nwhile n < 3:\n  if input('Grade') in 'AB': break\n  n += 1",
   "def ask():\n  g = input('Grade')\n  return g if g in 'AB' else ask()\nask()",
@@ -40,8 +46,12 @@ const gathering_loops: List<Text> = [
   "f = open('log', 'w')\nwhile (p := input('Part')) != 'end': f.write(p)",
   "n = 0\nwhile (p := input('Part')) != 'end':\n  if p == 'fan': n += 2",
   "def add(p):\n  global t\n  t += p\nt = ''\nwhile (p := input('Part')) != 'end': add(p)",
+  "while (p := input('Part')) != 'end': last = p",
+  "p = ''\nwhile p != 'end':\n  p = input('Part')\n  if p == 'lid': has_lid = True",
+  "most = 0\nwhile (p := input('Part')) != 'end':\n  if len(p) > most:\n    most = len(p)",
 
   // These do their keeping before the question.
+  "p = ''\nwhile p != 'end':\n  last = p\n  p = input('Part')",
   "ps, p = [], ''\nwhile p != 'end':\n  ps.append(p)\n  p = input('Part')",
   "n = 0\nwhile True:\n  n += 1\n  if input('Part') == 'end': break\nprint(n)",
   "import subprocess\nwhile True:\n  subprocess.call('scan')\n  if input('Part') == 'end': break",

@@ -45,21 +45,80 @@ def counts_by_one(statement):
     return False
 
 
+def asking_calls(nodes):
+    """The calls of input(), or failing that, of anything that might call it."""
+    calls = [each for each in nodes if isinstance(each, ast.Call) and not isinstance(each.func, ast.Attribute)]
+    return ([each for each in calls if ast.unparse(each.func) == "input"]
+            or [each for each in calls if not hasattr(builtins, ast.unparse(each.func))])
+
+
 def may_ask(nodes):
-    callees = [each.func for each in nodes if isinstance(each, ast.Call) and not isinstance(each.func, ast.Attribute)]
-    return any(name == "input" or not hasattr(builtins, name) for name in texts(callees))
+    return bool(asking_calls(nodes))
 
 
-def leaves_early(loop):
+def early_exits(loop):
     inside = set(same_scope(loop.body))
     in_inner_loops = {each for node in inside if isinstance(node, (ast.For, ast.While)) for each in same_scope(node.body)}
-    return any(isinstance(each, ast.Return) or isinstance(each, ast.Break) and each not in in_inner_loops for each in inside)
+    return [each for each in inside if isinstance(each, ast.Return) or isinstance(each, ast.Break) and each not in in_inner_loops]
 
 
 def may_count_tries(loop):
     """As in `for attempt in range(3)`, with a way out for a good reply and a word about a bad one."""
     is_counted = isinstance(loop.iter, ast.Call) and ast.unparse(loop.iter.func) == "range"
-    return is_counted and leaves_early(loop) and bool(loop.orelse or "print" in texts(reads(same_scope(loop.body))))
+    return is_counted and bool(early_exits(loop)) and bool(loop.orelse or "print" in texts(reads(same_scope(loop.body))))
+
+
+def blocks_around(node, parents):
+    while node in parents:
+        yield from (block for _, block in ast.iter_fields(parents[node]) if isinstance(block, list) and node in block)
+        node = parents[node]
+
+
+def flattened(block):
+    """The statements that a block gets to without any condition."""
+    for statement in block:
+        yield statement
+        if isinstance(statement, (ast.Try, ast.With)):
+            yield from flattened(statement.body)
+
+
+def start(node):
+    return node.lineno, node.col_offset
+
+
+def end(node):
+    return node.end_lineno, node.end_col_offset
+
+
+def tracks_extreme(target, statement, nodes):
+    """As in `if size > largest: largest = size`, where the old value decides the new one."""
+    def compares(test):
+        orderings = [each for each in ast.walk(test)
+                     if isinstance(each, ast.Compare) and isinstance(each.ops[0], (ast.Lt, ast.LtE, ast.Gt, ast.GtE))]
+        return any({ast.unparse(target), ast.unparse(statement.value)} == texts([each.left, *each.comparators])
+                   for each in orderings)
+
+    return any(isinstance(each, ast.If) and statement in each.body and compares(each.test) for each in nodes)
+
+
+def set_on_the_way_out(loop, test, inside):
+    """The targets that are set between the question and each way out, so that a bad reply leaves nothing in them."""
+    questions, stores = asking_calls(inside), list(assignments(inside))
+    tested = texts(reads(test))
+    flags = [statement for target, statement in stores if ast.unparse(target) in tested and not counts_by_one(statement)]
+    if any(each in test for each in questions):
+        return set()
+
+    parents = {child: node for node in [loop, *inside] for child in ast.iter_child_nodes(node)}
+    asked_at = min(map(start, questions))
+
+    def set_before(way_out):
+        passed = {statement for block in blocks_around(way_out, parents) for statement in flattened(block)}
+        return texts(target for target, statement in stores if statement in passed and asked_at < end(statement)
+                     and (way_out in flags or start(statement) < start(way_out)))
+
+    ways_out = [set_before(each) for each in early_exits(loop) + flags]
+    return set.intersection(*ways_out) if ways_out else set()
 
 
 def purposes_in_loop(loop, scope):
@@ -72,8 +131,10 @@ def purposes_in_loop(loop, scope):
     stores = list(assignments(inside))
     assigned = {each.id for each in inside + [*ast.walk(getattr(loop, "target", ast.Pass()))]
                 if isinstance(each, ast.Name) and isinstance(each.ctx, ast.Store)}
-    set_afresh = texts(target for target, statement in stores if not builds_on(target, statement))
-    reply_can_end_it = leaves_early(loop) or set_afresh & texts(reads(test))
+    set_afresh = texts(target for target, statement in stores
+                       if not builds_on(target, statement) and not tracks_extreme(target, statement, inside))
+    working = read_inside | set_on_the_way_out(loop, test, inside) | {"_"}
+    reply_can_end_it = early_exits(loop) or set_afresh & texts(reads(test))
     may_retry = isinstance(loop, ast.While) or may_count_tries(loop)
     for target, statement in stores:
         text = ast.unparse(target)
@@ -85,8 +146,8 @@ def purposes_in_loop(loop, scope):
             yield target, Purpose.checks if counts_tries else Purpose.keeps
         elif may_retry and text in read_earlier and not builds_on(target, statement):
             yield target, Purpose.replaces
-        else:
-            yield target, Purpose.checks if text in read_inside else Purpose.keeps
+        else:  # The expression around a `:=` reads its value.
+            yield target, Purpose.checks if text in working or isinstance(statement, ast.NamedExpr) else Purpose.keeps
 
 
 def purposes(tree):
