@@ -5,6 +5,9 @@ const retry_loops: List<Text> = [
   "while True:\n  g = input('Grade')\n  if g in 'AB': break\n  print('Bad')",
   "g = input('Grade')\nwhile g not in 'AB':\n  g = input(f'\{g} is bad. Again')",
   "g = input('Grade')\ng = g.upper()\nwhile True:\n  if g in 'AB': break\n  g = input('Again')",
+  "r = dict()\nr['g'] = input('Grade')\nwhile r['g'] not in 'AB': r['g'] = input('Again')",
+  "r = input('Grade')\ng = r.upper()\nwhile g not in 'AB':\n  r = input('Again')\n  g = r.upper()",
+  "def f():\n  global g\n  g = input('Grade')\n  while g not in 'AB': g = input('Again')\nf()",
   "g = None\nwhile g not in ['A', 'B']: g = input('Grade')",
   "ok = False\nwhile not ok:\n  g = input('Grade')\n  g = g.strip()\n  ok = g in 'AB'",
   "while input('Grade') not in 'AB': pass",
@@ -112,6 +115,15 @@ test "a short loop that can end early isn't counting tries unless it complains" 
 test "a round that starts with the question that ended the last one isn't asking again" {
   script = "for i in range(2):\n  while input('a') == 'y':\n    if input('b') == 'y': exit()\n  for j in '': break\n  print()"
   expect planned(script, "a=n a_2=n") == "n n."
+}
+
+test "a retry loop isn't asking an earlier question again, though they share a variable" {
+  script = each(
+    "r = input('a')\nok = False\nwhile not ok:\n  r = input('b')\n  ok = r == 'n'",
+    "r = dict(a='', b='')\nfor k in 'ab':\n  while not r[k]: r[k] = input(k)",
+  )
+
+  expect planned(script, "a=y b=n") == "y n."
 }
 
 test "using one variable for several questions isn't asking again" {

@@ -121,7 +121,13 @@ def set_on_the_way_out(loop, test, inside):
     return set.intersection(*ways_out) if ways_out else set()
 
 
-def purposes_in_loop(loop, scope):
+def previous_statements(nodes):
+    blocks = [block for node in nodes for _, block in ast.iter_fields(node) if isinstance(block, list)]
+    return {after: before for block in blocks for before, after in zip(block, block[1:]) if isinstance(after, ast.stmt)}
+
+
+def purposes_in_loop(loop, scope, first_tries):
+    """`first_tries` are the assignments just before the loop, which may hold the reply that it starts by testing."""
     test = list(ast.walk(loop.test)) if isinstance(loop, ast.While) else []
     inside = test + list(same_scope(loop.body))
     if not may_ask(inside):
@@ -139,6 +145,9 @@ def purposes_in_loop(loop, scope):
     for target, statement in stores:
         text = ast.unparse(target)
         read_earlier = texts(each for each in reads(inside) if each.lineno < statement.lineno or each in test)
+        # After `grade = raw.upper()`, to test grade is to test raw.
+        read_earlier |= texts(each for tested, first in first_tries if ast.unparse(tested) in read_earlier
+                              for each in reads(ast.walk(first.value)))
         if isinstance(target, ast.Subscript) and assigned & texts(reads(ast.walk(target))):
             yield target, Purpose.keeps
         elif text not in set_afresh:
@@ -146,6 +155,7 @@ def purposes_in_loop(loop, scope):
             yield target, Purpose.checks if counts_tries else Purpose.keeps
         elif may_retry and text in read_earlier and not builds_on(target, statement):
             yield target, Purpose.replaces
+            yield from ((first, Purpose.checks) for first, _ in first_tries if ast.unparse(first) == text)
         else:  # The expression around a `:=` reads its value.
             yield target, Purpose.checks if text in working or isinstance(statement, ast.NamedExpr) else Purpose.keeps
 
@@ -155,9 +165,10 @@ def purposes(tree):
     found = {}
     for owner in [tree, *(each for each in ast.walk(tree) if isinstance(each, DEFINITIONS))]:
         scope = list(same_scope(body_of(owner)))
+        before = previous_statements([owner, *scope])
         for loop in scope:
             if isinstance(loop, (ast.For, ast.While)):
-                found.update(purposes_in_loop(loop, scope))
+                found.update(purposes_in_loop(loop, scope, list(assignments([before.get(loop)]))))
     return found
 
 

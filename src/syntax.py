@@ -287,14 +287,23 @@ class Translator(ast.NodeVisitor):
         is_kept = self.purposes.get(target, Purpose.keeps) == Purpose.keeps
         return self.operate(target, "setitem" if is_kept else "overwrite", owner, key, value)
 
+    def store_item(self, target, value):
+        """The value goes by way of a variable that stands for the item, so that a loop can replace a reply in it."""
+        holder = Variable(f"${ast.unparse(target)}", 0, False)
+        purpose = Purpose.replaces if self.purposes.get(target) == Purpose.replaces else Purpose.checks
+        save = self.add(Node.assign(Assignment(source(target), holder, value, purpose, target in self.refinements)))
+        owner, key = self.visit(target.value), self.visit(target.slice)
+        return self.sequence(save, self.set_item(target, owner, key, self.read(holder, target)))
+
     def store(self, target, value):
         if isinstance(target, ast.Name):
             return self.assign(target, target.id, value)
 
+        if isinstance(target, ast.Subscript):
+            return self.store_item(target, value)
+
         save, saved = self.temporary(value, target)  # Python works out the value before the target.
         match target:
-            case ast.Subscript():
-                return self.sequence(save, self.set_item(target, self.visit(target.value), self.visit(target.slice), saved))
             case ast.Attribute() if target.attr != "stdin":
                 return self.sequence(save, self.apply(target, Action.call, [self.named("setattr"), self.visit(target.value), saved]))
             case ast.Tuple(elts) | ast.List(elts):
