@@ -51,6 +51,7 @@ const gathering_loops: List<Text> = [
   "def add(p):\n  global t\n  t += p\nt = ''\nwhile (p := input('Part')) != 'end': add(p)",
   "while (p := input('Part')) != 'end': last = p",
   "p = ''\nwhile p != 'end':\n  p = input('Part')\n  if p == 'lid': has_lid = True",
+  "ps = dict()\nwhile (p := input('Part')) != 'end': ps[len(ps)] = p",
   "most = 0\nwhile (p := input('Part')) != 'end':\n  if len(p) > most:\n    most = len(p)",
 
   // These do their keeping before the question.

@@ -90,6 +90,11 @@ def end(node):
     return node.end_lineno, node.end_col_offset
 
 
+def moves_on(item, assigned):
+    """Whether it may be another item in each round, as `sizes[n]` and `sizes[len(sizes)]` are."""
+    return assigned & texts(reads(ast.walk(item))) or ast.unparse(item.value) in texts(reads(ast.walk(item.slice)))
+
+
 def tracks_extreme(target, statement, nodes):
     """As in `if size > largest: largest = size`, where the old value decides the new one."""
     def compares(test):
@@ -148,7 +153,7 @@ def purposes_in_loop(loop, scope, first_tries):
         # After `grade = raw.upper()`, to test grade is to test raw.
         read_earlier |= texts(each for tested, first in first_tries if ast.unparse(tested) in read_earlier
                               for each in reads(ast.walk(first.value)))
-        if isinstance(target, ast.Subscript) and assigned & texts(reads(ast.walk(target))):
+        if isinstance(target, ast.Subscript) and moves_on(target, assigned):
             yield target, Purpose.keeps
         elif text not in set_afresh:
             counts_tries = counts_by_one(statement) and reply_can_end_it and text not in read_outside

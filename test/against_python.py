@@ -15,14 +15,17 @@ import subprocess
 import sys
 import types
 from pathlib import Path
+from unittest import mock
 
 MACHINES = 12
 RUNS = 6
 REPLIES = ["y", "y", "n", "n", "0", "1", "2", "2", " Y ", "é", ""]
+GOOD = ("y", "n", "0", "1", "2")
 
-PRELUDE = """\
-import sys, probe
-a, b, n, items, other, table = 'y', '1', 0, [], ['y'], {'y': 1}
+PRELUDE = f"""\
+import os, subprocess, sys, probe
+GOOD, row, log, total = {GOOD}, dict(), [], 0
+a, b, n, items, other, table = 'y', '1', 0, [], ['y'], {{'y': 1}}
 class Stop(Exception): pass
 def confirm(prompt):
     while True:
@@ -30,6 +33,30 @@ def confirm(prompt):
         if reply in ('y', 'n', '0', '1', '2'): return reply == 'y'
         print('bad')
 """
+
+# Ways to ask until the reply is among GOOD, with | between the lines. Their prompts start with r.
+RETRY_LOOPS = [
+    "while True:|    <idle>|    r = input(ASK)|    <work>|    if r in GOOD: break|    <idle>",
+    "while True:|    <idle>|    if (r := input(ASK)) not in GOOD:|        <idle>|        continue|    break",
+    "while (r := input(ASK)) not in GOOD:|    <idle>",
+    "r = None|while r not in GOOD:|    <idle>|    r = input(ASK)|    <work>",
+    "r = input(ASK)|while r not in GOOD:|    <idle>|    r = input(AGAIN)",
+    "row['r'] = input(ASK)|while row['r'] not in GOOD:|    <idle>|    row['r'] = input(AGAIN)|r = row['r']",
+    "raw = input(ASK)|r = raw[:9]|while r not in GOOD:|    raw = input(AGAIN)|    r = raw[:9]",
+    "ok = False|while not ok:|    <idle>|    raw = input(ASK)|    if raw in GOOD:|        r = raw|        ok = True|    else: <idle>",
+    "while True:|    <idle>|    try:|        r = input(ASK)|        <work>|        at = GOOD.index(r)|        break|    except ValueError: <idle>",
+    "for attempt in range(3):|    <idle>|    r = input(ASK)|    if r in GOOD: break|    print('bad')|else: sys.exit(1)",
+    "tries# = 0|while tries# < 3:|    r = input(ASK)|    if r in GOOD: break|    <idle>|    tries# += 1",
+    "def ask#(prompt):|    <idle>|    r = input(prompt)|    if r in GOOD: return r|    <idle>|    return ask#(AGAIN)|r = ask#(ASK)",
+]
+
+# Ways to go round for as long as the reply is y, with something to show for it. Their prompts start with g.
+GATHERING_LOOPS = [
+    "while (r := input(ASK)) == 'y':|    <keep>|    <idle>",
+    "while True:|    <keep>|    <idle>|    r = input(ASK)|    if r != 'y': break",
+    "r = 'y'|while r == 'y':|    r = input(ASK)|    <keep>",
+    "def ask#():|    log.append(0)|    r = input(ASK)|    return ask#() if r == 'y' else r|r = ask#()",
+]
 
 
 class Generator:
@@ -47,6 +74,23 @@ class Generator:
 
     def prompt(self):
         return f"'q{next(self.numbers)}: '"
+
+    def idle(self):
+        clearing = ["subprocess.call('clear')"] * self.has_probes
+        return self.pick(["pass", "pass", "print('.')", "_ = os.system('clear')", *clearing])
+
+    def work(self):
+        return self.pick(["pass", "r = r[:9]", "shown = r.upper()", "size = len(r); size += 1"])
+
+    def keep(self):
+        return self.pick(["log.append(n)", "total += 2", "row[len(row)] = 0", *["subprocess.call('scan')"] * self.has_probes])
+
+    def asking_loop(self):
+        kind, loops = self.random.choice([("r", RETRY_LOOPS)] * 3 + [("g", GATHERING_LOOPS)])
+        number = next(self.numbers)
+        again = self.random.choice(["", "again "])
+        loop = self.pick(loops).replace("#", str(number)).replace("ASK", f"'{kind}{number}: '")
+        return [*loop.replace("AGAIN", f"'{kind}{number}: {again}'").split("|"), f"{self.variable()} = r"]
 
     def variable(self):
         return self.pick(["a", "b"])
@@ -80,6 +124,9 @@ class Generator:
     def block(self, depth, in_loop=False, in_function=False):
         lines = []
         for _ in range(self.random.randint(1, 3) if depth < 3 else 5):
+            if self.random.random() < 0.12:
+                lines += self.asking_loop()
+                continue
             if depth == 0 or self.random.random() < 0.55:
                 lines.append(self.simple(in_loop, in_function))
                 continue
@@ -96,7 +143,7 @@ class Generator:
     def script(self):
         lines = []
         for name in ["f", "g"][:self.random.randint(0, 2)]:
-            body = ["global b, n, items, other", *self.block(2, in_function=True)]
+            body = ["global b, n, items, other, total", *self.block(2, in_function=True)]
             if self.random.random() < 0.2:
                 body.insert(self.random.choice([1, len(body)]), self.pick([f"if input(<prompt>) == 'y': {name}(a)"]))
             lines += [f"def {name}(a):", *indented(body)]
@@ -112,17 +159,25 @@ class OutOfReplies(BaseException):
     pass
 
 
-Run = collections.namedtuple("Run", "prompts ending had_failure")
+Run = collections.namedtuple("Run", "prompts ending had_failure refused")
 
 
 def really_run(code, replies, seed):
     chance, prompts, probed, failures = random.Random(seed), [], [], []
+    refused = set()  # the positions of the replies that the script wouldn't have
 
     def ask(prompt):
         prompts.append(prompt)
         if len(prompts) > len(replies):
             raise OutOfReplies
-        return replies[len(prompts) - 1]
+        reply = replies[len(prompts) - 1]
+        if prompt.startswith("r") and reply not in GOOD:
+            refused.add(len(prompts) - 1)
+        return reply
+
+    def show(text):
+        if text == "bad":
+            refused.add(len(prompts) - 1)
 
     def may_fail():
         if seed > 0 and chance.random() < 0.3:
@@ -140,25 +195,37 @@ def really_run(code, replies, seed):
 
     sys.modules["probe"] = types.SimpleNamespace(text=text, may_fail=may_fail, change=lambda items: items.append(text()))
     try:
-        exec(code, {"input": ask, "int": to_int, "print": lambda *_: None})
+        with mock.patch("os.system", len), mock.patch("subprocess.call", len):
+            exec(code, {"input": ask, "int": to_int, "print": show})
         ending = "ends"
     except SystemExit as error:
         ending = "fails" if error.code else "exits"
     except (Exception, OutOfReplies):
         ending = "fails"
-    return Run(prompts[:len(replies) + 1], "asks" if len(prompts) > len(replies) else ending, bool(failures))
+    return Run(prompts[:len(replies) + 1], "asks" if len(prompts) > len(replies) else ending, bool(failures), refused)
 
 
-def planner(*arguments):
+def planner(*arguments, warnings=""):
     result = subprocess.run([os.environ["PROGRAM"], "--silent", "probe", *arguments], capture_output=True, text=True)
-    assert result.returncode in (0, 1) and not result.stderr, result.stderr
+    assert result.returncode in (0, 1) and result.stderr == warnings, result.stderr
     return result.stdout
 
 
-def write_table(chance):
-    columns = set()
-    for name, numbers in re.findall(r"^ *\? (\w+)((?:#N)*) ", planner("tree", "script.py"), re.M):
-        for rounds in itertools.product("123", repeat=min(numbers.count("N"), 2)):
+def read_tree():
+    """How many numbers each question's columns may have, by its name."""
+    return {name: numbers.count("N") for name, numbers in re.findall(r"^ *\? (\w+)((?:#N)*) ", planner("tree", "script.py"), re.M)}
+
+
+def is_in_tree(column, tree):
+    name, *rounds = column.split("#")
+    return name in tree and len(rounds) <= tree[name]
+
+
+def write_table(tree, chance):
+    """Each question also gets a column for a round that the tree doesn't show. Returns the warnings about those too."""
+    columns = {name + "#1" * numbers + "#2" for name, numbers in tree.items()}
+    for name, numbers in tree.items():
+        for rounds in itertools.product("123", repeat=min(numbers, 2)):
             columns.add(re.sub(r"(#1)+$", "", "#".join([name, *rounds])))
     table = {f"m{at}": {column: chance.choice(REPLIES) for column in sorted(columns) if chance.random() < 0.99}
              for at in range(MACHINES)}
@@ -167,10 +234,11 @@ def write_table(chance):
         writer.writeheader()
         for machine, answers in table.items():
             writer.writerow({"machine": machine} | {column: reply or "<enter>" for column, reply in answers.items()})
-    return table
+    return table, "".join(f"prompt-planner: warning: the column {column} isn't a question of the script's\n"
+                          for column in sorted(columns) if not is_in_tree(column, tree))
 
 
-def check_machine(code, has_probes, answers, route):
+def check_machine(code, has_probes, tree, answers, route):
     summary, *steps = route.splitlines()
     machine, status = re.match(r"(\w+): (\w+)", summary).groups()
     steps = [re.fullmatch(r'  (\S+) \((".*"), line \d+\): (".*")', step).groups() for step in steps]
@@ -179,6 +247,9 @@ def check_machine(code, has_probes, answers, route):
     assert len(set(columns)) == len(columns), "a column is used twice"
     assert replies == [answers[column] for column in columns], "a reply isn't the table's"
     assert all(re.split("[_#]", column)[0] + ": " == prompt for column, prompt in zip(columns, prompts))
+    missing = re.findall(r"no answer for (\S+)", summary)
+    assert all(is_in_tree(column, tree) for column in columns + missing), "the tree doesn't show a column"
+    assert not any(column in answers for column in missing), "an answer isn't missing"
     files = {path.suffix: path.read_text(encoding="utf-8") for path in Path("out").glob(machine + ".*")}
     suffixes = {"ready": [".replies"], "stopped": [".partial"]}.get(status, [])
     assert files == {suffix: "".join(reply + "\n" for reply in replies) for suffix in suffixes}, files
@@ -192,12 +263,15 @@ def check_machine(code, has_probes, answers, route):
             continue
 
         assert run.prompts[:len(prompts)] == prompts, run
+        assert run.refused <= {len(replies) - 1}, "the plan goes on past a reply that the script refused"
+        assert not run.refused or "asks again" in summary, "a reply that the script refused isn't rejected"
         if status == "ready":
             assert run.ending in ("ends", "exits") or has_probes and run.ending == "fails", run
         elif status == "missing":
             assert run.ending == "asks" and json.dumps(run.prompts[-1]) in summary, run
         elif "asks again" in summary:
-            assert run.ending == "asks" and run.prompts[-1] == run.prompts[-2], run
+            assert run.ending == "asks" and run.prompts[-1] in (prompts[-1], prompts[-1] + "again "), run
+            assert run.refused or not prompts[-1].startswith(("r", "g")), "a good reply is rejected"
         elif status == "rejected":
             # Answers that fail are rejected even if a probe might have ended the script just before.
             assert run.ending == "fails" or has_probes and run.ending == "exits", run
@@ -210,11 +284,12 @@ def check_script(seed):
     Path("script.py").write_text(script, encoding="utf-8")
     route = ""
     try:
-        table = write_table(generator.random)
-        planner("plan", "script.py", "answers.csv", "out")
+        tree = read_tree()
+        table, warnings = write_table(tree, generator.random)
+        planner("plan", "script.py", "answers.csv", "out", warnings=warnings)
         routes = re.split(r"\n(?=m)", Path("out/routes.txt").read_text(encoding="utf-8"))
         for answers, route in zip(table.values(), routes, strict=True):
-            yield check_machine(compile(script, "script.py", "exec"), generator.has_probes, answers, route)
+            yield check_machine(compile(script, "script.py", "exec"), generator.has_probes, tree, answers, route)
     except AssertionError:
         print(f"seed {seed}\n{script}\n{route}")
         raise
