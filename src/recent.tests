@@ -113,6 +113,13 @@ test "a short loop that can end early isn't counting tries unless it complains" 
   expect planned(script, "wiped=y wiped_2=y") == "y y."
 }
 
+test "a loop isn't counting tries because a loop inside it complains" {
+  inner = "while (r := input('Wiped')) not in 'yn': print('Bad')"
+  script = "for i in range(2):\n  {inner}\n  if r == 'n': break{each("", "\nelse: pass")}"
+  expect planned(script, "wiped=y wiped_2=y") == "y y."
+  expect planned(script, "wiped=y wiped_2=x") == "y x, asked again"
+}
+
 test "a round that starts with the question that ended the last one isn't asking again" {
   script = "for i in range(2):\n  while input('a') == 'y':\n    if input('b') == 'y': exit()\n  for j in '': break\n  print()"
   expect planned(script, "a=n a_2=n") == "n n."

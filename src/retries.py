@@ -64,8 +64,14 @@ def early_exits(loop):
 
 def may_count_tries(loop):
     """As in `for attempt in range(3)`, with a way out for a good reply and a word about a bad one."""
-    is_counted = isinstance(loop.iter, ast.Call) and ast.unparse(loop.iter.func) == "range"
-    return is_counted and bool(early_exits(loop)) and bool(loop.orelse or "print" in texts(reads(same_scope(loop.body))))
+    if not (isinstance(loop.iter, ast.Call) and ast.unparse(loop.iter.func) == "range" and early_exits(loop)):
+        return False
+
+    # An inner loop that asks has tries of its own, and what it prints is about those.
+    inside = set(same_scope(loop.body))
+    inner_loops = [set(same_scope([each])) for each in inside if isinstance(each, ast.While)]
+    in_inner_tries = set().union(*filter(may_ask, inner_loops))
+    return "print" in texts(reads(inside - in_inner_tries)) or bool(loop.orelse and not in_inner_tries)
 
 
 def blocks_around(node, parents):

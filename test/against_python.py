@@ -24,7 +24,7 @@ GOOD = ("y", "n", "0", "1", "2")
 
 PRELUDE = f"""\
 import os, subprocess, sys, probe
-GOOD, row, log, total = {GOOD}, dict(), [], 0
+GOOD, row, log, total, parts = {GOOD}, dict(), [], 0, ['lid: ', 'fan: ']
 a, b, n, items, other, table = 'y', '1', 0, [], ['y'], {{'y': 1}}
 class Stop(Exception): pass
 def confirm(prompt):
@@ -73,7 +73,9 @@ class Generator:
         return re.sub(r"<(\w+)>", lambda part: getattr(self, part[1])(), template)
 
     def prompt(self):
-        return f"'q{next(self.numbers)}: '"
+        varying = ["f'q# {a}: '", "f'q# ({n}): '", "'q# %s: ' % b", "('q# yes: ' if a == 'y' else 'q# no: ')"]
+        sharing_a_name = ["'same: '", "'same (#): '", "'same (#): '", "'same 2: '", "f'same {n}: '"]
+        return self.pick(["'q#: '"] * 12 + varying + sharing_a_name).replace("#", str(next(self.numbers)))
 
     def idle(self):
         clearing = ["subprocess.call('clear')"] * self.has_probes
@@ -113,7 +115,8 @@ class Generator:
             "input(<prompt>)", "confirm(<prompt>)", "n += 1", "n = len(items)", "items.append(<text>)", "a, b = b, <text>",
             "other = items", "items = list(other)", "items += [<text>]", "table[<text>] = n", "print(a)",
             "items = [<text> for _ in 'ab' if <test>]", "n = int(<text>) % 3", "if <test>: raise Stop()",
-            "if <test> and <test>: sys.exit(n % 2)"]
+            "if <test> and <test>: sys.exit(n % 2)", "if <test> and len(parts) < 3: parts.insert(1, <prompt>)",
+            "if <test>: parts.reverse()", "if <test>: del parts[:1]", "items += [input(part) for part in parts]"]
         choices += [f"<variable> = {name}(<text>) or ''" for name in self.functions] * 2
         if len(self.functions) > 1:
             choices.append("(%s if <test> else %s)(a)" % tuple(self.functions[:2]))
@@ -132,12 +135,13 @@ class Generator:
                 continue
             headings = self.pick([
                 "if <test>:", "if <test>:|else:", "if <test>:|elif <test>:|else:", "for each in 'ab':",
-                "for each in range(n % 3):", "for each in items[:2]:|else:", "for each in range(2):|else:",
+                "for each in range(n % 3):", "for each in items[:2]:|else:", "for each in range(2):|else:", "for part in parts:",
                 "while input(<prompt>) == 'y':", "while confirm(<prompt>):|else:", "try:|except ValueError:",
                 "try:|except (Stop, OSError):|except ValueError:|else:", "try:|except Exception:|finally:", "try:|finally:"])
             for heading in headings.split("|"):
                 is_loop = heading.startswith(("for", "while"))
-                lines += [heading, *indented(self.block(depth - 1, in_loop or is_loop, in_function))]
+                first = [self.pick(["<variable> = input(part)", "confirm('ok ' + part)"])] if "parts" in heading else []
+                lines += [heading, *indented(first + self.block(depth - 1, in_loop or is_loop, in_function))]
         return lines
 
     def script(self):
@@ -159,15 +163,33 @@ class OutOfReplies(BaseException):
     pass
 
 
-Run = collections.namedtuple("Run", "prompts ending had_failure refused")
+Run = collections.namedtuple("Run", "prompts sites ending had_failure refused")
+Site = collections.namedtuple("Site", "line position")
+Shown = collections.namedtuple("Shown", "numbers wording line")
+
+
+def site_of(frame):
+    """The line of the call of input(), and the position of the call that the script made, which may be of confirm()."""
+    caller = frame.f_back if frame.f_code.co_name == "confirm" else frame
+    return Site(frame.f_lineno, next(itertools.islice(caller.f_code.co_positions(), caller.f_lasti // 2, None)))
+
+
+def fits(wording, prompt):
+    return re.fullmatch(".*".join(map(re.escape, wording.split("…"))), prompt) is not None
+
+
+def agree(wordings, prompts):
+    """As far as both go."""
+    return all(map(fits, wordings, prompts))
 
 
 def really_run(code, replies, seed):
-    chance, prompts, probed, failures = random.Random(seed), [], [], []
+    chance, prompts, sites, probed, failures = random.Random(seed), [], [], [], []
     refused = set()  # the positions of the replies that the script wouldn't have
 
     def ask(prompt):
         prompts.append(prompt)
+        sites.append(site_of(sys._getframe(1)))
         if len(prompts) > len(replies):
             raise OutOfReplies
         reply = replies[len(prompts) - 1]
@@ -202,7 +224,8 @@ def really_run(code, replies, seed):
         ending = "fails" if error.code else "exits"
     except (Exception, OutOfReplies):
         ending = "fails"
-    return Run(prompts[:len(replies) + 1], "asks" if len(prompts) > len(replies) else ending, bool(failures), refused)
+    return Run(prompts[:len(replies) + 1], sites[:len(replies) + 1], "asks" if len(prompts) > len(replies) else ending,
+               bool(failures), refused)
 
 
 def planner(*arguments, warnings=""):
@@ -212,33 +235,43 @@ def planner(*arguments, warnings=""):
 
 
 def read_tree():
-    """How many numbers each question's columns may have, by its name."""
-    return {name: numbers.count("N") for name, numbers in re.findall(r"^ *\? (\w+)((?:#N)*) ", planner("tree", "script.py"), re.M)}
+    """The tree's questions, by name."""
+    lines = re.findall(r'^ *\? (\w+)((?:#N)*)  (".*")  \(line (\d+)\)$', planner("tree", "script.py"), re.M)
+    return {name: Shown(numbers.count("N"), json.loads(wording), int(line)) for name, numbers, wording, line in lines}
 
 
 def is_in_tree(column, tree):
     name, *rounds = column.split("#")
-    return name in tree and len(rounds) <= tree[name]
+    return name in tree and len(rounds) <= tree[name].numbers
+
+
+def heading_for(column, tree, chance):
+    """The column's name, or its prompt if that's no other question's prompt or name."""
+    name, mark, rounds = column.partition("#")
+    prompt = tree[name].wording.strip()
+    is_its_own = [each.wording.strip() for each in tree.values()].count(prompt) == 1 and prompt not in tree
+    return prompt + mark + rounds if is_its_own and is_in_tree(column, tree) and chance.random() < 0.5 else column
 
 
 def write_table(tree, chance):
     """Each question also gets a column for a round that the tree doesn't show. Returns the warnings about those too."""
-    columns = {name + "#1" * numbers + "#2" for name, numbers in tree.items()}
-    for name, numbers in tree.items():
-        for rounds in itertools.product("123", repeat=min(numbers, 2)):
+    columns = {name + "#1" * shown.numbers + "#2" for name, shown in tree.items()}
+    for name, shown in tree.items():
+        for rounds in itertools.product("123", repeat=min(shown.numbers, 2)):
             columns.add(re.sub(r"(#1)+$", "", "#".join([name, *rounds])))
     table = {f"m{at}": {column: chance.choice(REPLIES) for column in sorted(columns) if chance.random() < 0.99}
              for at in range(MACHINES)}
     with open("answers.csv", "w", newline="", encoding="utf-8") as file:
         writer = csv.DictWriter(file, ["machine", *sorted(columns)])
-        writer.writeheader()
+        writer.writerow({"machine": "machine"} | {column: heading_for(column, tree, chance) for column in sorted(columns)})
         for machine, answers in table.items():
             writer.writerow({"machine": machine} | {column: reply or "<enter>" for column, reply in answers.items()})
     return table, "".join(f"prompt-planner: warning: the column {column} isn't a question of the script's\n"
                           for column in sorted(columns) if not is_in_tree(column, tree))
 
 
-def check_machine(code, has_probes, tree, answers, route):
+def check_machine(code, has_probes, tree, positions, answers, route):
+    """`positions` has the call in the script that each name has answered so far, for any machine."""
     summary, *steps = route.splitlines()
     machine, status = re.match(r"(\w+): (\w+)", summary).groups()
     steps = [re.fullmatch(r'  (\S+) \((".*"), line \d+\): (".*")', step).groups() for step in steps]
@@ -246,7 +279,8 @@ def check_machine(code, has_probes, tree, answers, route):
 
     assert len(set(columns)) == len(columns), "a column is used twice"
     assert replies == [answers[column] for column in columns], "a reply isn't the table's"
-    assert all(re.split("[_#]", column)[0] + ": " == prompt for column, prompt in zip(columns, prompts))
+    assert all(re.split("[_#]", column)[0] + ": " == prompt
+               for column, prompt in zip(columns, prompts) if re.fullmatch(r"[qrg]\d+: ", prompt) and not column.startswith("line_"))
     missing = re.findall(r"no answer for (\S+)", summary)
     assert all(is_in_tree(column, tree) for column in columns + missing), "the tree doesn't show a column"
     assert not any(column in answers for column in missing), "an answer isn't missing"
@@ -258,19 +292,27 @@ def check_machine(code, has_probes, tree, answers, route):
     for seed in range(RUNS if has_probes else 1):
         run = really_run(code, replies, seed)
         if run.had_failure:  # That may end the script early, but mustn't change the order of a file.
-            assert not files or run.prompts[:len(prompts)] == prompts[:len(run.prompts)], run
+            assert not files or agree(prompts, run.prompts), run
             assert status != "ready" or run.ending != "asks", run
             continue
 
-        assert run.prompts[:len(prompts)] == prompts, run
+        assert len(run.prompts) >= len(prompts) and agree(prompts, run.prompts), run
+        assert has_probes or run.prompts[:len(prompts)] == prompts, run
+        for column, prompt, site in zip(columns, run.prompts, run.sites):
+            name = column.partition("#")[0]
+            assert fits(tree[name].wording, prompt) and tree[name].line == site.line, f"{column} answers another question"
+            assert positions.setdefault(name, site.position) == site.position, f"{column} answers two questions"
         assert run.refused <= {len(replies) - 1}, "the plan goes on past a reply that the script refused"
         assert not run.refused or "asks again" in summary, "a reply that the script refused isn't rejected"
         if status == "ready":
             assert run.ending in ("ends", "exits") or has_probes and run.ending == "fails", run
         elif status == "missing":
-            assert run.ending == "asks" and json.dumps(run.prompts[-1]) in summary, run
+            assert run.ending == "asks" and fits(json.loads(re.search(r'\((".*"), line', summary)[1]), run.prompts[-1]), run
         elif "asks again" in summary:
-            assert run.ending == "asks" and run.prompts[-1] in (prompts[-1], prompts[-1] + "again "), run
+            assert run.ending == "asks", run
+            earlier, later = run.prompts[-2:]
+            varies = "…" in tree[columns[-1].partition("#")[0]].wording
+            assert later in (earlier, earlier + "again ") or varies and run.sites[-1] == run.sites[-2], run
             assert run.refused or not prompts[-1].startswith(("r", "g")), "a good reply is rejected"
         elif status == "rejected":
             # Answers that fail are rejected even if a probe might have ended the script just before.
@@ -284,12 +326,12 @@ def check_script(seed):
     Path("script.py").write_text(script, encoding="utf-8")
     route = ""
     try:
-        tree = read_tree()
+        tree, positions = read_tree(), {}
         table, warnings = write_table(tree, generator.random)
         planner("plan", "script.py", "answers.csv", "out", warnings=warnings)
         routes = re.split(r"\n(?=m)", Path("out/routes.txt").read_text(encoding="utf-8"))
         for answers, route in zip(table.values(), routes, strict=True):
-            yield check_machine(compile(script, "script.py", "exec"), generator.has_probes, tree, answers, route)
+            yield check_machine(compile(script, "script.py", "exec"), generator.has_probes, tree, positions, answers, route)
     except AssertionError:
         print(f"seed {seed}\n{script}\n{route}")
         raise
