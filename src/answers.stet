@@ -66,6 +66,27 @@ fn read_columns(edit reader: csv.Reader, labels: [Label]) -> List<Column> {
 
 // The first column is the machine's name. It's an answer too, if its heading names a question.
 fn read_machine(columns: [Column], cells: [Text], line: Int) -> Machine {
+  // Each answer is a cell of its own column, as it was written. A blank cell isn't an answer.
+  claim if succeeds {
+    every column, answer in result.answers {
+      any at in 0..cells.size {
+        columns[at].name == column
+          and not cells[at].is_blank()
+          and answer
+            == if cells[at].trim().equals_no_case_ascii("<enter>") { "" } else { cells[at] }
+      }
+    }
+  }
+
+  // No answer is lost.
+  claim if succeeds {
+    every at in 0..cells.size {
+      if columns[at].name is some(column) and not cells[at].is_blank() {
+        result.answers.has(column)
+      }
+    }
+  }
+
   if cells.size != columns.size {
     fail BadTable { line, problem: "expected {columns.size} cells, but found {cells.size}" }
   }

@@ -60,10 +60,10 @@ fn plan_batch(script: Script, questions: Questions, table: Table, folder: Output
   var summaries = "", routes = "", ready = 0
   for machine in table.machines {
     plan = walk.plan(script, questions, machine)
-    folder.save_plan(machine.name, plan)
+    folder.save_plan(plan)
     if plan.ending is :complete { ready += 1 }
-    summaries.add("{report.summary(machine.name, plan)}\n")
-    routes.add(report.route(machine.name, plan))
+    summaries.add("{report.summary(plan)}\n")
+    routes.add(report.route(plan))
   }
 
   // Printing comes last, so that a closed pipe can't cut the batch short.

@@ -69,7 +69,7 @@ fn Output.save(self, name: Str, contents: [u8]) { io.save("{@folder}/{name}", co
 pub fn Output.save_tree(self, tree: Str) { @save(tree_file, tree) }
 pub fn Output.save_routes(self, routes: Str) { @save(routes_file, routes) }
 
-pub fn Output.save_plan(self, machine: Str, plan: Plan) {
+pub fn Output.save_plan(self, plan: Plan) {
   // Nothing is written for a machine with a missing or rejected answer, and any other gets a file.
   claim if plan.ending is :refused(_) { io.save never called }
   claim if succeeds and plan.ending is not :refused(_) { io.save returned _ }
@@ -81,9 +81,15 @@ pub fn Output.save_plan(self, machine: Str, plan: Plan) {
       and contents.parts('\n') == plan.replies.map(each => each.reply.bytes) + [[]]
   }
 
+  // It's named after the machine whose answers it has.
+  claim before Output.save(_, name, _) {
+    name.bytes == plan.machine.name.bytes + ".replies".bytes
+      or name.bytes == plan.machine.name.bytes + ".partial".bytes
+  }
+
   match plan.ending {
-    :complete => @save(reply_file(machine), reply_lines(plan.replies))
-    :stopped(_) => @save(partial_file(machine), reply_lines(plan.replies))
+    :complete => @save(reply_file(plan.machine.name), reply_lines(plan.replies))
+    :stopped(_) => @save(partial_file(plan.machine.name), reply_lines(plan.replies))
     :refused(_) => {}
   }
 }

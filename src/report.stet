@@ -36,7 +36,7 @@ fn why_refused(refusal: Refusal, plan: Plan) -> Text {
   }
 }
 
-pub fn summary(machine: Str, plan: Plan) -> Text {
+pub fn summary(plan: Plan) -> Text {
   count = plan.replies.size.with_noun("reply", "replies")
   status = match plan.ending {
     :complete => "ready: {count}"
@@ -44,12 +44,12 @@ pub fn summary(machine: Str, plan: Plan) -> Text {
     :refused(refusal) => why_refused(refusal, plan)
   }
 
-  printf.replace_control_chars("{machine}: {status}")
+  printf.replace_control_chars("{plan.machine.name}: {status}")
 }
 
 // The summary, and then each question on the machine's route with its reply.
-pub fn route(machine: Str, plan: Plan) -> Text {
-  var text = "{summary(machine, plan)}\n"
+pub fn route(plan: Plan) -> Text {
+  var text = "{summary(plan)}\n"
   for each in plan.replies {
     line = "  {described(each.question)}: {json.quote(each.reply)}"
     text.add("{printf.replace_control_chars(line)}\n")

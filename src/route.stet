@@ -22,17 +22,29 @@ pub type Refusal =
   | never_ends
 
 pub type Ending = complete | stopped(Obstacle) | refused(Refusal)
-pub data Plan { replies: List<Answered>, ending: Ending }
 
-pub type Route { pub readonly machine: read Machine, pub readonly replies: List<Answered> = [] }
-  // Each reply is the machine's own answer to that question.
-  claim every each in @replies { @machine.answers.get(each.question.column) == each.reply }
-  // No answer is given twice.
-  claim every at in 0..@replies.size {
+spec fn are_own_answers(replies: [Answered], machine: Machine) -> Bool {
+  every each in replies { machine.answers.get(each.question.column) == each.reply }
+}
+
+spec fn use_each_column_once(replies: [Answered]) -> Bool {
+  every at in 0..replies.size {
     every earlier in 0..at {
-      @replies[earlier].question.column != @replies[at].question.column
+      replies[earlier].question.column != replies[at].question.column
     }
   }
+}
+
+// A plan keeps its machine, so that it can't be saved under another's name.
+pub type Plan {
+  pub readonly machine: Machine,
+  pub readonly replies: List<Answered>,
+  pub readonly ending: Ending,
+}
+  claim are_own_answers(@replies, @machine) and use_each_column_once(@replies)
+
+pub type Route { pub readonly machine: read Machine, pub readonly replies: List<Answered> = [] }
+  claim are_own_answers(@replies, @machine) and use_each_column_once(@replies)
 
 pub fn Route.new(machine: Machine) -> Route { Route { machine } }
 
@@ -57,4 +69,19 @@ pub fn Route.answer(edit self, question: Question) -> Reply {
   reply = Reply.of(answer) else fail Refusal.has_line_break(question)
   @replies.push(Answered { question, reply })
   reply
+}
+
+// Only the first `count` replies are certain.
+pub fn Route.stop(self, obstacle: Obstacle, count: Size) -> Plan {
+  require count <= @replies.size
+
+  claim result.replies == @replies[..count] and result.ending is :stopped(_)
+
+  Plan { machine: @machine, replies: copy @replies[..count], ending: :stopped(obstacle) }
+}
+
+pub fn Route.end(self, ending: Ending) -> Plan {
+  claim result.replies == @replies and result.ending == ending
+
+  Plan { machine: @machine, replies: @replies, ending }
 }

@@ -98,10 +98,10 @@ pub fn plan(script: Script, questions: Questions, machine: Machine) -> Plan {
   ending = walker.finish(script.body) catch Refusal(refusal) { :refused(refusal) }
   planning = walker.planning else panic("it was made with one")
   if planning.stop is some(stop) and ending is :stopped(_) {
-    return Plan { replies: copy planning.route.replies[..stop.replies], ending }
+    return planning.route.stop(stop.obstacle, stop.replies)
   }
 
-  Plan { replies: planning.route.replies, ending }
+  planning.route.end(ending)
 }
 
 fn Walker.finish(edit self, body: NodeId) -> Ending {
