@@ -77,6 +77,42 @@ test "a machine doesn't keep a file from an earlier run" with scenarios {
   })
 }
 
+test "whatever fails, old reply files are gone before a new one is there" with scenarios {
+  with_tool(() => {
+    expect run_command("plan grade.py good.csv out").exit_code == 0
+    exit_code = simulate(() => run_command("plan grade.py batch.csv out").exit_code)
+
+    new_file = read_file("out/LT1.replies")
+    expect new_file is none or new_file == "y\nA\n\n"
+    if exit_code == 1 { expect new_file is not none }
+    if new_file is not none {
+      expect ["LT2", "LT3", "LT4"].all(name => read_file("out/{name}.replies") is none)
+    }
+
+    expect exit_code != 0 and read_file("grade.py") == script and read_file("batch.csv") == batch
+  })
+}
+
+test "neither input is overwritten, whichever output has its name" with scenarios {
+  name = each("questions.txt", "routes.txt", "LT1.replies", "LT2.replies", "LT4.partial")
+  (contents, command) = each((script, "plan {name} batch.csv ."), (batch, "plan grade.py {name} ."))
+  with_tool(() => {
+    write_file(name, contents)
+    stderr = "prompt-planner: {name} would be overwritten by the output\n"
+    expect run_command(command) == CommandResult { exit_code: 2, stderr }
+    expect read_file(name) == contents
+  })
+}
+
+test "a table that's refused leaves an earlier run's files" with scenarios {
+  with_tool(() => {
+    expect run_command("plan grade.py good.csv out").exit_code == 0
+    write_file("twice.csv", "machine,grade,Grade:\nLT2,A,B\n")
+    expect run_command("plan grade.py twice.csv out").exit_code == 2
+    expect read_file("out/LT2.replies") == "y\nB\nok\n"
+  })
+}
+
 test "two batches at once act as if one ran after the other" with scenarios {
   with_tool(() => check_concurrent("plan grade.py good.csv out", "plan grade.py batch.csv out"))
 }

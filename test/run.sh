@@ -26,6 +26,15 @@ printf 'machine,grade\nLT1,A\n' > one.csv
 test "$(cat one/LT1.replies)" = A
 for name in opened ran touched; do test ! -e "$name"; done
 
+# An input isn't changed through a link from the output folder.
+mkdir linked
+cp one.csv linked/routes.txt
+ln -s linked/routes.txt link.csv
+code=0
+"$PROGRAM" plan touch.py link.csv linked 2> report || code=$?
+test "$code" = 2
+cmp one.csv link.csv
+
 head -n 1 "$example/answers.csv" > large.csv
 seq -f 'LT%04g,y,yes,cracked,n,2,y,y' 2000 >> large.csv
 "$PROGRAM" plan "$example/grade.py" large.csv large > report
