@@ -87,7 +87,14 @@ fn meanings(heading: Str, labels: [Label]) -> List<Named> {
   if not by_name.is_empty() { return by_name }
   by_prompt = alike(heading, labels, :prompt)
   if not by_prompt.is_empty() { return by_prompt }
-  alike(heading, labels, :resemblance)
+
+  // Comparing words is slow, and a question's name starts with its prompt's.
+  stems = wordings(heading).map(wording => names.from_wording(wording))
+  alike(
+    heading,
+    labels.filter(label => stems.any(stem => label.name.starts_with(stem))),
+    :resemblance,
+  )
 }
 
 // It's none for a round that the question can't have.
