@@ -158,6 +158,36 @@ test "a bad table, or an input among the outputs, changes nothing" with scenario
   })
 }
 
+test "each way of being refused or stopped is reported, and gets no reply file" with scenarios {
+  (source, cell, report) = each(
+    (
+      "while (r := input('Grade: ')) not in 'AB': print('Try again')",
+      "x",
+      `rejected: after "x" for grade, the script asks again on line 1`,
+    ),
+    (
+      "input('Grade: ')",
+      "\"A\nB\"",
+      `rejected: the answer for grade ("Grade: ", line 1) has a line break`,
+    ),
+    (
+      "input('Grade: ')\nwhile True: pass",
+      "A",
+      `rejected: after "A" for grade, the script never ends`,
+    ),
+    ("input('Grade: ')\neval('1')", "A", "stopped after 1 reply: can't follow eval (line 2)"),
+  )
+
+  with_tool(() => {
+    write_file("s.py", source)
+    write_file("t.csv", "machine,grade,grade#2\nLT1,{cell},A")
+    stdout = "LT1: {report}\n0 of 1 machine ready\n"
+    stderr = "prompt-planner: warning: the column grade#2 isn't a question of the script's\n"
+    expect run_command("plan s.py t.csv out") == CommandResult { exit_code: 1, stdout, stderr }
+    expect read_file("out/LT1.replies") is none
+  })
+}
+
 test "a missing round says which reply led to it" with scenarios {
   with_tool(() => {
     write_file("loop.py", "while input('More? ') == 'y': open('log')")

@@ -66,6 +66,25 @@ test "the plan stops at a question that depends on something unknowable" {
   expect planned(start + rest, "a=1 b=2") == "1, unknowable os.cpu_count()"
 }
 
+test "nothing is guessed about a value that's unknowable in a roundabout way" {
+  start = "import os, sys, threading\nreply = input('a')\np = []\n"
+  rest = each(
+    "t = (1, 2) if os.cpu_count() else (1, 3)\nif t[1] == 2: input('b')",
+    "if os.cpu_count(): len = str\nif len(p): input('b')",
+    "if os.cpu_count(): x = 1\ntry: x\nexcept NameError: input('b')",
+    "dict(a=p).get(os.getcwd(), []).append(1)\nif p: input('b')",
+    "max(p, os.listdir()).append(1)\nif p: input('b')",
+    "sorted(os.listdir(), key=lambda name: p.append(name))\nif p: input('b')",
+    "def f(*names): p.append(1)\nf(*os.listdir())\nif not p: input('b')",
+    "def f():\n  if os.cpu_count(): f()\n  p.append(1)\nf()\nif len(p) == 1: input('b')",
+    "threading.Timer(1, sys.exit)\ninput('b')",
+    "try: raise os.error\nexcept OSError: input('b')",
+    "for i in range(10_001): reply = i\nif reply: input('b')",
+  )
+
+  expect planned(start + rest, "a=1 b=2").starts_with("1, unknowable ")
+}
+
 test "something unknowable that no question depends on doesn't stop the plan" {
   start = "import os, sys\nreply = input('a')\n"
   rest = each(
