@@ -9,6 +9,11 @@
 - **Is a failing exit code a rejection?** It's taken as one, as is a crash, since `sys.exit("Bad grade")`
   is how many scripts refuse a reply. A script that reports "scrap" by its exit code gets no file for it.
   One that answers a bad reply by ending with code 0, or by using a default, is taken to have accepted it.
+- **Is it a rejection when a loop goes round and does something else too?** A loop that logs a bad reply to a
+  file, or changes its prompt, looks just like one that asks about the next drive. It's taken as gathering, so
+  a table that fills in `grade#2` gets a file with the refused reply in it. The tree shows such a loop by `#N`.
+- **Should a list that replies change have a column for each item?** In `for part in parts`, the columns go by
+  round. So if an earlier reply took the lid out of the list, the first column answers for the next part.
 
 ## Rules that must always hold
 1. A reply file has exactly the replies that the script would ask for, in that order.
@@ -28,6 +33,8 @@
 - A reply is rejected if the script comes straight back to the same question, having only tested the
   reply, printed, cleared the screen or counted the try. Calls of `logging`, `time.sleep` and `os.system`
   don't count as doing more. In a loop that also gathers replies, it has to have printed something.
+- A function that only calls itself with another fixed prompt, or a loop that only replaces the reply that it
+  tested, is asking again too.
 - If a loop keeps anything, writes a file, makes another call that reaches outside the script, changes its
   prompt or asks several questions, going round isn't by itself a rejection. The tree shows `#N`, and the plan
   needs the next round's column, so a bad reply is reported as that column missing.

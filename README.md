@@ -39,6 +39,8 @@ table is wrong, or a file can't be read or written.
 
 ## The table
 - The first column names the machine. It's an answer too, if its heading is a question's name.
+- A heading is a question's name or its prompt, such as `size_2` or `Size (inches):`. If several questions
+  share a prompt, or it has a part that varies, use the name.
 - A blank cell is a missing answer, which only matters if the machine's route reaches that question.
   For an empty reply, write `<enter>`.
 - A question that the tree shows as `size#N` can come up many times. Its columns are `size`, `size#2` and
@@ -56,16 +58,28 @@ library. If you know that such a module asks nothing, say so, as in `--silent ps
 
 ## What's proved, and what's tested
 Proved, for every input:
-- A reply is only added to a machine's route if it's that machine's answer in the column asked for, and
-  has no line break. No column is used twice, which is also checked on every call.
+- A heading that's a question's name never goes to another question. Nor does one that's a question's
+  prompt, unless it's also a name. Either goes to its own question or is refused. Listing the questions'
+  prompts, headings that only resemble one or have a round's number, and when to refuse are only tested.
 - No two of a script's questions get the same name.
-- The lines written for a plan are exactly its replies, in order.
+- A machine's answers are its row's cells, each under its own column and unchanged, apart from `<enter>`.
+  A blank cell is no answer, and no other cell under a question is dropped. Splitting the file into rows
+  and cells is only tested.
+- Each reply in a plan is that machine's answer in the column asked for, and has no line break. No column is
+  used twice, which is checked on every call. Which column to ask for is only tested.
+- A plan is saved under its own machine's name, and the file's lines are exactly its replies, in order.
 - When a plan is saved, nothing is written if it has a missing or rejected answer, and it gets a reply
-  file only if it's complete.
+  file only if it's complete. Deciding which of those it is is only tested.
 
-Only tested: reading the script and the table, finding the route and each question's column, deciding that
-a reply is rejected or a question unknowable, the tree, and removing an earlier run's files. One test
-generates scripts, plans them, and compares each plan with real runs under Python.
+Only tested: reading the script, finding the route, deciding that a reply is rejected or a question
+unknowable, the tree, that the plans agree with it, and that neither input is overwritten. Removing an
+earlier run's files is tested with crashes, power cuts and a failing disk.
+
+test/against_python.py generates scripts, plans them, and compares each plan with real runs under Python. The
+scripts have twelve shapes of loop that asks again, and prompts that vary, share a name or come from a list
+that replies change. It checks that each column answers the question that the tree gives it, and that no plan
+goes past a reply that the script refused. Telling a loop that asks again from one that gathers replies is
+still a rule of thumb, and NOTES.md says where it stops.
 
 Enforced as it runs: the program can change nothing outside the output folder and can start no other
 program, and its Python side is given no files and no network.
