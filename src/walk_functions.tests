@@ -67,6 +67,18 @@ test "a function that calls itself takes the next column each time" {
   expect planned(script, "size=1 more=y") == "1 y, missing size#2"
 }
 
+test "a function that starts the script again takes the next column each time" {
+  script = """
+    grades = []
+    def main(): grade()
+    def grade():
+        grades.append(input('Grade: '))
+        if input('More? ') == 'y': main()
+    main()
+    """
+  expect planned(script, "grade=A more=y grade#2=B more#2=n") == "A y B n."
+}
+
 test "a question that only a later call reaches is on the map" {
   script = "def f(p):\n  if p == 'b': input('c')\n  if input(p) == 'y': f('b')\nf('a')"
   expect planned(script, "a=y c#2=1 a#2=n") == "y 1 n."
