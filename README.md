@@ -76,7 +76,7 @@ unknowable, the tree, that the plans agree with it, and that neither input is ov
 earlier run's files is tested with crashes, power cuts and a failing disk.
 
 test/against_python.py generates scripts, plans them, and compares each plan with real runs under Python. The
-scripts have twelve shapes of loop that asks again, and prompts that vary, share a name or come from a list
+scripts have thirteen shapes of loop that asks again, and prompts that vary, share a name or come from a list
 that replies change. It checks that each column answers the question that the tree gives it, and that no plan
 goes past a reply that the script refused. Telling a loop that asks again from one that gathers replies is
 still a rule of thumb, and NOTES.md says where it stops.

@@ -48,6 +48,7 @@ RETRY_LOOPS = [
     "for attempt in range(3):|    <idle>|    r = input(ASK)|    if r in GOOD: break|    print('bad')|else: sys.exit(1)",
     "tries# = 0|while tries# < 3:|    r = input(ASK)|    if r in GOOD: break|    <idle>|    tries# += 1",
     "def ask#(prompt):|    <idle>|    r = input(prompt)|    if r in GOOD: return r|    <idle>|    return ask#(AGAIN)|r = ask#(ASK)",
+    "def get#(): return ask#()|def ask#():|    r = input(ASK)|    if r in GOOD: return r|    <idle>|    return get#()|r = get#()",
 ]
 
 # Ways to go round for as long as the reply is y, with something to show for it. Their prompts start with g.
@@ -56,6 +57,7 @@ GATHERING_LOOPS = [
     "while True:|    <keep>|    <idle>|    r = input(ASK)|    if r != 'y': break",
     "r = 'y'|while r == 'y':|    r = input(ASK)|    <keep>",
     "def ask#():|    log.append(0)|    r = input(ASK)|    return ask#() if r == 'y' else r|r = ask#()",
+    "def get#(): return ask#()|def ask#():|    log.append(0)|    r = input(ASK)|    return get#() if r == 'y' else r|r = get#()",
 ]
 
 
@@ -150,7 +152,10 @@ class Generator:
             body = ["global b, n, items, other, total", *self.block(2, in_function=True)]
             if self.random.random() < 0.2:
                 body.insert(self.random.choice([1, len(body)]), self.pick([f"if input(<prompt>) == 'y': {name}(a)"]))
-            lines += [f"def {name}(a):", *indented(body)]
+            # A call may go by way of other functions, which a call of itself then goes through too.
+            chain = [name, *(f"{name}{at}" for at in range(self.random.choice([0, 0, 1, 2])))]
+            lines += [f"def {caller}(a): return {called}(a)" for caller, called in itertools.pairwise(chain)]
+            lines += [f"def {chain[-1]}(a):", *indented(body)]
             self.functions.append(name)
         return PRELUDE + "\n".join(lines + self.block(3)) + "\n"
 
