@@ -60,9 +60,13 @@ fn Walker.call_closure(
   arguments = match_arguments(function.parameters, closure.defaults, operation)
     else @throw(error("TypeError", "wrong arguments for {function.name}()"), at.source)
 
-  // A function that calls itself asks the same questions again, as a loop does.
+  // A function that calls itself asks the same questions again, as a loop does. The calls in
+  // between are a part of the round that it leaves, so the next round makes them afresh.
   var steps = @steps + [Step { site: at.site, function: closure.function, round: 1 }]
-  if @frames.find_last_where(frame => frame.closure == closure) is some(earlier) {
+  same = @frames.find_last_where(
+    frame => frame.closure == closure and @steps.first_items(frame.steps.size) == frame.steps
+  )
+  if same is some(earlier) {
     steps = copy @frames[earlier].steps
     if @planning is none {
       edit frame = @frames[earlier]
