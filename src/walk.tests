@@ -107,3 +107,10 @@ test "an OrderedDict is followed as a dict" {
   script = "from collections import OrderedDict as D\nfor p in D([('b', 1), ('a', 2)]): input(p)"
   expect planned(script, "a=1 b=2") == "2 1."
 }
+
+test "formatting an unknown value neither fails nor tells anything" {
+  start = "import os, string\nname = string.capwords(input('a'))\nat = os.stat('.')\n"
+  script = start + "try: print('\{0.st_size}'.format(at))\nexcept AttributeError: input('b')"
+  expect planned(script, "a=1 b=2").starts_with("1, unknowable ")
+  expect planned(start + "print('\{0.st_size}'.format(at))\ninput('b')", "a=1 b=2") == "1 2."
+}
