@@ -29,6 +29,24 @@ test "an unknown value can be stored, but not looked at" {
   expect compute(:call, [:named("isinstance"), unknown(), :named("str")]) == :unknown(none)
 }
 
+// Calls that look at their last argument, in each of the ways that Python's library has.
+const lookers: List<Text> = [
+  "abs", "all", "bool", "dict", "float", "format", "int", "len", "list", "max", "range", "repr",
+  "round", "set", "sorted", "str", "sum", "str.lower", "math.floor", "re.compile", "re.escape",
+  "string.capwords", "decimal.Decimal", "datetime.timedelta", "datetime.date.fromisoformat",
+]
+
+test "whatever looks at an unknown value gives an unknown result" {
+  hidden = each(unknown(), :unknown(Unknown { wording: "Is … wiped?" }), :named("os.environ"))
+  expect compute(:call, [:named(lookers[each(0..lookers.size)]), hidden]) is :unknown(_)
+}
+
+test "a template can't look into an unknown value" {
+  field =
+    each("", "!r", ":>4", "[0]", "[a]", ".year", ".value", ".wording", ".__name__", ".__class__")
+  expect compute(:method("format"), [:text("\{0{field}}"), unknown()]) is :unknown(_)
+}
+
 test "a text with unknown parts keeps its wording" {
   wiped = Computed.unknown("Is … wiped?")
   expect compute(:operator("concat"), [:text("Is "), unknown(), :text(" wiped?")]) == wiped
