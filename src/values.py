@@ -30,9 +30,11 @@ class Placeholder:
     """Stands for a value that Python isn't given. It can be moved about, but not looked at."""
 
     def __init__(self, value, wording=None):
-        self.value, self.wording, self.is_text = value, wording or GAP, wording is not None
+        # A template such as {0.value} can read any attribute, so these have names that no script's has.
+        self.stet_value, self.stet_wording, self.stet_is_text = value, wording or GAP, wording is not None
 
-    __eq__ = __bool__ = __hash__ = __str__ = __repr__ = __format__ = refuse
+    __eq__ = __bool__ = __hash__ = __str__ = __repr__ = __format__ = __getattr__ = refuse
+    __class__ = property(lambda self: self)  # This can't refuse, since isinstance() reads it.
 
 
 class Unordered(set):
@@ -85,7 +87,7 @@ IMMUTABLE = (range, slice, re.Match, re.Pattern, decimal.Decimal, datetime.date,
 def is_same(left, right):
     """Whether two equal numbers or texts are one object is up to the interpreter."""
     sides = (left, right)
-    if any(isinstance(side, Placeholder) and not isinstance(side.value, Value.closure) for side in sides):
+    if any(isinstance(side, Placeholder) and not isinstance(side.stet_value, Value.closure) for side in sides):
         raise Unknowable
     if not any(side is None or isinstance(side, (bool, list, dict, set)) for side in sides):
         raise Unknowable
@@ -254,7 +256,7 @@ class Workspace:
         if kind is tuple:
             return Value.tuple([self.encode(each, depth + 1) for each in thing])
         if kind is Placeholder:
-            return thing.value
+            return thing.stet_value
         if id(thing) in self.origins:
             return self.origins[id(thing)][1]
         if kind not in (list, set, dict):
@@ -302,7 +304,7 @@ def wording(operation, workspace):
     operands = [workspace.decode(each) for each in operation.operands]
 
     def shown(part):
-        return part.wording if isinstance(part, Placeholder) else part
+        return part.stet_wording if isinstance(part, Placeholder) else part
 
     def shown_all(parts):
         if isinstance(parts, dict):
@@ -313,9 +315,9 @@ def wording(operation, workspace):
         case Action.operator("add" | "iadd" | "concat"):
             return "".join(map(shown, operands))
         case Action.operator("format"):
-            return operands[0].wording
+            return operands[0].stet_wording
         case Action.call if operands[0] is str:
-            return operands[1].wording
+            return operands[1].stet_wording
         case Action.operator("mod"):
             return re.sub(r"(%(?:\(\w+\))?)[-+#0-9.]*[diouxXeEfFgGr]", r"\1s", operands[0]) % shown_all(operands[1])
         case Action.method("format"):
@@ -340,7 +342,7 @@ def describe(error):
     except Unknowable:
         message = GAP
     code = error.code if isinstance(error, SystemExit) else 1
-    is_clean = not code.is_text if isinstance(code, Placeholder) else code is None or isinstance(code, int) and code == 0
+    is_clean = not code.stet_is_text if isinstance(code, Placeholder) else code is None or isinstance(code, int) and code == 0
     return Raised([class_name(kind) for kind in type(error).__mro__[:-1]], message, is_clean)
 
 
