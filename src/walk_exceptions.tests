@@ -106,3 +106,19 @@ test "contextlib.suppress is a handler" {
     "from contextlib import suppress\nwith suppress(ValueError):\n  int(input('a'))\n  input('b')"
   expect planned(script, "a=x b=2") == "x."
 }
+
+test "a failing exit code is a rejection, though its number isn't known" {
+  script = """
+    import sys
+    def main():
+        size = input('Size: ')
+        try:
+            open('log', 'a').write(size)
+            int(size)
+        except OSError: return 2
+        except ValueError: return 1
+    sys.exit(main())
+    """
+  expect planned(script, "size=500") == "500."
+  expect planned(script, "size=big") == "big, fails with SystemExit"
+}
