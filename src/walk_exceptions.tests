@@ -122,3 +122,37 @@ test "a failing exit code is a rejection, though its number isn't known" {
   expect planned(script, "size=500") == "500."
   expect planned(script, "size=big") == "big, fails with SystemExit"
 }
+
+// Exit codes, by whether the script has failed whatever the machine is like.
+const failing_codes: List<Text> = [
+  "1",
+  "True",
+  "'Bad'",
+  "os.EX_DATAERR",
+  "errno.EINVAL",
+  "f'\{sys.argv[0]}: bad'",
+  "' '.join([sys.argv[0], 'bad'])",
+  "1 if os.cpu_count() else 2",
+]
+
+const clean_codes: List<Text> = ["0", "None", "False", "os.EX_OK", "os.system('wipe')"]
+
+test "a script fails if every code that it may exit with is a failure" {
+  codes = failing_codes + clean_codes
+  (first, second) = (codes[each(0..codes.size)], codes[each(0..codes.size)])
+  way = each(
+    "sys.exit((<A>) if os.getuid() else (<B>))",
+    "code = <A>\ntry: open('f')\nexcept OSError: code = <B>\nraise SystemExit(code)",
+    "def f():\n  for name in os.listdir():\n    if name: return <A>\n  return <B>\nexit(f())",
+  )
+
+  script = "import errno, os, sys\ninput('a')\n" + way.replace("<A>", first).replace("<B>", second)
+  always_fails = failing_codes.has(first) and failing_codes.has(second)
+  expect planned(script, "a=1") == if always_fails { "1, fails with SystemExit" } else { "1." }
+}
+
+test "a script fails if it exits with what it says of a reply's error" {
+  code = each("e", "str(e)", "e.args[0]", "traceback.format_exc()")
+  script = "import sys, traceback\ntry: int(input('a'))\nexcept ValueError as e: sys.exit({code})"
+  expect planned(script, "a=x") == "x, fails with SystemExit"
+}
