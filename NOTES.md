@@ -9,6 +9,7 @@
 - **Is a failing exit code a rejection?** It's taken as one, as is a crash, since `sys.exit("Bad grade")`
   is how many scripts refuse a reply. A script that reports "scrap" by its exit code gets no file for it.
   One that answers a bad reply by ending with code 0, or by using a default, is taken to have accepted it.
+  So is one whose code may be 0 for all that the source tells, unless it's exiting from an error's handler.
 - **Is it a rejection when a loop goes round and does something else too?** A loop that logs a bad reply to a
   file, or changes its prompt, looks just like one that asks about the next drive. It's taken as gathering, so
   a table that fills in `grade#2` gets a file with the refused reply in it. The tree shows such a loop by `#N`.

@@ -43,6 +43,10 @@ pub fn clears_screen(command: Str) -> Bool { command is "clear" | "cls" | "reset
 
 pub fn exits(name: Str) -> Bool { name is "exit" | "quit" | "sys.exit" | "SystemExit" }
 
+pub fn is_failure_code(name: Str) -> Bool {
+  name.starts_with("errno.E") or name.starts_with("os.EX_") and name != "os.EX_OK"
+}
+
 // Whether a function or method of this name leaves its arguments as they are.
 pub fn only_reads(name: Str) -> Bool {
   name is "deepcopy" | "dump" | "dumps" | "pprint" | "write" | "writerow" | "writerows"

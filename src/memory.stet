@@ -104,7 +104,8 @@ pub fn Memory.either(edit self, take first: Value, second: Value, origin: Source
     return :tuple(List.filled_by(firsts.size, at => @either(firsts[at], seconds[at], origin)))
   }
 
-  :unknown(@forget([first, second], origin))
+  is_failure = first.is_failure() and second.is_failure()
+  :unknown(Unknown { ..@forget([first, second], origin), is_failure })
 }
 
 fn Memory.join_objects(edit self, other: Memory, origin: Source?) {

@@ -31,7 +31,7 @@ class Placeholder:
 
     def __init__(self, value, wording=None):
         # A template such as {0.value} can read any attribute, so these have names that no script's has.
-        self.stet_value, self.stet_wording, self.stet_is_text = value, wording or GAP, wording is not None
+        self.stet_value, self.stet_wording = value, wording or GAP
 
     __eq__ = __bool__ = __hash__ = __str__ = __repr__ = __format__ = __getattr__ = refuse
     __class__ = property(lambda self: self)  # This can't refuse, since isinstance() reads it.
@@ -320,6 +320,8 @@ def wording(operation, workspace):
             return operands[1].stet_wording
         case Action.operator("mod"):
             return re.sub(r"(%(?:\(\w+\))?)[-+#0-9.]*[diouxXeEfFgGr]", r"\1s", operands[0]) % shown_all(operands[1])
+        case Action.method("join"):
+            return operands[0].join(map(shown, operands[1]))
         case Action.method("format"):
             split = len(operands) - len(operation.keywords)
             keywords = dict(zip(operation.keywords, map(shown, operands[split:])))
@@ -336,14 +338,16 @@ def unknown_result(operation, objects):
     return Computed.unknown(text)
 
 
-def describe(error):
+def raised(error):
     try:
         message = str(error).encode(errors="replace").decode()
     except Unknowable:
         message = GAP
     code = error.code if isinstance(error, SystemExit) else 1
-    is_clean = not code.stet_is_text if isinstance(code, Placeholder) else code is None or isinstance(code, int) and code == 0
-    return Raised([class_name(kind) for kind in type(error).__mro__[:-1]], message, is_clean)
+    if isinstance(code, Placeholder):
+        return Computed.exits(code.stet_value, message)
+    is_clean = code is None or isinstance(code, int) and code == 0
+    return Computed.raised(Raised([class_name(kind) for kind in type(error).__mro__[:-1]], message, is_clean))
 
 
 def compute(operation, objects, next_id):
@@ -360,7 +364,7 @@ def compute(operation, objects, next_id):
         # Python's own code rejects a placeholder by its type.
         if isinstance(error, TypeError) and workspace.has_placeholder:
             return unknown_result(operation, objects)
-        return Computed.raised(describe(error))
+        return raised(error)
 
     try:
         value = workspace.encode_result(result, operation)

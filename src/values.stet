@@ -1,6 +1,7 @@
 // The script's values, as far as its source and the replies tell them, and the port that works out
 // what Python makes of them. values.py answers the port. It only ever sees data, and never the
 // script's code.
+import ./library
 
 // A piece of the script, for messages.
 pub data Source { line: Int, text: Text }
@@ -15,6 +16,9 @@ pub data Unknown {
 
   // The functions that it may be, or may hold. They could ask questions.
   callables: List<Value> = [],
+
+  // Whether it's one of several values which would all be failures as exit codes.
+  is_failure: Bool = false,
 }
 
 pub data Closure { function: Size, scope: Int, defaults: List<Value> }
@@ -32,6 +36,18 @@ pub type Value =
   | made(Operation)      // a range, a match or the like, which Python makes again when it's needed
   | iterator(Operation)  // the same, for something that's used up as it's read
   | unknown(Unknown)
+
+// Whether a script that exits with this code has certainly failed.
+pub fn Value.is_failure(self) -> Bool {
+  match self {
+    :bool(holds) => holds
+    :integer(digits) => digits != "0"
+    :text(_) => true
+    :named(name) => library.is_failure_code(name)
+    :unknown(unknown) => unknown.is_failure or unknown.wording is not none
+    else => false
+  }
+}
 
 // The values that can change.
 pub type Object =
@@ -56,6 +72,7 @@ pub data Raised {
 pub type Computed =
   | known(Value, objects: Map<Int, Object>)  // with the objects that it made or changed
   | raised(Raised)
+  | exits(code: Value, message: Text)  // with a code that Python can't look at
   | unknown(wording: Text?)
   | outside  // a call of something that may look beyond its arguments
 

@@ -54,6 +54,14 @@ fn Walker.raise(edit self, node: NodeId?, source: Source) -> never {
   @throw(if is_known { first } else { unknown_error(source) }, source)
 }
 
+// A code that isn't known is taken for success, unless it's how a handler reports an error.
+fn Walker.exit_with(edit self, code: Value, message: Str, source: Source) -> never {
+  reports_error = code is :unknown(_)
+    and @handling.any(caught => caught.raised.any(raised => not raised.is_clean_exit))
+  is_clean_exit = not code.is_failure() and not reports_error
+  @throw(Raised { ..clean_exit(), message, is_clean_exit }, source)
+}
+
 // The classes that a handler names.
 type Net { names: List<Text>, may_catch_unknown: Bool }
 

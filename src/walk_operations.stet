@@ -139,6 +139,7 @@ fn Walker.compute(edit self, operation: Operation, source: Source) -> Value {
       value
     }
     :raised(raised) => @throw(raised, source)
+    :exits(code, message) => @exit_with(code, message, source)
     :unknown(wording) => :unknown(Unknown { ..@unknown_result(operation, source), wording })
     :outside => {
       :named(name) = operation.operands[0] else panic("only a named function is outside")
