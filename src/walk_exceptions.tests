@@ -156,3 +156,13 @@ test "a script fails if it exits with what it says of a reply's error" {
   script = "import sys, traceback\ntry: int(input('a'))\nexcept ValueError as e: sys.exit({code})"
   expect planned(script, "a=x") == "x, fails with SystemExit"
 }
+
+test "a handler for a library's base class catches the error" {
+  script = """
+    import decimal
+    try: decimal.Decimal(input('Weight: '))
+    except decimal.DecimalException: input('Estimate: ')
+    except Exception: input('Fault: ')
+    """
+  expect planned(script, "weight=heavy estimate=2 fault=none") == "heavy 2."
+}
