@@ -166,3 +166,10 @@ test "a handler for a library's base class catches the error" {
     """
   expect planned(script, "weight=heavy estimate=2 fault=none") == "heavy 2."
 }
+
+test "a handler whose class isn't known may catch anything" {
+  start = "import os\nkind = ValueError if os.cpu_count() else KeyError\ntry: int(input('a'))\n"
+  script =
+    start + "except {each("kind", "(OSError, kind)")}: input('b')\nexcept Exception: input('c')"
+  expect planned(script, "a=x b=1 c=2").starts_with("x, unknowable ")
+}
