@@ -17,6 +17,9 @@ warnings.simplefilter("ignore")
 sys.setrecursionlimit(5000)  # Each `elif` is a level deeper than the last.
 
 BUILTINS = {*dir(builtins), "exit", "quit", "help", "__file__", "__builtins__"}
+# A subclass of SystemExit could set any exit code, so it can't be followed as these can.
+EXCEPTION_CLASSES = {name for name, thing in vars(builtins).items()
+                     if isinstance(thing, type) and issubclass(thing, BaseException) and thing is not SystemExit}
 # The parts of the standard library that some machines lack.
 OPTIONAL_MODULES = {"curses", "fcntl", "grp", "msvcrt", "pwd", "readline", "resource", "syslog", "termios",
                     "tkinter", "tty", "winreg", "winsound"}
@@ -73,7 +76,7 @@ class Translator(ast.NodeVisitor):
         self.numbers = itertools.count(1)
         self.nodes = [Node.constant(Value.nothing)]
         self.functions = []
-        self.exception_classes = {name for name in BUILTINS if name.endswith(("Error", "Exception"))}
+        self.exception_classes = set(EXCEPTION_CLASSES)
         self.scopes = [Scope(set(), set(), {})]  # around the current node, from the innermost to the module
         self.on_break = self.on_next_round = NOTHING  # what the current loop's `else` needs done then
 

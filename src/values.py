@@ -76,6 +76,7 @@ PURE = {
     "quit": sys.exit,
     "sys.exit": sys.exit,
 }
+CLASS_ALIASES = {"os.error": "OSError", "select.error": "OSError", "socket.error": "OSError", "socket.timeout": "TimeoutError"}
 IGNORES_ORDER = (all, any, max, min, sorted, sum)
 READS_THE_CLOCK = {"astimezone", "fromtimestamp", "now", "timestamp", "today", "utcnow"}
 
@@ -118,9 +119,12 @@ def class_name(kind):
 
 
 def class_names(classes):
-    """A class that isn't known has an empty name."""
+    """A library's class goes by the name that it's imported by. Any other that isn't known has an empty name."""
     if isinstance(classes, tuple):
         return tuple(name for each in classes for name in class_names(each))
+    if isinstance(classes, Placeholder) and isinstance(classes.stet_value, Value.named):
+        name = classes.stet_value._0
+        return (CLASS_ALIASES.get(name, name),)
     return (class_name(classes) if is_exception_class(classes) else "",)
 
 

@@ -284,7 +284,15 @@ fn Walker.load(edit self, variable: Variable, source: Source) -> Value {
 
   value = scope.variables.get(variable.name) else {
     if variable.is_builtin { return @named(variable.name, source) }
-    @throw(error("NameError", "name '{variable.name}' is not defined"), source)
+    is_local = variable.hops == 0 and @scope != module_scope
+    classes = if is_local {
+      name_errors
+    } else {
+      name_errors.filter(class => class != "UnboundLocalError")
+    }
+
+    message = "name '{variable.name}' is not defined"
+    @throw(Raised { classes, message, is_clean_exit: false }, source)
   }
 
   if variable.is_builtin and scope.maybe_unset.has(variable.name) {

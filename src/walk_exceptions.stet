@@ -11,7 +11,7 @@ type Mishap { classes: List<Text>, world: World, origin: Source? }
 type Caught { raised: List<Raised> = [], mishaps: List<List<Text>> = [] }
 
 const any_error: List<Text> = []
-const name_errors: List<Text> = ["NameError", "UnboundLocalError", "Exception", "BaseException"]
+const name_errors: List<Text> = ["UnboundLocalError", "NameError", "Exception", "BaseException"]
 
 // An attribute is seldom missing, unless the script is looking out for just that.
 const attribute_errors: List<Text> = ["AttributeError"]
@@ -63,12 +63,18 @@ fn Walker.exit_with(edit self, code: Value, message: Str, source: Source) -> nev
 }
 
 // The classes that a handler names.
-type Net { names: List<Text>, may_catch_unknown: Bool }
+type Net {
+  names: List<Text>,
+  may_catch_unknown: Bool,
+  has_unknown_class: Bool,  // one that's only chosen as the script runs
+}
 
 fn Net.catches_all(self) -> Bool { @names.has("Exception") or @names.has("BaseException") }
 
+fn Net.names_any(self, classes: [Text]) -> Bool { classes.any(class => @names.has(class)) }
+
 fn Net.may_catch(self, classes: [Text]) -> Bool {
-  if classes.is_empty() { @may_catch_unknown } else { classes.any(class => @names.has(class)) }
+  @has_unknown_class or if classes.is_empty() { @may_catch_unknown } else { @names_any(classes) }
 }
 
 // The handler's classes are worked out in the current world.
@@ -84,7 +90,8 @@ fn Walker.net(edit self, handler: Handler) -> Net {
     none => name is not "KeyboardInterrupt" | "EOFError" | "SystemExit"
   })
 
-  Net { names, may_catch_unknown }
+  has_unknown_class = @world.memory.reach(operation.operands).has_unknown
+  Net { names, may_catch_unknown, has_unknown_class }
 }
 
 // What has come out of a `try`'s body, and no handler so far has certainly caught.
@@ -111,7 +118,7 @@ fn Walker.handle(
       caught.raised.push(raised)
       arrivals.push(exit.arrival)
       origin = origin else exit.origin
-      if net.catches_all() or not raised.classes.is_empty() {
+      if net.names_any(raised.classes) or net.catches_all() and raised.classes.is_empty() {
         is_known = is_only_way
         continue
       }
