@@ -47,6 +47,8 @@ const gathering_loops: List<Text> = [
   "t = ''\nwhile (p := input('Part')) != 'end': t = t + p",
   "n = 0\nwhile True:\n  if input('Part') == 'end': break\n  n += 1\nprint(n)",
   "f = open('log', 'w')\nwhile (p := input('Part')) != 'end': f.write(p)",
+  "f = open('log', 'w')\nwhile (p := input('Part')) != 'end': print(p, file=f)",
+  "import os\nwhile (p := input('Part')) != 'end': os.system('test-part ' + p)",
   "n = 0\nwhile (p := input('Part')) != 'end':\n  if p == 'fan': n += 2",
   "def add(p):\n  global t\n  t += p\nt = ''\nwhile (p := input('Part')) != 'end': add(p)",
   "while (p := input('Part')) != 'end': last = p",
