@@ -72,6 +72,32 @@ test "a loop that keeps its replies isn't rejecting them" {
   expect not tree_of(script).contains("accept") and not tree_of(script).contains("ask again")
 }
 
+test "running a program is something to show for a round, however it's started" {
+  start = each("os.system(<>)", "subprocess.call(<>, shell=True)", "subprocess.run(<>, shell=True)")
+  (command, only_clears) = each(
+    ("'wipe'", false),
+    ("'wipe ' + p", false),
+    ("p", false),
+    ("'clear; wipe'", false),
+    ("'clear'", true),
+    ("'cls || clear'", true),
+    ("'cls' if os.name == 'nt' else 'clear'", true),
+  )
+
+  script =
+    "import os, subprocess\nwhile (p := input('Part')) != 'end': " + start.replace("<>", command)
+  expect planned(script, "part=lid part#2=end")
+    == if only_clears { "lid, asked again" } else { "lid end." }
+}
+
+test "writing a file is something to show for a round, however it's written" {
+  write = each("out.write(p)", "print(p, file=out)", "print(p, p, file=out, end='')")
+  (out, is_screen) = each(("open('log', 'w')", false), ("sys.stdout", true), ("sys.stderr", true))
+  script = "import sys\nout = {out}\nwhile (p := input('Part')) != 'end': {write}"
+  expect planned(script, "part=lid part#2=end")
+    == if is_screen { "lid, asked again" } else { "lid end." }
+}
+
 test "a loop that keeps each reply after its question can start from an earlier one" {
   script = "p = input('First')\nwhile p != 'end':\n  p = input('Next')\n  open(p)"
   expect planned(script, "first=lid next=fan next#2=end") == "lid fan end."

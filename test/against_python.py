@@ -87,7 +87,8 @@ class Generator:
         return self.pick(["pass", "r = r[:9]", "shown = r.upper()", "size = len(r); size += 1"])
 
     def keep(self):
-        return self.pick(["log.append(n)", "total += 2", "row[len(row)] = 0", *["subprocess.call('scan')"] * self.has_probes])
+        return self.pick(["log.append(n)", "total += 2", "row[len(row)] = 0", "os.system('scan')",
+                          *["subprocess.call('scan')"] * self.has_probes])
 
     def asking_loop(self):
         kind, loops = self.random.choice([("r", RETRY_LOOPS)] * 3 + [("g", GATHERING_LOOPS)])
