@@ -32,8 +32,8 @@
 - Questions that would share a name get `_2`, `_3` and so on, in the tree's order. So editing the script
   can renumber them.
 - A reply is rejected if the script comes straight back to the same question, having only tested the
-  reply, printed, cleared the screen or counted the try. Calls of `logging`, `time.sleep` and `os.system`
-  don't count as doing more. In a loop that also gathers replies, it has to have printed something.
+  reply, printed, cleared the screen or counted the try. Calls of `logging`'s own functions and
+  `time.sleep` don't count as doing more. In a loop that also gathers replies, it has to have printed something.
 - A function that only calls itself with another fixed prompt, or a loop that only replaces the reply that it
   tested, is asking again too.
 - If a loop keeps anything, writes a file, makes another call that reaches outside the script, changes its

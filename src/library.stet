@@ -39,7 +39,9 @@ pub fn runs_program(name: Str) -> Bool {
   name is "subprocess.call" | "subprocess.check_call" | "subprocess.run"
 }
 
-pub fn clears_screen(command: Str) -> Bool { command is "clear" | "cls" | "reset" }
+pub fn clears_screen(command: Str) -> Bool {
+  command.split_text("||").all(choice => choice.trim() is "clear" | "cls" | "reset")
+}
 
 pub fn exits(name: Str) -> Bool { name is "exit" | "quit" | "sys.exit" | "SystemExit" }
 

@@ -62,6 +62,11 @@ pub type Action = operator(Text) | call | method(Text) | attribute(Text)
 // `keywords` names the last operands.
 pub data Operation { action: Action, operands: List<Value>, keywords: List<Text> = [] }
 
+pub fn Operation.keyword(self, name: Str) -> Value? {
+  at = try @keywords.find_where(keyword => keyword == name)
+  @operands[@operands.size - @keywords.size + at]
+}
+
 pub data Raised {
   // the exception's class, and then those that it inherits from, if it's known
   classes: List<Text>,

@@ -71,10 +71,16 @@ fn Walker.call(edit self, operation: Operation, at: Application) -> Value {
         @ask(arguments.first() else :text(""), at)
       :asks => @throw(error("TypeError", "input() takes only a prompt"), at.source)
       :prints => {
-        @print(arguments)
+        @print(operation)
         if name == "print" { :nothing } else { :unknown(Unknown { origin: at.source }) }
       }
-      :harmless => :unknown(Unknown { origin: at.source })
+      :harmless => {
+        if name == "os.system" and not @clears_screen(arguments, at) {
+          @world.recent.has_kept = true
+        }
+
+        :unknown(Unknown { origin: at.source })
+      }
       :unfollowable => @lose_track(at.source)
       :other if name == "open" and arguments.first() is some(:integer("0") | :text("/dev/stdin")) =>
         @lose_track(at.source)

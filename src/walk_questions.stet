@@ -19,8 +19,14 @@ fn Walker.wording(edit self, value: Value, source: Source) -> Text {
   }
 }
 
-fn Walker.print(edit self, arguments: [Value]) {
-  @world.recent.note_print(if arguments is [:text(text)] { text } else { "" })
+fn Walker.print(edit self, call: Operation) {
+  if call.keyword("file") is some(file)
+      and file is not :nothing | :named("sys.stdout" | "sys.stderr") {
+    @world.recent.has_kept = true
+    return
+  }
+
+  @world.recent.note_print(if call.operands is [_, :text(text)] { text } else { "" })
 }
 
 // Why the walk may or may not get here. It's none if every way through the script does.
