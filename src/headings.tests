@@ -67,3 +67,9 @@ test "a complaint doesn't take the place of the line that names a question" {
   script = "print('Grade?')\nwhile input('> ') not in 'AB': print('Try again:')"
   expect meant(script, "Grade?") == "grade"
 }
+
+test "a question that's printed without a line break names its own reply" {
+  script = "print('Battery:')\nprint('Is the screen cracked? ', end='')\ninput()"
+  expect meant(script, "Is the screen cracked?") == "is_the_screen_cracked"
+  expect meant(script, "Battery:") == ""
+}
