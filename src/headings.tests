@@ -73,3 +73,32 @@ test "a question that's printed without a line break names its own reply" {
   expect meant(script, "Is the screen cracked?") == "is_the_screen_cracked"
   expect meant(script, "Battery:") == ""
 }
+
+test "a question has the same name whether it's printed or is the prompt" {
+  (wording, name) = each(
+    ("'Is drive 2 wiped?'", "is_drive_2_wiped"),
+    ("f'Is drive \{n} wiped?'", "is_drive_wiped"),
+    ("'Is drive ' + n + ' wiped?'", "is_drive_wiped"),
+  )
+
+  asking = each(
+    "input(<>)",
+    "print(<>); input()",
+    "print(<>, end=' '); input()",
+    "print(<>, flush=True); input()",
+    "print('-', <>); input()",
+    "print(<>, file=sys.stderr); input()",
+    "sys.stdout.write(<>); input()",
+    "print(<>); print('Saved:', file=log); input()",
+  )
+
+  script = "import sys\nlog = open('log')\nn = input('n')\nprint('Drives:')\n"
+    + asking.replace("<>", wording)
+  expect meant(script, name) == name
+  expect meant(script, "Drives:") == ""
+}
+
+test "a printed question is put together as print does it" {
+  arguments = each("'Size', 2, '?'", "'Si', 'ze 2:', sep=''", "'Size 2', end=': '")
+  expect meant("print({arguments})\ninput()", "Size 2") == "size_2"
+}
