@@ -26,7 +26,19 @@ fn Walker.print(edit self, call: Operation) {
     return
   }
 
-  @world.recent.note_print(if call.operands is [_, :text(text)] { text } else { "" })
+  @world.recent.note_print(printed_line(call))
+}
+
+// What a call prints, with … for each part that isn't a known text or a whole number.
+fn printed_line(call: Operation) -> Text {
+  parts = call.operands[1..call.operands.size - call.keywords.size].map(part => match part {
+    :text(text) | :integer(text) | :unknown(Unknown { wording: some(text), .. }) => copy text
+    else => "…"
+  })
+
+  separator = if call.keyword("sep") is some(:text(text)) { text } else { " " }
+  end = if call.keyword("end") is some(:text(text)) { text } else { "" }
+  parts.join(separator) + end
 }
 
 // Why the walk may or may not get here. It's none if every way through the script does.
