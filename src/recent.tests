@@ -141,6 +141,22 @@ test "a short loop that can end early isn't counting tries unless it complains" 
   expect planned(script, "wiped=y wiped_2=y") == "y y."
 }
 
+test "a good reply isn't rejected for what's printed whatever the reply" {
+  script = each(
+    "for i in range(2):\n  print('Drive', i + 1)\n  if input('Wiped') != 'y': break",
+    "for i in range(2):\n  if input('Wiped') != 'y':\n    print('Hold it')\n    break",
+    "left = []\nwhile True:\n  print('Next drive')\n  r = input('Wiped')\n  if r == 'end': break\n  if r == 'n': left.append(r)",
+  )
+
+  expect planned(script, "wiped=y wiped_2=end wiped#2=end") == "y end."
+}
+
+test "a while loop that's counted by a reply isn't counting tries" {
+  script =
+    "n, i = int(input('Drives')), 0\nwhile i < n:\n  if input('Wiped') != 'y': break\n  i += 1"
+  expect planned(script, "drives=2 wiped=y wiped#2=y") == "2 y y."
+}
+
 test "a loop isn't counting tries because a loop inside it complains" {
   inner = "while (r := input('Wiped')) not in 'yn': print('Bad')"
   script = "for i in range(2):\n  {inner}\n  if r == 'n': break{each("", "\nelse: pass")}"
