@@ -157,6 +157,35 @@ test "a while loop that's counted by a reply isn't counting tries" {
   expect planned(script, "drives=2 wiped=y wiped#2=y") == "2 y y."
 }
 
+// Loops that ask about two drives. They may print at <top> of a round, and on the way <out>.
+const drive_loops: List<Text> = [
+  "for i in range(2):\n  <top>\n  if input('Wiped') != 'y':\n    <out>\n    break",
+  "def f():\n  for i in range(2):\n    <top>\n    if input('Wiped') != 'y':\n      <out>\n      return\nf()",
+  "for i in range(n):\n  <top>\n  if input('Wiped') != 'y':\n    <out>\n    break",
+  "i = 0\nwhile i < n:\n  <top>\n  if input('Wiped') != 'y':\n    <out>\n    break\n  i += 1",
+  "while n:\n  <top>\n  n = n - 1\n  if input('Wiped') != 'y':\n    <out>\n    break",
+  "ok = True\nwhile ok and n > 0:\n  <top>\n  ok = input('Wiped') == 'y'\n  n -= 1\n<out>",
+  "rs = []\nwhile (r := input('Wiped')) != 'end':\n  if r == 'n': rs.append(r)\n<out>",
+  "rs = []\nwhile True:\n  <top>\n  r = input('Wiped')\n  if r == 'end':\n    <out>\n    break\n  if r == 'n': rs.append(r)",
+]
+
+test "what's printed before each question, or on the way out, isn't a complaint" {
+  (top, out) = (each("pass", "print('Next')", "print()", "title()"), each("pass", "print('Done')"))
+  start = "def title(): print('Drive')\nn = int(input('Drives'))\n"
+  script =
+    start + drive_loops[each(0..drive_loops.size)].replace("<top>", top).replace("<out>", out)
+  expect planned(script, "drives=2 wiped=y wiped_2=end wiped#2=end") == "2 y end."
+}
+
+test "a complaint is still one in a loop that prints other things" {
+  top = each("print('Next')", "print(sizes)")
+  complaint = each("print('Next')", "print(e)", "print()")
+  heading = each("while len(sizes) < 2:", "for attempt in range(3):")
+  script = "sizes = []\n{heading}\n  {top}\n  try: sizes.append(int(input('Size')))\n  except ValueError as e: {complaint}"
+  expect planned(script + "\n  else:\n    if len(sizes) == 1: break", "size=x size#2=1 size_2=1")
+    == "x, asked again"
+}
+
 test "a loop isn't counting tries because a loop inside it complains" {
   inner = "while (r := input('Wiped')) not in 'yn': print('Bad')"
   script = "for i in range(2):\n  {inner}\n  if r == 'n': break{each("", "\nelse: pass")}"
