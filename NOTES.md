@@ -33,7 +33,10 @@
   can renumber them.
 - A reply is rejected if the script comes straight back to the same question, having only tested the
   reply, printed, cleared the screen or counted the try. Calls of `logging`'s own functions and
-  `time.sleep` don't count as doing more. In a loop that also gathers replies, it has to have printed something.
+  `time.sleep` don't count as doing more. In a loop that also gathers replies, it has to have
+  printed something that didn't lead up to the question too.
+- A `for` over a fixed `range` counts tries if a reply can end it, and it has an `else` or prints something
+  other than a title or a parting word. So does a `while`'s counter, unless its test compares it with a reply.
 - A function that only calls itself with another fixed prompt, or a loop that only replaces the reply that it
   tested, is asking again too.
 - If a loop keeps anything, writes a file, makes another call that reaches outside the script, changes its

@@ -4,16 +4,19 @@
 // A question, whatever round of its loops it's in.
 pub data Sighting { sites: List<Int>, wording: Text }
 pub data Holder { scope: Int, name: Text }
+pub data Printed { line: Int, text: Text }
 
 pub data Recent {
   question: Sighting? = none,
   first_newer_id: Int = 0,  // Scopes, objects and loops from this id on came after the question.
   holder: Holder? = none,   // the variable that got the reply
   has_kept: Bool = false,
-  has_printed: Bool = false,
+  printed: Set<Printed> = Set(),
+  lead_in: Set<Printed> = Set(),  // what was printed on the way to the question, such as a title
+  has_complained: Bool = false,   // whether it has printed anything else
 
   // In a loop that gathers several replies, a good one may have no effect, as when it isn't a new
-  // maximum. So there a reply only counts as bad if the script prints something.
+  // maximum. So there a reply only counts as bad if the script complains.
   needs_complaint: Bool = false,
   heading: Text? = none,  // the latest line that was printed and looks like a question
 }
@@ -23,16 +26,17 @@ pub fn Recent.note_change(edit self, id: Int) {
   if id < @first_newer_id { @has_kept = true }
 }
 
-pub fn Recent.note_print(edit self, text: Str) {
-  @has_printed = true
-  line = text.trim()
+pub fn Recent.note_print(edit self, printed: Printed) {
+  if not @lead_in.has(printed) { @has_complained = true }
+  @printed.add(printed)
+  line = printed.text.trim()
   if line.ends_with("?") or line.ends_with(":") { @heading = line }
 }
 
 // `replacing` is the variable that the next reply will go in, if a loop has tested what's in it.
 pub fn Recent.is_retry(self, next: Sighting, replacing: Holder?) -> Bool {
   is_same = @question == next or replacing is not none and replacing == @holder
-  is_same and not @has_kept and (@has_printed or not @needs_complaint)
+  is_same and not @has_kept and (@has_complained or not @needs_complaint)
 }
 
 // A line can only name the next question if every way there prints it. This isn't a part of `join`,
@@ -52,6 +56,8 @@ pub fn Recent.join(edit self, other: Recent) {
   if @holder != other.holder { @holder = none }
   @first_newer_id = max(@first_newer_id, other.first_newer_id)
   @has_kept = @has_kept or other.has_kept
-  @has_printed = @has_printed and other.has_printed
+  @printed.add_all(other.printed)
+  @lead_in.add_all(other.lead_in)
+  @has_complained = @has_complained and other.has_complained
   @needs_complaint = @needs_complaint or other.needs_complaint
 }

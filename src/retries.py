@@ -5,6 +5,7 @@ something, such as a running total, is asking for the next of several.
 """
 import ast
 import builtins
+import itertools
 
 from scopes import DEFINITIONS, body_of, same_scope
 from stet import Purpose
@@ -62,6 +63,22 @@ def early_exits(loop):
     return [each for each in inside if isinstance(each, ast.Return) or isinstance(each, ast.Break) and each not in in_inner_loops]
 
 
+def plain_prefix(statements):
+    """The statements before the first that has a block or asks."""
+    def is_plain(statement):
+        return isinstance(statement, (ast.Expr, ast.Assign)) and "input" not in texts(reads(ast.walk(statement)))
+
+    return list(itertools.takewhile(is_plain, statements))
+
+
+def titles_and_partings(loop):
+    """What opens every round, and what leads straight out of the loop. Neither is a complaint."""
+    exits = early_exits(loop)
+    blocks = [block for node in same_scope(loop.body) for _, block in ast.iter_fields(node) if isinstance(block, list)]
+    partings = [each for block in blocks if block and block[-1] in exits for each in plain_prefix(reversed(block[:-1]))]
+    return set(same_scope(plain_prefix(loop.body) + partings))
+
+
 def may_count_tries(loop):
     """As in `for attempt in range(3)`, with a way out for a good reply and a word about a bad one."""
     if not (isinstance(loop.iter, ast.Call) and ast.unparse(loop.iter.func) == "range" and early_exits(loop)):
@@ -71,7 +88,8 @@ def may_count_tries(loop):
     inside = set(same_scope(loop.body))
     inner_loops = [set(same_scope([each])) for each in inside if isinstance(each, ast.While)]
     in_inner_tries = set().union(*filter(may_ask, inner_loops))
-    return "print" in texts(reads(inside - in_inner_tries)) or bool(loop.orelse and not in_inner_tries)
+    complains = "print" in texts(reads(inside - in_inner_tries - titles_and_partings(loop)))
+    return complains or bool(loop.orelse and not in_inner_tries)
 
 
 def blocks_around(node, parents):
@@ -137,6 +155,13 @@ def previous_statements(nodes):
     return {after: before for block in blocks for before, after in zip(block, block[1:]) if isinstance(after, ast.stmt)}
 
 
+def is_counted_by_reply(counter, test, outside):
+    """As in `while done < drives`, where an earlier question gave the number of rounds."""
+    replies = texts(target for target, statement in assignments(outside) if may_ask(ast.walk(statement.value)))
+    comparisons = [texts(reads(ast.walk(each))) for each in test if isinstance(each, (ast.Compare, ast.Name))]
+    return any(counter in names and names & replies for names in comparisons)
+
+
 def purposes_in_loop(loop, scope, first_tries):
     """`first_tries` are the assignments just before the loop, which may hold the reply that it starts by testing."""
     test = list(ast.walk(loop.test)) if isinstance(loop, ast.While) else []
@@ -144,7 +169,8 @@ def purposes_in_loop(loop, scope, first_tries):
     if not may_ask(inside):
         return
 
-    read_inside, read_outside = texts(reads(inside)), texts(reads(set(scope) - set(inside)))
+    outside = set(scope) - set(inside)
+    read_inside, read_outside = texts(reads(inside)), texts(reads(outside))
     stores = list(assignments(inside))
     assigned = {each.id for each in inside + [*ast.walk(getattr(loop, "target", ast.Pass()))]
                 if isinstance(each, ast.Name) and isinstance(each.ctx, ast.Store)}
@@ -162,7 +188,8 @@ def purposes_in_loop(loop, scope, first_tries):
         if isinstance(target, ast.Subscript) and moves_on(target, assigned):
             yield target, Purpose.keeps
         elif text not in set_afresh:
-            counts_tries = counts_by_one(statement) and reply_can_end_it and text not in read_outside
+            counts_tries = (counts_by_one(statement) and reply_can_end_it and text not in read_outside
+                            and not is_counted_by_reply(text, test, outside))
             yield target, Purpose.checks if counts_tries else Purpose.keeps
         elif may_retry and text in read_earlier and not builds_on(target, statement):
             yield target, Purpose.replaces

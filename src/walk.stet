@@ -7,7 +7,7 @@ import ./library
 import ./memory { Memory, Scope, module_scope }
 import ./outline { Asking, Call, Doubt, Entry, Fork, LoopKind, Place, Recursion, Step }
 import ./questions { Questions }
-import ./recent { Holder, Recent, Sighting }
+import ./recent { Holder, Printed, Recent, Sighting }
 import ./route { Ending, Obstacle, Plan, Question, Refusal, Route }
 import ./syntax {
   Application, Assignment, Attempt, Branch, Handler, Loop, NodeId, Parameters, Script, Variable,

@@ -71,7 +71,7 @@ fn Walker.call(edit self, operation: Operation, at: Application) -> Value {
         @ask(arguments.first() else :text(""), at)
       :asks => @throw(error("TypeError", "input() takes only a prompt"), at.source)
       :prints => {
-        @print(operation)
+        @print(operation, at.source)
         if name == "print" { :nothing } else { :unknown(Unknown { origin: at.source }) }
       }
       :harmless => {

@@ -19,14 +19,14 @@ fn Walker.wording(edit self, value: Value, source: Source) -> Text {
   }
 }
 
-fn Walker.print(edit self, call: Operation) {
+fn Walker.print(edit self, call: Operation, source: Source) {
   if call.keyword("file") is some(file)
       and file is not :nothing | :named("sys.stdout" | "sys.stderr") {
     @world.recent.has_kept = true
     return
   }
 
-  @world.recent.note_print(printed_line(call))
+  @world.recent.note_print(Printed { line: source.line, text: printed_line(call) })
 }
 
 // What a call prints, with … for each part that isn't a known text or a whole number.
@@ -56,7 +56,7 @@ fn Walker.ask(edit self, prompt: Value, at: Application) -> Value {
   asking = Asking { place, line: at.source.line, wording, heading: @world.recent.heading }
   question = Sighting { sites: @steps.map(step => step.site) + [at.site], wording }
   is_retry = @world.recent.is_retry(question, @replacing)
-  @world.recent = Recent { question, first_newer_id: @next_id }
+  @world.recent = Recent { question, first_newer_id: @next_id, lead_in: @world.recent.printed }
   @questions_met += 1
   if @planning is not none { return :text(@answer(asking, is_retry, at.source)) }
 
