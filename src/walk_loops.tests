@@ -103,3 +103,12 @@ expect planned("[input(p) for _, p in enumerate('ab')]", "a=1 b=2") == "1 2."
 
 expect planned("e = enumerate('ab')\nlist(e)\nif list(e): input('a')", "a=1")
   == ", unknowable list(e)"
+
+test "a loop fails where Python's would" {
+  shrinks = "d = dict(a=1, b=2, c=3)\nfor k in d.keys():\n  if input('ok') == 'n': del d[k]"
+  expect planned(shrinks, "ok=n ok#2=y ok#3=y") == "n, fails with RuntimeError"
+
+  lazy =
+    "try:\n  for n in map(int, input('a').split(',')): input('b')\nexcept ValueError: input('c')"
+  expect planned(lazy, "a=1,x b=2 c=3") == "1,x 2 3."
+}
