@@ -1,0 +1,39 @@
+#!/usr/bin/env python3
+"""Goes through each kind of collection while changing it in each way, and compares the plans with Python."""
+import os
+import subprocess
+from pathlib import Path
+
+LIST_CHANGES = ["pass", "c.append('7')", "c.append('x')", "c.pop()", "c.pop(0)", "c[-1] = '7'", "c.clear()"]
+DICT_CHANGES = ["pass", "c['7'] = '7'", "c['3'] = '7'", "del c['1']", "del c['3']", "c.clear()"]
+KINDS = [
+    ("['1', '2', '3']", ["c", "c[:]", "enumerate(c)", "zip(c, 'abcd')", "map(int, c)"], LIST_CHANGES),
+    ("['1', '2', 'x']", ["map(int, c)", "enumerate(map(int, c))"], LIST_CHANGES),
+    ("dict(zip('123', '456'))", ["c", "list(c)", "c.keys()", "c.values()", "c.items()", "enumerate(c.items())"], DICT_CHANGES),
+]
+
+CASE = """\
+    c, seen = {start}, []
+    try:
+        for item in {items}:
+            seen.append(item)
+            if len(seen) == {round}: {change}
+    except ValueError: seen.append('bad item')
+    except RuntimeError: seen.append('changed size')
+"""
+
+cases = [CASE.format(start=start, items=items, change=change, round=round)
+         for start, iterables, changes in KINDS for items in iterables for change in changes for round in (1, 3)]
+
+# The first reply picks the case, and the second is only asked for if the loop goes as it did under Python.
+script = "case = int(input('case'))\n"
+for at, case in enumerate(cases):
+    variables = {}
+    exec("if True:\n" + case, variables)
+    script += f"if case == {at}:\n{case}    agrees = seen == {variables['seen']}\n"
+
+Path("script.py").write_text(script + "if agrees: input('agrees')\n")
+Path("answers.csv").write_text("case,agrees\n" + "".join(f"{at},y\n" for at in range(len(cases))))
+subprocess.run([os.environ["PROGRAM"], "plan", "script.py", "answers.csv", "out"], check=True, stdout=subprocess.DEVNULL)
+wrong = [case for at, case in enumerate(cases) if Path(f"out/{at}.replies").read_text() != f"{at}\ny\n"]
+assert not wrong, f"{len(wrong)} of {len(cases)} differ, such as\n{wrong[0]}"
