@@ -1,5 +1,6 @@
 """Applies one of Python's own operations to plain data, so that its result is exactly Python's."""
 import builtins
+import contextlib
 import datetime
 import decimal
 import math
@@ -106,6 +107,15 @@ def unpack(items, count):
     return items
 
 
+def good_items(iterable):
+    """The items before the first bad one, as in map(int, ["1", "x"])."""
+    items = []
+    with contextlib.suppress(ValueError, ArithmeticError):
+        for item in iterable:
+            items.append(item)
+    return tuple(items)
+
+
 def throw(error):
     raise error
 
@@ -141,6 +151,7 @@ OPERATORS = {
     "set": lambda *items: set(items),
     "dict": lambda *items: dict(zip(items[::2], items[1::2])),
     "items": tuple,
+    "good_items": good_items,
     "iterate": iter,
     "unpack": unpack,
     "raise": throw,

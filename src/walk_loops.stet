@@ -12,15 +12,43 @@ const max_mapped_while_rounds = 100
 const max_passes = 50
 
 // What a `for` goes through. Its items are listed again if the loop changes what they come from.
-type Items { iterable: Value, listed: Value = :nothing, listed_from: List<Frozen<Object>>? = none }
+type Items {
+  iterable: Value,
+  listed: Value = :nothing,  // as far as the first that can't be worked out
+  listed_from: List<Frozen<Object>>? = none,
+  dict_sizes: List<Int> = [],
+}
+
+// The sizes of the dicts whose keys or items a value gives.
+fn dict_sizes(iterable: Value, memory: Memory) -> List<Int> {
+  match iterable {
+    :object(id) if memory.objects[id].value is :dict(keys, _) => [keys.size]
+    :made(operation) | :iterator(operation) =>
+      operation.operands.flat_map(operand => dict_sizes(operand, memory))
+    else => []
+  }
+}
 
 fn Walker.list_items(edit self, edit items: Items, source: Source) {
   objects = @world.memory.reach([items.iterable]).objects.map(id => @world.memory.objects[id])
   if items.listed_from == objects { return }
 
+  sizes = dict_sizes(items.iterable, @world.memory)
+  if sizes.size == items.dict_sizes.size and sizes != items.dict_sizes {
+    @throw(error("RuntimeError", "dictionary changed size during iteration"), source)
+  }
+
   items.listed =
-    @compute(Operation { action: :operator("items"), operands: [items.iterable] }, source)
+    @compute(Operation { action: :operator("good_items"), operands: [items.iterable] }, source)
   items.listed_from = objects
+  items.dict_sizes = sizes
+}
+
+// If an iterator's next item can't be worked out, its error is only raised once the loop gets
+// there.
+fn Walker.run_out(edit self, items: Items, source: Source) {
+  if items.iterable is not :iterator(_) { return }
+  _ = @compute(Operation { action: :operator("items"), operands: [items.iterable] }, source)
 }
 
 // Whether the first round, and any round, each ask one question in the same words.
@@ -122,7 +150,10 @@ fn Walker.unroll(
       @list_items(edit source, repeat.source)
       :tuple(values) = source.listed else return false
       if values.size > limit { return false }
-      item = values.get(number - 1) else return true
+      item = values.get(number - 1) else {
+        @run_out(source, repeat.source)
+        return true
+      }
     } else if @exits.size > mark {
       return false
     }

@@ -178,7 +178,8 @@ fn Walker.unknown_result(edit self, operation: Operation, source: Source) -> Unk
   unknown = @world.memory.forget(shared, origin)
   match operation.action {
     :operator(name) if library.only_inspects(name) => {}
-    :operator("unpack" | "items") | :call | :method(_) => @may_fail(any_error, source, origin)
+    :operator("unpack" | "items" | "good_items") | :call | :method(_) =>
+      @may_fail(any_error, source, origin)
     :operator(_) => @may_fail(operator_errors, source, origin)
     :attribute(_) => @may_fail(attribute_errors, source, origin)
   }
