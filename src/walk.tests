@@ -73,6 +73,9 @@ test "nothing is guessed about a value that's unknowable in a roundabout way" {
     "if os.cpu_count(): len = str\nif len(p): input('b')",
     "if os.cpu_count(): x = 1\ntry: x\nexcept NameError: input('b')",
     "dict(a=p).get(os.getcwd(), []).append(1)\nif p: input('b')",
+    "class Bad(Exception):\n  def __init__(self): p.append(1)\ntry: raise Bad()\nexcept Bad: pass\nif p: input('b')",
+    "\{os.getcwd(): p}[os.getcwd()].append(1)\nif p: input('b')",
+    "row = dict(n=map(int, '12'))\nsum(row['n'])\nif not list(row['n']): input('b')",
     "max(p, os.listdir()).append(1)\nif p: input('b')",
     "sorted(os.listdir(), key=lambda name: p.append(name))\nif p: input('b')",
     "def f(*names): p.append(1)\nf(*os.listdir())\nif not p: input('b')",
