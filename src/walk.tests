@@ -88,6 +88,51 @@ test "nothing is guessed about a value that's unknowable in a roundabout way" {
   expect planned(start + rest, "a=1 b=2").starts_with("1, unknowable ")
 }
 
+// Ways to put <> away in `kept`, and to get it back.
+const hiding_places: List<(Text, Text)> = [
+  ("<>", "kept"),
+  ("[<>]", "kept[0]"),
+  ("(<>, key)", "kept[0]"),
+  ("\{'a': <>}", "kept['a']"),
+  ("\{key: <>}", "kept[key]"),
+  ("dict([(key, <>)])", "kept[key]"),
+  ("dict(os.environ, a=<>)", "kept['a']"),
+  ("[]; kept.append(<>)", "kept[0]"),
+  ("dict(); kept['a'] = <>", "kept['a']"),
+  ("dict(); kept[key] = <>", "kept[key]"),
+  ("dict(); kept.setdefault(key, <>)", "kept[key]"),
+  ("[<>] * len(key)", "kept[0]"),
+  ("os.listdir() + [<>]", "kept[-1]"),
+  ("(lambda x: lambda: x)(<>)", "kept()"),
+]
+
+test "a change isn't missed, wherever the value was kept" {
+  (hide, find) = hiding_places[each(0..hiding_places.size)]
+  (value, use) = each(
+    ("p", "{find}.append(1)\nif p: input('b')"),
+    ("map(int, '12')", "sum({find})\nif not list({find}): input('b')"),
+  )
+
+  script =
+    "import os\ninput('a')\nkey, p = os.getcwd(), []\nkept = {hide.replace("<>", value)}\n{use}"
+  plan = planned(script, "a=1 b=2")
+  expect plan == "1 2." or plan.starts_with("1, unknowable ")
+}
+
+test "an error's methods can't change anything unnoticed" {
+  change = each("p.append(1)", "global p; p = [1]", "Bad.note()")
+  class = "class Bad(Exception):\n  def __init__(self): {change}\n  def note(): p.append(1)\n"
+  script = "p = []\n{class}input('a')\ntry: raise Bad()\nexcept Bad: pass\nif p: input('b')"
+  expect planned(script, "a=1 b=2").starts_with("1, unknowable ")
+}
+
+test "an error's methods that keep to themselves don't stop the plan" {
+  class = "class Bad(Exception):\n  def __init__(self, why): super(Bad, self).__init__(str(why))\n"
+  script =
+    class + "try:\n  open('log')\n  if input('a') == 'x': raise Bad(1)\nexcept Bad: input('b')"
+  expect planned(script, "a=x b=2") == "x 2."
+}
+
 test "something unknowable that no question depends on doesn't stop the plan" {
   start = "import os, sys\nreply = input('a')\n"
   rest = each(
