@@ -66,6 +66,9 @@ pub fn changes_operand(name: Str) -> Bool {
   name is "setitem" | "overwrite" | "delitem" | "iadd" | "isub" | "imul" | "iand" | "ior" | "ixor"
 }
 
+// Whether an operator's result has the operands themselves in it.
+pub fn holds_operands(name: Str) -> Bool { name is "dict" | "list" | "set" | "tuple" }
+
 // Whether an operator's result is a new Bool or text, which shares nothing with its operands.
 pub fn only_inspects(name: Str) -> Bool {
   name is "eq" | "ne" | "in" | "is" | "not_" | "truth" | "format" | "concat"

@@ -513,7 +513,9 @@ class Translator(ast.NodeVisitor):
         is_exception = node.bases and all(ast.unparse(each) in self.exception_classes for each in node.bases)
         if is_exception and not node.decorator_list and not retries.may_ask(ast.walk(node)):
             self.exception_classes.add(node.name)
-            made = self.operate(node, "exception_class", self.literal(node.name), *map(self.visit, node.bases))
+            keeps_to_itself = scopes.free_names([node]) <= BUILTINS | self.exception_classes
+            methods = NOTHING if keeps_to_itself else self.define_opaque(node, node.name)
+            made = self.operate(node, "exception_class", self.literal(node.name), methods, *map(self.visit, node.bases))
             return self.assign(node, node.name, made)
 
         definition = self.assign(node, node.name, self.define_opaque(node, node.name))

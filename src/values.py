@@ -120,7 +120,8 @@ def throw(error):
     raise error
 
 
-def exception_class(name, *bases):
+def exception_class(name, _methods, *bases):
+    """The methods are only an operand so that a walk can find them when the error is raised."""
     return type(name, bases, {"__module__": "__main__", "__init__": lambda *_, **__: None})
 
 
@@ -256,7 +257,8 @@ class Workspace:
 
     def encode(self, thing, depth=0):
         kind = type(thing)
-        if depth > MAX_DEPTH or kind in (str, tuple) and len(thing) > MAX_SIZE:
+        # Nothing keeps track of how much of an iterator has been read, so it can't be kept for later.
+        if isinstance(thing, ITERATORS) or depth > MAX_DEPTH or kind in (str, tuple) and len(thing) > MAX_SIZE:
             raise Unknowable
         if thing is None:
             return Value.nothing

@@ -133,6 +133,11 @@ test "an error's methods that keep to themselves don't stop the plan" {
   expect planned(script, "a=x b=2") == "x 2."
 }
 
+test "an error's methods don't matter until it's raised" {
+  script = "import sys\nclass Bad(Exception):\n  def report(self): sys.exit(1)\n"
+  expect planned(script + "if input('a') == 'x': raise Bad()\ninput('b')", "a=1 b=2") == "1 2."
+}
+
 test "something unknowable that no question depends on doesn't stop the plan" {
   start = "import os, sys\nreply = input('a')\n"
   rest = each(

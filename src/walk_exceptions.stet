@@ -43,7 +43,14 @@ fn unknown_error(source: Source) -> Raised {
 
 fn Walker.raise(edit self, node: NodeId?, source: Source) -> never {
   if node is some(exception) {
-    _ = @compute(Operation { action: :operator("raise"), operands: [@run(exception)] }, source)
+    value = @run(exception)
+
+    // An error's own methods aren't walked through.
+    @release(
+      @world.memory.reach([value]).summary.callables.filter(each => each is :closure(_)),
+      source,
+    )
+    _ = @compute(Operation { action: :operator("raise"), operands: [value] }, source)
     @throw(unknown_error(source), source)
   }
 

@@ -163,10 +163,11 @@ fn Walker.unknown_result(edit self, operation: Operation, source: Source) -> Unk
   parts = operands.flat_map(operand => @world.memory.parts(operand))
   shared: List<Value> = match operation.action {
     :operator(name) if library.only_inspects(name) => []
-    :operator(name) if library.changes_operand(name) => operands
+    :operator(name) if library.changes_operand(name) or library.holds_operands(name) => operands
     :method(name) if library.changes_receiver(name) => operands
     :method("get") => parts + operands[1..]
     :call if operands[0] is :named("min" | "max") => operands
+    :call if operands[0] is :named("dict") => parts + operands.last_items(operation.keywords.size)
     else => parts
   }
 
