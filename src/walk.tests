@@ -24,6 +24,8 @@ expect met("ask = input\nask('a')") == ["a"]
 test "other ways to read a reply aren't missed" {
   expect met("import sys\nsys.stdin.readline()") == ["lost: sys.stdin"]
   expect met("list(map(input, 'ab'))") == ["lost: map(input, 'ab')"]
+  expect met("import sys\ngetattr(sys, 'stdin').readline()") == ["lost: getattr(sys, 'stdin')"]
+  expect met("import getpass as g\nclass A:\n  def f(self): g.getpass()\nA()") == ["lost: A()"]
   expect met("open(0).read()") == ["lost: open(0)"]
 }
 
