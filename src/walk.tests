@@ -29,6 +29,33 @@ test "other ways to read a reply aren't missed" {
   expect met("open(0).read()") == ["lost: open(0)"]
 }
 
+test "a read isn't missed, however it's named and wherever it is" {
+  (imports, read) = each(
+    ("import sys", "sys.stdin.read()"),
+    ("import sys as s", "s.stdin.read()"),
+    ("from sys import stdin as s", "s.read()"),
+    ("import sys", "getattr(sys, 'stdin').read()"),
+    ("import getpass", "getpass.getpass()"),
+    ("import getpass as g", "g.getpass()"),
+    ("import os as o", "o.read(0, 9)"),
+    ("import fileinput as f", "f.input()"),
+    ("pass", "open(0).read()"),
+    ("import io", "io.open(0).read()"),
+    ("import pathlib", "pathlib.Path('/dev/stdin').read_text()"),
+  )
+
+  place = each(
+    "<>",
+    "def f2(): <>\nf2()",
+    "class A:\n  def f(self): <>\nA().f()",
+    "def g2(): yield <>\nlist(g2())",
+  )
+  script = "{imports}\ninput('a')\n{place.replace("<>", read)}\ninput('b')"
+  expect planned(script, "a=1 b=2").starts_with("1, unfollowable ")
+}
+
+expect planned("import sys\ngetattr(sys, 'frozen', False)\ninput('a')", "a=1") == "1."
+
 test "a list that the library may have changed is unknown" {
   expect met("import random\np = ['a', 'b']\nrandom.shuffle(p)\ninput(p[0])") == ["…"]
   expect met("import json\np = ['a', 'b']\njson.dumps(p)\ninput(p[0])") == ["a"]
