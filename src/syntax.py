@@ -62,6 +62,18 @@ def is_starred(node):
     return isinstance(node, ast.Starred)
 
 
+def opens_stdin(node):
+    """Whether it's a call that gets at standard input by its number, its path or its name."""
+    match node:
+        case ast.Call(ast.Name("open") | ast.Attribute(ast.Name("io"), "open"), [ast.Constant(0), *_]):
+            return True
+        case ast.Call(ast.Name("getattr"), [_, ast.Constant("stdin" | "__stdin__"), *_]):
+            return True
+        case ast.Call(_, [ast.Constant("/dev/stdin"), *_]):
+            return True
+    return False
+
+
 class Scope(NamedTuple):
     locals: set
     globals: set
@@ -73,6 +85,7 @@ class Translator(ast.NodeVisitor):
         self.purposes, self.refinements = retries.purposes(tree), retries.refinements(tree)
         self.silent_modules = {*sys.stdlib_module_names, *silent_modules}
         self.module_names = scopes.bound_names(list(scopes.same_scope(tree.body)))
+        self.aliases = {each.asname: each.name for node in ast.walk(tree) if isinstance(node, ast.Import) for each in node.names}
         self.numbers = itertools.count(1)
         self.nodes = [Node.constant(Value.nothing)]
         self.functions = []
@@ -262,6 +275,8 @@ class Translator(ast.NodeVisitor):
         return self.store(node.target, self.visit(node.value))
 
     def visit_Call(self, node):
+        if opens_stdin(node):
+            return self.add(Node.unfollowable(source(node)))
         keywords = [each.arg for each in node.keywords]
         if None in keywords:
             return self.generic_visit(node)
@@ -463,7 +478,9 @@ class Translator(ast.NodeVisitor):
 
     def library_names(self, nodes):
         """Such as sys.stdin, whichever name sys was imported under."""
-        names = {ast.unparse(each) for each in nodes if isinstance(each, ast.Attribute) and isinstance(each.value, ast.Name)}
+        names = {f"{self.aliases.get(each.value.id, each.value.id)}.{each.attr}"
+                 for each in nodes if isinstance(each, ast.Attribute) and isinstance(each.value, ast.Name)}
+        names |= {"sys.stdin" for each in nodes if opens_stdin(each)}
         names |= {f"sys.{each.attr}" for each in nodes if isinstance(each, ast.Attribute) and each.attr in ("stdin", "exit")}
         for each in nodes:
             if isinstance(each, (ast.Import, ast.ImportFrom)):
