@@ -196,3 +196,8 @@ test "formatting an unknown value neither fails nor tells anything" {
   expect planned(script, "a=1 b=2").starts_with("1, unknowable ")
   expect planned(start + "print('\{0.st_size}'.format(at))\ninput('b')", "a=1 b=2") == "1 2."
 }
+
+test "an OrderedDict's own methods don't make the script fail" {
+  start = "from collections import OrderedDict\nd = OrderedDict(a=1, b=2)\n"
+  expect planned(start + "d.move_to_end('a')\ninput('c')", "c=3") == "3."
+}
