@@ -201,3 +201,23 @@ test "an OrderedDict's own methods don't make the script fail" {
   start = "from collections import OrderedDict\nd = OrderedDict(a=1, b=2)\n"
   expect planned(start + "d.move_to_end('a')\ninput('c')", "c=3") == "3."
 }
+
+test "whatever is done to an OrderedDict, its order is right or unknowable" {
+  (change, replies) = each(
+    ("d.move_to_end('a')", "2 1."),
+    ("d.move_to_end('b', last=False)", "2 1."),
+    ("d.popitem()", "1."),
+    ("d.popitem(False)", "2."),
+    ("d.popitem(last=False)", "2."),
+    ("d.pop('a')", "2."),
+    ("d = d.copy()", "1 2."),
+    ("d.update(a=3)", "1 2."),
+    ("d.setdefault('a')", "1 2."),
+    ("d = d.fromkeys('ba')", "2 1."),
+    ("d.clear()", "."),
+  )
+
+  start = "from collections import OrderedDict\nd = OrderedDict(a=1, b=2)\n"
+  plan = planned("{start}{change}\nfor k in d: input(k)", "a=1 b=2")
+  expect plan == replies or plan.starts_with(", unknowable ")
+}
