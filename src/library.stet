@@ -56,8 +56,8 @@ pub fn only_reads(name: Str) -> Bool {
 
 // Whether a list's, set's or dict's method or operator of this name can change it.
 pub fn changes_receiver(name: Str) -> Bool {
-  name is "add" | "append" | "clear" | "discard" | "extend" | "insert" | "pop" | "popitem"
-      | "remove" | "reverse" | "setdefault" | "sort" | "update"
+  name is "add" | "append" | "clear" | "discard" | "extend" | "insert" | "move_to_end" | "pop"
+      | "popitem" | "remove" | "reverse" | "setdefault" | "sort" | "update"
     or name.ends_with("_update")
 }
 

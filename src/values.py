@@ -72,7 +72,7 @@ PURE = {
     **members("datetime.", datetime, ["date", "datetime", "timedelta"]),
     "datetime.datetime.strptime": datetime.datetime.strptime,
     "datetime.date.fromisoformat": datetime.date.fromisoformat,
-    "collections.OrderedDict": dict,  # Older scripts use it for what a dict now does.
+    "collections.OrderedDict": dict,  # Older scripts use it for what a dict now does. The rest is unknowable.
     "exit": sys.exit,
     "quit": sys.exit,
     "sys.exit": sys.exit,
@@ -240,6 +240,8 @@ class Workspace:
             case Action.attribute(name):
                 return self.member(operands[0], name)
             case Action.method(name):
+                if name == "popitem" and len(operation.operands) > 1:  # Only an OrderedDict's takes an argument.
+                    raise Unknowable
                 return self.member(operands[0], name)(*operands[1:], **keywords)
 
         function, *arguments = operands
@@ -251,7 +253,7 @@ class Workspace:
         return iter(tuple(result)) if function is reversed else result
 
     def member(self, owner, name):
-        if isinstance(owner, Placeholder) or name.startswith("_") or name in READS_THE_CLOCK:
+        if isinstance(owner, Placeholder) or name.startswith("_") or name in READS_THE_CLOCK or name == "move_to_end":
             raise Unknowable
         return getattr(owner, name)
 
