@@ -40,3 +40,17 @@ seq -f 'LT%04g,y,yes,cracked,n,2,y,y' 2000 >> large.csv
 "$PROGRAM" plan "$example/grade.py" large.csv large > report
 test "$(tail -n 1 report)" = "2,000 of 2,000 machines ready"
 printf 'LT2000\ny\nyes\ncracked\nn\n2\ny\ny\n' | cmp - large/LT2000.replies
+
+# A script may have a long price list, and go through it for each machine.
+python3 -c 'print("PRICES =", {f"model {n}": (n, "laptop") for n in range(500)})' > prices.py
+cat >> prices.py <<'PYTHON'
+names = [name.upper() for name in PRICES]
+values = {name.upper(): PRICES[name][0] for name in PRICES}
+model = input("Model: ")
+for at in range(len(names)):
+    if names[at] == model: value = values[model]
+if value > 400: input("Grade: ")
+PYTHON
+{ echo machine,model,grade; seq -f 'LT%g,MODEL 450,A' 20; } > models.csv
+timeout 60 "$PROGRAM" plan prices.py models.csv models > report
+printf 'MODEL 450\nA\n' | cmp - models/LT20.replies
