@@ -112,3 +112,29 @@ test "a loop fails where Python's would" {
     "try:\n  for n in map(int, input('a').split(',')): input('b')\nexcept ValueError: input('c')"
   expect planned(lazy, "a=1,x b=2 c=3") == "1,x 2 3."
 }
+
+// How many items of lists and dicts have been copied to Python so far. That's what takes the time.
+fn items_sent() -> Int {
+  Python.compute.calls.sum(call => call.args.objects.values().sum(object => match object {
+    :list(items) | :set(items) | :dict(_, items) => items.size
+    :unknown(_) => 0
+  }))
+}
+
+test "a loop doesn't copy a whole list or dict to Python for each of its items" {
+  body = each(
+    "found.append(k)",
+    "table[k] = 0",
+    "table[k + '!'] = 0",
+    "table[k]",
+    "keys[int(k)]",
+    "k in table",
+    "len(keys)",
+    "table.get(k)",
+    "if table[k] == reply: pass",
+  )
+
+  start = "keys = list(map(str, range(200)))\ntable, found = dict(zip(keys, keys)), []\nreply = input('a')\n"
+  expect planned("{start}for k in keys: {body}", "a=1") == "1."
+  expect items_sent() < 200 * 30
+}
