@@ -39,7 +39,7 @@ pub fn Memory.outer_scope(self, id: Int, hops: Int) -> Int {
   outer
 }
 
-fn Memory.object(self, id: Int) -> read Object {
+pub fn Memory.object(self, id: Int) -> read Object {
   (@objects.get(id) else panic("objects are never removed")).value
 }
 

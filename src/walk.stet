@@ -9,6 +9,7 @@ import ./outline { Asking, Call, Doubt, Entry, Fork, LoopKind, Place, Recursion,
 import ./questions { Questions }
 import ./recent { Holder, Printed, Recent, Sighting }
 import ./route { Ending, Obstacle, Plan, Question, Refusal, Route }
+import ./shortcuts
 import ./syntax {
   Application, Assignment, Attempt, Branch, Handler, Loop, NodeId, Parameters, Script, Variable,
 }
@@ -208,6 +209,7 @@ fn Walker.facts(self, variables: [Variable]) -> List<Text> {
   memory = @world.memory
   variables.filter_map(variable => {
     value = try memory.scope(memory.outer_scope(@scope, variable.hops)).variables.get(variable.name)
+    if memory.parts(value).size > max_fact_size { return none }
     operation = Operation { action: :call, operands: [:named("repr"), value] }
     shown = Python.compute(operation, memory.objects_in(memory.reach([value])), @next_id)
     :known(:text(text), _) = shown else return none

@@ -15,14 +15,14 @@ const max_passes = 50
 type Items {
   iterable: Value,
   listed: Value = :nothing,  // as far as the first that can't be worked out
-  listed_from: List<Frozen<Object>>? = none,
+  listed_from: Map<Int, Frozen<Object>>? = none,
   dict_sizes: List<Int> = [],
 }
 
 // The sizes of the dicts whose keys or items a value gives.
 fn dict_sizes(iterable: Value, memory: Memory) -> List<Int> {
   match iterable {
-    :object(id) if memory.objects[id].value is :dict(keys, _) => [keys.size]
+    :object(id) if memory.object(id) is :dict(keys, _) => [keys.size]
     :made(operation) | :iterator(operation) =>
       operation.operands.flat_map(operand => dict_sizes(operand, memory))
     else => []
@@ -30,9 +30,13 @@ fn dict_sizes(iterable: Value, memory: Memory) -> List<Int> {
 }
 
 fn Walker.list_items(edit self, edit items: Items, source: Source) {
-  objects = @world.memory.reach([items.iterable]).objects.map(id => @world.memory.objects[id])
-  if items.listed_from == objects { return }
+  if items.listed_from is some(earlier)
+      and earlier.all((id, object) => @world.memory.objects[id] == object) {
+    return
+  }
 
+  ids = @world.memory.reach([items.iterable]).objects.keys()
+  objects = Map.of(ids, id => (id, @world.memory.objects[id]))
   sizes = dict_sizes(items.iterable, @world.memory)
   if sizes.size == items.dict_sizes.size and sizes != items.dict_sizes {
     @throw(error("RuntimeError", "dictionary changed size during iteration"), source)

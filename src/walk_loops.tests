@@ -135,6 +135,6 @@ test "a loop doesn't copy a whole list or dict to Python for each of its items" 
   )
 
   start = "keys = list(map(str, range(200)))\ntable, found = dict(zip(keys, keys)), []\nreply = input('a')\n"
-  expect planned("{start}for k in keys: {body}", "a=1") == "1."
+  expect planned("{start}for k in keys:\n  {body}", "a=1") == "1."
   expect items_sent() < 200 * 30
 }

@@ -132,6 +132,8 @@ fn Walker.compute(edit self, operation: Operation, source: Source) -> Value {
     }
   }
 
+  if shortcuts.apply(operation, edit @world.memory) is some(value) { return value }
+
   found = @world.memory.reach(operation.operands)
   match Python.compute(operation, @world.memory.objects_in(found), @next_id) {
     :known(value, objects) => {
