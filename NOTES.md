@@ -5,14 +5,26 @@
   that point go in MACHINE.partial, so that nothing that looks for `*.replies` picks them up.
 - **Is a check that can only end the script a reason to stop?** After `if os.geteuid(): sys.exit()`, whether
   any question is asked depends on something unknowable, so the plan stops. Going on would be harmless,
-  but the spec makes no exception.
+  but the spec makes no exception. A test of `sys.version_info` that picks `raw_input` stops it too.
 - **Is a failing exit code a rejection?** It's taken as one, as is a crash, since `sys.exit("Bad grade")`
   is how many scripts refuse a reply. A script that reports "scrap" by its exit code gets no file for it.
   One that answers a bad reply by ending with code 0, or by using a default, is taken to have accepted it.
   So is one whose code may be 0 for all that the source tells, unless it's exiting from an error's handler.
 - **Is it a rejection when a loop goes round and does something else too?** A loop that logs a bad reply to a
-  file, or changes its prompt, looks just like one that asks about the next drive. It's taken as gathering, so
-  a table that fills in `grade#2` gets a file with the refused reply in it. The tree shows such a loop by `#N`.
+  file or a logger, changes its prompt, or reads its count of tries afterwards looks just like one that asks about
+  the next drive. So does one that asks two questions before it checks the first. It's taken as gathering, so a
+  table that fills in `size#2` gets a file with the refused reply in it. If the loop really is about drives, that
+  column is filled in anyway, and the script silently loses a drive. The tree shows such a loop by `#N` or `_2`.
+- **Is it always a rejection when a loop seems to do nothing?** A `for` over `range(2)` that prints "ok" for each
+  good drive, or has an `else`, looks just like one that counts tries. So does a menu item that only prints, logs
+  or sets a flag for the menu. Good answers are then rejected. The tree shows "until a reply is accepted".
+- **Should a check that can't be followed stop the plan?** `Grade(reply)` for an enum, a method of the script's
+  class that raises or exits, and `parser.error(...)` are assumed not to fail. So a bad answer gets a file, on
+  which the script fails. Stopping would also stop at every other call that's handed a reply.
+- **Do the programs that the script starts read its replies?** They're assumed not to. `os.system("read x")`
+  before the first question takes the first reply, so each later one goes to the wrong question.
+- **Should a function have one set of columns?** Each call has its own, so if both sides of an `if` go on to the
+  same function, its questions get `_2`. Fourteen such steps in a row make 16,000 columns.
 - **Should a list that replies change have a column for each item?** In `for part in parts`, the columns go by
   round. So if an earlier reply took the lid out of the list, the first column answers for the next part.
 
@@ -41,12 +53,12 @@
   tested, is asking again too.
 - If a loop keeps anything, writes a file, makes another call that reaches outside the script, changes its
   prompt or asks several questions, going round isn't by itself a rejection. The tree shows `#N`, and the plan
-  needs the next round's column, so a bad reply is reported as that column missing.
+  goes on to the next round's column.
 - An answer with a line break is rejected, and so are answers that leave the script running forever.
 - Answers that make the script fail are rejected, even if something unknowable might have ended it first.
 - A library call is assumed not to fail, unless the script would survive that and go on to ask other questions.
   `print`, `logging`, `time.sleep` and `os.system` are assumed never to fail.
-- Programs that the script starts are assumed not to read its standard input.
+- A `with` is assumed to let errors through, unless it's `contextlib.suppress`.
 - A script that only ends on Ctrl-C or at the end of its input can't be planned, since it always asks for more.
 - A loop over `reversed()` or `filter()` of a list is assumed not to change the items that it has yet to reach.
 - A set's order is unknowable. So is a value of over 100,000 items, and what a loop works out past 10,000

@@ -49,8 +49,8 @@ table is wrong, or a file can't be read or written.
 ## What it can follow
 It follows `input()` through conditions, loops, functions, comprehensions and exceptions, and works out
 text, numbers, lists, dicts, sets and regular expressions with Python's own rules. Files, the clock, the
-command line, other programs and instances of the script's classes are unknowable. They stop a plan only
-where a question depends on them.
+command line, other programs, instances of the script's classes and most other library calls, such as
+`dict.fromkeys`, are unknowable. They stop a plan only where a question depends on them.
 
 A plan also stops at code that might ask questions out of sight: `sys.stdin`, `getpass`, `eval`, `match`,
 `import *`, starred unpacking, a class or generator that asks, or a module from outside Python's standard
@@ -64,7 +64,7 @@ Proved, for every input:
 - No two of a script's questions get the same name.
 - A machine's answers are its row's cells, each under its own column and unchanged, apart from `<enter>`.
   A blank cell is no answer, and no other cell under a question is dropped. Splitting the file into rows
-  and cells is only tested.
+  and cells, and refusing two columns for one question, are only tested.
 - Each reply in a plan is that machine's answer in the column asked for, and has no line break. No column is
   used twice, which is checked on every call. Which column to ask for is only tested.
 - A plan is saved under its own machine's name, and the file's lines are exactly its replies, in order.
@@ -79,7 +79,8 @@ test/against_python.py generates scripts, plans them, and compares each plan wit
 scripts have thirteen shapes of loop that asks again, and prompts that vary, share a name or come from a list
 that replies change. It checks that each column answers the question that the tree gives it, and that no plan
 goes past a reply that the script refused. Telling a loop that asks again from one that gathers replies is
-still a rule of thumb, and NOTES.md says where it stops.
+still a rule of thumb, and NOTES.md says where it stops. test/handlers.py and test/loops.py make the same
+comparison for errors and their handlers, and for loops over collections that change.
 
 Enforced as it runs: the program can change nothing outside the output folder and can start no other
 program, and its Python side is given no files and no network.
