@@ -80,7 +80,8 @@ scripts have thirteen shapes of loop that asks again, and prompts that vary, sha
 that replies change. It checks that each column answers the question that the tree gives it, and that no plan
 goes past a reply that the script refused. Telling a loop that asks again from one that gathers replies is
 still a rule of thumb, and NOTES.md says where it stops. test/handlers.py and test/loops.py make the same
-comparison for errors and their handlers, and for loops over collections that change.
+comparison for errors and their handlers, and for loops over collections that change. For more generated
+scripts, run slow/against_python.sh in an empty folder, with PROGRAM set to the built tool.
 
 Enforced as it runs: the program can change nothing outside the output folder and can start no other
 program, and its Python side is given no files and no network.

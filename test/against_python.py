@@ -343,7 +343,7 @@ def check_script(seed):
         raise
 
 
-first, count = map(int, sys.argv[1:] or [0, 60])
+first, count = map(int, sys.argv[1:] or [0, 30])
 statuses = collections.Counter(status for seed in range(first, first + count) for status in check_script(seed))
 print(dict(statuses))
 assert all(statuses[status] > count / 10 for status in ["ready", "stopped", "missing", "rejected"]), "too few of some kind"
