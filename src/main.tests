@@ -197,3 +197,50 @@ test "a missing round says which reply led to it" with scenarios {
     )
   })
 }
+
+// Plans a batch in which some machine isn't ready. Just those that are must get a reply file.
+fn expect_report(source: Str, rows: Str, report: Str) {
+  with_tool(() => {
+    write_file("s.py", source)
+    write_file("a.csv", rows)
+    expect run_command("plan s.py a.csv out")
+      == CommandResult { exit_code: 1, stdout: "{report}\n" }
+    for line in report.lines() {
+      (machine, some(status)) = line.cut(':') else continue
+      expect (read_file("out/{machine}.replies") is not none) == status.starts_with(" ready")
+    }
+  })
+}
+
+test "choosing how to clear the screen doesn't hide a refused reply" with scenarios {
+  source = """
+    import os, platform
+    def clear():
+        if platform.system() == "Windows":
+            os.system("cls")
+        else:
+            os.system("clear")
+    drives = []
+    while True:
+        clear()
+        size = input("Size (GB): ")
+        if not size.isdigit():
+            print("Size must be a number")
+            continue
+        drives.append(size)
+        if input("Another drive? ") != "y":
+            break
+    print(drives)
+    """
+  rows = """
+    machine,size,another_drive,size#2,another_drive#2
+    A,500,y,250,n
+    B,5OO,y,250,n
+    """
+  report = """
+    A: ready: 4 replies
+    B: rejected: after "5OO" for size, the script asks again on line 10
+    1 of 2 machines ready
+    """
+  expect_report(source, rows, report)
+}
