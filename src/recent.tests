@@ -90,6 +90,29 @@ test "running a program is something to show for a round, however it's started" 
     == if only_clears { "lid, asked again" } else { "lid end." }
 }
 
+test "clearing the screen isn't work, however the script chooses the command" {
+  is_windows = each(
+    "os.name == 'nt'",
+    "platform.system() == 'Windows'",
+    "system().lower() in ('windows', 'nt')",
+    "sys.platform.startswith('win')",
+  )
+
+  choose = each(
+    "if <windows>: os.system('cls')\n  else: os.system(<other>)",
+    "os.system('cls' if <windows> else <other>)",
+    "command = <other>\n  if <windows>: command = 'cls'\n  os.system(command)",
+    "subprocess.call(['cls' if <windows> else <other>], shell=True)",
+  )
+
+  (other, only_clears) = each(("'clear'", true), ("'wipe'", false))
+  script = "import os, platform, subprocess, sys\nfrom platform import system\ndef clear():\n  "
+    + choose.replace("<windows>", is_windows).replace("<other>", other)
+    + "\nwhile (p := input('Part')) != 'end': clear()"
+  expect planned(script, "part=lid part#2=end")
+    == if only_clears { "lid, asked again" } else { "lid end." }
+}
+
 test "writing a file is something to show for a round, however it's written" {
   write = each("out.write(p)", "print(p, file=out)", "print(p, p, file=out, end='')")
   (out, is_screen) = each(("open('log', 'w')", false), ("sys.stdout", true), ("sys.stderr", true))
