@@ -44,8 +44,8 @@
 - Questions that would share a name get `_2`, `_3` and so on, in the tree's order. So editing the script
   can renumber them.
 - A reply is rejected if the script comes straight back to the same question, having only tested the
-  reply, printed, cleared the screen or counted the try. Calls of `logging`'s own functions and
-  `time.sleep` don't count as doing more. In a loop that also gathers replies, it has to have
+  reply, printed, cleared the screen or counted the try. Calls of `logging`'s own functions, `time.sleep`
+  and `platform.system` don't count as doing more. In a loop that also gathers replies, it has to have
   printed something that didn't lead up to the question too.
 - A `for` over a fixed `range` counts tries if a reply can end it, and it has an `else` or prints something
   other than a title or a parting word. So does a `while`'s counter, unless its test compares it with a reply.
@@ -57,7 +57,7 @@
 - An answer with a line break is rejected, and so are answers that leave the script running forever.
 - Answers that make the script fail are rejected, even if something unknowable might have ended it first.
 - A library call is assumed not to fail, unless the script would survive that and go on to ask other questions.
-  `print`, `logging`, `time.sleep` and `os.system` are assumed never to fail.
+  `print`, `logging`, `time.sleep`, `platform.system` and `os.system` are assumed never to fail.
 - A `with` is assumed to let errors through, unless it's `contextlib.suppress`.
 - A script that only ends on Ctrl-C or at the end of its input can't be planned, since it always asks for more.
 - A loop over `reversed()` or `filter()` of a list is assumed not to change the items that it has yet to reach.

@@ -11,8 +11,8 @@ const printers: List<Text> = ["print", "sys.stdout.write", "sys.stderr.write"]
 
 const harmless: List<Text> = [
   "logging.critical", "logging.debug", "logging.error", "logging.exception", "logging.info",
-  "logging.warning", "os.system", "signal.signal", "sys.stderr.flush", "sys.stdout.flush",
-  "time.sleep", "traceback.print_exc",
+  "logging.warning", "os.system", "platform.system", "signal.signal", "sys.stderr.flush",
+  "sys.stdout.flush", "time.sleep", "traceback.print_exc",
 ]
 
 // Each covers whatever is inside it, too.
@@ -52,6 +52,11 @@ pub fn is_failure_code(name: Str) -> Bool {
 // Whether a function or method of this name leaves its arguments as they are.
 pub fn only_reads(name: Str) -> Bool {
   name is "deepcopy" | "dump" | "dumps" | "pprint" | "write" | "writerow" | "writerows"
+}
+
+// Whether a method of this name is a text's, and so does nothing outside the script.
+pub fn is_text_method(name: Str) -> Bool {
+  name is "casefold" | "endswith" | "lower" | "startswith" | "strip" | "upper"
 }
 
 // Whether a list's, set's or dict's method or operator of this name can change it.

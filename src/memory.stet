@@ -105,7 +105,12 @@ pub fn Memory.either(edit self, take first: Value, second: Value, origin: Source
   }
 
   is_failure = first.is_failure() and second.is_failure()
-  :unknown(Unknown { ..@forget([first, second], origin), is_failure })
+  options = joined_options(first, second) else []
+  :unknown(Unknown { ..@forget([first, second], origin), is_failure, options })
+}
+
+fn joined_options(first: Value, second: Value) -> List<Value>? {
+  Set.of(try first.options() + try second.options()).keys()
 }
 
 fn Memory.join_objects(edit self, other: Memory, origin: Source?) {

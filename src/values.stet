@@ -19,6 +19,9 @@ pub data Unknown {
 
   // Whether it's one of several values which would all be failures as exit codes.
   is_failure: Bool = false,
+
+  // The values that it's one of, if they can be listed.
+  options: List<Value> = [],
 }
 
 pub data Closure { function: Size, scope: Int, defaults: List<Value> }
@@ -46,6 +49,16 @@ pub fn Value.is_failure(self) -> Bool {
     :named(name) => library.is_failure_code(name)
     :unknown(unknown) => unknown.is_failure or unknown.wording is not none
     else => false
+  }
+}
+
+// The values that this may be, if they can be listed.
+pub fn Value.options(self) -> List<Value>? {
+  match self {
+    :unknown(unknown) if not unknown.options.is_empty() => unknown.options
+    :unknown(Unknown { wording: some(text), .. }) => [:unknown(Unknown { wording: text })]
+    :text(_) => [self]
+    else => none
   }
 }
 

@@ -75,16 +75,14 @@ fn Walker.call(edit self, operation: Operation, at: Application) -> Value {
         if name == "print" { :nothing } else { :unknown(Unknown { origin: at.source }) }
       }
       :harmless => {
-        if name == "os.system" and not @clears_screen(arguments, at) {
-          @world.recent.has_kept = true
-        }
+        if name == "os.system" and not @clears_screen(arguments) { @world.recent.has_kept = true }
 
         :unknown(Unknown { origin: at.source })
       }
       :unfollowable => @lose_track(at.source)
       :other if name == "open" and arguments.first() is some(:integer("0") | :text("/dev/stdin")) =>
         @lose_track(at.source)
-      :other if library.runs_program(name) and @clears_screen(arguments, at) => {
+      :other if library.runs_program(name) and @clears_screen(arguments) => {
         // Unlike any other program, this leaves nothing to show for a round of a loop.
         @release(arguments[1..], at.source)
         @may_fail(any_error, at.source, at.source)
@@ -99,17 +97,16 @@ fn Walker.call(edit self, operation: Operation, at: Application) -> Value {
 }
 
 // Whether a program's command line only clears the screen.
-fn Walker.clears_screen(self, arguments: [Value], at: Application) -> Bool {
-  command = arguments.first() else return false
-  if command is :text(text) { return library.clears_screen(text) }
-  if @world.memory.parts(command) is [:text(text)] { return library.clears_screen(text) }
+fn Walker.clears_screen(self, arguments: [Value]) -> Bool {
+  line = arguments.first() else return false
+  command = if line is :object(_) | :tuple(_) and @world.memory.parts(line) is [only] {
+    only
+  } else {
+    line
+  }
 
-  // In `'cls' if os.name == 'nt' else 'clear'`, it isn't known which, but either does.
-  nodes = @script.nodes
-  nodes[at.operands[1]] is :branch(choice)
-    and [choice.then, choice.otherwise].all(
-      side => nodes[side] is :constant(:text(text)) and library.clears_screen(text)
-    )
+  command.options() is some(options)
+    and options.all(option => option is :text(text) and library.clears_screen(text))
 }
 
 // Whether this puts something in, or takes it out of, a list, a set or a dict.
@@ -200,6 +197,11 @@ fn functions_in(value: Value) -> List<Value> {
 
 // A call of something in Python's library, or of a method of what that returned.
 fn Walker.call_outside(edit self, name: Str, arguments: [Value], source: Source) -> Value {
+  if library.is_text_method(name) {
+    @may_fail(any_error, source, source)
+    return :unknown(Unknown { origin: source })
+  }
+
   if library.only_reads(name) {
     return @call_unseen(@world.memory.reach(arguments).summary.callables, source)
   }
