@@ -244,3 +244,22 @@ test "choosing how to clear the screen doesn't hide a refused reply" with scenar
     """
   expect_report(source, rows, report)
 }
+
+test "a shell command that takes the first reply stops the plan" with scenarios {
+  source = """
+    import os
+    os.system("echo Ready to read the label")
+    os.system("echo Plug in the charger; read x")
+    input("Grade: ")
+    input("Notes: ")
+    """
+  rows = """
+    machine,grade,notes
+    A,B,ok
+    """
+  report = """
+    A: stopped after 0 replies: can't follow os.system('echo Plug in the charger; read x') (line 3)
+    0 of 1 machine ready
+    """
+  expect_report(source, rows, report)
+}
