@@ -21,8 +21,6 @@
 - **Should a check that can't be followed stop the plan?** `Grade(reply)` for an enum, a method of the script's
   class that raises or exits, and `parser.error(...)` are assumed not to fail. So a bad answer gets a file, on
   which the script fails. Stopping would also stop at every other call that's handed a reply.
-- **Do the programs that the script starts read its replies?** They're assumed not to. `os.system("read x")`
-  before the first question takes the first reply, so each later one goes to the wrong question.
 - **Should a function have one set of columns?** Each call has its own, so if both sides of an `if` go on to the
   same function, its questions get `_2`. Fourteen such steps in a row make 16,000 columns.
 - **Should a list that replies change have a column for each item?** In `for part in parts`, the columns go by

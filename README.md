@@ -56,6 +56,10 @@ A plan also stops at code that might ask questions out of sight: `sys.stdin`, `g
 `import *`, starred unpacking, a class or generator that asks, or a module from outside Python's standard
 library. If you know that such a module asks nothing, say so, as in `--silent psutil`.
 
+Before the first question, a shell command that's written in the script stops the plan if `read` or `pause` is
+one of its commands, since that would take the first reply. Any other program is assumed to read nothing, even
+one such as `cat`, or a shell script that has a `read` in it.
+
 ## What's proved, and what's tested
 Proved, for every input:
 - A heading that's a question's name never goes to another question. Nor does one that's a question's

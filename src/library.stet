@@ -39,6 +39,11 @@ pub fn runs_program(name: Str) -> Bool {
   name is "subprocess.call" | "subprocess.check_call" | "subprocess.run"
 }
 
+// Whether a function gives its command to a shell, if it isn't told to by `shell=True`.
+pub fn always_uses_shell(name: Str) -> Bool {
+  name is "os.popen" | "os.system" | "subprocess.getoutput" | "subprocess.getstatusoutput"
+}
+
 pub fn clears_screen(command: Str) -> Bool {
   command.split_text("||").all(choice => choice.trim() is "clear" | "cls" | "reset")
 }

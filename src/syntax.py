@@ -25,6 +25,7 @@ OPTIONAL_MODULES = {"curses", "fcntl", "grp", "msvcrt", "pwd", "readline", "reso
                     "tkinter", "tty", "winreg", "winsound"}
 # These read all of a generator at once, so it can be run as a list.
 CONSUMERS = {"dict", "list", "max", "min", "set", "sorted", "sum", "tuple"}
+PROGRAM_STARTERS = {"Popen", "call", "check_call", "check_output", "getoutput", "getstatusoutput", "popen", "run", "system"}
 NOTHING = 0  # the first node, which gives None
 OPERATORS = {
     ast.Add: "add", ast.Sub: "sub", ast.Mult: "mul", ast.Div: "truediv", ast.FloorDiv: "floordiv",
@@ -72,6 +73,12 @@ def opens_stdin(node):
         case ast.Call(_, [ast.Constant("/dev/stdin"), *_]):
             return True
     return False
+
+
+def commands(nodes):
+    calls = [each for each in nodes if isinstance(each, ast.Call) and ast.unparse(each.func).rpartition(".")[2] in PROGRAM_STARTERS]
+    return [each.value.encode(errors="replace").decode() for call in calls for each in ast.walk(call)
+            if isinstance(each, ast.Constant) and isinstance(each.value, str)]
 
 
 class Scope(NamedTuple):
@@ -474,7 +481,7 @@ class Translator(ast.NodeVisitor):
         walruses = {each.target.id for each in scopes.same_scope([node]) if isinstance(each, ast.NamedExpr)}
         writes = [self.global_variable(name) for name in sorted(scopes.declared(inside, ast.Global))]
         writes += [self.variable(name) for name in sorted(scopes.declared(inside, ast.Nonlocal) | walruses)]
-        return Effects(reads, writes, self.library_names(inside))
+        return Effects(reads, writes, self.library_names(inside), commands(inside))
 
     def library_names(self, nodes):
         """Such as sys.stdin, whichever name sys was imported under."""

@@ -57,6 +57,7 @@ pub data Effects {
   reads: List<Variable>,
   writes: List<Variable>,
   library_names: List<Text>,  // all that may be one, such as sys.stdin
+  commands: List<Text>,       // the texts in each call that may start a program
 }
 
 pub data Parameters {

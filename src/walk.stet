@@ -9,6 +9,7 @@ import ./outline { Asking, Call, Doubt, Entry, Fork, LoopKind, Place, Recursion,
 import ./questions { Questions }
 import ./recent { Holder, Printed, Recent, Sighting }
 import ./route { Ending, Obstacle, Plan, Question, Refusal, Route }
+import ./shell
 import ./shortcuts
 import ./syntax {
   Application, Assignment, Attempt, Branch, Handler, Loop, NodeId, Parameters, Script, Variable,
@@ -22,6 +23,7 @@ type World {
   memory: Memory = Memory {},
   recent: Recent = Recent {},
   replies: Size = 0,            // how many it has certainly read
+  has_asked: Bool = false,      // whether every way here has met a question
   mishap: Source? = none,       // something that has failed on one of the ways here
   out_of_step: Source? = none,  // what makes the ways here read different numbers of replies
 }
@@ -31,6 +33,7 @@ fn World.join(edit self, other: World, origin: Source?) {
   @recent.join(other.recent)
   @out_of_step = @out_of_step else other.out_of_step
   @mishap = @mishap else other.mishap
+  @has_asked = @has_asked and other.has_asked
   if @replies != other.replies {
     @replies = min(@replies, other.replies)
     @out_of_step = @out_of_step else origin else @mishap else panic("only a mishap skips a reply")

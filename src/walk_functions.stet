@@ -226,7 +226,15 @@ fn Walker.release(edit self, values: [Value], source: Source) {
   }
 
   names = callables.filter_map(each => if each is :named(name) { copy name } else { none })
-  if names.any(name => library.role(name) is :asks | :unfollowable) { _ = @lose_track(source) }
+  takes_reply = not @world.has_asked and callables.any(each => {
+    each is :closure(closure)
+      and @script.functions[closure.function].effects.commands.any(line => shell.line_reads(line))
+  })
+
+  if takes_reply or names.any(name => library.role(name) is :asks | :unfollowable) {
+    _ = @lose_track(source)
+  }
+
   if names.any(name => library.exits(name)) {
     doubt = Doubt { source: Source { ..source, text: "{source.text} exits" }, origin: source }
     _ = @fork(doubt, (walker, exits) => {

@@ -66,6 +66,7 @@ fn Walker.call_method(edit self, name: Str, operation: Operation, at: Applicatio
 fn Walker.call(edit self, operation: Operation, at: Application) -> Value {
   arguments = operation.operands[1..]
   match @world.memory.resolve(operation.operands[0]) {
+    :named(name) if @takes_reply(name, operation) => @lose_track(at.source)
     :named(name) => match library.role(name) {
       :asks if arguments.size <= 1 and operation.keywords.is_empty() =>
         @ask(arguments.first() else :text(""), at)
@@ -94,6 +95,36 @@ fn Walker.call(edit self, operation: Operation, at: Application) -> Value {
     :unknown(unknown) => @call_any(unknown.callables, unknown.origin, operation, at)
     else => @compute(operation, at.source)
   }
+}
+
+// Whether a call starts a shell that reads a line. At its first question Python reads ahead, so
+// after that there's nothing left for a shell to take.
+fn Walker.takes_reply(self, name: Str, call: Operation) -> Bool {
+  if @world.has_asked
+      or not library.always_uses_shell(name) and not name.starts_with("subprocess.") {
+    return false
+  }
+
+  command = call.keyword("args")
+    else call.keyword("command")
+    else call.keyword("cmd")
+    else call.operands.get(1)
+    else return false
+  uses_shell =
+    library.always_uses_shell(name) or call.keyword("shell") is some(flag) and flag != :bool(false)
+  words = if command is :object(_) | :tuple(_) { @world.memory.parts(command) } else { [command] }
+  [first, ..] = words else return false
+  if uses_shell and wordings(first).any(line => shell.line_reads(line)) { return true }
+
+  shell.program_reads(words.map(word => wordings(word).join("\n")))
+}
+
+// What's known of each text that a value may be.
+fn wordings(value: Value) -> List<Text> {
+  (value.options() else []).filter_map(option => match option {
+    :text(text) | :unknown(Unknown { wording: some(text), .. }) => copy text
+    else => none
+  })
 }
 
 // Whether a program's command line only clears the screen.

@@ -58,6 +58,7 @@ fn Walker.ask(edit self, prompt: Value, at: Application) -> Value {
   is_retry = @world.recent.is_retry(question, @replacing)
   @world.recent = Recent { question, first_newer_id: @next_id, lead_in: @world.recent.printed }
   @questions_met += 1
+  @world.has_asked = true
   if @planning is not none { return :text(@answer(asking, is_retry, at.source)) }
 
   @entries.push(if is_retry { :retry(asking) } else { :question(asking) })
