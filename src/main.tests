@@ -263,3 +263,33 @@ test "a shell command that takes the first reply stops the plan" with scenarios 
     """
   expect_report(source, rows, report)
 }
+
+test "a menu item that lets a later one leave isn't rejected" with scenarios {
+  source = """
+    wiped = False
+    while True:
+        choice = input("Choice: ")
+        if choice == "1":
+            wiped = True
+            print("Marked as wiped")
+        elif choice == "2":
+            if wiped:
+                break
+            print("Wipe it first")
+        else:
+            print("No such choice")
+    """
+  rows = """
+    machine,choice,choice#2,choice#3
+    A,1,2,
+    B,2,1,2
+    C,1,9,2
+    """
+  report = """
+    A: ready: 2 replies
+    B: rejected: after "2" for choice, the script asks again on line 3
+    C: rejected: after "9" for choice#2, the script asks again on line 3
+    1 of 3 machines ready
+    """
+  expect_report(source, rows, report)
+}
