@@ -259,3 +259,65 @@ test "the tree shows which replies are accepted" {
           accept the reply
     """
 }
+
+// Menus where 1 runs <mark>, and 2 only leaves if <marked>.
+const menus: List<Text> = [
+  "while True:\n  c = input('Choice')\n  if c == '1': <mark>\n  elif c == '2':\n    if <marked>: break\n    print('Not yet')\n  else: print('Bad')",
+  "while True:\n  c = input('Choice')\n  if c == '2' and <marked>: exit()\n  if c == '1': <mark>\n  else: print('Bad')",
+  "while True:\n  c = input('Choice')\n  if c == '1':\n    <mark>\n    continue\n  if c != '2' or not <marked>:\n    print('Bad')\n    continue\n  break",
+  "done = False\nwhile not done:\n  c = input('Choice')\n  if c == '1': <mark>\n  elif c == '2' and <marked>: done = True\n  else: print('Bad')",
+  "c = input('Choice')\nwhile not (<marked> and c == '2'):\n  if c == '1': <mark>\n  else: print('Bad')\n  c = input('Next')",
+  "while True:\n  ready = <marked>\n  c = input('Choice')\n  if c == '1': <mark>\n  elif c == '2' and ready: break\n  else: print('Bad')",
+  "def leave():\n  if <marked>: exit(0)\nwhile True:\n  c = input('Choice')\n  if c == '2': leave()\n  if c == '1': <mark>\n  else: print('Bad')",
+  "while True:\n  try: c = int(input('Choice'))\n  except ValueError: c = 0\n  if c == 1: <mark>\n  elif c == 2 and <marked>: break\n  else: print('Bad')",
+  "for n in range(5):\n  c = input('Choice')\n  if c == '1': <mark>\n  elif c == '2' and <marked>: break\n  else: print('Bad')",
+  "while True:\n  while True:\n    c = input('Choice')\n    if c == '1':\n      <mark>\n      break\n    if c == '2' and <marked>: break\n    print('Bad')\n  if c == '2' and <marked>: break",
+]
+
+test "a round has kept something if it lets a later one leave" {
+  (start, mark, marked) = each(
+    ("w = False", "w = True", "w"),
+    ("w = 'new'", "w = 'wiped'", "w == 'wiped'"),
+    ("w = None", "w = c", "w is not None"),
+    ("w = dict(wiped=False)", "w['wiped'] = True", "w['wiped']"),
+    ("w = dict(wiped=False)", "w['wiped'] = True", "all(w.values())"),
+    ("w = False\ndef is_wiped(): return w", "w = True", "is_wiped()"),
+  )
+
+  menu = menus[each(0..menus.size)].replace("<mark>", mark).replace("<marked>", marked)
+  script = "{start}\n{menu}"
+  expect planned(script, "choice=1 choice#2=2 choice_2=2 next=2") == "1 2."
+  expect planned(script, "choice=2 choice#2=1 choice_2=1 next=1") == "2, asked again"
+  expect planned(script, "choice=1 choice#2=9 choice_2=9 next=9") == "1 9, asked again"
+}
+
+test "a menu that calls itself can have a flag too" {
+  mark = each("return menu(True)", "return menu(wiped=True)", "wiped = True")
+  script = "def menu(wiped):\n  c = input('Choice')\n  if c == '1': {mark}\n  if c == '2' and wiped: return\n  menu(wiped)\nmenu(False)"
+  expect planned(script, "choice=1 choice#2=2") == "1 2."
+  expect planned(script, "choice=2 choice#2=1") == "2, asked again"
+}
+
+test "a menu may need several flags, and setting one to what it was keeps nothing" {
+  script = "a = b = False\nwhile not (a and b):\n  c = input('Choice')\n  if c == '1': a = True\n  elif c == '2': b = True\n  else:\n    a = False\n    print('Bad')"
+  expect planned(script, "choice=2 choice#2=1") == "2 1."
+  expect planned(script, "choice=1 choice#2=2") == "1 2."
+  expect planned(script, "choice=9 choice#2=1") == "9, asked again"
+}
+
+test "a variable that can't let a later round leave isn't something kept" {
+  script = each(
+    "bad = False\nwhile True:\n  if bad: print('Bad')\n  if input('Size') == '5': break\n  bad = True",
+    "n = 0\nwhile n < 1 or n > 9:\n  r = input('Size')\n  if r.isdigit(): n = int(r)",
+    "n = 0\nwhile not 0 < n < 9:\n  try: n = int(input('Size'))\n  except ValueError: pass",
+    "ok = over = False\nwhile not ok and not over:\n  r = input('Size')\n  if r == '5': ok = True\n  if r == 'q': over = True",
+    "ok = False\nwhile not ok:\n  ok = True\n  if input('Size') != '5': ok = False",
+    "ok, n = False, 0\nwhile True:\n  if input('Size') == '5': ok = True\n  if ok: break\n  n += 1\n  if n > 2: break",
+    "first = True\nwhile first or r != '5':\n  first = False\n  r = input('Size')",
+    "warned = False\nwhile input('Size') != '5':\n  if warned: exit(1)\n  warned = True",
+  )
+
+  expect planned(script, "size=5") == "5."
+  expect planned(script, "size=10 size#2=5") == "10, asked again"
+  expect tree_of(script).contains("? size  ")
+}
