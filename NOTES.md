@@ -16,8 +16,8 @@
   table that fills in `size#2` gets a file with the refused reply in it. If the loop really is about drives, that
   column is filled in anyway, and the script silently loses a drive. The tree shows such a loop by `#N` or `_2`.
 - **Is it always a rejection when a loop seems to do nothing?** A `for` over `range(2)` that prints "ok" for each
-  good drive, or has an `else`, looks just like one that counts tries. So does a menu item that only prints, logs
-  or sets a flag for the menu. Good answers are then rejected. The tree shows "until a reply is accepted".
+  good drive, or has an `else`, looks just like one that counts tries. So does a menu item that only prints
+  or logs. Good answers are then rejected. The tree shows "until a reply is accepted".
 - **Should a check that can't be followed stop the plan?** `Grade(reply)` for an enum, a method of the script's
   class that raises or exits, and `parser.error(...)` are assumed not to fail. So a bad answer gets a file, on
   which the script fails. Stopping would also stop at every other call that's handed a reply.
@@ -49,6 +49,7 @@
   other than a title or a parting word. So does a `while`'s counter, unless its test compares it with a reply.
 - A function that only calls itself with another fixed prompt, or a loop that only replaces the reply that it
   tested, is asking again too.
+- A flag only counts as kept in a round that changes it, and not if all that it can decide is a failing exit.
 - If a loop keeps anything, writes a file, makes another call that reaches outside the script, changes its
   prompt or asks several questions, going round isn't by itself a rejection. The tree shows `#N`, and the plan
   goes on to the next round's column.

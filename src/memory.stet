@@ -15,6 +15,11 @@ pub data Scope {
   volatile: Set<Text> = Set(),
 }
 
+// Whether giving the variable this value may change it.
+pub fn Scope.may_differ(self, name: Str, value: Value) -> Bool {
+  value is :unknown(_) or @maybe_unset.has(name) or @variables.get(name) != value
+}
+
 pub data Memory { scopes: Map<Int, Scope> = Map(), objects: Map<Int, Frozen<Object>> = Map() }
 
 fn contents(object: Object) -> List<Value> {

@@ -26,6 +26,12 @@ pub fn Recent.note_change(edit self, id: Int) {
   if id < @first_newer_id { @has_kept = true }
 }
 
+// A flag has changed. That's nothing to a question in the inner loop, if there is one.
+pub fn Recent.note_flag(edit self, inner_loop: Int?) {
+  if inner_loop is some(site) and @question is some(latest) and latest.sites.has(site) { return }
+  @has_kept = true
+}
+
 pub fn Recent.note_print(edit self, printed: Printed) {
   if not @lead_in.has(printed) { @has_complained = true }
   @printed.add(printed)

@@ -1,16 +1,18 @@
 """Reads the script with ast, and translates it to the nodes in syntax.stet. It's never run."""
 import ast
 import builtins
+import collections
 import itertools
 import re
 import sys
 import warnings
 from typing import NamedTuple
 
+import lasting
 import retries
 import scopes
 from stet import (Action, Application, Assignment, Attempt, BadScript, Branch, Effects, Function,
-                  Handler, Iteration, Loop, Node, Parameters, Purpose, Script, Source, Unknown, Value,
+                  Handler, Iteration, Lasting, Loop, Node, Parameters, Purpose, Script, Source, Unknown, Value,
                   Variable)
 
 warnings.simplefilter("ignore")
@@ -90,6 +92,8 @@ class Scope(NamedTuple):
 class Translator(ast.NodeVisitor):
     def __init__(self, tree, silent_modules):
         self.purposes, self.refinements = retries.purposes(tree), retries.refinements(tree)
+        self.flags = lasting.flags(tree)
+        self.loop_sites = collections.defaultdict(lambda: next(self.numbers))
         self.silent_modules = {*sys.stdlib_module_names, *silent_modules}
         self.module_names = scopes.bound_names(list(scopes.same_scope(tree.body)))
         self.aliases = {each.asname: each.name for node in ast.walk(tree) if isinstance(node, ast.Import) for each in node.names}
@@ -297,16 +301,30 @@ class Translator(ast.NodeVisitor):
                 arguments = [ast.copy_location(ast.ListComp(generator.elt, generator.generators), generator)]
 
         operands = [self.visit(node.func.value if is_method else node.func)]
-        operands += [self.items(node, arguments)] if is_spread else map(self.visit, arguments)
-        operands += [self.visit(each.value) for each in node.keywords]
+        operands += [self.items(node, arguments)] if is_spread else map(self.argument, arguments)
+        operands += [self.argument(each.value) for each in node.keywords]
         return self.apply(node, Action.method(node.func.attr) if is_method else Action.call, operands, keywords, is_spread)
 
     # Assignments
 
+    def lasting(self, found):
+        return found and Lasting(found.inner_loop and self.loop_sites[found.inner_loop])
+
+    def assignment(self, node, variable, value, purpose):
+        flag = self.lasting(self.flags.get(node))
+        return self.add(Node.assign(Assignment(source(node), variable, value, purpose, node in self.refinements, flag)))
+
     def assign(self, node, name, value):
         variable = self.variable(name)
-        purpose = self.purposes.get(node, Purpose.keeps if variable.hops else Purpose.checks)
-        return self.add(Node.assign(Assignment(source(node), variable, value, purpose, node in self.refinements)))
+        return self.assignment(node, variable, value, self.purposes.get(node, Purpose.keeps if variable.hops else Purpose.checks))
+
+    def argument(self, node):
+        """A function that calls itself may pass on a flag. That's set in a copy of the parameter."""
+        if node not in self.flags:
+            return self.visit(node)
+        copy = self.new_temporary()
+        save = self.write(copy, self.read(self.variable(self.flags[node].variable), node), node)
+        return self.sequence(save, self.assignment(node, copy, self.visit(node), Purpose.checks))
 
     def set_item(self, target, owner, key, value):
         is_kept = self.purposes.get(target, Purpose.keeps) == Purpose.keeps
@@ -316,7 +334,7 @@ class Translator(ast.NodeVisitor):
         """The value goes by way of a variable that stands for the item, so that a loop can replace a reply in it."""
         holder = Variable(f"${ast.unparse(target)}", 0, False)
         purpose = Purpose.replaces if self.purposes.get(target) == Purpose.replaces else Purpose.checks
-        save = self.add(Node.assign(Assignment(source(target), holder, value, purpose, target in self.refinements)))
+        save = self.assignment(target, holder, value, purpose)
         owner, key = self.visit(target.value), self.visit(target.slice)
         return self.sequence(save, self.set_item(target, owner, key, self.read(holder, target)))
 
@@ -372,7 +390,7 @@ class Translator(ast.NodeVisitor):
     # Loops
 
     def loop(self, node, iteration, body):
-        return self.add(Node.repeat(Loop(next(self.numbers), source(node), iteration, body)))
+        return self.add(Node.repeat(Loop(self.loop_sites[node], source(node), iteration, body)))
 
     def each(self, node, items, target, body):
         item = self.new_temporary()

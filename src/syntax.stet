@@ -17,12 +17,17 @@ pub type Purpose =
   | keeps     // It's something to show for the round.
   | replaces  // It's a new value for a variable that the loop has tested.
 
+// A value that lasts into a later round of a loop that asks. If it's set in a loop inside that one,
+// it may mean nothing to the inner loop's own rounds.
+pub data Lasting { inner_loop: Int? }
+
 pub data Assignment {
   source: Source,
   target: Variable,
   value: NodeId,
   purpose: Purpose = :checks,
   is_refinement: Bool = false,  // as in `reply = reply.strip()`
+  flag: Lasting? = none,        // if the value can decide whether a later round leaves
 }
 
 pub data Application {

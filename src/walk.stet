@@ -317,6 +317,10 @@ fn Walker.assign(edit self, assignment: Assignment) -> Value {
   scope = @world.memory.outer_scope(@scope, assignment.target.hops)
   value = @run_for(Holder { scope, name }, assignment)
   if assignment.purpose is :keeps { @world.recent.note_change(scope) }
+  if assignment.flag is some(flag) and @world.memory.scope(scope).may_differ(name, value) {
+    @world.recent.note_flag(flag.inner_loop)
+  }
+
   if @world.memory.scope(scope).exposed.has(name) { @release([value], assignment.source) }
   @bind(scope, name, value)
   value
