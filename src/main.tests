@@ -293,3 +293,33 @@ test "a menu item that lets a later one leave isn't rejected" with scenarios {
     """
   expect_report(source, rows, report)
 }
+
+test "a round that asks several questions and starts over is rejected" with scenarios {
+  source = """
+    drives = []
+    while True:
+        size = input("Size (GB): ")
+        kind = input("Kind: ")
+        if not size.isdigit():
+            print("Size must be a number")
+            continue
+        drives.append((int(size), kind))
+        if input("Another drive? ") != "y":
+            break
+        print("Next drive")
+    print(drives)
+    """
+  rows = """
+    machine,size,kind,another_drive,size#2,kind#2,another_drive#2
+    A,500,ssd,y,250,hdd,n
+    B,5OO,ssd,y,250,hdd,n
+    C,500,ssd,y,25O,hdd,n
+    """
+  report = """
+    A: ready: 6 replies
+    B: rejected: after "ssd" for kind, the script asks again on line 3
+    C: rejected: after "hdd" for kind#2, the script asks again on line 3
+    1 of 3 machines ready
+    """
+  expect_report(source, rows, report)
+}
