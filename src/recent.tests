@@ -321,3 +321,122 @@ test "a variable that can't let a later round leave isn't something kept" {
   expect planned(script, "size=10 size#2=5") == "10, asked again"
   expect tree_of(script).contains("? size  ")
 }
+
+// Ways to <ask> for a size and a kind, and to <say> something and start over unless s is a number.
+const long_retry_loops: List<Text> = [
+  "while True:\n  <ask>\n  if s.isdigit(): break\n  <say>",
+  "while True:\n  print('Drive')\n  <ask>\n  try: int(s)\n  except ValueError:\n    <say>\n    continue\n  break",
+  "ok = False\nwhile not ok:\n  <ask>\n  if s.isdigit(): ok = True\n  else: <say>",
+  "s = ''\nwhile not s.isdigit():\n  <ask>\n  if not s.isdigit(): <say>",
+  "for n in range(3):\n  <ask>\n  if s.isdigit(): break\n  <say>\nelse: exit(1)",
+  "n = 0\nwhile n < 3:\n  n += 1\n  print('Try', n)\n  <ask>\n  if s.isdigit(): break\n  <say>",
+  "def f():\n  <ask>\n  if s.isdigit(): return s, k\n  <say>\n  return f()\ns, k = f()",
+  "<ask>\nwhile not s.isdigit():\n  <say>\n  <ask>",
+  "<ask>\nwhile True:\n  if s.isdigit(): break\n  <say>\n  <ask>",
+]
+
+const ways_to_ask: List<Text> = [
+  "s = input('Size'); k = input('Kind')",
+  "s, k = input('Size'), input('Kind')",
+  "s, k = ask_both()",
+  "s = text('Size'); k = text('Kind')",
+]
+
+const askers = """
+  def ask_both(): return input('Size'), input('Kind')
+  def text(prompt):
+      while not (reply := input(prompt)): print('Say something')
+      return reply
+  def warn(): print('Bad')
+
+  """
+
+const two_rounds = "kind=ssd size#2=2 kind#2=hdd size_2=2 kind_2=hdd"
+
+test "a round with several questions asks again wherever one with a single question would" {
+  (ask, say) = (ways_to_ask[each(0..ways_to_ask.size)], each("print('Bad', s)", "warn()"))
+  shape = long_retry_loops[each(0..long_retry_loops.size)].replace("<ask>", ask)
+  script = askers + shape.replace("<say>", say) + "\nprint(s, k)"
+  expect planned(script, "size=1 {two_rounds}") == "1 ssd."
+  expect planned(script, "size=x {two_rounds}") == "x ssd, asked again"
+  expect tree_of(script).contains("? size  ") and tree_of(script).contains("? kind  ")
+  expect tree_of(script).contains("ask again") and not tree_of(script).contains("_2")
+
+  // It has to print something after the last of them.
+  expect planned(askers + shape.replace("<say>", "pass"), "size=x {two_rounds}") == "x ssd 2 hdd."
+}
+
+// Ways to <ask> about drives until the size is 0, and to <keep> those with a good size.
+const long_gathering_loops: List<Text> = [
+  "while True:\n  <ask>\n  if s == '0': break\n  if not s.isdigit():\n    print('Bad')\n    continue\n  <keep>\n  print('Next')",
+  "while True:\n  <ask>\n  if s == '0': break\n  if s.isdigit(): <keep>\n  else: print('Bad')",
+  "def add(s, k):\n  if s.isdigit(): <keep>\n  return s.isdigit()\nwhile True:\n  <ask>\n  if s == '0': break\n  if not add(s, k): print('Bad')",
+  "<ask>\nwhile s != '0':\n  if s.isdigit(): <keep>\n  else: print('Bad')\n  <ask>",
+  "def f():\n  <ask>\n  if s == '0': return\n  if s.isdigit(): <keep>\n  else: print('Bad')\n  f()\nf()",
+  "for n in range(3):\n  <ask>\n  if s == '0': break\n  if s.isdigit(): <keep>\n  else: print('Bad')",
+]
+
+test "a loop with several questions can both gather and reject" {
+  (ask, keep) = (ways_to_ask[each(0..ways_to_ask.size)], each("drives.append(k)", "open(s, k)"))
+  shape = long_gathering_loops[each(0..long_gathering_loops.size)].replace("<ask>", ask)
+  script =
+    "{askers}drives = []\n{shape.replace("<keep>", keep)}\nfor s, k in drives: print(s, k)".replace(
+      "append(k)",
+      "append((s, k))",
+    )
+  later = "kind=a kind#2=b kind_2=b size#3=0 size_3=0 size_2#2=0 kind#3=c kind_3=c kind_2#2=c"
+  expect planned(script, "size=1 size#2=2 size_2=2 {later}") == "1 a 2 b 0 c."
+  expect planned(script, "size=x size#2=2 size_2=2 {later}") == "x a, asked again"
+  expect planned(script, "size=1 size#2=x size_2=x {later}") == "1 a x b, asked again"
+  expect tree_of(script).contains("ask again")
+}
+
+test "a round that keeps a reply goes on, though it prints something afterwards" {
+  item = each(
+    "name = input('Name')",
+    "name = input('Name').title()",
+    "text = input('Name')\n    if text: name = text",
+    "while True:\n      name = input('Name')\n      if name: break\n      print('Bad')",
+    "open('log', 'a').write(input('Name'))",
+    "if input('Name'): done = True",
+  )
+
+  leave = each("elif", "if")
+  script = "name = done = None\nwhile True:\n  c = input('Choice')\n  if c == '1':\n    {item}\n    print('Saved', name)\n  {leave} c == '2' and done != 0: break\nprint(name)"
+  expect planned(script, "choice=1 name=Al choice#2=2") == "1 Al 2."
+  if item.starts_with("while") {
+    expect planned(script, "choice=1 name= name#1#2=Al choice#2=2") == "1 , asked again"
+  }
+}
+
+test "a title isn't a complaint about the round before, even if it changes" {
+  script = "n = 0\nwhile True:\n  n += 1\n  print('Drive', n)\n  input('Size')\n  print('Thanks')\n  if input('More') != 'y': break"
+  expect planned(script, "size=1 more=y size#2=2 more#2=n") == "1 y 2 n."
+  expect not tree_of(script).contains("ask again")
+}
+
+test "the tree shows where a round with several questions starts over" {
+  script = """
+    drives = []
+    while True:
+        size = input('Size: ')
+        kind = input('Kind: ')
+        if not size.isdigit():
+            print('Size must be a number')
+            continue
+        drives.append((int(size), kind))
+        if input('Another? ') != 'y': break
+        print('Next drive')
+    """
+  expect tree_of(script) == """
+    repeat:  (line 2)
+      ? size#N  "Size: "  (line 3)
+      ? kind#N  "Kind: "  (line 4)
+      if not size.isdigit():  (line 5)
+        ask again
+      else:
+        ? another#N  "Another? "  (line 9)
+        if input('Another? ') != 'y':  (line 9)
+          leave the loop
+    """
+}

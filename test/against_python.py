@@ -49,6 +49,9 @@ RETRY_LOOPS = [
     "tries# = 0|while tries# < 3:|    r = input(ASK)|    if r in GOOD: break|    <idle>|    tries# += 1",
     "def ask#(prompt):|    <idle>|    r = input(prompt)|    if r in GOOD: return r|    <idle>|    return ask#(AGAIN)|r = ask#(ASK)",
     "def get#(): return ask#()|def ask#():|    r = input(ASK)|    if r in GOOD: return r|    <idle>|    return get#()|r = get#()",
+    "while True:|    <idle>|    r = input(ASK)|    input(ALSO)|    <work>|    if r in GOOD: break|    print('.')",
+    "for attempt in range(3):|    r = input(ASK)|    input(ALSO)|    if r in GOOD: break|    print('.')|else: sys.exit(1)",
+    "def ask#():|    r = input(ASK)|    input(ALSO)|    if r in GOOD: return r|    print('.')|    return ask#()|r = ask#()",
 ]
 
 # Ways to go round for as long as the reply is y, with something to show for it. Their prompts start with g.
@@ -95,6 +98,7 @@ class Generator:
         number = next(self.numbers)
         again = self.random.choice(["", "again "])
         loop = self.pick(loops).replace("#", str(number)).replace("ASK", f"'{kind}{number}: '")
+        loop = loop.replace("ALSO", f"'also {number}: '")
         return [*loop.replace("AGAIN", f"'{kind}{number}: {again}'").split("|"), f"{self.variable()} = r"]
 
     def variable(self):
@@ -169,7 +173,7 @@ class OutOfReplies(BaseException):
     pass
 
 
-Run = collections.namedtuple("Run", "prompts sites ending had_failure refused")
+Run = collections.namedtuple("Run", "prompts sites ending had_failure refused printed kept")
 Site = collections.namedtuple("Site", "line position")
 Shown = collections.namedtuple("Shown", "numbers wording line")
 
@@ -192,18 +196,25 @@ def agree(wordings, prompts):
 def really_run(code, replies, seed):
     chance, prompts, sites, probed, failures = random.Random(seed), [], [], [], []
     refused = set()  # the positions of the replies that the script wouldn't have
+    printed = set()  # the positions of those that it printed something after
+    kept = []  # what it had gathered at each question
 
     def ask(prompt):
         prompts.append(prompt)
         sites.append(site_of(sys._getframe(1)))
+        kept.append(eval("len(log), total", sys._getframe(1).f_globals))
         if len(prompts) > len(replies):
             raise OutOfReplies
         reply = replies[len(prompts) - 1]
         if prompt.startswith("r") and reply not in GOOD:
             refused.add(len(prompts) - 1)
+        if prompt.startswith("also") and len(prompts) - 2 in refused:  # It only says so after this one.
+            refused.remove(len(prompts) - 2)
+            refused.add(len(prompts) - 1)
         return reply
 
     def show(text):
+        printed.add(len(prompts) - 1)
         if text == "bad":
             refused.add(len(prompts) - 1)
 
@@ -231,7 +242,7 @@ def really_run(code, replies, seed):
     except (Exception, OutOfReplies):
         ending = "fails"
     return Run(prompts[:len(replies) + 1], sites[:len(replies) + 1], "asks" if len(prompts) > len(replies) else ending,
-               bool(failures), refused)
+               bool(failures), refused, printed, kept[:len(replies) + 1])
 
 
 def planner(*arguments, warnings=""):
@@ -318,8 +329,11 @@ def check_machine(code, has_probes, tree, positions, answers, route):
             assert run.ending == "asks", run
             earlier, later = run.prompts[-2:]
             varies = "…" in tree[columns[-1].partition("#")[0]].wording
-            assert later in (earlier, earlier + "again ") or varies and run.sites[-1] == run.sites[-2], run
-            assert run.refused or not prompts[-1].startswith(("r", "g")), "a good reply is rejected"
+            is_same = later in (earlier, earlier + "again ") or varies and run.sites[-1] == run.sites[-2]
+            moments = list(zip(run.sites, run.kept))
+            starts_over = moments[-1] in moments[:-2] and len(replies) - 1 in run.printed
+            assert is_same or starts_over, run
+            assert run.refused or not is_same or not prompts[-1].startswith(("r", "g")), "a good reply is rejected"
         elif status == "rejected":
             # Answers that fail are rejected even if a probe might have ended the script just before.
             assert run.ending == "fails" or has_probes and run.ending == "exits", run
