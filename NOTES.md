@@ -12,7 +12,7 @@
   So is one whose code may be 0 for all that the source tells, unless it's exiting from an error's handler.
 - **Is it a rejection when a loop goes round and does something else too?** A loop that logs a bad reply to a
   file or a logger, changes its prompt, or reads its count of tries afterwards looks just like one that asks about
-  the next drive. So does one that asks two questions before it checks the first. It's taken as gathering, so a
+  the next drive. It's taken as gathering, so a
   table that fills in `size#2` gets a file with the refused reply in it. If the loop really is about drives, that
   column is filled in anyway, and the script silently loses a drive. The tree shows such a loop by `#N` or `_2`.
 - **Is it always a rejection when a loop seems to do nothing?** A `for` over `range(2)` that prints "ok" for each
@@ -49,9 +49,11 @@
   other than a title or a parting word. So does a `while`'s counter, unless its test compares it with a reply.
 - A function that only calls itself with another fixed prompt, or a loop that only replaces the reply that it
   tested, is asking again too.
+- After several questions, what's printed at the top of every round isn't a complaint. A reply counts as kept if
+  it's left in a variable for later rounds or the code after the loop, unless the round goes on to check it.
 - A flag only counts as kept in a round that changes it, and not if all that it can decide is a failing exit.
-- If a loop keeps anything, writes a file, makes another call that reaches outside the script, changes its
-  prompt or asks several questions, going round isn't by itself a rejection. The tree shows `#N`, and the plan
+- If a loop keeps anything, writes a file, makes another call that reaches outside the script or changes its
+  prompt, going round isn't by itself a rejection. The tree shows `#N`, and the plan
   goes on to the next round's column.
 - An answer with a line break is rejected, and so are answers that leave the script running forever.
 - Answers that make the script fail are rejected, even if something unknowable might have ended it first.

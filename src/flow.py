@@ -1,7 +1,8 @@
 """The order in which one scope's statements and tests can run, as a graph."""
 import ast
+from typing import NamedTuple
 
-from scopes import FUNCTIONS, body_of, free_names
+from scopes import FUNCTIONS, body_of, free_names, local_names
 
 EXITS = {"exit", "quit", "sys.exit", "SystemExit"}
 
@@ -47,14 +48,24 @@ class Helpers:
         return found
 
 
+class Context(NamedTuple):
+    """Where a statement is."""
+    loops: tuple
+    on_break: object = None
+    on_raise: tuple = ()  # the handlers around it
+    on_error: tuple = ()  # those of them that an error is taken to reach, which are inside its loop
+    guards: tuple = ()  # the tests of the `if`s around it
+    later: tuple = ()  # the statements after it in its own branch of those
+
+
 class Step:
     """A statement with no block, a test, or a point that others lead to."""
 
-    def __init__(self, node, reads, loops, nexts):
-        self.node, self.reads, self.loops, self.nexts = node, reads, loops, list(nexts)
+    def __init__(self, node, reads, context, nexts):
+        self.node, self.reads, self.context, self.nexts = node, reads, context, list(nexts)
         self.stores = {ast.unparse(each): each for each in stores_in(node)} if node else {}
         self.asks = "input" in reads
-        self.on_error = []  # the handlers that it may go to
+        self.on_error = []
 
     def uses(self, variable):
         return variable in self.reads or variable.partition("[")[0] in self.reads
@@ -64,64 +75,61 @@ class Graph:
     """A function that calls itself is a loop too, whose head is its start."""
 
     def __init__(self, owner, helpers):
-        self.owner, self.helpers = owner, helpers
-        self.steps, self.loops = [], ()
-        self.end = self.add()
-        self.loops = (owner,)
-        self.heads = {owner: self.add()}
-        self.on_break = None
-        self.on_raise = self.on_error = []
-        self.heads[owner].nexts = [self.block(body_of(owner), self.add(nexts=[self.end]))]
+        self.owner, self.helpers, self.steps = owner, helpers, []
+        self.end = self.add(Context(()))
+        context = Context((owner,))
+        self.heads = {owner: self.add(context)}
+        self.heads[owner].nexts = [self.block(context, body_of(owner), self.add(context, nexts=[self.end]))]
 
-    def add(self, node=None, nexts=()):
-        self.steps.append(Step(node, self.helpers.expand(reads_in(node)) if node else set(), self.loops, nexts))
+    def outlives(self, variable):
+        """Whether other code can read it once this scope has ended."""
+        return isinstance(self.owner, FUNCTIONS) and variable not in local_names(self.owner)
+
+    def add(self, context, node=None, nexts=()):
+        self.steps.append(Step(node, self.helpers.expand(reads_in(node)) if node else set(), context, nexts))
         return self.steps[-1]
 
-    def block(self, statements, after):
+    def block(self, context, statements, after):
         for at, statement in reversed(list(enumerate(statements))):
-            after = self.statement(statement, after)
+            later = statements[at + 1:]
+            after = self.statement(context._replace(later=(*later, *context.later)), statement, after)
             # Of several assignments in a row, a failure isn't taken to skip the later ones.
-            if not (isinstance(statement, ast.Assign) and statements[at + 1:] and isinstance(statements[at + 1], ast.Assign)):
-                after.on_error = self.on_error
+            if not (later and isinstance(statement, ast.Assign) and isinstance(later[0], ast.Assign)):
+                after.on_error = list(context.on_error)
         return after
 
-    def test(self, node, then, otherwise):
+    def test(self, context, node, then, otherwise):
         match node:
             case ast.Constant(value):
-                return then if value else otherwise
+                return self.add(context, nexts=[then if value else otherwise])
             case ast.UnaryOp(ast.Not(), operand):
-                return self.test(operand, otherwise, then)
+                return self.test(context, operand, otherwise, then)
             case ast.BoolOp(op, values) if len(set(map(frozenset, map(reads_in, values)))) > 1:
-                rest = self.test(values[-1], then, otherwise)
+                rest = self.test(context, values[-1], then, otherwise)
                 for each in reversed(values[:-1]):
-                    rest = self.test(each, *((rest, otherwise) if isinstance(op, ast.And) else (then, rest)))
+                    rest = self.test(context, each, *((rest, otherwise) if isinstance(op, ast.And) else (then, rest)))
                 return rest
-        return self.add(node, [self.add(nexts=[each]) for each in (then, otherwise)])
+        return self.add(context, node, [self.add(context, nexts=[each]) for each in (then, otherwise)])
 
-    def loop(self, node, after):
-        ran_out = self.block(node.orelse, after)
-        outer = self.loops, self.on_break, self.on_error
-        self.loops, self.on_break, self.on_error = (*self.loops, node), after, []
-        head = self.heads[node] = self.add()
-        body = self.block(node.body, head)
+    def loop(self, outer, node, after):
+        ran_out = self.block(outer, node.orelse, after)
+        context = outer._replace(loops=(*outer.loops, node), on_break=after, on_error=(), later=())
+        head = self.heads[node] = self.add(context)
+        body = self.block(context, node.body, head)
         if isinstance(node, ast.While):
-            head.nexts = [self.test(node.test, body, ran_out)]
+            head.nexts = [self.test(context, node.test, body, ran_out)]
         else:
-            head.nexts = [self.add(node.target, [body]), ran_out]
-        self.loops, self.on_break, self.on_error = outer
-        return self.add(node.iter if isinstance(node, ast.For) else None, [head])
+            head.nexts = [self.add(context, node.target, [body]), ran_out]
+        return self.add(outer, node.iter if isinstance(node, ast.For) else None, [head])
 
-    def attempt(self, node, after):
-        after = self.block(node.finalbody, after)
-        handlers = [self.block(each.body, after) for each in node.handlers]
-        accepted, outer = self.block(node.orelse, after), (self.on_raise, self.on_error)
-        self.on_raise, self.on_error = self.on_raise + handlers, handlers
-        body = self.block(node.body, accepted)
-        self.on_raise, self.on_error = outer
-        return self.add(nexts=[body])
+    def attempt(self, context, node, after):
+        after = self.block(context, node.finalbody, after)
+        handlers = tuple(self.block(context, each.body, after) for each in node.handlers)
+        inside = context._replace(on_raise=context.on_raise + handlers, on_error=handlers, later=(*node.orelse, *context.later))
+        return self.add(context, nexts=[self.block(inside, node.body, self.block(context, node.orelse, after))])
 
-    def simple(self, node, after):
-        step = self.add(node, [after])
+    def simple(self, context, node, after):
+        step = self.add(context, node, [after])
         calls = [each for each in ast.walk(node) if isinstance(each, ast.Call)]
         if own := [each for each in calls if ast.unparse(each.func) == getattr(self.owner, "name", None)]:
             names = [each.arg for each in self.owner.args.args]
@@ -132,30 +140,31 @@ class Graph:
         elif any(map(is_exit, calls)):
             step.nexts = [self.end]
         elif "$exit" in step.reads:
-            step.nexts.append(self.add(nexts=[self.end]))
+            step.nexts.append(self.add(context, nexts=[self.end]))
         return step
 
-    def statement(self, node, after):
+    def statement(self, context, node, after):
         match node:
             case ast.If(test, body, orelse):
-                return self.test(test, self.block(body, after), self.block(orelse, after))
+                branch = context._replace(guards=(*context.guards, test), later=())
+                return self.test(context, test, self.block(branch, body, after), self.block(branch, orelse, after))
             case ast.While() | ast.For():
-                return self.loop(node, after)
+                return self.loop(context, node, after)
             case ast.Try():
-                return self.attempt(node, after)
+                return self.attempt(context, node, after)
             case ast.With(items, body):
-                return self.add(ast.Tuple(items), [self.block(body, after)])
+                return self.add(context, ast.Tuple(items), [self.block(context, body, after)])
             case ast.Break():
-                return self.add(nexts=[self.on_break])
+                return self.add(context, nexts=[context.on_break])
             case ast.Continue():
-                return self.add(nexts=[self.heads[self.loops[-1]]])
+                return self.add(context, nexts=[self.heads[context.loops[-1]]])
             case ast.Return():
-                return self.simple(node, self.end)
+                return self.simple(context, node, self.end)
             case ast.Raise() if not any(map(is_exit, ast.walk(node))):
-                return self.add(node, self.on_raise)
-            case ast.FunctionDef() | ast.ClassDef():
-                return self.add(nexts=[after])
-        return self.simple(node, after)
+                return self.add(context, node, context.on_raise)
+            case ast.FunctionDef() | ast.AsyncFunctionDef() | ast.ClassDef():
+                return self.add(context, nexts=[after])
+        return self.simple(context, node, after)
 
 
 def reached(starts, goes_on):

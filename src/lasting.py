@@ -4,8 +4,8 @@ from typing import NamedTuple
 
 import flow
 from flow import reached
-from retries import builds_on
-from scopes import FUNCTIONS
+from retries import builds_on, early_exits
+from scopes import FUNCTIONS, same_scope
 
 
 class Lasting(NamedTuple):
@@ -17,10 +17,13 @@ class Rounds:
     """The ways round one loop."""
 
     def __init__(self, graph, loop):
-        self.loop, self.heads, self.head = loop, graph.heads, graph.heads[loop]
-        self.inside = {step for step in graph.steps if loop in step.loops}
+        self.graph, self.loop, self.head = graph, loop, graph.heads[loop]
+        self.inside = {step for step in graph.steps if loop in step.context.loops}
         self.assigned = {variable for step in self.inside for variable in step.stores}
         self.openings = {step for step in reached([self.head], lambda step: [] if step.asks else self.nexts(step)) if step.asks}
+        self.replies = set()
+        while more := {variable for step in self.inside if self.is_from_reply(step) for variable in step.stores} - self.replies:
+            self.replies |= more
 
         # What decides whether a round leaves, by a jump or by setting something that does.
         self.outcomes = {step for step in self.inside - {self.head} if set(step.nexts) - self.inside}
@@ -67,9 +70,32 @@ class Rounds:
 
         return any(map(decides, self.deciders(variable)))
 
+    def is_from_reply(self, step):
+        return step.asks or any(map(step.uses, self.replies))
+
+    def is_yet_to_be_checked(self, store, variable):
+        """Whether the rest of the round can still find the reply, or one that came with it, to be bad."""
+        guards = {name for test in store.context.guards for name in flow.reads_in(test)}
+        rest = reached(store.nexts, lambda step: [] if step is self.head else self.nexts(step))
+        if any(len(step.nexts) == 2 and any(map(step.uses, self.replies - guards - {variable})) for step in rest):
+            return True
+
+        # Or a way out follows in its own block, so that it's only accepted by leaving.
+        later = set(same_scope(store.context.later))
+        tested = flow.reads_in(self.loop.test) if isinstance(self.loop, ast.While) else set()
+        return bool(later & set(early_exits(self.loop))) or any(step.node in later and tested & step.stores.keys() for step in rest)
+
+    def holds_reply(self, store, variable):
+        """Whether the value is from a reply, and is left for a later round, or the code after the loop, to use."""
+        if not self.is_from_reply(store):
+            return False
+        seen = self.carried(store, variable, lambda step: step.nexts + step.on_error)
+        is_used = any(step.uses(variable) for step in seen) or self.graph.end in seen and self.graph.outlives(variable)
+        return is_used and not self.is_yet_to_be_checked(store, variable)
+
     def lasting(self, store, variable):
-        inner = store.loops[store.loops.index(self.loop) + 1:]
-        goes_round = inner and self.heads[inner[0]] in reached(store.nexts, lambda step: step.nexts if inner[0] in step.loops else [])
+        inner = store.context.loops[store.context.loops.index(self.loop) + 1:]
+        goes_round = inner and self.graph.heads[inner[0]] in reached(store.nexts, lambda step: step.nexts if inner[0] in step.context.loops else [])
         return Lasting(variable, inner[0] if goes_round else None)
 
 
@@ -83,15 +109,22 @@ def is_afresh(step, target, loop):
     return not isinstance(target, ast.BinOp)
 
 
-def flags(tree):
-    """The targets, and the arguments of functions that call themselves, that set flags. The innermost loop decides."""
-    found, helpers = {}, flow.Helpers(tree)
+def find(tree):
+    """Returns the targets that set flags, and those that hold replies. The innermost loop decides.
+
+    An argument of a function that calls itself counts as a target.
+    """
+    flags, held, helpers = {}, {}, flow.Helpers(tree)
     for owner in [tree, *(each for each in ast.walk(tree) if isinstance(each, FUNCTIONS) and hasattr(each, "name"))]:
         graph = flow.Graph(owner, helpers)
         for loop, head in graph.heads.items():
-            if not any(head in step.nexts for step in graph.steps if loop in step.loops):
+            if not any(head in step.nexts for step in graph.steps if loop in step.context.loops):
                 continue
             rounds = Rounds(graph, loop)
-            found |= {target: rounds.lasting(step, variable) for step in rounds.inside for variable, target in step.stores.items()
-                      if is_afresh(step, target, loop) and rounds.is_flag(step, variable)}
-    return found
+            for step in rounds.inside if rounds.openings else []:
+                for variable, target in step.stores.items():
+                    if is_afresh(step, target, loop) and rounds.is_flag(step, variable):
+                        flags[target] = rounds.lasting(step, variable)
+                    if rounds.holds_reply(step, variable):
+                        held[target] = rounds.lasting(step, variable)
+    return flags, held

@@ -8,6 +8,9 @@ pub data Step { site: Int, function: Int?, round: Int }
 // Where a question is asked. A function's questions have a place for each call of it.
 pub data Place { steps: List<Step>, site: Int }
 
+// The sites that lead to something, whatever round it's in.
+pub fn sites(steps: [Step], last: Int) -> List<Int> { steps.map(step => step.site) + [last] }
+
 pub data Asking {
   place: Place,
   line: Int,
@@ -42,6 +45,8 @@ pub data Recursion { name: Text, steps: List<Step>, is_retry: Bool }
 pub type Entry =
   | question(Asking)
   | retry(Asking)  // the previous question, asked again
+  | printed(Place)  // This is only kept until the map knows whether it's a complaint.
+  | starts_over(is_certain: Bool)  // at the first of several questions, after a complaint
   | fork(Fork)
   | call(Call)
   | repeat(Loop)
@@ -54,7 +59,13 @@ pub fn Entry.children(self) -> List<Entry> {
     :fork(fork) => fork.then + fork.otherwise
     :call(call) => call.entries
     :repeat(repeat) => repeat.rounds.flat_map(round => round)
-    :question(_) | :retry(_) | :recursion(_) | :jump(_) | :unfollowable(_) => []
+    :question(_)
+      | :retry(_)
+      | :printed(_)
+      | :starts_over(_)
+      | :recursion(_)
+      | :jump(_)
+      | :unfollowable(_) => []
   }
 }
 

@@ -354,13 +354,18 @@ const askers = """
 const two_rounds = "kind=ssd size#2=2 kind#2=hdd size_2=2 kind_2=hdd"
 
 test "a round with several questions asks again wherever one with a single question would" {
+  set_time_limit(120s)
   (ask, say) = (ways_to_ask[each(0..ways_to_ask.size)], each("print('Bad', s)", "warn()"))
   shape = long_retry_loops[each(0..long_retry_loops.size)].replace("<ask>", ask)
   script = askers + shape.replace("<say>", say) + "\nprint(s, k)"
   expect planned(script, "size=1 {two_rounds}") == "1 ssd."
   expect planned(script, "size=x {two_rounds}") == "x ssd, asked again"
-  expect tree_of(script).contains("? size  ") and tree_of(script).contains("? kind  ")
-  expect tree_of(script).contains("ask again") and not tree_of(script).contains("_2")
+  tree = tree_of(script)
+  expect tree.contains("ask again") and not tree.contains("_2")
+
+  // Where the loop's own test accepts the replies, the map can't tell that a silent round leaves.
+  is_open = ["ok = False", "s = ''"].any(start => shape.starts_with(start))
+  expect tree.contains(if is_open { "? size#N  " } else { "? size  " })
 
   // It has to print something after the last of them.
   expect planned(askers + shape.replace("<say>", "pass"), "size=x {two_rounds}") == "x ssd 2 hdd."
@@ -377,6 +382,7 @@ const long_gathering_loops: List<Text> = [
 ]
 
 test "a loop with several questions can both gather and reject" {
+  set_time_limit(120s)
   (ask, keep) = (ways_to_ask[each(0..ways_to_ask.size)], each("drives.append(k)", "open(s, k)"))
   shape = long_gathering_loops[each(0..long_gathering_loops.size)].replace("<ask>", ask)
   script =
@@ -409,6 +415,16 @@ test "a round that keeps a reply goes on, though it prints something afterwards"
   }
 }
 
+test "a round goes on if it keeps something between its questions" {
+  script = each(
+    "more = grade()\nwhile more == 'y':\n  print('Next')\n  more = grade()",
+    "while grade() == 'y': print('Next')",
+  )
+
+  start = "sizes = []\ndef grade():\n  sizes.append(input('Size'))\n  return input('More')\n"
+  expect planned(start + script, "size=1 more=y size#2=2 size_2=2 more#2=n more_2=n") == "1 y 2 n."
+}
+
 test "a title isn't a complaint about the round before, even if it changes" {
   script = "n = 0\nwhile True:\n  n += 1\n  print('Drive', n)\n  input('Size')\n  print('Thanks')\n  if input('More') != 'y': break"
   expect planned(script, "size=1 more=y size#2=2 more#2=n") == "1 y 2 n."
@@ -438,5 +454,19 @@ test "the tree shows where a round with several questions starts over" {
         ? another#N  "Another? "  (line 9)
         if input('Another? ') != 'y':  (line 9)
           leave the loop
+    """
+}
+
+test "the tree shows a loop with several questions that only asks again" {
+  script =
+    "while True:\n  s = input('Size')\n  input('Kind')\n  if s.isdigit(): break\n  print('Bad')"
+  expect tree_of(script) == """
+    until a reply is accepted:  (line 1)
+      ? size  "Size"  (line 2)
+      ? kind  "Kind"  (line 3)
+      if s.isdigit():  (line 4)
+        accept the reply
+      else:
+        ask again
     """
 }

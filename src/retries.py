@@ -7,6 +7,7 @@ import ast
 import builtins
 import itertools
 
+import flow
 from scopes import DEFINITIONS, body_of, same_scope
 from stet import Purpose
 
@@ -150,9 +151,9 @@ def set_on_the_way_out(loop, test, inside):
     return set.intersection(*ways_out) if ways_out else set()
 
 
-def previous_statements(nodes):
+def statements_before_loops(nodes):
     blocks = [block for node in nodes for _, block in ast.iter_fields(node) if isinstance(block, list)]
-    return {after: before for block in blocks for before, after in zip(block, block[1:]) if isinstance(after, ast.stmt)}
+    return {each: block[:at] for block in blocks for at, each in enumerate(block) if isinstance(each, (ast.For, ast.While))}
 
 
 def is_counted_by_reply(counter, test, outside):
@@ -162,8 +163,21 @@ def is_counted_by_reply(counter, test, outside):
     return any(counter in names and names & replies for names in comparisons)
 
 
-def purposes_in_loop(loop, scope, first_tries):
-    """`first_tries` are the assignments just before the loop, which may hold the reply that it starts by testing."""
+def asking_at_end(statements):
+    """Those that may ask, of the assignments that the statements end with."""
+    last = list(itertools.takewhile(lambda each: isinstance(each, ast.Assign), reversed(statements)))
+    return [each for each in reversed(last) if may_ask(ast.walk(each))]
+
+
+def asked_again(loop, before):
+    """The statements that end the loop, if they ask for variables that were asked for just before it."""
+    again, first = (texts(target for target, _ in assignments(asking_at_end(each))) for each in (loop.body, before))
+    return asking_at_end(loop.body) if again <= first else []
+
+
+def purposes_in_loop(loop, scope, before):
+    """`before` are the statements that lead up to the loop. The last may hold the reply that it starts by testing."""
+    first_tries = list(assignments(before[-1:]))
     test = list(ast.walk(loop.test)) if isinstance(loop, ast.While) else []
     inside = test + list(same_scope(loop.body))
     if not may_ask(inside):
@@ -177,6 +191,7 @@ def purposes_in_loop(loop, scope, first_tries):
     set_afresh = texts(target for target, statement in stores
                        if not builds_on(target, statement) and not tracks_extreme(target, statement, inside))
     working = read_inside | set_on_the_way_out(loop, test, inside) | {"_"}
+    working |= texts(target for target, _ in assignments(asked_again(loop, before)))
     reply_can_end_it = early_exits(loop) or set_afresh & texts(reads(test))
     may_retry = isinstance(loop, ast.While) or may_count_tries(loop)
     for target, statement in stores:
@@ -203,10 +218,25 @@ def purposes(tree):
     found = {}
     for owner in [tree, *(each for each in ast.walk(tree) if isinstance(each, DEFINITIONS))]:
         scope = list(same_scope(body_of(owner)))
-        before = previous_statements([owner, *scope])
+        before = statements_before_loops([owner, *scope])
         for loop in scope:
             if isinstance(loop, (ast.For, ast.While)):
-                found.update(purposes_in_loop(loop, scope, list(assignments([before.get(loop)]))))
+                found.update(purposes_in_loop(loop, scope, before[loop]))
+    return found
+
+
+def primings(tree, purposes):
+    """Finds the loops whose only questions replace replies that they've tested.
+
+    The statement that starts on those replies, before the loop or in it, gives the loop and whether it's in it.
+    """
+    found, helpers = {}, flow.Helpers(tree)
+    for loop, before in statements_before_loops(ast.walk(tree)).items():
+        again = asked_again(loop, before)
+        others = [each for each in [getattr(loop, "test", ast.Pass()), *loop.body] if each not in again]
+        replaces = any(purposes.get(target) == Purpose.replaces for target, _ in assignments(again))
+        if replaces and "input" not in helpers.expand(set().union(*map(flow.reads_in, others))):
+            found |= {asking_at_end(before)[0]: (loop, False), again[0]: (loop, True)}
     return found
 
 

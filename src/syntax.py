@@ -12,7 +12,7 @@ import lasting
 import retries
 import scopes
 from stet import (Action, Application, Assignment, Attempt, BadScript, Branch, Effects, Function,
-                  Handler, Iteration, Lasting, Loop, Node, Parameters, Purpose, Script, Source, Unknown, Value,
+                  Handler, Iteration, Lasting, Loop, Node, Parameters, Priming, Purpose, Script, Source, Unknown, Value,
                   Variable)
 
 warnings.simplefilter("ignore")
@@ -92,7 +92,8 @@ class Scope(NamedTuple):
 class Translator(ast.NodeVisitor):
     def __init__(self, tree, silent_modules):
         self.purposes, self.refinements = retries.purposes(tree), retries.refinements(tree)
-        self.flags = lasting.flags(tree)
+        self.primings = retries.primings(tree, self.purposes)
+        self.flags, self.held = lasting.find(tree)
         self.loop_sites = collections.defaultdict(lambda: next(self.numbers))
         self.silent_modules = {*sys.stdlib_module_names, *silent_modules}
         self.module_names = scopes.bound_names(list(scopes.same_scope(tree.body)))
@@ -115,7 +116,10 @@ class Translator(ast.NodeVisitor):
 
     def statement(self, node):
         try:
-            return self.visit(node)
+            if node not in self.primings:
+                return self.visit(node)
+            (loop, is_again), statement = self.primings[node], self.visit(node)
+            return self.add(Node.asks_for_loop(Priming(self.loop_sites[loop], is_again, statement)))
         except Unsupported:
             return self.add(Node.unfollowable(source(node)))
 
@@ -185,10 +189,10 @@ class Translator(ast.NodeVisitor):
         """Gives True or False, so that `unknown and False` is known to be false."""
         if not isinstance(node, ast.BoolOp):
             return self.add(Node.truth(self.visit(node), source(node)))
-        result = self.test(node.values[-1])
-        for each in reversed(node.values[:-1]):
+        *tests, result = map(self.test, node.values)
+        for each, test in reversed(list(zip(node.values, tests))):
             sides = (result, self.literal(False)) if isinstance(node.op, ast.And) else (self.literal(True), result)
-            result = self.branch(each, self.test(each), *sides)
+            result = self.branch(each, test, *sides)
         return result
 
     def items(self, node, elements):
@@ -261,9 +265,9 @@ class Translator(ast.NodeVisitor):
         return self.operate(node, OPERATORS[type(node.op)], self.visit(node.left), self.visit(node.right))
 
     def visit_BoolOp(self, node):
-        result = self.visit(node.values[-1])
-        for each in reversed(node.values[:-1]):
-            save, saved = self.temporary(self.visit(each), each)
+        *values, result = map(self.visit, node.values)
+        for each, value in reversed(list(zip(node.values, values))):
+            save, saved = self.temporary(value, each)
             sides = (result, saved) if isinstance(node.op, ast.And) else (saved, result)
             result = self.branch(each, self.add(Node.truth(save, source(each))), *sides)
         return result
@@ -311,8 +315,8 @@ class Translator(ast.NodeVisitor):
         return found and Lasting(found.inner_loop and self.loop_sites[found.inner_loop])
 
     def assignment(self, node, variable, value, purpose):
-        flag = self.lasting(self.flags.get(node))
-        return self.add(Node.assign(Assignment(source(node), variable, value, purpose, node in self.refinements, flag)))
+        flag, held = self.lasting(self.flags.get(node)), self.lasting(self.held.get(node))
+        return self.add(Node.assign(Assignment(source(node), variable, value, purpose, node in self.refinements, flag, held)))
 
     def assign(self, node, name, value):
         variable = self.variable(name)
@@ -591,16 +595,17 @@ class Translator(ast.NodeVisitor):
         return self.branch(node.test, self.test(node.test), NOTHING, self.add(Node.raises(error, source(node))))
 
     def visit_With(self, node):
-        body = self.block(node.body)
-        for each in reversed(node.items):
-            manager = each.context_expr
+        def within(items):
+            if not items:
+                return self.block(node.body)
+            manager, target = items[0].context_expr, items[0].optional_vars
             if isinstance(manager, ast.Call) and ast.unparse(manager.func).endswith("suppress"):
                 classes = ast.copy_location(ast.Tuple(manager.args, ast.Load()), manager)
-                body = self.add(Node.attempt(Attempt(body, [self.handler(node, classes, NOTHING)], NOTHING)))
-            else:
-                entered = self.apply(manager, Action.method("__enter__"), [self.visit(manager)])
-                body = self.sequence(self.store(each.optional_vars, entered) if each.optional_vars else entered, body)
-        return body
+                return self.add(Node.attempt(Attempt(within(items[1:]), [self.handler(node, classes, NOTHING)], NOTHING)))
+            entered = self.apply(manager, Action.method("__enter__"), [self.visit(manager)])
+            return self.sequence(self.store(target, entered) if target else entered, within(items[1:]))
+
+        return within(node.items)
 
     # Other statements
 

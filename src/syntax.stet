@@ -28,10 +28,11 @@ pub data Assignment {
   purpose: Purpose = :checks,
   is_refinement: Bool = false,  // as in `reply = reply.strip()`
   flag: Lasting? = none,        // if the value can decide whether a later round leaves
+  held: Lasting? = none,        // if it's from a reply, and a later round leaves it to be used
 }
 
 pub data Application {
-  site: Int,  // tells it from every other place in the script
+  site: Int,  // tells it from every other place, and is greater for one that a round reaches later
   source: Source,
   action: Action,
   operands: List<NodeId>,
@@ -52,6 +53,10 @@ pub data Branch {
 // body.
 pub data Iteration { items: NodeId, variable: Text, may_count_tries: Bool }
 pub data Loop { site: Int, source: Source, iteration: Iteration?, body: NodeId }
+
+// The first of the statements that get the replies which a loop tests. They come just before the
+// loop, and again at its end.
+pub data Priming { loop_site: Int, is_again: Bool, statement: NodeId }
 
 pub data Handler { source: Source, opposite: Text, classes: NodeId, body: NodeId }
 pub data Attempt { body: NodeId, handlers: List<Handler>, otherwise: NodeId }
@@ -89,6 +94,7 @@ pub type Node =
   | truth(NodeId, Source)
   | branch(Branch)
   | repeat(Loop)
+  | asks_for_loop(Priming)
   | breaks(Source)
   | continues(Source)
   | attempt(Attempt)

@@ -1,5 +1,5 @@
 // Cuts an outline down to its questions and what decides whether they're asked.
-import ./outline { Call, Entry, Fork, Jump, Loop, any_within }
+import ./outline { Call, Entry, Fork, Jump, Loop, Recursion, any_within }
 
 // Whether there's a jump of this kind that leaves the entries, and not just a part of them.
 pub fn has_jump(entries: [Entry], jump: Jump) -> Bool {
@@ -41,7 +41,11 @@ fn nested(entries: [Entry]) -> List<Entry> {
 fn trimmed_call(call: Call, idle: [Jump]) -> List<Entry> {
   entries = trimmed(call.entries, idle.filter(jump => jump == :ends) + [:returns])
   matters = any_within(entries, entry => match entry {
-    :question(_) | :retry(_) | :unfollowable(_) | :jump(:raises | :ends | :crashes) => true
+    :question(_)
+      | :retry(_)
+      | :starts_over(_)
+      | :unfollowable(_)
+      | :jump(:raises | :ends | :crashes) => true
     :recursion(recursion) => recursion.name != call.name
     else => false
   })
@@ -79,6 +83,7 @@ fn trimmed_loop(repeat: Loop, idle: [Jump]) -> List<Entry> {
   matters = has_jump(entries, :returns) or any_within(entries, entry => {
     entry is :question(_)
       | :retry(_)
+      | :starts_over(_)
       | :unfollowable(_)
       | :recursion(_)
       | :jump(:raises | :ends | :crashes)
@@ -104,6 +109,15 @@ fn trimmed(entries: [Entry], idle: [Jump]) -> List<Entry> {
       }
       :call(call) => kept.append(trimmed_call(call, idle_here).reversed())
       :repeat(repeat) => kept.append(trimmed_loop(repeat, idle_here).reversed())
+      :starts_over(is_certain) => {
+        if is_certain and kept.last() is some(:jump(:continues)) { _ = kept.pop() }
+        if kept.last() is not some(
+          :starts_over(_) | :retry(_) | :recursion(Recursion { is_retry: true, .. })
+        ) {
+          kept.push(entry)
+        }
+      }
+      :printed(_) => panic("a finished map has none")
       :question(_) | :retry(_) | :recursion(_) | :unfollowable(_) => kept.push(entry)
     }
   }

@@ -44,12 +44,13 @@ fn Drawing.rounds(edit self, depth: Int, entries: [Entry], is_retry_loop: Bool) 
   @is_in_retry_loop = outer
 }
 
-// The question comes first where it can, so that the questions line up, and its rules go below it.
+// A single question comes first where it can, so that the questions line up, and its rules go below
+// it.
 fn Drawing.retry_loop(edit self, depth: Int, repeat: Loop) {
   limit: Text = if repeat.kind is :tries(count) { ", at most {count} times" } else { "" }
   title = "until a reply is accepted{limit}:  (line {repeat.source.line})"
   round = repeat.rounds[0]
-  first_rule = if round is [:question(_), ..] { 1 } else { 0 }
+  first_rule = if round is [:question(_), ..] and outline.askings(round).size == 1 { 1 } else { 0 }
   @entries(depth, round[..first_rule])
   @line(depth + first_rule, title)
   @rounds(depth + first_rule + 1, round[first_rule..], is_retry_loop: true)
@@ -92,6 +93,9 @@ fn Drawing.entries(edit self, depth: Int, entries: [Entry]) {
       :repeat(repeat) => @repeat(depth, repeat)
       :retry(asking) =>
         @line(depth, "ask again  {json.quote(asking.wording)}  (line {asking.line})")
+      :starts_over(is_certain) =>
+        @line(depth, if is_certain { "ask again" } else { "may ask again" })
+      :printed(_) => panic("a finished map has none")
       :recursion(recursion) if recursion.is_retry => @line(depth, "ask again")
       :recursion(recursion) => @line(depth, "go through {recursion.name}() again")
       :jump(:breaks) if @is_in_retry_loop => @line(depth, "accept the reply")

@@ -3,6 +3,7 @@
 // question. To plan for a machine, it gives that machine's replies, and stops at a question that's
 // only asked on some of the ways.
 import ./answers { Machine }
+import ./complaints { Verdicts }
 import ./library
 import ./memory { Memory, Scope, module_scope }
 import ./outline { Asking, Call, Doubt, Entry, Fork, LoopKind, Place, Recursion, Step }
@@ -12,7 +13,8 @@ import ./route { Ending, Obstacle, Plan, Question, Refusal, Route }
 import ./shell
 import ./shortcuts
 import ./syntax {
-  Application, Assignment, Attempt, Branch, Handler, Loop, NodeId, Parameters, Script, Variable,
+  Application, Assignment, Attempt, Branch, Handler, Loop, NodeId, Parameters, Priming, Script,
+  Variable,
 }
 import ./values { Action, Closure, Object, Operation, Python, Raised, Source, Unknown, Value }
 
@@ -22,9 +24,13 @@ part walk_exceptions, walk_functions, walk_loops, walk_operations, walk_question
 type World {
   memory: Memory = Memory {},
   recent: Recent = Recent {},
-  replies: Size = 0,            // how many it has certainly read
-  has_asked: Bool = false,      // whether every way here has met a question
-  mishap: Source? = none,       // something that has failed on one of the ways here
+  replies: Size = 0,        // how many it has certainly read
+  has_asked: Bool = false,  // whether every way here has met a question
+  mishap: Source? = none,   // something that has failed on one of the ways here
+
+  // If every way here has started a round over, no plan gets further in the loops that are older
+  // than this id.
+  refused_at: Int? = none,
   out_of_step: Source? = none,  // what makes the ways here read different numbers of replies
 }
 
@@ -33,6 +39,7 @@ fn World.join(edit self, other: World, origin: Source?) {
   @recent.join(other.recent)
   @out_of_step = @out_of_step else other.out_of_step
   @mishap = @mishap else other.mishap
+  if other.refused_at is none { @refused_at = none }
   @has_asked = @has_asked and other.has_asked
   if @replies != other.replies {
     @replies = min(@replies, other.replies)
@@ -74,7 +81,9 @@ type Walker {
   effort: Int = 0,
   questions_met: Int = 0,
   replacing: Holder? = none,  // the variable whose new value is being worked out
-  doubts: List<Doubt> = [],   // the conditions around the walk
+  restart: Int? = none,  // the next id, if the statement that's being walked starts a round over
+  verdicts: Verdicts = Verdicts {},
+  doubts: List<Doubt> = [],  // the conditions around the walk
   exits: List<Exit> = [],
   mishaps: List<Mishap>? = none,  // for the nearest `try`, if there is one
   handling: List<Caught> = [],
@@ -89,7 +98,10 @@ fn Walker.new(script: Script, questions: Questions, take planning: Planning?) ->
 
 fn map_with(script: Script, questions: Questions) -> List<Entry> {
   var walker = Walker(script, questions, none)
-  (walker.follow(script.body) catch Refusal(_) { panic("a map has no answers to refuse") }).entries
+  var leg = walker.follow(script.body) catch Refusal(_) { panic("a map has no answers to refuse") }
+  if edit leg.arrival is some(end) { walker.verdicts.note(edit end.world.recent, []) }
+  for edit exit in walker.exits { walker.verdicts.note(edit exit.arrival.world.recent, []) }
+  walker.verdicts.apply(leg.entries)
 }
 
 // The first walk finds the loops that ask several questions, which the second needs to know.
@@ -140,6 +152,7 @@ fn Walker.run(edit self, id: NodeId) -> Value {
     :truth(node, source) => @truth(@run(node), source)
     :branch(branch) => @branch(branch)
     :repeat(repeat) => @repeat(repeat)
+    :asks_for_loop(priming) => @ask_for_loop(priming)
     :breaks(source) => @jump(:loop_end, :nothing, source)
     :continues(source) => @jump(:next_round, :nothing, source)
     :attempt(attempt) => @attempt(attempt)
@@ -317,6 +330,7 @@ fn Walker.assign(edit self, assignment: Assignment) -> Value {
   scope = @world.memory.outer_scope(@scope, assignment.target.hops)
   value = @run_for(Holder { scope, name }, assignment)
   if assignment.purpose is :keeps { @world.recent.note_change(scope) }
+  if assignment.held is some(held) { @world.recent.note_held_reply(held.inner_loop) }
   if assignment.flag is some(flag) and @world.memory.scope(scope).may_differ(name, value) {
     @world.recent.note_flag(flag.inner_loop)
   }

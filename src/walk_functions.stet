@@ -11,6 +11,7 @@ type Frame {
   steps: List<Step>,
   questions_met: Int,  // before the call
   may_retry: Bool,  // false once the map has seen that a call of itself does more than ask again
+  opening: List<Int>? = none,  // the sites of its first question
   recursions: List<InnerCall> = [],  // the calls of itself that the map has met
 }
 
@@ -70,8 +71,9 @@ fn Walker.call_closure(
     steps = copy @frames[earlier].steps
     if @planning is none {
       edit frame = @frames[earlier]
-      is_retry =
-        frame.may_retry and @questions_met == frame.questions_met + 1 and not @world.recent.has_kept
+      is_retry = frame.may_retry
+        and (@questions_met == frame.questions_met + 1 and not @world.recent.has_kept
+          or frame.opening is some(sites) and @world.recent.would_start_over(sites))
       frame.recursions.push(InnerCall { world: @world, arguments, is_retry })
       @entries.push(:recursion(Recursion { name: function.name, steps, is_retry }))
       return :unknown(Unknown {})
@@ -141,7 +143,7 @@ fn Walker.map_call(
 
     wording = outline.askings(leg.entries).first()?.wording
     if passes == 1 { first_wording = wording }
-    earlier = copy start.memory
+    earlier = copy start
     earlier_arguments = copy arguments
     if leg.arrival is some(arrival) { start.join(arrival.world, none) }
     for exit in @exits[mark..] { start.join(exit.arrival.world, none) }
@@ -152,7 +154,9 @@ fn Walker.map_call(
       }
     }
 
-    if not start.memory.differs_from(earlier) and arguments == earlier_arguments {
+    if not start.memory.differs_from(earlier.memory)
+        and not start.recent.has_new_complaint(earlier.recent)
+        and arguments == earlier_arguments {
       retries_hold = inner_calls.all(call => {
         not call.is_retry
           or wording == first_wording

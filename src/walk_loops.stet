@@ -55,11 +55,21 @@ fn Walker.run_out(edit self, items: Items, source: Source) {
   _ = @compute(Operation { action: :operator("items"), operands: [items.iterable] }, source)
 }
 
-// Whether the first round, and any round, each ask one question in the same words.
-fn is_one_question(first: [Entry], general: [Entry]) -> Bool {
-  outline.askings(first) is [one]
-    and outline.askings(general) is [other]
-    and one.wording == other.wording
+// Whether a `while` can only go round by asking again. `first` is its first round.
+fn Walker.only_retries(edit self, repeat: Loop, first: [Entry], summary: Summary) -> Bool {
+  (askings, general) = (outline.askings(first), outline.askings(summary.entries))
+  if askings.is_empty() or askings.first()?.wording != general.first()?.wording { return false }
+
+  var world = summary.after_round else return false
+  if world.refused_at is none and (askings.size > 1 or general.size > 1) {
+    if not world.recent.earlier.any((sites, each) => sites.has(repeat.site) and each.is_certain) {
+      return false
+    }
+
+    world.recent.forget_latest()
+  }
+
+  @asks_again(world, walker => walker.round(repeat, 0, none))
 }
 
 fn only_asks_again(rounds: [List<Entry>]) -> Bool {
@@ -78,10 +88,11 @@ fn Walker.repeat(edit self, repeat: Loop) -> Value {
   }
 
   mark = @exits.size
+  id = @new_id()
   before = if @planning is none { copy @world } else { World {} }
   var rounds = List<List<Entry>>(), kind = LoopKind.unrolled
   var has_world = true
-  has_ended = @unroll(repeat, edit items, edit rounds) catch Diverted {} {
+  has_ended = @unroll(repeat, id, edit items, edit rounds) catch Diverted {} {
     has_world = false
     true
   }
@@ -93,12 +104,9 @@ fn Walker.repeat(edit self, repeat: Loop) -> Value {
       @exits.truncate(mark)
     }
 
-    summary = @summarize(repeat, items, mark)
-    is_retry = @planning is none
-      and items is none
-      and is_one_question(rounds.first() else [], summary.entries)
-      and summary.after_round is some(world)
-      and @asks_again(world, walker => walker.round(repeat, 0, none))
+    summary = @summarize(repeat, id, items, mark)
+    is_retry =
+      @planning is none and items is none and @only_retries(repeat, rounds.first() else [], summary)
     kind = if is_retry { :retries } else { :repeats(summary.origin) }
     rounds = [summary.entries]
     has_world = false
@@ -109,11 +117,17 @@ fn Walker.repeat(edit self, repeat: Loop) -> Value {
 
   steps = @steps + [Step { site: repeat.site, function: none, round: 0 }]
   @entries.push(:repeat(outline.Loop { source: repeat.source, steps, kind, rounds }))
+  @world.leave_loop(id)
+  for edit exit in @exits[mark..] { exit.arrival.world.leave_loop(id) }
   @land(
     mark,
     :loop_end,
     if has_world { Arrival { world: @take_world(), value: :nothing } } else { none },
   )
+}
+
+fn World.leave_loop(edit self, id: Int) {
+  if @refused_at is some(newer_id) and id < newer_id { @refused_at = none }
 }
 
 // Walks one round, as far as where the next would start.
@@ -139,11 +153,11 @@ fn Walker.round(edit self, repeat: Loop, number: Int, item: Value?) -> Leg {
 fn Walker.unroll(
   edit self,
   repeat: Loop,
+  id: Int,
   edit items: Items?,
   edit rounds: List<List<Entry>>,
 ) -> Bool {
   mark = @exits.size
-  id = @new_id()
   steps = @steps + [Step { site: repeat.site, function: none, round: 0 }]
   gathers = @planning is not none and @questions.gathers(steps)
   is_busy = @questions.is_busy_loop(repeat.site)
@@ -164,8 +178,10 @@ fn Walker.unroll(
 
     if @effort > max_effort { return false }
     match repeat.iteration {
-      some(iteration) => if gathers or is_busy or not iteration.may_count_tries {
+      some(iteration) => if gathers or not iteration.may_count_tries {
         @world.recent.note_change(id)
+      } else if is_busy and number > 1 {
+        @world.recent.forget_latest()
       }
       none => if gathers { @world.recent.needs_complaint = true }
     }
@@ -185,7 +201,7 @@ type Summary {
 }
 
 // Walks any number of rounds. Every way out of the loop is left among the exits.
-fn Walker.summarize(edit self, repeat: Loop, items: Items?, mark: Int) -> Summary {
+fn Walker.summarize(edit self, repeat: Loop, id: Int, items: Items?, mark: Int) -> Summary {
   var item: Value? = none, origin = origin_of(@exits[mark..])
   if items is some(source) {
     unknown = @world.memory.forget(@world.memory.parts(source.iterable) + [source.listed], none)
@@ -199,6 +215,7 @@ fn Walker.summarize(edit self, repeat: Loop, items: Items?, mark: Int) -> Summar
   loop {
     @exits.truncate(first_exit)
     @world = copy start
+    if items is not none { @world.recent.note_next_item(id) }
     leg = @round(repeat, 0, item)
     entries = leg.entries
     next = leg.arrival else break

@@ -72,11 +72,11 @@ fn Walker.call(edit self, operation: Operation, at: Application) -> Value {
         @ask(arguments.first() else :text(""), at)
       :asks => @throw(error("TypeError", "input() takes only a prompt"), at.source)
       :prints => {
-        @print(operation, at.source)
+        @print(operation, at)
         if name == "print" { :nothing } else { :unknown(Unknown { origin: at.source }) }
       }
       :harmless => {
-        if name == "os.system" and not @clears_screen(arguments) { @world.recent.has_kept = true }
+        if name == "os.system" and not @clears_screen(arguments) { @world.recent.note_work() }
 
         :unknown(Unknown { origin: at.source })
       }
@@ -155,7 +155,7 @@ fn Walker.compute(edit self, operation: Operation, source: Source) -> Value {
     match operation.operands[0] {
       :object(id) => @world.recent.note_change(id)
       :unknown(_) if operation.action is :method(_) | :operator("setitem") =>
-        @world.recent.has_kept = true
+        @world.recent.note_work()
       else => {}
     }
   }
@@ -243,7 +243,7 @@ fn Walker.call_outside(edit self, name: Str, arguments: [Value], source: Source)
 // A call of code that isn't walked through.
 fn Walker.call_unseen(edit self, values: [Value], source: Source) -> Value {
   @release(values, source)
-  @world.recent.has_kept = true
+  @world.recent.note_work()
   @may_fail(any_error, source, source)
   :unknown(Unknown { origin: source })
 }

@@ -19,14 +19,20 @@ fn Walker.wording(edit self, value: Value, source: Source) -> Text {
   }
 }
 
-fn Walker.print(edit self, call: Operation, source: Source) {
+fn Walker.print(edit self, call: Operation, at: Application) {
   if call.keyword("file") is some(file)
       and file is not :nothing | :named("sys.stdout" | "sys.stderr") {
-    @world.recent.has_kept = true
+    @world.recent.note_work()
     return
   }
 
-  @world.recent.note_print(Printed { line: source.line, text: printed_line(call) })
+  printed = Printed { line: at.source.line, text: printed_line(call) }
+  about = @world.recent.note_print(printed, outline.sites(@steps, at.site))
+  if @planning is not none or @steps.is_empty() { return }
+
+  place = Place { steps: @steps, site: at.site }
+  @entries.push(:printed(place))
+  if not about.is_empty() { @world.recent.complaints[place] = about }
 }
 
 // What a call prints, with … for each part that isn't a known text or a whole number.
@@ -50,13 +56,53 @@ fn Walker.uncertainty(self) -> Source? {
     else @exits.first()?.source
 }
 
+// If the question starts a round over, this gives the id from which things are newer than that
+// round.
+fn Walker.starts_over(self, question: Sighting) -> Int? {
+  if @restart is not none { return @restart }
+  recent = @world.recent
+  earlier = try recent.earlier.get(question.sites)
+  if earlier.wording != question.wording or not recent.would_start_over(question.sites) {
+    return none
+  }
+
+  earlier.first_newer_id
+}
+
+fn Walker.ask_for_loop(edit self, priming: Priming) -> Value {
+  if priming.is_again and @world.recent.has_only_complained(priming.loop_site) {
+    @restart = @next_id
+  }
+
+  if priming.is_again and @questions.is_busy_loop(priming.loop_site) {
+    @verdicts.note(edit @world.recent, [priming.loop_site])
+  }
+
+  @world.recent.primed[priming.loop_site] = @next_id
+  value = @run(priming.statement) catch Diverted {} {
+    @restart = none
+    fail Diverted {}
+  }
+
+  @restart = none
+  value
+}
+
 fn Walker.ask(edit self, prompt: Value, at: Application) -> Value {
   wording = @wording(prompt, at.source)
   place = Place { steps: @steps, site: at.site }
   asking = Asking { place, line: at.source.line, wording, heading: @world.recent.heading }
-  question = Sighting { sites: @steps.map(step => step.site) + [at.site], wording }
-  is_retry = @world.recent.is_retry(question, @replacing)
-  @world.recent = Recent { question, first_newer_id: @next_id, lead_in: @world.recent.printed }
+  question = Sighting { sites: outline.sites(@steps, at.site), wording }
+  @world.refused_at = @world.refused_at else @starts_over(question)
+  is_retry = @world.refused_at is not none or @world.recent.is_retry(question, @replacing)
+  is_same = @world.recent.earlier.get(question.sites)?.wording == wording
+  @verdicts.note(
+    edit @world.recent,
+    if is_same { question.sites } else { [] },
+    may_vary: wording.contains("…"),
+  )
+  if @world.refused_at is none { @world.recent.note_question(question, @next_id) }
+  for edit frame in @frames { frame.opening = frame.opening else question.sites }
   @questions_met += 1
   @world.has_asked = true
   if @planning is not none { return :text(@answer(asking, is_retry, at.source)) }
