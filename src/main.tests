@@ -323,3 +323,54 @@ test "a round that asks several questions and starts over is rejected" with scen
     """
   expect_report(source, rows, report)
 }
+
+test "a part keeps its column when another is taken out of the list" with scenarios {
+  source = """
+    parts = ["lid", "fan", "keyboard"]
+    if input("Has a lid? ") != "y":
+        parts.remove("lid")
+    for part in parts:
+        if input(f"Is the \{part} ok? ") != "y":
+            input(f"Describe the \{part} fault: ")
+    """
+  rows = """
+    machine,has_a_lid,is_the_lid_ok,is_the_fan_ok,is_the_keyboard_ok,describe_the_fan_fault
+    A,y,y,n,y,loud
+    B,n,,n,y,loud
+    C,n,y,y,n,loud
+    """
+  report = """
+    A: ready: 5 replies
+    B: ready: 4 replies
+    C: missing: no answer for describe_the_keyboard_fault ("Describe the keyboard fault: ", line 6)
+    2 of 3 machines ready
+    """
+  expect_report(source, rows, report)
+}
+
+test "parts that a reply picks have their own columns, and typed ones go by round" with scenarios {
+  source = """
+    PARTS = \{"dell": ["lid", "fan"], "hp": ["fan", "pen", "lid"]}
+    for part in PARTS[input("Make: ")]:
+        input(f"Is the \{part} ok? ")
+    for fault in input("Faults: ").split():
+        input(f"Cost of \{fault}: ")
+    """
+  rows = """
+    machine,make,is_the_lid_ok,is_the_fan_ok,is_the_pen_ok,faults,cost_of,cost_of#2
+    A,dell,y,n,,hinge port,5,9
+    B,hp,y,n,y,<enter>,,
+    C,dell,,,,<enter>,,
+    D,hp,,,,<enter>,,
+    E,hp,,y,y,<enter>,,
+    """
+  report = """
+    A: ready: 6 replies
+    B: ready: 5 replies
+    C: missing: no answer for is_the_lid_ok ("Is the lid ok? ", line 3)
+    D: missing: no answer for is_the_fan_ok ("Is the fan ok? ", line 3)
+    E: missing: no answer for is_the_lid_ok ("Is the lid ok? ", line 3)
+    2 of 5 machines ready
+    """
+  expect_report(source, rows, report)
+}
