@@ -138,3 +138,66 @@ test "a loop doesn't copy a whole list or dict to Python for each of its items" 
   expect planned("{start}for k in keys:\n  {body}", "a=1") == "1."
   expect items_sent() < 200 * 30
 }
+
+test "the tree shows each item's columns, named as if the list were fixed" {
+  script = """
+    parts = ['lid', 'fan', 'pen']
+    if input('Make: ') == 'hp': parts.remove('lid')
+    else: parts.remove('fan')
+    for part in parts:
+        if input(f'Is the \{part} ok? ') != 'y': input('Why? ')
+    """
+  expect tree_of(script) == """
+    ? make  "Make: "  (line 2)
+    for part in parts:  (line 4)
+      if it has 'lid':
+        ? is_the_lid_ok  "Is the lid ok? "  (line 5)
+        if input(f'Is the \{part} ok? ') != 'y':  (line 5, with part = 'lid')
+          ? why  "Why? "  (line 5)
+      if it has 'fan':
+        ? is_the_fan_ok  "Is the fan ok? "  (line 5)
+        if input(f'Is the \{part} ok? ') != 'y':  (line 5, with part = 'fan')
+          ? why_2  "Why? "  (line 5)
+      if it has 'pen':
+        ? is_the_pen_ok  "Is the pen ok? "  (line 5)
+        if input(f'Is the \{part} ok? ') != 'y':  (line 5, with part = 'pen')
+          ? why_3  "Why? "  (line 5)
+    """
+  answers = "is_the_lid_ok=L is_the_fan_ok=F is_the_pen_ok=P why=l why_2=f why_3=p"
+  expect planned(script, "make=hp {answers}") == "hp F f P p."
+  expect planned(script, "make=hp is_the_ok=y is_the_ok#2=y") == "hp, missing is_the_fan_ok"
+}
+
+test "an item that comes twice has two columns" {
+  twice = "ps = ['lid', 'ssd', 'ssd']\nif input('a') == 'n': del ps[0]\nfor p in ps: input(p)"
+  expect planned(twice, "a=n lid=L ssd=1 ssd_2=2") == "n 1 2."
+
+  picked = "ps = []\nwhile (c := input('c')) != 'q': ps.append('lid' if c == '1' else 'ssd')\nfor p in ps: input(p)"
+  expect planned(picked, "c=2 c#2=1 c#3=2 c#4=q lid=L ssd=1 ssd#2=2") == "2 1 2 q 1 L 2."
+  expect tree_of(picked).contains("? ssd#N  ")
+}
+
+test "a question that depends on the order of the items is there for each of them" {
+  script = "ps = ['a', 'b']\nif input('r') == 'y': ps.reverse()\nseen = False\nfor p in ps:\n  if seen: input(p)\n  seen = True"
+  expect planned(script, "r=y a=A b=B") == "y A."
+  expect planned(script, "r=n a=A b=B") == "n B."
+}
+
+test "a reply can decide which functions a loop calls" {
+  script = "def f(): input('a')\ndef g(): input('b')\nfs = [f, g]\nif input('r') == 'y': fs.remove(f)\nfor h in fs: h()"
+  expect planned(script, "r=n a=A b=B") == "n A B."
+}
+
+test "items go by round if one is typed in, or if the list changes during its loop" {
+  (before, during) = each(
+    ("ps.append(r)", "pass"),
+    ("ps[1:] += r.split()", "pass"),
+    ("(ps if r else []).append(r)", "pass"),
+    ("ps = ps + ['y'] * len(r)", "pass"),
+    ("pass", "if p == 'b': ps.append('c')"),
+    ("ps.append('c')", "if p == 'c': ps.remove(p)"),
+  )
+
+  script = "ps, r = ['a', 'b'], input('r')\nif r == 'y': del ps[0]\n{before}\nfor p in ps:\n  input(f'Cost \{p}')\n  {during}"
+  expect planned(script, "r=y cost=1 cost#2=2 cost_b=B cost_c=C") == "y 1 2."
+}
