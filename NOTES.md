@@ -23,8 +23,8 @@
   which the script fails. Stopping would also stop at every other call that's handed a reply.
 - **Should a function have one set of columns?** Each call has its own, so if both sides of an `if` go on to the
   same function, its questions get `_2`. Fourteen such steps in a row make 16,000 columns.
-- **Should a list that replies change have a column for each item?** In `for part in parts`, the columns go by
-  round. So if an earlier reply took the lid out of the list, the first column answers for the next part.
+- **Should a loop over positions have columns for each item?** In `for i in range(len(parts))` the loop's items are
+  numbers, so its columns go by round, even if its prompt has `parts[i]` and replies have changed the list.
 
 ## Rules that must always hold
 1. A reply file has exactly the replies that the script would ask for, in that order.
@@ -34,11 +34,16 @@
 5. The script is never run, and neither it nor the table is ever changed.
 6. A plan only uses columns that the tree shows. Where the tree says that the script asks again, the reply
    is rejected.
+7. A column that's named after an item only ever answers for that item.
 
 ## Other rules
 - A question's name is the words of its prompt, without hints in brackets or parts that vary. If that
   leaves nothing, it's the line printed before it that ends in `?` or `:`, if every way there prints the
   same one, or else `line_N`.
+- In a loop with columns for each item, the tree has the items in the order in which they're written. The number
+  from `enumerate` varies, so it's not in a name. An item that a loop can add again has `#N` for each time that it
+  comes. A dict's items go by their keys. An item that's partly typed in makes the loop go by round, and so do more
+  than 2,000 items, or 20,000 rounds of such loops in all.
 - Questions that would share a name get `_2`, `_3` and so on, in the tree's order. So editing the script
   can renumber them.
 - A reply is rejected if the script comes straight back to the same question, having only tested the

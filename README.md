@@ -45,6 +45,9 @@ table is wrong, or a file can't be read or written.
   For an empty reply, write `<enter>`.
 - A question that the tree shows as `size#N` can come up many times. Its columns are `size`, `size#2` and
   so on, by the round of its loop. In two loops, `size#2#3` is the third inner round of the second outer one.
+- If a loop's possible items are all written in the script, and replies only decide which of them come or in
+  what order, each has its own columns, such as `is_the_fan_ok`. The columns go by round if an item is typed
+  in, if the list changes during its own loop, or if the loop is over positions, as in `range(len(parts))`.
 
 ## What it can follow
 It follows `input()` through conditions, loops, functions, comprehensions and exceptions, and works out

@@ -1,6 +1,7 @@
 // The script's variables and objects at one point of a walk. Where two ways through the script
 // meet, their memories are joined, and whatever they disagree on becomes unknown.
-import ./values { Object, Source, Unknown, Value }
+import ./stocks { Stock }
+import ./values { Object, Operation, Source, Unknown, Value }
 
 // Scopes and objects are numbered together, in the order that they're made.
 pub const module_scope = 0
@@ -20,7 +21,15 @@ pub fn Scope.may_differ(self, name: Str, value: Value) -> Bool {
   value is :unknown(_) or @maybe_unset.has(name) or @variables.get(name) != value
 }
 
-pub data Memory { scopes: Map<Int, Scope> = Map(), objects: Map<Int, Frozen<Object>> = Map() }
+pub data Memory {
+  scopes: Map<Int, Scope> = Map(),
+  objects: Map<Int, Frozen<Object>> = Map(),
+
+  // What each unknown object may hold, for as long as every change to it is seen. The objects in
+  // a stock, or among an unknown value's options, are unknown too.
+  stocks: Map<Int, Frozen<Stock>> = Map(),
+  max_listed: Int = 0,  // the most items in a stock, or options for a value
+}
 
 fn contents(object: Object) -> List<Value> {
   match object {
@@ -92,43 +101,162 @@ pub fn Memory.objects_in(self, found: Reachable) -> Map<Int, Object> {
   Map.of(found.objects.keys(), id => (id, copy @object(id)))
 }
 
+pub fn Memory.stock(self, id: Int) -> Stock? {
+  stocks.of_object(@object(id)) else copy (try @stocks.get(id)).value
+}
+
+// What a value may hold directly, by the stocks.
+pub fn Memory.possible_parts(self, value: Value) -> List<Value> {
+  match value {
+    :object(id) if @stocks.get(id) is some(stock) => stock.items + stock.values
+    :unknown(unknown) => unknown.options.flat_map(option => @possible_parts(option))
+    else => @parts(value)
+  }
+}
+
 // Returns an unknown value that stands for any of `values`. A change made through it could be a
-// change to any object that they lead to, so those objects become unknown too.
-pub fn Memory.forget(edit self, values: [Value], origin: Source?) -> Unknown {
+// change to any object that they lead to, so those objects become unknown too. They keep their
+// stocks.
+pub fn Memory.blur(edit self, values: [Value], origin: Source?) -> Unknown {
   found = @reach(values)
   unknown = Unknown { ..found.summary, origin: found.summary.origin else origin }
-  for id in found.objects { @objects[id] = Frozen.of(:unknown(unknown)) }
+  for id in found.objects {
+    if stocks.of_object(@object(id)) is some(stock) and stock.items.size <= @max_listed {
+      @stocks[id] = Frozen.of(stock)
+    }
+
+    @objects[id] = Frozen.of(:unknown(unknown))
+  }
+
   unknown
+}
+
+// For values that may be changed unseen, along with all that they may hold.
+pub fn Memory.drop_stocks(edit self, values: [Value]) {
+  var waiting = copy values
+  while not @stocks.is_empty() and waiting.pop() is some(value) {
+    if value is :unknown(unknown) {
+      waiting.extend(unknown.options)
+    } else {
+      waiting.append(@possible_parts(value))
+    }
+
+    if value is :object(id) { _ = @stocks.swap_remove(id) }
+  }
+}
+
+pub fn Memory.forget(edit self, values: [Value], origin: Source?) -> Unknown {
+  unknown = @blur(values, origin)
+  @drop_stocks(values)
+  unknown
+}
+
+// The options of a value that's one of these, which have been blurred.
+pub fn Memory.options_among(edit self, values: [Value]) -> List<Value> {
+  listed = values.filter_map(value => value.options())
+  found = Set.of(listed.flat_map(options => options))
+  if listed.size == values.size and found.size <= @max_listed { return found.keys() }
+
+  @drop_stocks(values)
+  []
+}
+
+fn is_plain(value: Value) -> Bool {
+  match value {
+    :tuple(items) => items.all(item => is_plain(item))
+    :nothing | :bool(_) | :integer(_) | :float(_) | :text(_) | :closure(_) | :named(_) => true
+    :object(_) | :made(_) | :iterator(_) | :unknown(_) => false
+  }
 }
 
 // Returns a value that stands for both. `origin` is what decides between them.
 pub fn Memory.either(edit self, take first: Value, second: Value, origin: Source?) -> Value {
   if first == second { return first }
 
-  if first is :tuple(firsts) and second is :tuple(seconds) and firsts.size == seconds.size {
+  // A tuple that the replies choose is kept whole, since it may be a loop's list or one of its
+  // items.
+  is_choice = origin is none
+    and [first, second].all(
+      each => each.options() is some(options) and options.all(option => is_plain(option))
+    )
+  if not is_choice
+      and @by_position(first) is :tuple(firsts)
+      and @by_position(second) is :tuple(seconds)
+      and firsts.size == seconds.size {
     return :tuple(List.filled_by(firsts.size, at => @either(firsts[at], seconds[at], origin)))
   }
 
   is_failure = first.is_failure() and second.is_failure()
-  options = joined_options(first, second) else []
-  :unknown(Unknown { ..@forget([first, second], origin), is_failure, options })
+  unknown = @blur([first, second], origin)
+  :unknown(Unknown { ..unknown, is_failure, options: @options_among([first, second]) })
 }
 
-fn joined_options(first: Value, second: Value) -> List<Value>? {
-  Set.of(try first.options() + try second.options()).keys()
+// If a value is one of several tuples of the same size, this gives a tuple of what each may have.
+pub fn Memory.by_position(edit self, value: Value) -> Value {
+  :unknown(unknown) = value else return value
+  [:tuple(first), ..] = unknown.options else return value
+  rows = unknown.options.filter_map(
+    option => if option is :tuple(items) and items.size == first.size { copy items } else { none }
+  )
+  if rows.size < unknown.options.size { return value }
+
+  :tuple(List.filled_by(first.size, at => {
+    column = Set.of(rows.map(row => row[at])).keys()
+    if column is [same] { return same }
+    is_failure = column.all(each => each.is_failure())
+    blurred = @blur(column, unknown.origin)
+    :unknown(Unknown { ..blurred, is_failure, options: @options_among(column) })
+  }))
+}
+
+// A stock that stands for both. If they only differ in their order, it has the first one's.
+pub fn Memory.either_stock(edit self, first: Stock, second: Stock, origin: Source?) -> Stock? {
+  var both = try first.either(second)
+  if both.items.size > @max_listed { return none }
+  if both.kind is not :dict { return both }
+
+  firsts =
+    Map.of(List.filled_by(first.items.size, at => at), at => (first.items[at], first.values[at]))
+  seconds =
+    Map.of(List.filled_by(second.items.size, at => at), at => (second.items[at], second.values[at]))
+  both.values = both.items.map(key => {
+    if not firsts.has(key) { return seconds[key] }
+    @either(firsts[key], seconds.get(key) else firsts[key], origin)
+  })
+
+  both
 }
 
 fn Memory.join_objects(edit self, other: Memory, origin: Source?) {
-  var disputed = List<Int>()
+  var disputed = List<Int>(), restocked = List<(Int, Stock?)>()
   for id, object in other.objects {
-    if @objects.get_or_insert(id, object) != object { disputed.push(id) }
+    if not @objects.has(id) and other.stocks.get(id) is some(stock) { @stocks[id] = stock }
+    is_disputed = @objects.get_or_insert(id, object) != object
+    if is_disputed { disputed.push(id) }
+    if is_disputed or object.value is :unknown(_) and @stocks.get(id) != other.stocks.get(id) {
+      restocked.push((id, @stock(id)))
+    }
   }
 
   for id in disputed {
     var values = other.parts(:object(id))
     values.extend([:object(id), :unknown(other.reach([:object(id)]).summary)])
-    _ = @forget(values, origin)
+    _ = @blur(values, origin)
   }
+
+  // The other way is an `else`, which is the likelier to have left the order as it was written.
+  var lost = List<Value>()
+  for (id, mine) in restocked {
+    if mine is some(first)
+        and other.stock(id) is some(second)
+        and @either_stock(second, first, origin) is some(both) {
+      @stocks[id] = Frozen.of(both)
+    } else {
+      lost.append([Value.object(id)] + other.possible_parts(:object(id)))
+    }
+  }
+
+  @drop_stocks(lost)
 }
 
 fn Memory.join_scope(edit self, id: Int, theirs: Scope, origin: Source?) {
@@ -151,11 +279,91 @@ fn Memory.join_scope(edit self, id: Int, theirs: Scope, origin: Source?) {
   }
 }
 
-// Whether joining has changed anything that an earlier memory had. What's been added since can only
-// be reached through such a change.
-pub fn Memory.differs_from(self, earlier: Memory) -> Bool {
-  earlier.objects.any((id, object) => @objects.get(id) != object)
-    or earlier.scopes.any((id, scope) => @scope(id) != scope)
+// A list that's new since the earlier memory, or has grown, may grow again in each round of a loop.
+pub fn Memory.note_repeats(edit self, earlier: Memory) {
+  for id, edit stock in @stocks {
+    if stock.kind is not :list or stock.may_repeat { continue }
+    if not earlier.objects.has(id)
+        or earlier.stock(id) is some(before) and before.items.size < stock.items.size {
+      stock.edit_value(each => { each.may_repeat = true })
+    }
+  }
+}
+
+const max_look_depth = 4
+
+// What a value may be, without the ids of its objects, since each round of a loop makes new ones.
+pub fn Memory.look(self, value: Value, depth: Int = 0) -> Value {
+  if depth > max_look_depth { return :nothing }
+  match value {
+    :tuple(items) => :tuple(items.map(item => @look(item, depth + 1)))
+    :made(operation) | :iterator(operation) => :made(Operation {
+      ..operation,
+      operands: operation.operands.map(each => @look(each, depth + 1)),
+    })
+    :unknown(unknown) => :unknown(Unknown {
+      ..unknown,
+      options: Set.of(unknown.options.map(each => @look(each, depth))).keys(),
+    })
+    :object(id) => {
+      stock = @stock(id) else return :named("?")
+      parts = (stock.items + stock.values).map(part => @look(part, depth + 1))
+      :tuple(if stock.may_repeat { Set.of(parts).keys() } else { parts })
+    }
+    else => value
+  }
+}
+
+// One pass of a walk over a loop's rounds. Objects from `loop_id` on were made in the loop.
+pub data Pass { earlier: read Memory, loop_id: Int, number: Int }
+
+// Stocks and options only name columns, so a loop doesn't wait for ever for them to settle.
+const max_stock_passes = 8
+
+// Whether a value stands for no more than it did before the pass.
+pub fn Memory.is_like(self, value: Value, was: Value, pass: Pass) -> Bool {
+  match (value, was) {
+    _ if value == was => true
+    (:tuple(items), :tuple(others)) => items.size == others.size
+      and List.filled_by(items.size, at => at).all(at => @is_like(items[at], others[at], pass))
+    (:unknown(now), :unknown(before)) if pass.number > max_stock_passes => Unknown {
+      ..now,
+      options: [],
+    } == Unknown { ..before, options: [] }
+    (:unknown(_), :unknown(_)) => @look(value) == pass.earlier.look(was)
+    else => false
+  }
+}
+
+fn Memory.has_stock_like(self, id: Int, was: Frozen<Stock>, pass: Pass) -> Bool {
+  // Each pass makes more objects, which only matter to the values that may be them.
+  if id >= pass.loop_id or pass.number > max_stock_passes { return true }
+
+  stock = @stocks.get(id) else return false
+  stock == was
+    or (stock.is_exact, stock.may_repeat) == (was.is_exact, was.may_repeat)
+      and @look(:object(id)) is :tuple(parts)
+      and pass.earlier.look(:object(id)) is :tuple(others)
+      and parts.size == others.size
+      and Set.of(parts) == Set.of(others)
+}
+
+fn Memory.has_scope_like(self, id: Int, was: Scope, pass: Pass) -> Bool {
+  scope = @scope(id)
+  scope == was
+    or (scope.maybe_unset, scope.exposed, scope.volatile)
+        == (was.maybe_unset, was.exposed, was.volatile)
+      and scope.variables.all(
+        (name, value) => was.variables.get(name) is some(before) and @is_like(value, before, pass)
+      )
+}
+
+// Whether a pass has changed anything that the memory had before it. What's been added since can
+// only be reached through such a change.
+pub fn Memory.has_changed_in(self, pass: Pass) -> Bool {
+  pass.earlier.objects.any((id, object) => @objects.get(id) != object)
+    or pass.earlier.scopes.any((id, scope) => not @has_scope_like(id, scope, pass))
+    or pass.earlier.stocks.any((id, stock) => not @has_stock_like(id, stock, pass))
 }
 
 // Afterwards this memory holds for both ways. `origin` is what decides between them.

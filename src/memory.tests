@@ -1,5 +1,5 @@
 fn memory(variables: [(Text, Value)], objects: [Object] = []) -> Memory {
-  var result = Memory {}
+  var result = Memory { max_listed: 9 }
   result.scopes[module_scope] = Scope { parent: none, variables: Map.of_pairs(variables) }
   for at, object in objects { result.objects[at + 1] = Frozen.of(object) }
   result

@@ -1,5 +1,5 @@
 // What a walk through the whole script finds, in the script's order.
-import ./values { Source }
+import ./values { Source, Value }
 
 // A round of a loop, or else a call of a function, whose rounds are the calls that it makes of
 // itself. Rounds count from 1, and 0 stands for any of them.
@@ -31,10 +31,19 @@ pub data Fork { doubt: Doubt, then: List<Entry>, otherwise: List<Entry> }
 pub type Jump = returns | breaks | continues | raises | ends | crashes
 pub data Call { name: Text, entries: List<Entry> }
 
+// The items that a loop may get, where the script has them all and the replies pick among them.
+pub data ItemList {
+  labels: List<Value>,  // An item is here as many times as it may come, unless it may repeat.
+  titles: List<Text>,   // how the tree shows each
+  path: List<Int>,      // as in a Stock
+  may_repeat: Bool,
+}
+
 pub type LoopKind =
-  | unrolled                  // The source tells its rounds, and each has questions of its own.
-  | tries(Int)                // It's unrolled, but each round after the first only asks again.
-  | retries                   // It asks again after a bad reply, any number of times.
+  | unrolled  // The source tells its rounds, and each has questions of its own.
+  | tries(Int)  // It's unrolled, but each round after the first only asks again.
+  | retries  // It asks again after a bad reply, any number of times.
+  | by_item(ItemList, origin: Source?)  // It has a round for each item, wherever that comes.
   | repeats(origin: Source?)  // One round stands for them all.
 
 pub data Loop { source: Source, steps: List<Step>, kind: LoopKind, rounds: List<List<Entry>> }

@@ -1,7 +1,7 @@
 // Gives each of the script's questions a name of its own.
 import ./headings { Label }
 import ./names
-import ./outline { Asking, Entry, Loop, Place, Step, askings }
+import ./outline { Asking, Entry, ItemList, Loop, Place, Step, askings }
 
 pub type Questions {
   names: Map<Place, Text> = Map(),
@@ -11,6 +11,7 @@ pub type Questions {
   // The loops and calls that can have any number of rounds, and whether those are only retries.
   repeating: Map<List<Step>, Bool> = Map(),
   busy_loops: Set<Int> = Set(),  // the sites of those with more than one question in a round
+  item_lists: Map<List<Step>, ItemList> = Map(),  // for the loops that have columns for each item
 }
   // No two questions have the same name, so one's answer can't be given to the other.
   claim every place, name in @names {
@@ -55,8 +56,30 @@ fn Questions.add_repeating(edit self, steps: [Step], is_retry: Bool) {
   only_retries = only_retries and is_retry
 }
 
+// The times that one item comes are rounds of their own, inside that item's.
+fn Questions.add_item_list(edit self, steps: [Step], list: ItemList) {
+  @item_lists[@any_round(steps)] = list
+  if not list.may_repeat { return }
+
+  last = steps.size - 1
+  for number in 1..=list.labels.size {
+    @add_repeating(steps[..last] + [Step { ..steps[last], round: number }, steps[last]], false)
+  }
+}
+
+// The items of the loop that's the last of these steps, if each has columns of its own.
+pub fn Questions.item_list(self, steps: [Step]) -> read ItemList? {
+  @item_lists.get(@any_round(steps))
+}
+
 fn Questions.add_loop(edit self, repeat: Loop) {
-  if repeat.kind is not :unrolled { @add_repeating(repeat.steps, repeat.kind is not :repeats(_)) }
+  match repeat.kind {
+    :unrolled => {}
+    :tries(_) | :retries => @add_repeating(repeat.steps, true)
+    :repeats(_) => @add_repeating(repeat.steps, false)
+    :by_item(list, _) => @add_item_list(repeat.steps, list)
+  }
+
   if repeat.rounds.any(round => askings(round).size > 1) {
     @busy_loops.add(repeat.steps[repeat.steps.size - 1].site)
   }

@@ -102,6 +102,7 @@ test "clearing the screen isn't work, however the script chooses the command" {
     "if <windows>: os.system('cls')\n  else: os.system(<other>)",
     "os.system('cls' if <windows> else <other>)",
     "command = <other>\n  if <windows>: command = 'cls'\n  os.system(command)",
+    "subprocess.call(['cls'] if <windows> else [<other>], shell=True)",
     "subprocess.call(['cls' if <windows> else <other>], shell=True)",
   )
 

@@ -59,8 +59,21 @@ fn Drawing.retry_loop(edit self, depth: Int, repeat: Loop) {
 fn Drawing.repeat(edit self, depth: Int, repeat: Loop) {
   // A `while` has its test among its entries.
   title = if repeat.source.text.starts_with("while ") { "repeat" } else { repeat.source.text }
-  origin = if repeat.kind is :repeats(found) { found } else { none }
+  origin = if repeat.kind is :repeats(found) | :by_item(_, found) { found } else { none }
   @line(depth, "{title}:  (line {repeat.source.line}){unknowable(origin)}")
+  if repeat.kind is :by_item(list, _) {
+    for at, round in repeat.rounds {
+      if round.is_empty() { continue }
+      @line(
+        depth + 1,
+        "{if list.may_repeat { "each time" } else { "if" }} it has {list.titles[at]}:",
+      )
+      @rounds(depth + 2, round, is_retry_loop: false)
+    }
+
+    return
+  }
+
   shows_rounds = repeat.rounds.size > 1 and repeat.rounds.any(round => has_jump(round, :continues))
   for at, round in repeat.rounds {
     if shows_rounds { @line(depth + 1, "round {at + 1}:") }

@@ -52,13 +52,13 @@ pub fn Value.is_failure(self) -> Bool {
   }
 }
 
-// The values that this may be, if they can be listed.
+// The values that this may be, if they can be listed. Numbers aren't, since a count has no end.
 pub fn Value.options(self) -> List<Value>? {
   match self {
     :unknown(unknown) if not unknown.options.is_empty() => unknown.options
     :unknown(Unknown { wording: some(text), .. }) => [:unknown(Unknown { wording: text })]
-    :text(_) => [self]
-    else => none
+    :unknown(_) | :bool(_) | :integer(_) | :float(_) => none
+    else => [self]
   }
 }
 

@@ -5,20 +5,27 @@
 import ./answers { Machine }
 import ./complaints { Verdicts }
 import ./library
-import ./memory { Memory, Scope, module_scope }
-import ./outline { Asking, Call, Doubt, Entry, Fork, LoopKind, Place, Recursion, Step }
+import ./memory { Memory, Pass, Scope, module_scope }
+import ./outline { Asking, Call, Doubt, Entry, Fork, ItemList, LoopKind, Place, Recursion, Step }
 import ./questions { Questions }
 import ./recent { Holder, Printed, Recent, Sighting }
 import ./route { Ending, Obstacle, Plan, Question, Refusal, Route }
 import ./shell
 import ./shortcuts
+import ./stocks { Stock }
 import ./syntax {
   Application, Assignment, Attempt, Branch, Handler, Loop, NodeId, Parameters, Priming, Script,
   Variable,
 }
 import ./values { Action, Closure, Object, Operation, Python, Raised, Source, Unknown, Value }
 
-part walk_exceptions, walk_functions, walk_loops, walk_operations, walk_questions
+part walk_exceptions
+part walk_functions
+part walk_items
+part walk_loops
+part walk_operations
+part walk_questions
+part walk_stocks
 
 // The script's state on one way through it.
 type World {
@@ -45,6 +52,11 @@ fn World.join(edit self, other: World, origin: Source?) {
     @replies = min(@replies, other.replies)
     @out_of_step = @out_of_step else origin else @mishap else panic("only a mishap skips a reply")
   }
+}
+
+fn World.differs_from(self, earlier: World, loop_id: Int, number: Int) -> Bool {
+  @memory.has_changed_in(Pass { earlier: earlier.memory, loop_id, number })
+    or @recent.differs_from(earlier.recent)
 }
 
 type Arrival { world: World, value: Value }
@@ -88,10 +100,26 @@ type Walker {
   mishaps: List<Mishap>? = none,  // for the nearest `try`, if there is one
   handling: List<Caught> = [],
   entries: List<Entry> = [],
+  first_contents: Map<Int, Frozen<Object>> = Map(),  // what each object was made with
+  changes: Map<Int, Int> = Map(),  // how often the items of each unknown object have been changed
+
+  // For the loops that the map walks item by item.
+  item_depth: Int = 0,
+  item_rounds: Int = 0,
+  is_later_pass: Bool = false,
 }
 
+// A map lists what a value may be to name a loop's columns. A plan only needs it for command lines.
+const max_mapped_items = 2_000
+const max_command_words = 8
+
 fn Walker.new(script: Script, questions: Questions, take planning: Planning?) -> Walker {
-  var world = World {}
+  var world = World {
+    memory: Memory {
+      max_listed: if planning is none { max_mapped_items } else { max_command_words },
+    },
+  }
+
   world.memory.scopes[module_scope] = Scope { parent: none }
   Walker { script, questions, planning, world }
 }

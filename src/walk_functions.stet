@@ -134,6 +134,7 @@ fn Walker.map_call(
   take arguments: Map<Text, Value>,
 ) -> Leg {
   mark = @exits.size
+  id = @next_id
   var passes = 0, may_retry = true, first_wording: Text? = none
   loop {
     var start = copy @world
@@ -154,9 +155,13 @@ fn Walker.map_call(
       }
     }
 
-    if not start.memory.differs_from(earlier.memory)
+    start.memory.note_repeats(earlier.memory)
+    pass = Pass { earlier: earlier.memory, loop_id: id, number: passes }
+    if not start.memory.has_changed_in(pass)
         and not start.recent.has_new_complaint(earlier.recent)
-        and arguments == earlier_arguments {
+        and arguments.all(
+          (name, value) => start.memory.is_like(value, earlier_arguments[name], pass)
+        ) {
       retries_hold = inner_calls.all(call => {
         not call.is_retry
           or wording == first_wording

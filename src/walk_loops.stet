@@ -92,12 +92,22 @@ fn Walker.repeat(edit self, repeat: Loop) -> Value {
   before = if @planning is none { copy @world } else { World {} }
   var rounds = List<List<Entry>>(), kind = LoopKind.unrolled
   var has_world = true
-  has_ended = @unroll(repeat, id, edit items, edit rounds) catch Diverted {} {
-    has_world = false
-    true
+  by_item = if @planning is none and items is some(source) {
+    @map_by_item(repeat, id, source)
+  } else {
+    none
   }
 
-  if not has_ended {
+  has_ended = by_item is not none
+    or (@unroll(repeat, id, edit items, edit rounds) catch Diverted {} {
+      has_world = false
+      true
+    })
+
+  if take by_item is some((found, item_rounds)) {
+    kind = found
+    rounds = item_rounds
+  } else if not has_ended {
     // In the map, a question has the same name in every round, so the first ones are walked again.
     if @planning is none {
       @world = before
@@ -160,6 +170,9 @@ fn Walker.unroll(
   mark = @exits.size
   steps = @steps + [Step { site: repeat.site, function: none, round: 0 }]
   gathers = @planning is not none and @questions.gathers(steps)
+  questions = @questions
+  item_list = if @planning is none { none } else { questions.item_list(steps) }
+  var seen = Map<Value, Int>()
   is_busy = @questions.is_busy_loop(repeat.site)
   limit = if @planning is none and items is none { max_mapped_while_rounds } else { max_rounds }
   for number in 1..=limit {
@@ -186,7 +199,12 @@ fn Walker.unroll(
       none => if gathers { @world.recent.needs_complaint = true }
     }
 
-    leg = @round(repeat, number, item)
+    leg = if item_list is some(list) and item is some(value) {
+      @plan_item(repeat, id, list, value, edit seen)
+    } else {
+      @round(repeat, number, item)
+    }
+
     rounds.push(leg.entries)
     @world = (leg.arrival else fail Diverted {}).world
   }
@@ -205,6 +223,7 @@ fn Walker.summarize(edit self, repeat: Loop, id: Int, items: Items?, mark: Int) 
   var item: Value? = none, origin = origin_of(@exits[mark..])
   if items is some(source) {
     unknown = @world.memory.forget(@world.memory.parts(source.iterable) + [source.listed], none)
+    @world.memory.drop_stocks(@world.memory.possible_parts(source.iterable))
     origin = origin else unknown.origin
     item = :unknown(unknown)
   }
@@ -222,10 +241,8 @@ fn Walker.summarize(edit self, repeat: Loop, id: Int, items: Items?, mark: Int) 
     after_round = next.world
     earlier = copy start
     start.join(next.world, origin else origin_of(@exits[first_exit..]))
-    if not start.memory.differs_from(earlier.memory)
-        and not start.recent.differs_from(earlier.recent) {
-      break
-    }
+    start.memory.note_repeats(earlier.memory)
+    if not start.differs_from(earlier, id, passes + 1) { break }
 
     passes += 1
     if passes == max_passes {

@@ -201,3 +201,14 @@ test "items go by round if one is typed in, or if the list changes during its lo
   script = "ps, r = ['a', 'b'], input('r')\nif r == 'y': del ps[0]\n{before}\nfor p in ps:\n  input(f'Cost \{p}')\n  {during}"
   expect planned(script, "r=y cost=1 cost#2=2 cost_b=B cost_c=C") == "y 1 2."
 }
+
+test "a loop settles though each round makes a new list, or turns one round" {
+  change = each(
+    "ps = ps[1:] + ['pen']",
+    "d['x'].reverse(); d['x'] = d['x'][1:]",
+    "ps = ['fan']; ps.append(ps[0])",
+  )
+  script = "ps = ['lid', 'fan']\nd = dict(x=ps)\nwhile input('a') == 'y':\n  ps.append('ssd')\n  {change}\nfor p in ps: input(p)"
+  expect not tree_of(script).contains("can't follow")
+  expect planned(script, "a=n lid=L fan=F") == "n L F."
+}

@@ -51,6 +51,8 @@ fn Walker.attribute(edit self, name: Str, operation: Operation, source: Source) 
 fn Walker.call_method(edit self, name: Str, operation: Operation, at: Application) -> Value {
   arguments = operation.operands[1..]
   match @world.memory.resolve(operation.operands[0]) {
+    :unknown(_) if @planning is none and @pool(operation.operands[0]) is not none =>
+      @compute(operation, at.source)
     :named(owner) => {
       function = @named("{owner}.{name}", at.source)
       @call(Operation { ..operation, action: :call, operands: [function] + arguments }, at)
@@ -112,11 +114,18 @@ fn Walker.takes_reply(self, name: Str, call: Operation) -> Bool {
     else return false
   uses_shell =
     library.always_uses_shell(name) or call.keyword("shell") is some(flag) and flag != :bool(false)
-  words = if command is :object(_) | :tuple(_) { @world.memory.parts(command) } else { [command] }
-  [first, ..] = words else return false
-  if uses_shell and wordings(first).any(line => shell.line_reads(line)) { return true }
+  choices(command).any(choice => {
+    words = @command_words(choice)
+    uses_shell
+        and words.first() is some(line)
+        and wordings(line).any(each => shell.line_reads(each))
+      or shell.program_reads(words.map(word => wordings(word).join("\n")))
+  })
+}
 
-  shell.program_reads(words.map(word => wordings(word).join("\n")))
+// A command is either one line or a list of words.
+fn Walker.command_words(self, command: Value) -> List<Value> {
+  if command is :object(_) | :tuple(_) { @world.memory.possible_parts(command) } else { [command] }
 }
 
 // What's known of each text that a value may be.
@@ -129,15 +138,11 @@ fn wordings(value: Value) -> List<Text> {
 
 // Whether a program's command line only clears the screen.
 fn Walker.clears_screen(self, arguments: [Value]) -> Bool {
-  line = arguments.first() else return false
-  command = if line is :object(_) | :tuple(_) and @world.memory.parts(line) is [only] {
-    only
-  } else {
-    line
-  }
-
-  command.options() is some(options)
-    and options.all(option => option is :text(text) and library.clears_screen(text))
+  command = arguments.first() else return false
+  choices(command).all(choice => {
+    @command_words(choice) is [line]
+      and choices(line).all(each => each is :text(text) and library.clears_screen(text))
+  })
 }
 
 // Whether this puts something in, or takes it out of, a list, a set or a dict.
@@ -151,6 +156,16 @@ fn is_keeping(action: Action) -> Bool {
 
 // Has Python work the operation out, as far as its operands are known.
 fn Walker.compute(edit self, operation: Operation, source: Source) -> Value {
+  if operation.action is :operator("getitem" | "items" | "mod" | "truth" | "unpack")
+      and operation.operands.any(
+        each => each is :unknown(unknown) and unknown.options is [:tuple(_), ..]
+      ) {
+    operands = operation.operands.map(each => @world.memory.by_position(each))
+    if operands != operation.operands {
+      return @compute(Operation { action: copy operation.action, operands }, source)
+    }
+  }
+
   if is_keeping(operation.action) {
     match operation.operands[0] {
       :object(id) => @world.recent.note_change(id)
@@ -167,6 +182,7 @@ fn Walker.compute(edit self, operation: Operation, source: Source) -> Value {
     :known(value, objects) => {
       for id, object in objects {
         @world.memory.objects[id] = Frozen.of(object)
+        if not @first_contents.has(id) { @first_contents[id] = @world.memory.objects[id] }
         @next_id = max(@next_id, id + 1)
       }
 
@@ -176,7 +192,8 @@ fn Walker.compute(edit self, operation: Operation, source: Source) -> Value {
     }
     :raised(raised) => @throw(raised, source)
     :exits(code, message) => @exit_with(code, message, source)
-    :unknown(wording) => :unknown(Unknown { ..@unknown_result(operation, source), wording })
+    :unknown(wording) => @fixed_result(operation)
+      else :unknown(Unknown { ..@unknown_result(operation, source), wording })
     :outside => {
       :named(name) = operation.operands[0] else panic("only a named function is outside")
       @call_outside(name.cut_last('.').1 else name, operation.operands[1..], source)
@@ -206,7 +223,15 @@ fn Walker.unknown_result(edit self, operation: Operation, source: Source) -> Unk
     @release(operands[1..].flat_map(operand => functions_in(operand)), source)
   }
 
-  unknown = @world.memory.forget(shared, origin)
+  var unknown = @world.memory.blur(shared, origin)
+  if @restock(operation) is some(results) {
+    unknown.options = @world.memory.options_among(results)
+  } else if not shared.is_empty() {
+    @world.memory.drop_stocks(
+      shared + operands.flat_map(operand => @world.memory.possible_parts(operand))
+    )
+  }
+
   match operation.action {
     :operator(name) if library.only_inspects(name) => {}
     :operator("unpack" | "items" | "good_items") | :call | :method(_) =>

@@ -23,6 +23,7 @@ WAYS = [
     "os.system(LINE)", "os.popen(LINE).read()", "subprocess.call(LINE, shell=True)", "run(args=LINE, shell=True)",
     "subprocess.Popen(LINE, shell=True).wait()", "subprocess.check_output(['/bin/sh', '-c', LINE])",
     "subprocess.getoutput(LINE)", "line = LINE; os.system(line)", "os.system(f'echo {os.getpid()}; ' + LINE)",
+    "subprocess.call(['sh', '-c', LINE] if os.getpid() else ['true'])",
     "os.system(LINE if os.getpid() else 'true')", "os.getpid() and os.system(LINE)", "(lambda: os.system(LINE))()",
     "list(os.system(LINE) for _ in 'a')", "[*(os.system(LINE) for _ in 'a')]", "input('first'); os.system(LINE)",
 ]
