@@ -212,3 +212,13 @@ test "a loop settles though each round makes a new list, or turns one round" {
   expect not tree_of(script).contains("can't follow")
   expect planned(script, "a=n lid=L fan=F") == "n L F."
 }
+
+test "an item that takes another's place doesn't get its reply" {
+  answers = "fan=n lid=L hinge=H"
+  backward = "ps = ['lid', 'fan']\nfor p in reversed(ps):\n  if input(p) == 'n': ps[0] = 'hinge'"
+  expect planned(backward, answers) == "n, unknowable for p in reversed(ps)"
+  expect planned(backward, "fan=y lid=L") == "y L."
+
+  filtered = "ps = ['', 'fan', 'lid']\nfor p in filter(None, ps):\n  if input(f'Is \{p} ok') == 'n': ps[0] = 'hinge'"
+  expect planned(filtered, "is_ok=n is_ok#2=L is_ok#3=x") == "n L."
+}
