@@ -66,7 +66,8 @@
   `print`, `logging`, `time.sleep`, `platform.system` and `os.system` are assumed never to fail.
 - A `with` is assumed to let errors through, unless it's `contextlib.suppress`.
 - A script that only ends on Ctrl-C or at the end of its input can't be planned, since it always asks for more.
-- A loop over `reversed()` or `filter()` of a list is assumed not to change the items that it has yet to reach.
+- If a loop over `reversed()` changes the items that it has yet to reach, the rest of its items are unknowable. So
+  they are if it changes a list under a `filter()` that's inside another iterator, other than by adding to its end.
 - A set's order is unknowable. So is a value of over 100,000 items, and what a loop works out past 10,000
   rounds, or a script past 100,000 rounds and calls in all or 100 calls deep.
 - A heading may be the prompt itself, unless that's another question's name. Failing both, it may differ from

@@ -153,7 +153,7 @@ OPERATORS = {
     "dict": lambda *items: dict(zip(items[::2], items[1::2])),
     "items": tuple,
     "good_items": good_items,
-    "iterate": iter,
+    "iterate": lambda items, *_sources: iter(items),
     "unpack": unpack,
     "raise": throw,
     "exception_class": exception_class,

@@ -22,6 +22,7 @@ import ./values { Action, Closure, Object, Operation, Python, Raised, Source, Un
 part walk_exceptions
 part walk_functions
 part walk_items
+part walk_iterators
 part walk_loops
 part walk_operations
 part walk_questions

@@ -75,17 +75,6 @@ fn Walker.possible_items(self, items: Items) -> (ItemList, List<Value>)? {
   (ItemList { labels, titles, path: pool.path, may_repeat: pool.may_repeat }, values)
 }
 
-// The objects whose items a loop goes through.
-fn sources(iterable: Value) -> List<Int> {
-  match iterable {
-    :object(id) => [id]
-    :unknown(unknown) => unknown.options.flat_map(option => sources(option))
-    :made(operation) | :iterator(operation) =>
-      operation.operands.flat_map(operand => sources(operand))
-    else => []
-  }
-}
-
 // Maps a round for each item that may come. If the loop has to go by round, this returns none and
 // leaves the walk as it was.
 fn Walker.map_by_item(

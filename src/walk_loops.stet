@@ -11,50 +11,6 @@ const max_mapped_while_rounds = 100
 // Each pass makes something more unknown, so a few are enough unless the loop makes new functions.
 const max_passes = 50
 
-// What a `for` goes through. Its items are listed again if the loop changes what they come from.
-type Items {
-  iterable: Value,
-  listed: Value = :nothing,  // as far as the first that can't be worked out
-  listed_from: Map<Int, Frozen<Object>>? = none,
-  dict_sizes: List<Int> = [],
-}
-
-// The sizes of the dicts whose keys or items a value gives.
-fn dict_sizes(iterable: Value, memory: Memory) -> List<Int> {
-  match iterable {
-    :object(id) if memory.object(id) is :dict(keys, _) => [keys.size]
-    :made(operation) | :iterator(operation) =>
-      operation.operands.flat_map(operand => dict_sizes(operand, memory))
-    else => []
-  }
-}
-
-fn Walker.list_items(edit self, edit items: Items, source: Source) {
-  if items.listed_from is some(earlier)
-      and earlier.all((id, object) => @world.memory.objects[id] == object) {
-    return
-  }
-
-  ids = @world.memory.reach([items.iterable]).objects.keys()
-  objects = Map.of(ids, id => (id, @world.memory.objects[id]))
-  sizes = dict_sizes(items.iterable, @world.memory)
-  if sizes.size == items.dict_sizes.size and sizes != items.dict_sizes {
-    @throw(error("RuntimeError", "dictionary changed size during iteration"), source)
-  }
-
-  items.listed =
-    @compute(Operation { action: :operator("good_items"), operands: [items.iterable] }, source)
-  items.listed_from = objects
-  items.dict_sizes = sizes
-}
-
-// If an iterator's next item can't be worked out, its error is only raised once the loop gets
-// there.
-fn Walker.run_out(edit self, items: Items, source: Source) {
-  if items.iterable is not :iterator(_) { return }
-  _ = @compute(Operation { action: :operator("items"), operands: [items.iterable] }, source)
-}
-
 // Whether a `while` can only go round by asking again. `first` is its first round.
 fn Walker.only_retries(edit self, repeat: Loop, first: [Entry], summary: Summary) -> Bool {
   (askings, general) = (outline.askings(first), outline.askings(summary.entries))
@@ -81,11 +37,7 @@ fn only_asks_again(rounds: [List<Entry>]) -> Bool {
 
 fn Walker.repeat(edit self, repeat: Loop) -> Value {
   var items: Items? = none
-  if repeat.iteration is some(iteration) {
-    var found = Items { iterable: @run(iteration.items) }
-    @list_items(edit found, repeat.source)
-    items = found
-  }
+  if repeat.iteration is some(iteration) { items = @items_of(@run(iteration.items), repeat.source) }
 
   mark = @exits.size
   id = @new_id()
@@ -178,12 +130,10 @@ fn Walker.unroll(
   for number in 1..=limit {
     var item: Value? = none
     if edit items is some(source) {
-      @list_items(edit source, repeat.source)
-      :tuple(values) = source.listed else return false
-      if values.size > limit { return false }
-      item = values.get(number - 1) else {
-        @run_out(source, repeat.source)
-        return true
+      match @next_item(edit source, repeat.source) {
+        :item(value) => item = value
+        :ran_out => return true
+        :unknown => return false
       }
     } else if @exits.size > mark {
       return false
@@ -222,7 +172,12 @@ type Summary {
 fn Walker.summarize(edit self, repeat: Loop, id: Int, items: Items?, mark: Int) -> Summary {
   var item: Value? = none, origin = origin_of(@exits[mark..])
   if items is some(source) {
-    unknown = @world.memory.forget(@world.memory.parts(source.iterable) + [source.listed], none)
+    unknown = @world.memory.forget(
+      @world.memory.parts(source.iterable)
+        + [source.listed]
+        + source.watched.flat_map(each => @world.memory.parts(:object(each.id))),
+      none,
+    )
     @world.memory.drop_stocks(@world.memory.possible_parts(source.iterable))
     origin = origin else unknown.origin
     item = :unknown(unknown)

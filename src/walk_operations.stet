@@ -188,7 +188,7 @@ fn Walker.compute(edit self, operation: Operation, source: Source) -> Value {
 
       // map() and filter() call their function later, when nobody is looking.
       if value is :iterator(_) { @release(found.summary.callables, source) }
-      value
+      with_sources(value, operation)
     }
     :raised(raised) => @throw(raised, source)
     :exits(code, message) => @exit_with(code, message, source)
