@@ -173,3 +173,14 @@ test "a handler whose class isn't known may catch anything" {
     start + "except {each("kind", "(OSError, kind)")}: input('b')\nexcept Exception: input('c')"
   expect planned(script, "a=x b=1 c=2").starts_with("x, unknowable ")
 }
+
+test "parser.error is a failure" {
+  script = """
+    import argparse
+    parser = argparse.ArgumentParser()
+    if input('Wiped? ') not in ('y', 'n'): parser.error('answer y or n')
+    input('Notes: ')
+    """
+  expect planned(script, "wiped=y notes=ok") == "y ok."
+  expect planned(script, "wiped=maybe notes=ok") == "maybe, fails with SystemExit"
+}
