@@ -184,3 +184,38 @@ test "parser.error is a failure" {
   expect planned(script, "wiped=y notes=ok") == "y ok."
   expect planned(script, "wiped=maybe notes=ok") == "maybe, fails with SystemExit"
 }
+
+test "a parser ends the script just as sys.exit does, however it's made and wherever it's kept" {
+  make = each(
+    "argparse.ArgumentParser(prog='grade')",
+    "optparse.OptionParser()",
+    "argparse.ArgumentParser().add_subparsers().add_parser('grade')",
+    "(lambda p: p.add_argument('-v') and p or p)(argparse.ArgumentParser())",
+  )
+
+  (end, ending) = each(
+    ("p.error('bad')", ", fails with SystemExit"),
+    ("die = p.error; die('bad')", ", fails with SystemExit"),
+    ("dict(p=p)['p'].exit(3, 'bad')", ", fails with SystemExit"),
+    ("p.exit(status=1)", ", fails with SystemExit"),
+    ("p.exit()", "."),
+    ("p.print_help()", " 2."),
+    ("logging.getLogger(p.parse_args().log).error('bad')", " 2."),
+  )
+
+  start = "import argparse, logging, optparse, os\np = {make}\np.parse_args()\n"
+  script = "{start}if input('a') == 'x': {end}\ninput('b')"
+  expect planned(script, "a=1 b=2") == "1 2."
+  expect planned(script, "a=x b=2") == "x{ending}"
+}
+
+test "the plan stops if something unknowable decides a parser's check" {
+  check = each(
+    "if not os.path.exists(r): p.error('bad')",
+    "def f():\n  if os.path.exists(r): return\n  p.error('bad')\nf()",
+    "kept = [p]; os.getcwd(kept)\nif r != 'y': kept[0].error('bad')",
+  )
+
+  script = "import argparse, os\np = argparse.ArgumentParser()\nr = input('a')\n{check}{each("", "\ninput('b')")}"
+  expect planned(script, "a=1 b=2").starts_with("1, un")
+}
