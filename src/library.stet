@@ -48,7 +48,18 @@ pub fn clears_screen(command: Str) -> Bool {
   command.split_text("||").all(choice => choice.trim() is "clear" | "cls" | "reset")
 }
 
-pub fn exits(name: Str) -> Bool { name is "exit" | "quit" | "sys.exit" | "SystemExit" }
+// What a command line's parser goes by, as if it were a part of the library.
+pub const parser = "argparse.ArgumentParser()"
+
+pub fn makes_parser(last_name: Str) -> Bool {
+  last_name is "ArgumentParser" | "OptionParser" | "add_parser"
+}
+
+pub fn is_parser_exit(name: Str) -> Bool { name.strip_prefix(parser) is some(".error" | ".exit") }
+
+pub fn exits(name: Str) -> Bool {
+  name is "exit" | "quit" | "sys.exit" | "SystemExit" or is_parser_exit(name)
+}
 
 pub fn is_failure_code(name: Str) -> Bool {
   name.starts_with("errno.E") or name.starts_with("os.EX_") and name != "os.EX_OK"

@@ -100,6 +100,7 @@ type Walker {
   exits: List<Exit> = [],
   mishaps: List<Mishap>? = none,  // for the nearest `try`, if there is one
   handling: List<Caught> = [],
+  checked: Set<Source> = Set(),  // what's outside the script, and decides a check of a reply
   entries: List<Entry> = [],
   first_contents: Map<Int, Frozen<Object>> = Map(),  // what each object was made with
   changes: Map<Int, Int> = Map(),  // how often the items of each unknown object have been changed
@@ -157,7 +158,12 @@ fn Walker.finish(edit self, body: NodeId) -> Ending {
   can_succeed = reaches_end or @exits.any(exit => exit.target.is_clean_exit())
   for exit in reverse @exits {
     :handler(raised) = exit.target else panic("any other jump has landed")
-    if raised.is_clean_exit or exit.is_conditional and can_succeed { continue }
+    if raised.is_clean_exit { continue }
+    if can_succeed and exit.origin is some(origin) and @checked.has(origin) {
+      return :stopped(:unfollowable(origin))
+    }
+
+    if can_succeed and exit.is_conditional { continue }
     return :refused(:script_fails(exit.source.line, raised))
   }
 

@@ -69,6 +69,23 @@ fn Walker.exit_with(edit self, code: Value, message: Str, source: Source) -> nev
   @throw(Raised { ..clean_exit(), message, is_clean_exit }, source)
 }
 
+// As parser.error(message) or parser.exit(status) does.
+fn Walker.exit_by_parser(edit self, name: Str, call: Operation, source: Source) -> never {
+  status = call.keyword("status")
+    else call.operands[..call.operands.size - call.keywords.size].get(1)
+    else :integer("0")
+  code: Value = if name.ends_with(".error") { :integer("2") } else { status }
+  if code.is_failure() { @note_check() }
+  @exit_with(code, printed_line(Operation { action: :call, operands: [:nothing, code] }), source)
+}
+
+// A check of a reply fails here. Whatever outside the script decides that it gets here stops the
+// plan, even if no question follows.
+fn Walker.note_check(edit self) {
+  @checked.extend(@doubts.filter_map(doubt => doubt.origin))
+  @checked.extend(@exits.filter_map(exit => exit.origin))
+}
+
 // The classes that a handler names.
 type Net {
   names: List<Text>,

@@ -190,7 +190,7 @@ test "a parser ends the script just as sys.exit does, however it's made and wher
     "argparse.ArgumentParser(prog='grade')",
     "optparse.OptionParser()",
     "argparse.ArgumentParser().add_subparsers().add_parser('grade')",
-    "(lambda p: p.add_argument('-v') and p or p)(argparse.ArgumentParser())",
+    "(lambda p: (p.add_argument('-v'), p)[1])(argparse.ArgumentParser())",
   )
 
   (end, ending) = each(

@@ -51,6 +51,9 @@ fn Walker.attribute(edit self, name: Str, operation: Operation, source: Source) 
 fn Walker.call_method(edit self, name: Str, operation: Operation, at: Application) -> Value {
   arguments = operation.operands[1..]
   match @world.memory.resolve(operation.operands[0]) {
+    :unknown(unknown)
+      if unknown.callables.has(:named(library.parser))
+        and library.is_parser_exit("{library.parser}.{name}") => @lose_track(at.source)
     :unknown(_) if @planning is none and @pool(operation.operands[0]) is not none =>
       @compute(operation, at.source)
     :named(owner) => {
@@ -69,6 +72,7 @@ fn Walker.call(edit self, operation: Operation, at: Application) -> Value {
   arguments = operation.operands[1..]
   match @world.memory.resolve(operation.operands[0]) {
     :named(name) if @takes_reply(name, operation) => @lose_track(at.source)
+    :named(name) if library.is_parser_exit(name) => @exit_by_parser(name, operation, at.source)
     :named(name) => match library.role(name) {
       :asks if arguments.size <= 1 and operation.keywords.is_empty() =>
         @ask(arguments.first() else :text(""), at)
@@ -262,7 +266,8 @@ fn Walker.call_outside(edit self, name: Str, arguments: [Value], source: Source)
     return @call_unseen(@world.memory.reach(arguments).summary.callables, source)
   }
 
-  @call_unseen(arguments, source)
+  result = @call_unseen(arguments, source)
+  if library.makes_parser(name) { :named(library.parser) } else { result }
 }
 
 // A call of code that isn't walked through.
