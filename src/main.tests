@@ -374,3 +374,33 @@ test "parts that a reply picks have their own columns, and typed ones go by roun
     """
   expect_report(source, rows, report)
 }
+
+test "a check in a constructor or a method rejects an answer" with scenarios {
+  source = """
+    class Laptop:
+        def __init__(self, serial):
+            if not serial.startswith("LT"):
+                raise ValueError("bad serial")
+            self.serial = serial
+        def set_ram(self, text):
+            self.ram = int(text)
+        def show(self, notes):
+            print(self.serial, self.ram, notes)
+    laptop = Laptop(input("Serial: "))
+    laptop.set_ram(input("RAM: "))
+    laptop.show(input("Notes: "))
+    """
+  rows = """
+    machine,serial,ram,notes
+    A,LT1,8,ok
+    B,LT2,eight,ok
+    C,3,8,ok
+    """
+  report = """
+    A: ready: 3 replies
+    B: rejected: after "eight" for ram, the script fails on line 7 (ValueError: invalid literal for int() with base 10: 'eight')
+    C: rejected: after "3" for serial, the script fails on line 4 (ValueError: bad serial)
+    1 of 3 machines ready
+    """
+  expect_report(source, rows, report)
+}
