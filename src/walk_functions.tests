@@ -108,3 +108,64 @@ test "a call that doesn't fit its function fails" {
   arguments = each("", "1, 2", "b=1", "1, a=1")
   expect planned("def f(a): pass\nf({arguments})", "") == ", fails with TypeError"
 }
+
+test "a method that only stores, prints or saves what it's given stops nothing" {
+  body = each(
+    "self.notes = notes",
+    "self.all.append(notes); self.by_part['lid'].append(notes); self.by_part[notes].append(1)",
+    "print(self, notes, int(time.time()), os.environ['USER'])",
+    "with open('log', 'a') as f: json.dump(dict(self.__dict__, notes=notes), f)",
+    "try: open('log', 'a').write(notes)\n    except OSError: sys.exit('No log')",
+    "if not os.path.isdir('logs'): os.mkdir('logs')\n    pickle.dump(self, open(notes, 'wb'))",
+  )
+
+  start = "import collections, json, os, pickle, sys, time\nGRADES = ['A']\nclass Laptop:\n  def __init__(self):\n    self.all, self.by_part = [], collections.defaultdict(list)\n"
+  methods = "  def grade(self, g):\n    if g not in GRADES: sys.exit(1)\n  def note(self, notes):\n    {body}\n"
+  script =
+    "{start}{methods}l = Laptop()\nl.note(input('a'))\nl.grade(input('b'))\nl.note(input('c'))"
+  expect planned(script, "a=1 b=A c=3") == "1 A 3."
+  expect planned(script, "a=1 b=Z c=3") == "1 Z, fails with SystemExit"
+}
+
+test "a loop asks again after a method's check, as after a function's" {
+  class = "class Laptop:\n  def set_ram(self, text): self.ram = int(text)\nl = Laptop()\n"
+  script = class
+    + "while True:\n  try:\n    l.set_ram(input('a'))\n    break\n  except ValueError: print('Bad')\nif l.ram > 8: input('b')"
+  expect planned(script, "a=16 b=2") == "16 2."
+  expect planned(script, "a=x a#2=8") == "x, asked again"
+}
+
+test "a loop can make an instance in each round" {
+  class = "class Drive:\n  def __init__(self, size): self.size, self.log = size, []\n  def check(self): int(self.size)\n"
+  script = class
+    + "ds = []\nwhile (r := input('a')) != 'end': ds.append(Drive(r))\nfor d in ds: d.check()\ninput('b')"
+  expect planned(script, "a=1 a#2=2 a#3=end b=3") == "1 2 end 3."
+  expect planned(script, "a=1 a#2=x a#3=end b=3") == "1 x end, fails with ValueError"
+  expect not tree_of(script).contains("can't follow")
+}
+
+test "the plan stops if a method's check depends on something that isn't followed" {
+  (body, use) = each(
+    ("if text not in open('known').read(): raise ValueError", "l.f(r)"),
+    ("if os.path.exists(text): return\n    sys.exit(1)", "l.f(r)"),
+    ("try: uuid.UUID(text)\n    except ValueError: sys.exit(1)", "l.f(r)"),
+    ("assert os.path.exists(text)", "try: l.f(r)\nexcept AssertionError: sys.exit(1)"),
+    ("return os.path.exists(text)", "if not l.f(r): sys.exit(1)"),
+    ("self.price = json.load(open('prices'))[text]", "l.f(r)"),
+    ("self.ram = int(os.path.basename(text))", "l.f(r)"),
+  )
+
+  start = "import json, os, sys, uuid\nclass Laptop:\n  def f(self, text):\n    {body}\nl, r = Laptop(), input('a')\n"
+  expect planned(start + use + each("", "\ninput('b')"), "a=1 b=2").starts_with("1, un")
+}
+
+test "instances and their lists can be the items that replies pick among" {
+  script = each(
+    "class Part:\n  def __init__(self, name): self.name = name\nps = [Part('lid'), Part('fan')]\nif input('a') == 'n': del ps[0]\nfor p in ps: input(p.name)",
+    "class Laptop:\n  def __init__(self): self.parts = ['lid', 'fan']\n  def strip(self): self.parts.remove('lid')\nl = Laptop()\nif input('a') == 'n': l.strip()\nfor p in l.parts: input(p)",
+    "class Laptop: parts = ['lid', 'fan']\nclass Tower: parts = ['fan']\nm = Tower() if input('a') == 'n' else Laptop()\nfor p in m.parts: input(p)",
+  )
+
+  expect planned(script, "a=y lid=L fan=F") == "y L F."
+  expect planned(script, "a=n lid=L fan=F") == "n F."
+}

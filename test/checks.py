@@ -1,0 +1,74 @@
+#!/usr/bin/env python3
+"""Puts each kind of check in each kind of place, and really runs the script on a good and a bad answer.
+
+An answer that makes the script fail must never get a file. Where the place is followed, the plan has to
+name the same error and line as Python, and the good answer has to be ready.
+"""
+import contextlib
+import os
+import subprocess
+import traceback
+from pathlib import Path
+
+PRELUDE = """\
+import abc, argparse, contextlib, dataclasses, enum, functools, json, os, sys
+parser, SIZES = argparse.ArgumentParser(), {'8': 1}
+def plain(text):
+    if text != '8': raise ValueError('bad')
+"""
+
+# Each passes if `text` is "8", and fails if it's "x".
+CHECKS = [
+    "int(text)", "SIZES[text]", "assert text.isdigit()", "if text == 'x': sys.exit('bad')", "plain(text)",
+    "if text == 'x': parser.error('bad')",
+]
+
+# The reply is r, and | is between the lines.
+FOLLOWED = [
+    "class A:|  def __init__(self, text):|    CHECK|A(r)",
+    "class A:|  def f(self, text):|    CHECK|a = A()|a.f(text=r)",
+    "class A:|  def __init__(self, r): self.r = r|  def f(self):|    text = self.r|    CHECK|A(r).f()",
+    "class A:|  r = '8'|  def f(self):|    text = self.r|    CHECK|a = A()|a.f()|a.r = r|a.f()",
+    "class A:|  @staticmethod|  def f(text):|    CHECK|A.f(r)",
+    "class A:|  def __init__(self, text):|    CHECK|  @classmethod|  def of(cls, r): return cls(r)|A.of(r)",
+    "class A:|  @property|  def r(self): return 1|  @r.setter|  def r(self, text):|    CHECK|A().r = r",
+    "class A:|  @property|  def f(self):|    text = r|    CHECK|A().f",
+    "class A(abc.ABC):|  def __init__(self, text):|    CHECK|class B(A):|  def __init__(self): super().__init__(r)|B()",
+    "class A(object):|  def f(self): self.g(r)|  def g(self, text): pass|class B(A):|  def g(self, text):|    CHECK|B().f()",
+    "class A:|  def f(self, text):|    CHECK|class B: pass|class C(B, A):|  def f(self): A.f(self, r)|C().f()",
+    "@dataclasses.dataclass|class A:|  r: str|  log: list = dataclasses.field(default_factory=list)|  def __post_init__(self):|    text = self.r|    CHECK|A(r)",
+    "class A:|  def __call__(self, text):|    CHECK|A()(r)",
+    "class A:|  def __setitem__(self, key, text):|    CHECK|A()['ram'] = r",
+    "class A:|  def __str__(self):|    text = r|    CHECK|    return ''|print(A())",
+    "class A:|  def f(self, text):|    CHECK|for g in [A().f]: g(r)",
+    "class A:|  def f(self, text):|    CHECK|getattr(A(), 'f')(r)",
+    "class A:|  def f(self, text):|    CHECK|a = A()|json.dumps(a.__dict__); os.path.commonprefix([a])|a.f(r)",
+    "class A:|  def __init__(self):|    self.r = r|    try: self.log = open('log')|    except OSError: self.log = None|  def f(self):|    text = self.r|    CHECK|A().f()",
+    "class A:|  def __init__(self, text):|    CHECK|  def save(self):|    try: print(vars(self), file=open('log', 'w'))|    except OSError as e: raise RuntimeError(e)|A(r).save()",
+]
+
+
+def failure(script, reply):
+    """How the script fails, in the plan's words, or None."""
+    try:
+        with open(os.devnull, "w") as null, contextlib.redirect_stderr(null), contextlib.redirect_stdout(null):
+            exec(compile(script, "script", "exec"), {"input": lambda _: reply, "__name__": "__main__"})
+    except (Exception, SystemExit) as error:
+        line = [frame.lineno for frame in traceback.extract_tb(error.__traceback__) if frame.filename == "script"][-1]
+        return f"the script fails on line {line} ({type(error).__name__}: {error})"
+
+
+def plan(place, check):
+    script = PRELUDE + "r = input('a')\n" + place.replace("|", "\n").replace("CHECK", check) + "\n"
+    Path("script.py").write_text(script)
+    report = subprocess.run([os.environ["PROGRAM"], "plan", "script.py", "answers.csv", "out"], capture_output=True, text=True)
+    assert not failure(script, "8") and failure(script, "x"), script
+    assert report.returncode == 1 and not Path("out/bad.replies").exists(), f"{script}\n{report.stdout}{report.stderr}"
+    return script, *report.stdout.splitlines()[:2]
+
+
+Path("answers.csv").write_text("machine,a\ngood,8\nbad,x\n")
+for place in FOLLOWED:
+    for check in CHECKS if "CHECK" in place else [""]:
+        script, good, bad = plan(place, check)
+        assert (good, bad) == ("good: ready: 1 reply", f'bad: rejected: after "x" for a, {failure(script, "x")}'), f"{script}\n{good}\n{bad}"
