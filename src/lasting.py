@@ -109,12 +109,12 @@ def is_afresh(step, target, loop):
     return not isinstance(target, ast.BinOp)
 
 
-def find(tree):
+def find(tree, helpers):
     """Returns the targets that set flags, and those that hold replies. The innermost loop decides.
 
     An argument of a function that calls itself counts as a target.
     """
-    flags, held, helpers = {}, {}, flow.Helpers(tree)
+    flags, held = {}, {}
     for owner in [tree, *(each for each in ast.walk(tree) if isinstance(each, FUNCTIONS) and hasattr(each, "name"))]:
         graph = flow.Graph(owner, helpers)
         for loop, head in graph.heads.items():

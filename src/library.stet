@@ -11,8 +11,8 @@ const printers: List<Text> = ["print", "sys.stdout.write", "sys.stderr.write"]
 
 const harmless: List<Text> = [
   "logging.critical", "logging.debug", "logging.error", "logging.exception", "logging.info",
-  "logging.warning", "os.system", "platform.system", "signal.signal", "sys.stderr.flush",
-  "sys.stdout.flush", "time.sleep", "traceback.print_exc",
+  "logging.warning", "object.__init__", "os.system", "platform.system", "signal.signal",
+  "sys.stderr.flush", "sys.stdout.flush", "time.sleep", "traceback.print_exc",
 ]
 
 // Each covers whatever is inside it, too.
@@ -67,7 +67,25 @@ pub fn is_failure_code(name: Str) -> Bool {
 
 // Whether a function or method of this name leaves its arguments as they are.
 pub fn only_reads(name: Str) -> Bool {
-  name is "deepcopy" | "dump" | "dumps" | "pprint" | "write" | "writerow" | "writerows"
+  name is "asdict" | "astuple" | "deepcopy" | "dump" | "dumps" | "pprint" | "write" | "writerow"
+    | "writerows"
+}
+
+// Whether a function turns a text into something else, and fails if it can't.
+pub fn converts(name: Str) -> Bool {
+  name is "datetime.date.fromisoformat" | "datetime.datetime.strptime" | "decimal.Decimal" | "float"
+    | "int"
+}
+
+// Whether the code that made a dict, such as `defaultdict(list)`, gave it a value for any key.
+pub fn has_every_key(code: Str) -> Bool {
+  code.contains("defaultdict(") or code.contains("Counter(")
+}
+
+// Whether a library may call a method of this name on what it's given, other than to look at it.
+pub fn may_call_method(name: Str) -> Bool {
+  name is "__call__" | "__enter__" | "__exit__" | "__getitem__" | "__iter__" | "__next__"
+    | "__setitem__" | "close" | "flush" | "read" | "readline" | "run" | "write"
 }
 
 // Whether a method of this name is a text's, and so does nothing outside the script.

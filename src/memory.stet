@@ -1,7 +1,7 @@
 // The script's variables and objects at one point of a walk. Where two ways through the script
 // meet, their memories are joined, and whatever they disagree on becomes unknown.
 import ./stocks { Stock }
-import ./values { Object, Operation, Source, Unknown, Value }
+import ./values { Closure, Instance, Object, Operation, Source, Unknown, Value }
 
 // Scopes and objects are numbered together, in the order that they're made.
 pub const module_scope = 0
@@ -24,6 +24,7 @@ pub fn Scope.may_differ(self, name: Str, value: Value) -> Bool {
 pub data Memory {
   scopes: Map<Int, Scope> = Map(),
   objects: Map<Int, Frozen<Object>> = Map(),
+  records: Set<Int> = Set(),  // the dicts that hold attributes, which are joined one by one
 
   // What each unknown object may hold, for as long as every change to it is seen. The objects in
   // a stock, or among an unknown value's options, are unknown too.
@@ -69,12 +70,29 @@ pub fn Memory.parts(self, value: Value) -> List<Value> {
     :object(id) => contents(@object(id))
     :made(operation) | :iterator(operation) => operation.operands
     :unknown(unknown) => unknown.callables
-    :nothing | :bool(_) | :integer(_) | :float(_) | :text(_) | :closure(_) | :named(_) => []
+    :closure(closure) => closure.bound
+    :instance(instance) => if instance.fields is some(id) { [:object(id)] } else { [] }
+    :nothing | :bool(_) | :integer(_) | :float(_) | :text(_) | :class(_) | :named(_) => []
   }
 }
 
 // All that some values lead to.
-pub data Reachable { objects: Set<Int>, summary: Unknown, has_unknown: Bool = false }
+pub data Reachable {
+  objects: Set<Int>,
+  summary: Unknown,
+  has_unknown: Bool = false,
+  has_reply: Bool = false,
+}
+
+// Leaves out which instance it is, since each round of a loop may make another.
+fn without_fields(value: Value) -> Value {
+  match value {
+    :instance(instance) => :instance(Instance { class: instance.class, fields: none })
+    :closure(closure) =>
+      :closure(Closure { ..closure, bound: closure.bound.map(each => without_fields(each)) })
+    else => value
+  }
+}
 
 pub fn Memory.reach(self, roots: [Value]) -> Reachable {
   var found = Reachable { objects: Set(), summary: Unknown {} }, waiting = roots.reversed()
@@ -82,9 +100,11 @@ pub fn Memory.reach(self, roots: [Value]) -> Reachable {
     match value {
       :object(id) if found.objects.has(id) => continue
       :object(id) => found.objects.add(id)
-      :closure(_) | :named(_) => found.summary.callables.push_unique(value)
+      :closure(_) | :class(_) | :instance(_) | :named(_) =>
+        found.summary.callables.push_unique(without_fields(value))
       :unknown(unknown) => {
         found.has_unknown = true
+        if unknown.origin is none or unknown.has_reply { found.has_reply = true }
         found.summary.origin = found.summary.origin else unknown.origin
       }
       else => {}
@@ -95,6 +115,11 @@ pub fn Memory.reach(self, roots: [Value]) -> Reachable {
   }
 
   found
+}
+
+// What stands for something that's made from all of it.
+pub fn Reachable.unknown(self, origin: Source?) -> Unknown {
+  Unknown { ..@summary, origin, has_reply: @has_reply and origin is not none }
 }
 
 pub fn Memory.objects_in(self, found: Reachable) -> Map<Int, Object> {
@@ -119,7 +144,7 @@ pub fn Memory.possible_parts(self, value: Value) -> List<Value> {
 // stocks.
 pub fn Memory.blur(edit self, values: [Value], origin: Source?) -> Unknown {
   found = @reach(values)
-  unknown = Unknown { ..found.summary, origin: found.summary.origin else origin }
+  unknown = found.unknown(found.summary.origin else origin)
   for id in found.objects {
     if stocks.of_object(@object(id)) is some(stock) and stock.items.size <= @max_listed {
       @stocks[id] = Frozen.of(stock)
@@ -164,8 +189,15 @@ pub fn Memory.options_among(edit self, values: [Value]) -> List<Value> {
 fn is_plain(value: Value) -> Bool {
   match value {
     :tuple(items) => items.all(item => is_plain(item))
-    :nothing | :bool(_) | :integer(_) | :float(_) | :text(_) | :closure(_) | :named(_) => true
-    :object(_) | :made(_) | :iterator(_) | :unknown(_) => false
+    :nothing
+      | :bool(_)
+      | :integer(_)
+      | :float(_)
+      | :text(_)
+      | :closure(_)
+      | :class(_)
+      | :named(_) => true
+    :object(_) | :instance(_) | :made(_) | :iterator(_) | :unknown(_) => false
   }
 }
 
@@ -227,13 +259,42 @@ pub fn Memory.either_stock(edit self, first: Stock, second: Stock, origin: Sourc
   both
 }
 
+// Returns false if the record has become unknown meanwhile.
+fn Memory.join_record(edit self, id: Int, other: Memory, origin: Source?) -> Bool {
+  (mine, theirs) = (@stock(id) else return false, other.stock(id) else return false)
+  names = Set.of(mine.items + theirs.items).keys()
+  values = names.map(name => match (mine.value_of(name), theirs.value_of(name)) {
+    (some(first), some(second)) => @either(first, second, origin)
+    (first, second) => :unknown(@forget([first else second else :nothing], origin))
+  })
+
+  if @object(id) is :unknown(_) { return false }
+  @objects[id] = Frozen.of(:dict(names, values))
+  true
+}
+
 fn Memory.join_objects(edit self, other: Memory, origin: Source?) {
-  var disputed = List<Int>(), restocked = List<(Int, Stock?)>()
+  var disputed = List<Int>(), restocked = List<(Int, Stock?)>(), records = List<Int>()
+  @records.add_all(other.records)
   for id, object in other.objects {
     if not @objects.has(id) and other.stocks.get(id) is some(stock) { @stocks[id] = stock }
     is_disputed = @objects.get_or_insert(id, object) != object
+    if is_disputed
+        and @records.has(id)
+        and (@object(id), object.value) is (:dict(_, _), :dict(_, _)) {
+      records.push(id)
+      continue
+    }
+
     if is_disputed { disputed.push(id) }
     if is_disputed or object.value is :unknown(_) and @stocks.get(id) != other.stocks.get(id) {
+      restocked.push((id, @stock(id)))
+    }
+  }
+
+  for id in records {
+    if not @join_record(id, other, origin) {
+      disputed.push(id)
       restocked.push((id, @stock(id)))
     }
   }
@@ -305,6 +366,8 @@ pub fn Memory.look(self, value: Value, depth: Int = 0) -> Value {
       ..unknown,
       options: Set.of(unknown.options.map(each => @look(each, depth))).keys(),
     })
+    :closure(_) => without_fields(value)
+    :instance(_) => :tuple([without_fields(value)] + @parts(value).map(each => @look(each, depth)))
     :object(id) => {
       stock = @stock(id) else return :named("?")
       parts = (stock.items + stock.values).map(part => @look(part, depth + 1))
@@ -348,6 +411,14 @@ fn Memory.has_stock_like(self, id: Int, was: Frozen<Stock>, pass: Pass) -> Bool 
       and Set.of(parts) == Set.of(others)
 }
 
+fn Memory.has_object_like(self, id: Int, was: Frozen<Object>, pass: Pass) -> Bool {
+  @objects[id] == was
+    or @object(id) is :dict(names, values)
+      and was.value is :dict(old_names, old_values)
+      and names == old_names
+      and @is_like(:tuple(values), :tuple(old_values), pass)
+}
+
 fn Memory.has_scope_like(self, id: Int, was: Scope, pass: Pass) -> Bool {
   scope = @scope(id)
   scope == was
@@ -361,7 +432,7 @@ fn Memory.has_scope_like(self, id: Int, was: Scope, pass: Pass) -> Bool {
 // Whether a pass has changed anything that the memory had before it. What's been added since can
 // only be reached through such a change.
 pub fn Memory.has_changed_in(self, pass: Pass) -> Bool {
-  pass.earlier.objects.any((id, object) => @objects.get(id) != object)
+  pass.earlier.objects.any((id, object) => not @has_object_like(id, object, pass))
     or pass.earlier.scopes.any((id, scope) => not @has_scope_like(id, scope, pass))
     or pass.earlier.stocks.any((id, stock) => not @has_stock_like(id, stock, pass))
 }

@@ -2,6 +2,7 @@
 import ./headings { Label }
 import ./names
 import ./outline { Asking, Entry, ItemList, Loop, Place, Step, askings }
+import ./values { Source }
 
 pub type Questions {
   names: Map<Place, Text> = Map(),
@@ -11,6 +12,7 @@ pub type Questions {
   // The loops and calls that can have any number of rounds, and whether those are only retries.
   repeating: Map<List<Step>, Bool> = Map(),
   busy_loops: Set<Int> = Set(),  // the sites of those with more than one question in a round
+  unfollowable: Set<Source> = Set(),
   item_lists: Map<List<Step>, ItemList> = Map(),  // for the loops that have columns for each item
 }
   // No two questions have the same name, so one's answer can't be given to the other.
@@ -93,6 +95,7 @@ fn Questions.add(edit self, entries: [Entry]) {
       :question(asking) => @name(@locate(asking.place).0, asking)
       :retry(asking) => @retries.add(@locate(asking.place).0)
       :recursion(recursion) => @add_repeating(recursion.steps, recursion.is_retry)
+      :unfollowable(source) => @unfollowable.add(source)
       :repeat(repeat) => @add_loop(repeat)
       else => {}
     }
@@ -128,6 +131,8 @@ pub fn Questions.column(self, place: Place) -> Text? {
   (fixed, rounds) = @locate(place)
   names.column(try @names.get(fixed), rounds.first_items(@numbers(fixed)))
 }
+
+pub fn Questions.is_unfollowable(self, source: Source) -> Bool { @unfollowable.has(source) }
 
 // Whether the tree shows this place as asking again.
 pub fn Questions.is_retry(self, place: Place) -> Bool { @retries.has(@locate(place).0) }

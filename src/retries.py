@@ -225,12 +225,12 @@ def purposes(tree):
     return found
 
 
-def primings(tree, purposes):
+def primings(tree, purposes, helpers):
     """Finds the loops whose only questions replace replies that they've tested.
 
     The statement that starts on those replies, before the loop or in it, gives the loop and whether it's in it.
     """
-    found, helpers = {}, flow.Helpers(tree)
+    found = {}
     for loop, before in statements_before_loops(ast.walk(tree)).items():
         again = asked_again(loop, before)
         others = [each for each in [getattr(loop, "test", ast.Pass()), *loop.body] if each not in again]

@@ -8,11 +8,14 @@ import sys
 import warnings
 from typing import NamedTuple
 
+import classes
+import flow
 import lasting
 import retries
 import scopes
-from stet import (Action, Application, Assignment, Attempt, BadScript, Branch, Effects, Function,
-                  Handler, Iteration, Lasting, Loop, Node, Parameters, Priming, Purpose, Script, Source, Unknown, Value,
+from stet import (Action, Application, Assignment, Attempt, BadScript, Branch, ClassDefinition, Effects, Function,
+                  Handler, Iteration, Lasting, Loop, Member, MemberKind, Node,
+                  Parameters, Priming, Purpose, Script, Source, Unknown, Value,
                   Variable)
 
 warnings.simplefilter("ignore")
@@ -91,9 +94,10 @@ class Scope(NamedTuple):
 
 class Translator(ast.NodeVisitor):
     def __init__(self, tree, silent_modules):
+        self.helpers = flow.Helpers(tree)
         self.purposes, self.refinements = retries.purposes(tree), retries.refinements(tree)
-        self.primings = retries.primings(tree, self.purposes)
-        self.flags, self.held = lasting.find(tree)
+        self.primings = retries.primings(tree, self.purposes, self.helpers)
+        self.flags, self.held = lasting.find(tree, self.helpers)
         self.loop_sites = collections.defaultdict(lambda: next(self.numbers))
         self.silent_modules = {*sys.stdlib_module_names, *silent_modules}
         self.module_names = scopes.bound_names(list(scopes.same_scope(tree.body)))
@@ -101,6 +105,9 @@ class Translator(ast.NodeVisitor):
         self.numbers = itertools.count(1)
         self.nodes = [Node.constant(Value.nothing)]
         self.functions = []
+        self.class_definitions = {}  # by name
+        self.stored_attributes = set()
+        self.in_method = None  # the names of its class and its `self`
         self.exception_classes = set(EXCEPTION_CLASSES)
         self.scopes = [Scope(set(), set(), {})]  # around the current node, from the innermost to the module
         self.on_break = self.on_next_round = NOTHING  # what the current loop's `else` needs done then
@@ -220,7 +227,13 @@ class Translator(ast.NodeVisitor):
             return self.literal("__main__")
         return self.read(self.variable(node.id), node)
 
+    def is_super(self, node):
+        return self.in_method and isinstance(node, ast.Call) and self.is_builtin(node.func, {"super"})
+
     def visit_Attribute(self, node):
+        if self.is_super(node.value):
+            owners = map(self.visit, node.value.args) if node.value.args else [self.read(self.variable(name), node) for name in self.in_method]
+            return self.apply(node, Action.call, [self.named("super"), *owners, self.literal(node.attr)])
         return self.apply(node, Action.attribute(node.attr), [self.visit(node.value)])
 
     def visit_Subscript(self, node):
@@ -295,7 +308,9 @@ class Translator(ast.NodeVisitor):
         keywords = [each.arg for each in node.keywords]
         if None in keywords:
             return self.generic_visit(node)
-        is_method = isinstance(node.func, ast.Attribute)
+        if self.in_method and ast.unparse(node) == f"vars({self.in_method[1]})":
+            return self.apply(node, Action.attribute("__dict__"), [self.visit(node.args[0])])
+        is_method = isinstance(node.func, ast.Attribute) and not self.is_super(node.func.value)
         is_spread = any(map(is_starred, node.args))
         arguments = node.args
         if len(arguments) == 1 and isinstance(generator := arguments[0], ast.GeneratorExp):
@@ -352,7 +367,9 @@ class Translator(ast.NodeVisitor):
         save, saved = self.temporary(value, target)  # Python works out the value before the target.
         match target:
             case ast.Attribute() if target.attr != "stdin":
-                return self.sequence(save, self.apply(target, Action.call, [self.named("setattr"), self.visit(target.value), saved]))
+                self.stored_attributes.add(target.attr)
+                operands = [self.named("setattr"), self.visit(target.value), self.literal(target.attr), saved]
+                return self.sequence(save, self.apply(target, Action.call, operands))
             case ast.Tuple(elts) | ast.List(elts):
                 unpack, items = self.temporary(self.operate(target, "unpack", saved, self.literal(len(elts))), target)
                 stores = [self.store(each, self.operate(target, "getitem", items, self.literal(at))) for at, each in enumerate(elts)]
@@ -522,7 +539,8 @@ class Translator(ast.NodeVisitor):
         self.functions.append(Function(name, Parameters([], [], None, []), None, self.effects(node), False))
         return self.add(Node.define(len(self.functions) - 1, []))
 
-    def define(self, node, name):
+    def define(self, node, name, outside_class=None):
+        """A method's body is in the scope outside its class, though its defaults aren't."""
         arguments, inside = node.args, list(scopes.same_scope(scopes.body_of(node)))
         positional = [each.arg for each in arguments.posonlyargs + arguments.args]
         keyword_only = [each.arg for each in arguments.kwonlyargs]
@@ -533,25 +551,28 @@ class Translator(ast.NodeVisitor):
         body, defined_before = None, len(self.functions)
         is_generator = any(isinstance(each, (ast.Yield, ast.YieldFrom)) for each in inside)
         if not (is_generator or arguments.kwarg or isinstance(node, ast.AsyncFunctionDef)):
-            self.scopes.insert(0, Scope(scopes.local_names(node), scopes.declared(inside, ast.Global), {}))
+            outer = self.scopes
+            self.scopes = [Scope(scopes.local_names(node), scopes.declared(inside, ast.Global), {}), outside_class or outer[0], *outer[1:]]
             try:
                 body = self.visit(node.body) if isinstance(node, ast.Lambda) else self.block(node.body)
             finally:
-                self.scopes.pop(0)
+                self.scopes = outer
 
         makes_closures = len(self.functions) > defined_before
         values = [self.visit(each) for each in defaults.values()]
-        self.functions.append(Function(name, parameters, body, self.effects(node), makes_closures))
+        self.functions.append(Function(name, parameters, body, self.effects(node), makes_closures, bool(outside_class)))
         return self.add(Node.define(len(self.functions) - 1, values))
 
     def visit_Lambda(self, node):
         return self.define(node, "lambda")
 
-    def visit_FunctionDef(self, node):
-        function = self.define(node, node.name)
-        for decorator in reversed(node.decorator_list):
+    def decorated(self, function, decorators):
+        for decorator in reversed(decorators):
             function = self.apply(decorator, Action.call, [self.visit(decorator), function])
-        return self.assign(node, node.name, function)
+        return function
+
+    def visit_FunctionDef(self, node):
+        return self.assign(node, node.name, self.decorated(self.define(node, node.name), node.decorator_list))
 
     visit_AsyncFunctionDef = visit_FunctionDef
 
@@ -564,9 +585,39 @@ class Translator(ast.NodeVisitor):
             made = self.operate(node, "exception_class", self.literal(node.name), methods, *map(self.visit, node.bases))
             return self.assign(node, node.name, made)
 
-        definition = self.assign(node, node.name, self.define_opaque(node, node.name))
-        runs_code = node.decorator_list or any(isinstance(each, ast.Call) for each in scopes.same_scope(node.body))
+        opaque = self.define_opaque(node, node.name)
+        runs_code = bool(node.decorator_list) or any(isinstance(each, ast.Call) for each in scopes.same_scope(node.body))
+        if classes.can_follow(node, self.helpers):
+            definition = ClassDefinition(source(node), opaque, runs_code, [*map(self.visit, node.bases)], self.members(node))
+            self.class_definitions[node.name] = node
+            return self.assign(node, node.name, self.add(Node.define_class(definition)))
+
+        definition = self.assign(node, node.name, opaque)
         return self.apply(node, Action.call, [definition]) if runs_code else definition
+
+    def members(self, node):
+        """Each also goes in a variable of its own, for the class's later statements to read."""
+        found, outside, in_method = [], self.scopes[0], self.in_method
+
+        def add_member(name, kind, value):
+            variable = self.new_temporary()
+            self.scopes[0] = self.scopes[0]._replace(renamed=self.scopes[0].renamed | {name: variable.name})
+            found.append(Member(name, getattr(MemberKind, kind), self.write(variable, value, node)))
+            return self.read(variable, node)
+
+        try:
+            for each in classes.members(node, self.class_definitions):
+                if isinstance(each, ast.FunctionDef):
+                    kind, decorators = classes.method_kind(each)
+                    self.in_method = each.args.args and (node.name, each.args.args[0].arg)
+                    add_member(each.name, kind, self.decorated(self.define(each, each.name, outside), decorators))
+                elif isinstance(each, (ast.Assign, ast.AnnAssign)) and each.value:
+                    value = self.visit(each.value)
+                    for target in getattr(each, "targets", None) or [each.target]:
+                        value = add_member(target.id, "attribute", value)
+        finally:
+            self.scopes[0], self.in_method = outside, in_method
+        return found
 
     def visit_Return(self, node):
         return self.add(Node.returns(self.visit(node.value) if node.value else NOTHING, source(node)))
@@ -649,7 +700,7 @@ def parse(source, silent_modules):
         tree = ast.parse(bytes(source))
         compile(tree, "script", "exec", dont_inherit=True)  # This finds errors such as a stray `break`.
         translator = Translator(tree, silent_modules)
-        return Script(translator.block(tree.body), translator.nodes, translator.functions)
+        return Script(translator.block(tree.body), translator.nodes, translator.functions, sorted(translator.stored_attributes))
     except SyntaxError as error:
         raise BadScript(error.lineno or None, error.msg)
     except ValueError as error:

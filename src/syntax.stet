@@ -80,9 +80,23 @@ pub data Parameters {
 pub data Function {
   name: Text,
   parameters: Parameters,
-  body: NodeId?,  // none for what can't be walked through, such as a class or a generator
+  body: NodeId?,  // none for what can't be walked through, such as a generator
   effects: Effects,
   makes_closures: Bool,
+  is_method: Bool = false,
+}
+
+pub type MemberKind = attribute | method | static | class_method | getter | setter
+pub data Member { name: Text, kind: MemberKind, value: NodeId }
+
+// If it has a library's class as a base, or may read a reply, the class is only its `opaque`
+// definition.
+pub data ClassDefinition {
+  source: Source,
+  opaque: NodeId,
+  runs_code: Bool,  // whether defining it makes any call
+  bases: List<NodeId>,
+  members: List<Member>,
 }
 
 pub type Node =
@@ -101,10 +115,17 @@ pub type Node =
   | cleanup(body: NodeId, final: NodeId)
   | raises(NodeId?, Source)  // With no node, it raises the exception that's being handled.
   | define(function: Size, defaults: List<NodeId>)
+  | define_class(ClassDefinition)
   | returns(NodeId, Source)
   | unfollowable(Source)  // something that might ask questions of its own
 
-pub data Script { body: NodeId, nodes: List<Node>, functions: List<Function> }
+pub data Script {
+  body: NodeId,
+  nodes: List<Node>,
+  functions: List<Function>,
+  stored_attributes: List<Text>,
+}
+
 pub data BadScript { line: Int?, problem: Text }
 
 pub port Parser {

@@ -38,6 +38,21 @@ class Placeholder:
     __class__ = property(lambda self: self)  # This can't refuse, since isinstance() reads it.
 
 
+class PlainInstance(Placeholder):
+    """An instance of one of the script's classes, which is true and is equal only to itself."""
+
+    def __eq__(self, other):
+        if type(other) is Placeholder:
+            raise Unknowable
+        return type(other) is PlainInstance and self.stet_value == other.stet_value
+
+    def __hash__(self):
+        return self.stet_value._0.fields
+
+    def __bool__(self):
+        return True
+
+
 class Unordered(set):
     """A set's order differs from run to run, so whatever depends on it is unknown."""
 
@@ -89,7 +104,10 @@ IMMUTABLE = (range, slice, re.Match, re.Pattern, decimal.Decimal, datetime.date,
 def is_same(left, right):
     """Whether two equal numbers or texts are one object is up to the interpreter."""
     sides = (left, right)
-    if any(isinstance(side, Placeholder) and not isinstance(side.stet_value, Value.closure) for side in sides):
+    if all(type(side) is PlainInstance for side in sides):
+        return left == right
+    own = (Value.closure, Value.class_, Value.instance)
+    if any(isinstance(side, Placeholder) and not isinstance(side.stet_value, own) for side in sides):
         raise Unknowable
     if not any(side is None or isinstance(side, (bool, list, dict, set)) for side in sides):
         raise Unknowable
@@ -210,6 +228,9 @@ class Workspace:
                 return self.remember(PURE[name], value)
             case Value.made(operation) | Value.iterator(operation):
                 return self.remember(self.apply(operation), value)
+            case Value.instance(instance) if instance.is_plain:
+                self.has_placeholder = True
+                return PlainInstance(value)
             case Value.unknown(unknown):
                 return self.placeholder(value, unknown.wording)
         return None if value == Value.nothing else self.placeholder(value)
@@ -274,7 +295,7 @@ class Workspace:
             return Value.text(thing)
         if kind is tuple:
             return Value.tuple([self.encode(each, depth + 1) for each in thing])
-        if kind is Placeholder:
+        if kind in (Placeholder, PlainInstance):
             return thing.stet_value
         if id(thing) in self.origins:
             return self.origins[id(thing)][1]

@@ -14,17 +14,31 @@ pub data Unknown {
   // What's known of a text, such as "Is … wiped?".
   wording: Text? = none,
 
-  // The functions that it may be, or may hold. They could ask questions.
+  // The functions, classes and instances that it may be, or may hold. They could ask questions.
   callables: List<Value> = [],
 
   // Whether it's one of several values which would all be failures as exit codes.
   is_failure: Bool = false,
 
+  // Whether a reply went into it too, though it has an origin.
+  has_reply: Bool = false,
+
   // The values that it's one of, if they can be listed.
   options: List<Value> = [],
 }
 
-pub data Closure { function: Size, scope: Int, defaults: List<Value> }
+pub data Closure {
+  function: Size,
+  scope: Int,
+  defaults: List<Value>,
+  bound: List<Value> = [],  // a method's `self`
+}
+
+pub data Instance {
+  class: Int,
+  fields: Int?,            // the id of a dict. It's none for any instance of the class.
+  is_plain: Bool = false,  // whether it's true, and equal only to itself
+}
 
 pub type Value =
   | nothing
@@ -35,6 +49,8 @@ pub type Value =
   | tuple(List<Value>)
   | object(Int)  // the id of an Object, which several values may share
   | closure(Closure)
+  | class(Int)  // one of the script's, by the id of the dict that has its attributes
+  | instance(Instance)
   | named(Text)          // a built-in or an import, such as int or os.path.exists
   | made(Operation)      // a range, a match or the like, which Python makes again when it's needed
   | iterator(Operation)  // the same, for something that's used up as it's read

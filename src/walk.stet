@@ -14,11 +14,15 @@ import ./shell
 import ./shortcuts
 import ./stocks { Stock }
 import ./syntax {
-  Application, Assignment, Attempt, Branch, Handler, Loop, NodeId, Parameters, Priming, Script,
-  Variable,
+  Application, Assignment, Attempt, Branch, ClassDefinition, Handler, Loop, MemberKind, NodeId,
+  Parameters, Priming, Script, Variable,
 }
-import ./values { Action, Closure, Object, Operation, Python, Raised, Source, Unknown, Value }
+import ./values {
+  Action, Closure, Instance, Object, Operation, Python, Raised, Source, Unknown, Value,
+}
 
+part walk_checks
+part walk_classes
 part walk_exceptions
 part walk_functions
 part walk_items
@@ -100,6 +104,7 @@ type Walker {
   exits: List<Exit> = [],
   mishaps: List<Mishap>? = none,  // for the nearest `try`, if there is one
   handling: List<Caught> = [],
+  classes: Map<Int, Class> = Map(),
   checked: Set<Source> = Set(),  // what's outside the script, and decides a check of a reply
   entries: List<Entry> = [],
   first_contents: Map<Int, Frozen<Object>> = Map(),  // what each object was made with
@@ -196,7 +201,12 @@ fn Walker.run(edit self, id: NodeId) -> Value {
     :define(function, defaults) => {
       :closure(Closure { function, scope: @scope, defaults: @run_all(defaults) })
     }
-    :returns(node, source) => @jump(:caller, @run(node), source)
+    :define_class(class) => @define_class(class)
+    :returns(node, source) => {
+      value = @run(node)
+      if value is :unknown(unknown) { @note_verdict(unknown.origin) }
+      @jump(:caller, value, source)
+    }
     :unfollowable(source) => @lose_track(source)
   }
 }
@@ -248,6 +258,7 @@ fn Walker.branch(edit self, branch: Branch) -> Value {
   }
 
   origin = @world.memory.reach([test]).summary.origin
+  @note_verdict(origin)
   facts: List<Text> = if @planning is none { @facts(branch.mentions) } else { [] }
   doubt = Doubt { source: branch.source, origin, opposite: branch.opposite, facts }
   @fork(doubt, (walker, holds) => walker.run(if holds { branch.then } else { branch.otherwise }))
@@ -311,6 +322,7 @@ fn Walker.jump(edit self, take target: Target, take value: Value, source: Source
 }
 
 fn Walker.throw(edit self, take raised: Raised, source: Source) -> never {
+  if not raised.is_clean_exit and @is_in_method() { @fail_in_method(raised, source) }
   @jump(:handler(raised), :nothing, source)
 }
 

@@ -8,13 +8,16 @@ part of walk
 type Mishap { classes: List<Text>, world: World, origin: Source? }
 
 // What a handler is dealing with.
-type Caught { raised: List<Raised> = [], mishaps: List<List<Text>> = [] }
+type Caught { raised: List<Raised> = [], mishaps: List<List<Text>> = [], is_about_value: Bool }
 
 const any_error: List<Text> = []
 const name_errors: List<Text> = ["UnboundLocalError", "NameError", "Exception", "BaseException"]
 
 // An attribute is seldom missing, unless the script is looking out for just that.
 const attribute_errors: List<Text> = ["AttributeError"]
+
+// A handler for one of these is looking out for a bad value, and not for a full disk.
+const value_errors: List<Text> = ["IndexError", "KeyError", "LookupError", "ValueError"]
 
 const operator_errors: List<Text> = [
   "ArithmeticError", "IndexError", "KeyError", "LookupError", "OverflowError", "TypeError",
@@ -79,13 +82,6 @@ fn Walker.exit_by_parser(edit self, name: Str, call: Operation, source: Source) 
   @exit_with(code, printed_line(Operation { action: :call, operands: [:nothing, code] }), source)
 }
 
-// A check of a reply fails here. Whatever outside the script decides that it gets here stops the
-// plan, even if no question follows.
-fn Walker.note_check(edit self) {
-  @checked.extend(@doubts.filter_map(doubt => doubt.origin))
-  @checked.extend(@exits.filter_map(exit => exit.origin))
-}
-
 // The classes that a handler names.
 type Net {
   names: List<Text>,
@@ -135,7 +131,10 @@ fn Walker.handle(
 ) -> (Doubt, Leg)? {
   @world = try uncaught.any_world()
   net = @net(handler) catch Diverted {} { return none }
-  var caught = Caught {}, arrivals = List<Arrival>(), origin: Source? = none, is_known = false
+  var caught = Caught { is_about_value: net.names_any(value_errors) }
+  var arrivals = List<Arrival>()
+  var origin: Source? = none
+  var is_known = false
   for exit in take replace(edit uncaught.thrown, []) {
     :handler(raised) = exit.target else panic("only exceptions are here")
     if net.may_catch(raised.classes) {
@@ -163,6 +162,7 @@ fn Walker.handle(
     uncaught.mishaps.retain(mishap => not net.may_catch(mishap.classes))
   }
 
+  if caught.is_about_value { @note_verdict(origin) }
   doubt = Doubt { source: handler.source, origin, opposite: handler.opposite }
   if not is_known { @doubts.push(doubt) }
   @handling.push(caught)

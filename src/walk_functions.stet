@@ -51,6 +51,18 @@ fn Walker.call_closure(
   operation: Operation,
   at: Application,
 ) -> Value {
+  if closure.bound is [owner] {
+    receiver =
+      @stand_in(owner, Unknown { origin: if @planning is none { none } else { at.source } })
+    unbound = Closure { ..closure, bound: [] }
+    operands = [Value.closure(unbound), receiver] + operation.operands[1..]
+    return @call_closure(
+      unbound,
+      Operation { action: :call, operands, keywords: copy operation.keywords },
+      at,
+    )
+  }
+
   script = @script
   function = script.functions[closure.function]
   @effort += 1
@@ -201,13 +213,14 @@ fn Walker.call_any(
   chosen = Operation {
     action: :call,
     keywords: copy operation.keywords,
-    operands: [callable] + operation.operands[1..],
+    operands: [@stand_in(callable, Unknown { origin })] + operation.operands[1..],
   }
 
   if callables.size == 1 and origin is none { return @call(chosen, at) }
 
   name: Text = match callable {
     :closure(closure) => @script.functions[closure.function].name
+    :class(class) | :instance(Instance { class, .. }) => @class_name(class)
     :named(full_name) => full_name
     else => panic("nothing else is callable")
   }
@@ -223,14 +236,23 @@ fn Walker.call_any(
 }
 
 // Hands values to code that isn't walked through, which may change them or call them, now or later.
-fn Walker.release(edit self, values: [Value], source: Source) {
+// Returns whether a reply is among them.
+fn Walker.release(edit self, values: [Value], source: Source) -> ignorable Bool {
+  var has_reply = @world.memory.reach(values).has_reply
   var callables = @world.memory.forget(values, source).callables, at = 0
   while at < callables.size {
-    if callables[at] is :closure(closure) {
-      reached = @expose(copy closure)
-      for each in @world.memory.forget(reached, source).callables { callables.push_unique(each) }
+    reached: List<Value> = match callables[at] {
+      :closure(closure) => @expose(copy closure)
+      :class(id) => @classes[id].order.flat_map(each => [
+        Value.object(each),
+        :closure(@classes[each].definition),
+      ])
+      :instance(instance) => @hooks(callables[at], instance.class)
+      else => []
     }
 
+    if @world.memory.reach(reached).has_reply { has_reply = true }
+    for each in @world.memory.forget(reached, source).callables { callables.push_unique(each) }
     at += 1
   }
 
@@ -251,6 +273,8 @@ fn Walker.release(edit self, values: [Value], source: Source) {
       :nothing
     })
   }
+
+  has_reply
 }
 
 fn clean_exit() -> Raised {

@@ -96,10 +96,17 @@ test "a function that isn't walked through can't ask or change anything unnotice
   expect planned("class A:\n  def f(self): input('a')\nA().f()", "a=1") == ", unfollowable A()"
   expect planned("def f(): yield input('a')\nf()", "a=1") == ", unfollowable f()"
 
-  changes = "class A:\n  def f(self):\n    global n\n    n = 1\n    p.clear()\na = A()\n"
+  changes = "class A(dict):\n  def f(self):\n    global n\n    n = 1\n    p.clear()\na = A()\n"
   expect planned(changes + "n = 0\na.f()\nif n: input('a')", "a=1") == ", unknowable n"
   expect planned(changes + "p = [1]\na.f()\nif p: input('a')", "a=1") == ", unknowable p"
   expect planned(changes + "a.f()\ninput('a')", "a=1") == "1."
+}
+
+test "a method that only Python or a library calls can't change anything unnoticed" {
+  use = each("list(A())", "for x in A(): pass", "import csv; csv.writer(A())")
+  class = "p = []\nclass A:\n  def __iter__(self): yield p.append(1)\n  def write(self, text): p.append(1)\n"
+  expect planned("{class}{use}\nif p: input('a')", "a=1")
+    == ", unknowable {if use.starts_with("for") { "for x in A()" } else { use.trim_prefix("import csv; ") }}"
 }
 
 expect planned("def f(*a): input(*a)\nf('a')", "a=1") == "1."

@@ -21,10 +21,14 @@ fn Walker.label(self, item: Value, depth: Int = 0) -> Value? {
     :closure(closure) => :closure(Closure {
       ..closure,
       scope: module_scope,
+      bound: try @labels(closure.bound, depth),
       defaults: try @labels(closure.defaults, depth),
     })
     :made(operation) =>
       :made(Operation { ..operation, operands: try @labels(operation.operands, depth) })
+    :class(class) => @label(:closure(@classes[class].definition), depth)
+    :instance(instance) =>
+      :tuple(try @labels([Value.class(instance.class)] + @world.memory.parts(item), depth))
     :iterator(_) | :unknown(_) => none
     :nothing | :bool(_) | :integer(_) | :float(_) | :text(_) | :named(_) => item
   }

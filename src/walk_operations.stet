@@ -18,8 +18,21 @@ fn Walker.apply(edit self, at: Application) -> Value {
   match at.action {
     :operator(_) => @compute(operation, at.source)
     :call => @call(operation, at)
-    :method(name) => @call_method(name, operation, at)
-    :attribute(name) => @attribute(name, operation, at.source)
+    :method(name) => @with_owner(operands[0], name, at, (walker, owner) => {
+      if class_of(owner) is none { return walker.call_method(name, operation, at) }
+      function = walker.get_attribute(owner, name, at)
+      walker.call(
+        Operation { ..operation, action: :call, operands: [function] + operation.operands[1..] },
+        at,
+      )
+    })
+    :attribute(name) => @with_owner(operands[0], name, at, (walker, owner) => {
+      if class_of(owner) is none {
+        walker.attribute(name, operation, at.source)
+      } else {
+        walker.get_attribute(owner, name, at)
+      }
+    })
   }
 }
 
@@ -31,8 +44,13 @@ fn Walker.truth(edit self, value: Value, source: Source) -> Value {
   match value {
     :bool(_) => value
     :nothing => :bool(false)
-    :closure(_) => :bool(true)
-    else => @compute(Operation { action: :operator("truth"), operands: [value] }, source)
+    :closure(_) | :class(_) => :bool(true)
+    :instance(instance)
+      if not ["__bool__", "__len__"].any(name => @defines(instance.class, name)) => :bool(true)
+    else => {
+      result = @compute(Operation { action: :operator("truth"), operands: [value] }, source)
+      if result is :integer(digits) { :bool(digits != "0") } else { result }  // as from __len__
+    }
   }
 }
 
@@ -61,8 +79,11 @@ fn Walker.call_method(edit self, name: Str, operation: Operation, at: Applicatio
       @call(Operation { ..operation, action: :call, operands: [function] + arguments }, at)
     }
     :unknown(Unknown { origin: some(_), .. }) | :closure(_) => {
-      @release(operation.operands[..1], at.source)
-      @call_outside(name, arguments, at.source)
+      @doubt_result(operation, at.source)
+      has_reply = @release(operation.operands[..1], at.source)
+      var result = @call_outside(name, arguments, at.source)
+      if edit result is :unknown(unknown) { unknown.has_reply = unknown.has_reply or has_reply }
+      result
     }
     else => @compute(operation, at.source)
   }
@@ -70,7 +91,23 @@ fn Walker.call_method(edit self, name: Str, operation: Operation, at: Applicatio
 
 fn Walker.call(edit self, operation: Operation, at: Application) -> Value {
   arguments = operation.operands[1..]
+  if operation.operands[0] is :named(name) and @call_on_class(name, arguments, at) is some(value) {
+    return value
+  }
+
   match @world.memory.resolve(operation.operands[0]) {
+    :named("setattr") if arguments is [target, :text(name), value] => @with_owner(
+      target,
+      name,
+      at,
+      (walker, owner) => {
+        if class_of(owner) is none {
+          walker.compute(operation, at.source)
+        } else {
+          walker.set_attribute(owner, name, value, at)
+        }
+      },
+    )
     :named(name) if @takes_reply(name, operation) => @lose_track(at.source)
     :named(name) if library.is_parser_exit(name) => @exit_by_parser(name, operation, at.source)
     :named(name) => match library.role(name) {
@@ -78,6 +115,7 @@ fn Walker.call(edit self, operation: Operation, at: Application) -> Value {
         @ask(arguments.first() else :text(""), at)
       :asks => @throw(error("TypeError", "input() takes only a prompt"), at.source)
       :prints => {
+        for each in arguments.filter(each => each is :instance(_)) { _ = @wording(each, at.source) }
         @print(operation, at)
         if name == "print" { :nothing } else { :unknown(Unknown { origin: at.source }) }
       }
@@ -98,6 +136,7 @@ fn Walker.call(edit self, operation: Operation, at: Application) -> Value {
       :other => @compute(operation, at.source)
     }
     :closure(closure) => @call_closure(closure, operation, at)
+    :class(class) => @instantiate(class, operation, at)
     :unknown(unknown) => @call_any(unknown.callables, unknown.origin, operation, at)
     else => @compute(operation, at.source)
   }
@@ -160,6 +199,18 @@ fn is_keeping(action: Action) -> Bool {
 
 // Has Python work the operation out, as far as its operands are known.
 fn Walker.compute(edit self, operation: Operation, source: Source) -> Value {
+  if operation.operands.any(each => class_of(each) is not none)
+      and @special_method(operation) is some(call) {
+    return @call(call, Application {
+      site: 0,
+      source,
+      action: :call,
+      operands: [],
+      keywords: [],
+      is_spread: false,
+    })
+  }
+
   if operation.action is :operator("getitem" | "items" | "mod" | "truth" | "unpack")
       and operation.operands.any(
         each => each is :unknown(unknown) and unknown.options is [:tuple(_), ..]
@@ -208,12 +259,14 @@ fn Walker.compute(edit self, operation: Operation, source: Source) -> Value {
 // Forgets whatever the operation may have changed, and whatever its result may share with its
 // operands.
 fn Walker.unknown_result(edit self, operation: Operation, source: Source) -> Unknown {
+  @doubt_result(operation, source)
   operands = operation.operands
   found = @world.memory.reach(operands)
   origin = if found.has_unknown { found.summary.origin } else { source }
   parts = operands.flat_map(operand => @world.memory.parts(operand))
   shared: List<Value> = match operation.action {
     :operator(name) if library.only_inspects(name) => []
+    :call if operands is [:named("isinstance" | "repr" | "str"), :instance(_), ..] => []
     :operator(name) if library.changes_operand(name) or library.holds_operands(name) => operands
     :method(name) if library.changes_receiver(name) => operands
     :method("get") => parts + operands[1..]
@@ -223,8 +276,14 @@ fn Walker.unknown_result(edit self, operation: Operation, source: Source) -> Unk
   }
 
   // A function that's passed to sorted() or the like gets called.
-  if operation.action is :call | :method("sort") {
+  if operation.action is :call | :method("sort") and operands[0] != :named("isinstance") {
     @release(operands[1..].flat_map(operand => functions_in(operand)), source)
+  }
+
+  // So may an instance's __iter__.
+  if operation.action is :call | :operator("good_items" | "items" | "unpack")
+      and not shared.is_empty() {
+    @release(operands.filter(operand => operand is :instance(_)), source)
   }
 
   var unknown = @world.memory.blur(shared, origin)
@@ -244,12 +303,12 @@ fn Walker.unknown_result(edit self, operation: Operation, source: Source) -> Unk
     :attribute(_) => @may_fail(attribute_errors, source, origin)
   }
 
-  Unknown { ..unknown, origin }
+  Unknown { ..unknown, origin, has_reply: found.unknown(origin).has_reply }
 }
 
 fn functions_in(value: Value) -> List<Value> {
   match value {
-    :closure(_) | :named(_) => [value]
+    :closure(_) | :class(_) | :named(_) => [value]
     :unknown(unknown) => unknown.callables
     else => []
   }
@@ -272,8 +331,8 @@ fn Walker.call_outside(edit self, name: Str, arguments: [Value], source: Source)
 
 // A call of code that isn't walked through.
 fn Walker.call_unseen(edit self, values: [Value], source: Source) -> Value {
-  @release(values, source)
+  has_reply = @release(values, source)
   @world.recent.note_work()
   @may_fail(any_error, source, source)
-  :unknown(Unknown { origin: source })
+  :unknown(Unknown { origin: source, has_reply })
 }

@@ -42,7 +42,7 @@ FOLLOWED = [
     "class A:|  def __str__(self):|    text = r|    CHECK|    return ''|print(A())",
     "class A:|  def f(self, text):|    CHECK|for g in [A().f]: g(r)",
     "class A:|  def f(self, text):|    CHECK|getattr(A(), 'f')(r)",
-    "class A:|  def f(self, text):|    CHECK|a = A()|json.dumps(a.__dict__); os.path.commonprefix([a])|a.f(r)",
+    "class A:|  def f(self, text):|    CHECK|a = A()|json.dumps(a.__dict__); sys.getsizeof(a)|a.f(r)",
     "class A:|  def __init__(self):|    self.r = r|    try: self.log = open('log')|    except OSError: self.log = None|  def f(self):|    text = self.r|    CHECK|A().f()",
     "class A:|  def __init__(self, text):|    CHECK|  def save(self):|    try: print(vars(self), file=open('log', 'w'))|    except OSError as e: raise RuntimeError(e)|A(r).save()",
 ]
