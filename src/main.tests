@@ -404,3 +404,34 @@ test "a check in a constructor or a method rejects an answer" with scenarios {
     """
   expect_report(source, rows, report)
 }
+
+test "a lookup in an enum, or parser.error, rejects an answer" with scenarios {
+  source = """
+    import argparse
+    from enum import Enum
+    class Grade(Enum):
+        GOOD = "A"
+        FAIR = "B"
+    parser = argparse.ArgumentParser()
+    case = Grade(input("Case grade: "))
+    screen = Grade[input("Screen grade: ")]
+    if input("Wiped? ") not in ("y", "n"):
+        parser.error("answer y or n")
+    input("Notes: ")
+    """
+  rows = """
+    machine,case_grade,screen_grade,wiped,notes
+    A,A,FAIR,y,ok
+    B,GOOD,FAIR,y,ok
+    C,B,B,y,ok
+    D,B,GOOD,maybe,ok
+    """
+  report = """
+    A: ready: 4 replies
+    B: rejected: after "GOOD" for case_grade, the script fails on line 7 (ValueError: 'GOOD' is not a valid Grade)
+    C: rejected: after "B" for screen_grade, the script fails on line 8 (KeyError: 'B')
+    D: rejected: after "maybe" for wiped, the script fails on line 10 (SystemExit: 2)
+    1 of 4 machines ready
+    """
+  expect_report(source, rows, report)
+}
