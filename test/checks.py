@@ -45,6 +45,20 @@ FOLLOWED = [
     "class A:|  def f(self, text):|    CHECK|a = A()|json.dumps(a.__dict__); sys.getsizeof(a)|a.f(r)",
     "class A:|  def __init__(self):|    self.r = r|    try: self.log = open('log')|    except OSError: self.log = None|  def f(self):|    text = self.r|    CHECK|A().f()",
     "class A:|  def __init__(self, text):|    CHECK|  def save(self):|    try: print(vars(self), file=open('log', 'w'))|    except OSError as e: raise RuntimeError(e)|A(r).save()",
+    "class E(enum.Enum):|  GOOD = '8'|E(r)",
+    "class E(enum.Enum):|  N8 = enum.auto()|E['N' + r]",
+    "class E(enum.Enum):|  N8 = 1|getattr(E, 'N' + r)",
+    "class E(enum.Enum):|  N8 = 1|E.__members__['N' + r]",
+    "@enum.unique|class E(enum.IntEnum):|  ONE = 1|  TWO = 2|if E(len(r * r.isdigit())) > 1: exit(1)",
+    "class E(str, enum.Enum):|  GOOD = '8'|  BAD = 'x'|assert E(r) is E.GOOD and E(r) == '8' and E(r).name == 'GOOD'",
+    "class E(enum.Flag):|  A = 8|  B = 16|E(int(r, 36) + 16)",
+    "class E(enum.StrEnum):|  X = enum.auto()|if r in [each.value for each in E]: sys.exit('bad')",
+    "E = enum.Enum('E', ['N8', 'N9'])|E['N' + r]",
+    "class E(enum.Enum):|  GOOD = '8'|list(map(E, r.split()))",
+    "class E(enum.Enum):|  GOOD = 'good'|  @classmethod|  def _missing_(cls, r): return cls.GOOD if r == '8' else None|E(r)",
+    "class E(enum.Enum):|  GOOD = 1|  def f(self, text):|    CHECK|E.GOOD.f(r)",
+    "class E(enum.Enum):|  GOOD = '8'|  def __str__(self): return self.name|  @classmethod|  def of(cls, r): return cls(r.strip())|print(E.of(r))",
+    "class E(enum.Enum):|  GOOD = '8'|class A:|  def __init__(self, r): self.grade = E(r)|A(r)",
 ]
 
 
