@@ -18,9 +18,6 @@
 - **Is it always a rejection when a loop seems to do nothing?** A `for` over `range(2)` that prints "ok" for each
   good drive, or has an `else`, looks just like one that counts tries. So does a menu item that only prints
   or logs. Good answers are then rejected. The tree shows "until a reply is accepted".
-- **Should a check that can't be followed stop the plan?** `Grade(reply)` for an enum
-  is assumed not to fail. So a bad answer gets a file, on
-  which the script fails. Stopping would also stop at every other call that's handed a reply.
 - **Should a function have one set of columns?** Each call has its own, so if both sides of an `if` go on to the
   same function, its questions get `_2`. Fourteen such steps in a row make 16,000 columns.
 - **Should a loop over positions have columns for each item?** In `for i in range(len(parts))` the loop's items are

@@ -3,14 +3,16 @@ import builtins
 import contextlib
 import datetime
 import decimal
+import enum
 import math
 import operator
 import re
 import string
 import sys
+import types
 import warnings
 
-from stet import Action, Computed, Object, Raised, Value
+from stet import Action, Computed, Object, Operation, Raised, Value
 
 warnings.simplefilter("ignore")
 
@@ -85,6 +87,7 @@ PURE = {
         hexdigits punctuation whitespace""".split()),
     **members("decimal.", decimal, ["Decimal", "InvalidOperation"]),
     **members("datetime.", datetime, ["date", "datetime", "timedelta"]),
+    **members("enum.", enum, "auto Enum Flag IntEnum IntFlag StrEnum".split()),
     "datetime.datetime.strptime": datetime.datetime.strptime,
     "datetime.date.fromisoformat": datetime.date.fromisoformat,
     "collections.OrderedDict": dict,  # Older scripts use it for what a dict now does. The rest is unknowable.
@@ -98,7 +101,9 @@ READS_THE_CLOCK = {"astimezone", "fromtimestamp", "now", "timestamp", "today", "
 
 ITERATORS = (enumerate, filter, map, zip, type(iter(())))
 VIEWS = (type({}.keys()), type({}.values()), type({}.items()))
-IMMUTABLE = (range, slice, re.Match, re.Pattern, decimal.Decimal, datetime.date, datetime.timedelta)
+IMMUTABLE = (range, slice, re.Match, re.Pattern, decimal.Decimal, datetime.date, datetime.timedelta, enum.auto)
+ENUM_ATTRIBUTES = {"__members__", "__name__", "_member_map_", "_member_names_", "_name_", "_value_", "_value2member_map_"}
+ENUMS = {}  # by their operations, since a member is only equal to one of the very same class
 
 
 def is_same(left, right):
@@ -109,7 +114,7 @@ def is_same(left, right):
     own = (Value.closure, Value.class_, Value.instance)
     if any(isinstance(side, Placeholder) and not isinstance(side.stet_value, own) for side in sides):
         raise Unknowable
-    if not any(side is None or isinstance(side, (bool, list, dict, set)) for side in sides):
+    if not any(side is None or isinstance(side, (bool, list, dict, set, enum.Enum, enum.EnumType)) for side in sides):
         raise Unknowable
     return left is right
 
@@ -141,6 +146,38 @@ def throw(error):
 def exception_class(name, _methods, *bases):
     """The methods are only an operand so that a walk can find them when the error is raised."""
     return type(name, bases, {"__module__": "__main__", "__init__": lambda *_, **__: None})
+
+
+def enum_class(name, bases, methods, names, values):
+    """The script's own methods aren't here, so whatever would call one is unknowable."""
+    if not all(each in PURE for each in bases):
+        raise Unknowable
+    kinds = tuple(PURE[each] for each in bases)
+    body = enum.EnumType.__prepare__(name, kinds)
+    for key, value in zip(names, values):
+        body[key] = value
+    made = enum.EnumType(name, kinds, body)
+    for each in methods:
+        setattr(made, each, refuse if each.startswith("_") else property(refuse))
+    return made
+
+
+def member(owner, name):
+    is_enum = isinstance(owner, (enum.Enum, enum.EnumType))
+    is_hidden = name.startswith("_") and not (is_enum and name in ENUM_ATTRIBUTES)
+    if isinstance(owner, Placeholder) or is_hidden or name in READS_THE_CLOCK or name == "move_to_end":
+        raise Unknowable
+    found = getattr(owner, name)
+    return found.copy() if is_enum and isinstance(found, (list, dict, types.MappingProxyType)) else found
+
+
+def member_or(owner, name, *default):
+    try:
+        return member(owner, name)
+    except AttributeError:
+        if not default:
+            raise
+        return default[0]
 
 
 def class_name(kind):
@@ -176,6 +213,8 @@ OPERATORS = {
     "raise": throw,
     "exception_class": exception_class,
     "class_names": class_names,
+    "getattr": member_or,
+    "hasattr": lambda owner, name: member_or(owner, name, Unknowable) is not Unknowable,
     "format": format_field,
     "concat": lambda *parts: "".join(parts),
 }
@@ -251,6 +290,8 @@ class Workspace:
         return self.built[number]
 
     def apply(self, operation):
+        if operation.action == Action.operator("enum"):
+            return self.enum(operation)
         operands = [self.decode(each) for each in operation.operands]
         check_size(getattr(operation.action, "_0", ""), operands)
         split = len(operands) - len(operation.keywords)
@@ -259,11 +300,11 @@ class Workspace:
             case Action.operator(name):
                 return OPERATORS[name](*operands)
             case Action.attribute(name):
-                return self.member(operands[0], name)
+                return member(operands[0], name)
             case Action.method(name):
                 if name == "popitem" and len(operation.operands) > 1:  # Only an OrderedDict's takes an argument.
                     raise Unknowable
-                return self.member(operands[0], name)(*operands[1:], **keywords)
+                return member(operands[0], name)(*operands[1:], **keywords)
 
         function, *arguments = operands
         if function is isinstance and any(isinstance(each, Placeholder) for each in arguments):
@@ -273,10 +314,26 @@ class Workspace:
         result = function(*arguments, **keywords)
         return iter(tuple(result)) if function is reversed else result
 
-    def member(self, owner, name):
-        if isinstance(owner, Placeholder) or name.startswith("_") or name in READS_THE_CLOCK or name == "move_to_end":
-            raise Unknowable
-        return getattr(owner, name)
+    def enum(self, operation):
+        key = repr(operation)
+        if key not in ENUMS:
+            ENUMS[key] = enum_class(*map(self.decode, operation.operands[1:]))
+        return ENUMS[key]
+
+    def encode_enum(self, made, operation):
+        """However it was made, it's then made from its members' names and values."""
+        if operation.action == Action.call:
+            start = [Value.nothing, self.encode(made.__name__), self.encode((operation.operands[0]._0,)), Value.tuple([])]
+        else:
+            start = operation.operands[:4]
+        names, values = zip(*made.__members__.items()) if made.__members__ else ((), ())
+        return Value.made(Operation(Action.operator("enum"), [*start, self.encode(names), self.encode(tuple(each.value for each in values))], []))
+
+    def encode_member(self, thing):
+        """A mix of flags has no name of its own."""
+        owner, has_name = self.origins[id(type(thing))][1], thing.name in type(thing).__members__
+        action, key = (Action.operator("getitem"), thing.name) if has_name else (Action.call, thing.value)
+        return Value.made(Operation(action, [owner, self.encode(key)], []))
 
     def encode(self, thing, depth=0):
         kind = type(thing)
@@ -299,6 +356,8 @@ class Workspace:
             return thing.stet_value
         if id(thing) in self.origins:
             return self.origins[id(thing)][1]
+        if isinstance(thing, enum.Enum):
+            return self.encode_member(thing)
         if kind not in (list, set, dict):
             raise Unknowable
 
@@ -319,6 +378,10 @@ class Workspace:
     def encode_result(self, result, operation):
         if id(result) in self.origins:
             return self.origins[id(result)][1]
+        if type(result) is enum.EnumType:
+            if "type" in operation.keywords:
+                raise Unknowable
+            return self.encode_enum(result, operation)
         if type(result) is type(iter(())):  # reversed() keeps the items as they are now.
             items = self.encode(tuple(result))
             return Value.iterator(operation._replace(action=Action.operator("iterate"), operands=[items]))

@@ -23,6 +23,7 @@ import ./values {
 
 part walk_checks
 part walk_classes
+part walk_enums
 part walk_exceptions
 part walk_functions
 part walk_items
@@ -275,7 +276,7 @@ fn Walker.facts(self, variables: [Variable]) -> List<Text> {
     operation = Operation { action: :call, operands: [:named("repr"), value] }
     shown = Python.compute(operation, memory.objects_in(memory.reach([value])), @next_id)
     :known(:text(text), _) = shown else return none
-    if text.size > max_fact_size or value is :named(_) { return none }
+    if text.size > max_fact_size or value is :named(_) or is_enum(value) { return none }
     "{variable.name.cut('$').0} = {text}"
   })
 }

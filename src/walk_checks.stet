@@ -34,6 +34,7 @@ fn Walker.fail_in_method(edit self, raised: Raised, source: Source) {
 fn checked_operand(operation: Operation) -> Value? {
   match (operation.action, operation.operands[..]) {
     (:call, [:named(name), operand, ..]) if library.converts(name) => operand
+    (_, [owner, key, ..]) if is_enum(owner) => key
     (:operator("getitem"), [_, key]) | (:method("index"), [_, key]) if key is not :made(_) => key
     else => none
   }
@@ -42,7 +43,7 @@ fn checked_operand(operation: Operation) -> Value? {
 // For an operation whose result isn't known. Only the map can tell whether a reply goes into it.
 fn Walker.doubt_result(edit self, operation: Operation, source: Source) {
   operand = checked_operand(operation) else return
-  if not @is_in_method() { return }
+  if not @is_in_method() and not is_enum(operation.operands[0]) { return }
 
   origin = @world.memory.reach(operation.operands).summary.origin
   is_outside = operation.action is not :call and operation.operands[0] is :named(_)

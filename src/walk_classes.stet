@@ -28,7 +28,9 @@ fn Walker.define_class(edit self, class: ClassDefinition) -> Value {
   may_read = @script.functions[definition.function].effects.library_names.any(
     name => library.role(name) is :unfollowable
   )
-  if may_read or not bases.all(base => base is :class(_) | :named("abc.ABC" | "object")) {
+  if may_read
+      or not are_enum_bases(bases)
+        and not bases.all(base => base is :class(_) | :named("abc.ABC" | "object")) {
     return @define_unseen(definition, class)
   }
 
@@ -46,10 +48,16 @@ fn Walker.define_class(edit self, class: ClassDefinition) -> Value {
     }
   }
 
-  id = @new_record(attributes.keys(), attributes.values())
+  id = if are_enum_bases(bases) {
+    @new_record([], [])
+  } else {
+    @new_record(attributes.keys(), attributes.values())
+  }
+
   made.order.insert(0, id)
   @classes[id] = made
-  :class(id)
+  if not are_enum_bases(bases) { return :class(id) }
+  @make_enum(id, bases, attributes) else @define_unseen(definition, class)
 }
 
 fn Walker.define_unseen(edit self, definition: Closure, class: ClassDefinition) -> Value {
@@ -60,8 +68,16 @@ fn Walker.define_unseen(edit self, definition: Closure, class: ClassDefinition) 
 fn class_of(value: Value) -> Int? {
   match value {
     :class(id) | :instance(Instance { class: id, .. }) => id
+    :made(_) if enum_of(value) is some(:made(operation)) => class_of(operation.operands[0])
     else => none
   }
+}
+
+fn is_class(value: Value) -> Bool { value is :class(_) or is_enum(value) }
+
+// Whether the attribute is for the walk to find. Python finds an enum's, apart from its methods.
+fn Walker.owns(self, owner: Value, name: Str) -> Bool {
+  class_of(owner) is some(class) and (owner is not :made(_) or @method(class, name) is not none)
 }
 
 fn Walker.defines(self, class: Int, name: Str) -> Bool {
@@ -123,7 +139,7 @@ fn bound(take function: Value, receiver: Value) -> Value {
 fn Walker.inherited(edit self, owner: Value, name: Str, after: Int?, at: Application) -> Value? {
   class = try class_of(owner)
   order = copy @classes[class].order
-  is_instance = owner is not :class(_)
+  is_instance = not is_class(owner)
   for id in order[(after.map(skipped => order.find(skipped) else order.size - 1) else -1) + 1..] {
     method = copy @classes[id].methods.get(name)
     may_have =
@@ -135,7 +151,7 @@ fn Walker.inherited(edit self, owner: Value, name: Str, after: Int?, at: Applica
     Method { kind, function } = method else continue
     if function is not :closure(_) and kind is not :static { @release([owner], at.source) }
     return match kind {
-      :class_method => bound(function, :class(class))
+      :class_method => bound(function, enum_of(owner) else :class(class))
       :getter if is_instance => @call(Operation { action: :call, operands: [function, owner] }, at)
       :method if is_instance => bound(function, owner)
       else => function
@@ -262,7 +278,7 @@ fn Walker.call_on_class(edit self, name: Str, arguments: [Value], at: Applicatio
     }
 
     return :bool(
-      value is not :class(_) and class_of(value) is some(own) and @classes[own].order.has(class)
+      not is_class(value) and class_of(value) is some(own) and @classes[own].order.has(class)
     )
   }
 
@@ -273,6 +289,11 @@ fn Walker.call_on_class(edit self, name: Str, arguments: [Value], at: Applicatio
   }
 
   [owner, ..] = arguments else return none
+  if enum_of(owner) is not none {
+    if name is not "getattr" | "hasattr" { return none }
+    return @compute(Operation { action: :operator(name), operands: copy arguments }, at.source)
+  }
+
   class = try class_of(owner)
   match (name, arguments[1..]) {
     ("getattr", [:text(attribute)]) => @get_attribute(owner, attribute, at)
@@ -306,7 +327,7 @@ fn Walker.special_method(self, operation: Operation) -> Operation? {
 
   ordered = if operation.action is :operator("in") { operands.reversed() } else { copy operands }
   [owner, ..] = ordered else return none
-  if owner is :class(_) { return none }
+  if is_class(owner) { return none }
   class = try class_of(owner)
   method = try names.filter_map(name => @method(class, name)).first()
   Operation { action: :call, operands: [method.function] + ordered, keywords: operation.keywords }

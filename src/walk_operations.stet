@@ -19,7 +19,7 @@ fn Walker.apply(edit self, at: Application) -> Value {
     :operator(_) => @compute(operation, at.source)
     :call => @call(operation, at)
     :method(name) => @with_owner(operands[0], name, at, (walker, owner) => {
-      if class_of(owner) is none { return walker.call_method(name, operation, at) }
+      if not walker.owns(owner, name) { return walker.call_method(name, operation, at) }
       function = walker.get_attribute(owner, name, at)
       walker.call(
         Operation { ..operation, action: :call, operands: [function] + operation.operands[1..] },
@@ -27,7 +27,7 @@ fn Walker.apply(edit self, at: Application) -> Value {
       )
     })
     :attribute(name) => @with_owner(operands[0], name, at, (walker, owner) => {
-      if class_of(owner) is none {
+      if not walker.owns(owner, name) {
         walker.attribute(name, operation, at.source)
       } else {
         walker.get_attribute(owner, name, at)
@@ -101,7 +101,7 @@ fn Walker.call(edit self, operation: Operation, at: Application) -> Value {
       name,
       at,
       (walker, owner) => {
-        if class_of(owner) is none {
+        if not walker.owns(owner, name) {
           walker.compute(operation, at.source)
         } else {
           walker.set_attribute(owner, name, value, at)
@@ -115,7 +115,10 @@ fn Walker.call(edit self, operation: Operation, at: Application) -> Value {
         @ask(arguments.first() else :text(""), at)
       :asks => @throw(error("TypeError", "input() takes only a prompt"), at.source)
       :prints => {
-        for each in arguments.filter(each => each is :instance(_)) { _ = @wording(each, at.source) }
+        for each in arguments.filter(each => class_of(each) is not none) {
+          _ = @wording(each, at.source)
+        }
+
         @print(operation, at)
         if name == "print" { :nothing } else { :unknown(Unknown { origin: at.source }) }
       }
@@ -137,6 +140,7 @@ fn Walker.call(edit self, operation: Operation, at: Application) -> Value {
     }
     :closure(closure) => @call_closure(closure, operation, at)
     :class(class) => @instantiate(class, operation, at)
+    :made(_) if is_enum(operation.operands[0]) => @call_enum(operation, at)
     :unknown(unknown) => @call_any(unknown.callables, unknown.origin, operation, at)
     else => @compute(operation, at.source)
   }

@@ -69,7 +69,7 @@ def failure(script, reply):
             exec(compile(script, "script", "exec"), {"input": lambda _: reply, "__name__": "__main__"})
     except (Exception, SystemExit) as error:
         line = [frame.lineno for frame in traceback.extract_tb(error.__traceback__) if frame.filename == "script"][-1]
-        return f"the script fails on line {line} ({type(error).__name__}: {error})"
+        return f"the script fails on line {line} ({type(error).__name__}: {error})".replace("\n", "\ufffd")
 
 
 def plan(place, check):
