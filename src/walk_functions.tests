@@ -193,3 +193,8 @@ test "the plan stops if an enum's lookup depends on something that isn't followe
   script = "import enum, os\nclass E(enum.Enum): A = 'a'\nE(os.name)\nr = input('a')\n{lookup}"
   expect planned(script, "a=1") == "1, unfollowable {lookup}"
 }
+
+test "a check in a class that isn't followed stops the plan" {
+  script = "class Laptop(dict):\n  def set_ram(self, text): self['ram'] = int(text)\nLaptop().set_ram(input('a'))"
+  expect planned(script, "a=x") == "x, unfollowable Laptop().set_ram(input('a'))"
+}
