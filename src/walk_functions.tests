@@ -198,3 +198,15 @@ test "a check in a class that isn't followed stops the plan" {
   script = "class Laptop(dict):\n  def set_ram(self, text): self['ram'] = int(text)\nLaptop().set_ram(input('a'))"
   expect planned(script, "a=x") == "x, unfollowable Laptop().set_ram(input('a'))"
 }
+
+test "code that isn't followed stops nothing, unless it may refuse a reply" {
+  code = each(
+    "class A(dict):\n  def note(self, text): self['notes'] = text\n  def set_ram(self, text): int(text)\nA().note(r)",
+    "class A(dict):\n  def __init__(self):\n    if not os.name: raise OSError\nos.getcwd(A(), r)",
+    "def sizes():\n  for line in open('sizes'): yield int(line)\nprint(*sizes())",
+    "def size(text):\n  try: yield int(text)\n  except ValueError: yield 0\nprint(*size(r))",
+    "print(sorted(os.listdir(), key=lambda name: int(name)))",
+  )
+
+  expect planned("import os\nr = input('a')\n{code}\ninput('b')", "a=x b=2") == "x 2."
+}

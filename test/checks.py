@@ -59,6 +59,40 @@ FOLLOWED = [
     "class E(enum.Enum):|  GOOD = 1|  def f(self, text):|    CHECK|E.GOOD.f(r)",
     "class E(enum.Enum):|  GOOD = '8'|  def __str__(self): return self.name|  @classmethod|  def of(cls, r): return cls(r.strip())|print(E.of(r))",
     "class E(enum.Enum):|  GOOD = '8'|class A:|  def __init__(self, r): self.grade = E(r)|A(r)",
+    "class A:|  def __init__(self, text, **more):|    CHECK|A(**{'text': r, 'ram': 1})",
+    "def logged(f):|  @functools.wraps(f)|  def g(*a, **k): return f(*a, **k)|  return g|class A:|  @logged|  def f(self, text):|    CHECK|A().f(r)",
+    "@functools.lru_cache(None)|def f(text):|    CHECK|f(r)",
+    "size, = (int(text) for text in [r])",
+]
+
+# The bad answer may stop the plan here, but the good one has to be ready, unless the check could exit.
+TRIED = [
+    "class A:|  def __init__(self, text):|    CHECK|  def show(self): print(self)|for a in map(A, [r]): a.show()",
+    "def f(text):|    CHECK|    return 0|sorted([r], key=f)",
+    "def f(text):|    CHECK|    return 0|[r].sort(key=f)",
+    "def f(text):|    CHECK|list(filter(f, [r]))",
+]
+
+# Both may stop the plan here.
+UNFOLLOWED = [
+    "class A(dict):|  def __init__(self, text):|    CHECK|A(r)",
+    "class A(dict):|  def f(self):|    text = self.r|    CHECK|a = A()|a.r = r|a.f()",
+    "class A(dict):|  def f(self, text):|    CHECK|class B(A):|  def g(self, r): self.f(r)|for b in [B()]: b.g(r)",
+    "class A(dict):|  def __setitem__(self, key, text):|    CHECK|A()['ram'] = r",
+    "class A:|  def __setattr__(self, key, text):|    CHECK|A().ram = r",
+    "class A:|  def __new__(cls, text):|    CHECK|A(r)",
+    "class D:|  def __set__(self, owner, text):|    CHECK|class A:|  ram = D()|A().ram = r",
+    "class A:|  def f(self, text):|    CHECK|  ram = property(None, f)|A().ram = r",
+    "class A:|  def f(self, text):|    yield|    CHECK|list(A().f(r))",
+    "class A:|  def __lt__(self, other):|    text = r|    CHECK|sorted([A(), A()])",
+    "class A:|  def f(self, text):|    CHECK|functools.partial(A().f)(r)",
+    "class A:|  def f(self, text):|    CHECK|A().f(*os.path.split(r)[1:])",
+    "class A:|  def f(self, text):|    CHECK|getattr(A(), os.path.basename('f'))(r)",
+    "class A:|  def f(self, text):|    CHECK|a = A()|next(a.f(each) for each in [r])",
+    "def f(text):|    CHECK|import re|re.sub('.', lambda found: f(found[0]), r)",
+    "class E(enum.Enum):|  GOOD = '8'|  def __init__(self, text): pass|E(r)",
+    "class E(enum.Enum):|  N8 = []|E['N' + r]",
+    "class P(argparse.ArgumentParser): pass|if r == 'x': P().error('bad')",
 ]
 
 
@@ -82,7 +116,10 @@ def plan(place, check):
 
 
 Path("answers.csv").write_text("machine,a\ngood,8\nbad,x\n")
-for place in FOLLOWED:
+for place in FOLLOWED + TRIED + UNFOLLOWED:
     for check in CHECKS if "CHECK" in place else [""]:
         script, good, bad = plan(place, check)
-        assert (good, bad) == ("good: ready: 1 reply", f'bad: rejected: after "x" for a, {failure(script, "x")}'), f"{script}\n{good}\n{bad}"
+        shown = f"{script}\n{good}\n{bad}"
+        must_be_ready = place in FOLLOWED or place in TRIED and "exit" not in check
+        assert good == "good: ready: 1 reply" or good.startswith("good: stopped") and not must_be_ready, shown
+        assert bad == f'bad: rejected: after "x" for a, {failure(script, "x")}' or bad.startswith("bad: stopped") and place not in FOLLOWED, shown
