@@ -5,7 +5,8 @@ from scopes import free_names
 
 # These change how an instance is made, or how its attributes are found.
 UNFOLLOWED_METHODS = {"__new__", "__getattr__", "__getattribute__", "__setattr__", "__get__", "__set__", "__init_subclass__"}
-IDLE_DECORATORS = {"abstractmethod", "final", "override", "total_ordering", "unique"}
+# These make no difference to whether a call fails.
+IDLE_DECORATORS = {"abstractmethod", "final", "override", "total_ordering", "unique", "wraps"}
 KINDS = {"staticmethod": "static", "classmethod": "class_method", "property": "getter", "cached_property": "getter", "setter": "setter"}
 
 

@@ -104,6 +104,7 @@ pub fn Memory.reach(self, roots: [Value]) -> Reachable {
         found.summary.callables.push_unique(without_fields(value))
       :unknown(unknown) => {
         found.has_unknown = true
+        for name in unknown.checks { found.summary.checks.push_unique(name) }
         if unknown.origin is none or unknown.has_reply { found.has_reply = true }
         found.summary.origin = found.summary.origin else unknown.origin
       }

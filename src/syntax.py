@@ -11,6 +11,7 @@ from typing import NamedTuple
 import classes
 import flow
 import lasting
+import refusals
 import retries
 import scopes
 from stet import (Action, Application, Assignment, Attempt, BadScript, Branch, ClassDefinition, Effects, Function,
@@ -68,6 +69,10 @@ def is_starred(node):
     return isinstance(node, ast.Starred)
 
 
+def as_list(generator):
+    return ast.copy_location(ast.ListComp(generator.elt, generator.generators), generator)
+
+
 def opens_stdin(node):
     """Whether it's a call that gets at standard input by its number, its path or its name."""
     match node:
@@ -95,6 +100,7 @@ class Scope(NamedTuple):
 class Translator(ast.NodeVisitor):
     def __init__(self, tree, silent_modules):
         self.helpers = flow.Helpers(tree)
+        self.refusals = refusals.Refusals(tree)
         self.purposes, self.refinements = retries.purposes(tree), retries.refinements(tree)
         self.primings = retries.primings(tree, self.purposes, self.helpers)
         self.flags, self.held = lasting.find(tree, self.helpers)
@@ -305,8 +311,8 @@ class Translator(ast.NodeVisitor):
     def visit_Call(self, node):
         if opens_stdin(node):
             return self.add(Node.unfollowable(source(node)))
-        keywords = [each.arg for each in node.keywords]
-        if None in keywords:
+        keywords = [each.arg or "**" for each in node.keywords]
+        if "**" in keywords and classes.last_name(node) == "format":
             return self.generic_visit(node)
         if self.in_method and ast.unparse(node) == f"vars({self.in_method[1]})":
             return self.apply(node, Action.attribute("__dict__"), [self.visit(node.args[0])])
@@ -317,7 +323,7 @@ class Translator(ast.NodeVisitor):
             if self.is_builtin(node.func, {"all", "any"}):
                 return self.search(node, generator, wanted=node.func.id == "any")
             if self.is_builtin(node.func, CONSUMERS) or is_method and node.func.attr == "join":
-                arguments = [ast.copy_location(ast.ListComp(generator.elt, generator.generators), generator)]
+                arguments = [as_list(generator)]
 
         operands = [self.visit(node.func.value if is_method else node.func)]
         operands += [self.items(node, arguments)] if is_spread else map(self.argument, arguments)
@@ -378,6 +384,8 @@ class Translator(ast.NodeVisitor):
 
     def visit_Assign(self, node):
         if len(node.targets) == 1:
+            if isinstance(node.targets[0], ast.Tuple) and isinstance(node.value, ast.GeneratorExp):
+                return self.store(node.targets[0], self.visit(as_list(node.value)))
             return self.store(node.targets[0], self.visit(node.value))
         save, saved = self.temporary(self.visit(node.value), node)
         return self.sequence(save, *(self.store(each, saved) for each in node.targets))
@@ -520,7 +528,7 @@ class Translator(ast.NodeVisitor):
         walruses = {each.target.id for each in scopes.same_scope([node]) if isinstance(each, ast.NamedExpr)}
         writes = [self.global_variable(name) for name in sorted(scopes.declared(inside, ast.Global))]
         writes += [self.variable(name) for name in sorted(scopes.declared(inside, ast.Nonlocal) | walruses)]
-        return Effects(reads, writes, self.library_names(inside), commands(inside))
+        return Effects(reads, writes, self.library_names(inside), commands(inside), sorted(self.refusals.checks(node)))
 
     def library_names(self, nodes):
         """Such as sys.stdin, whichever name sys was imported under."""
@@ -536,7 +544,7 @@ class Translator(ast.NodeVisitor):
         return sorted(names)
 
     def define_opaque(self, node, name):
-        self.functions.append(Function(name, Parameters([], [], None, []), None, self.effects(node), False))
+        self.functions.append(Function(name, Parameters([], [], None, None, []), None, self.effects(node), False))
         return self.add(Node.define(len(self.functions) - 1, []))
 
     def define(self, node, name, outside_class=None):
@@ -546,11 +554,12 @@ class Translator(ast.NodeVisitor):
         keyword_only = [each.arg for each in arguments.kwonlyargs]
         defaults = dict(zip(positional[len(positional) - len(arguments.defaults):], arguments.defaults))
         defaults |= {name: value for name, value in zip(keyword_only, arguments.kw_defaults) if value}
-        parameters = Parameters(positional, keyword_only, arguments.vararg and arguments.vararg.arg, list(defaults))
+        rest, extra = (each and each.arg for each in (arguments.vararg, arguments.kwarg))
+        parameters = Parameters(positional, keyword_only, rest, extra, list(defaults))
 
         body, defined_before = None, len(self.functions)
         is_generator = any(isinstance(each, (ast.Yield, ast.YieldFrom)) for each in inside)
-        if not (is_generator or arguments.kwarg or isinstance(node, ast.AsyncFunctionDef)):
+        if not (is_generator or isinstance(node, ast.AsyncFunctionDef)):
             outer = self.scopes
             self.scopes = [Scope(scopes.local_names(node), scopes.declared(inside, ast.Global), {}), outside_class or outer[0], *outer[1:]]
             try:
@@ -568,7 +577,8 @@ class Translator(ast.NodeVisitor):
 
     def decorated(self, function, decorators):
         for decorator in reversed(decorators):
-            function = self.apply(decorator, Action.call, [self.visit(decorator), function])
+            if classes.last_name(decorator) not in classes.IDLE_DECORATORS:
+                function = self.apply(decorator, Action.call, [self.visit(decorator), function])
         return function
 
     def visit_FunctionDef(self, node):

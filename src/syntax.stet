@@ -36,7 +36,7 @@ pub data Application {
   source: Source,
   action: Action,
   operands: List<NodeId>,
-  keywords: List<Text>,  // as in an Operation
+  keywords: List<Text>,  // as in an Operation, with "**" for a dict of them
   is_spread: Bool,       // whether the second operand is a tuple of all the positional arguments
 }
 
@@ -68,12 +68,15 @@ pub data Effects {
   writes: List<Variable>,
   library_names: List<Text>,  // all that may be one, such as sys.stdin
   commands: List<Text>,       // the texts in each call that may start a program
+  // the methods by which it may refuse what it's given, with __call__ for itself
+  checks: List<Text>,
 }
 
 pub data Parameters {
   positional: List<Text>,
   keyword_only: List<Text>,
   rest: Text?,            // as in *args
+  extra: Text?,           // as in **options
   defaulted: List<Text>,  // in the order of a Closure's defaults
 }
 

@@ -20,6 +20,9 @@ pub data Unknown {
   // Whether it's one of several values which would all be failures as exit codes.
   is_failure: Bool = false,
 
+  // The methods by which the script's own code may refuse something, if that code may be behind it.
+  checks: List<Text> = [],
+
   // Whether a reply went into it too, though it has an origin.
   has_reply: Bool = false,
 

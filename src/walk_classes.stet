@@ -215,6 +215,13 @@ fn Walker.set_attribute(
   class = class_of(owner) else panic("the caller has checked")
   :instance(Instance { fields: some(fields), .. }) =
     owner else return @set_field(class, name, value, at.source)
+  for id in copy @classes[class].order {
+    // A descriptor, or what property() returns, isn't followed.
+    if @world.memory.stock(id)?.value_of(:text(name)) is some(descriptor) {
+      for method in ["__call__", "__set__"] { @doubt_method(descriptor, method, at.source) }
+    }
+  }
+
   with_setter = @classes[class].order.first_where(id => @classes[id].setters.has(name))
     else return @set_field(fields, name, value, at.source)
   @call(
@@ -249,7 +256,9 @@ fn Walker.with_owner(
       each => class_of(each) is some(class) and @method(class, name) is not none
     )
     if not owners.is_empty() { @world.memory.drop_stocks([owner]) }
-    owners = owners.map(each => @stand_in(each, unknown)) + [owner]
+    classes = Set.of(owners.filter_map(each => class_of(each))).keys()
+    owners = classes.map(class => @stand_in(:instance(Instance { class, fields: none }), unknown))
+      + [owner]
   }
 
   @with_any(owners, Doubt { source: at.source, origin: unknown.origin }, act)
@@ -298,7 +307,13 @@ fn Walker.call_on_class(edit self, name: Str, arguments: [Value], at: Applicatio
   match (name, arguments[1..]) {
     ("getattr", [:text(attribute)]) => @get_attribute(owner, attribute, at)
     ("getattr", [:text(attribute), default]) => @attribute_of(owner, attribute, at) else default
-    ("getattr", _) => @call_unseen([owner, :class(class)], at.source)
+    ("getattr", _) => {
+      methods = @classes[class].order.flat_map(
+        id => @classes[id].methods.values().map(each => each.function)
+      )
+      _ = @release([owner, :class(class)], at.source)
+      :unknown(Unknown { origin: at.source, checks: @checks_in(methods) })
+    }
     ("hasattr", [:text(attribute)]) => match @attribute_of(owner, attribute, at) {
       some(:unknown(unknown)) if not @defines(class, attribute) =>
         :unknown(Unknown { origin: unknown.origin })

@@ -18,7 +18,8 @@ type Frame {
 type InnerCall { world: World, arguments: Map<Text, Value>, is_retry: Bool }
 
 // Gives each parameter its value, or returns none if the call doesn't fit.
-fn match_arguments(
+fn Walker.match_arguments(
+  edit self,
   parameters: Parameters,
   defaults: [Value],
   call: Operation,
@@ -27,11 +28,12 @@ fn match_arguments(
   positional = call.operands[1..first_keyword]
   count = min(positional.size, parameters.positional.size)
   names = parameters.positional + parameters.keyword_only
-  var values = Map<Text, Value>()
+  var values = Map<Text, Value>(), extra = Map<Value, Value>()
   for at in 0..count { values[names[at]] = positional[at] }
   for at, keyword in call.keywords {
-    if values.has(keyword) or not names.has(keyword) { return none }
-    values[keyword] = call.operands[first_keyword + at]
+    if values.has(keyword) { return none }
+    value = call.operands[first_keyword + at]
+    if names.has(keyword) { values[keyword] = value } else { extra[:text(keyword)] = value }
   }
 
   for at, name in parameters.defaulted { _ = values.get_or_insert(name, defaults[at]) }
@@ -40,6 +42,11 @@ fn match_arguments(
   match parameters.rest {
     some(rest) => values[rest] = :tuple(copy positional[count..])
     none => if count < positional.size { return none }
+  }
+
+  match parameters.extra {
+    some(name) => values[name] = :object(@new_record(extra.keys(), extra.values()))
+    none => if not extra.is_empty() { return none }
   }
 
   values
@@ -67,10 +74,10 @@ fn Walker.call_closure(
   function = script.functions[closure.function]
   @effort += 1
   if function.body is none or @frames.size >= max_call_depth or @effort > max_effort {
-    return @call_unseen(operation.operands, at.source)
+    return @call_hidden(operation.operands[0], operation.operands[1..], at.source)
   }
 
-  arguments = match_arguments(function.parameters, closure.defaults, operation)
+  arguments = @match_arguments(function.parameters, closure.defaults, operation)
     else @throw(error("TypeError", "wrong arguments for {function.name}()"), at.source)
 
   // A function that calls itself asks the same questions again, as a loop does. The calls in
@@ -91,7 +98,10 @@ fn Walker.call_closure(
       return :unknown(Unknown {})
     }
 
-    if @uncertainty() is not none { return @call_unseen(operation.operands, at.source) }
+    if @uncertainty() is not none {
+      return @call_hidden(operation.operands[0], operation.operands[1..], at.source)
+    }
+
     steps[steps.size - 1].round += 1
   }
 
@@ -209,7 +219,11 @@ fn Walker.call_any(
   operation: Operation,
   at: Application,
 ) -> Value {
-  [callable, ..] = callables else return @call_unseen(operation.operands[1..], at.source)
+  [callable, ..] = callables else return @call_hidden(
+    :unknown(Unknown { origin, checks: @checks_in(operation.operands[..1]) }),
+    operation.operands[1..],
+    at.source,
+  )
   chosen = Operation {
     action: :call,
     keywords: copy operation.keywords,

@@ -3,16 +3,14 @@ part of walk
 
 fn Walker.apply(edit self, at: Application) -> Value {
   operands = @run_all(at.operands)
-  if at.is_spread and operands[1] is not :tuple(_) { return @call_unseen(operands, at.source) }
-
-  operation = Operation {
-    action: at.action,
-    operands: if at.is_spread {
-      operands[..1] + @world.memory.parts(operands[1]) + operands[2..]
+  operation = @spread(operands, at) else {
+    method = if at.action is :method(name) and class_of(operands[0]) is some(class) {
+      @method(class, name)
     } else {
-      operands
-    },
-    keywords: at.keywords,
+      none
+    }
+
+    return @call_hidden(method?.function else operands[0], operands, at.source)
   }
 
   match at.action {
@@ -34,6 +32,34 @@ fn Walker.apply(edit self, at: Application) -> Value {
       }
     })
   }
+}
+
+// Spreads out a call's *arguments and **options. It's none if they aren't known.
+fn Walker.spread(self, take operands: List<Value>, at: Application) -> Operation? {
+  if at.is_spread {
+    :tuple(arguments) = operands[1] else return none
+    operands = operands[..1] + copy arguments + operands[2..]
+  }
+
+  var keywords = List<Text>()
+  for index, value in take operands.split_off(operands.size - at.keywords.size) {
+    if at.keywords[index] != "**" {
+      keywords.push(at.keywords[index])
+      operands.push(value)
+      continue
+    }
+
+    :object(id) = value else return none
+    :dict(keys, values) = @world.memory.object(id) else return none
+    for key in keys {
+      :text(name) = key else return none
+      keywords.push(name)
+    }
+
+    operands.extend(values)
+  }
+
+  Operation { action: at.action, operands, keywords }
 }
 
 fn Walker.named(edit self, name: Str, source: Source) -> Value {
@@ -60,6 +86,8 @@ fn Walker.attribute(edit self, name: Str, operation: Operation, source: Source) 
     return @named("{owner}.{name}", source)
   }
 
+  @doubt_method(operation.operands[0], name, source)
+
   // This may be a method such as `append`, which could change its owner at any time.
   value = @compute(operation, source)
   if value is :unknown(_) { @release(operation.operands, source) }
@@ -68,6 +96,7 @@ fn Walker.attribute(edit self, name: Str, operation: Operation, source: Source) 
 
 fn Walker.call_method(edit self, name: Str, operation: Operation, at: Application) -> Value {
   arguments = operation.operands[1..]
+  @doubt_method(operation.operands[0], name, at.source)
   match @world.memory.resolve(operation.operands[0]) {
     :unknown(unknown)
       if unknown.callables.has(:named(library.parser))
@@ -82,7 +111,13 @@ fn Walker.call_method(edit self, name: Str, operation: Operation, at: Applicatio
       @doubt_result(operation, at.source)
       has_reply = @release(operation.operands[..1], at.source)
       var result = @call_outside(name, arguments, at.source)
-      if edit result is :unknown(unknown) { unknown.has_reply = unknown.has_reply or has_reply }
+      if edit result is :unknown(unknown) {
+        unknown.has_reply = unknown.has_reply or has_reply
+        for each in @checks_in(operation.operands[..1]) {
+          if each != "__call__" { unknown.checks.push_unique(each) }
+        }
+      }
+
       result
     }
     else => @compute(operation, at.source)
@@ -101,11 +136,9 @@ fn Walker.call(edit self, operation: Operation, at: Application) -> Value {
       name,
       at,
       (walker, owner) => {
-        if not walker.owns(owner, name) {
-          walker.compute(operation, at.source)
-        } else {
-          walker.set_attribute(owner, name, value, at)
-        }
+        if walker.owns(owner, name) { return walker.set_attribute(owner, name, value, at) }
+        for method in [name, "__setattr__"] { walker.doubt_method(owner, method, at.source) }
+        walker.compute(operation, at.source)
       },
     )
     :named(name) if @takes_reply(name, operation) => @lose_track(at.source)
@@ -225,6 +258,7 @@ fn Walker.compute(edit self, operation: Operation, source: Source) -> Value {
     }
   }
 
+  @try_function(operation, source)
   if is_keeping(operation.action) {
     match operation.operands[0] {
       :object(id) => @world.recent.note_change(id)
@@ -264,6 +298,7 @@ fn Walker.compute(edit self, operation: Operation, source: Source) -> Value {
 // operands.
 fn Walker.unknown_result(edit self, operation: Operation, source: Source) -> Unknown {
   @doubt_result(operation, source)
+  @doubt_callbacks(operation, source)
   operands = operation.operands
   found = @world.memory.reach(operands)
   origin = if found.has_unknown { found.summary.origin } else { source }
@@ -333,10 +368,20 @@ fn Walker.call_outside(edit self, name: Str, arguments: [Value], source: Source)
   if library.makes_parser(name) { :named(library.parser) } else { result }
 }
 
-// A call of code that isn't walked through.
+// A call of code that isn't walked through, which may call any function that it's given.
 fn Walker.call_unseen(edit self, values: [Value], source: Source) -> Value {
-  has_reply = @release(values, source)
+  @call_hidden(:nothing, values, source)
+}
+
+// The same, where the function itself may be the script's.
+fn Walker.call_hidden(edit self, function: Value, arguments: [Value], source: Source) -> Value {
+  (own, given) = (@checks_in([function]), @checks_in(arguments))
+  may_refuse = own.has("__call__")
+    or @checks_in(@world.memory.reach(arguments).summary.callables).has("__call__")
+  has_reply = @release([function] + arguments, source)
+  if may_refuse { @doubt_check(has_reply, source) }
   @world.recent.note_work()
   @may_fail(any_error, source, source)
-  :unknown(Unknown { origin: source, has_reply })
+  checks = Set.of(own.filter(name => name != "__call__") + given).keys()
+  :unknown(Unknown { origin: source, checks, has_reply })
 }

@@ -61,7 +61,6 @@ FOLLOWED = [
     "class E(enum.Enum):|  GOOD = '8'|class A:|  def __init__(self, r): self.grade = E(r)|A(r)",
     "class A:|  def __init__(self, text, **more):|    CHECK|A(**{'text': r, 'ram': 1})",
     "def logged(f):|  @functools.wraps(f)|  def g(*a, **k): return f(*a, **k)|  return g|class A:|  @logged|  def f(self, text):|    CHECK|A().f(r)",
-    "@functools.lru_cache(None)|def f(text):|    CHECK|f(r)",
     "size, = (int(text) for text in [r])",
 ]
 
@@ -91,6 +90,7 @@ UNFOLLOWED = [
     "class A:|  def f(self, text):|    CHECK|a = A()|next(a.f(each) for each in [r])",
     "def f(text):|    CHECK|import re|re.sub('.', lambda found: f(found[0]), r)",
     "class E(enum.Enum):|  GOOD = '8'|  def __init__(self, text): pass|E(r)",
+    "@functools.lru_cache(None)|def f(text):|    CHECK|f(r)",
     "class E(enum.Enum):|  N8 = []|E['N' + r]",
     "class P(argparse.ArgumentParser): pass|if r == 'x': P().error('bad')",
 ]
