@@ -107,6 +107,22 @@ test "contextlib.suppress is a handler" {
   expect planned(script, "a=x b=2") == "x."
 }
 
+test "an error that the script's own context manager swallows doesn't make it fail" {
+  script = """
+    class Quiet:
+        def __enter__(self): return self
+        def __exit__(self, kind, error, trace): return kind is ValueError
+    with Quiet():
+        int(input('a'))
+        input('b')
+    input('c')
+    """
+
+  expect planned(script, "a=1 b=2 c=3") == "1 2 3."
+  expect planned(script, "a=x b=2 c=3") == "x 3."
+  expect planned(script.replace("ValueError", "KeyError"), "a=x c=3") == "x, fails with ValueError"
+}
+
 test "a failing exit code is a rejection, though its number isn't known" {
   script = """
     import sys
