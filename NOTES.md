@@ -61,7 +61,9 @@
 - Answers that make the script fail are rejected, even if something unknowable might have ended it first.
 - A library call is assumed not to fail, unless the script would survive that and go on to ask other questions.
   `print`, `logging`, `time.sleep`, `platform.system` and `os.system` are assumed never to fail.
-- A `with` is assumed to let errors through, unless it's `contextlib.suppress`.
+- A library's context manager is assumed to let errors through, unless it's `contextlib.suppress`. The script's own
+  `__exit__` is followed. If a manager that isn't followed, such as a generator, may catch an error that the
+  answers lead to, the plan stops.
 - A script that only ends on Ctrl-C or at the end of its input can't be planned, since it always asks for more.
 - If a loop over `reversed()` changes the items that it has yet to reach, the rest of its items are unknowable. So
   they are if it changes a list under a `filter()` that's inside another iterator, other than by adding to its end.

@@ -15,9 +15,8 @@ import refusals
 import retries
 import scopes
 from stet import (Action, Application, Assignment, Attempt, BadScript, Branch, ClassDefinition, Effects, Function,
-                  Handler, Iteration, Lasting, Loop, Member, MemberKind, Node,
-                  Parameters, Priming, Purpose, Script, Source, Unknown, Value,
-                  Variable)
+                  Handler, Iteration, Lasting, Loop, Member, MemberKind, Node, Parameters, Priming, Purpose, Script,
+                  Source, Unknown, Value, Variable, With)
 
 warnings.simplefilter("ignore")
 sys.setrecursionlimit(5000)  # Each `elif` is a level deeper than the last.
@@ -528,7 +527,8 @@ class Translator(ast.NodeVisitor):
         walruses = {each.target.id for each in scopes.same_scope([node]) if isinstance(each, ast.NamedExpr)}
         writes = [self.global_variable(name) for name in sorted(scopes.declared(inside, ast.Global))]
         writes += [self.variable(name) for name in sorted(scopes.declared(inside, ast.Nonlocal) | walruses)]
-        return Effects(reads, writes, self.library_names(inside), commands(inside), sorted(self.refusals.checks(node)))
+        checks = sorted(self.refusals.checks(node)) + [f"except {name}" for name in sorted(self.refusals.catches(node))]
+        return Effects(reads, writes, self.library_names(inside), commands(inside), checks)
 
     def library_names(self, nodes):
         """Such as sys.stdin, whichever name sys was imported under."""
@@ -663,8 +663,11 @@ class Translator(ast.NodeVisitor):
             if isinstance(manager, ast.Call) and ast.unparse(manager.func).endswith("suppress"):
                 classes = ast.copy_location(ast.Tuple(manager.args, ast.Load()), manager)
                 return self.add(Node.attempt(Attempt(within(items[1:]), [self.handler(node, classes, NOTHING)], NOTHING)))
-            entered = self.apply(manager, Action.method("__enter__"), [self.visit(manager)])
-            return self.sequence(self.store(target, entered) if target else entered, within(items[1:]))
+            save, saved = self.temporary(self.visit(manager), manager)
+            entered = self.apply(manager, Action.method("__enter__"), [saved])
+            leave = Application(next(self.numbers), source(manager), Action.method("__exit__"), [saved], [], False)
+            block = With(within(items[1:]), leave, self.refusals.stacks_handler(manager))
+            return self.sequence(save, self.store(target, entered) if target else entered, self.add(Node.within(block)))
 
         return within(node.items)
 

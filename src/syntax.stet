@@ -89,6 +89,13 @@ pub data Function {
   is_method: Bool = false,
 }
 
+// What comes after a `with` has entered its manager.
+pub data With {
+  body: NodeId,
+  leave: Application,       // the call of __exit__, whose only operand is the manager
+  may_stack_handler: Bool,  // as an ExitStack may, if the script has a manager that swallows errors
+}
+
 pub type MemberKind = attribute | method | static | class_method | getter | setter
 pub data Member { name: Text, kind: MemberKind, value: NodeId }
 
@@ -116,6 +123,7 @@ pub type Node =
   | continues(Source)
   | attempt(Attempt)
   | cleanup(body: NodeId, final: NodeId)
+  | within(With)
   | raises(NodeId?, Source)  // With no node, it raises the exception that's being handled.
   | define(function: Size, defaults: List<NodeId>)
   | define_class(ClassDefinition)

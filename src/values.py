@@ -76,7 +76,7 @@ def is_exception_class(thing):
 # All that may be called. None of it reads or changes anything but its arguments.
 PURE = {
     **members("", builtins, """abs all any bool chr dict divmod enumerate filter float format hex int
-        isinstance len list map max min ord range repr reversed round set sorted str sum tuple
+        isinstance issubclass len list map max min ord range repr reversed round set sorted str sum tuple
         zip""".split()),
     **{name: thing for name, thing in vars(builtins).items() if is_exception_class(thing)},
     **members("str.", str, public(str)),
@@ -106,6 +106,11 @@ ENUM_ATTRIBUTES = {"__members__", "__name__", "_member_map_", "_member_names_", 
 ENUMS = {}  # by their operations, since a member is only equal to one of the very same class
 
 
+def is_builtin_error(thing):
+    """The script's own error classes are made afresh each time, so they can't be compared."""
+    return is_exception_class(thing) and thing.__module__ == "builtins"
+
+
 def is_same(left, right):
     """Whether two equal numbers or texts are one object is up to the interpreter."""
     sides = (left, right)
@@ -114,7 +119,8 @@ def is_same(left, right):
     own = (Value.closure, Value.class_, Value.instance)
     if any(isinstance(side, Placeholder) and not isinstance(side.stet_value, own) for side in sides):
         raise Unknowable
-    if not any(side is None or isinstance(side, (bool, list, dict, set, enum.Enum, enum.EnumType)) for side in sides):
+    kinds = (type(None), bool, list, dict, set, enum.Enum, enum.EnumType)
+    if not any(isinstance(side, kinds) or is_builtin_error(side) for side in sides):
         raise Unknowable
     return left is right
 
@@ -308,6 +314,8 @@ class Workspace:
 
         function, *arguments = operands
         if function is isinstance and any(isinstance(each, Placeholder) for each in arguments):
+            raise Unknowable
+        if function is issubclass and not all(map(is_builtin_error, arguments[:1])):
             raise Unknowable
         if any(function is each for each in IGNORES_ORDER) and "key" not in keywords:
             arguments = [list(set.__iter__(each)) if isinstance(each, set) else each for each in arguments]

@@ -21,6 +21,7 @@ pub data Unknown {
   is_failure: Bool = false,
 
   // The methods by which the script's own code may refuse something, if that code may be behind it.
+  // One such as "except ValueError" is an error that it may catch, as a context manager.
   checks: List<Text> = [],
 
   // Whether a reply went into it too, though it has an origin.

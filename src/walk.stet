@@ -15,7 +15,7 @@ import ./shortcuts
 import ./stocks { Stock }
 import ./syntax {
   Application, Assignment, Attempt, Branch, ClassDefinition, Handler, Loop, MemberKind, NodeId,
-  Parameters, Priming, Script, Variable,
+  Parameters, Priming, Script, Variable, With,
 }
 import ./values {
   Action, Closure, Instance, Object, Operation, Python, Raised, Source, Unknown, Value,
@@ -29,6 +29,7 @@ part walk_functions
 part walk_items
 part walk_iterators
 part walk_loops
+part walk_managers
 part walk_operations
 part walk_questions
 part walk_stocks
@@ -198,6 +199,7 @@ fn Walker.run(edit self, id: NodeId) -> Value {
     :continues(source) => @jump(:next_round, :nothing, source)
     :attempt(attempt) => @attempt(attempt)
     :cleanup(body, final) => @cleanup(body, final)
+    :within(block) => @within(block)
     :raises(node, source) => @raise(node, source)
     :define(function, defaults) => {
       :closure(Closure { function, scope: @scope, defaults: @run_all(defaults) })

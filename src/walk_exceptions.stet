@@ -97,17 +97,22 @@ fn Net.may_catch(self, classes: [Text]) -> Bool {
   @has_unknown_class or if classes.is_empty() { @may_catch_unknown } else { @names_any(classes) }
 }
 
+// Nobody is at the keyboard.
+fn may_come_from_library(class: Str) -> Bool {
+  class is not "KeyboardInterrupt" | "EOFError" | "SystemExit"
+}
+
 // The handler's classes are worked out in the current world.
 fn Walker.net(edit self, handler: Handler) -> Net {
   operation = Operation { action: :operator("class_names"), operands: [@run(handler.classes)] }
   names = @world.memory.parts(@compute(operation, handler.source))
     .map(name => if name is :text(text) { copy text } else { panic("the operator gives texts") })
 
-  // Nobody is at the keyboard, and the script's own classes only come from its own code.
+  // The script's own classes only come from its own code.
   exposed = @world.memory.scope(module_scope).exposed
   may_catch_unknown = names.any(name => match name.strip_prefix("__main__.") {
     some(own) => exposed.has(own)
-    none => name is not "KeyboardInterrupt" | "EOFError" | "SystemExit"
+    none => may_come_from_library(name)
   })
 
   has_unknown_class = @world.memory.reach(operation.operands).has_unknown

@@ -121,6 +121,11 @@ test "an error that the script's own context manager swallows doesn't make it fa
   expect planned(script, "a=1 b=2 c=3") == "1 2 3."
   expect planned(script, "a=x b=2 c=3") == "x 3."
   expect planned(script.replace("ValueError", "KeyError"), "a=x c=3") == "x, fails with ValueError"
+
+  in_loop =
+    script.replace("with Quiet():", "while True:\n  with Quiet():").replace("input('b')", "break")
+  expect planned(in_loop, "a=1 c=3") == "1 3."
+  expect planned(in_loop, "a=x a#2=1 c=3") == "x, asked again"
 }
 
 test "a failing exit code is a rejection, though its number isn't known" {

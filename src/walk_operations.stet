@@ -364,7 +364,11 @@ fn Walker.call_outside(edit self, name: Str, arguments: [Value], source: Source)
     return @call_unseen(@world.memory.reach(arguments).summary.callables, source)
   }
 
-  result = @call_unseen(arguments, source)
+  var result = @call_unseen(arguments, source)
+  if name == "suppress" and edit result is :unknown(unknown) {
+    unknown.checks.push("except BaseException")
+  }
+
   if library.makes_parser(name) { :named(library.parser) } else { result }
 }
 

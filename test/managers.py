@@ -24,6 +24,7 @@ FOLLOWED = [
     "class manager(Base):|  def __exit__(self, kind, error, trace):|    if kind in (KeyError, ValueError): return 1",
     "class manager(Base):|  def __exit__(self, kind, error, trace):|    if kind: sys.exit('bad')",
     "class manager(Base):|  def __exit__(self, kind, error, trace):|    if kind is ValueError: raise KeyError('other')",
+    "class manager(Base):|  def __exit__(self, kind, error, trace): return isinstance(error, ValueError)",
     "class manager(Base):|  def __exit__(self, *rest): int(r)",
     "def manager(): return Quiet(LookupError, ValueError)",
     "def manager(): return Quiet(ValueError) if first == 'y' else open('log', 'w')",
@@ -34,7 +35,7 @@ FOLLOWED = [
 
 # The plan may stop if the body fails.
 UNFOLLOWED = [
-    "class manager(Base):|  def __exit__(self, kind, error, trace): return isinstance(error, ValueError)",
+    "class manager(Base):|  def __exit__(self, kind, error, trace): return 'literal' in str(error)",
     "class manager(dict, Base):|  def __exit__(self, kind, error, trace): return kind is ValueError",
     "class manager(contextlib.suppress):|  def __init__(self): super().__init__(ValueError)",
     "def manager(): return contextlib.suppress(ValueError)",
@@ -56,8 +57,8 @@ BODY = "r = input('a')|  if r == 'bye': sys.exit()|  if r == 'key': dict()[r]"
 USES = [
     f"with manager():|  {BODY}|  int(r)",
     f"with manager():|  {BODY}|  int(r)|  input('b')|input('c')",
-    f"with manager(), open('log', 'w'):|  {BODY}|int(r)",
-    f"try:| with manager():|  {BODY}|  int(r)|except KeyError: input('b')",
+    f"with open('log', 'w'), manager():|  {BODY}|int(r)",
+    f"try:| with manager():|  {BODY}|  int(r)|except KeyError: print('caught')",
     f"def f():| global r| with manager():|  {BODY}|  return int(r)|if f() is None: input('b')",
     f"for _ in 'x':| with manager():|  {BODY}|  if int(r): break|else: input('b')",
 ]
