@@ -84,6 +84,15 @@ UNFOLLOWED = [
     "class A:|  def f(self, text):|    CHECK|  ram = property(None, f)|A().ram = r",
     "class A:|  def f(self, text):|    yield|    CHECK|list(A().f(r))",
     "class A:|  def __lt__(self, other):|    text = r|    CHECK|sorted([A(), A()])",
+    "class A:|  def __radd__(self, text):|    CHECK|r + A()",
+    "class A:|  def __eq__(self, text):|    CHECK|r in [A()]",
+    "class A:|  def __gt__(self, text):|    CHECK|r < A()",
+    "class A:|  def __format__(self, spec):|    text = r|    CHECK|    return ''|f'{A():>9}'",
+    "class A:|  def __iter__(self):|    text = r|    CHECK|    yield|for each in A(): pass",
+    "class A:|  def __iter__(self):|    text = r|    CHECK|    return iter([])|list(A())",
+    "import ipaddress|class A:|  def __init__(self, r): self.address = ipaddress.ip_address('10.0.0.' + r)|A(r)",
+    "import uuid|class A:|  def f(self): uuid.UUID(r * 32)|A().f()",
+    "class A:|  def f(self): json.loads(r)|A().f()",
     "class A:|  def f(self, text):|    CHECK|functools.partial(A().f)(r)",
     "class A:|  def f(self, text):|    CHECK|A().f(*os.path.split(r)[1:])",
     "class A:|  def f(self, text):|    CHECK|getattr(A(), os.path.basename('f'))(r)",
