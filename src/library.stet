@@ -74,7 +74,20 @@ pub fn only_reads(name: Str) -> Bool {
 // Whether a function turns a text into something else, and fails if it can't.
 pub fn converts(name: Str) -> Bool {
   name is "datetime.date.fromisoformat" | "datetime.datetime.strptime" | "decimal.Decimal" | "float"
-    | "int"
+      | "int" | "ast.literal_eval" | "bytes.fromhex" | "datetime.datetime.fromisoformat"
+      | "fractions.Fraction" | "json.loads" | "time.strptime" | "uuid.UUID"
+    or name.starts_with("ipaddress.")
+}
+
+// The methods that Python may call, for an operator, of its operands or of what they hold.
+pub fn implied_methods(operator: Str) -> List<Text> {
+  match operator {
+    "eq" | "ne" | "in" => ["__eq__", "__ne__", "__hash__"]
+    "lt" | "le" | "gt" | "ge" => ["__lt__", "__le__", "__gt__", "__ge__"]
+    "good_items" | "items" | "unpack" => ["__iter__", "__next__"]
+    "format" | "mod" => ["__format__", "__repr__", "__str__"]
+    else => ["__r{operator}__", "__r{operator.strip_prefix("i") else operator}__"]
+  }
 }
 
 // Whether the code that made a dict, such as `defaultdict(list)`, gave it a value for any key.

@@ -147,12 +147,26 @@ fn Walker.doubt_callbacks(edit self, operation: Operation, source: Source) {
     @doubt_method(owner, if name == "overwrite" { "__setitem__" } else { "__{name}__" }, source)
   }
 
+  found = @world.memory.reach(operands)
+  implied: List<Text> = match operation.action {
+    :operator(name) => library.implied_methods(name)
+    :method("format") => library.implied_methods("format")
+    :call if operands[0] is not :named("isinstance" | "repr" | "str") =>
+      library.implied_methods("items")
+    else => []
+  }
+
+  for each in found.summary.callables {
+    :instance(instance) = each else continue
+    checks = @checks_in([:class(instance.class)])
+    if @world.has_asked and implied.any(name => checks.has(name)) { _ = @lose_track(source) }
+  }
+
   if operation.action is not :call | :method("sort" | "sub")
       or function_and_items(operation) is not none {
     return
   }
 
-  found = @world.memory.reach(operands)
   is_ordering =
     operation.action is :method("sort") or operands[0] is :named("max" | "min" | "sorted")
   functions = if is_ordering {

@@ -332,11 +332,20 @@ fn Walker.special_method(self, operation: Operation) -> Operation? {
     (:call, [:named(name), _]) if name is "float" | "int" | "len" | "repr" =>
       (["__{name}__"], operation.operands[1..])
     (:call, all) => (["__call__"], all)
+    (:operator("format"), [owner, :text(""), spec])
+        if class_of(owner) is some(class) and @defines(class, "__format__") => {
+      return Operation {
+        action: :call,
+        operands: [(try @method(class, "__format__")).function, owner, spec],
+      }
+    }
+    (:operator("format"), [_, :text("r"), :text("")]) => (["__repr__"], operation.operands[..1])
     (:operator("format"), [_, _, :text("")]) => (["__str__", "__repr__"], operation.operands[..1])
+    (:operator("format"), _) => return none
     (:operator("truth"), all) => (["__bool__", "__len__"], all)
     (:operator("overwrite"), all) => (["__setitem__"], all)
     (:operator("in"), all) => (["__contains__"], all)
-    (:operator(name), all) => (["__{name}__"], all)
+    (:operator(name), all) => (["__{name.strip_suffix("_") else name}__"], all)
     else => return none
   }
 

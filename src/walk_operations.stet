@@ -289,6 +289,10 @@ fn Walker.compute(edit self, operation: Operation, source: Source) -> Value {
       else :unknown(Unknown { ..@unknown_result(operation, source), wording })
     :outside => {
       :named(name) = operation.operands[0] else panic("only a named function is outside")
+      if library.converts(name) and @is_in_method() {
+        @doubt_check(found.has_reply and found.summary.origin is none, source)
+      }
+
       @call_outside(name.cut_last('.').1 else name, operation.operands[1..], source)
     }
   }

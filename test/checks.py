@@ -40,6 +40,9 @@ FOLLOWED = [
     "class A:|  def __call__(self, text):|    CHECK|A()(r)",
     "class A:|  def __setitem__(self, key, text):|    CHECK|A()['ram'] = r",
     "class A:|  def __str__(self):|    text = r|    CHECK|    return ''|print(A())",
+    "class A:|  def __format__(self, spec):|    text = r|    CHECK|    return ''|f'{A():>9}'",
+    "class A:|  def __str__(self): return ''|  def __repr__(self):|    text = r|    CHECK|    return ''|f'{A()!r}'",
+    "class A:|  def __and__(self, text):|    CHECK|A() & r",
     "class A:|  def f(self, text):|    CHECK|for g in [A().f]: g(r)",
     "class A:|  def f(self, text):|    CHECK|getattr(A(), 'f')(r)",
     "class A:|  def f(self, text):|    CHECK|a = A()|json.dumps(a.__dict__); sys.getsizeof(a)|a.f(r)",
@@ -87,9 +90,10 @@ UNFOLLOWED = [
     "class A:|  def __radd__(self, text):|    CHECK|r + A()",
     "class A:|  def __eq__(self, text):|    CHECK|r in [A()]",
     "class A:|  def __gt__(self, text):|    CHECK|r < A()",
-    "class A:|  def __format__(self, spec):|    text = r|    CHECK|    return ''|f'{A():>9}'",
     "class A:|  def __iter__(self):|    text = r|    CHECK|    yield|for each in A(): pass",
     "class A:|  def __iter__(self):|    text = r|    CHECK|    return iter([])|list(A())",
+    "class A:|  def __str__(self):|    text = r|    CHECK|    return ''|'%s' % A()",
+    "class A:|  def __str__(self):|    text = r|    CHECK|    return ''|'{}'.format(A())",
     "import ipaddress|class A:|  def __init__(self, r): self.address = ipaddress.ip_address('10.0.0.' + r)|A(r)",
     "import uuid|class A:|  def f(self): uuid.UUID(r * 32)|A().f()",
     "class A:|  def f(self): json.loads(r)|A().f()",
