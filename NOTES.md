@@ -1,25 +1,11 @@
 # Notes
 
 ## Open questions
-- **Does a stopped plan get a reply file?** The spec says that the plan stops "there". The replies up to
-  that point go in MACHINE.partial, so that nothing that looks for `*.replies` picks them up.
-- **Is a check that can only end the script a reason to stop?** After `if os.geteuid(): sys.exit()`, whether
-  any question is asked depends on something unknowable, so the plan stops. Going on would be harmless,
-  but the spec makes no exception. A test of `sys.version_info` that picks `raw_input` stops it too.
-- **Is a failing exit code a rejection?** It's taken as one, as is a crash, since `sys.exit("Bad grade")`
-  is how many scripts refuse a reply. A script that reports "scrap" by its exit code gets no file for it.
-  One that answers a bad reply by ending with code 0, or by using a default, is taken to have accepted it.
-  So is one whose code may be 0 for all that the source tells, unless it's exiting from an error's handler.
-- **Is it a rejection when a loop goes round and does something else too?** A loop that logs a bad reply to a
-  file or a logger, changes its prompt, or reads its count of tries afterwards looks just like one that asks about
-  the next drive. It's taken as gathering, so a
-  table that fills in `size#2` gets a file with the refused reply in it. If the loop really is about drives, that
-  column is filled in anyway, and the script silently loses a drive. The tree shows such a loop by `#N` or `_2`.
-- **Is it always a rejection when a loop seems to do nothing?** A `for` over `range(2)` that prints "ok" for each
-  good drive, or has an `else`, looks just like one that counts tries. So does a menu item that only prints
-  or logs. Good answers are then rejected. The tree shows "until a reply is accepted".
-- **Should a function have one set of columns?** Each call has its own, so if both sides of an `if` go on to the
-  same function, its questions get `_2`. Fourteen such steps in a row make 16,000 columns.
+- **Should a plain function's unknowable check stop a plan after the last question?** A method's, an enum's or a
+  parser's does. `if not os.path.exists(reply): sys.exit(1)` anywhere else only does if a question follows, and a
+  library call such as `uuid.UUID(reply)` is assumed not to fail there. So such an answer can still get a file.
+- **Has a round kept something if it only fills in a new dict or list?** If `drive = {}` comes before the round's
+  first question, `drive["size"] = size` counts as keeping. A bad size then goes on to `size#2`, and the drive is lost.
 - **Should a loop over positions have columns for each item?** In `for i in range(len(parts))` the loop's items are
   numbers, so its columns go by round, even if its prompt has `parts[i]` and replies have changed the list.
 
@@ -32,6 +18,7 @@
 6. A plan only uses columns that the tree shows. Where the tree says that the script asks again, the reply
    is rejected.
 7. A column that's named after an item only ever answers for that item.
+8. A machine whose answer makes the script's own code fail never gets a reply file.
 
 ## Other rules
 - A question's name is the words of its prompt, without hints in brackets or parts that vary. If that
@@ -59,6 +46,11 @@
   goes on to the next round's column.
 - An answer with a line break is rejected, and so are answers that leave the script running forever.
 - Answers that make the script fail are rejected, even if something unknowable might have ended it first.
+- An exit code that may be 0, for all that the source tells, is taken as 0, unless it's from an error's handler.
+- A method that only fails because a library call did, as in saving a file, isn't making a check.
+- In the script's own code that isn't followed, a check is a `raise`, an `assert`, a failing exit, a conversion such
+  as `int` or a lookup in a table. If a reply may reach one, the plan stops, whether the answer is good or bad. A
+  function that's given to `map`, `filter`, `sorted`, `min` or `max` only stops it for an answer that may fail.
 - A library call is assumed not to fail, unless the script would survive that and go on to ask other questions.
   `print`, `logging`, `time.sleep`, `platform.system` and `os.system` are assumed never to fail.
 - A library's context manager is assumed to let errors through, unless it's `contextlib.suppress`. The script's own

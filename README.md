@@ -51,17 +51,40 @@ table is wrong, or a file can't be read or written.
 
 ## What it can follow
 It follows `input()` through conditions, loops, functions, comprehensions and exceptions, and works out
-text, numbers, lists, dicts, sets and regular expressions with Python's own rules. Files, the clock, the
-command line, other programs, instances of the script's classes and most other library calls, such as
-`dict.fromkeys`, are unknowable. They stop a plan only where a question depends on them.
+text, numbers, lists, dicts, sets and regular expressions with Python's own rules. It follows the script's
+own classes, dataclasses, enums and context managers, and `parser.error(...)`. Files, the clock, the command
+line, other programs, a class that's based on a library's and most other library calls, such as
+`dict.fromkeys`, are unknowable. They stop a plan only where a question depends on them, or a check of a
+reply that's made by a method, an enum or a parser, or in code that isn't followed, such as a generator.
 
 A plan also stops at code that might ask questions out of sight: `sys.stdin`, `getpass`, `eval`, `match`,
 `import *`, starred unpacking, a class or generator that asks, or a module from outside Python's standard
 library. If you know that such a module asks nothing, say so, as in `--silent psutil`.
 
-Before the first question, a shell command that's written in the script stops the plan if `read` or `pause` is
-one of its commands, since that would take the first reply. Any other program is assumed to read nothing, even
-one such as `cat`, or a shell script that has a `read` in it.
+## Limits
+The tool can only go by the source, so look at the tree before you trust a batch.
+- **A stopped plan** gets MACHINE.partial, and never a reply file.
+- **A failing exit is a rejection,** as is a crash. So a script that reports "scrap" by its exit code gets no file.
+  Exit code 0 isn't one, so a bad reply that ends the script with 0, or gets a default, is taken as accepted.
+- **An unknowable early exit stops the plan.** After `if os.geteuid(): sys.exit()`, there's no telling whether the
+  next question is asked.
+- **A loop that logs a bad reply to a file or a logger, or changes its prompt, is taken to gather replies.** So is
+  one that reads its count of tries afterwards. The tree shows `#N` or `_2`, and a bad `size` goes on to `size#2`.
+  If that's filled in for the next drive, the first drive is lost.
+- **A fixed range that looks like tries counts tries.** A `for` over `range(2)` that a reply can end, and that prints
+  "ok" for each good drive or has an `else`, has its good answers rejected. The tree shows "until a reply is
+  accepted".
+- **Each call of a function has its own columns.** If both sides of an `if` go on to the same function, its
+  questions get `_2`. Fourteen such steps in a row make 16,000 columns.
+- **A round with several questions only asks again if it prints something after the last of them,** and keeps
+  nothing and does no other work. The tree shows "ask again" there, or "may ask again" if the rest of the round
+  decides it. A round that starts over in silence, or checks and complains before its last question and then
+  finishes the round, goes on to the next columns.
+- **Only `read` and `pause` are known to take a reply.** Before the first question, a shell command that's written
+  in the script stops the plan if it has one of them as a command. Any other is assumed to read nothing, even
+  `cat`, a command that's only made as the script runs, or a shell script that has a `read` in it.
+- **A menu's round has kept something if it changes a flag that decides whether a later round can leave.** Choosing
+  an item that only prints is rejected, and so is one that sets a flag which only decides what the menu prints.
 
 ## What's proved, and what's tested
 Proved, for every input:
@@ -79,16 +102,26 @@ Proved, for every input:
   file only if it's complete. Deciding which of those it is is only tested.
 
 Only tested: reading the script, finding the route, deciding that a reply is rejected or a question
-unknowable, the tree, that the plans agree with it, and that neither input is overwritten. Removing an
-earlier run's files is tested with crashes, power cuts and a failing disk.
+unknowable, the tree, that the plans agree with it, and that neither input is overwritten. So the rules that
+an answer on which the script fails gets no file, and that an item's column only answers for that item, are
+tested and not proved. Removing an earlier run's files is tested with crashes, power cuts and a
+failing disk.
 
 test/against_python.py generates scripts, plans them, and compares each plan with real runs under Python. The
-scripts have thirteen shapes of loop that asks again, and prompts that vary, share a name or come from a list
+scripts have sixteen shapes of loop that asks again, and prompts that vary, share a name or come from a list
 that replies change. It checks that each column answers the question that the tree gives it, and that no plan
 goes past a reply that the script refused. Telling a loop that asks again from one that gathers replies is
-still a rule of thumb, and NOTES.md says where it stops. test/handlers.py and test/loops.py make the same
-comparison for errors and their handlers, and for loops over collections that change. For more generated
-scripts, run slow/against_python.sh in an empty folder, with PROGRAM set to the built tool.
+still a rule of thumb, whose limits are above. For more generated scripts, run slow/against_python.sh in an
+empty folder, with PROGRAM set to the built tool. The other scripts make the same comparison for one thing each.
+
+| In test/ | What it compares with real runs |
+|-|-|
+| checks.py | Checks in methods, enums and parsers: an answer that makes the script fail gets no file |
+| handlers.py | Errors and their handlers |
+| items.py | Lists that replies shape: a column that's named after an item only answers for that item |
+| loops.py | Loops over collections that change |
+| managers.py | Context managers, and each way to leave one |
+| shell.py | Shell commands that may take the first reply |
 
 Enforced as it runs: the program can change nothing outside the output folder and can start no other
 program, and its Python side is given no files and no network.
