@@ -1,24 +1,25 @@
 # Notes
 
 ## Open questions
-- **Should a plain function's unknowable check stop a plan after the last question?** A method's, an enum's or a
-  parser's does. `if not os.path.exists(reply): sys.exit(1)` anywhere else only does if a question follows, and a
-  library call such as `uuid.UUID(reply)` is assumed not to fail there. So such an answer can still get a file.
-- **Has a round kept something if it only fills in a new dict or list?** If `drive = {}` comes before the round's
-  first question, `drive["size"] = size` counts as keeping. A bad size then goes on to `size#2`, and the drive is lost.
-- **Should a loop over positions have columns for each item?** In `for i in range(len(parts))` the loop's items are
-  numbers, so its columns go by round, even if its prompt has `parts[i]` and replies have changed the list.
+- **Is a handler around a library call a check of a reply?** In plain code, library calls are assumed not to fail.
+  So after the last question, `try: uuid.UUID(reply)` with `except ValueError: sys.exit(1)` stops nothing, and a bad
+  answer gets a file unless `raises ValueError` is stated. In a method it stops the plan.
 
 ## Rules that must always hold
 1. A reply file has exactly the replies that the script would ask for, in that order.
 2. Each reply is the machine's own answer to that question, unchanged, on one line.
 3. A machine with a missing or rejected answer has no reply file, not even one from an earlier run.
-4. Nothing is guessed: the plan stops at a question that depends on something the source doesn't tell.
-5. The script is never run, and neither it nor the table is ever changed.
+4. Nothing is guessed: the plan stops at a question that depends on something that neither the source nor a
+   stated fact tells.
+5. The script is never run, nor is anything that's stated, and neither the script nor the table is ever changed.
 6. A plan only uses columns that the tree shows. Where the tree says that the script asks again, the reply
    is rejected.
 7. A column that's named after an item only ever answers for that item.
 8. A machine whose answer makes the script's own code fail never gets a reply file.
+9. A fact never overrides a reply, or anything that the script itself sets or works out.
+10. One machine's facts never reach another machine's plan.
+11. If the stated facts are true, a reply file has exactly the replies that the script would ask for.
+12. No fact gets past code that might ask out of sight, or changes the tree or a column's name.
 
 ## Other rules
 - A question's name is the words of its prompt, without hints in brackets or parts that vary. If that
@@ -40,13 +41,19 @@
   tested, is asking again too.
 - After several questions, what's printed at the top of every round isn't a complaint. A reply counts as kept if
   it's left in a variable for later rounds or the code after the loop, unless the round goes on to check it.
+- A round that only fills in a dict, a list or an instance of its own making has kept nothing, if no variable leads
+  to it when the question comes again. A function's call of itself only drops it if nothing comes after the call.
 - A flag only counts as kept in a round that changes it, and not if all that it can decide is a failing exit.
 - If a loop keeps anything, writes a file, makes another call that reaches outside the script or changes its
   prompt, going round isn't by itself a rejection. The tree shows `#N`, and the plan
   goes on to the next round's column.
 - An answer with a line break is rejected, and so are answers that leave the script running forever.
 - Answers that make the script fail are rejected, even if something unknowable might have ended it first.
-- An exit code that may be 0, for all that the source tells, is taken as 0, unless it's from an error's handler.
+- An exit code that may be 0, for all that the source tells, is taken as 0, unless it's from an error's handler,
+  or an unknowable check of a reply chooses between it and a failure.
+- An unknowable check of a reply stops the plan, even after the last question, until its fact is stated. In plain
+  code, that's a condition that can lead to a failure, if a reply goes into it or decides whether it's tested. So
+  is looking a reply up in an unknowable table, or converting an unknowable text that's made from one.
 - A method that only fails because a library call did, as in saving a file, isn't making a check.
 - In the script's own code that isn't followed, a check is a `raise`, an `assert`, a failing exit, a conversion such
   as `int` or a lookup in a table. If a reply may reach one, the plan stops, whether the answer is good or bad. A
@@ -61,6 +68,14 @@
   they are if it changes a list under a `filter()` that's inside another iterator, other than by adding to its end.
 - A set's order is unknowable. So is a value of over 100,000 items, and what a loop works out past 10,000
   rounds, or a script past 100,000 rounds and calls in all or 100 calls deep.
+- A fact only holds for the values that its variables have when the route first uses it, and not once the script
+  has changed the thing itself. Two unknowable values only count as the same if one was copied from the other.
+- `works` and `raises` also hold for a call whose value is known, if it may fail. `works` on a `with`'s manager
+  covers entering it. If a question in an expression comes after a call that may be the one that `raises`, the plan stops.
+- A value with known parts, such as `(reply, os.getcwd())`, only takes a fact that agrees with them.
+- Any call in a stated expression may have values for some or all of its arguments. The form with the most wins.
+- A heading that starts with `fact:`, in any case, is a fact's, unless it's a question's prompt. An option and a
+  column each get their own warning if no route used them, but a column with no filled cell gets none.
 - A heading may be the prompt itself, unless that's another question's name. Failing both, it may differ from
   a prompt in case and punctuation, or leave out its hints, but not give other hints.
 - The table is UTF-8, separated by commas, semicolons, tabs or bars. Answers aren't trimmed. A column that
