@@ -13,6 +13,14 @@ class Lasting(NamedTuple):
     inner_loop: ast.AST  # a loop inside that one, to which it means nothing, or None
 
 
+def makes_owner(step, item):
+    """Whether the step gives a new dict or list to the variable that an item such as `drive['size']` is in."""
+    match step.node:
+        case ast.Assign(value=ast.Dict() | ast.List() | ast.Call(ast.Name("dict" | "list"))):
+            return item.partition("[")[0] in step.stores
+    return False
+
+
 class Rounds:
     """The ways round one loop."""
 
@@ -53,7 +61,7 @@ class Rounds:
     def carried(self, store, variable, nexts):
         """The steps that can see the stored value, from a later round's first question on."""
         def goes_on(step):
-            return [] if variable in step.stores else nexts(step)
+            return [] if variable in step.stores or makes_owner(step, variable) else nexts(step)
 
         if self.head not in reached(nexts(store), goes_on):
             return set()

@@ -435,3 +435,31 @@ test "a lookup in an enum, or parser.error, rejects an answer" with scenarios {
     """
   expect_report(source, rows, report)
 }
+
+test "a round that fills in a dict and drops it is rejected" with scenarios {
+  source = """
+    drives = []
+    while True:
+        drive = \{}
+        drive["size"] = input("Size: ")
+        drive["kind"] = input("Kind: ")
+        if not drive["size"].isdigit():
+            print("Size must be a number")
+            continue
+        drives.append(drive)
+        if input("Another? ") != "y":
+            break
+    print(drives)
+    """
+  rows = """
+    machine,size,kind,another,size#2,kind#2,another#2
+    A,500,ssd,y,250,hdd,n
+    B,5OO,ssd,y,250,hdd,n
+    """
+  report = """
+    A: ready: 6 replies
+    B: rejected: after "ssd" for kind, the script asks again on line 4
+    1 of 2 machines ready
+    """
+  expect_report(source, rows, report)
+}

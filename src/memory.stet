@@ -140,6 +140,22 @@ pub fn Memory.possible_parts(self, value: Value) -> List<Value> {
   }
 }
 
+// Whether the roots may lead to any of these objects, other than through an unknown object.
+pub fn Memory.leads_to_any(self, roots: [Value], ids: [Int]) -> Bool {
+  var waiting = copy roots, seen = Set<Int>()
+  while waiting.pop() is some(value) {
+    if value is :object(id) {
+      if ids.has(id) { return true }
+      if seen.has(id) { continue }
+      seen.add(id)
+    }
+
+    waiting.append(if value is :unknown(unknown) { unknown.options } else { @parts(value) })
+  }
+
+  false
+}
+
 // Returns an unknown value that stands for any of `values`. A change made through it could be a
 // change to any object that they lead to, so those objects become unknown too. They keep their
 // stocks.

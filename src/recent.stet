@@ -14,6 +14,7 @@ pub data Earlier {
   lead_in: Frozen<Set<Printed>>,
   is_certain: Bool = true,  // false if it has kept something on some of the ways here
   is_latest: Bool = true,
+  filled: List<Int> = [],  // the objects of its round's own making that have changed since
 
   // Whether, since the latest question, it has printed anything but the next round's title, and
   // whether any of that wasn't in the lead-in.
@@ -33,6 +34,7 @@ pub data Recent {
   first_newer_id: Int = 0,  // Scopes, objects and loops from this id on came after the question.
   holder: Holder? = none,   // the variable that got the reply
   has_kept: Bool = false,
+  filled: List<Int> = [],  // as in an Earlier
   printed: Set<Printed> = Set(),
   lead_in: Set<Printed> = Set(),  // what was printed on the way to the question, such as a title
   has_printed: Bool = false,      // on every way here
@@ -92,6 +94,37 @@ pub fn Recent.note_next_item(edit self, loop_id: Int) {
 pub fn Recent.note_change(edit self, id: Int) {
   if id < @first_newer_id { @has_kept = true }
   @settle((_, first_newer_id) => id < first_newer_id)
+}
+
+// A round that's under way, of a loop or of a function that calls itself.
+pub data Round { site: Int, first_id: Int }
+
+// Whether the innermost round that the question at these sites is in has made the object.
+fn is_made_in(rounds: [Round], sites: [Int], id: Int) -> Bool {
+  rounds.last_where(round => sites.has(round.site)) is some(round) and id >= round.first_id
+}
+
+// An object has changed. If the round made it, that only counts once it turns out not to be
+// dropped.
+pub fn Recent.note_filled(edit self, id: Int, rounds: [Round]) {
+  if id < @first_newer_id {
+    if is_made_in(rounds, @question?.sites else [], id) {
+      @filled.push_unique(id)
+    } else {
+      @has_kept = true
+    }
+  }
+
+  for _, edit each in @earlier {
+    if id < each.first_newer_id { each.filled.push_unique(id) }
+  }
+
+  @settle((sites, first_newer_id) => id < first_newer_id and not is_made_in(rounds, sites, id))
+}
+
+// What has been filled in since the question at these sites has been kept after all.
+pub fn Recent.note_undropped(edit self, question: [Int]) {
+  @settle((sites, _) => sites == question)
 }
 
 // It has done something that lasts, such as writing a file.
@@ -197,6 +230,7 @@ fn Earlier.join(edit self, other: Earlier) {
   if @lead_in != other.lead_in { @lead_in = Frozen.of(other.lead_in.union(@lead_in)) }
   @is_certain = @is_certain and other.is_certain and @wording == other.wording
   @is_latest = @is_latest and other.is_latest
+  for id in other.filled { @filled.push_unique(id) }
   @has_spoken = @has_spoken and other.has_spoken
   @has_complained = @has_complained and other.has_complained
 }
@@ -218,6 +252,7 @@ pub fn Recent.join(edit self, other: Recent) {
   if @holder != other.holder { @holder = none }
   @first_newer_id = max(@first_newer_id, other.first_newer_id)
   @has_kept = @has_kept or other.has_kept
+  for id in other.filled { @filled.push_unique(id) }
   @printed.add_all(other.printed)
   @lead_in.add_all(other.lead_in)
   @has_printed = @has_printed and other.has_printed

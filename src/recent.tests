@@ -471,3 +471,51 @@ test "the tree shows a loop with several questions that only asks again" {
         ask again
     """
 }
+
+// Ways to <make> and <fill> a drive in each round, and to start over unless its <size> is a number.
+const filling_loops: List<Text> = [
+  "while True:\n  <make>\n  <fill>\n  if not <size>.isdigit():\n    print('Bad')\n    continue\n  drives.append(d)\n  if input('More') != 'y': break",
+  "while True:\n  <make>\n  <fill>\n  if <size>.isdigit(): break\n  print('Bad')\nprint(d)",
+  "def read():\n  <make>\n  <fill>\n  return d\nwhile True:\n  d = read()\n  if <size>.isdigit(): break\n  print('Bad')",
+  "def fill(d):\n  <fill>\nfor n in range(3):\n  <make>\n  fill(d)\n  if <size>.isdigit(): break\n  print('Bad')",
+  "def f():\n  <make>\n  <fill>\n  if <size>.isdigit(): return d\n  print('Bad')\n  return f()\nf()",
+]
+
+const fillings: List<(Text, Text, Text)> = [
+  ("d = \{}", "d['size'] = input('Size'); d['kind'] = input('Kind')", "d['size']"),
+  ("d = dict()", "d['size'] = text('Size'); d.update(kind=text('Kind'))", "d['size']"),
+  ("d = []", "d.append(input('Size')); d += [input('Kind')]", "d[0]"),
+  ("d = dict(all=[])", "d['all'].append(input('Size')); input('Kind')", "d['all'][0]"),
+]
+
+test "a round that fills in its own dict or list, and drops it, has kept nothing" {
+  set_time_limit(120s)
+  (make, fill, size) = fillings[each(0..fillings.size)]
+  shape = filling_loops[each(0..filling_loops.size)]
+  script = "{askers}drives = []\n"
+    + shape.replace("<make>", make).replace("<fill>", fill).replace("<size>", size)
+  expect planned(script, "size=1 more=n {two_rounds}").ends_with(".")
+  expect planned(script, "size=x more=n {two_rounds}") == "x ssd, asked again"
+  expect tree_of(script).contains("ask again")
+}
+
+test "so has a round with one question" {
+  script = "while True:\n  d = \{}\n  d['size'] = input('Size')\n  if d['size'].isdigit(): break"
+  expect planned(script, "size=x size#2=1") == "x, asked again"
+  expect tree_of(script).contains("? size  ")
+}
+
+test "a dict or list that a round fills in is kept, unless it's dropped" {
+  script = each(
+    "ps = None\nwhile True:\n  if ps is None: ps = []\n  ps.append(input('Part'))\n  if ps[-1] == 'end': break\n  print('Next')",
+    "all = []\nwhile True:\n  if not all: all.append([])\n  all[0].append(input('Part'))\n  if 'end' in all[0]: break",
+    "all = []\nwhile True:\n  d = \{}\n  all.append(d)\n  d['p'] = input('Part')\n  if d['p'] == 'end': break",
+    "for _ in 'a':\n  ps = []\n  while (p := input('Part')) != 'end': ps.append(p)",
+    "for _ in 'a':\n  ps = []\n  p = input('Part')\n  ps.append(p)\n  while p != 'end':\n    p = input('Next')\n    ps.append(p)",
+    "def f():\n  d = []\n  d.append(input('Part'))\n  return d if d == ['end'] else d + f()\nfor _ in 'a': f()",
+    "def f(ps):\n  d = [ps]\n  d.append(input('Part'))\n  return d if d[1] == 'end' else f(d)\nf([])",
+  )
+
+  expect planned(script, "part=lid part#2=fan part#3=end next=fan next#2=end") == "lid fan end."
+  expect not tree_of(script).contains("accept") and not tree_of(script).contains("ask again")
+}

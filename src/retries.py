@@ -243,3 +243,25 @@ def primings(tree, purposes, helpers):
 def refinements(tree):
     """The targets whose new value comes from their old one."""
     return {target for target, statement in assignments(ast.walk(tree)) if builds_on(target, statement)}
+
+
+def last_calls(block, is_last):
+    """The values of the statements after which the function does nothing, if that's so of the block when `is_last`."""
+    for statement, after in zip(block, [*block[1:], None]):
+        ends = isinstance(after, ast.Return) and not after.value if after else is_last
+        if isinstance(statement, ast.Return) or isinstance(statement, ast.Expr) and ends:
+            yield statement.value
+        elif isinstance(statement, (ast.If, ast.Try)) and not getattr(statement, "finalbody", None):
+            for inner in [statement.body, statement.orelse, *(each.body for each in getattr(statement, "handlers", []))]:
+                yield from last_calls(inner, ends)
+
+
+def restarts(function):
+    """Whether it calls itself, and has no more use for its variables when it does."""
+    if not isinstance(function, ast.FunctionDef):
+        return False
+    calls = {each for each in same_scope(function.body)
+             if isinstance(each, ast.Call) and isinstance(each.func, ast.Name) and each.func.id == function.name}
+    last = set(last_calls(function.body, True))
+    last |= {side for each in last if isinstance(each, ast.IfExp) for side in (each.body, each.orelse)}
+    return bool(calls) and calls <= last

@@ -569,7 +569,8 @@ class Translator(ast.NodeVisitor):
 
         makes_closures = len(self.functions) > defined_before
         values = [self.visit(each) for each in defaults.values()]
-        self.functions.append(Function(name, parameters, body, self.effects(node), makes_closures, bool(outside_class)))
+        self.functions.append(Function(name, parameters, body, self.effects(node), makes_closures, bool(outside_class),
+                                       retries.restarts(node)))
         return self.add(Node.define(len(self.functions) - 1, values))
 
     def visit_Lambda(self, node):

@@ -87,6 +87,7 @@ pub data Function {
   effects: Effects,
   makes_closures: Bool,
   is_method: Bool = false,
+  restarts: Bool = false,  // whether it calls itself, and only as the last thing that it does
 }
 
 // What comes after a `with` has entered its manager.

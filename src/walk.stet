@@ -8,7 +8,7 @@ import ./library
 import ./memory { Memory, Pass, Scope, module_scope }
 import ./outline { Asking, Call, Doubt, Entry, Fork, ItemList, LoopKind, Place, Recursion, Step }
 import ./questions { Questions }
-import ./recent { Holder, Printed, Recent, Sighting }
+import ./recent { Holder, Printed, Recent, Round, Sighting }
 import ./route { Ending, Obstacle, Plan, Question, Refusal, Route }
 import ./shell
 import ./shortcuts
@@ -97,6 +97,9 @@ type Walker {
   next_id: Int = module_scope + 1,
   steps: List<Step> = [],
   frames: List<Frame> = [],
+  rounds: List<Round> = [],
+  outgoing: List<Holder> = [],     // the variables that are about to lose their values
+  spent_scopes: Set<Int> = Set(),  // of the calls that are over, but are still in memory
   effort: Int = 0,
   questions_met: Int = 0,
   replacing: Holder? = none,  // the variable whose new value is being worked out
@@ -399,11 +402,15 @@ fn Walker.run_for(edit self, target: Holder, assignment: Assignment) -> Value {
     and @world.recent.holder == target
     and not @questions.is_busy_loop(@steps[@steps.size - 1].site)
   if is_replacement { @replacing = target }
+  pending = @outgoing.size
+  if not assignment.is_refinement { @outgoing.push(target) }
   value = @run(assignment.value) catch Diverted {} {
     @replacing = none
+    @outgoing.truncate(pending)
     fail Diverted {}
   }
 
+  @outgoing.truncate(pending)
   if @replacing == target { @replacing = none }
   if @questions_met > met_before {
     @world.recent.holder = target

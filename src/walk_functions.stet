@@ -8,6 +8,7 @@ const max_effort = 100_000  // calls and rounds of loops
 // A call that's being walked through.
 type Frame {
   closure: Closure,
+  scope: Int,
   steps: List<Step>,
   questions_met: Int,  // before the call
   may_retry: Bool,  // false once the map has seen that a call of itself does more than ask again
@@ -88,6 +89,7 @@ fn Walker.call_closure(
   )
   if same is some(earlier) {
     steps = copy @frames[earlier].steps
+    if function.restarts { @spent_scopes.add(@frames[earlier].scope) }
     if @planning is none {
       edit frame = @frames[earlier]
       is_retry = frame.may_retry
@@ -133,9 +135,22 @@ fn Walker.enter(
   mark = @exits.size
   outer_steps = replace(edit @steps, copy steps)
   outer_scope = replace(edit @scope, scope)
-  @frames.push(Frame { closure, steps: copy steps, questions_met: @questions_met, may_retry })
+  @frames.push(Frame {
+    closure,
+    scope,
+    steps: copy steps,
+    questions_met: @questions_met,
+    may_retry,
+  })
+
+  if function.restarts {
+    @rounds.push(Round { site: steps[steps.size - 1].site, first_id: scope })
+  }
+
   var leg = @follow(function.body else panic("the caller has checked"))
+  if function.restarts { _ = @rounds.pop() }
   finished = @frames.pop() else panic("it was pushed")
+  if function.makes_closures and finished.recursions.is_empty() { @spent_scopes.add(scope) }
   @scope = outer_scope
   @steps = outer_steps
 

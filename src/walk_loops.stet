@@ -100,6 +100,7 @@ fn Walker.round(edit self, repeat: Loop, number: Int, item: Value?) -> Leg {
 
   @effort += 1
   @steps.push(Step { site: repeat.site, function: none, round: number })
+  @rounds.push(Round { site: repeat.site, first_id: @next_id })
   leg = @leg(walker => {
     mark = walker.exits.size
     body = walker.follow(repeat.body)
@@ -107,6 +108,7 @@ fn Walker.round(edit self, repeat: Loop, number: Int, item: Value?) -> Leg {
     walker.land(mark, :next_round, body.arrival)
   })
 
+  _ = @rounds.pop()
   _ = @steps.pop()
   leg
 }

@@ -261,7 +261,7 @@ fn Walker.compute(edit self, operation: Operation, source: Source) -> Value {
   @try_function(operation, source)
   if is_keeping(operation.action) {
     match operation.operands[0] {
-      :object(id) => @world.recent.note_change(id)
+      :object(id) => @world.recent.note_filled(id, @rounds)
       :unknown(_) if operation.action is :method(_) | :operator("setitem") =>
         @world.recent.note_work()
       else => {}

@@ -88,11 +88,34 @@ fn Walker.ask_for_loop(edit self, priming: Priming) -> Value {
   value
 }
 
+// Whether the script can still get at any of these objects. The translator's own variables start
+// with $.
+fn Walker.can_reach(self, ids: [Int]) -> Bool {
+  if ids.is_empty() { return false }
+
+  var values = List<Value>()
+  for id, scope in @world.memory.scopes {
+    if @spent_scopes.has(id) { continue }
+    for name, value in scope.variables {
+      if not name.starts_with("$") and not @outgoing.has(Holder { scope: id, name }) {
+        values.push(value)
+      }
+    }
+  }
+
+  @world.memory.leads_to_any(values, ids)
+}
+
 fn Walker.ask(edit self, prompt: Value, at: Application) -> Value {
   wording = @wording(prompt, at.source)
   place = Place { steps: @steps, site: at.site }
   asking = Asking { place, line: at.source.line, wording, heading: @world.recent.heading }
   question = Sighting { sites: outline.sites(@steps, at.site), wording }
+  if @can_reach(@world.recent.filled) { @world.recent.has_kept = true }
+  if @can_reach(@world.recent.earlier.get(question.sites)?.filled else []) {
+    @world.recent.note_undropped(question.sites)
+  }
+
   @world.refused_at = @world.refused_at else @starts_over(question)
   is_retry = @world.refused_at is not none or @world.recent.is_retry(question, @replacing)
   is_same = @world.recent.earlier.get(question.sites)?.wording == wording
