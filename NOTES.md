@@ -53,7 +53,7 @@
   or an unknowable check of a reply chooses between it and a failure.
 - An unknowable check of a reply stops the plan, even after the last question, until its fact is stated. In plain
   code, that's a condition that can lead to a failure, if a reply goes into it or decides whether it's tested. So
-  is looking a reply up in an unknowable table, or converting an unknowable text that's made from one.
+  is looking a reply up in a table from outside the script, unless a handler survives a missing key.
 - A method that only fails because a library call did, as in saving a file, isn't making a check.
 - In the script's own code that isn't followed, a check is a `raise`, an `assert`, a failing exit, a conversion such
   as `int` or a lookup in a table. If a reply may reach one, the plan stops, whether the answer is good or bad. A

@@ -21,9 +21,10 @@ pub data Asking {
 // A condition that the source alone doesn't settle.
 pub data Doubt {
   source: Source,
-  origin: Source?,         // what it depends on outside the script, unless the replies settle it
-  opposite: Text? = none,  // a better way to negate it than with `not`
-  facts: List<Text> = [],  // the variables in it that are known, as in "high = 4"
+  origin: Source?,          // what it depends on outside the script, unless the replies settle it
+  opposite: Text? = none,   // a better way to negate it than with `not`
+  facts: List<Text> = [],   // the variables in it that are known, as in "high = 4"
+  has_reply: Bool = false,  // whether a reply has a part in deciding it
 }
 
 pub data Fork { doubt: Doubt, then: List<Entry>, otherwise: List<Entry> }
@@ -62,6 +63,7 @@ pub type Entry =
   | recursion(Recursion)
   | jump(Jump)
   | unfollowable(Source)
+  | tests_reply(Source)  // a loop, a lookup or a conversion that a reply goes into
 
 pub fn Entry.children(self) -> List<Entry> {
   match self {
@@ -74,7 +76,8 @@ pub fn Entry.children(self) -> List<Entry> {
       | :starts_over(_)
       | :recursion(_)
       | :jump(_)
-      | :unfollowable(_) => []
+      | :unfollowable(_)
+      | :tests_reply(_) => []
   }
 }
 

@@ -1,7 +1,7 @@
 // Gives each of the script's questions a name of its own.
 import ./headings { Label }
 import ./names
-import ./outline { Asking, Entry, ItemList, Loop, Place, Step, askings }
+import ./outline { Asking, Entry, Fork, ItemList, Loop, Place, Step, askings }
 import ./values { Source }
 
 pub type Questions {
@@ -13,6 +13,7 @@ pub type Questions {
   repeating: Map<List<Step>, Bool> = Map(),
   busy_loops: Set<Int> = Set(),  // the sites of those with more than one question in a round
   unfollowable: Set<Source> = Set(),
+  reply_tests: Set<Source> = Set(),
   item_lists: Map<List<Step>, ItemList> = Map(),  // for the loops that have columns for each item
 }
   // No two questions have the same name, so one's answer can't be given to the other.
@@ -89,6 +90,21 @@ fn Questions.add_loop(edit self, repeat: Loop) {
 
 pub fn Questions.is_busy_loop(self, site: Int) -> Bool { @busy_loops.has(site) }
 
+// An `if` that opens a side of one on a reply is the same as an `and`.
+fn Questions.add_fork(edit self, fork: Fork) {
+  if not fork.doubt.has_reply { return }
+
+  @reply_tests.add(fork.doubt.source)
+  for side in [fork.then[..], fork.otherwise[..]] {
+    at = side.find_where(entry => entry is :fork(_) or not askings([entry]).is_empty())
+      else continue
+    if side[at] is :fork(inner) { @reply_tests.add(inner.doubt.source) }
+  }
+}
+
+// Whether a reply goes into this condition, loop, lookup or conversion. Only the map can tell.
+pub fn Questions.tests_reply(self, source: Source) -> Bool { @reply_tests.has(source) }
+
 fn Questions.add(edit self, entries: [Entry]) {
   for entry in entries {
     match entry {
@@ -97,6 +113,8 @@ fn Questions.add(edit self, entries: [Entry]) {
       :recursion(recursion) => @add_repeating(recursion.steps, recursion.is_retry)
       :unfollowable(source) => @unfollowable.add(source)
       :repeat(repeat) => @add_loop(repeat)
+      :fork(fork) => @add_fork(fork)
+      :tests_reply(source) => @reply_tests.add(source)
       else => {}
     }
 

@@ -110,7 +110,9 @@ type Walker {
   mishaps: List<Mishap>? = none,  // for the nearest `try`, if there is one
   handling: List<Caught> = [],
   classes: Map<Int, Class> = Map(),
-  checked: Set<Source> = Set(),  // what's outside the script, and decides a check of a reply
+  checked: Set<Source> = Set(),     // what's outside the script, and decides a check of a reply
+  with_reply: Set<Source> = Set(),  // what's outside the script, and has been tested with a reply
+  open_checks: List<OpenCheck> = [],
   entries: List<Entry> = [],
   first_contents: Map<Int, Frozen<Object>> = Map(),  // what each object was made with
   changes: Map<Int, Int> = Map(),  // how often the items of each unknown object have been changed
@@ -169,7 +171,9 @@ fn Walker.finish(edit self, body: NodeId) -> Ending {
   for exit in reverse @exits {
     :handler(raised) = exit.target else panic("any other jump has landed")
     if raised.is_clean_exit { continue }
-    if can_succeed and exit.origin is some(origin) and @checked.has(origin) {
+    decider = exit.origin
+      else if is_deliberate(raised, exit.source) { origin_of(@exits) } else { none }
+    if can_succeed and decider is some(origin) and @checked.has(origin) {
       return :stopped(:unfollowable(origin))
     }
 
@@ -177,10 +181,17 @@ fn Walker.finish(edit self, body: NodeId) -> Ending {
     return :refused(:script_fails(exit.source.line, raised))
   }
 
-  if can_succeed { :complete } else { :refused(:never_ends) }
+  if not can_succeed { return :refused(:never_ends) }
+
+  check = @open_checks.first() else return :complete
+  edit planning = @planning else panic("only a plan finishes")
+  planning.stop = check.stop
+  :stopped(check.stop.obstacle)
 }
 
 fn Target.is_clean_exit(self) -> Bool { self is :handler(raised) and raised.is_clean_exit }
+
+fn Target.is_failure(self) -> Bool { self is :handler(raised) and not raised.is_clean_exit }
 
 fn Walker.run(edit self, id: NodeId) -> Value {
   script = @script
@@ -260,14 +271,32 @@ fn Walker.meet(edit self, take arrivals: List<Arrival>, origin: Source?) -> Valu
 fn Walker.branch(edit self, branch: Branch) -> Value {
   test = @run(branch.test)
   if test is :bool(holds) {
+    @note_known_test(branch.source)
     return @run(if holds { branch.then } else { branch.otherwise })
   }
 
-  origin = @world.memory.reach([test]).summary.origin
+  found = @world.memory.reach([test])
+  origin = found.summary.origin
   @note_verdict(origin)
+  @note_unknown_test(branch.source, origin)
   facts: List<Text> = if @planning is none { @facts(branch.mentions) } else { [] }
-  doubt = Doubt { source: branch.source, origin, opposite: branch.opposite, facts }
-  @fork(doubt, (walker, holds) => walker.run(if holds { branch.then } else { branch.otherwise }))
+  doubt = Doubt {
+    source: branch.source,
+    origin,
+    opposite: branch.opposite,
+    facts,
+    has_reply: found.has_reply,
+  }
+
+  var value =
+    @fork(doubt, (walker, holds) => walker.run(if holds { branch.then } else { branch.otherwise }))
+
+  // As in `reply == "y" and os.path.exists("log")`.
+  if origin is none and edit value is :unknown(unknown) and unknown.origin is not none {
+    unknown.has_reply = true
+  }
+
+  value
 }
 
 const max_fact_size = 80
@@ -328,7 +357,14 @@ fn Walker.jump(edit self, take target: Target, take value: Value, source: Source
 }
 
 fn Walker.throw(edit self, take raised: Raised, source: Source) -> never {
-  if not raised.is_clean_exit and @is_in_method() { @fail_in_method(raised, source) }
+  if not raised.is_clean_exit {
+    if @is_in_method() {
+      @fail_in_method(raised, source)
+    } else {
+      @fail_in_plain_code(raised, source)
+    }
+  }
+
   @jump(:handler(raised), :nothing, source)
 }
 

@@ -1,6 +1,10 @@
-// Checks of a reply that a method, an enum or a parser makes. If one depends on something that
-// isn't followed, the plan stops, even where no question comes after it.
+// Checks of a reply. If one depends on something that isn't followed, the plan stops, even where no
+// question comes after it. In a method, an enum or a parser, any failure is taken for a check.
 part of walk
+
+// A check in plain code that may raise one of these classes. It stops a plan that nothing else
+// does.
+type OpenCheck { classes: List<Text>, stop: Stop }
 
 fn Walker.is_in_method(self) -> Bool {
   @frames.any(frame => @script.functions[frame.closure.function].is_method)
@@ -30,6 +34,40 @@ fn Walker.fail_in_method(edit self, raised: Raised, source: Source) {
   @note_check()
 }
 
+fn Walker.note_unknown_test(edit self, source: Source, origin: Source?) {
+  if origin is some(outside) and @questions.tests_reply(source) { @with_reply.add(outside) }
+}
+
+// The conditions around a test of a reply decide whether it's made.
+fn Walker.note_known_test(edit self, source: Source) {
+  if @planning is none or @doubts.is_empty() or not @questions.tests_reply(source) { return }
+  for edit doubt in @doubts { doubt.has_reply = true }
+}
+
+fn Walker.is_with_reply(self, origin: Source?) -> Bool {
+  origin is some(outside) and @with_reply.has(outside)
+}
+
+fn is_deliberate(raised: Raised, source: Source) -> Bool {
+  raised.classes.has("SystemExit") or source.text.starts_with("raise")
+}
+
+// Here a library's call is assumed not to fail, so nor is a handler that only it leads to.
+fn Walker.fail_in_plain_code(edit self, raised: Raised, source: Source) {
+  if @planning is none or @handling.any(caught => caught.raised.is_empty()) { return }
+
+  @note_known_test(source)
+  if @doubts.any(doubt => doubt.has_reply or @is_with_reply(doubt.origin))
+      or is_deliberate(raised, source) and @exits.any(exit => @is_with_reply(exit.origin)) {
+    @note_check()
+  }
+}
+
+fn Walker.open_check(edit self, classes: [Text], source: Source) {
+  stop = Stop { obstacle: :unfollowable(source), replies: @certain_replies() }
+  @open_checks.push(OpenCheck { classes: copy classes, stop })
+}
+
 // The operand that an operation would fail on, if it's the kind that scripts check a reply by.
 fn checked_operand(operation: Operation) -> Value? {
   match (operation.action, operation.operands[..]) {
@@ -43,12 +81,20 @@ fn checked_operand(operation: Operation) -> Value? {
 // For an operation whose result isn't known. Only the map can tell whether a reply goes into it.
 fn Walker.doubt_result(edit self, operation: Operation, source: Source) {
   operand = checked_operand(operation) else return
-  if not @is_in_method() and not is_enum(operation.operands[0]) { return }
-
   origin = @world.memory.reach(operation.operands).summary.origin
   is_outside = operation.action is not :call and operation.operands[0] is :named(_)
     or origin is some(outside) and not library.has_every_key(outside.text)
-  @doubt_check(is_outside and @world.memory.reach([operand]).has_reply, source)
+  has_reply = @world.memory.reach([operand]).has_reply
+  if @is_in_method() or is_enum(operation.operands[0]) {
+    @doubt_check(is_outside and has_reply, source)
+  } else if @planning is none {
+    if has_reply { @entries.push(:tests_reply(source)) }
+  } else if is_outside
+      and operation.action is :operator("getitem")
+      and operation.operands is [:named(_) | :unknown(_), :text(_) | :integer(_)]
+      and @questions.tests_reply(source) {
+    @open_check(lookup_errors, source)
+  }
 }
 
 // A check can't be followed here. The map says if it's of a reply, and then a plan stops.

@@ -19,6 +19,10 @@ const attribute_errors: List<Text> = ["AttributeError"]
 // A handler for one of these is looking out for a bad value, and not for a full disk.
 const value_errors: List<Text> = ["IndexError", "KeyError", "LookupError", "ValueError"]
 
+const lookup_errors: List<Text> = [
+  "IndexError", "KeyError", "LookupError", "Exception", "BaseException",
+]
+
 const operator_errors: List<Text> = [
   "ArithmeticError", "IndexError", "KeyError", "LookupError", "OverflowError", "TypeError",
   "ZeroDivisionError", "Exception", "BaseException",
@@ -69,6 +73,12 @@ fn Walker.exit_with(edit self, code: Value, message: Str, source: Source) -> nev
   reports_error = code is :unknown(_)
     and @handling.any(caught => caught.raised.any(raised => not raised.is_clean_exit))
   is_clean_exit = not code.is_failure() and not reports_error
+  if is_clean_exit
+      and code is :unknown(Unknown { origin: some(origin), .. })
+      and @with_reply.has(origin) {
+    @open_check(["SystemExit", "BaseException"], origin)
+  }
+
   @throw(Raised { ..clean_exit(), message, is_clean_exit }, source)
 }
 
@@ -120,7 +130,7 @@ fn Walker.net(edit self, handler: Handler) -> Net {
 }
 
 // What has come out of a `try`'s body, and no handler so far has certainly caught.
-type Uncaught { thrown: List<Exit>, mishaps: List<Mishap> }
+type Uncaught { thrown: List<Exit>, mishaps: List<Mishap>, checks: List<OpenCheck> }
 
 fn Uncaught.any_world(self) -> World? {
   if @thrown.first() is some(exit) { exit.arrival.world } else { @mishaps.first()?.world }
@@ -171,6 +181,7 @@ fn Walker.handle(
   doubt = Doubt { source: handler.source, origin, opposite: handler.opposite }
   if not is_known { @doubts.push(doubt) }
   @handling.push(caught)
+  mark = @exits.size
   leg = @leg(walker => {
     _ = walker.meet(arrivals, origin)
     walker.run(handler.body)
@@ -178,6 +189,10 @@ fn Walker.handle(
 
   _ = @handling.pop()
   if not is_known { _ = @doubts.pop() }
+  if leg.arrival is not none or @exits[mark..].any(exit => not exit.target.is_failure()) {
+    uncaught.checks.retain(check => not net.may_catch(check.classes))
+  }
+
   (doubt, leg)
 }
 
@@ -198,7 +213,9 @@ fn Walker.take_thrown(edit self, start: Int, end: Int) -> List<Exit> {
 fn Walker.attempt(edit self, attempt: Attempt) -> Value {
   start = @exits.size
   outer = replace(edit @mishaps, some([]))
+  first_check = @open_checks.size
   Leg { arrival, entries: body_entries } = @follow(attempt.body)
+  checks = @open_checks.split_off(first_check)
   mishaps = replace(edit @mishaps, outer) else panic("it was set above")
   end = @exits.size
   is_only_way = arrival is none and end == start + 1
@@ -212,7 +229,7 @@ fn Walker.attempt(edit self, attempt: Attempt) -> Value {
   }
 
   var origin = origin_of(@exits[start..]), forks = List<Fork>()
-  var uncaught = Uncaught { thrown: @take_thrown(start, end), mishaps }
+  var uncaught = Uncaught { thrown: @take_thrown(start, end), mishaps, checks }
   for handler in attempt.handlers {
     (doubt, leg) = @handle(handler, edit uncaught, is_only_way) else continue
     origin = origin else doubt.origin
@@ -220,6 +237,7 @@ fn Walker.attempt(edit self, attempt: Attempt) -> Value {
     if leg.arrival is some(handled) { arrivals.push(handled) }
   }
 
+  @open_checks = @open_checks[..first_check] + uncaught.checks + @open_checks[first_check..]
   @exits.append(take uncaught.thrown)
   for edit exit in @exits[start..] { exit.origin = exit.origin else origin }
   for mishap in take uncaught.mishaps { @add_mishap(mishap) }

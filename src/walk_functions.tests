@@ -210,3 +210,51 @@ test "code that isn't followed stops nothing, unless it may refuse a reply" {
 
   expect planned("import os\nr = input('a')\n{code}\ninput('b')", "a=x b=2") == "x 2."
 }
+
+test "an unknowable check of a reply in plain code stops the plan after the last question" {
+  (check, origin) = each(
+    ("if not os.path.exists(r): sys.exit(1)", "os.path.exists(r)"),
+    ("assert os.path.exists(r.strip())", "os.path.exists(r.strip())"),
+    ("if os.path.exists(r): sys.exit(0)\nsys.exit(1)", "os.path.exists(r)"),
+    ("def f():\n  if os.path.exists(r): return\n  raise ValueError\nf()", "os.path.exists(r)"),
+    ("def f():\n  if os.path.exists(r): return True\nif not f(): sys.exit(1)", "os.path.exists(r)"),
+    ("def f():\n  if not os.path.exists(r): return 1\nsys.exit(f())", "os.path.exists(r)"),
+    ("try: assert os.path.exists(r)\nexcept AssertionError: sys.exit(1)", "os.path.exists(r)"),
+    ("if os.system('ping ' + r): sys.exit(1)", "os.system('ping ' + r)"),
+    ("if r not in os.listdir(): sys.exit(1)", "os.listdir()"),
+    ("if not os.getcwd().endswith(r): sys.exit(1)", "os.getcwd().endswith(r)"),
+    ("for line in open('f'):\n  if line == r: break\nelse: sys.exit(1)", "open('f')"),
+    ("for name in os.listdir(r): break\nelse: sys.exit(1)", "os.listdir(r)"),
+    ("if r == 'x' and os.getuid(): sys.exit(1)", "os.getuid()"),
+    ("if os.getuid() and r == 'x': sys.exit(1)", "os.getuid()"),
+    ("if r == 'x':\n  if os.getuid(): sys.exit(1)", "os.getuid()"),
+    ("if os.getuid():\n  if r == 'x': sys.exit(1)", "os.getuid()"),
+    ("if os.getuid(): int(r)", "os.getuid()"),
+    ("print(os.environ[r])", "os.environ[r]"),
+    ("try: os.environ[r]\nexcept KeyError: sys.exit(1)", "os.environ[r]"),
+  )
+
+  expect planned("import os, sys\nr = input('a')\n{check}", "a=x") == "x, unfollowable {origin}"
+}
+
+test "in plain code, what isn't a check of a reply stops nothing after the last question" {
+  code = each(
+    "if os.getuid(): sys.exit(1)",
+    "if os.path.exists(r): print('found')\nif os.getuid(): sys.exit(1)",
+    "if not os.path.exists(r): sys.exit(0)",
+    "if r == 'y' and os.getuid(): sys.exit(1)",
+    "def save():\n  if os.getuid(): sys.exit(1)\nif r == 'x': save()",
+    "uuid.UUID(r); int(os.path.getsize(r))",
+    "try: open(r)\nexcept OSError: sys.exit(1)",
+    "try: os.environ[r]\nexcept KeyError: print('unset')",
+    "print(os.environ['USER'])",
+    "sys.exit(os.system(r))",
+  )
+
+  expect planned("import os, sys, uuid\nr = input('a')\n{code}", "a=x") == "x."
+}
+
+test "an answer that fails is rejected, though an unknowable check comes before it" {
+  script = "import os\nr = input('a')\nif not os.path.exists(r): exit({each(0, 1)})\nint(r)"
+  expect planned(script, "a=x") == "x, fails with ValueError"
+}

@@ -183,6 +183,8 @@ fn Walker.summarize(edit self, repeat: Loop, id: Int, items: Items?, mark: Int) 
     @world.memory.drop_stocks(@world.memory.possible_parts(source.iterable))
     origin = origin else unknown.origin
     item = :unknown(unknown)
+    if unknown.has_reply { @entries.push(:tests_reply(repeat.source)) }
+    @note_unknown_test(repeat.source, origin)
   }
 
   first_exit = @exits.size

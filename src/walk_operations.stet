@@ -158,7 +158,7 @@ fn Walker.call(edit self, operation: Operation, at: Application) -> Value {
       :harmless => {
         if name == "os.system" and not @clears_screen(arguments) { @world.recent.note_work() }
 
-        :unknown(Unknown { origin: at.source })
+        @made_from(arguments, at.source)
       }
       :unfollowable => @lose_track(at.source)
       :other if name == "open" and arguments.first() is some(:integer("0") | :text("/dev/stdin")) =>
@@ -357,11 +357,16 @@ fn functions_in(value: Value) -> List<Value> {
   }
 }
 
+// The result of a call that only looks at its arguments.
+fn Walker.made_from(self, arguments: [Value], source: Source) -> Value {
+  :unknown(Unknown { origin: source, has_reply: @world.memory.reach(arguments).has_reply })
+}
+
 // A call of something in Python's library, or of a method of what that returned.
 fn Walker.call_outside(edit self, name: Str, arguments: [Value], source: Source) -> Value {
   if library.is_text_method(name) {
     @may_fail(any_error, source, source)
-    return :unknown(Unknown { origin: source })
+    return @made_from(arguments, source)
   }
 
   if library.only_reads(name) {

@@ -169,11 +169,15 @@ fn Walker.answer(edit self, asking: Asking, is_retry: Bool, source: Source) -> T
   planning.route.answer(Question { column, wording: asking.wording, line: asking.line })
 }
 
-// The walk goes on along the other ways, since a handler may turn out to stop the plan sooner.
-fn Walker.stop(edit self, take obstacle: Obstacle) -> never {
+fn Walker.certain_replies(self) -> Size {
   var replies = @world.replies
   for exit in @exits { replies = min(replies, exit.arrival.world.replies) }
+  replies
+}
 
+// The walk goes on along the other ways, since a handler may turn out to stop the plan sooner.
+fn Walker.stop(edit self, take obstacle: Obstacle) -> never {
+  replies = @certain_replies()
   edit planning = @planning else panic("only a plan stops")
   if planning.stop is not some(earlier) or replies < earlier.replies {
     planning.stop = Stop { obstacle, replies }
