@@ -72,7 +72,14 @@ pub fn Memory.parts(self, value: Value) -> List<Value> {
     :unknown(unknown) => unknown.callables
     :closure(closure) => closure.bound
     :instance(instance) => if instance.fields is some(id) { [:object(id)] } else { [] }
-    :nothing | :bool(_) | :integer(_) | :float(_) | :text(_) | :class(_) | :named(_) => []
+    :nothing
+      | :bool(_)
+      | :integer(_)
+      | :float(_)
+      | :text(_)
+      | :bytes(_)
+      | :class(_)
+      | :named(_) => []
   }
 }
 
@@ -211,6 +218,7 @@ fn is_plain(value: Value) -> Bool {
       | :integer(_)
       | :float(_)
       | :text(_)
+      | :bytes(_)
       | :closure(_)
       | :class(_)
       | :named(_) => true

@@ -223,6 +223,8 @@ class Translator(ast.NodeVisitor):
         value = node.value
         if isinstance(value, float):
             return self.constant(Value.float(repr(value)))
+        if isinstance(value, bytes):
+            return self.constant(Value.bytes(value.hex()))
         if isinstance(value, int) or isinstance(value, str) and not re.search("[\ud800-\udfff]", value):
             return self.literal(value)
         return NOTHING if value is None else self.unknown(node)

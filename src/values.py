@@ -232,7 +232,7 @@ def check_size(name, operands):
     largest = max(numbers, default=0)
     if name in ("pow", "ipow", "lshift", "ilshift") and len(numbers) == 2 and numbers[1] > 1000:
         raise Unknowable
-    is_repeat = name in ("mul", "imul") and any(type(each) in (str, list, tuple) for each in operands)
+    is_repeat = name in ("mul", "imul") and any(type(each) in (str, bytes, list, tuple) for each in operands)
     if (is_repeat or name in ("center", "ljust", "rjust", "zfill")) and largest > MAX_SIZE:
         raise Unknowable
     if name != "in" and any(type(each) is range and each[MAX_SIZE:] for each in operands):
@@ -265,6 +265,8 @@ class Workspace:
                 return int(digits)
             case Value.float(digits):
                 return float(digits)
+            case Value.bytes(digits):
+                return bytes.fromhex(digits)
             case Value.tuple(items):
                 return tuple(map(self.decode, items))
             case Value.object(number):
@@ -346,7 +348,7 @@ class Workspace:
     def encode(self, thing, depth=0):
         kind = type(thing)
         # Nothing keeps track of how much of an iterator has been read, so it can't be kept for later.
-        if isinstance(thing, ITERATORS) or depth > MAX_DEPTH or kind in (str, tuple) and len(thing) > MAX_SIZE:
+        if isinstance(thing, ITERATORS) or depth > MAX_DEPTH or kind in (str, bytes, tuple) and len(thing) > MAX_SIZE:
             raise Unknowable
         if thing is None:
             return Value.nothing
@@ -358,6 +360,8 @@ class Workspace:
             return Value.float(repr(thing))
         if kind is str and not re.search("[\ud800-\udfff]", thing):
             return Value.text(thing)
+        if kind is bytes:
+            return Value.bytes(thing.hex())
         if kind is tuple:
             return Value.tuple([self.encode(each, depth + 1) for each in thing])
         if kind in (Placeholder, PlainInstance):

@@ -50,6 +50,7 @@ pub type Value =
   | integer(Text)  // Numbers are kept as Python writes them, since only Python computes with them.
   | float(Text)
   | text(Text)
+  | bytes(hex: Text)
   | tuple(List<Value>)
   | object(Int)  // the id of an Object, which several values may share
   | closure(Closure)
@@ -65,7 +66,7 @@ pub fn Value.is_failure(self) -> Bool {
   match self {
     :bool(holds) => holds
     :integer(digits) => digits != "0"
-    :text(_) => true
+    :text(_) | :bytes(_) => true
     :named(name) => library.is_failure_code(name)
     :unknown(unknown) => unknown.is_failure or unknown.wording is not none
     else => false

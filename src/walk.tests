@@ -221,3 +221,16 @@ test "whatever is done to an OrderedDict, its order is right or unknowable" {
   plan = planned("{start}{change}\nfor k in d: input(k)", "a=1 b=2")
   expect plan == replies or plan.starts_with(", unknowable ")
 }
+
+test "bytes are worked out as text is" {
+  condition = each(
+    "b'SSD' in r.encode()",
+    "r.encode().split(b'-')[1].decode('ascii') == 'SSD'",
+    "str(b'\\xa3', 'cp1252') + r == '£a-SSD'",
+    "re.search(rb'-(S+)', r.encode('utf-16').decode('utf-16').encode())",
+  )
+
+  script = "import re\nr = input('a')\nif {condition}: input('b')"
+  expect planned(script, "a=a-SSD b=2") == "a-SSD 2."
+  expect planned(script, "a=a-HDD b=2") == "a-HDD."
+}

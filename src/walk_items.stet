@@ -30,7 +30,7 @@ fn Walker.label(self, item: Value, depth: Int = 0) -> Value? {
     :instance(instance) =>
       :tuple(try @labels([Value.class(instance.class)] + @world.memory.parts(item), depth))
     :iterator(_) | :unknown(_) => none
-    :nothing | :bool(_) | :integer(_) | :float(_) | :text(_) | :named(_) => item
+    :nothing | :bool(_) | :integer(_) | :float(_) | :text(_) | :bytes(_) | :named(_) => item
   }
 }
 
@@ -43,6 +43,7 @@ fn Walker.labels(self, parts: [Value], depth: Int) -> List<Value>? {
 fn Walker.title(self, label: Value) -> Text {
   match label {
     :text(text) => "'{text}'"
+    :bytes(hex) => "bytes.fromhex('{hex}')"
     :integer(text) | :float(text) | :named(text) => text
     :bool(holds) => if holds { "True" } else { "False" }
     :tuple(parts) => "({parts.map(part => @title(part)).join(", ")})"
