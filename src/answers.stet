@@ -1,6 +1,7 @@
 // Reads the table of answers, which has a row for each machine and a column for each question.
 import csv
 import unicode
+import ./facts { BadFact, Facts }
 import ./headings { Label }
 import ./names
 
@@ -13,10 +14,11 @@ const max_machine_name_bytes = 240
 pub data Machine {
   name: Text,
   answers: Map<Text, Text>,  // by column, without the blank cells
+  facts: Facts = Facts(),
 }
 
-// A column has no name if its heading isn't a question's.
-pub data Column { heading: Text, name: Text? }
+// A column has no name if its heading isn't a question's. It may be a fact's, with an expression.
+pub data Column { heading: Text, name: Text?, expression: Text? = none }
 
 pub data Table { columns: List<Column>, machines: List<Machine> }
 pub data BadTable { line: Int, problem: Text }
@@ -38,6 +40,12 @@ fn next_row(edit reader: csv.Reader) -> Bool {
 pub fn Column.is_spare(self) -> Bool { @name is none and names.words(@heading).is_empty() }
 
 fn read_column(heading: Str, labels: [Label], line: Int) -> Column {
+  if heading.cut(':') is (word, some(rest))
+      and word.trim().equals_no_case_ascii("fact")
+      and not headings.is_prompt(heading, labels) {
+    return Column { heading, name: none, expression: facts.read_expression(heading, rest) }
+  }
+
   name = headings.column(heading, labels) catch e {
     choices = e.columns.join(" or ")
     fail BadTable { line, problem: "the heading \"{heading}\" could mean {choices}" }
@@ -53,7 +61,9 @@ fn read_columns(edit reader: csv.Reader, labels: [Label]) -> List<Column> {
   var seen = Set<Text>()
   for column in columns {
     if column.is_spare() { continue }
-    name = column.name else unicode.lower(column.heading)
+    name = column.name
+      else column.expression.map(each => "fact: {each}")
+      else unicode.lower(column.heading)
     if seen.has(name) {
       fail BadTable { line: reader.line, problem: "two columns are named {name}" }
     }
@@ -106,13 +116,24 @@ fn read_machine(columns: [Column], cells: [Text], line: Int) -> Machine {
   Machine { name, answers }
 }
 
-pub fn read_table(text: Str, labels: [Label]) -> Table {
-  var reader = csv.reader(text, csv.guess_separator(text))
+// A blank cell states nothing.
+fn read_own_facts(columns: [Column], cells: [Text]) -> Facts {
+  var own = Facts()
+  for at, column in columns {
+    expression = column.expression else continue
+    if not cells[at].is_blank() { own[expression] = facts.read_fact(column.heading, cells[at]) }
+  }
+
+  own
+}
+
+fn read_rows(edit reader: csv.Reader, labels: [Label], batch: Facts) -> Table {
   columns = read_columns(edit reader, labels)
   var machines = List<Machine>(), seen = Set<Text>()
   while next_row(edit reader) {
     if reader.row.all(cell => cell.is_blank()) { continue }
-    machine = read_machine(columns, reader.row, reader.line)
+    var machine = read_machine(columns, reader.row, reader.line)
+    machine.facts = facts.for_machine(batch, read_own_facts(columns, reader.row))
 
     // Some file systems would give LT1 and lt1 the same file.
     key = unicode.name_key(machine.name)
@@ -125,4 +146,12 @@ pub fn read_table(text: Str, labels: [Label]) -> Table {
   }
 
   Table { columns, machines }
+}
+
+// `batch` has the facts that are stated for every machine.
+pub fn read_table(text: Str, labels: [Label], batch: Facts = Facts()) -> Table {
+  var reader = csv.reader(text, csv.guess_separator(text))
+  read_rows(edit reader, labels, batch) catch BadFact(e) {
+    fail BadTable { line: reader.line, problem: "{e.name}: {e.problem}" }
+  }
 }

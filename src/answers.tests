@@ -34,3 +34,16 @@ test "any text is read or refused" (text: Text) {
   table = table_of(text) catch _ { return }
   expect table.machines.all(machine => not machine.name.contains("/"))
 }
+
+test "a filled cell wins over the option, and a blank one states nothing" {
+  batch = facts.read_options(["f('a') => 0"])
+  table = read_table("machine,Fact: f( 'a' ),fact:f('A')\nLT1,1,2\nLT2, ,\n", [], batch)
+  expect table.machines[0].facts.map((expression, fact) => (copy expression, fact.outcome))
+    == [("f('a')", :gives("1")), ("f('A')", :gives("2"))]
+  expect table.machines[1].facts == batch
+}
+
+test "a question's prompt isn't taken for a fact" {
+  labels = [Label { name: "fact_or_fiction", prompt: "Fact: or fiction? ", numbers: 0 }]
+  expect read_table("machine,Fact: or fiction?", labels).columns[1].name == "fact_or_fiction"
+}

@@ -108,6 +108,10 @@ fn Named.column(self) -> Text? {
   names.column(@label.name, @rounds)
 }
 
+pub fn is_prompt(heading: Str, labels: [Label]) -> Bool {
+  not alike(heading, labels, :prompt).is_empty()
+}
+
 pub data Ambiguous { columns: List<Text> }
 
 // The column that a heading stands for, if any.

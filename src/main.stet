@@ -2,6 +2,7 @@ import cli
 import io
 import system
 import ./answers { Table }
+import ./facts { BadFact, Facts }
 import ./output { Output, WouldOverwrite }
 import ./questions { Questions }
 import ./report
@@ -12,6 +13,7 @@ import ./walk
 // Works out the replies to an interactive Python script, without running it.
 data Options {
   silent_modules: List<Text>,  // assume that this imported module asks no questions
+  facts: List<Text>,           // state "EXPRESSION => VALUE" for every machine
   command: Command,
 }
 
@@ -19,7 +21,9 @@ type Command =
   | tree(script: cli.File)  // print the script's questions, and the conditions that lead to them
   | plan(script: cli.File, answers: cli.File, folder: cli.File)  // write each machine's replies
 
-Options is cli.Cli { silent_modules as "--silent MODULE", command as "COMMAND" }
+Options is cli.Cli {
+  silent_modules as "--silent MODULE", facts as "--fact FACT", command as "COMMAND"
+}
 
 type BadInput { path: Path, line: Int?, problem: Text }
 
@@ -29,8 +33,8 @@ fn read_script(path: Path, silent_modules: [Text]) -> Script {
   }
 }
 
-fn read_table(path: Path, questions: Questions) -> Table {
-  answers.read_table(io.read_text(path), questions.labels()) catch answers.BadTable(e) {
+fn read_table(path: Path, questions: Questions, batch: Facts) -> Table {
+  answers.read_table(io.read_text(path), questions.labels(), batch) catch answers.BadTable(e) {
     fail BadInput { path, line: e.line, problem: e.problem }
   }
 }
@@ -46,7 +50,7 @@ fn print_tree(script: Script) -> u8 {
 // Returns 1 if any machine is left without a reply file.
 fn plan_batch(script: Script, questions: Questions, table: Table, folder: Output) -> u8 {
   for column in table.columns[1..] {
-    if column.name is not none or column.is_spare() { continue }
+    if column.name is not none or column.expression is not none or column.is_spare() { continue }
     warn("the column {column.heading} isn't a question of the script's")
   }
 
@@ -76,13 +80,14 @@ fn plan_batch(script: Script, questions: Questions, table: Table, folder: Output
 }
 
 fn run(options: Options) -> u8 {
+  batch = facts.read_options(options.facts)
   match options.command {
     :tree(script_file) => print_tree(read_script(script_file.path(), options.silent_modules))
     :plan(script_file, table_file, folder) => {
       script = read_script(script_file.path(), options.silent_modules)
       entries = walk.map(script)
       questions = Questions(entries)
-      table = read_table(table_file.path(), questions)
+      table = read_table(table_file.path(), questions, batch)
       inputs: List<Path> = [script_file.path(), table_file.path()]
       prepared = Output.prepare(folder.path(), table.machines, inputs)
       prepared.save_tree(tree.draw(entries, questions))
@@ -96,6 +101,7 @@ fn main() -> u8 {
   run(options) catch failure {
     message = match failure {
       BadInput(e) => "{e.path}{e.line.map(line => ":{line}") else ""}: {e.problem}"
+      BadFact(e) => "{e.name}: {e.problem}"
       WouldOverwrite(e) => "{e.input} would be overwritten by the output"
       io.Error(e) => "{e.unquoted()}"
     }

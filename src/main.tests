@@ -463,3 +463,35 @@ test "a round that fills in a dict and drops it is rejected" with scenarios {
     """
   expect_report(source, rows, report)
 }
+
+// Runs `plan s.py a.csv out`, with an option for each of the facts.
+fn plan_with(options: [Text]) -> CommandResult {
+  run_command("plan {options.map(option => "--fact \"{option}\" ").join("")}s.py a.csv out")
+}
+
+test "a mistake in a fact is refused, and leaves the folder as it was" with scenarios {
+  (options, rows, message): (List<Text>, Text, Text) = each(
+    (
+      [],
+      "machine,battery_health,notes,fact: os.path.exists('BAT0')\nA,80,ok,True\nB,80,ok,no\n",
+      "a.csv:3: fact: os.path.exists('BAT0'): the value no isn't a Python literal, `works`, or `raises` and a built-in error",
+    ),
+    ([], "machine,fact: f(\nA,\n", "a.csv:1: fact: f(: its expression can't be read"),
+    ([], "machine,fact: f(1),fact:f( 1 )\nA,,\n", "a.csv:1: two columns are named fact: f(1)"),
+    (["f("], "machine\nA\n", "--fact f(: it can't be read as EXPRESSION => VALUE"),
+    (["x => 1", "x=>1"], "machine\nA\n", "--fact x=>1: another option has the same expression"),
+  )
+
+  with_tool(() => {
+    write_file(
+      "s.py",
+      "import os\nif os.path.exists('BAT0'): input('Battery health: ')\ninput('Notes: ')",
+    )
+    write_file("a.csv", "machine\nA\n")
+    expect plan_with([]).exit_code == 1
+    write_file("a.csv", rows)
+    expect plan_with(options)
+      == CommandResult { exit_code: 2, stderr: "prompt-planner: {message}\n" }
+    expect read_file("out/A.partial") == ""
+  })
+}

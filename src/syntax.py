@@ -14,6 +14,7 @@ import lasting
 import refusals
 import retries
 import scopes
+import stated
 from stet import (Action, Application, Assignment, Attempt, BadScript, Branch, ClassDefinition, Effects, Function,
                   Handler, Iteration, Lasting, Loop, Member, MemberKind, Node, Parameters, Priming, Purpose, Script,
                   Source, Unknown, Value, Variable, With)
@@ -709,6 +710,14 @@ class Translator(ast.NodeVisitor):
             raise Unsupported
         stores = [self.assign(node, each.asname or each.name, self.named(f"{node.module}.{each.name}")) for each in node.names]
         return self.sequence(self.load_module(node, node.module), *stores)
+
+
+def expression(text):
+    return stated.expression(text)
+
+
+def outcome(text):
+    return stated.outcome(text)
 
 
 def parse(source, silent_modules):

@@ -140,7 +140,14 @@ pub data Script {
 
 pub data BadScript { line: Int?, problem: Text }
 
+// What a fact says of its expression. An error comes with the classes that it inherits from.
+pub type Outcome = gives(literal: Text) | raises(classes: List<Text>) | works
+
 pub port Parser {
   // `silent_modules` are modules from outside Python's standard library that ask no questions.
   parse(source: [u8], silent_modules: [Text]) readonly -> Script fails BadScript
+
+  // These read the two sides of a fact. An expression comes back as Python would write it.
+  expression(text: Str) readonly -> Text?
+  outcome(text: Str) readonly -> Outcome?
 }

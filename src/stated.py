@@ -1,0 +1,54 @@
+"""Reads the two sides of a fact with ast. Neither is ever run."""
+import ast
+import builtins
+
+from stet import Outcome
+
+UNREADABLE = (SyntaxError, ValueError, TypeError, RecursionError, MemoryError)
+
+
+def tree_of(text):
+    tree = ast.parse(text.strip(), mode="eval").body
+    for each in ast.walk(tree):
+        if isinstance(each, ast.Constant):
+            each.kind = None  # u"a" is "a".
+    return tree
+
+
+def is_plain(value):
+    if isinstance(value, dict):
+        return all(map(is_plain, value.items()))
+    if isinstance(value, (list, tuple)):
+        return all(map(is_plain, value))
+    return value is None or isinstance(value, (int, float, str, bytes))
+
+
+def is_literal(node):
+    try:
+        return is_plain(ast.literal_eval(node))
+    except UNREADABLE:
+        return False
+
+
+def expression(text):
+    try:
+        return ast.unparse(tree_of(text))
+    except UNREADABLE:
+        return None
+
+
+def outcome(text):
+    match text.split():
+        case ["works"]:
+            return Outcome.works
+        case ["raises", name]:
+            kind = vars(builtins).get(name)
+            is_error = isinstance(kind, type) and issubclass(kind, BaseException)
+            return Outcome.raises([each.__name__ for each in kind.__mro__[:-1]]) if is_error else None
+        case [word] if word.lower() in ("true", "false"):
+            return Outcome.gives(word.lower().title())
+    try:
+        tree = tree_of(text)
+        return Outcome.gives(ast.unparse(tree)) if is_literal(tree) else None
+    except UNREADABLE:
+        return None
