@@ -56,7 +56,7 @@ test "an option that isn't one expression and one value is refused" {
   expect read_options(["f('a') => 1", `f( "a" ) => 1`]) fails BadFact { .. }
 }
 
-test "any option is read or refused" (expression: Text, value: Text) {
-  facts = read_options(["{expression} => {value}"]) catch _ { return }
+test "any option is read or refused" (text: Text) {
+  facts = read_options([each("{text} => 1", "x => {text}", "x => '{text}'")]) catch _ { return }
   expect facts.size == 1
 }

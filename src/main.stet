@@ -27,8 +27,8 @@ Options is cli.Cli {
 
 type BadInput { path: Path, line: Int?, problem: Text }
 
-fn read_script(path: Path, silent_modules: [Text]) -> Script {
-  Parser.parse(io.read(path), silent_modules) catch syntax.BadScript(e) {
+fn parse_script(path: Path, source: [u8], options: Options, expressions: [Text] = []) -> Script {
+  Parser.parse_with_facts(source, options.silent_modules, expressions) catch syntax.BadScript(e) {
     fail BadInput { path, line: e.line, problem: e.problem }
   }
 }
@@ -47,8 +47,21 @@ fn print_tree(script: Script) -> u8 {
   0
 }
 
+// `used` has the names of the options and the columns that some route used.
+fn warn_of_unused_facts(stated: [Facts], used: Set<Text>) {
+  for name in Set.of(stated.flat_map(each => each.map((_, fact) => fact.name))) {
+    if not used.has(name) { warn("no route used {name}") }
+  }
+}
+
 // Returns 1 if any machine is left without a reply file.
-fn plan_batch(script: Script, questions: Questions, table: Table, folder: Output) -> u8 {
+fn plan_batch(
+  script: Script,
+  questions: Questions,
+  table: Table,
+  batch: Facts,
+  folder: Output,
+) -> u8 {
   for column in table.columns[1..] {
     if column.name is not none or column.expression is not none or column.is_spare() { continue }
     warn("the column {column.heading} isn't a question of the script's")
@@ -61,17 +74,19 @@ fn plan_batch(script: Script, questions: Questions, table: Table, folder: Output
     )
   }
 
-  var summaries = "", routes = "", ready = 0
+  var summaries = "", routes = "", ready = 0, used = Set<Text>()
   for machine in table.machines {
     plan = walk.plan(script, questions, machine)
     folder.save_plan(plan)
     if plan.ending is :complete { ready += 1 }
+    used.extend(plan.facts.map(each => machine.facts[each.expression].name))
     summaries.add("{report.summary(plan)}\n")
     routes.add(report.route(plan))
   }
 
   // Printing comes last, so that a closed pipe can't cut the batch short.
   folder.save_routes(routes)
+  warn_of_unused_facts([batch] + table.machines.map(machine => machine.facts), used)
   total = table.machines.size
   io.write_stdout(
     "{summaries}{ready.with_commas()} of {total.with_noun("machine", "machines")} ready\n"
@@ -82,16 +97,24 @@ fn plan_batch(script: Script, questions: Questions, table: Table, folder: Output
 fn run(options: Options) -> u8 {
   batch = facts.read_options(options.facts)
   match options.command {
-    :tree(script_file) => print_tree(read_script(script_file.path(), options.silent_modules))
+    :tree(script_file) =>
+      print_tree(parse_script(script_file.path(), io.read(script_file.path()), options))
     :plan(script_file, table_file, folder) => {
-      script = read_script(script_file.path(), options.silent_modules)
+      // The map is made without the facts, so that they can't change the tree or a column.
+      source = io.read(script_file.path())
+      var script = parse_script(script_file.path(), source, options)
       entries = walk.map(script)
       questions = Questions(entries)
       table = read_table(table_file.path(), questions, batch)
+      expressions = Set.of(table.machines.flat_map(machine => machine.facts.keys())).keys()
+      if not expressions.is_empty() {
+        script = parse_script(script_file.path(), source, options, expressions)
+      }
+
       inputs: List<Path> = [script_file.path(), table_file.path()]
       prepared = Output.prepare(folder.path(), table.machines, inputs)
       prepared.save_tree(tree.draw(entries, questions))
-      plan_batch(script, questions, table, prepared)
+      plan_batch(script, questions, table, batch, prepared)
     }
   }
 }

@@ -199,12 +199,12 @@ test "a missing round says which reply led to it" with scenarios {
 }
 
 // Plans a batch in which some machine isn't ready. Just those that are must get a reply file.
-fn expect_report(source: Str, rows: Str, report: Str) {
+fn expect_report(source: Str, rows: Str, report: Str, options: [Text] = [], stderr: Str = "") {
   with_tool(() => {
     write_file("s.py", source)
     write_file("a.csv", rows)
-    expect run_command("plan s.py a.csv out")
-      == CommandResult { exit_code: 1, stdout: "{report}\n" }
+    expect plan_with(options) == CommandResult { exit_code: 1, stdout: "{report}\n", stderr }
+    expect read_file("out/questions.txt") == run_command("tree s.py").stdout
     for line in report.lines() {
       (machine, some(status)) = line.cut(':') else continue
       expect (read_file("out/{machine}.replies") is not none) == status.starts_with(" ready")
@@ -493,5 +493,160 @@ test "a mistake in a fact is refused, and leaves the folder as it was" with scen
     expect plan_with(options)
       == CommandResult { exit_code: 2, stderr: "prompt-planner: {message}\n" }
     expect read_file("out/A.partial") == ""
+  })
+}
+
+test "facts are stated for the batch, or for one machine" with scenarios {
+  source = """
+    import argparse, datetime, os, sys
+    parser = argparse.ArgumentParser()
+    parser.add_argument("--quick", action="store_true")
+    args = parser.parse_args()
+    if os.geteuid() != 0:
+        sys.exit("Run as root")
+    year = int(input("Year made: "))
+    if datetime.date.today().year - year > 8:
+        input("Scrap it? ")
+    if os.path.exists("BAT0"):
+        input("Battery health: ")
+    if not args.quick:
+        input("Notes: ")
+    """
+  rows = """
+    machine,year_made,scrap_it,battery_health,notes,fact: os.path.exists( 'BAT0' ),fact: args.quick,fact: os.geteuid()
+    A,2015,y,80,ok,TRUE,,
+    B,2019,,,,False,true,
+    C,2020,,80,ok,,,
+    D,2020,,80,ok,True,,1000
+    E,2018,,80,ok,True,,
+    """
+  report = """
+    A: ready: 4 replies
+    B: ready: 1 reply
+    C: stopped after 1 reply: the question on line 11 depends on os.path.exists('BAT0') (line 10)
+    D: rejected: before its first question, the script fails on line 6 (SystemExit: Run as root)
+    E: missing: no answer for scrap_it ("Scrap it? ", line 9)
+    2 of 5 machines ready
+    """
+  options: List<Text> = [
+    "os.geteuid() => 0",
+    "datetime.date.today().year => 2027",
+    "args.quick => False",
+  ]
+  expect_report(source, rows, report, options)
+}
+
+test "a loop over a stated list goes by round" with scenarios {
+  source = """
+    import os
+    for disk in os.listdir("disks"):
+        if input(f"Is \{disk} wiped? ") != "y":
+            input("Why not? ")
+    input("Notes: ")
+    """
+  rows = """
+    machine,is_wiped,is_wiped#2,why_not#2,notes,fact: os.listdir('disks')
+    A,y,n,locked,ok,"['sda', 'sdb']"
+    B,,,,ok,[]
+    C,y,,,ok,
+    D,y,y,,ok,"['sda', 'sdb', 'sdc']"
+    """
+  report = """
+    A: ready: 4 replies
+    B: ready: 1 reply
+    C: ready: 2 replies
+    D: missing: after "y" for is_wiped#2, the script goes round again, with no answer for is_wiped#3 ("Is sdc wiped? ", line 3)
+    3 of 4 machines ready
+    """
+  options: List<Text> = ["os.listdir('disks') => ['sda']"]
+  expect_report(source, rows, report, options)
+}
+
+test "a fact overrides neither a reply nor the script" with scenarios {
+  source = """
+    import getpass, os, sys
+    quick = "-q" in sys.argv
+    if input("Boots? ") == "n":
+        quick = True
+    if not quick:
+        input("Battery: ")
+    drives = int(input("Drives: "))
+    if drives > 0:
+        input("Wiped? ")
+    if os.environ.get("SIGN"):
+        getpass.getpass("PIN: ")
+    """
+  rows = """
+    machine,boots,battery,drives,wiped,fact: os.environ.get('SIGN')
+    A,y,80,1,y,None
+    B,n,80,0,y,None
+    C,y,80,1,y,'yes'
+    """
+  report = """
+    A: ready: 4 replies
+    B: ready: 2 replies
+    C: stopped after 4 replies: can't follow getpass.getpass('PIN: ') (line 11)
+    2 of 3 machines ready
+    """
+  options: List<Text> = [
+    "quick => False",
+    "drives > 0 => False",
+    "getpass.getpass('PIN: ') => '1234'",
+  ]
+  expect_report(
+    source,
+    rows,
+    report,
+    options,
+    "prompt-planner: warning: no route used --fact drives > 0 => False\nprompt-planner: warning: no route used --fact getpass.getpass('PIN: ') => '1234'\n",
+  )
+}
+
+test "an unknowable check of the last reply stops the plan until it's stated" with scenarios {
+  source = """
+    import os, sys
+    photo = input("Photo: ")
+    if not os.path.exists(photo):
+        sys.exit("No such photo")
+    """
+  rows = """
+    machine,photo,fact: os.path.exists(photo)
+    A,a.jpg,
+    B,b.jpg,True
+    C,c.jpg,False
+    """
+  report = """
+    A: stopped after 1 reply: can't follow os.path.exists(photo) (line 3)
+    B: ready: 1 reply
+    C: rejected: after "c.jpg" for photo, the script fails on line 4 (SystemExit: No such photo)
+    1 of 3 machines ready
+    """
+  expect_report(source, rows, report)
+}
+
+test "a route lists the facts that it used, and one that none used gets a warning" with scenarios {
+  with_tool(() => {
+    write_file("s.py", "import os\nif os.getuid(): input('Grade: ')\nos.getgid(), os.getuid()")
+    write_file(
+      "a.csv",
+      "machine,grade,fact: os.getuid(),fact: os.nice(),fact: x\nA,y,TRUE,1,\nB,y,0,,",
+    )
+    expect plan_with(["os.getuid() => 5", "os.getgid( ) => 0x10"]).stderr == """
+      prompt-planner: warning: no route used --fact os.getuid() => 5
+      prompt-planner: warning: no route used fact: os.nice()
+
+      """
+    expect read_file("out/routes.txt") == """
+      A: ready: 1 reply
+        grade ("Grade: ", line 2): "y"
+        fact: os.getuid() => True (line 2)
+        fact: os.getgid() => 16 (line 3)
+        fact: os.getuid() => True (line 3)
+      B: ready: 0 replies
+        fact: os.getuid() => 0 (line 2)
+        fact: os.getgid() => 16 (line 3)
+        fact: os.getuid() => 0 (line 3)
+
+      """
   })
 }

@@ -2,6 +2,7 @@
 import json
 import printf
 import ./route { Obstacle, Plan, Question, Refusal }
+import ./syntax { Outcome }
 
 fn described(question: Question) -> Text {
   "{question.column} ({json.quote(question.wording)}, line {question.line})"
@@ -47,11 +48,26 @@ pub fn summary(plan: Plan) -> Text {
   printf.replace_control_chars("{plan.machine.name}: {status}")
 }
 
-// The summary, and then each question on the machine's route with its reply.
+fn shown(outcome: Outcome) -> Text {
+  match outcome {
+    :gives(literal) => literal
+    :raises(classes) => "raises {classes[0]}"
+    :works => "works"
+  }
+}
+
+// The summary, and then each question on the machine's route with its reply, and the facts that it
+// used.
 pub fn route(plan: Plan) -> Text {
   var text = "{summary(plan)}\n"
   for each in plan.replies {
     line = "  {described(each.question)}: {json.quote(each.reply)}"
+    text.add("{printf.replace_control_chars(line)}\n")
+  }
+
+  for each in plan.facts {
+    outcome = plan.machine.facts[each.expression].outcome
+    line = "  fact: {each.expression} => {shown(outcome)} (line {each.line})"
     text.add("{printf.replace_control_chars(line)}\n")
   }
 

@@ -8,6 +8,9 @@ pub type Reply = Text where not it.has('\n') and not it.has('\r')
 pub data Question { column: Text, wording: Text, line: Int }
 pub data Answered { question: Question, reply: Reply }
 
+// One of the machine's facts, and a line of the script on which it was used.
+pub data Used { expression: Text, line: Int }
+
 // Why a plan can't go on, whatever the answers are.
 pub type Obstacle =
   | unknowable(line: Int, origin: Source)  // The question on this line depends on `origin`.
@@ -40,10 +43,15 @@ pub type Plan {
   pub readonly machine: Machine,
   pub readonly replies: List<Answered>,
   pub readonly ending: Ending,
+  pub readonly facts: List<Used>,
 }
   claim are_own_answers(@replies, @machine) and use_each_column_once(@replies)
 
-pub type Route { pub readonly machine: read Machine, pub readonly replies: List<Answered> = [] }
+pub type Route {
+  pub readonly machine: read Machine,
+  pub readonly replies: List<Answered> = [],
+  facts: List<Used> = [],
+}
   claim are_own_answers(@replies, @machine) and use_each_column_once(@replies)
 
 pub fn Route.new(machine: Machine) -> Route { Route { machine } }
@@ -71,17 +79,28 @@ pub fn Route.answer(edit self, question: Question) -> Reply {
   reply
 }
 
+pub fn Route.note_fact(edit self, expression: Str, line: Int) {
+  require @machine.facts.has(expression)
+
+  @facts.push_unique(Used { expression, line })
+}
+
 // Only the first `count` replies are certain.
 pub fn Route.stop(self, obstacle: Obstacle, count: Size) -> Plan {
   require count <= @replies.size
 
   claim result.replies == @replies[..count] and result.ending is :stopped(_)
 
-  Plan { machine: @machine, replies: copy @replies[..count], ending: :stopped(obstacle) }
+  Plan {
+    machine: @machine,
+    replies: copy @replies[..count],
+    ending: :stopped(obstacle),
+    facts: @facts,
+  }
 }
 
 pub fn Route.end(self, ending: Ending) -> Plan {
   claim result.replies == @replies and result.ending == ending
 
-  Plan { machine: @machine, replies: @replies, ending }
+  Plan { machine: @machine, replies: @replies, ending, facts: @facts }
 }

@@ -52,3 +52,15 @@ def outcome(text):
         return Outcome.gives(ast.unparse(tree)) if is_literal(tree) else None
     except UNREADABLE:
         return None
+
+
+def is_same(written, stated):
+    """Whether they're the same code, wherever it is."""
+    if type(written) is not type(stated):
+        return False
+    if isinstance(written, list):
+        return len(written) == len(stated) and all(map(is_same, written, stated))
+    if not isinstance(written, ast.AST):
+        return written == stated
+    return all(is_same(getattr(written, field, None), getattr(stated, field, None))
+               for field in written._fields if field not in ("ctx", "kind"))

@@ -15,9 +15,9 @@ import refusals
 import retries
 import scopes
 import stated
-from stet import (Action, Application, Assignment, Attempt, BadScript, Branch, ClassDefinition, Effects, Function,
-                  Handler, Iteration, Lasting, Loop, Member, MemberKind, Node, Parameters, Priming, Purpose, Script,
-                  Source, Unknown, Value, Variable, With)
+from stet import (Action, Application, Assignment, Attempt, BadScript, Branch, ClassDefinition, Effects, Form,
+                  Function, Handler, Iteration, Lasting, Loop, Member, MemberKind, Node, Parameters, Priming, Purpose,
+                  Script, Source, Stated, Unknown, Value, Variable, With)
 
 warnings.simplefilter("ignore")
 sys.setrecursionlimit(5000)  # Each `elif` is a level deeper than the last.
@@ -98,7 +98,8 @@ class Scope(NamedTuple):
 
 
 class Translator(ast.NodeVisitor):
-    def __init__(self, tree, silent_modules):
+    def __init__(self, tree, silent_modules, expressions):
+        self.facts = {text: stated.tree_of(text) for text in expressions}
         self.helpers = flow.Helpers(tree)
         self.refusals = refusals.Refusals(tree)
         self.purposes, self.refinements = retries.purposes(tree), retries.refinements(tree)
@@ -117,6 +118,13 @@ class Translator(ast.NodeVisitor):
         self.exception_classes = set(EXCEPTION_CLASSES)
         self.scopes = [Scope(set(), set(), {})]  # around the current node, from the innermost to the module
         self.on_break = self.on_next_round = NOTHING  # what the current loop's `else` needs done then
+
+    def visit(self, node):
+        return self.with_facts(node, super().visit(node))
+
+    def with_facts(self, node, translation):
+        forms = [Form(text) for text, tree in self.facts.items() if stated.is_same(node, tree)]
+        return self.add(Node.stated(Stated(source(node), translation, forms))) if forms else translation
 
     def generic_visit(self, node):
         """An expression with no translation is treated as a call of a function with no body."""
@@ -206,7 +214,8 @@ class Translator(ast.NodeVisitor):
         for each, test in reversed(list(zip(node.values, tests))):
             sides = (result, self.literal(False)) if isinstance(node.op, ast.And) else (self.literal(True), result)
             result = self.branch(each, test, *sides)
-        return result
+        told = self.with_facts(node, result)
+        return result if told == result else self.add(Node.truth(told, source(node)))
 
     def items(self, node, elements):
         """A tuple of the elements, with the starred ones spread out."""
@@ -721,10 +730,14 @@ def outcome(text):
 
 
 def parse(source, silent_modules):
+    return parse_with_facts(source, silent_modules, [])
+
+
+def parse_with_facts(source, silent_modules, expressions):
     try:
         tree = ast.parse(bytes(source))
         compile(tree, "script", "exec", dont_inherit=True)  # This finds errors such as a stray `break`.
-        translator = Translator(tree, silent_modules)
+        translator = Translator(tree, silent_modules, expressions)
         return Script(translator.block(tree.body), translator.nodes, translator.functions, sorted(translator.stored_attributes))
     except SyntaxError as error:
         raise BadScript(error.lineno or None, error.msg)

@@ -110,6 +110,11 @@ pub data ClassDefinition {
   members: List<Member>,
 }
 
+// A way in which a fact states one of the script's expressions.
+pub data Form { expression: Text }
+
+pub data Stated { source: Source, node: NodeId, forms: List<Form> }
+
 pub type Node =
   | constant(Value)
   | variable(Variable, Source)
@@ -129,6 +134,7 @@ pub type Node =
   | define(function: Size, defaults: List<NodeId>)
   | define_class(ClassDefinition)
   | returns(NodeId, Source)
+  | stated(Stated)
   | unfollowable(Source)  // something that might ask questions of its own
 
 pub data Script {
@@ -146,6 +152,10 @@ pub type Outcome = gives(literal: Text) | raises(classes: List<Text>) | works
 pub port Parser {
   // `silent_modules` are modules from outside Python's standard library that ask no questions.
   parse(source: [u8], silent_modules: [Text]) readonly -> Script fails BadScript
+
+  // The same, with a Stated node wherever a fact's expression is. That changes no site.
+  parse_with_facts(source: [u8], silent_modules: [Text], expressions: [Text]) readonly -> Script
+    fails BadScript
 
   // These read the two sides of a fact. An expression comes back as Python would write it.
   expression(text: Str) readonly -> Text?

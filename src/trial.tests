@@ -1,5 +1,6 @@
 // Helpers that try a script and sum up the result in a line.
 import ./answers { Machine }
+import ./facts
 import ./questions { Questions }
 import ./syntax { Parser }
 import ./tree
@@ -11,10 +12,16 @@ pub fn tree_of(source: Str) -> Text {
 }
 
 // `answers` is like "grade=A size#2=500". The result is the replies, and then how the plan ends.
-pub fn planned(source: Str, answers: Str) -> Text {
-  script = Parser.parse(source, [])
+pub fn planned(source: Str, answers: Str, options: [Text] = []) -> Text {
+  stated = facts.read_options(options)
+  script = Parser.parse_with_facts(source, [], stated.keys())
   pairs = answers.split(' ').filter(word => not word.is_empty()).map(word => word.cut('='))
-  machine = Machine { name: "LT1", answers: Map.of(pairs, ((k, v)) => (copy k, copy v else "")) }
+  machine = Machine {
+    name: "LT1",
+    answers: Map.of(pairs, ((k, v)) => (copy k, copy v else "")),
+    facts: stated,
+  }
+
   plan = walk.plan(script, Questions(walk.map(script)), machine)
   ending: Text = match plan.ending {
     :complete => "."

@@ -1,4 +1,5 @@
 """Applies one of Python's own operations to plain data, so that its result is exactly Python's."""
+import ast
 import builtins
 import contextlib
 import datetime
@@ -207,6 +208,7 @@ OPERATORS = {
     "in": lambda item, items: item in items,
     "overwrite": operator.setitem,
     "is": is_same,
+    "literal": ast.literal_eval,
     "slice": slice,
     "tuple": lambda *items: items,
     "list": lambda *items: list(items),

@@ -14,8 +14,8 @@ import ./shell
 import ./shortcuts
 import ./stocks { Stock }
 import ./syntax {
-  Application, Assignment, Attempt, Branch, ClassDefinition, Handler, Loop, MemberKind, NodeId,
-  Parameters, Priming, Script, Variable, With,
+  Application, Assignment, Attempt, Branch, ClassDefinition, Form, Handler, Loop, MemberKind,
+  NodeId, Outcome, Parameters, Priming, Script, Stated, Variable, With,
 }
 import ./values {
   Action, Closure, Instance, Object, Operation, Python, Raised, Source, Unknown, Value,
@@ -25,6 +25,7 @@ part walk_checks
 part walk_classes
 part walk_enums
 part walk_exceptions
+part walk_facts
 part walk_functions
 part walk_items
 part walk_iterators
@@ -224,6 +225,7 @@ fn Walker.run(edit self, id: NodeId) -> Value {
       if value is :unknown(unknown) { @note_verdict(unknown.origin) }
       @jump(:caller, value, source)
     }
+    :stated(stated) => @run_stated(stated)
     :unfollowable(source) => @lose_track(source)
   }
 }

@@ -1,0 +1,123 @@
+// Facts. A stated expression is walked like any other, so its questions are asked and code that
+// can't be followed stops the plan. The fact then only fills in what that walk couldn't tell.
+part of walk
+
+// The ways on which an expression has failed, or may have.
+type Failures { mishaps: List<Mishap>, thrown: List<Exit>, checks: List<OpenCheck> }
+
+fn Failures.is_empty(self) -> Bool {
+  @thrown.is_empty()
+    and @checks.is_empty()
+    and @mishaps.all(mishap => mishap.classes == attribute_errors)
+}
+
+fn Walker.fact(self, form: Form) -> Outcome? {
+  (try @planning?.route.machine.facts.get(form.expression)).outcome
+}
+
+fn Walker.run_stated(edit self, stated: Stated) -> Value {
+  forms = stated.forms.filter(form => @fact(form) is not none)
+  if forms.is_empty() { return @run(stated.node) }
+
+  (mark, first_check) = (@exits.size, @open_checks.size)
+  outer = replace(edit @mishaps, some([]))
+  leg = @follow(stated.node)
+  @entries.append(leg.entries)
+  failures = Failures {
+    mishaps: replace(edit @mishaps, outer) else panic("it was set above"),
+    thrown: @exits.split_off(mark),
+    checks: @open_checks.split_off(first_check),
+  }
+
+  Arrival { world, value } = leg.arrival else {
+    @pass_on(failures)
+    fail Diverted {}
+  }
+
+  @world = world
+  if not failures.is_empty() or @has_gaps(value) {
+    if @use_fact(forms[0], value, stated.source) is some(told) { return told }
+  }
+
+  @pass_on(failures)
+  value
+}
+
+fn Walker.pass_on(edit self, failures: Failures) {
+  for mishap in failures.mishaps { @add_mishap(mishap) }
+  @exits.extend(failures.thrown)
+  @open_checks.extend(failures.checks)
+}
+
+// It's none if the fact is at odds with what's known of the value.
+fn Walker.use_fact(edit self, form: Form, value: Value, source: Source) -> Value? {
+  outcome = @fact(form) else panic("only the machine's own forms are tried")
+  var told = value
+  if outcome is :gives(literal) {
+    stated =
+      @compute(Operation { action: :operator("literal"), operands: [:text(literal)] }, source)
+    if not @fits(value, stated) { return none }
+    told = @fill(value, stated)
+  }
+
+  edit planning = @planning else panic("only a plan has facts")
+  planning.route.note_fact(form.expression, source.line)
+  told
+}
+
+// Whether nothing is known of the value, as with os.getcwd() or sys.argv.
+fn Walker.is_gap(self, value: Value) -> Bool {
+  match @world.memory.resolve(value) {
+    :unknown(_) => true
+    :named(name) => (name.contains(".") or name == "__file__")
+      and library.role(name) is :other
+      and plainly(Operation { action: :operator("truth"), operands: [value] }) is none
+    else => false
+  }
+}
+
+fn Walker.has_gaps(self, value: Value) -> Bool {
+  found = @world.memory.reach([value])
+  found.has_unknown or found.summary.callables.any(each => @is_gap(each))
+}
+
+// Pairs up the parts of two tuples, lists or dicts. It's none if their shapes differ.
+fn Walker.paired(self, value: Value, stated: Value) -> List<(Value, Value)>? {
+  (mine, theirs): (List<Value>, List<Value>) = match (value, stated) {
+    (:tuple(items), :tuple(others)) => (items, others)
+    (:object(id), :object(other)) => match (@world.memory.object(id), @world.memory.object(other)) {
+      (:list(items), :list(others)) => (copy items, copy others)
+      (:dict(keys, items), :dict(names, others)) if keys.size == names.size =>
+        (items, keys.filter_map(key => copy others[try names.find(key)]))
+      else => return none
+    }
+    else => return none
+  }
+
+  if mine.size != theirs.size { return none }
+  List.filled_by(mine.size, at => (mine[at], theirs[at]))
+}
+
+// Whether the stated value agrees with all that's known.
+fn Walker.fits(self, value: Value, stated: Value) -> Bool {
+  @is_gap(value)
+    or value == stated
+    or @paired(value, stated) is some(pairs) and pairs.all(((part, other)) => @fits(part, other))
+}
+
+// A list or a dict is filled in place, since the script may have other names for it.
+fn Walker.fill(edit self, value: Value, stated: Value) -> Value {
+  if @is_gap(value) { return stated }
+
+  var parts = List<Value>()
+  for (part, other) in @paired(value, stated) else return value { parts.push(@fill(part, other)) }
+  :object(id) = value else return :tuple(parts)
+  filled: Object = if @world.memory.object(id) is :dict(keys, _) {
+    :dict(keys, parts)
+  } else {
+    :list(parts)
+  }
+
+  @world.memory.objects[id] = Frozen.of(filled)
+  value
+}

@@ -1,0 +1,83 @@
+import ./trial { planned }
+
+const imports = "import argparse, json, os, random, subprocess, sys\n"
+
+// Plans a script whose questions are a, b and c.
+fn given(options: [Text], source: Str) -> Text { planned(imports + source, "a=1 b=2 c=3", options) }
+
+test "any expression whose value is unknowable can be stated" {
+  (fact, condition) = each(
+    ("os.getuid() => 0", "os.getuid() == 0"),
+    ("os.getuid() == 0 => True", "os.getuid() == 0"),
+    ("sys.platform => 'linux'", "sys.platform.startswith('lin')"),
+    ("sys.argv => ['s.py', '-q']", "'-q' in sys.argv[1:]"),
+    ("os.getuid() or os.getgid() => 5", "os.getuid() or os.getgid()"),
+    ("os.getuid() or os.getgid() => 5", "(os.getuid() or os.getgid()) == 5"),
+    ("subprocess.check_output('x') => b'SSD\\n'", "b'SSD' == subprocess.check_output('x').strip()"),
+    ("json.load(open('f')) => \{'a': [(1, None)]}", "json.load(open('f'))['a'][0][1] is None"),
+    ("next(n for n in os.listdir()) => 'a'", "next(n for n in os.listdir()) == 'a'"),
+    ("[n for n in os.listdir() if n] => ['a']", "[n for n in os.listdir() if n]"),
+    (
+      "[os.path.exists(p) for p in 'xy'] => [False, True]",
+      "any([os.path.exists(p) for p in 'xy'])",
+    ),
+    ("is_root() => True", "is_root()"),
+    ("args.quick => True", "args.quick"),
+    ("year => 2027", "year > 2000"),
+  )
+
+  script = """
+    def is_root():
+        if os.getuid(): return False
+        return True
+    args, year = argparse.ArgumentParser().parse_args(), int(os.environ['YEAR']) + 1
+    if {condition}: input('a')
+    else: input('b')
+    """
+  expect given([fact], script) == "1."
+  expect given([], script).starts_with(", unknowable ")
+}
+
+test "a fact is ignored where the source, the replies or smaller facts tell the value" {
+  (fact, script) = each(
+    ("x => 0", "x = 1\nif x: input('a')"),
+    ("input('a') => 'no'", "if input('a') == 'no': input('b')"),
+    ("os.getuid() == 0 => False", "if os.getuid() == 0: input('a')"),
+    ("string.digits => ''", "import string\nif string.digits: input('a')"),
+    ("input => None", "input('a')"),
+    ("f() => False", "def f():\n  os.mkdir('x')\n  return True\nif f(): input('a')"),
+    (
+      "row => \{'a': '9', 'b': 0}",
+      "row = \{'a': input('a'), 'b': os.getgid()}\nif row['a'] == '9': input('b')",
+    ),
+  )
+
+  expect given([fact, "os.getuid() => 0"], script) == "1."
+}
+
+test "the questions in a stated expression are still asked" {
+  script = "if os.path.exists(input('a')): input('b')"
+  expect given(["os.path.exists(input('a')) => True"], script) == "1 2."
+}
+
+test "the outside calls in a stated expression succeed, unless it handles their failure itself" {
+  script = "def f(): return open('f').read()\ntry: f()\nexcept OSError: input('a')\ninput('b')"
+  expect given(["f() => 'x'"], script) == "2."
+
+  handled = "def f():\n  try: return open('f').read()\n  except OSError: return input('a')\nf()"
+  expect given(["f() => 'x'"], handled) == ", unknowable open('f')"
+}
+
+test "no fact gets past code that might ask out of sight" {
+  (fact, code) = each(
+    ("sys.stdin.readline() => 'x'", "sys.stdin.readline()"),
+    ("sys.stdin => None", "sys.stdin"),
+    ("eval('1') => 1", "eval('1')"),
+    ("os.system('read x') => 0", "os.system('read x')"),
+    ("os.getenv('X') => 'read x'", "os.system(os.getenv('X'))"),
+    ("list(g()) => []", "def g(): yield input('c')\nlist(g())"),
+    ("f() => 1", "def f():\n  if os.getuid(): eval('1')\n  return os.getgid()\nf()"),
+  )
+
+  expect given([fact], "{code}\ninput('a')").starts_with(", unfollowable ")
+}
