@@ -72,6 +72,8 @@
   has changed the thing itself. Two unknowable values only count as the same if one was copied from the other.
 - `works` and `raises` also hold for a call whose value is known, if it may fail. `works` on a `with`'s manager
   covers entering it. If a question in an expression comes after a call that may be the one that `raises`, the plan stops.
+- A stated error that the tree assumes away, such as one from `os.system`, stops the plan at any question that
+  the tree doesn't show in that place.
 - A value with known parts, such as `(reply, os.getcwd())`, only takes a fact that agrees with them.
 - Any call in a stated expression may have values for some or all of its arguments. The form with the most wins.
 - A heading that starts with `fact:`, in any case, is a fact's, unless it's a question's prompt. An option and a

@@ -650,3 +650,39 @@ test "a route lists the facts that it used, and one that none used gets a warnin
       """
   })
 }
+
+test "a fact can say that a call works, or what it raises" with scenarios {
+  source = """
+    import subprocess
+    try:
+        serial = subprocess.check_output("get-serial").decode()
+    except OSError:
+        serial = input("Serial: ")
+    if serial.startswith("C02"):
+        input("Activation lock off? ")
+    try:
+        with open("tech.txt") as f:
+            tech = f.read()
+    except FileNotFoundError:
+        tech = input("Initials: ")
+    input("Notes: ")
+    """
+  rows = """
+    machine,serial,activation_lock_off,initials,notes,fact: subprocess.check_output('get-serial').decode(),fact: open('tech.txt')
+    A,,y,,ok,'C02X',works
+    B,,,JK,ok,\"\"\"PF1\"\"\",raises FileNotFoundError
+    C,C02Y,y,,ok,raises PermissionError,works
+    D,C02Y,y,JK,ok,,works
+    E,,,JK,ok,'PF1',
+    """
+  report = """
+    A: ready: 2 replies
+    B: ready: 2 replies
+    C: ready: 3 replies
+    D: stopped after 0 replies: the question on line 5 depends on subprocess.check_output('get-serial') (line 3)
+    E: stopped after 0 replies: the question on line 12 depends on open('tech.txt') (line 9)
+    3 of 5 machines ready
+    """
+  options: List<Text> = ["f.read() => 'AB'"]
+  expect_report(source, rows, report, options)
+}

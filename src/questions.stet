@@ -150,6 +150,12 @@ pub fn Questions.column(self, place: Place) -> Text? {
   names.column(try @names.get(fixed), rounds.first_items(@numbers(fixed)))
 }
 
+// Whether the tree may show this prompt at its place.
+pub fn Questions.has_prompt(self, asking: Asking) -> Bool {
+  prompt = @prompts[@names.get(@locate(asking.place).0) else return false]
+  prompt == prompt_of(asking) or prompt.contains("…")
+}
+
 pub fn Questions.is_unfollowable(self, source: Source) -> Bool { @unfollowable.has(source) }
 
 // Whether the tree shows this place as asking again.

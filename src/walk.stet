@@ -113,6 +113,8 @@ type Walker {
   classes: Map<Int, Class> = Map(),
   checked: Set<Source> = Set(),     // what's outside the script, and decides a check of a reply
   with_reply: Set<Source> = Set(),  // what's outside the script, and has been tested with a reply
+  has_worked: Source? = none,       // the latest stated expression, if its fact was used
+  unmapped_error: Source? = none,   // a stated one that the map assumes away
   open_checks: List<OpenCheck> = [],
   entries: List<Entry> = [],
   first_contents: Map<Int, Frozen<Object>> = Map(),  // what each object was made with

@@ -35,8 +35,9 @@ fn Walker.run_stated(edit self, stated: Stated) -> Value {
   }
 
   @world = world
+  @has_worked = none
   if not failures.is_empty() or @has_gaps(value) {
-    if @use_fact(forms[0], value, stated.source) is some(told) { return told }
+    if @use_fact(forms[0], value, failures, stated.source) is some(told) { return told }
   }
 
   @pass_on(failures)
@@ -50,7 +51,13 @@ fn Walker.pass_on(edit self, failures: Failures) {
 }
 
 // It's none if the fact is at odds with what's known of the value.
-fn Walker.use_fact(edit self, form: Form, value: Value, source: Source) -> Value? {
+fn Walker.use_fact(
+  edit self,
+  form: Form,
+  value: Value,
+  failures: Failures,
+  source: Source,
+) -> Value? {
   outcome = @fact(form) else panic("only the machine's own forms are tried")
   var told = value
   if outcome is :gives(literal) {
@@ -62,7 +69,44 @@ fn Walker.use_fact(edit self, form: Form, value: Value, source: Source) -> Value
 
   edit planning = @planning else panic("only a plan has facts")
   planning.route.note_fact(form.expression, source.line)
+  if outcome is :raises(classes) { @fail_as_stated(classes, failures, source) }
+
+  // To end the script isn't to fail.
+  if outcome is :works {
+    @exits.append(failures.thrown.filter(exit => exit.target.is_clean_exit()))
+  }
+
+  @has_worked = source
   told
+}
+
+// The error comes from wherever in the expression it may, which has to be after all its questions.
+fn Walker.fail_as_stated(edit self, classes: [Text], failures: Failures, source: Source) -> never {
+  var arrivals = List<Arrival>()
+  for mishap in failures.mishaps {
+    if mishap.classes.is_empty() or mishap.classes.has(classes[0]) {
+      arrivals.push(Arrival { world: mishap.world, value: :nothing })
+    }
+  }
+
+  for exit in failures.thrown {
+    if exit.target is :handler(raised)
+        and (raised.classes.is_empty() or raised.classes.has(classes[0])) {
+      arrivals.push(exit.arrival)
+    }
+  }
+
+  if arrivals.is_empty() or not may_come_from_library(classes[0]) { @unmapped_error = source }
+
+  asked = @world.replies
+  if not arrivals.is_empty() { _ = @meet(arrivals, source) }
+  if @world.replies < asked {
+    line =
+      (@planning else panic("only a plan has facts")).route.replies[@world.replies].question.line
+    @stop(:unknowable(line, source))
+  }
+
+  @throw(Raised { classes: copy classes, message: "", is_clean_exit: false }, source)
 }
 
 // Whether nothing is known of the value, as with os.getcwd() or sys.argv.
@@ -86,7 +130,7 @@ fn Walker.paired(self, value: Value, stated: Value) -> List<(Value, Value)>? {
   (mine, theirs): (List<Value>, List<Value>) = match (value, stated) {
     (:tuple(items), :tuple(others)) => (items, others)
     (:object(id), :object(other)) => match (@world.memory.object(id), @world.memory.object(other)) {
-      (:list(items), :list(others)) => (copy items, copy others)
+      (:list(_), :list(_)) => (@world.memory.parts(value), @world.memory.parts(stated))
       (:dict(keys, items), :dict(names, others)) if keys.size == names.size =>
         (items, keys.filter_map(key => copy others[try names.find(key)]))
       else => return none

@@ -81,3 +81,63 @@ test "no fact gets past code that might ask out of sight" {
 
   expect given([fact], "{code}\ninput('a')").starts_with(", unfollowable ")
 }
+
+test "a stated error goes to the handlers that Python would give it to" {
+  (outcome, plan) = each(
+    ("works", "3."),
+    ("raises FileNotFoundError", "1 3."),
+    ("raises IOError", "2 3."),
+    ("raises ValueError", ", fails with ValueError"),
+    ("raises SystemExit", ", fails with SystemExit"),
+  )
+
+  (call, body) = each(
+    ("os.mkdir('x')", "os.mkdir('x')"),
+    ("open('f')", "\n  with open('f') as f: pass"),
+    ("save()", "save()"),
+  )
+
+  script = """
+    def save(): os.mkdir('x')
+    try: {body}
+    except FileNotFoundError: input('a')
+    except OSError: input('b')
+    input('c')
+    """
+  expect given(["{call} => {outcome}"], script) == plan
+}
+
+test "that a call works says nothing of its value, or of whether it ends the script" {
+  expect given(["os.getuid() => works"], "if os.getuid(): input('a')") == ", unknowable os.getuid()"
+
+  script = "def f():\n  if os.getuid(): sys.exit(<>)\nf()\ninput('a')"
+  expect given(["f() => works"], script.replace("<>", "1")) == "1."
+  expect given(["f() => works"], script.replace("<>", "0")) == ", unknowable os.getuid()"
+}
+
+test "a question is only asked before a stated error if nothing can fail sooner" {
+  (call, plan) = each(
+    ("os.path.getsize(input('a'))", "1 2."),
+    ("open('f').write(input('a'))", ", unknowable open('f').write(input('a'))"),
+  )
+
+  expect given(["{call} => raises OSError"], "try: {call}\nexcept OSError: input('b')") == plan
+}
+
+test "what the script certainly fails on, no fact says otherwise of" {
+  outcome = each("1", "works", "raises OSError")
+  expect given(["os.nice(int('x')) => {outcome}"], "os.nice(int('x'))") == ", fails with ValueError"
+}
+
+test "an error that the tree assumes away never gives one question another's column" {
+  (call, error) = each(("os.system('x')", "OSError"), ("os.mkdir('x')", "KeyboardInterrupt"))
+  (handler, plan) = each(
+    ("pass", "1 2."),
+    ("sys.exit(1)", ", fails with SystemExit"),
+    ("input('c')", ", unfollowable input('c')"),
+    ("del parts[0]", ", unfollowable {call}"),
+  )
+
+  script = "parts = ['a', 'b']\ntry: {call}\nexcept {error}: {handler}\nfor p in parts: input(p)"
+  expect given(["{call} => raises {error}"], script) == plan
+}

@@ -110,7 +110,16 @@ fn Walker.call_method(edit self, name: Str, operation: Operation, at: Applicatio
     :unknown(Unknown { origin: some(_), .. }) | :closure(_) => {
       @doubt_result(operation, at.source)
       has_reply = @release(operation.operands[..1], at.source)
+
+      // A fact about a `with`'s manager covers entering it.
+      unfailing = if name == "__enter__" and @has_worked == at.source {
+        copy @mishaps
+      } else {
+        none
+      }
+
       var result = @call_outside(name, arguments, at.source)
+      if unfailing is not none { @mishaps = unfailing }
       if edit result is :unknown(unknown) {
         unknown.has_reply = unknown.has_reply or has_reply
         for each in @checks_in(operation.operands[..1]) {

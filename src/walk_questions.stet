@@ -157,6 +157,9 @@ fn Walker.answer(edit self, asking: Asking, is_retry: Bool, source: Source) -> T
   if planning.stop is some(stop) { @stop(stop.obstacle) }
   if is_retry or @questions.is_retry(asking.place) { fail Refusal.asked_again(asking.line) }
   column = @questions.column(asking.place) else @stop(:unfollowable(source))
+  if @unmapped_error is some(error_source) and not @questions.has_prompt(asking) {
+    @stop(:unfollowable(error_source))
+  }
 
   if planning.route.has_answered(column) {
     if @questions.is_later_try(asking.place) { fail Refusal.asked_again(asking.line) }
