@@ -229,6 +229,12 @@ fn is_plain(value: Value) -> Bool {
 // Returns a value that stands for both. `origin` is what decides between them.
 pub fn Memory.either(edit self, take first: Value, second: Value, origin: Source?) -> Value {
   if first == second { return first }
+  if first is :unknown(one)
+      and second is :unknown(other)
+      and one.id != other.id
+      and Unknown { ..one, id: other.id } == other {
+    return :unknown(Unknown { ..one, id: none })
+  }
 
   // A tuple that the replies choose is kept whole, since it may be a loop's list or one of its
   // items.

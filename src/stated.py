@@ -2,6 +2,7 @@
 import ast
 import builtins
 
+from scopes import free_names
 from stet import Outcome
 
 UNREADABLE = (SyntaxError, ValueError, TypeError, RecursionError, MemoryError)
@@ -64,3 +65,25 @@ def is_same(written, stated):
         return written == stated
     return all(is_same(getattr(written, field, None), getattr(stated, field, None))
                for field in written._fields if field not in ("ctx", "kind"))
+
+
+def reads(node, keys):
+    match node:
+        case ast.Name(name, ast.Load()):
+            yield name, keys
+        case ast.Attribute(owner, key) | ast.Subscript(owner, ast.Constant(str(key))):
+            yield from reads(owner, [key.encode(errors="replace").decode(), *keys])
+        case ast.Call(ast.Attribute(owner), arguments, keywords):
+            for each in [owner, *arguments, *keywords]:
+                yield from reads(each, [])
+        case _:
+            for each in ast.iter_child_nodes(node):
+                yield from reads(each, [])
+
+
+def accesses(tree):
+    """The variables that an expression takes from the script, each with the keys that it reads from them."""
+    own = {each.id for node in ast.walk(tree) if isinstance(node, ast.comprehension)
+           for each in ast.walk(node.target) if isinstance(each, ast.Name)}
+    outer = free_names([tree]) - own
+    return [(name, keys) for name, keys in reads(tree, []) if name in outer]

@@ -15,8 +15,8 @@ import refusals
 import retries
 import scopes
 import stated
-from stet import (Action, Application, Assignment, Attempt, BadScript, Branch, ClassDefinition, Effects, Form,
-                  Function, Handler, Iteration, Lasting, Loop, Member, MemberKind, Node, Parameters, Priming, Purpose,
+from stet import (Access, Action, Application, Assignment, Attempt, BadScript, Branch, ClassDefinition, Effects,
+                  Form, Function, Handler, Iteration, Lasting, Loop, Member, MemberKind, Node, Parameters, Priming, Purpose,
                   Script, Source, Stated, Unknown, Value, Variable, With)
 
 warnings.simplefilter("ignore")
@@ -123,7 +123,8 @@ class Translator(ast.NodeVisitor):
         return self.with_facts(node, super().visit(node))
 
     def with_facts(self, node, translation):
-        forms = [Form(text) for text, tree in self.facts.items() if stated.is_same(node, tree)]
+        forms = [Form(text, [Access(self.variable(name), keys) for name, keys in stated.accesses(tree)])
+                 for text, tree in self.facts.items() if stated.is_same(node, tree)]
         return self.add(Node.stated(Stated(source(node), translation, forms))) if forms else translation
 
     def generic_visit(self, node):

@@ -110,8 +110,11 @@ pub data ClassDefinition {
   members: List<Member>,
 }
 
+// A variable, and the attributes or keys that are then read from it, as in `self.row["path"]`.
+pub data Access { variable: Variable, keys: List<Text> }
+
 // A way in which a fact states one of the script's expressions.
-pub data Form { expression: Text }
+pub data Form { expression: Text, variables: List<Access> }
 
 pub data Stated { source: Source, node: NodeId, forms: List<Form> }
 

@@ -29,6 +29,9 @@ pub data Unknown {
 
   // The values that it's one of, if they can be listed.
   options: List<Value> = [],
+
+  // In a plan with facts, two values with the same id are known to be the same.
+  id: Int? = none,
 }
 
 pub data Closure {

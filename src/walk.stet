@@ -14,8 +14,8 @@ import ./shell
 import ./shortcuts
 import ./stocks { Stock }
 import ./syntax {
-  Application, Assignment, Attempt, Branch, ClassDefinition, Form, Handler, Loop, MemberKind,
-  NodeId, Outcome, Parameters, Priming, Script, Stated, Variable, With,
+  Access, Application, Assignment, Attempt, Branch, ClassDefinition, Form, Handler, Loop,
+  MemberKind, NodeId, Outcome, Parameters, Priming, Script, Stated, Variable, With,
 }
 import ./values {
   Action, Closure, Instance, Object, Operation, Python, Raised, Source, Unknown, Value,
@@ -34,6 +34,7 @@ part walk_managers
 part walk_operations
 part walk_questions
 part walk_stocks
+part walk_variables
 
 // The script's state on one way through it.
 type World {
@@ -46,7 +47,8 @@ type World {
   // If every way here has started a round over, no plan gets further in the loops that are older
   // than this id.
   refused_at: Int? = none,
-  out_of_step: Source? = none,  // what makes the ways here read different numbers of replies
+  out_of_step: Source? = none,   // what makes the ways here read different numbers of replies
+  pins: Map<Text, Pin> = Map(),  // by the facts' expressions
 }
 
 fn World.join(edit self, other: World, origin: Source?) {
@@ -55,6 +57,7 @@ fn World.join(edit self, other: World, origin: Source?) {
   @out_of_step = @out_of_step else other.out_of_step
   @mishap = @mishap else other.mishap
   if other.refused_at is none { @refused_at = none }
+  for expression, theirs in other.pins { @pins.get_or_insert(expression, theirs).join(theirs) }
   @has_asked = @has_asked and other.has_asked
   if @replies != other.replies {
     @replies = min(@replies, other.replies)
@@ -115,6 +118,7 @@ type Walker {
   with_reply: Set<Source> = Set(),  // what's outside the script, and has been tested with a reply
   has_worked: Source? = none,       // the latest stated expression, if its fact was used
   unmapped_error: Source? = none,   // a stated one that the map assumes away
+  summarizing: Summarizing? = none,
   open_checks: List<OpenCheck> = [],
   entries: List<Entry> = [],
   first_contents: Map<Int, Frozen<Object>> = Map(),  // what each object was made with
@@ -263,12 +267,14 @@ fn Walker.meet(edit self, take arrivals: List<Arrival>, origin: Source?) -> Valu
   Arrival { world, value: first } = arrivals.pop() else fail Diverted {}
   @world = world
   var value = first
+  is_join = not arrivals.is_empty()
   while arrivals.pop() is some(arrival) {
     @world.join(arrival.world, origin)
     @world.recent.agree_on_heading(arrival.world.recent)
     value = @world.memory.either(value, arrival.value, origin)
   }
 
+  if is_join { @identify_all() }
   value
 }
 
@@ -465,7 +471,7 @@ fn Walker.bind(edit self, id: Int, name: Str, value: Value) {
   // Nothing keeps track of how much of an iterator has been read, so it can't be read twice.
   // The translator's own variables, which start with $, are only read once.
   is_lost = value is :iterator(_) and not name.starts_with("$")
-  kept = if is_lost { :unknown(@world.memory.forget([value], none)) } else { value }
+  kept = if is_lost { :unknown(@world.memory.forget([value], none)) } else { @identify(value) }
   edit scope = @world.memory.scope(id)
   scope.variables[name] = kept
   _ = scope.maybe_unset.swap_remove(name)

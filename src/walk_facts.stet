@@ -19,6 +19,7 @@ fn Walker.run_stated(edit self, stated: Stated) -> Value {
   forms = stated.forms.filter(form => @fact(form) is not none)
   if forms.is_empty() { return @run(stated.node) }
 
+  snapshots = forms.map(form => @snapshot(form))
   (mark, first_check) = (@exits.size, @open_checks.size)
   outer = replace(edit @mishaps, some([]))
   leg = @follow(stated.node)
@@ -37,7 +38,13 @@ fn Walker.run_stated(edit self, stated: Stated) -> Value {
   @world = world
   @has_worked = none
   if not failures.is_empty() or @has_gaps(value) {
-    if @use_fact(forms[0], value, failures, stated.source) is some(told) { return told }
+    for at, form in forms {
+      if not @holds_for(form, snapshots[at]) { continue }
+      told = @told_value(form, value, stated.source) else continue
+      @pin(form, snapshots[at])
+      @use_fact(form, failures, stated.source)
+      return told
+    }
   }
 
   @pass_on(failures)
@@ -51,22 +58,14 @@ fn Walker.pass_on(edit self, failures: Failures) {
 }
 
 // It's none if the fact is at odds with what's known of the value.
-fn Walker.use_fact(
-  edit self,
-  form: Form,
-  value: Value,
-  failures: Failures,
-  source: Source,
-) -> Value? {
-  outcome = @fact(form) else panic("only the machine's own forms are tried")
-  var told = value
-  if outcome is :gives(literal) {
-    stated =
-      @compute(Operation { action: :operator("literal"), operands: [:text(literal)] }, source)
-    if not @fits(value, stated) { return none }
-    told = @fill(value, stated)
-  }
+fn Walker.told_value(edit self, form: Form, value: Value, source: Source) -> Value? {
+  some(:gives(literal)) = @fact(form) else return value
+  stated = @compute(Operation { action: :operator("literal"), operands: [:text(literal)] }, source)
+  if @fits(value, stated) { @fill(value, stated) } else { none }
+}
 
+fn Walker.use_fact(edit self, form: Form, failures: Failures, source: Source) {
+  outcome = @fact(form) else panic("only the machine's own forms are tried")
   edit planning = @planning else panic("only a plan has facts")
   planning.route.note_fact(form.expression, source.line)
   if outcome is :raises(classes) { @fail_as_stated(classes, failures, source) }
@@ -77,7 +76,6 @@ fn Walker.use_fact(
   }
 
   @has_worked = source
-  told
 }
 
 // The error comes from wherever in the expression it may, which has to be after all its questions.
@@ -128,11 +126,11 @@ fn Walker.has_gaps(self, value: Value) -> Bool {
 // Pairs up the parts of two tuples, lists or dicts. It's none if their shapes differ.
 fn Walker.paired(self, value: Value, stated: Value) -> List<(Value, Value)>? {
   (mine, theirs): (List<Value>, List<Value>) = match (value, stated) {
-    (:tuple(items), :tuple(others)) => (items, others)
+    (:tuple(items), :tuple(others)) => (copy items, copy others)
     (:object(id), :object(other)) => match (@world.memory.object(id), @world.memory.object(other)) {
       (:list(_), :list(_)) => (@world.memory.parts(value), @world.memory.parts(stated))
       (:dict(keys, items), :dict(names, others)) if keys.size == names.size =>
-        (items, keys.filter_map(key => copy others[try names.find(key)]))
+        (copy items, keys.filter_map(key => copy others[try names.find(key)]))
       else => return none
     }
     else => return none

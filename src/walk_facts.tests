@@ -141,3 +141,63 @@ test "an error that the tree assumes away never gives one question another's col
   script = "parts = ['a', 'b']\ntry: {call}\nexcept {error}: {handler}\nfor p in parts: input(p)"
   expect given(["{call} => raises {error}"], script) == plan
 }
+
+test "a fact holds again for the same values" {
+  (fact, start, condition) = each(
+    ("os.path.exists(p) => True", "p = 'x'", "os.path.exists(p)"),
+    ("os.path.exists(p) => True", "p = os.getcwd()", "os.path.exists(p)"),
+    ("subprocess.call(p) => 1", "p = ['x']", "subprocess.call(p)"),
+    ("subprocess.call(p) => 1", "def f(p): return subprocess.call(p)", "f(['x'])"),
+    ("p.quick => True", "def f(p): return p.quick\nq = os.stat('x')", "f(q)"),
+    ("p => True", "p = False\nif os.getuid(): p = True", "p"),
+    ("p => True", "p = False\nfor n in os.listdir(): p = True", "p"),
+    ("l.p => True", "l.p = False\nif os.getuid(): l.p = True", "l.p"),
+    ("l.p.quick => True", "l.p = os.stat('x')", "l.p.quick"),
+    ("os.path.exists(row['p']) => True", "row['p'] = 'x'", "os.path.exists(row['p'])"),
+    ("f() => 1", "log = []\ndef f():\n  log.append(1)\n  return os.getuid()", "f()"),
+    ("[n for n in os.listdir()] => [1]", "", "[n for n in os.listdir()]"),
+  )
+
+  script = """
+    class Laptop: pass
+    l, row = Laptop(), dict()
+    {start}
+    if os.getgid(): print({condition})
+    if {condition}: n = l.a = row['a'] = input('a')
+    if {condition}: input('b')
+    if {condition}: input('c')
+    """
+  expect given([fact], script) == "1 2 3."
+}
+
+test "with other values, a fact states nothing" {
+  (fact, first, second) = each(
+    ("os.path.exists(p)", "p = 'x'", "p = 'y'"),
+    ("os.path.exists(p)", "p = 1", "p = True"),
+    ("os.path.exists(p[0])", "p = ['x']", "p[0] = 'y'"),
+    ("os.path.exists(p.pop())", "p = ['x', 'y']", "pass"),
+    ("os.path.exists(l.p)", "l.p = 'x'", "l.p = 'y'"),
+    ("p.read()", "p = read('x')", "p = read('y')"),
+    ("p", "p = os.getuid()", "p += 1"),
+    ("p", "p = os.getuid()", "if os.getgid(): p = 0"),
+    ("p == 0", "p = os.getuid()", "for n in os.listdir(): p = p + 1"),
+    ("have()", "p = 'x'", "p = 'y'"),
+  )
+
+  start = "class Laptop: pass\nl = Laptop()\ndef read(p): return open(p)\ndef have(): return os.path.exists(p)\n"
+  script = "{start}{first}\nif {fact}: input('a')\n{second}\nif ({fact}) == 7 or {fact}: input('b')"
+  plan = given(["{fact} => True"], script)
+  expect if second == "p += 1" { plan == "1 2." } else { plan.starts_with("1, unknowable ") }
+}
+
+test "a fact states nothing if it's unknowable which values it was first used for" {
+  script = "def have(p): return os.path.exists(p)\nif os.getuid(): have('x')\nelse: have('y')\n"
+  expect given(["os.path.exists(p) => True"], script + "if have('{each("x", "y")}'): input('a')")
+    == ", unknowable os.path.exists(p)"
+}
+
+test "one fact doesn't stand for every item of an unknowable loop" {
+  script = "n = 0\nfor n in os.listdir():\n  if not os.path.isdir(<>): sys.exit()\ninput('a')"
+  expect given(["os.path.isdir(n) => True"], script.replace("<>", "n")).starts_with(", unknowable ")
+  expect given(["os.path.isdir('x') => True"], script.replace("<>", "'x'")) == "1."
+}

@@ -66,7 +66,10 @@ fn Walker.repeat(edit self, repeat: Loop) -> Value {
       @exits.truncate(mark)
     }
 
+    is_outermost = @summarizing is none
+    if is_outermost { @summarizing = Summarizing { first_id: @next_id } }
     summary = @summarize(repeat, id, items, mark)
+    if is_outermost { @summarizing = none }
     is_retry =
       @planning is none and items is none and @only_retries(repeat, rounds.first() else [], summary)
     kind = if is_retry { :retries } else { :repeats(summary.origin) }
@@ -81,11 +84,13 @@ fn Walker.repeat(edit self, repeat: Loop) -> Value {
   @entries.push(:repeat(outline.Loop { source: repeat.source, steps, kind, rounds }))
   @world.leave_loop(id)
   for edit exit in @exits[mark..] { exit.arrival.world.leave_loop(id) }
-  @land(
+  _ = @land(
     mark,
     :loop_end,
     if has_world { Arrival { world: @take_world(), value: :nothing } } else { none },
   )
+  if not has_ended { @identify_all() }
+  :nothing
 }
 
 fn World.leave_loop(edit self, id: Int) {

@@ -3,6 +3,11 @@ part of walk
 
 fn Walker.apply(edit self, at: Application) -> Value {
   operands = @run_all(at.operands)
+  value = @apply_to(operands, at)
+  if is_anonymous(value) and @has_facts() { with_id(value, @id_at(at.site)) } else { value }
+}
+
+fn Walker.apply_to(edit self, operands: [Value], at: Application) -> Value {
   operation = @spread(operands, at) else {
     method = if at.action is :method(name) and class_of(operands[0]) is some(class) {
       @method(class, name)
