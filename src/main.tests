@@ -686,3 +686,34 @@ test "a fact can say that a call works, or what it raises" with scenarios {
   options: List<Text> = ["f.read() => 'AB'"]
   expect_report(source, rows, report, options)
 }
+
+test "a fact only holds for the first values of its variables, unless it has the values"
+    with scenarios {
+  source = """
+    import os
+    def have(path):
+        return os.path.exists(path)
+    if have("sda"):
+        input("Disk wiped? ")
+    if have("sda"):
+        input("Disk size: ")
+    if have("sr0"):
+        input("Tray empty? ")
+    input("Notes: ")
+    """
+  rows = """
+    machine,disk_wiped,disk_size,tray_empty,notes,fact: os.path.exists(path),fact: os.path.exists('sda'),fact: os.path.exists('sr0')
+    A,y,500,y,ok,True,,
+    B,,,y,ok,,False,True
+    C,y,500,,ok,True,,False
+    D,y,500,y,ok,,,True
+    """
+  report = """
+    A: stopped after 2 replies: the question on line 9 depends on os.path.exists(path) (line 3)
+    B: ready: 2 replies
+    C: ready: 3 replies
+    D: stopped after 0 replies: the question on line 5 depends on os.path.exists(path) (line 3)
+    2 of 4 machines ready
+    """
+  expect_report(source, rows, report)
+}

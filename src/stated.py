@@ -55,16 +55,40 @@ def outcome(text):
         return None
 
 
-def is_same(written, stated):
-    """Whether they're the same code, wherever it is."""
+def is_form_of(written, stated, values):
+    """Whether they're the same code, but for arguments that are stated by their values.
+
+    Those go in `values`, with the ways in which Python may show each. It's None where there can't be any.
+    """
     if type(written) is not type(stated):
         return False
     if isinstance(written, list):
-        return len(written) == len(stated) and all(map(is_same, written, stated))
+        return len(written) == len(stated) and all(is_form_of(*pair, values) for pair in zip(written, stated))
     if not isinstance(written, ast.AST):
         return written == stated
-    return all(is_same(getattr(written, field, None), getattr(stated, field, None))
+    if isinstance(written, ast.Call) and values is not None:
+        return is_form_of(written.func, stated.func, values) and has_arguments(written, stated, values)
+
+    # In these, one call in the script is many in the run.
+    inner = None if isinstance(written, ast.Lambda) or hasattr(written, "generators") else values
+    return all(is_form_of(getattr(written, field, None), getattr(stated, field, None), inner)
                for field in written._fields if field not in ("ctx", "kind"))
+
+
+def has_arguments(written, stated, values):
+    def is_argument(argument, other):
+        if not is_literal(other) or is_literal(argument) or isinstance(argument, ast.Starred):
+            return is_form_of(argument, other, values)
+        values[argument] = [repr(ast.literal_eval(other))]
+        return True
+
+    arguments, others = written.args, stated.args
+    if arguments and isinstance(arguments[-1], ast.Starred) and all(map(is_literal, rest := others[len(arguments) - 1:])):
+        values[arguments[-1].value] = [repr(kind(map(ast.literal_eval, rest))) for kind in (list, tuple)]
+        arguments, others = arguments[:-1], others[:len(arguments) - 1]
+    return (len(arguments) == len(others) and all(map(is_argument, arguments, others))
+            and [each.arg for each in written.keywords] == [each.arg for each in stated.keywords]
+            and all(is_argument(each.value, other.value) for each, other in zip(written.keywords, stated.keywords)))
 
 
 def reads(node, keys):

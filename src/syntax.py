@@ -15,9 +15,9 @@ import refusals
 import retries
 import scopes
 import stated
-from stet import (Access, Action, Application, Assignment, Attempt, BadScript, Branch, ClassDefinition, Effects,
-                  Form, Function, Handler, Iteration, Lasting, Loop, Member, MemberKind, Node, Parameters, Priming, Purpose,
-                  Script, Source, Stated, Unknown, Value, Variable, With)
+from stet import (Access, Action, Application, Argument, Assignment, Attempt, BadScript, Branch, ClassDefinition,
+                  Effects, Form, Function, Handler, Iteration, Lasting, Loop, Member, MemberKind, Node, Parameters, Priming,
+                  Purpose, Script, Source, Stated, Unknown, Value, Variable, With)
 
 warnings.simplefilter("ignore")
 sys.setrecursionlimit(5000)  # Each `elif` is a level deeper than the last.
@@ -100,6 +100,7 @@ class Scope(NamedTuple):
 class Translator(ast.NodeVisitor):
     def __init__(self, tree, silent_modules, expressions):
         self.facts = {text: stated.tree_of(text) for text in expressions}
+        self.arguments = {}  # the ids of those that a fact states by their values
         self.helpers = flow.Helpers(tree)
         self.refusals = refusals.Refusals(tree)
         self.purposes, self.refinements = retries.purposes(tree), retries.refinements(tree)
@@ -120,12 +121,22 @@ class Translator(ast.NodeVisitor):
         self.on_break = self.on_next_round = NOTHING  # what the current loop's `else` needs done then
 
     def visit(self, node):
-        return self.with_facts(node, super().visit(node))
+        forms = self.forms(node)
+        return self.with_facts(node, forms, getattr(self, f"visit_{type(node).__name__}", self.generic_visit)(node))
 
-    def with_facts(self, node, translation):
-        forms = [Form(text, [Access(self.variable(name), keys) for name, keys in stated.accesses(tree)])
-                 for text, tree in self.facts.items() if stated.is_same(node, tree)]
-        return self.add(Node.stated(Stated(source(node), translation, forms))) if forms else translation
+    def forms(self, node):
+        """This has to come before the node's arguments are translated. The form with the most values is first."""
+        found = []
+        for text, tree in self.facts.items():
+            if stated.is_form_of(node, tree, values := {}):
+                arguments = [Argument(self.arguments.setdefault(each, len(self.arguments)), shown) for each, shown in values.items()]
+                found.append(Form(text, [Access(self.variable(name), keys) for name, keys in stated.accesses(tree)], arguments))
+        return sorted(found, key=lambda form: -len(form.arguments))
+
+    def with_facts(self, node, forms, translation):
+        if forms:
+            translation = self.add(Node.stated(Stated(source(node), translation, forms)))
+        return self.add(Node.argument(self.arguments[node], translation)) if node in self.arguments else translation
 
     def generic_visit(self, node):
         """An expression with no translation is treated as a call of a function with no body."""
@@ -211,11 +222,12 @@ class Translator(ast.NodeVisitor):
         """Gives True or False, so that `unknown and False` is known to be false."""
         if not isinstance(node, ast.BoolOp):
             return self.add(Node.truth(self.visit(node), source(node)))
+        forms = self.forms(node)
         *tests, result = map(self.test, node.values)
         for each, test in reversed(list(zip(node.values, tests))):
             sides = (result, self.literal(False)) if isinstance(node.op, ast.And) else (self.literal(True), result)
             result = self.branch(each, test, *sides)
-        told = self.with_facts(node, result)
+        told = self.with_facts(node, forms, result)
         return result if told == result else self.add(Node.truth(told, source(node)))
 
     def items(self, node, elements):

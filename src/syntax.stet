@@ -113,8 +113,11 @@ pub data ClassDefinition {
 // A variable, and the attributes or keys that are then read from it, as in `self.row["path"]`.
 pub data Access { variable: Variable, keys: List<Text> }
 
+// An argument that a fact states by its value, with the ways in which Python may show that.
+pub data Argument { id: Int, shown: List<Text> }
+
 // A way in which a fact states one of the script's expressions.
-pub data Form { expression: Text, variables: List<Access> }
+pub data Form { expression: Text, variables: List<Access>, arguments: List<Argument> }
 
 pub data Stated { source: Source, node: NodeId, forms: List<Form> }
 
@@ -138,7 +141,8 @@ pub type Node =
   | define_class(ClassDefinition)
   | returns(NodeId, Source)
   | stated(Stated)
-  | unfollowable(Source)  // something that might ask questions of its own
+  | argument(id: Int, NodeId)  // as in a Form
+  | unfollowable(Source)       // something that might ask questions of its own
 
 pub data Script {
   body: NodeId,

@@ -114,10 +114,11 @@ type Walker {
   mishaps: List<Mishap>? = none,  // for the nearest `try`, if there is one
   handling: List<Caught> = [],
   classes: Map<Int, Class> = Map(),
-  checked: Set<Source> = Set(),     // what's outside the script, and decides a check of a reply
+  checked: Set<Source> = Set(),  // what's outside the script, and decides a check of a reply
   with_reply: Set<Source> = Set(),  // what's outside the script, and has been tested with a reply
-  has_worked: Source? = none,       // the latest stated expression, if its fact was used
-  unmapped_error: Source? = none,   // a stated one that the map assumes away
+  has_worked: Source? = none,  // the latest stated expression, if its fact was used
+  unmapped_error: Source? = none,  // a stated one that the map assumes away
+  arguments: Map<(Int, Int), Text> = Map(),  // as Python shows them, by depth of calls and id
   summarizing: Summarizing? = none,
   open_checks: List<OpenCheck> = [],
   entries: List<Entry> = [],
@@ -231,6 +232,7 @@ fn Walker.run(edit self, id: NodeId) -> Value {
       if value is :unknown(unknown) { @note_verdict(unknown.origin) }
       @jump(:caller, value, source)
     }
+    :argument(argument, node) => @run_argument(argument, node)
     :stated(stated) => @run_stated(stated)
     :unfollowable(source) => @lose_track(source)
   }
@@ -309,6 +311,13 @@ fn Walker.branch(edit self, branch: Branch) -> Value {
   value
 }
 
+fn Walker.repr(self, value: Value) -> Text? {
+  memory = @world.memory
+  operation = Operation { action: :call, operands: [:named("repr"), value] }
+  shown = Python.compute(operation, memory.objects_in(memory.reach([value])), @next_id)
+  if shown is :known(:text(text), _) { text } else { none }
+}
+
 const max_fact_size = 80
 
 // The values of those variables that are known, and short enough to show.
@@ -317,9 +326,7 @@ fn Walker.facts(self, variables: [Variable]) -> List<Text> {
   variables.filter_map(variable => {
     value = try memory.scope(memory.outer_scope(@scope, variable.hops)).variables.get(variable.name)
     if memory.parts(value).size > max_fact_size { return none }
-    operation = Operation { action: :call, operands: [:named("repr"), value] }
-    shown = Python.compute(operation, memory.objects_in(memory.reach([value])), @next_id)
-    :known(:text(text), _) = shown else return none
+    text = try @repr(value)
     if text.size > max_fact_size or value is :named(_) or is_enum(value) { return none }
     "{variable.name.cut('$').0} = {text}"
   })

@@ -19,6 +19,11 @@ fn Walker.run_stated(edit self, stated: Stated) -> Value {
   forms = stated.forms.filter(form => @fact(form) is not none)
   if forms.is_empty() { return @run(stated.node) }
 
+  depth = @frames.size
+  for argument in forms.flat_map(form => form.arguments) {
+    _ = @arguments.swap_remove((depth, argument.id))
+  }
+
   snapshots = forms.map(form => @snapshot(form))
   (mark, first_check) = (@exits.size, @open_checks.size)
   outer = replace(edit @mishaps, some([]))
@@ -39,7 +44,7 @@ fn Walker.run_stated(edit self, stated: Stated) -> Value {
   @has_worked = none
   if not failures.is_empty() or @has_gaps(value) {
     for at, form in forms {
-      if not @holds_for(form, snapshots[at]) { continue }
+      if not @has_arguments(form) or not @holds_for(form, snapshots[at]) { continue }
       told = @told_value(form, value, stated.source) else continue
       @pin(form, snapshots[at])
       @use_fact(form, failures, stated.source)
@@ -49,6 +54,18 @@ fn Walker.run_stated(edit self, stated: Stated) -> Value {
 
   @pass_on(failures)
   value
+}
+
+fn Walker.run_argument(edit self, id: Int, node: NodeId) -> Value {
+  value = @run(node)
+  if @repr(value) is some(text) { @arguments[(@frames.size, id)] = text }
+  value
+}
+
+fn Walker.has_arguments(self, form: Form) -> Bool {
+  form.arguments.all(
+    each => @arguments.get((@frames.size, each.id)) is some(text) and each.shown.has(text)
+  )
 }
 
 fn Walker.pass_on(edit self, failures: Failures) {

@@ -201,3 +201,25 @@ test "one fact doesn't stand for every item of an unknowable loop" {
   expect given(["os.path.isdir(n) => True"], script.replace("<>", "n")).starts_with(", unknowable ")
   expect given(["os.path.isdir('x') => True"], script.replace("<>", "'x'")) == "1."
 }
+
+test "a call may be stated with its arguments' values, and that form wins" {
+  (written, valued) = each(
+    ("os.path.exists(p)", "os.path.exists('y')"),
+    ("os.path.exists(f'/dev/\{p}')", "os.path.exists('/dev/y')"),
+    ("subprocess.call(['test', p], shell=p == 'y')", "subprocess.call(['test', 'y'], shell=True)"),
+    ("subprocess.call(p, stdout=subprocess.PIPE)", "subprocess.call('y', stdout=subprocess.PIPE)"),
+    ("os.access(*[p, 1])", "os.access('y', 1)"),
+    ("open(p).read()", "open('y').read()"),
+    ("os.path.getsize(p) > 0", "os.path.getsize('y') > 0"),
+    ("have(p)", "have('y')"),
+  )
+
+  script = "def have(q): return os.path.exists(q)\nfor p, q in zip('yxy', 'abc'):\n  if {written}: input(q)"
+  expect given(["{written} => False", "{valued} => True"], script) == "1 3."
+  expect given(["{valued} => True"], script).starts_with("1, unknowable ")
+}
+
+test "an argument's value has to be known, and of the stated type" {
+  script = "p = {each("True", "1.0", "'1'", "os.getuid()")}\nif os.nice(p): input('a')"
+  expect given(["os.nice(1) => 1"], script) == ", unknowable os.nice(p)"
+}
