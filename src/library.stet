@@ -113,6 +113,24 @@ pub fn changes_receiver(name: Str) -> Bool {
     or name.ends_with("_update")
 }
 
+// The same, for the library's own collections and a ConfigParser.
+pub fn changes_own_kind(name: Str) -> Bool {
+  name is "__delitem__" | "__setattr__" | "__setitem__" | "appendleft" | "popleft" | "read_dict"
+    | "remove_option" | "remove_section" | "rotate" | "set"
+}
+
+// Whether a function can change its first argument.
+pub fn changes_argument(name: Str) -> Bool {
+  name is "bisect.insort" | "heapq.heapify" | "heapq.heappop" | "heapq.heappush" | "random.shuffle"
+}
+
+// Whether a collection's method of this name gives some of what it holds.
+pub fn reads_receiver(name: Str) -> Bool {
+  name is "copy" | "items" | "keys" | "pop" | "popitem" | "setdefault" | "values"
+    or name.starts_with("get")
+    or name.starts_with("has_")
+}
+
 // Whether an operator can change its first operand.
 pub fn changes_operand(name: Str) -> Bool {
   name is "setitem" | "overwrite" | "delitem" | "iadd" | "isub" | "imul" | "iand" | "ior" | "ixor"

@@ -3,6 +3,7 @@
 // question. To plan for a machine, it gives that machine's replies, and stops at a question that's
 // only asked on some of the ways.
 import ./answers { Machine }
+import ./changes { Change, Changes, Mark, Root, Spot }
 import ./complaints { Verdicts }
 import ./library
 import ./memory { Memory, Pass, Scope, module_scope }
@@ -21,6 +22,7 @@ import ./values {
   Action, Closure, Instance, Object, Operation, Python, Raised, Source, Unknown, Value,
 }
 
+part walk_changes
 part walk_checks
 part walk_classes
 part walk_enums
@@ -119,6 +121,7 @@ type Walker {
   has_worked: Source? = none,  // the latest stated expression, if its fact was used
   unmapped_error: Source? = none,  // a stated one that the map assumes away
   arguments: Map<(Int, Int), Text> = Map(),  // as Python shows them, by depth of calls and id
+  tracing: Tracing = Tracing {},
   summarizing: Summarizing? = none,
   open_checks: List<OpenCheck> = [],
   entries: List<Entry> = [],
@@ -213,7 +216,7 @@ fn Walker.run(edit self, id: NodeId) -> Value {
       value
     }
     :apply(application) => @apply(application)
-    :truth(node, source) => @truth(@run(node), source)
+    :truth(node, source) => @traced_truth(@run(node), source)
     :branch(branch) => @branch(branch)
     :repeat(repeat) => @repeat(repeat)
     :asks_for_loop(priming) => @ask_for_loop(priming)

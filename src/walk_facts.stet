@@ -27,6 +27,7 @@ fn Walker.run_stated(edit self, stated: Stated) -> Value {
   snapshots = forms.map(form => @snapshot(form))
   (mark, first_check) = (@exits.size, @open_checks.size)
   outer = replace(edit @mishaps, some([]))
+  (first_id, outer_sight) = (@next_id, replace(edit @tracing.sight, Sight {}))
   leg = @follow(stated.node)
   @entries.append(leg.entries)
   failures = Failures {
@@ -36,17 +37,22 @@ fn Walker.run_stated(edit self, stated: Stated) -> Value {
   }
 
   Arrival { world, value } = leg.arrival else {
+    _ = @end_sight(outer_sight)
     @pass_on(failures)
     fail Diverted {}
   }
 
   @world = world
   @has_worked = none
-  if not failures.is_empty() or @has_gaps(value) {
+  is_own = @look_at(value)
+  sight = @end_sight(outer_sight)
+  if not is_own and not sight.has_own_test and (not failures.is_empty() or @has_gaps(value)) {
+    last_change = sight.changes.filter(id => id < first_id).max()
     for at, form in forms {
-      if not @has_arguments(form) or not @holds_for(form, snapshots[at]) { continue }
+      snapshot = Snapshot { ..copy snapshots[at], last_change }
+      if not @has_arguments(form) or not @holds_for(form, snapshot) { continue }
       told = @told_value(form, value, stated.source) else continue
-      @pin(form, snapshots[at])
+      @pin(form, snapshot)
       @use_fact(form, failures, stated.source)
       return told
     }
@@ -159,14 +165,17 @@ fn Walker.paired(self, value: Value, stated: Value) -> List<(Value, Value)>? {
 
 // Whether the stated value agrees with all that's known.
 fn Walker.fits(self, value: Value, stated: Value) -> Bool {
-  @is_gap(value)
-    or value == stated
+  if @is_gap(value) { return @trace_of(value)?.is_own != true }
+  value == stated
     or @paired(value, stated) is some(pairs) and pairs.all(((part, other)) => @fits(part, other))
 }
 
 // A list or a dict is filled in place, since the script may have other names for it.
 fn Walker.fill(edit self, value: Value, stated: Value) -> Value {
-  if @is_gap(value) { return stated }
+  if @is_gap(value) {
+    @stand_in_for(value, stated)
+    return stated
+  }
 
   var parts = List<Value>()
   for (part, other) in @paired(value, stated) else return value { parts.push(@fill(part, other)) }

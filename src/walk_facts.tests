@@ -223,3 +223,116 @@ test "an argument's value has to be known, and of the stated type" {
   script = "p = {each("True", "1.0", "'1'", "os.getuid()")}\nif os.nice(p): input('a')"
   expect given(["os.nice(1) => 1"], script) == ", unknowable os.nice(p)"
 }
+
+const outside = """
+  args, config, disks = argparse.ArgumentParser().parse_args(), json.load(open('f')), os.listdir()
+  def put(thing): thing.quick = r
+  def is_quick():
+      if args.quick: return 1
+      return 0
+  r = input('a')
+
+  """
+
+test "a fact states nothing once the script has changed the thing itself" {
+  (expression, change) = each(
+    ("args.quick", "args.quick = r"),
+    ("args.quick", "put(args)"),
+    ("args.quick", "other = [args]; setattr(other[0], 'quick', r)"),
+    ("args.quick", "args.__dict__.update(quick=r)"),
+    ("args.quick", "if os.getuid(): args.quick = r"),
+    ("args.quick", "for name in os.listdir(): del args.quick"),
+    ("not args.quick", "args.quick = r"),
+    ("args.quick or args.fast", "args.quick = r"),
+    ("args.quick.isdigit()", "args.quick = r"),
+    ("getattr(args, 'quick', 0)", "args.quick = r"),
+    ("is_quick()", "args.quick = r"),
+    ("config['a']", "config['a'] = r"),
+    ("config.get('a')", "config.update(a=r)"),
+    ("config.getboolean('a', 'b')", "config.set('a', 'b', r)"),
+    ("'a' in config", "config.pop('a')"),
+    ("config['a']['b']", "part = config['a']; part['b'] = r"),
+    ("config[0]['b']", "for part in config: part['b'] = r"),
+    ("len(disks)", "disks.append(r)"),
+    ("disks[0]", "other = disks; other += [r]"),
+    ("disks[0]", "random.shuffle(disks)"),
+    ("os.environ.get('A')", "os.environ['A'] = r"),
+    ("os.getenv('A')", "os.environ.update(A=r)"),
+    ("len(sys.argv)", "sys.argv.pop()"),
+    ("sys.argv[1]", "sys.argv = ['s.py', r]"),
+    ("sys.platform", "sys.platform = r"),
+  )
+
+  first_use = each("", "if {expression}: pass\n")
+  script = "{outside}{first_use}{change}\nif {expression}: input('b')"
+  expect given(["{expression} => 1"], script).starts_with("1, unknowable ")
+}
+
+test "a change to something else leaves a fact as it was" {
+  (expression, change) = each(
+    (
+      "args.quick",
+      "args.fast = r; args.parts.append(r); disks.pop(); print(args); json.dumps(args)",
+    ),
+    ("config['a']", "config['b'] = r; config['c'].clear(); n = config['a']; n += 1"),
+    ("os.environ.get('A')", "os.environ['B'] = r; os.remove('f'); sys.argv.pop()"),
+    ("len(disks)", "names = sorted(disks); names.pop(); [name for name in disks]"),
+    ("os.listdir()", "names = os.listdir(); names.clear()"),
+  )
+
+  script = "{outside}if {expression}: pass\n{change}\nif {expression}: input('b')"
+  value = if expression == "os.listdir()" { "[1]" } else { "1" }
+  expect given(["{expression} => {value}"], script) == "1 2."
+}
+
+test "a call is stated for what the script has set by the time that it's first used" {
+  script = "{outside}args.path = r\nif os.path.exists(args.path): input('b')\n"
+  fact = "os.path.exists(args.path) => True"
+  expect given([fact], script) == "1 2."
+  expect given([fact], script + "args.path = 'x'\nif os.path.exists(args.path): input('c')")
+    .starts_with("1 2, unknowable ")
+}
+
+test "a stated list isn't used as it was, whichever way it's changed" {
+  (expression, start) =
+    each(("disks", "same = os.listdir(); disks = same"), ("sys.argv", "same = sys.argv"))
+  change = each(
+    "{expression}.append(2)",
+    "same.append(2)",
+    "kept.append(2)",
+    "random.shuffle(kept); same.pop()",
+  )
+  read = each(expression, "same", "kept")
+  script = "{start}\nkept = {expression}\n{change}\nif len({read}) == 1: input('a')\ninput('b')"
+  plan = given(["{expression} => [1]"], script)
+  expect plan == "2." or plan.starts_with(", unknowable ")
+}
+
+test "a fact isn't used in later rounds of an unknowable loop that changes the thing" {
+  script = "{outside}name = name2 = os.getuid()\nwhile os.getgid():\n  if args.quick: sys.exit()\n  args.quick = r\ninput('b')"
+  expect given(["args.quick => False", "os.getgid() => works"], script)
+    .starts_with("1, unknowable ")
+}
+
+test "a reply in a list or dict that the plan has lost track of isn't overridden" {
+  (expression, keep) = each(
+    ("row['a']", "row = \{'a': r}"),
+    ("row['a']", "row = dict(); row['a'] = r == '1'"),
+    ("row[0]", "row = []; row.append(int(r))"),
+    ("row", "row = r.split()"),
+  )
+
+  lose = each("os.getcwd(row)", "if os.getuid(): row.clear()")
+  expect given(["{expression} => 0"], "r = input('a')\n{keep}\n{lose}\nif {expression}: input('b')")
+    .starts_with("1, unknowable ")
+}
+
+test "a list or dict that the script builds from something unknowable can be stated" {
+  (fact, build) = each(
+    ("row => ['x']", "row = []\nfor name in os.listdir(): row.append(name)"),
+    ("row => ['lid', 'fan']", "row = ['lid']\nif os.getuid(): row += ['fan']"),
+    ("row['a'] => True", "row = \{'a': False, 'b': r}\nif os.getuid(): row['a'] = True"),
+  )
+
+  expect given([fact], "r = input('a')\n{build}\nif {fact.cut(' ').0}: input('b')") == "1 2."
+}

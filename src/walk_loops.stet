@@ -188,6 +188,14 @@ fn Walker.summarize(edit self, repeat: Loop, id: Int, items: Items?, mark: Int) 
     @world.memory.drop_stocks(@world.memory.possible_parts(source.iterable))
     origin = origin else unknown.origin
     item = :unknown(unknown)
+    if @has_facts() {
+      item = @traced(
+        :unknown(unknown),
+        Operation { action: :operator("items"), operands: [source.iterable] },
+        repeat.site,
+      )
+    }
+
     if unknown.has_reply { @entries.push(:tests_reply(repeat.source)) }
     @note_unknown_test(repeat.source, origin)
   }
@@ -199,6 +207,7 @@ fn Walker.summarize(edit self, repeat: Loop, id: Int, items: Items?, mark: Int) 
     @exits.truncate(first_exit)
     @world = copy start
     if items is not none { @world.recent.note_next_item(id) }
+    changes = @outside_changes()
     leg = @round(repeat, 0, item)
     entries = leg.entries
     next = leg.arrival else break
@@ -206,7 +215,7 @@ fn Walker.summarize(edit self, repeat: Loop, id: Int, items: Items?, mark: Int) 
     earlier = copy start
     start.join(next.world, origin else origin_of(@exits[first_exit..]))
     start.memory.note_repeats(earlier.memory)
-    if not start.differs_from(earlier, id, passes + 1) { break }
+    if not start.differs_from(earlier, id, passes + 1) and @outside_changes() == changes { break }
 
     passes += 1
     if passes == max_passes {

@@ -3,8 +3,7 @@ part of walk
 
 fn Walker.apply(edit self, at: Application) -> Value {
   operands = @run_all(at.operands)
-  value = @apply_to(operands, at)
-  if is_anonymous(value) and @has_facts() { with_id(value, @id_at(at.site)) } else { value }
+  if @has_facts() { @apply_traced(operands, at) } else { @apply_to(operands, at) }
 }
 
 fn Walker.apply_to(edit self, operands: [Value], at: Application) -> Value {

@@ -4,15 +4,19 @@ part of walk
 
 // The values of an expression's own variables, and of those that its functions read, with each list
 // or dict spelled out. One is none if it can't be told from other values.
-type Snapshot { own: List<Value>?, behind: Map<Holder, List<Value>?> }
+type Snapshot {
+  own: List<Value>?,
+  behind: Map<Holder, List<Value>?>,
+  last_change: Int? = none,  // to anything unknown that the expression reads
+}
 
 // What a fact holds for, once it has been used. Its own variables may match any of `own`.
-type Pin { own: List<List<Value>>, behind: Map<Holder, List<Value>?> }
+type Pin { own: List<List<Value>>, behind: Map<Holder, List<Value>?>, last_change: Int? }
 
 // If the ways first use it for different values, there's no telling which it's about.
 fn Pin.join(edit self, other: Pin) {
   @own.retain(values => other.own.has(values))
-  if @behind != other.behind { @own.clear() }
+  if @behind != other.behind or @last_change != other.last_change { @own.clear() }
 }
 
 // The rounds of a loop that one walk stands for. Ids from `first_id` on stand for many values, and
@@ -142,12 +146,15 @@ fn Walker.snapshot(self, form: Form) -> Snapshot {
 
 // `now` is from before the expression was walked.
 fn Walker.holds_for(self, form: Form, now: Snapshot) -> Bool {
+  if now.last_change is some(id) and @is_varying(id) { return false }
+
   pin = @world.pins.get(form.expression)
     else return @summarizing is none
       or now.own is not none and now.behind.all((_, each) => each is not none)
 
   now.own is some(values)
     and pin.own.has(values)
+    and pin.last_change == now.last_change
     and pin.behind.all((holder, each) => each is not none and now.behind.get(holder) == some(each))
 }
 
@@ -156,7 +163,12 @@ fn Walker.holds_for(self, form: Form, now: Snapshot) -> Bool {
 fn Walker.pin(edit self, form: Form, before: Snapshot) {
   after = @snapshot(form)
   behind = before.behind.filter((holder, each) => after.behind.get(holder) == some(each))
-  edit pin = @world.pins.get_or_insert(form.expression, Pin { own: [], behind })
+  edit pin = @world.pins.get_or_insert(form.expression, Pin {
+    own: [],
+    behind,
+    last_change: before.last_change,
+  })
+
   first = before.own else return
   pin.own.push_unique(first)
   if after.own is some(values)

@@ -1,0 +1,308 @@
+// A fact states nothing once the script has changed the thing itself. So a plan with facts notes
+// each change, and traces each unknown value to where it was read from.
+part of walk
+
+// `is_own` is for a value that's read or worked out from what the script has set.
+type Trace { spot: Spot, is_own: Bool = false }
+
+// What a stated expression has come across: the ids of changes, and any test of the script's own.
+type Sight { changes: List<Int> = [], has_own_test: Bool = false }
+
+type Tracing {
+  traces: Map<Int, Trace> = Map(),  // by the unknown value's id
+  changes: Changes = Changes(),
+  sight: Sight? = none,
+  stand_ins: Map<Int, Spot> = Map(),  // the stated lists and dicts, with what each stands for
+}
+
+// What an operation does to one of its operands. With no keys, it may be to all of it.
+type Touch {
+  owner: Value,
+  keys: List<Text> = [],
+  gives_part: Bool = false,  // whether its result is the owner, or is in it
+  is_change: Bool = false,
+  stored: List<Value> = [],
+}
+
+fn texts(values: [Value]) -> List<Text> {
+  values.filter_map(value => if value is :text(text) { copy text } else { none })
+}
+
+// Makes `os.getenv("HOME")` a call, where `os.environ.get("HOME")` is left as a method.
+fn as_call(action: Action, operands: [Value]) -> Operation {
+  if action is :method(name)
+      and operands[0] is :named(module_name)
+      and not module_name.contains(".") {
+    return Operation {
+      action: :call,
+      operands: [Value.named("{module_name}.{name}")] + operands[1..],
+    }
+  }
+
+  Operation { action, operands: copy operands }
+}
+
+fn touch_of(operation: Operation) -> Touch? {
+  rest = operation.operands.last_items(max(operation.operands.size - 1, 0))
+  match (operation.action, operation.operands[..]) {
+    (:attribute("__dict__"), [owner]) => Touch { owner, gives_part: true }
+    (:attribute(name), [owner]) => Touch { owner, keys: [name], gives_part: true }
+    (:operator("getitem"), [owner, key]) => Touch {
+      owner,
+      keys: texts(rest),
+      gives_part: key is not :made(_),
+    }
+    (:operator("in"), [key, owner]) => Touch { owner, keys: texts([key]) }
+    (:operator("items" | "unpack"), [owner, ..]) => Touch { owner, gives_part: true }
+    (:operator("setitem" | "overwrite" | "delitem"), [owner, key, ..]) => Touch {
+      owner,
+      keys: texts([key]),
+      is_change: true,
+      stored: copy rest[1..],
+    }
+    (:operator(name), [owner, more])
+      if library.changes_operand(name) and more is not :integer(_) | :float(_) | :text(_) => Touch {
+        owner,
+        gives_part: true,
+        is_change: true,
+        stored: [more],
+      }
+    (:method("get"), [owner, ..]) => Touch { owner, keys: texts(rest), gives_part: true }
+    (:method("pop" | "setdefault"), [owner, ..]) => Touch {
+      owner,
+      keys: texts(rest.first_items(1)),
+      gives_part: true,
+      is_change: true,
+      stored: copy rest,
+    }
+    (:method(name), [owner, ..])
+      if library.changes_receiver(name) or library.changes_own_kind(name) => Touch {
+        owner,
+        is_change: true,
+        stored: copy rest,
+      }
+    (:method("__enter__" | "items" | "values"), [owner])
+      | (:call, [:named("enumerate" | "iter" | "next" | "reversed"), owner, ..]) => Touch {
+        owner,
+        gives_part: true,
+      }
+    (:call, [:named("getattr" | "hasattr"), owner, key, ..]) => Touch {
+      owner,
+      keys: texts([key]),
+      gives_part: true,
+    }
+    (:call, [:named("setattr" | "delattr"), owner, key, ..]) => Touch {
+      owner,
+      keys: texts([key]),
+      is_change: true,
+      stored: copy rest[2..],
+    }
+    (:call, [:named("os.getenv"), key, ..]) => Touch {
+      owner: :named("os.environ"),
+      keys: texts([key]),
+    }
+    (:call, [:named(name), owner, ..]) if library.changes_argument(name) => Touch {
+      owner,
+      is_change: true,
+    }
+    else => none
+  }
+}
+
+fn object_of(value: Value) -> Int? {
+  match value {
+    :object(id) => id
+    :instance(instance) => instance.fields
+    :class(id) => id
+    else => none
+  }
+}
+
+// It's none for a value whose contents are known.
+fn Walker.trace_of(self, value: Value) -> Trace? {
+  match value {
+    :unknown(unknown) => {
+      id = try unknown.id
+      @tracing.traces.get(id) else Trace { spot: Spot { root: :made(id) } }
+    }
+    :named(name) => {
+      words = name.split('.').map(word => copy word)
+      root = Root.imported(words[0])
+      is_own = words.size > 1
+        and @tracing.changes.affecting(
+          Spot { root, keys: copy words[1..words.size - 1] },
+          words[1..],
+        ).any(mark => mark.is_own)
+      Trace { spot: Spot { root, keys: copy words[1..] }, is_own }
+    }
+    else => {
+      id = try object_of(value)
+      if @world.memory.object(id) is :unknown(_) {
+        Trace { spot: Spot { root: :made(id) } }
+      } else {
+        none
+      }
+    }
+  }
+}
+
+// Reads these keys of a value, or all of it. Returns whether that finds anything of the script's
+// own.
+fn Walker.look_at(edit self, value: Value, keys: [Text] = []) -> Bool {
+  trace = @trace_of(value) else return false
+  marks = @tracing.changes.affecting(trace.spot, keys)
+  if edit @tracing.sight is some(sight) { sight.changes.extend(marks.filter_map(mark => mark.id)) }
+  trace.is_own or marks.any(mark => mark.is_own)
+}
+
+// Whether the result comes from the operands alone, as opposed to from a file or a program.
+fn Walker.only_computes(self, operation: Operation) -> Bool {
+  match (operation.action, operation.operands[0]) {
+    (:call, :named(name)) => name == "os.getenv" or name != "open" and not @is_gap(:named(name))
+    (:call, _) => false
+    (:method(name), _) => library.reads_receiver(name) or not @is_gap(:named("str.{name}"))
+    else => true
+  }
+}
+
+// Gives an id and a trace to the result of an operation, if it's a new unknown value.
+fn Walker.traced(edit self, take result: Value, operation: Operation, site: Int) -> Value {
+  touch = touch_of(operation)
+  var is_own = touch is some(each)
+    and (each.gives_part or not each.is_change)
+    and @look_at(each.owner, each.keys)
+  for operand in operation.operands {
+    if operand != touch?.owner and @look_at(operand) { is_own = true }
+  }
+
+  if not is_anonymous(result) { return result }
+
+  id = @id_at(site)
+  var spot = Spot { root: :made(id) }
+  if touch is some(each) and each.gives_part and @trace_of(each.owner) is some(trace) {
+    spot = if each.keys.first() is some(key) {
+      trace.spot.child(key)
+    } else if operation.operands is [_, :integer(digits)]
+        and operation.action is :operator("getitem") {
+      trace.spot.child(digits)
+    } else {
+      trace.spot
+    }
+  }
+
+  @tracing.traces[id] = Trace { spot, is_own: is_own and @only_computes(operation) }
+  with_id(result, id)
+}
+
+fn Walker.traced_truth(edit self, value: Value, source: Source) -> Value {
+  result = @truth(value, source)
+  if result is :bool(_) or not @has_facts() { return result }
+
+  if @look_at(value) and edit @tracing.sight is some(sight) { sight.has_own_test = true }
+  @traced(result, Operation { action: :operator("truth"), operands: [value] }, 0)
+}
+
+fn Walker.apply_traced(edit self, operands: [Value], at: Application) -> Value {
+  operation = as_call(at.action, operands)
+  first_id = @next_id
+  stand_ins = operands
+    .filter_map(each => object_of(each))
+    .filter(id => @tracing.stand_ins.has(id) and @world.memory.object(id) is not :unknown(_))
+  result = @traced(@apply_to(operands, at), operation, at.site)
+  if touch_of(operation) is some(touch) and touch.is_change { @note_change(touch, at.source) }
+
+  // A library that's given one may have changed it.
+  for id in stand_ins.filter(id => @world.memory.object(id) is :unknown(_)) {
+    @change_outside(Change { spot: @tracing.stand_ins[id], key: none }, id, at.source)
+  }
+
+  if result is :object(id) and id >= first_id and @world.has_asked {
+    match copy @world.memory.object(id) {
+      :dict(keys, items) => for position, key in keys {
+        @change_object(id, texts([key]).first(), [items[position]])
+      }
+      :list(items) | :set(items) => @change_object(id, none, items)
+      :unknown(_) => {}
+    }
+  }
+
+  result
+}
+
+fn Walker.note_change(edit self, touch: Touch, source: Source) {
+  key = copy touch.keys.first()
+  id = object_of(touch.owner)
+  if id is some(object) { @change_object(object, key, touch.stored) }
+  spot = match id {
+    some(object) => if @tracing.stand_ins.get(object) is some(stated) {
+      copy stated
+    } else {
+      return @drop_stand_ins(Change { spot: Spot { root: :made(object) }, key }, object, source)
+    }
+    none => (@trace_of(touch.owner) else return).spot
+  }
+
+  @change_outside(Change { spot, key }, id, source)
+}
+
+// `through` is the stand-in that it's made through, if there is one.
+fn Walker.change_outside(edit self, change: Change, through: Int?, source: Source) {
+  id = @new_id()
+  @tracing.changes.add(change, Mark { id, is_own: true })
+  @drop_stand_ins(change, through, source)
+}
+
+// A stated list or dict is out of date once the thing is changed by some other way.
+fn Walker.drop_stand_ins(edit self, change: Change, through: Int?, source: Source) {
+  for id, spot in @tracing.stand_ins {
+    if id != through and change.affects(spot, []) and @world.memory.objects.has(id) {
+      _ = @world.memory.forget([:object(id)], source)
+    }
+  }
+}
+
+// This matters if the object is ever forgotten. A fact may state a list or dict that the script
+// builds from something unknowable, but not a part of it that may be from a reply.
+fn Walker.change_object(edit self, id: Int, key: Text?, stored: [Value]) {
+  is_forgotten = @world.memory.object(id) is :unknown(_)
+  is_certain = @doubts.is_empty() and not stored.any(value => @is_gap(value))
+  is_own = is_certain and (is_forgotten or key is not none and @world.has_asked)
+    or @has_part_of_reply(stored + stored.flat_map(value => @world.memory.parts(value)))
+  mark = Mark {
+    id: if is_forgotten or @summarizing is not none { @new_id() } else { none },
+    is_own,
+  }
+
+  @tracing.changes.add(Change { spot: Spot { root: :made(id) }, key }, mark)
+}
+
+fn Walker.has_part_of_reply(self, values: [Value]) -> Bool {
+  planning = @planning else return false
+  values.any(value => {
+    (:text(part) | :integer(part)) = value else return false
+    not part.is_empty()
+      and planning.route.replies.any(each => each.reply.lower_ascii().contains(part.lower_ascii()))
+  })
+}
+
+// A stated list or dict takes the place of something that the script may have other ways to.
+fn Walker.stand_in_for(edit self, value: Value, stated: Value) {
+  trace = @trace_of(value) else return
+  for id in @world.memory.reach([stated]).objects { @tracing.stand_ins[id] = trace.spot }
+}
+
+// If a round changes something, a fact that it used may not hold for the next.
+fn Walker.outside_changes(self) -> Int {
+  if @summarizing is some(summary) { @tracing.changes.count_since(summary.first_id) } else { 0 }
+}
+
+// What one stated expression has come across, so has any that it's in.
+fn Walker.end_sight(edit self, take outer: Sight?) -> Sight {
+  sight = replace(edit @tracing.sight, outer) else panic("it was started")
+  if edit @tracing.sight is some(rest) {
+    rest.changes.extend(sight.changes)
+    rest.has_own_test = rest.has_own_test or sight.has_own_test
+  }
+
+  sight
+}
