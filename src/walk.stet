@@ -122,6 +122,7 @@ type Walker {
   unmapped_error: Source? = none,  // a stated one that the map assumes away
   arguments: Map<(Int, Int), Text> = Map(),  // as Python shows them, by depth of calls and id
   tracing: Tracing = Tracing {},
+  held_stop: Stop? = none,
   summarizing: Summarizing? = none,
   open_checks: List<OpenCheck> = [],
   entries: List<Entry> = [],

@@ -97,11 +97,21 @@ fn Walker.doubt_result(edit self, operation: Operation, source: Source) {
   }
 }
 
+// In a stated expression, the stop waits to see whether the fact tells what came of the check.
+fn Walker.stop_at_check(edit self, source: Source) {
+  if @tracing.sight is none {
+    _ = @lose_track(source)
+    return
+  }
+
+  @held_stop = @held_stop else Stop { obstacle: :unfollowable(source), replies: @certain_replies() }
+}
+
 // A check can't be followed here. The map says if it's of a reply, and then a plan stops.
 fn Walker.doubt_check(edit self, is_of_reply: Bool, source: Source) {
   if @planning is none and is_of_reply
       or @planning is not none and @questions.is_unfollowable(source) {
-    _ = @lose_track(source)
+    @stop_at_check(source)
   }
 }
 
@@ -141,7 +151,7 @@ fn Walker.doubt_method(edit self, owner: Value, name: Str, source: Source) {
     else => []
   }
 
-  if @world.has_asked and checks.has(name) { _ = @lose_track(source) }
+  if @world.has_asked and checks.has(name) { @stop_at_check(source) }
 }
 
 // The function and the items of a call such as map(f, items) or sorted(items, key=f).
@@ -205,7 +215,7 @@ fn Walker.doubt_callbacks(edit self, operation: Operation, source: Source) {
   for each in found.summary.callables {
     :instance(instance) = each else continue
     checks = @checks_in([:class(instance.class)])
-    if @world.has_asked and implied.any(name => checks.has(name)) { _ = @lose_track(source) }
+    if @world.has_asked and implied.any(name => checks.has(name)) { @stop_at_check(source) }
   }
 
   if operation.action is not :call | :method("sort" | "sub")

@@ -3,11 +3,12 @@
 part of walk
 
 // The ways on which an expression has failed, or may have.
-type Failures { mishaps: List<Mishap>, thrown: List<Exit>, checks: List<OpenCheck> }
+type Failures { mishaps: List<Mishap>, thrown: List<Exit>, checks: List<OpenCheck>, stop: Stop? }
 
 fn Failures.is_empty(self) -> Bool {
   @thrown.is_empty()
     and @checks.is_empty()
+    and @stop is none
     and @mishaps.all(mishap => mishap.classes == attribute_errors)
 }
 
@@ -26,7 +27,7 @@ fn Walker.run_stated(edit self, stated: Stated) -> Value {
 
   snapshots = forms.map(form => @snapshot(form))
   (mark, first_check) = (@exits.size, @open_checks.size)
-  outer = replace(edit @mishaps, some([]))
+  (outer, outer_stop) = (replace(edit @mishaps, some([])), @held_stop.take())
   (first_id, outer_sight) = (@next_id, replace(edit @tracing.sight, Sight {}))
   leg = @follow(stated.node)
   @entries.append(leg.entries)
@@ -34,6 +35,7 @@ fn Walker.run_stated(edit self, stated: Stated) -> Value {
     mishaps: replace(edit @mishaps, outer) else panic("it was set above"),
     thrown: @exits.split_off(mark),
     checks: @open_checks.split_off(first_check),
+    stop: replace(edit @held_stop, outer_stop),
   }
 
   Arrival { world, value } = leg.arrival else {
@@ -78,6 +80,9 @@ fn Walker.pass_on(edit self, failures: Failures) {
   for mishap in failures.mishaps { @add_mishap(mishap) }
   @exits.extend(failures.thrown)
   @open_checks.extend(failures.checks)
+  stop = failures.stop else return
+  if @tracing.sight is none { @stop_after(stop.replies, stop.obstacle) }
+  @held_stop = @held_stop else stop
 }
 
 // It's none if the fact is at odds with what's known of the value.

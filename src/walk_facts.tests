@@ -336,3 +336,29 @@ test "a list or dict that the script builds from something unknowable can be sta
 
   expect given([fact], "r = input('a')\n{build}\nif {fact.cut(' ').0}: input('b')") == "1 2."
 }
+
+test "an unknowable check of a reply stops the plan until its fact is stated" {
+  (check, fact, good, bad) = each(
+    ("if not os.path.exists(r): raise KeyError", "os.path.exists(r)", "True", "False"),
+    ("json.load(open('f'))[r]", "json.load(open('f'))", "\{'1': 0}", "\{}"),
+    ("json.load(open('f'))[r]", "json.load(open('f'))[r]", "works", "raises KeyError"),
+    ("Table().check(r)", "Table().check(r)", "None", "raises KeyError"),
+    ("assert os.getuid() < int(r)", "l.f(input('a'))", "works", "raises KeyError"),
+  )
+
+  owner = each(
+    "class L:\n  def f(self, r):\n    <>\nl = L()",
+    "def f(r):\n  <>\nclass L: pass\nl = L(); l.f = f",
+  )
+  start = "class Table(dict):\n  def check(self, r): int(r)\n"
+  script = "{start}{owner.replace("<>", check)}\nl.f(input('a'))"
+  expect given([], script).starts_with("1, unfollowable ")
+  expect given(["{fact} => {good}"], script) == "1."
+  expect given(["{fact} => {bad}"], script) == "1, fails with KeyError"
+}
+
+test "a method's check still stops the plan where its fact doesn't hold" {
+  script =
+    "class L:\n  def f(self, r): json.loads(r)\nL().f(input('a'))\nL().f(input('b'))\ninput('c')"
+  expect given(["json.loads(r) => works"], script) == "1 2, unfollowable json.loads(r)"
+}

@@ -180,7 +180,10 @@ fn Walker.certain_replies(self) -> Size {
 
 // The walk goes on along the other ways, since a handler may turn out to stop the plan sooner.
 fn Walker.stop(edit self, take obstacle: Obstacle) -> never {
-  replies = @certain_replies()
+  @stop_after(@certain_replies(), obstacle)
+}
+
+fn Walker.stop_after(edit self, replies: Size, take obstacle: Obstacle) -> never {
   edit planning = @planning else panic("only a plan stops")
   if planning.stop is not some(earlier) or replies < earlier.replies {
     planning.stop = Stop { obstacle, replies }
