@@ -38,9 +38,11 @@ pub fn Changes.add(edit self, change: Change, mark: Mark) {
   last = Mark { id: mark.id, is_own: mark.is_own or last.is_own and change.key is none }
 }
 
-pub fn Changes.affecting(self, spot: Spot, keys: [Text]) -> List<Mark> {
-  marks = @by_root.get(spot.root) else return []
-  marks.filter_map((change, mark) => if change.affects(spot, keys) { mark } else { none })
+pub fn Changes.affecting(self, spots: [Spot], keys: [Text]) -> List<Mark> {
+  spots.flat_map(spot => {
+    marks = @by_root.get(spot.root) else return []
+    marks.filter_map((change, mark) => if change.affects(spot, keys) { mark } else { none })
+  })
 }
 
 // How many different changes have been made, since this id, to things that are older.

@@ -29,7 +29,8 @@ pub data Memory {
   // What each unknown object may hold, for as long as every change to it is seen. The objects in
   // a stock, or among an unknown value's options, are unknown too.
   stocks: Map<Int, Frozen<Stock>> = Map(),
-  max_listed: Int = 0,  // the most items in a stock, or options for a value
+  max_listed: Int = 0,      // the most items in a stock, or options for a value
+  is_traced: Bool = false,  // whether it's for a plan with facts
 }
 
 fn contents(object: Object) -> List<Value> {
@@ -226,14 +227,32 @@ fn is_plain(value: Value) -> Bool {
   }
 }
 
+// What a change to the value may be a change to.
+pub fn aliases(value: Value) -> List<Value> {
+  match value {
+    :unknown(unknown) if unknown.id is some(id) => unknown.may_be + [:unknown(Unknown { id })]
+    :unknown(unknown) => unknown.may_be
+    :object(_) | :instance(_) | :named(_) => [value]
+    else => []
+  }
+}
+
+fn untraced(unknown: Unknown) -> Unknown { Unknown { ..unknown, id: none, may_be: [] } }
+
 // Returns a value that stands for both. `origin` is what decides between them.
 pub fn Memory.either(edit self, take first: Value, second: Value, origin: Source?) -> Value {
   if first == second { return first }
-  if first is :unknown(one)
+  may_be: List<Value> = if @is_traced {
+    Set.of(aliases(first) + aliases(second)).keys()
+  } else {
+    []
+  }
+
+  if @is_traced
+      and first is :unknown(one)
       and second is :unknown(other)
-      and one.id != other.id
-      and Unknown { ..one, id: other.id } == other {
-    return :unknown(Unknown { ..one, id: none })
+      and untraced(one) == untraced(other) {
+    return :unknown(Unknown { ..one, id: none, may_be })
   }
 
   // A tuple that the replies choose is kept whole, since it may be a loop's list or one of its
@@ -251,7 +270,7 @@ pub fn Memory.either(edit self, take first: Value, second: Value, origin: Source
 
   is_failure = first.is_failure() and second.is_failure()
   unknown = @blur([first, second], origin)
-  :unknown(Unknown { ..unknown, is_failure, options: @options_among([first, second]) })
+  :unknown(Unknown { ..unknown, is_failure, options: @options_among([first, second]), may_be })
 }
 
 // If a value is one of several tuples of the same size, this gives a tuple of what each may have.
@@ -395,6 +414,7 @@ pub fn Memory.look(self, value: Value, depth: Int = 0) -> Value {
     })
     :unknown(unknown) => :unknown(Unknown {
       ..unknown,
+      may_be: [],
       options: Set.of(unknown.options.map(each => @look(each, depth))).keys(),
     })
     :closure(_) => without_fields(value)
@@ -423,7 +443,8 @@ pub fn Memory.is_like(self, value: Value, was: Value, pass: Pass) -> Bool {
     (:unknown(now), :unknown(before)) if pass.number > max_stock_passes => Unknown {
       ..now,
       options: [],
-    } == Unknown { ..before, options: [] }
+      may_be: [],
+    } == Unknown { ..before, options: [], may_be: [] }
     (:unknown(_), :unknown(_)) => @look(value) == pass.earlier.look(was)
     else => false
   }

@@ -32,6 +32,7 @@ pub data Unknown {
 
   // In a plan with facts, two values with the same id are known to be the same.
   id: Int? = none,
+  may_be: List<Value> = [],  // what a change to it may be a change to, since ways have met
 }
 
 pub data Closure {

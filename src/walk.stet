@@ -143,6 +143,7 @@ fn Walker.new(script: Script, questions: Questions, take planning: Planning?) ->
   var world = World {
     memory: Memory {
       max_listed: if planning is none { max_mapped_items } else { max_command_words },
+      is_traced: planning is some(each) and not each.route.machine.facts.is_empty(),
     },
   }
 

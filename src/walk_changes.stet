@@ -2,17 +2,21 @@
 // each change, and traces each unknown value to where it was read from.
 part of walk
 
-// `is_own` is for a value that's read or worked out from what the script has set.
-type Trace { spot: Spot, is_own: Bool = false }
+// A value may be any of `spots`. It's the script's own if it comes from what the script has set.
+type Trace { spots: List<Spot> = [], is_own: Bool = false }
 
 // What a stated expression has come across: the ids of changes, and any test of the script's own.
 type Sight { changes: List<Int> = [], has_own_test: Bool = false }
 
+// A stated list or dict, or one that's inside it. All from one use of a fact have the same `first`.
+type StandIn { spots: List<Spot>, first: Int }
+
 type Tracing {
   traces: Map<Int, Trace> = Map(),  // by the unknown value's id
   changes: Changes = Changes(),
+  stored: Map<Int, Set<(Text?, Value)>> = Map(),  // all that each object has had, with its key
   sight: Sight? = none,
-  stand_ins: Map<Int, Spot> = Map(),  // the stated lists and dicts, with what each stands for
+  stand_ins: Map<Int, StandIn> = Map(),
 }
 
 // What an operation does to one of its operands. With no keys, it may be to all of it.
@@ -118,30 +122,34 @@ fn object_of(value: Value) -> Int? {
   }
 }
 
-// It's none for a value whose contents are known.
-fn Walker.trace_of(self, value: Value) -> Trace? {
+// It has no spots for a value whose contents are known.
+fn Walker.trace_of(self, value: Value) -> Trace {
   match value {
     :unknown(unknown) => {
-      id = try unknown.id
-      @tracing.traces.get(id) else Trace { spot: Spot { root: :made(id) } }
+      var all = unknown.may_be.map(each => @trace_of(each))
+      if unknown.id is some(id) {
+        all.push(@tracing.traces.get(id) else Trace { spots: [Spot { root: :made(id) }] })
+      }
+
+      Trace {
+        spots: Set.of(all.flat_map(each => each.spots)).keys(),
+        is_own: all.any(each => each.is_own),
+      }
     }
     :named(name) => {
       words = name.split('.').map(word => copy word)
-      root = Root.imported(words[0])
-      is_own = words.size > 1
-        and @tracing.changes.affecting(
-          Spot { root, keys: copy words[1..words.size - 1] },
-          words[1..],
-        ).any(mark => mark.is_own)
-      Trace { spot: Spot { root, keys: copy words[1..] }, is_own }
+      spot = Spot { root: :imported(words[0]), keys: copy words[1..] }
+      owner = Spot { ..spot, keys: copy spot.keys.first_items(max(spot.keys.size - 1, 0)) }
+      Trace {
+        spots: [spot],
+        is_own: not spot.keys.is_empty()
+          and @tracing.changes.affecting([owner], spot.keys).any(mark => mark.is_own),
+      }
     }
     else => {
-      id = try object_of(value)
-      if @world.memory.object(id) is :unknown(_) {
-        Trace { spot: Spot { root: :made(id) } }
-      } else {
-        none
-      }
+      id = object_of(value) else return Trace {}
+      if @world.memory.objects.get(id)?.value is not some(:unknown(_)) { return Trace {} }
+      Trace { spots: @tracing.stand_ins.get(id)?.spots else [Spot { root: :made(id) }] }
     }
   }
 }
@@ -149,10 +157,24 @@ fn Walker.trace_of(self, value: Value) -> Trace? {
 // Reads these keys of a value, or all of it. Returns whether that finds anything of the script's
 // own.
 fn Walker.look_at(edit self, value: Value, keys: [Text] = []) -> Bool {
-  trace = @trace_of(value) else return false
-  marks = @tracing.changes.affecting(trace.spot, keys)
+  trace = @trace_of(value)
+  marks = @tracing.changes.affecting(trace.spots, keys)
   if edit @tracing.sight is some(sight) { sight.changes.extend(marks.filter_map(mark => mark.id)) }
   trace.is_own or marks.any(mark => mark.is_own)
+}
+
+// Where a part of the value may be. That includes wherever the script has put it in from.
+fn Walker.spots_in(self, owner: Value, key: Text?) -> List<Spot> {
+  spots = @trace_of(owner).spots
+  var found = spots.map(spot => if key is some(name) { spot.child(name) } else { spot })
+  ids = spots.filter_map(spot => if spot.root is :made(id) { id } else { none })
+  for id in ids + [object_of(owner)].filter_map(each => each) {
+    for (under, value) in @tracing.stored.get(id) else continue {
+      if under is none or key is none or under == key { found.append(@trace_of(value).spots) }
+    }
+  }
+
+  Set.of(found).keys()
 }
 
 // Whether the result comes from the operands alone, as opposed to from a file or a program.
@@ -178,19 +200,18 @@ fn Walker.traced(edit self, take result: Value, operation: Operation, site: Int)
   if not is_anonymous(result) { return result }
 
   id = @id_at(site)
-  var spot = Spot { root: :made(id) }
-  if touch is some(each) and each.gives_part and @trace_of(each.owner) is some(trace) {
-    spot = if each.keys.first() is some(key) {
-      trace.spot.child(key)
-    } else if operation.operands is [_, :integer(digits)]
-        and operation.action is :operator("getitem") {
-      trace.spot.child(digits)
-    } else {
-      trace.spot
+  var spots = List<Spot>()
+  if touch is some(each) and each.gives_part {
+    index: Text? = match (operation.action, operation.operands[..]) {
+      (:operator("getitem"), [_, :integer(digits)]) => digits
+      else => none
     }
+
+    spots = @spots_in(each.owner, each.keys.first() else index)
   }
 
-  @tracing.traces[id] = Trace { spot, is_own: is_own and @only_computes(operation) }
+  if spots.is_empty() { spots.push(Spot { root: :made(id) }) }
+  @tracing.traces[id] = Trace { spots, is_own: is_own and @only_computes(operation) }
   with_id(result, id)
 }
 
@@ -213,10 +234,11 @@ fn Walker.apply_traced(edit self, operands: [Value], at: Application) -> Value {
 
   // A library that's given one may have changed it.
   for id in stand_ins.filter(id => @world.memory.object(id) is :unknown(_)) {
-    @change_outside(Change { spot: @tracing.stand_ins[id], key: none }, id, at.source)
+    stated = copy @tracing.stand_ins[id]
+    @change_outside(stated.spots, none, stated.first, at.source)
   }
 
-  if result is :object(id) and id >= first_id and @world.has_asked {
+  if result is :object(id) and id >= first_id {
     match copy @world.memory.object(id) {
       :dict(keys, items) => for position, key in keys {
         @change_object(id, texts([key]).first(), [items[position]])
@@ -232,30 +254,30 @@ fn Walker.apply_traced(edit self, operands: [Value], at: Application) -> Value {
 fn Walker.note_change(edit self, touch: Touch, source: Source) {
   key = copy touch.keys.first()
   id = object_of(touch.owner)
-  if id is some(object) { @change_object(object, key, touch.stored) }
-  spot = match id {
-    some(object) => if @tracing.stand_ins.get(object) is some(stated) {
-      copy stated
-    } else {
-      return @drop_stand_ins(Change { spot: Spot { root: :made(object) }, key }, object, source)
-    }
-    none => (@trace_of(touch.owner) else return).spot
+    else return @change_outside(@trace_of(touch.owner).spots, key, none, source)
+  if copy @tracing.stand_ins.get(id) is some(stated) {
+    return @change_outside(stated.spots, key, stated.first, source)
   }
 
-  @change_outside(Change { spot, key }, id, source)
+  @change_object(id, key, touch.stored)
+  @drop_stand_ins(Change { spot: Spot { root: :made(id) }, key }, none, source)
 }
 
-// `through` is the stand-in that it's made through, if there is one.
-fn Walker.change_outside(edit self, change: Change, through: Int?, source: Source) {
-  id = @new_id()
-  @tracing.changes.add(change, Mark { id, is_own: true })
-  @drop_stand_ins(change, through, source)
+// `through` is the `first` of the stand-in that it's made through, if there is one.
+fn Walker.change_outside(edit self, spots: [Spot], key: Text?, through: Int?, source: Source) {
+  for spot in spots {
+    id = @new_id()
+    @tracing.changes.add(Change { spot, key }, Mark { id, is_own: true })
+    @drop_stand_ins(Change { spot, key }, through, source)
+  }
 }
 
 // A stated list or dict is out of date once the thing is changed by some other way.
 fn Walker.drop_stand_ins(edit self, change: Change, through: Int?, source: Source) {
-  for id, spot in @tracing.stand_ins {
-    if id != through and change.affects(spot, []) and @world.memory.objects.has(id) {
+  for id, stated in @tracing.stand_ins {
+    if stated.first != through
+        and stated.spots.any(spot => change.affects(spot, []))
+        and @world.memory.objects.has(id) {
       _ = @world.memory.forget([:object(id)], source)
     }
   }
@@ -264,7 +286,13 @@ fn Walker.drop_stand_ins(edit self, change: Change, through: Int?, source: Sourc
 // This matters if the object is ever forgotten. A fact may state a list or dict that the script
 // builds from something unknowable, but not a part of it that may be from a reply.
 fn Walker.change_object(edit self, id: Int, key: Text?, stored: [Value]) {
+  for value in stored.flat_map(each => memory.aliases(each)) {
+    @tracing.stored.get_or_insert(id, Set()).add((copy key, value))
+  }
+
   is_forgotten = @world.memory.object(id) is :unknown(_)
+  if not is_forgotten and not @world.has_asked and @summarizing is none { return }
+
   is_certain = @doubts.is_empty() and not stored.any(value => @is_gap(value))
   is_own = is_certain and (is_forgotten or key is not none and @world.has_asked)
     or @has_part_of_reply(stored + stored.flat_map(value => @world.memory.parts(value)))
@@ -286,9 +314,22 @@ fn Walker.has_part_of_reply(self, values: [Value]) -> Bool {
 }
 
 // A stated list or dict takes the place of something that the script may have other ways to.
-fn Walker.stand_in_for(edit self, value: Value, stated: Value) {
-  trace = @trace_of(value) else return
-  for id in @world.memory.reach([stated]).objects { @tracing.stand_ins[id] = trace.spot }
+fn Walker.stand_in_for(edit self, spots: [Spot], stated: Value, first: Int) {
+  if stated is :object(id) {
+    @tracing.stand_ins[id] = StandIn { spots: copy spots, first }
+  }
+
+  keys: List<Value> = if stated is :object(id) and @world.memory.object(id) is :dict(names, _) {
+    names
+  } else {
+    []
+  }
+
+  for at, part in @world.memory.parts(stated)[keys.size..] {
+    if part is not :object(_) | :tuple(_) { continue }
+    key: Text = if keys.get(at) is some(:text(name) | :integer(name)) { name } else { "{at}" }
+    @stand_in_for(spots.map(spot => spot.child(key)), part, first)
+  }
 }
 
 // If a round changes something, a fact that it used may not hold for the next.

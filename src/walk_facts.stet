@@ -170,7 +170,12 @@ fn Walker.paired(self, value: Value, stated: Value) -> List<(Value, Value)>? {
 
 // Whether the stated value agrees with all that's known.
 fn Walker.fits(self, value: Value, stated: Value) -> Bool {
-  if @is_gap(value) { return @trace_of(value)?.is_own != true }
+  if @is_gap(value) {
+    trace = @trace_of(value)
+    return not trace.is_own
+      and not @tracing.changes.affecting(trace.spots, []).any(mark => mark.is_own)
+  }
+
   value == stated
     or @paired(value, stated) is some(pairs) and pairs.all(((part, other)) => @fits(part, other))
 }
@@ -178,7 +183,7 @@ fn Walker.fits(self, value: Value, stated: Value) -> Bool {
 // A list or a dict is filled in place, since the script may have other names for it.
 fn Walker.fill(edit self, value: Value, stated: Value) -> Value {
   if @is_gap(value) {
-    @stand_in_for(value, stated)
+    @stand_in_for(@trace_of(value).spots, stated, @new_id())
     return stated
   }
 

@@ -247,6 +247,10 @@ test "a fact states nothing once the script has changed the thing itself" {
     ("args.quick.isdigit()", "args.quick = r"),
     ("getattr(args, 'quick', 0)", "args.quick = r"),
     ("is_quick()", "args.quick = r"),
+    ("args.quick", "other = args if os.getuid() else config; other.quick = r"),
+    ("len(disks)", "other = []\nif os.getuid(): other = disks\nother.clear()"),
+    ("len(disks)", "[config, disks][os.getuid()].clear()"),
+    ("len(disks)", "box = dict(a=disks); os.getcwd(box); box['a'].clear()"),
     ("config['a']", "config['a'] = r"),
     ("config.get('a')", "config.update(a=r)"),
     ("config.getboolean('a', 'b')", "config.set('a', 'b', r)"),
@@ -361,4 +365,11 @@ test "a method's check still stops the plan where its fact doesn't hold" {
   script =
     "class L:\n  def f(self, r): json.loads(r)\nL().f(input('a'))\nL().f(input('b'))\ninput('c')"
   expect given(["json.loads(r) => works"], script) == "1 2, unfollowable json.loads(r)"
+}
+
+test "a stated dict's own parts change with it, and no other fact brings the old ones back" {
+  script = "config = json.load(open('f'))\nconfig['parts'].clear()\n<>\nif config['parts']: input('a')\ninput('b')"
+  options = ["json.load(open('f'))", "config"].map(each => "{each} => \{'parts': [1]}")
+  expect given(options, script.replace("<>", "")) == "2."
+  expect given(options, script.replace("<>", "os.getcwd(config)")).starts_with(", unknowable ")
 }
