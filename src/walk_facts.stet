@@ -170,6 +170,14 @@ fn Walker.paired(self, value: Value, stated: Value) -> List<(Value, Value)>? {
 
 // Whether the stated value agrees with all that's known.
 fn Walker.fits(self, value: Value, stated: Value) -> Bool {
+  // The script may have set it to one of a few texts, such as a reply or a default.
+  if value is :unknown(unknown)
+      and not unknown.options.is_empty()
+      and unknown.options.all(option => option is :text(_) | :nothing)
+      and not unknown.options.has(stated) {
+    return false
+  }
+
   if @is_gap(value) {
     trace = @trace_of(value)
     return not trace.is_own

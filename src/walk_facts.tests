@@ -373,3 +373,10 @@ test "a stated dict's own parts change with it, and no other fact brings the old
   expect given(options, script.replace("<>", "")) == "2."
   expect given(options, script.replace("<>", "os.getcwd(config)")).starts_with(", unknowable ")
 }
+
+test "a fact may choose among the texts that the script sets, but not give another" {
+  script = "name = input('a')\nif os.getuid(): name = 'root'\nif name != 'root': input('b')"
+  expect given(["name => 'root'"], script) == "1."
+  expect given(["name => '1'"], script) == "1 2."
+  expect given(["name => '9'"], script) == "1, unknowable os.getuid()"
+}
