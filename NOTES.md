@@ -68,8 +68,13 @@
   they are if it changes a list under a `filter()` that's inside another iterator, other than by adding to its end.
 - A set's order is unknowable. So is a value of over 100,000 items, and what a loop works out past 10,000
   rounds, or a script past 100,000 rounds and calls in all or 100 calls deep.
-- A fact only holds for the values that its variables have when the route first uses it, and not once the script
-  has changed the thing itself. Two unknowable values only count as the same if one was copied from the other.
+- A fact's variables include those that its functions read and don't change. For `self.path` or `row["path"]`, only
+  that part counts. Two unknowable values are only the same if one was copied from the other. A fact isn't used for
+  a value that varies in an unknowable loop, nor after ways that may have first used it for different values.
+- Setting an attribute or a key of something unknowable ends the facts that read it, even before their first use.
+  An outside call on it, such as `os.path.exists(args.path)`, can still be stated for what it is by then.
+- A list or dict that the script builds from something unknowable can be stated, but not a part of it that may be
+  from a reply. If the script sets a variable to one of a few texts, a fact can only choose among them.
 - `works` and `raises` also hold for a call whose value is known, if it may fail. `works` on a `with`'s manager
   covers entering it. If a question in an expression comes after a call that may be the one that `raises`, the plan stops.
 - A stated error that the tree assumes away, such as one from `os.system`, stops the plan at any question that

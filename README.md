@@ -32,10 +32,10 @@ Now the script can run unattended.
 | MACHINE.replies | One reply on each line, in UTF-8, for a machine that's ready |
 | MACHINE.partial | The replies up to where a plan stopped. A person has to answer the rest |
 | questions.txt | The question tree |
-| routes.txt | Each machine's questions, with their columns and replies |
+| routes.txt | Each machine's questions, with their columns and replies, and the facts that it used, with their lines |
 
-It exits with 0 if every machine is ready, 1 if some aren't, and 2 if the command, the script or the
-table is wrong, or a file can't be read or written.
+It exits with 0 if every machine is ready, 1 if some aren't, and 2 if the command, the script, the
+table or a fact is wrong, or a file can't be read or written.
 
 ## The table
 - The first column names the machine. It's an answer too, if its heading is a question's name.
@@ -49,17 +49,47 @@ table is wrong, or a file can't be read or written.
   what order, each has its own columns, such as `is_the_fan_ok`. The columns go by round if an item is typed
   in, if the list changes during its own loop, or if the loop is over positions, as in `range(len(parts))`.
 
+## Facts
+LT0005 stopped because the source can't tell whether nwipe is installed. If you know, state it.
+
+    tmp/main plan --fact "os.path.exists('/usr/bin/nwipe') => False" example/grade.py example/answers.csv tmp/batch
+
+    ...
+    LT0005: ready: 6 replies
+    3 of 5 machines ready
+
+`--fact` is for the whole batch, and can be repeated. To give each machine its own value, add a column headed
+`fact: os.path.exists('/usr/bin/nwipe')`. A filled cell wins over the option, and a blank one states nothing.
+With `True` there, LT0005 is missing its answer for `wipe_now`.
+
+**Facts are trusted.** Nothing checks them, so a wrong one can give a wrong reply file. **They can't describe
+something that changes during the run,** such as whether a drive has been plugged in yet, or a file's next line.
+
+- **The expression** is any that's written in the script, whatever its spacing and quotes. It may be larger than
+  the part that a stop names, or be made from it later, like `args.quick`.
+- **The value** is a Python literal: a number, quoted text or bytes, True, False, None, or a list, tuple or dict of
+  those. A lone `TRUE` or `false` will do, but a bare `no` is refused. `raises FileNotFoundError` says that it fails
+  with that built-in error, and `works` only that it doesn't fail. Nothing stated is ever run.
+- **It's only used where the value would be unknowable,** and then the outside calls in it succeed. It never
+  overrides a reply or what the script sets. Questions inside it are still asked.
+- **It holds for the values that its variables have when the route first uses it,** and not once the script has
+  changed the thing itself. To tell calls apart, state one with its arguments' values, as in
+  `os.path.exists('sda')` for `os.path.exists(path)`. That form wins.
+- **The tree and the columns are the same whatever is stated,** so a loop over a stated list goes by round.
+- A fact that can't be read, or one expression in two options or two columns, is refused. One that no route used
+  gets a warning.
+
 ## What it can follow
 It follows `input()` through conditions, loops, functions, comprehensions and exceptions, and works out
-text, numbers, lists, dicts, sets and regular expressions with Python's own rules. It follows the script's
+text, bytes, numbers, lists, dicts, sets and regular expressions with Python's own rules. It follows the script's
 own classes, dataclasses, enums and context managers, and `parser.error(...)`. Files, the clock, the command
 line, other programs, a class that's based on a library's and most other library calls, such as
-`dict.fromkeys`, are unknowable. They stop a plan only where a question depends on them, or a check of a
-reply that's made by a method, an enum or a parser, or in code that isn't followed, such as a generator.
+`dict.fromkeys`, are unknowable. Unless a fact is stated, they stop a plan where a question or a check of a
+reply depends on them, even after the last question. So does a check in code that isn't followed, such as a generator.
 
 A plan also stops at code that might ask questions out of sight: `sys.stdin`, `getpass`, `eval`, `match`,
 `import *`, starred unpacking, a class or generator that asks, or a module from outside Python's standard
-library. If you know that such a module asks nothing, say so, as in `--silent psutil`.
+library. No fact gets past those. If you know that such a module asks nothing, say so, as in `--silent psutil`.
 
 ## Limits
 The tool can only go by the source, so look at the tree before you trust a batch.
@@ -67,7 +97,13 @@ The tool can only go by the source, so look at the tree before you trust a batch
 - **A failing exit is a rejection,** as is a crash. So a script that reports "scrap" by its exit code gets no file.
   Exit code 0 isn't one, so a bad reply that ends the script with 0, or gets a default, is taken as accepted.
 - **An unknowable early exit stops the plan.** After `if os.geteuid(): sys.exit()`, there's no telling whether the
-  next question is asked.
+  next question is asked, until you state `os.geteuid() => 0`.
+- **Outside a method, a library call is assumed not to fail.** After the last question, `uuid.UUID(reply)` stops
+  nothing, even if a handler exits when it fails.
+- **A fact can't add a question to the tree.** So a stated error from `os.system`, which is assumed never to fail,
+  stops the plan if its handler asks. An `import` isn't an expression, and can't be stated.
+- **A library is assumed not to change what a fact is about,** apart from a few such as `random.shuffle`. The
+  script's own changes are followed, and one that may be to the thing ends the fact too.
 - **A loop that logs a bad reply to a file or a logger, or changes its prompt, is taken to gather replies.** So is
   one that reads its count of tries afterwards. The tree shows `#N` or `_2`, and a bad `size` goes on to `size#2`.
   If that's filled in for the next drive, the first drive is lost.
@@ -97,6 +133,8 @@ Proved, for every input:
   and cells, and refusing two columns for one question, are only tested.
 - Each reply in a plan is that machine's answer in the column asked for, and has no line break. No column is
   used twice, which is checked on every call. Which column to ask for is only tested.
+- A machine's facts are its own, and otherwise the batch's, and no others. Reading its own from its row, and
+  that its plan uses only those, are only tested.
 - A plan is saved under its own machine's name, and the file's lines are exactly its replies, in order.
 - When a plan is saved, nothing is written if it has a missing or rejected answer, and it gets a reply
   file only if it's complete. Deciding which of those it is is only tested.
@@ -104,7 +142,8 @@ Proved, for every input:
 Only tested: reading the script, finding the route, deciding that a reply is rejected or a question
 unknowable, the tree, that the plans agree with it, and that neither input is overwritten. So the rules that
 an answer on which the script fails gets no file, and that an item's column only answers for that item, are
-tested and not proved. Removing an earlier run's files is tested with crashes, power cuts and a
+tested and not proved. So are the rules that a fact overrides nothing, and that true facts give the right
+replies. Removing an earlier run's files is tested with crashes, power cuts and a
 failing disk.
 
 test/against_python.py generates scripts, plans them, and compares each plan with real runs under Python. The
@@ -117,6 +156,7 @@ empty folder, with PROGRAM set to the built tool. The other scripts make the sam
 | In test/ | What it compares with real runs |
 |-|-|
 | checks.py | Checks in methods, enums and parsers: an answer that makes the script fail gets no file |
+| facts.py | Generated scripts that pass on and change what true facts are about, with other facts for each machine |
 | handlers.py | Errors and their handlers |
 | items.py | Lists that replies shape: a column that's named after an item only answers for that item |
 | loops.py | Loops over collections that change |

@@ -41,6 +41,23 @@ seq -f 'LT%04g,y,yes,cracked,n,2,y,y' 2000 >> large.csv
 test "$(tail -n 1 report)" = "2,000 of 2,000 machines ready"
 printf 'LT2000\ny\nyes\ncracked\nn\n2\ny\ny\n' | cmp - large/LT2000.replies
 
+# With a fact for the batch, and one for each machine.
+code=0
+"$PROGRAM" plan --fact "os.path.exists('/usr/bin/nwipe') => False" "$example/grade.py" "$example/answers.csv" out > report || code=$?
+test "$code" = 1
+grep -qx 'LT0005: ready: 6 replies' report
+echo "$(head -n 1 large.csv),wipe_now,fact: os.path.exists('/usr/bin/nwipe')" > facts.csv
+seq -f 'LT%04g,y,n,,n,1,n,,y,TRUE' 1 2 2000 >> facts.csv
+seq -f 'LT%04g,y,n,,n,1,n,,y,' 2 2 2000 >> facts.csv
+"$PROGRAM" plan --fact "os.path.exists('/usr/bin/nwipe') => False" "$example/grade.py" facts.csv large > report
+test "$(grep -c '^LT...[13579]: ready: 7 replies' report) $(grep -c '^LT...[02468]: ready: 6 replies' report)" = "1000 1000"
+
+# Nothing that's stated is run.
+code=0
+"$PROGRAM" plan --fact "open('stated', 'w') => open('stated', 'w')" touch.py one.csv one 2> report || code=$?
+test "$code" = 2
+test ! -e stated
+
 # A script may have a long price list, and go through it for each machine.
 python3 -c 'print("PRICES =", {f"model {n}": (n, "laptop") for n in range(500)})' > prices.py
 cat >> prices.py <<'PYTHON'
