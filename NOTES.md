@@ -1,9 +1,10 @@
 # Notes
 
 ## Open questions
-- **Is a handler around a library call a check of a reply?** In plain code, library calls are assumed not to fail.
-  So after the last question, `try: uuid.UUID(reply)` with `except ValueError: sys.exit(1)` stops nothing, and a bad
-  answer gets a file unless `raises ValueError` is stated. In a method it stops the plan.
+- **Should a shared cell answer twice, if one route asks its prompt twice?** The ticket only speaks of branches, and
+  no column has ever been used twice: one `Size:` would be the size of both drives, and one `Sure?` would agree to
+  both wipes. So it answers the first of those questions whose own cell is blank, and a later one is missing unless
+  its own cell is filled.
 
 ## Rules that must always hold
 1. A reply file has exactly the replies that the script would ask for, in that order.
@@ -12,14 +13,17 @@
 4. Nothing is guessed: the plan stops at a question that depends on something that neither the source nor a
    stated fact tells.
 5. The script is never run, nor is anything that's stated, and neither the script nor the table is ever changed.
-6. A plan only uses columns that the tree shows. Where the tree says that the script asks again, the reply
-   is rejected.
+6. A plan only uses columns that the tree shows, or a shared column that stands for them. Where the tree says
+   that the script asks again, the reply is rejected.
 7. A column that's named after an item only ever answers for that item.
 8. A machine whose answer makes the script's own code fail never gets a reply file.
 9. A fact never overrides a reply, or anything that the script itself sets or works out.
 10. One machine's facts never reach another machine's plan.
 11. If the stated facts are true, a reply file has exactly the replies that the script would ask for.
 12. No fact gets past code that might ask out of sight, or changes the tree or a column's name.
+13. A shared column never overrides a filled cell under a question's own name.
+14. A table with no shared column gives the same plans as it did before there were any.
+15. No cell gives two of a plan's replies.
 
 ## Other rules
 - A question's name is the words of its prompt, without hints in brackets or parts that vary. If that
@@ -85,9 +89,13 @@
   column each get their own warning if no route used them, but a column with no filled cell gets none.
 - A heading may be the prompt itself, unless that's another question's name. Failing both, it may differ from
   a prompt in case and punctuation, or leave out its hints, but not give other hints.
+- Questions only share a column if their prompts are the same to the letter, including spaces. Parts that vary
+  count as the same, as the tree shows them. A question that's named after a printed line has that as its prompt.
+- A shared column for a round that none of its questions can have is like any other column that answers nothing. So
+  two of those each get a warning, unless their headings are the same (ignoring case).
 - The table is UTF-8, separated by commas, semicolons, tabs or bars. Answers aren't trimmed. A column that
   matches no question, or a round that its question can't have, gets a warning and answers nothing.
-- The whole table is refused, and the folder left as it was, if a heading could mean two questions, two
-  columns or two machines have the same name (ignoring case), a row has the wrong number of cells, or a
-  machine's name can't be a file's.
+- The whole table is refused, and the folder left as it was, if a heading could mean questions with different
+  prompts, two shared columns are for the same prompt and round, two other columns or two machines have the same
+  name (ignoring case), a row has the wrong number of cells, or a machine's name can't be a file's.
 - Reply files of machines that aren't in the table are left in the folder, with a warning.
