@@ -2,7 +2,7 @@
 import csv
 import unicode
 import ./facts { BadFact, Facts }
-import ./headings { Label }
+import ./headings { Key, Label, Shared }
 import ./names
 
 // A blank cell is a missing answer, so the empty reply needs a spelling of its own.
@@ -13,12 +13,12 @@ const max_machine_name_bytes = 240
 
 pub data Machine {
   name: Text,
-  answers: Map<Text, Text>,  // by column, without the blank cells
+  answers: Map<Key, Text>,  // by column, without the blank cells
   facts: Facts = Facts(),
 }
 
-// A column has no name if its heading isn't a question's. It may be a fact's, with an expression.
-pub data Column { heading: Text, name: Text?, expression: Text? = none }
+// A column has no key if its heading isn't a question's. It may be a fact's, with an expression.
+pub data Column { heading: Text, key: Key?, expression: Text? = none }
 
 pub data Table { columns: List<Column>, machines: List<Machine> }
 pub data BadTable { line: Int, problem: Text }
@@ -37,33 +37,44 @@ fn next_row(edit reader: csv.Reader) -> Bool {
 }
 
 // A spreadsheet's export often has columns with no words in their headings.
-pub fn Column.is_spare(self) -> Bool { @name is none and names.words(@heading).is_empty() }
+pub fn Column.is_spare(self) -> Bool { @key is none and names.words(@heading).is_empty() }
 
 fn read_column(heading: Str, labels: [Label], line: Int) -> Column {
   if heading.cut(':') is (word, some(rest))
       and word.trim().equals_no_case_ascii("fact")
       and not headings.is_prompt(heading, labels) {
-    return Column { heading, name: none, expression: facts.read_expression(heading, rest) }
+    return Column { heading, key: none, expression: facts.read_expression(heading, rest) }
   }
 
-  name = headings.column(heading, labels) catch e {
+  key = headings.key(heading, labels) catch e {
     choices = e.columns.join(" or ")
     fail BadTable { line, problem: "the heading \"{heading}\" could mean {choices}" }
   }
 
-  Column { heading, name }
+  Column { heading, key }
 }
 
 fn read_columns(edit reader: csv.Reader, labels: [Label]) -> List<Column> {
   if not next_row(edit reader) { fail BadTable { line: 1, problem: "there are no headings" } }
 
   columns = reader.row.map(heading => read_column(heading.trim(), labels, reader.line))
-  var seen = Set<Text>()
+  var seen = Set<Text>(), shared_headings = Map<Shared, Text>()
   for column in columns {
     if column.is_spare() { continue }
-    name = column.name
-      else column.expression.map(each => "fact: {each}")
-      else unicode.lower(column.heading)
+    name: Text = match column.key {
+      some(:own(own)) => own
+      some(:shared(shared)) => {
+        if shared_headings.get(shared) is some(earlier) {
+          problem = "the headings \"{earlier}\" and \"{column.heading}\" mean the same questions"
+          fail BadTable { line: reader.line, problem }
+        }
+
+        shared_headings[shared] = column.heading
+        continue
+      }
+      none => column.expression.map(each => "fact: {each}") else unicode.lower(column.heading)
+    }
+
     if seen.has(name) {
       fail BadTable { line: reader.line, problem: "two columns are named {name}" }
     }
@@ -78,9 +89,9 @@ fn read_columns(edit reader: csv.Reader, labels: [Label]) -> List<Column> {
 fn read_machine(columns: [Column], cells: [Text], line: Int) -> Machine {
   // Each answer is a cell of its own column, as it was written. A blank cell isn't an answer.
   claim if succeeds {
-    every column, answer in result.answers {
+    every key, answer in result.answers {
       any at in 0..cells.size {
-        columns[at].name == column
+        columns[at].key == key
           and not cells[at].is_blank()
           and answer
             == if cells[at].trim().equals_no_case_ascii("<enter>") { "" } else { cells[at] }
@@ -91,9 +102,7 @@ fn read_machine(columns: [Column], cells: [Text], line: Int) -> Machine {
   // No answer is lost.
   claim if succeeds {
     every at in 0..cells.size {
-      if columns[at].name is some(column) and not cells[at].is_blank() {
-        result.answers.has(column)
-      }
+      if columns[at].key is some(key) and not cells[at].is_blank() { result.answers.has(key) }
     }
   }
 
@@ -106,11 +115,11 @@ fn read_machine(columns: [Column], cells: [Text], line: Int) -> Machine {
     fail BadTable { line, problem: "the machine's name, \"{name}\", can't be a file's name" }
   }
 
-  var answers = Map<Text, Text>()
+  var answers = Map<Key, Text>()
   for at, cell in cells {
     if cell.is_blank() { continue }
-    column = columns[at].name else continue
-    answers[column] = if cell.trim().equals_no_case_ascii(enter) { "" } else { cell }
+    key = columns[at].key else continue
+    answers[key] = if cell.trim().equals_no_case_ascii(enter) { "" } else { cell }
   }
 
   Machine { name, answers }

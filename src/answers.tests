@@ -5,15 +5,19 @@ fn table_of(text: Str) -> Table {
 
 test "cells are kept as written, and blank ones are missing" {
   table = table_of("Serial,Powers on? [y/n],notes,size#2\nLT1, y,<Enter>, \n,,,\n")
-  expect table.columns.filter_map(column => column.name)
-    == ["serial", "powers_on", "notes", "size#2"]
-  answers = Map<Text, Text>.of_pairs([("serial", "LT1"), ("powers_on", " y"), ("notes", "")])
+  expect table.columns.filter_map(column => column.key)
+    == [:own("serial"), :own("powers_on"), :own("notes"), :own("size#2")]
+  answers = Map<Key, Text>.of_pairs([
+    (:own("serial"), "LT1"),
+    (:own("powers_on"), " y"),
+    (:own("notes"), ""),
+  ])
   expect table.machines == [Machine { name: "LT1", answers }]
 }
 
 test "a spreadsheet's export is read" {
   table = table_of("\u{feff}machine;size;;\r\nLT1;1,5;;\r\n")
-  expect table.machines[0].answers.get("size") == "1,5"
+  expect table.machines[0].answers.get(Key.own("size")) == "1,5"
 }
 
 test "a name that can't be a file's is refused" {
@@ -45,5 +49,6 @@ test "a filled cell wins over the option, and a blank one states nothing" {
 
 test "a question's prompt isn't taken for a fact" {
   labels = [Label { name: "fact_or_fiction", prompt: "Fact: or fiction? ", numbers: 0 }]
-  expect read_table("machine,Fact: or fiction?", labels).columns[1].name == "fact_or_fiction"
+  expect read_table("machine,Fact: or fiction?", labels).columns[1].key
+    == Key.own("fact_or_fiction")
 }

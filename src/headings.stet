@@ -1,4 +1,4 @@
-// Finds the question that a heading of the table names. A heading may be a column's name, or the
+// Finds the questions that a heading of the table names. A heading may be a column's name, or the
 // prompt as the script shows it. Two prompts can have the same words, so that takes the script.
 import unicode
 import ./names
@@ -9,6 +9,19 @@ pub data Label {
   prompt: Text,   // the text that the name came from
   numbers: Size,  // how many #N the tree shows after the name
 }
+
+// All the questions that have this prompt, in the same rounds of their loops.
+pub data Shared {
+  prompt: Text,
+  rounds: Text,  // as at the end of a column's name, such as #2
+}
+
+pub fn Shared.new(prompt: Str, rounds: [Int]) -> Shared {
+  Shared { prompt, rounds: names.column("", rounds) }
+}
+
+// What a column of the table answers.
+pub type Key = own(column: Text) | shared(Shared)
 
 // A question, and the rounds of its loops.
 type Named { label: Label, rounds: List<Int> }
@@ -114,27 +127,36 @@ pub fn is_prompt(heading: Str, labels: [Label]) -> Bool {
 
 pub data Ambiguous { columns: List<Text> }
 
-// The column that a heading stands for, if any.
-pub fn column(heading: Str, labels: [Label]) -> Text? {
+// What a heading's column answers, if anything.
+pub fn key(heading: Str, labels: [Label]) -> Key? {
   // A heading that's a question's name goes to that question, or is refused.
   claim every label in labels {
-    if succeeds and heading == label.name { result == label.name }
+    if succeeds and heading == label.name { result == Key.own(label.name) }
   }
 
-  // So does one that's its prompt, unless it's a name too. It never goes to another question.
+  // So does one that's its prompt, unless it's a name too. It never goes to another prompt.
   claim every label in labels {
     if succeeds
         and not heading.is_blank()
         and heading.trim() == label.prompt.trim()
         and wordings(heading).all(wording => labels.all(other => other.name != wording)) {
-      result == label.name
+      result == Key.own(label.name) or result == Key.shared(Shared(label.prompt, []))
     }
   }
 
   found = meanings(heading, labels)
-  if found.size > 1 {
+  first = try found.first()
+  if found.size == 1 { return :own(try first.column()) }
+
+  can_share = found.all(
+    each => each.label.prompt == first.label.prompt
+      and each.rounds == first.rounds
+      and each.label.name != heading
+  )
+  if not can_share {
     fail Ambiguous { columns: found.map(each => names.column(each.label.name, each.rounds)) }
   }
 
-  (try found.first()).column()
+  if found.all(each => each.column() is none) { return none }
+  :shared(Shared(first.label.prompt, first.rounds))
 }

@@ -53,7 +53,7 @@ test "a question with no words of its own goes by the line before it" {
 test "a column's own name is a heading for it" (wording: Text, rounds: List<u8>) {
   label = Label { name: names.from_wording(wording), prompt: wording, numbers: rounds.size }
   heading = names.column(label.name, rounds.map(round => Int(round) + 1))
-  expect column(heading, [label]) == heading
+  expect key(heading, [label]) == Key.own(heading)
 }
 
 test "a line that only some ways print doesn't name the question after it" {

@@ -63,7 +63,7 @@ fn plan_batch(
   folder: Output,
 ) -> u8 {
   for column in table.columns[1..] {
-    if column.name is not none or column.expression is not none or column.is_spare() { continue }
+    if column.key is not none or column.expression is not none or column.is_spare() { continue }
     warn("the column {column.heading} isn't a question of the script's")
   }
 

@@ -1,5 +1,5 @@
 // Gives each of the script's questions a name of its own.
-import ./headings { Label }
+import ./headings { Label, Shared }
 import ./names
 import ./outline { Asking, Entry, Fork, ItemList, Loop, Place, Step, askings }
 import ./values { Source }
@@ -143,11 +143,13 @@ fn Questions.locate(self, place: Place) -> (Place, List<Int>) {
   (Place { steps, site: place.site }, rounds)
 }
 
-// The column that answers the question at this place. It only has the numbers that the tree shows,
-// so every try at a question has the same one.
-pub fn Questions.column(self, place: Place) -> Text? {
+// The columns that may answer the question at this place: its own, and a shared one. They only have
+// the numbers that the tree shows, so every try at a question has the same ones.
+pub fn Questions.columns(self, place: Place) -> (Text, Shared)? {
   (fixed, rounds) = @locate(place)
-  names.column(try @names.get(fixed), rounds.first_items(@numbers(fixed)))
+  name = try @names.get(fixed)
+  shown = rounds.first_items(@numbers(fixed))
+  (names.column(name, shown), Shared(@prompts[name], shown))
 }
 
 // Whether the tree may show this prompt at its place.

@@ -1,12 +1,15 @@
 // One machine's way through the script: the replies that it gives, and how that ends.
 import ./answers { Machine }
+import ./headings { Key, Shared }
 import ./values { Raised, Source }
 
 // Python takes each line of its input as one reply.
 pub type Reply = Text where not it.has('\n') and not it.has('\r')
 
-pub data Question { column: Text, wording: Text, line: Int }
-pub data Answered { question: Question, reply: Reply }
+pub data Question { column: Text, shared: Shared, wording: Text, line: Int }
+
+// `key` is the column that the reply came from.
+pub data Answered { question: Question, key: Key, reply: Reply }
 
 // One of the machine's facts, and a line of the script on which it was used.
 pub data Used { expression: Text, line: Int }
@@ -26,14 +29,22 @@ pub type Refusal =
 
 pub type Ending = complete | stopped(Obstacle) | refused(Refusal)
 
+// A reply is from its question's own column, or from the shared one if there's no answer in that.
 spec fn are_own_answers(replies: [Answered], machine: Machine) -> Bool {
-  every each in replies { machine.answers.get(each.question.column) == each.reply }
+  every each in replies {
+    machine.answers.get(each.key) == each.reply and match each.key {
+      :own(column) => column == each.question.column
+      :shared(shared) =>
+        shared == each.question.shared and not machine.answers.has(Key.own(each.question.column))
+    }
+  }
 }
 
 spec fn use_each_column_once(replies: [Answered]) -> Bool {
   every at in 0..replies.size {
     every earlier in 0..at {
       replies[earlier].question.column != replies[at].question.column
+        and replies[earlier].key != replies[at].key
     }
   }
 }
@@ -63,19 +74,28 @@ pub fn Route.has_answered(self, column: Str) -> Bool {
 pub fn Route.answer(edit self, question: Question) -> Reply {
   require not @has_answered(question.column)
 
+  spec has_own = (old @machine).answers.has(Key.own(question.column))
+  spec source = if has_own { Key.own(question.column) } else { Key.shared(question.shared) }
   claim succeeds
-    == (@machine.answers.get(question.column) is some(cell)
+    == (@machine.answers.get(source) is some(cell)
       and not cell.has('\n')
-      and not cell.has('\r'))
+      and not cell.has('\r')
+      and (has_own or (old @replies).all(each => each.key != source)))
   claim if succeeds {
-    @replies == old @replies + [Answered { question, reply: result }]
+    @replies == old @replies + [Answered { question, key: source, reply: result }]
   }
 
   claim if fails { @replies == old @replies }
 
-  answer = @machine.answers.get(question.column) else fail Refusal.missing(question)
+  own = Key.own(question.column)
+  key = if @machine.answers.has(own) { own } else { Key.shared(question.shared) }
+
+  // If the route asks a prompt twice, one shared cell can't be the answer to both.
+  if @replies.any(each => each.key == key) { fail Refusal.missing(question) }
+
+  answer = @machine.answers.get(key) else fail Refusal.missing(question)
   reply = Reply.of(answer) else fail Refusal.has_line_break(question)
-  @replies.push(Answered { question, reply })
+  @replies.push(Answered { question, key, reply })
   reply
 }
 

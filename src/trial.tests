@@ -1,6 +1,7 @@
 // Helpers that try a script and sum up the result in a line.
 import ./answers { Machine }
 import ./facts
+import ./headings { Key }
 import ./questions { Questions }
 import ./syntax { Parser }
 import ./tree
@@ -18,7 +19,7 @@ pub fn planned(source: Str, answers: Str, options: [Text] = []) -> Text {
   pairs = answers.split(' ').filter(word => not word.is_empty()).map(word => word.cut('='))
   machine = Machine {
     name: "LT1",
-    answers: Map.of(pairs, ((k, v)) => (copy k, copy v else "")),
+    answers: Map.of(pairs, ((k, v)) => (Key.own(k), copy v else "")),
     facts: stated,
   }
 

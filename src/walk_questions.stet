@@ -156,7 +156,7 @@ fn Walker.answer(edit self, asking: Asking, is_retry: Bool, source: Source) -> T
   edit planning = @planning else panic("only a plan has answers")
   if planning.stop is some(stop) { @stop(stop.obstacle) }
   if is_retry or @questions.is_retry(asking.place) { fail Refusal.asked_again(asking.line) }
-  column = @questions.column(asking.place) else @stop(:unfollowable(source))
+  (column, shared) = @questions.columns(asking.place) else @stop(:unfollowable(source))
   if @unmapped_error is some(error_source) and not @questions.has_prompt(asking) {
     @stop(:unfollowable(error_source))
   }
@@ -169,7 +169,7 @@ fn Walker.answer(edit self, asking: Asking, is_retry: Bool, source: Source) -> T
   }
 
   @world.replies += 1
-  planning.route.answer(Question { column, wording: asking.wording, line: asking.line })
+  planning.route.answer(Question { column, shared, wording: asking.wording, line: asking.line })
 }
 
 fn Walker.certain_replies(self) -> Size {
