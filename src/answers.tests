@@ -52,3 +52,27 @@ test "a question's prompt isn't taken for a fact" {
   expect read_table("machine,Fact: or fiction?", labels).columns[1].key
     == Key.own("fact_or_fiction")
 }
+
+fn shared_table(text: Str) -> Table {
+  read_table(text, [
+    Label { name: "size", prompt: "Size: ", numbers: 0 },
+    Label { name: "size_2", prompt: "Size: ", numbers: 2 },
+  ])
+}
+
+test "a prompt has one shared column for each round, beside its questions' own" {
+  table = shared_table("machine,size,SIZE,size_2#2,Size:#2,Size:#1#2,Size:#0,SIZE#1#1#2\n")
+  expect table.columns[1..].map(column => column.key) == [
+    Key.own("size"),
+    Key.shared(Shared("Size: ", [])),
+    Key.own("size_2#2"),
+    Key.shared(Shared("Size: ", [2])),
+    Key.shared(Shared("Size: ", [1, 2])),
+    none,
+    none,
+  ]
+
+  twice =
+    each("Size:,Size:", "Size:,SIZE#1#1", "Size:#2,Size#2#1", "Size:#2,Size:#02", "Size:#0,SIZE:#0")
+  expect shared_table("machine,{twice}\n") fails BadTable { line: 1, .. }
+}

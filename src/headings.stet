@@ -144,6 +144,12 @@ pub fn key(heading: Str, labels: [Label]) -> Key? {
     }
   }
 
+  // A column is only shared if its heading could mean several questions, which all have its prompt.
+  claim if succeeds and result is some(:shared(shared)) {
+    meanings(heading, labels).size > 1
+      and meanings(heading, labels).all(each => each.label.prompt == shared.prompt)
+  }
+
   found = meanings(heading, labels)
   first = try found.first()
   if found.size == 1 { return :own(try first.column()) }

@@ -102,3 +102,49 @@ test "a printed question is put together as print does it" {
   arguments = each("'Size', 2, '?'", "'Si', 'ze 2:', sep=''", "'Size 2', end=': '")
   expect meant("print({arguments})\ninput()", "Size 2") == "size_2"
 }
+
+fn key_in(script: Str, heading: Str) -> Key? {
+  key(heading, Questions(walk.map(Parser.parse(script, []))).labels())
+}
+
+test "only the very same prompts share a column" {
+  expect key_in("input('Notes: ')\ninput('Notes: ')", "NOTES") == Key.shared(Shared("Notes: ", []))
+  other = each("notes: ", "Notes:", "Notes? ", "Notes (short): ")
+  expect key_in("input('Notes: ')\ninput('Notes: ')\ninput('{other}')", "NOTES") fails Ambiguous {
+    ..,
+  }
+}
+
+test "a prompt is shared, though a third question has the same words" {
+  script = "{sizes}\ninput('Size (GB): ')"
+  expect key_in(script, each("Size (GB):", "size [gb]")) == Key.shared(Shared("Size (GB): ", []))
+  expect key_in(script, "Size (inches):") == Key.own("size_2")
+  expect key_in(script, "Size") fails Ambiguous { .. }
+}
+
+test "a name is only its own question's, even if it's the prompt that they share" {
+  script = "input('notes')\ninput('notes')"
+  expect key_in(script, "notes") == Key.own("notes")
+  expect key_in(script, "Notes_2") == Key.own("notes_2")
+  expect key_in(script, "Notes") == Key.shared(Shared("notes", []))
+}
+
+test "a number in a shared prompt isn't a round" {
+  script = "input('Drive #2')\ninput('Drive #2')"
+  expect key_in(script, "Drive #2") == Key.shared(Shared("Drive #2", []))
+  expect key_in("{script}\ninput('Drive')", "Drive #2") fails Ambiguous { .. }
+}
+
+test "a heading whose number may or may not be a round isn't shared" {
+  script = "for _ in range(int(input())): input('Size: ')"
+  expect key_in(script, "Size (old#2") fails Ambiguous { .. }
+}
+
+test "questions share the line that names them, or a prompt with a part that varies" {
+  printed = "print('Clean?')\ninput('> ')\nprint('Wiped?')\ninput('> ')\nprint('Clean?')\ninput()"
+  expect key_in(printed, "Clean?") == Key.shared(Shared("Clean?", []))
+  expect key_in(printed, ">") is none
+
+  varying = "n = input()\ninput(f'Wipe \{n}? ')\ninput(f'Wipe \{n}? ')"
+  expect key_in(varying, "Wipe?") == Key.shared(Shared("Wipe …? ", []))
+}
