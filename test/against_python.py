@@ -18,6 +18,7 @@ from pathlib import Path
 from unittest import mock
 
 MACHINES = 12
+SHARING_MACHINES = 4  # more, which leave most of their answers to the shared columns
 RUNS = 6
 REPLIES = ["y", "y", "n", "n", "0", "1", "2", "2", " Y ", "é", ""]
 GOOD = ("y", "n", "0", "1", "2")
@@ -270,6 +271,14 @@ def heading_for(column, tree, chance):
     return prompt + mark + rounds if is_its_own and is_in_tree(column, tree) and chance.random() < 0.5 else column
 
 
+def shared_heading(column, tree):
+    """The heading of the shared column that stands for this one, if several questions have its prompt."""
+    name, mark, rounds = column.partition("#")
+    prompt = tree[name].wording
+    is_shared = re.search(r"\w", prompt) and [each.wording for each in tree.values()].count(prompt) > 1
+    return prompt.strip() + mark + rounds if is_shared and is_in_tree(column, tree) else None
+
+
 def write_table(tree, chance):
     """Each question also gets a column for a round that the tree doesn't show. Returns the warnings about those too."""
     columns = {name + "#1" * shown.numbers + "#2" for name, shown in tree.items()}
@@ -278,9 +287,18 @@ def write_table(tree, chance):
             columns.add(re.sub(r"(#1)+$", "", "#".join([name, *rounds])))
     table = {f"m{at}": {column: chance.choice(REPLIES) for column in sorted(columns) if chance.random() < 0.99}
              for at in range(MACHINES)}
+    headings = {column: heading_for(column, tree, chance) for column in sorted(columns)}
+    shared = {column: heading for column in sorted(columns) if (heading := shared_heading(column, tree))}
+    for at in range(MACHINES, MACHINES + SHARING_MACHINES):
+        table[f"m{at}"] = {column: chance.choice(REPLIES) for column in sorted(columns) if column not in shared or chance.random() < 0.4}
+    for heading in sorted(set(shared.values())):
+        headings[heading] = heading
+        for answers in table.values():
+            if chance.random() < 0.9:
+                answers[heading] = chance.choice(REPLIES)
     with open("answers.csv", "w", newline="", encoding="utf-8") as file:
-        writer = csv.DictWriter(file, ["machine", *sorted(columns)])
-        writer.writerow({"machine": "machine"} | {column: heading_for(column, tree, chance) for column in sorted(columns)})
+        writer = csv.DictWriter(file, ["machine", *headings])
+        writer.writerow({"machine": "machine"} | headings)
         for machine, answers in table.items():
             writer.writerow({"machine": machine} | {column: reply or "<enter>" for column, reply in answers.items()})
     return table, "".join(f"prompt-planner: warning: the column {column} isn't a question of the script's\n"
@@ -294,13 +312,18 @@ def check_machine(code, has_probes, tree, positions, answers, route):
     steps = [re.fullmatch(r'  (\S+) \((".*"), line \d+\): (".*")', step).groups() for step in steps]
     columns, prompts, replies = [step[0] for step in steps], *([json.loads(step[at]) for step in steps] for at in (1, 2))
 
-    assert len(set(columns)) == len(columns), "a column is used twice"
-    assert replies == [answers[column] for column in columns], "a reply isn't the table's"
+    def cell_for(column):
+        return column if column in answers else shared_heading(column, tree)
+
+    cells = [cell_for(column) for column in columns]
+    assert len(set(columns)) == len(set(cells)) == len(columns), "a column is used twice"
+    assert replies == [answers.get(cell) for cell in cells], "a reply isn't the table's"
     assert all(re.split("[_#]", column)[0] + ": " == prompt
                for column, prompt in zip(columns, prompts) if re.fullmatch(r"[qrg]\d+: ", prompt) and not column.startswith("line_"))
     missing = re.findall(r"no answer for (\S+)", summary)
     assert all(is_in_tree(column, tree) for column in columns + missing), "the tree doesn't show a column"
     assert not any(column in answers for column in missing), "an answer isn't missing"
+    assert all(cell not in answers or cell in cells for cell in map(cell_for, missing)), "a shared answer isn't missing"
     files = {path.suffix: path.read_text(encoding="utf-8") for path in Path("out").glob(machine + ".*")}
     suffixes = {"ready": [".replies"], "stopped": [".partial"]}.get(status, [])
     assert files == {suffix: "".join(reply + "\n" for reply in replies) for suffix in suffixes}, files
@@ -337,7 +360,7 @@ def check_machine(code, has_probes, tree, positions, answers, route):
         elif status == "rejected":
             # Answers that fail are rejected even if a probe might have ended the script just before.
             assert run.ending == "fails" or has_probes and run.ending == "exits", run
-    return status
+    return [status, "shared"] if cells != columns else [status]
 
 
 def check_script(seed):
@@ -351,7 +374,7 @@ def check_script(seed):
         planner("plan", "script.py", "answers.csv", "out", warnings=warnings)
         routes = re.split(r"\n(?=m)", Path("out/routes.txt").read_text(encoding="utf-8"))
         for answers, route in zip(table.values(), routes, strict=True):
-            yield check_machine(compile(script, "script.py", "exec"), generator.has_probes, tree, positions, answers, route)
+            yield from check_machine(compile(script, "script.py", "exec"), generator.has_probes, tree, positions, answers, route)
     except AssertionError:
         print(f"seed {seed}\n{script}\n{route}")
         raise
@@ -360,4 +383,4 @@ def check_script(seed):
 first, count = map(int, sys.argv[1:] or [0, 30])
 statuses = collections.Counter(status for seed in range(first, first + count) for status in check_script(seed))
 print(dict(statuses))
-assert all(statuses[status] > count / 10 for status in ["ready", "stopped", "missing", "rejected"]), "too few of some kind"
+assert all(statuses[status] > count / 10 for status in ["ready", "stopped", "missing", "rejected", "shared"]), "too few of some kind"
