@@ -39,8 +39,8 @@ table or a fact is wrong, or a file can't be read or written.
 
 ## The table
 - The first column names the machine. It's an answer too, if its heading is a question's name.
-- A heading is a question's name or its prompt, such as `size_2` or `Size (inches):`. If several questions
-  share a prompt, or it has a part that varies, use the name.
+- A heading is a question's name or its prompt, such as `size_2` or `Size (inches):`. If the prompt has a
+  part that varies, use the name.
 - A blank cell is a missing answer, which only matters if the machine's route reaches that question.
   For an empty reply, write `<enter>`.
 - A question that the tree shows as `size#N` can come up many times. Its columns are `size`, `size#2` and
@@ -48,6 +48,33 @@ table or a fact is wrong, or a file can't be read or written.
 - If a loop's possible items are all written in the script, and replies only decide which of them come or in
   what order, each has its own columns, such as `is_the_fan_ok`. The columns go by round if an item is typed
   in, if the list changes during its own loop, or if the loop is over positions, as in `range(len(parts))`.
+
+## Shared columns
+This script's tree has `notes`, `notes_2` and `notes_3`, one on each branch.
+
+    if input("Boots? ") == "n":
+        input("Notes: ")
+    elif input("Make: ") == "Dell":
+        input("Service tag: ")
+        input("Notes: ")
+    else:
+        input("Notes: ")
+
+A column that's headed with their prompt answers it on whichever branch a machine takes.
+
+    machine,boots,make,service_tag,Notes:
+    A,n,,,dead
+    B,y,Dell,7XK,<enter>
+    C,y,HP,,scuffed
+
+- The heading may differ from the prompt in case, punctuation and hints, but the questions' prompts have to be the
+  very same. A heading that's exactly a question's name, like `notes`, only answers that question.
+- The questions' own columns can stand beside it. A filled cell there wins, even `<enter>`. If both cells are blank,
+  the answer is missing. Messages and routes.txt give the question's own name, such as `notes_2`.
+- `Size:#2` is for the second round, in those of its questions that can have one. Two shared columns for the same
+  prompt and round are refused.
+- **A shared cell gives one reply at most.** If a route has two of its questions, it answers the first whose own cell
+  is blank. The other is missing unless its own cell is filled.
 
 ## Facts
 LT0005 stopped because the source can't tell whether nwipe is installed. If you know, state it.
@@ -124,15 +151,17 @@ The tool can only go by the source, so look at the tree before you trust a batch
 
 ## What's proved, and what's tested
 Proved, for every input:
-- A heading that's a question's name never goes to another question. Nor does one that's a question's
-  prompt, unless it's also a name. Either goes to its own question or is refused. Listing the questions'
-  prompts, headings that only resemble one or have a round's number, and when to refuse are only tested.
+- A heading that's a question's name goes to that question alone, or is refused. One that's a question's prompt,
+  and not also a name, goes to that question, is that prompt's shared column, or is refused. A column is only
+  shared if its heading could mean several questions, which all have that prompt. Listing the questions' prompts,
+  what a heading could mean if it only resembles one or has a round's number, and when to refuse are only tested.
 - No two of a script's questions get the same name.
 - A machine's answers are its row's cells, each under its own column and unchanged, apart from `<enter>`.
   A blank cell is no answer, and no other cell under a question is dropped. Splitting the file into rows
-  and cells, and refusing two columns for one question, are only tested.
-- Each reply in a plan is that machine's answer in the column asked for, and has no line break. No column is
-  used twice, which is checked on every call. Which column to ask for is only tested.
+  and cells, and refusing two columns for one question or one shared prompt, are only tested.
+- Each reply in a plan is that machine's answer in the question's own column, or in its shared one if there's no
+  answer in its own, and has no line break. No column is used twice, even a shared one, which is checked on every
+  call. Which two columns to ask for is only tested.
 - A machine's facts are its own, and otherwise the batch's, and no others. Reading its own from its row, and
   that its plan uses only those, are only tested.
 - A plan is saved under its own machine's name, and the file's lines are exactly its replies, in order.
@@ -148,10 +177,11 @@ failing disk.
 
 test/against_python.py generates scripts, plans them, and compares each plan with real runs under Python. The
 scripts have sixteen shapes of loop that asks again, and prompts that vary, share a name or come from a list
-that replies change. It checks that each column answers the question that the tree gives it, and that no plan
-goes past a reply that the script refused. Telling a loop that asks again from one that gathers replies is
-still a rule of thumb, whose limits are above. For more generated scripts, run slow/against_python.sh in an
-empty folder, with PROGRAM set to the built tool. The other scripts make the same comparison for one thing each.
+that replies change. It checks that each column answers the question that the tree gives it, that a shared
+column only fills in for a blank cell, and that no plan goes past a reply that the script refused. Telling a
+loop that asks again from one that gathers replies is still a rule of thumb, whose limits are above. For more
+generated scripts, run slow/against_python.sh in an empty folder, with PROGRAM set to the built tool. The other
+scripts make the same comparison for one thing each.
 
 | In test/ | What it compares with real runs |
 |-|-|

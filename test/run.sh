@@ -58,6 +58,19 @@ code=0
 test "$code" = 2
 test ! -e stated
 
+# One shared column may stand for a thousand questions, in a large batch.
+python3 - > steps.py <<'PYTHON'
+print("def step0(): input('Notes: ')")
+for n in range(1, 11):
+    print(f"def step{n}():\n    if input('Step {n}: ') == 'y': step{n - 1}()\n    else: step{n - 1}()")
+print("step10()")
+PYTHON
+{ echo "machine,$(seq -s , -f 'Step %g:' 10),Notes:,notes_1024"; seq -f 'LT%g,y,n,y,n,y,n,y,n,y,n,shared,own' 1999; } > steps.csv
+echo LT2000,n,n,n,n,n,n,n,n,n,n,shared,own >> steps.csv
+timeout 60 "$PROGRAM" plan steps.py steps.csv steps > report
+printf '%s\n' n y n y n y n y n y shared | cmp - steps/LT1999.replies
+printf '%s\n' n n n n n n n n n n own | cmp - steps/LT2000.replies
+
 # A script may have a long price list, and go through it for each machine.
 python3 -c 'print("PRICES =", {f"model {n}": (n, "laptop") for n in range(500)})' > prices.py
 cat >> prices.py <<'PYTHON'
