@@ -150,30 +150,36 @@ The tool can only go by the source, so look at the tree before you trust a batch
   an item that only prints is rejected, and so is one that sets a flag which only decides what the menu prints.
 
 ## What's proved, and what's tested
-Proved, for every input:
-- A heading that's a question's name goes to that question alone, or is refused. One that's a question's prompt,
-  and not also a name, goes to that question, is that prompt's shared column, or is refused. A column is only
-  shared if its heading could mean several questions, which all have that prompt. Listing the questions' prompts,
-  what a heading could mean if it only resembles one or has a round's number, and when to refuse are only tested.
-- No two of a script's questions get the same name.
-- A machine's answers are its row's cells, each under its own column and unchanged, apart from `<enter>`.
-  A blank cell is no answer, and no other cell under a question is dropped. Splitting the file into rows
-  and cells, and refusing two columns for one question or one shared prompt, are only tested.
-- Each reply in a plan is that machine's answer in the question's own column, or in its shared one if there's no
-  answer in its own, and has no line break. No column is used twice, even a shared one, which is checked on every
-  call. Which two columns to ask for is only tested.
-- A machine's facts are its own, and otherwise the batch's, and no others. Reading its own from its row, and
-  that its plan uses only those, are only tested.
-- A plan is saved under its own machine's name, and the file's lines are exactly its replies, in order.
-- When a plan is saved, nothing is written if it has a missing or rejected answer, and it gets a reply
-  file only if it's complete. Deciding which of those it is is only tested.
+The proofs are about how an answer gets from its cell to a reply file. **That the file has the replies which the
+script would ask for, in its order, is only tested.** REVIEWS.md has scripts for which it doesn't.
 
-Only tested: reading the script, finding the route, deciding that a reply is rejected or a question
-unknowable, the tree, that the plans agree with it, and that neither input is overwritten. So the rules that
-an answer on which the script fails gets no file, and that an item's column only answers for that item, are
-tested and not proved. So are the rules that a fact overrides nothing, and that true facts give the right
-replies. Removing an earlier run's files is tested with crashes, power cuts and a
-failing disk.
+Proved, for every input:
+- A heading that's a question's name answers that question alone, or is refused.
+- Any other heading that's exactly a question's prompt answers that question, is that prompt's shared column, or
+  is refused.
+- A column is only shared among questions that have the same prompt. Parts that vary count as the same.
+- No two of the questions that it finds get the same name.
+- A machine's answers are its row's cells, each under its own column and unchanged, apart from `<enter>`.
+  A blank cell is no answer, and no filled cell under a question is dropped.
+- Each reply is the machine's answer from the question's own column, or from the shared one if its own is blank.
+  It has no line break.
+- No cell gives two replies. That's checked at each question, as the plan is made.
+- A machine's own fact wins over the batch's, and it has no facts but those.
+- A plan's file is named after its machine, and its lines are exactly the plan's replies, in the plan's order.
+- A plan with a missing or rejected answer gets no file, and only a complete plan gets a reply file.
+
+Only tested:
+- **Following the script:** finding its questions and their prompts, drawing the tree, finding a machine's route
+  and the columns for each question on it, and deciding whether a plan is complete, rejected or stopped. So it
+  isn't proved that an answer on which the script fails gets no file, or that an item's column only answers for
+  that item.
+- **Reading the table:** splitting it into rows and cells, taking each machine's name and facts from its row, and
+  matching a heading that has a round's number or only resembles a prompt. So is when to refuse a table, as for two
+  machines with one name, or two columns for one question or shared prompt.
+- **Using facts:** that a plan uses only its own machine's, that they override nothing, and that true ones give the
+  right replies.
+- **The folder:** that neither input is overwritten, and that an earlier run's files are removed. The removal is
+  tested with crashes, power cuts and a failing disk.
 
 test/against_python.py generates scripts, plans them, and compares each plan with real runs under Python. The
 scripts have sixteen shapes of loop that asks again, and prompts that vary, share a name or come from a list
