@@ -1,10 +1,7 @@
 # Notes
 
 ## Open questions
-- **Should a shared cell answer twice, if one route asks its prompt twice?** The ticket only speaks of branches, and
-  no column has ever been used twice: one `Size:` would be the size of both drives, and one `Sure?` would agree to
-  both wipes. So it answers the first of those questions whose own cell is blank, and a later one is missing unless
-  its own cell is filled.
+None.
 
 ## Rules that must always hold
 1. A reply file has exactly the replies that the script would ask for, in that order.
