@@ -198,13 +198,23 @@ test "a missing round says which reply led to it" with scenarios {
   })
 }
 
-// Plans a batch in which some machine isn't ready. Just those that are must get a reply file.
-fn expect_report(source: Str, rows: Str, report: Str, options: [Text] = [], stderr: Str = "") {
+// Plans a batch. Just the machines that are ready must get a reply file.
+fn expect_report(
+  source: Str,
+  rows: Str,
+  report: Str,
+  options: [Text] = [],
+  stderr: Str = "",
+  silent: Str? = none,
+) {
+  flags: Text = if silent is some(name) { "--silent {name} " } else { "" }
+  all_ready = report.lines().all(line => not line.contains(":") or line.contains(": ready"))
   with_tool(() => {
     write_file("s.py", source)
     write_file("a.csv", rows)
-    expect plan_with(options) == CommandResult { exit_code: 1, stdout: "{report}\n", stderr }
-    expect read_file("out/questions.txt") == run_command("tree s.py").stdout
+    expect plan_with(options, flags)
+      == CommandResult { exit_code: if all_ready { 0 } else { 1 }, stdout: "{report}\n", stderr }
+    expect read_file("out/questions.txt") == run_command("tree {flags}s.py").stdout
     for line in report.lines() {
       (machine, some(status)) = line.cut(':') else continue
       expect (read_file("out/{machine}.replies") is not none) == status.starts_with(" ready")
@@ -465,8 +475,8 @@ test "a round that fills in a dict and drops it is rejected" with scenarios {
 }
 
 // Runs `plan s.py a.csv out`, with an option for each of the facts.
-fn plan_with(options: [Text]) -> CommandResult {
-  run_command("plan {options.map(option => "--fact \"{option}\" ").join("")}s.py a.csv out")
+fn plan_with(options: [Text], flags: Str = "") -> CommandResult {
+  run_command("plan {flags}{options.map(option => "--fact \"{option}\" ").join("")}s.py a.csv out")
 }
 
 test "a mistake in a fact is refused, and leaves the folder as it was" with scenarios {
@@ -879,4 +889,64 @@ test "a shared cell only answers once, if a route asks its prompt twice" with sc
     2 of 3 machines ready
     """
   expect_report("for drive in range(2): input('Size: ')", rows, report)
+}
+
+test "a complaint that a library wraps and translates is still one" with scenarios {
+  source = """
+    import textwrap
+    from gettext import gettext as _
+    drives = []
+    while True:
+        size = input("Size: ")
+        if not size.isdigit():
+            print(textwrap.fill(_("Size must be a number")))
+            continue
+        drives.append(size)
+        if input("Another? ") != "y":
+            break
+    print(drives)
+    """
+  rows = """
+    machine,size,another,size#2,another#2
+    A,500,y,250,n
+    B,5OO,y,250,n
+    C,500,y,25O,n
+    """
+  report = """
+    A: ready: 4 replies
+    B: rejected: after "5OO" for size, the script asks again on line 5
+    C: rejected: after "25O" for size#2, the script asks again on line 5
+    1 of 3 machines ready
+    """
+  expect_report(source, rows, report)
+}
+
+test "a complaint that a silent module colours is still one" with scenarios {
+  source = """
+    from termcolor import colored
+    drives = []
+    while True:
+        size = input("Size: ")
+        if not size.isdigit():
+            complaint = colored(f"\{size} isn't a number", "red")
+            print(complaint)
+            continue
+        drives.append(size)
+        if input("Another? ") != "y":
+            break
+    print(drives)
+    """
+  rows = """
+    machine,size,another,size#2,another#2
+    A,500,y,250,n
+    B,5OO,y,250,n
+    C,500,y,25O,n
+    """
+  report = """
+    A: ready: 4 replies
+    B: rejected: after "5OO" for size, the script asks again on line 4
+    C: rejected: after "25O" for size#2, the script asks again on line 4
+    1 of 3 machines ready
+    """
+  expect_report(source, rows, report, silent: "termcolor")
 }
