@@ -519,3 +519,96 @@ test "a dict or list that a round fills in is kept, unless it's dropped" {
   expect planned(script, "part=lid part#2=fan part#3=end next=fan next#2=end") == "lid fan end."
   expect not tree_of(script).contains("accept") and not tree_of(script).contains("ask again")
 }
+
+const dressing = """
+  import datetime, difflib, functools, gettext, os, pathlib, shutil, string, sys, termcolor, textwrap
+  from gettext import gettext as _
+  wrapper, translate = textwrap.TextWrapper(), gettext.NullTranslations().gettext
+  red = functools.partial(termcolor.colored, color='red')
+  def bold(text): return termcolor.colored(text, attrs=['bold'])
+  def warn(text): print('!', text)
+  class Screen:
+    def show(self, text): print(text)
+
+  """
+
+// Ways for a library to make something of the text `m`, and for that to be printed.
+const dressed_prints: List<Text> = [
+  "print(textwrap.fill(m))",
+  "print(termcolor.colored(_(m), 'red').center(40), file=sys.stderr)",
+  "sys.stdout.write(f'\{wrapper.fill(m)}!')",
+  "print(translate('No: %s') % translate(m), red(m).upper())",
+  "print(string.Template('$m').substitute(m=m), datetime.datetime.now().strftime('%H'))",
+  "print(m.center(shutil.get_terminal_size().columns), pathlib.Path(m).name, os.path.basename(m))",
+  "text = _(m)\n  text += '!'\n  print(text)",
+  "text = _(m)\n  print(text)\n  text = m\n  text.isdigit()",
+  "text = red(m) if os.name == 'posix' else m\n  print(text)",
+  "print(bold(m))",
+  "warn(text=_(m))",
+  "Screen().show(_(m))",
+  "print(*[bold(line) for line in [m]], ', '.join(textwrap.wrap(m)))",
+  "for line in textwrap.wrap(m): print(line)",
+  "near = difflib.get_close_matches(m, ['Bad'])\n  if near: print(f'\{near[0]}?')",
+  "try: raise ValueError(_(m))\n  except ValueError as e: print(e)",
+]
+
+// In each, an x is refused and a 1 is accepted. say() prints titles as well as complaints.
+const complaining_loops: List<Text> = [
+  "while not input('Size').isdigit(): say('Bad')",
+  "for n in range(3):\n  if input('Size').isdigit(): break\n  say('Bad')\nelse: exit(1)",
+  "def ask():\n  if input('Size').isdigit(): return\n  say('Bad')\n  ask()\nask()",
+  "ds = []\nwhile len(ds) < 2:\n  say('Drive')\n  s = input('Size')\n  if s.isdigit(): ds.append(s)\n  else: say('Bad')",
+  "ds = []\nwhile len(ds) < 2:\n  s, k = input('Size'), input('Kind')\n  if s.isdigit(): ds.append(s)\n  else: say('Bad')",
+  "ds = []\nwhile len(ds) < 2:\n  say('Drive')\n  s = input('Size')\n  if s == 'x': say('Bad')\n  elif s != '1': ds.append(s)",
+]
+
+test "a plan is the same however a library dresses up what's printed" {
+  code = complaining_loops[each(0..complaining_loops.size)]
+  dressed = "{dressing}def say(m):\n  {dressed_prints[each(0..dressed_prints.size)]}\n{code}"
+  for size in ["x", "1"] {
+    answers = "size={size} kind=k size#2=2 kind#2=k size#3=3 kind#3=k"
+    plain = planned("def say(m): print(m)\n{code}", answers)
+    expect plain.ends_with("asked again") == (size == "x")
+    expect planned(dressed, answers) == plain
+  }
+}
+
+test "a prompt is printed too, and one that a library makes may still change" {
+  start = dressing + "n = 0\nwhile n < 2:\n  if input('Size' + "
+  rest = ") == '1': break\n  print('Noted')\n  n += 1"
+  expect planned("{start}bold(':'){rest}", "size=x size#2=1") == "x, asked again"
+  expect planned("{start}bold(f'\{n}:'){rest}", "size=x size#2=1") == "x 1."
+}
+
+test "a round that does more than print is work, even if it prints what came of that" {
+  work = each(
+    "print(subprocess.check_output(['wipe', p]))",
+    "print(os.popen(p).read())",
+    "print(textwrap.fill(open(p).read()))",
+    "print(shutil.copy(p, 'done'))",
+    "print(pathlib.Path(p).unlink())",
+    "print(file.truncate())",
+    "print(termcolor.safe_load(file))",
+    "print(log.info(p))",
+    "print(todo.popleft())",
+    "print(next(numbers))",
+    "print(wipe(p))",
+    "print(cached(p))",
+    "print(_(p)); parts.append(p)",
+    "termcolor.wipe(p); print('Done')",
+    "done = termcolor.wipe(p)",
+    "if termcolor.wipe(p): print('Done')",
+    "bold(p); print(bold(p))",
+    "text = _(p); print(text); termcolor.wipe(text)",
+  )
+
+  start = """
+    import collections, itertools, logging, subprocess
+    file, log, todo, numbers = open('f'), logging.getLogger(), collections.deque(), itertools.count()
+    wipe, parts = functools.partial(subprocess.getoutput), []
+    @functools.cache
+    def cached(p): return subprocess.getoutput(p)
+    while (p := input('Part')) != 'end':
+    """
+  expect planned("{dressing}{start}\n  {work}", "part=lid part#2=end") == "lid end."
+}
