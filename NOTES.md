@@ -36,6 +36,9 @@ None.
   reply, printed, cleared the screen or counted the try. Calls of `logging`'s own functions, `time.sleep`
   and `platform.system` don't count as doing more. In a loop that also gathers replies, it has to have
   printed something that didn't lead up to the question too.
+- A library's result is only printed if all that it goes into, through variables, lists and the script's functions, is
+  a `print`, a prompt or an error's message. It may be tested or looped over on the way. Two such lines or prompts are
+  the same if they were made from the same texts and numbers.
 - A `for` over a fixed `range` counts tries if a reply can end it, and it has an `else` or prints something
   other than a title or a parting word. So does a `while`'s counter, unless its test compares it with a reply.
 - A function that only calls itself with another fixed prompt, or a loop that only replaces the reply that it

@@ -134,6 +134,11 @@ The tool can only go by the source, so look at the tree before you trust a batch
 - **A loop that logs a bad reply to a file or a logger, or changes its prompt, is taken to gather replies.** So is
   one that reads its count of tries afterwards. The tree shows `#N` or `_2`, and a bad `size` goes on to `size#2`.
   If that's filled in for the next drive, the first drive is lost.
+- **A library call whose result is only printed is part of the printing,** also if its module is declared silent. So a
+  complaint or a prompt may be wrapped, translated or coloured. A call that runs a program, uses a file, logs or keeps
+  something is still work, but the tool only knows those by their names, such as `subprocess.run` or `save`. So a round
+  that only has `print(wiper.wipe(drive))` is taken to ask again. A library that does the printing itself, as `cprint`
+  does, counts as work, like a logger.
 - **A fixed range that looks like tries counts tries.** A `for` over `range(2)` that a reply can end, and that prints
   "ok" for each good drive or has an `else`, has its good answers rejected. The tree shows "until a reply is
   accepted".

@@ -28,11 +28,71 @@ pub fn role(name: Str) -> Role {
   if name == "input" { return :asks }
   if printers.has(name) { return :prints }
   if harmless.has(name) { return :harmless }
-  is_unfollowable = unfollowable.any(outer => {
+  if is_within(name, unfollowable) { :unfollowable } else { :other }
+}
+
+fn is_within(name: Str, outers: [Text]) -> Bool {
+  outers.any(outer => {
     name.strip_prefix(outer) is some(rest) and (rest.is_empty() or rest.starts_with("."))
   })
+}
 
-  if is_unfollowable { :unfollowable } else { :other }
+// How far a call that isn't followed may reach.
+pub type Reach =
+  | arguments  // It only makes something of what it's given, for all that's known.
+  | path       // The same, but its result's methods use a file.
+  | outside    // It runs a program, uses a file or a connection, logs or keeps something.
+  | script     // It may run the script's own code.
+
+// Each covers whatever is inside it, apart from what's `inside` after all.
+const outside: List<Text> = [
+  "asyncio", "atexit", "bz2.BZ2File", "concurrent", "csv", "ctypes", "dbm", "delattr", "fcntl",
+  "filecmp", "ftplib", "glob", "grp", "gzip.GzipFile", "http.client", "imaplib", "io.FileIO",
+  "linecache", "logging", "lzma.LZMAFile", "mailbox", "mmap", "multiprocessing", "next",
+  "operator.delitem", "operator.setitem", "os", "pathlib", "pwd", "setattr", "shelve", "shutil",
+  "smtplib", "socket", "sqlite3", "subprocess", "syslog", "tarfile", "tempfile", "termios",
+  "threading", "urllib.request", "warnings", "webbrowser", "winreg", "xml.dom.minidom.parse",
+  "xml.etree.ElementTree.parse", "xmlrpc", "zipfile",
+]
+
+const inside: List<Text> = [
+  "os.cpu_count", "os.environ.get", "os.get_terminal_size", "os.getcwd", "os.getenv", "os.getlogin",
+  "os.path.abspath", "os.path.basename", "os.path.dirname", "os.path.expanduser", "os.path.join",
+  "os.path.normpath", "os.path.relpath", "os.path.split", "os.path.splitext", "os.strerror",
+  "shutil.get_terminal_size", "socket.gethostname",
+]
+
+// Whether a function or a method of any library says by its name that it reaches outside.
+fn sounds_outside(name: Str) -> Bool {
+  name.split('_').any(word => {
+    word is "call" | "connect" | "dump" | "execute" | "file" | "load" | "log" | "open" | "put"
+      | "read" | "readline" | "readlines" | "run" | "save" | "send" | "write"
+  })
+}
+
+pub fn reach(function: Str) -> Reach {
+  if function is "pathlib.Path" | "pathlib.PurePath" { return :path }
+  is_outside = is_within(function, outside) and not inside.has(function)
+    or changes_argument(function)
+    or sounds_outside(function.cut_last('.').1 else function)
+  if is_outside { :outside } else { :arguments }
+}
+
+// `owner` is the reach of the call that made the method's owner. What a file or a program gave may
+// be just a text or a table.
+pub fn method_reach(owner: Reach, name: Str) -> Reach {
+  is_for_data = is_text_method(name)
+    or reads_receiver(name)
+    or changes_receiver(name)
+    or name is "capitalize" | "center" | "decode" | "encode" | "format" | "join" | "ljust"
+      | "lstrip" | "partition" | "rjust" | "rsplit" | "rstrip" | "split" | "splitlines" | "title"
+      | "zfill"
+    or name == "replace" and owner is not :path
+  match owner {
+    :script => :script
+    :outside | :path if not is_for_data => :outside
+    else => if name != "__call__" and sounds_outside(name) { :outside } else { :arguments }
+  }
 }
 
 pub fn runs_program(name: Str) -> Bool {

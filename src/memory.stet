@@ -113,6 +113,7 @@ pub fn Memory.reach(self, roots: [Value]) -> Reachable {
       :unknown(unknown) => {
         found.has_unknown = true
         for name in unknown.checks { found.summary.checks.push_unique(name) }
+        found.summary.add_gist(unknown.gist)
         if unknown.origin is none or unknown.has_reply { found.has_reply = true }
         found.summary.origin = found.summary.origin else unknown.origin
       }

@@ -14,9 +14,13 @@ pub fn sites(steps: [Step], last: Int) -> List<Int> { steps.map(step => step.sit
 pub data Asking {
   place: Place,
   line: Int,
-  wording: Text,   // the prompt, with … for each part that varies
-  heading: Text?,  // a line that's printed before it and looks like a question
+  wording: Text,     // the prompt, with … for each part that varies
+  heading: Text?,    // a line that's printed before it and looks like a question
+  gist: List<Text>,  // as in an Unknown
 }
+
+// Two prompts are taken to be the same if this is.
+pub fn Asking.full_wording(self) -> Text { ([@wording] + @gist).join("\n") }
 
 // A condition that the source alone doesn't settle.
 pub data Doubt {

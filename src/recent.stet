@@ -5,7 +5,7 @@ import ./outline { Place }
 // A question, whatever round of its loops it's in.
 pub data Sighting { sites: List<Int>, wording: Text }
 pub data Holder { scope: Int, name: Text }
-pub data Printed { line: Int, text: Text }
+pub data Printed { line: Int, text: Text, gist: List<Text> }
 
 // A question since which the script has kept nothing, though it may have asked others.
 pub data Earlier {

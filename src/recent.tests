@@ -549,7 +549,7 @@ const dressed_prints: List<Text> = [
   "print(*[bold(line) for line in [m]], ', '.join(textwrap.wrap(m)))",
   "for line in textwrap.wrap(m): print(line)",
   "near = difflib.get_close_matches(m, ['Bad'])\n  if near: print(f'\{near[0]}?')",
-  "try: raise ValueError(_(m))\n  except ValueError as e: print(e)",
+  "try: raise ValueError(_(m))\n  except ValueError as e: print(m, e)",
 ]
 
 // In each, an x is refused and a 1 is accepted. say() prints titles as well as complaints.
@@ -558,7 +558,7 @@ const complaining_loops: List<Text> = [
   "for n in range(3):\n  if input('Size').isdigit(): break\n  say('Bad')\nelse: exit(1)",
   "def ask():\n  if input('Size').isdigit(): return\n  say('Bad')\n  ask()\nask()",
   "ds = []\nwhile len(ds) < 2:\n  say('Drive')\n  s = input('Size')\n  if s.isdigit(): ds.append(s)\n  else: say('Bad')",
-  "ds = []\nwhile len(ds) < 2:\n  s, k = input('Size'), input('Kind')\n  if s.isdigit(): ds.append(s)\n  else: say('Bad')",
+  "ds = []\nwhile len(ds) < 2:\n  s, k = input('Size'), input('Kind')\n  if s.isdigit(): ds.append(s + k)\n  else: say('Bad')",
   "ds = []\nwhile len(ds) < 2:\n  say('Drive')\n  s = input('Size')\n  if s == 'x': say('Bad')\n  elif s != '1': ds.append(s)",
 ]
 

@@ -11,13 +11,14 @@ from typing import NamedTuple
 import classes
 import flow
 import lasting
+import printing
 import refusals
 import retries
 import scopes
 import stated
 from stet import (Access, Action, Application, Argument, Assignment, Attempt, BadScript, Branch, ClassDefinition,
                   Effects, Form, Function, Handler, Iteration, Lasting, Loop, Member, MemberKind, Node, Parameters, Priming,
-                  Purpose, Script, Source, Stated, Unknown, Value, Variable, With)
+                  Purpose, Script, Source, Stated, Unknown, Use, Value, Variable, With)
 
 warnings.simplefilter("ignore")
 sys.setrecursionlimit(5000)  # Each `elif` is a level deeper than the last.
@@ -103,6 +104,7 @@ class Translator(ast.NodeVisitor):
         self.arguments = {}  # the ids of those that a fact states by their values
         self.helpers = flow.Helpers(tree)
         self.refusals = refusals.Refusals(tree)
+        self.uses = printing.Uses(tree, self.helpers)
         self.purposes, self.refinements = retries.purposes(tree), retries.refinements(tree)
         self.primings = retries.primings(tree, self.purposes, self.helpers)
         self.flags, self.held = lasting.find(tree, self.helpers)
@@ -206,9 +208,9 @@ class Translator(ast.NodeVisitor):
         variable = self.new_temporary()
         return self.write(variable, value, node), self.read(variable, node)
 
-    def apply(self, node, action, operands, keywords=(), is_spread=False):
+    def apply(self, node, action, operands, keywords=(), is_spread=False, use=Use.other):
         site = next(self.numbers)
-        return self.add(Node.apply(Application(site, source(node), action, list(operands), list(keywords), is_spread)))
+        return self.add(Node.apply(Application(site, source(node), action, list(operands), list(keywords), is_spread, use)))
 
     def operate(self, node, name, *operands):
         return self.apply(node, Action.operator(name), operands)
@@ -352,7 +354,8 @@ class Translator(ast.NodeVisitor):
         operands = [self.visit(node.func.value if is_method else node.func)]
         operands += [self.items(node, arguments)] if is_spread else map(self.argument, arguments)
         operands += [self.argument(each.value) for each in node.keywords]
-        return self.apply(node, Action.method(node.func.attr) if is_method else Action.call, operands, keywords, is_spread)
+        action = Action.method(node.func.attr) if is_method else Action.call
+        return self.apply(node, action, operands, keywords, is_spread, self.uses.of(node))
 
     # Assignments
 

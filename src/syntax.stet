@@ -31,6 +31,13 @@ pub data Assignment {
   held: Lasting? = none,        // if it's from a reply, and a later round leaves it to be used
 }
 
+// What the script does with a call's result.
+pub type Use =
+  | printed       // It's only printed, or is a prompt.
+  | shapes_print  // The same, but it's also tested or looped over.
+  | returned      // It goes to the function's caller, and at most is printed on the way.
+  | other
+
 pub data Application {
   site: Int,  // tells it from every other place, and is greater for one that a round reaches later
   source: Source,
@@ -38,6 +45,7 @@ pub data Application {
   operands: List<NodeId>,
   keywords: List<Text>,  // as in an Operation, with "**" for a dict of them
   is_spread: Bool,       // whether the second operand is a tuple of all the positional arguments
+  result_use: Use = :other,
 }
 
 pub data Branch {

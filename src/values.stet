@@ -14,6 +14,10 @@ pub data Unknown {
   // What's known of a text, such as "Is … wiped?".
   wording: Text? = none,
 
+  // The texts and numbers that a library has made it from, if it's only printed. They tell one
+  // such line or prompt from another.
+  gist: List<Text> = [],
+
   // The functions, classes and instances that it may be, or may hold. They could ask questions.
   callables: List<Value> = [],
 
@@ -33,6 +37,15 @@ pub data Unknown {
   // In a plan with facts, two values with the same id are known to be the same.
   id: Int? = none,
   may_be: List<Value> = [],  // what a change to it may be a change to, since ways have met
+}
+
+// This keeps a report that a loop adds to from growing without end.
+const max_gist_size = 50
+
+pub fn Unknown.add_gist(edit self, parts: [Text]) {
+  for part in parts {
+    if @gist.size < max_gist_size { @gist.push_unique(part) }
+  }
 }
 
 pub data Closure {

@@ -5,7 +5,7 @@
 import ./answers { Machine }
 import ./changes { Change, Changes, Mark, Root, Spot }
 import ./complaints { Verdicts }
-import ./library
+import ./library { Reach }
 import ./memory { Memory, Pass, Scope, module_scope }
 import ./outline { Asking, Call, Doubt, Entry, Fork, ItemList, LoopKind, Place, Recursion, Step }
 import ./questions { Questions }
@@ -16,7 +16,7 @@ import ./shortcuts
 import ./stocks { Stock }
 import ./syntax {
   Access, Application, Assignment, Attempt, Branch, ClassDefinition, Form, Handler, Loop,
-  MemberKind, NodeId, Outcome, Parameters, Priming, Script, Stated, Variable, With,
+  MemberKind, NodeId, Outcome, Parameters, Priming, Script, Stated, Use, Variable, With,
 }
 import ./values {
   Action, Closure, Instance, Object, Operation, Python, Raised, Source, Unknown, Value,
@@ -31,6 +31,7 @@ part walk_facts
 part walk_functions
 part walk_items
 part walk_iterators
+part walk_library
 part walk_loops
 part walk_managers
 part walk_operations
@@ -118,6 +119,7 @@ type Walker {
   classes: Map<Int, Class> = Map(),
   checked: Set<Source> = Set(),  // what's outside the script, and decides a check of a reply
   with_reply: Set<Source> = Set(),  // what's outside the script, and has been tested with a reply
+  reaches: Map<Source, Reach> = Map(),  // of the calls that are the origins of unknown values
   has_worked: Source? = none,  // the latest stated expression, if its fact was used
   unmapped_error: Source? = none,  // a stated one that the map assumes away
   arguments: Map<(Int, Int), Text> = Map(),  // as Python shows them, by depth of calls and id

@@ -173,7 +173,7 @@ fn Walker.try_function(edit self, operation: Operation, source: Source) {
   if enum_of(function) is not none or not @checks_in([function]).has("__call__") { return }
 
   (before, mark, mishaps) = (copy @world, @exits.size, replace(edit @mishaps, none))
-  at = Application { site: 0, source, action: :call, operands: [], keywords: [], is_spread: false }
+  at = implied_call(source)
   leg = @leg(walker => {
     walker.release([function], source)  // This stops the plan if the function may ask.
     walker.world = before

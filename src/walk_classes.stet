@@ -61,7 +61,10 @@ fn Walker.define_class(edit self, class: ClassDefinition) -> Value {
 }
 
 fn Walker.define_unseen(edit self, definition: Closure, class: ClassDefinition) -> Value {
-  if class.runs_code { _ = @call_unseen([:closure(definition)], class.source) }
+  if class.runs_code {
+    _ = @call_hidden(:nothing, [:closure(definition)], class.source)
+  }
+
   :closure(definition)
 }
 

@@ -11,8 +11,9 @@ type Frame {
   scope: Int,
   steps: List<Step>,
   questions_met: Int,  // before the call
-  may_retry: Bool,  // false once the map has seen that a call of itself does more than ask again
-  opening: List<Int>? = none,  // the sites of its first question
+  may_retry: Bool,     // false once the map has seen that a call of itself does more than ask again
+  result_use: Use,
+  opening: List<Int>? = none,        // the sites of its first question
   recursions: List<InnerCall> = [],  // the calls of itself that the map has met
 }
 
@@ -108,10 +109,11 @@ fn Walker.call_closure(
   }
 
   mark = @exits.size
+  use = @use_of(at)
   leg = if @planning is none {
-    @map_call(closure, steps, arguments)
+    @map_call(closure, steps, arguments, use)
   } else {
-    @enter(closure, steps, arguments).0
+    @enter(closure, steps, arguments, use).0
   }
 
   @entries.push(:call(Call { name: function.name, entries: leg.entries }))
@@ -124,6 +126,7 @@ fn Walker.enter(
   closure: Closure,
   steps: [Step],
   arguments: Map<Text, Value>,
+  result_use: Use,
   may_retry: Bool = true,
 ) -> (Leg, List<InnerCall>) {
   script = @script
@@ -141,6 +144,7 @@ fn Walker.enter(
     steps: copy steps,
     questions_met: @questions_met,
     may_retry,
+    result_use,
   })
 
   if function.restarts {
@@ -169,17 +173,18 @@ fn Walker.map_call(
   closure: Closure,
   steps: [Step],
   take arguments: Map<Text, Value>,
+  use: Use,
 ) -> Leg {
   mark = @exits.size
   id = @next_id
   var passes = 0, may_retry = true, first_wording: Text? = none
   loop {
     var start = copy @world
-    (leg, inner_calls) = @enter(closure, steps, arguments, may_retry)
+    (leg, inner_calls) = @enter(closure, steps, arguments, use, may_retry)
     passes += 1
     if inner_calls.is_empty() or passes == max_passes { return leg }
 
-    wording = outline.askings(leg.entries).first()?.wording
+    wording = outline.askings(leg.entries).first()?.full_wording()
     if passes == 1 { first_wording = wording }
     earlier = copy start
     earlier_arguments = copy arguments
@@ -202,7 +207,7 @@ fn Walker.map_call(
       retries_hold = inner_calls.all(call => {
         not call.is_retry
           or wording == first_wording
-            and @asks_again(call.world, walker => walker.enter(closure, steps, arguments).0)
+            and @asks_again(call.world, walker => walker.enter(closure, steps, arguments, use).0)
       })
 
       if retries_hold { return leg }
@@ -234,11 +239,14 @@ fn Walker.call_any(
   operation: Operation,
   at: Application,
 ) -> Value {
-  [callable, ..] = callables else return @call_hidden(
-    :unknown(Unknown { origin, checks: @checks_in(operation.operands[..1]) }),
-    operation.operands[1..],
-    at.source,
-  )
+  [callable, ..] = callables else {
+    function = Value.unknown(Unknown { origin, checks: @checks_in(operation.operands[..1]) })
+    arguments = operation.operands[1..]
+    return @call_library(function, "__call__", arguments, at, (walker, is_work) => {
+      walker.call_hidden(function, arguments, at.source, is_work)
+    })
+  }
+
   chosen = Operation {
     action: :call,
     keywords: copy operation.keywords,

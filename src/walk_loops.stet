@@ -14,7 +14,9 @@ const max_passes = 50
 // Whether a `while` can only go round by asking again. `first` is its first round.
 fn Walker.only_retries(edit self, repeat: Loop, first: [Entry], summary: Summary) -> Bool {
   (askings, general) = (outline.askings(first), outline.askings(summary.entries))
-  if askings.is_empty() or askings.first()?.wording != general.first()?.wording { return false }
+  if askings.is_empty() or askings.first()?.full_wording() != general.first()?.full_wording() {
+    return false
+  }
 
   var world = summary.after_round else return false
   if world.refused_at is none and (askings.size > 1 or general.size > 1) {

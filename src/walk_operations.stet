@@ -122,7 +122,7 @@ fn Walker.call_method(edit self, name: Str, operation: Operation, at: Applicatio
         none
       }
 
-      var result = @call_outside(name, arguments, at.source)
+      var result = @call_outside(operation.operands[0], name, arguments, at)
       if unfailing is not none { @mishaps = unfailing }
       if edit result is :unknown(unknown) {
         unknown.has_reply = unknown.has_reply or has_reply
@@ -182,7 +182,7 @@ fn Walker.call(edit self, operation: Operation, at: Application) -> Value {
         @may_fail(any_error, at.source, at.source)
         :unknown(Unknown { origin: at.source })
       }
-      :other => @compute(operation, at.source)
+      :other => @compute(operation, at.source, at)
     }
     :closure(closure) => @call_closure(closure, operation, at)
     :class(class) => @instantiate(class, operation, at)
@@ -247,18 +247,22 @@ fn is_keeping(action: Action) -> Bool {
   }
 }
 
-// Has Python work the operation out, as far as its operands are known.
-fn Walker.compute(edit self, operation: Operation, source: Source) -> Value {
+// A call that Python makes, and the script doesn't spell out.
+fn implied_call(source: Source) -> Application {
+  Application { site: 0, source, action: :call, operands: [], keywords: [], is_spread: false }
+}
+
+// Has Python work the operation out, as far as its operands are known. `written` is the script's
+// own call, if this is one.
+fn Walker.compute(
+  edit self,
+  operation: Operation,
+  source: Source,
+  written: Application? = none,
+) -> Value {
   if operation.operands.any(each => class_of(each) is not none)
       and @special_method(operation) is some(call) {
-    return @call(call, Application {
-      site: 0,
-      source,
-      action: :call,
-      operands: [],
-      keywords: [],
-      is_spread: false,
-    })
+    return @call(call, implied_call(source))
   }
 
   if operation.action is :operator("getitem" | "items" | "mod" | "truth" | "unpack")
@@ -306,7 +310,13 @@ fn Walker.compute(edit self, operation: Operation, source: Source) -> Value {
         @doubt_check(found.has_reply and found.summary.origin is none, source)
       }
 
-      @call_outside(name.cut_last('.').1 else name, operation.operands[1..], source)
+      last_name = name.cut_last('.').1 else name
+      @call_outside(
+        :named(name),
+        last_name,
+        operation.operands[1..],
+        written else implied_call(source),
+      )
     }
   }
 }
@@ -359,6 +369,7 @@ fn Walker.unknown_result(edit self, operation: Operation, source: Source) -> Unk
     :attribute(_) => @may_fail(attribute_errors, source, origin)
   }
 
+  if not found.summary.gist.is_empty() { unknown.add_gist(found.summary.gist + @gist_of(operands)) }
   Unknown { ..unknown, origin, has_reply: found.unknown(origin).has_reply }
 }
 
@@ -375,38 +386,51 @@ fn Walker.made_from(self, arguments: [Value], source: Source) -> Value {
   :unknown(Unknown { origin: source, has_reply: @world.memory.reach(arguments).has_reply })
 }
 
-// A call of something in Python's library, or of a method of what that returned.
-fn Walker.call_outside(edit self, name: Str, arguments: [Value], source: Source) -> Value {
-  if library.is_text_method(name) {
-    @may_fail(any_error, source, source)
-    return @made_from(arguments, source)
-  }
+// A call of `callee` in Python's library, or of its method if it's what that returned.
+fn Walker.call_outside(
+  edit self,
+  callee: Value,
+  name: Str,
+  arguments: [Value],
+  at: Application,
+) -> Value {
+  source = at.source
+  @call_library(callee, name, arguments, at, (walker, is_work) => {
+    if library.is_text_method(name) {
+      walker.may_fail(any_error, source, source)
+      return walker.made_from(arguments, source)
+    }
 
-  if library.only_reads(name) {
-    return @call_unseen(@world.memory.reach(arguments).summary.callables, source)
-  }
+    if library.only_reads(name) {
+      callables = walker.world.memory.reach(arguments).summary.callables
+      return walker.call_hidden(:nothing, callables, source, is_work)
+    }
 
-  var result = @call_unseen(arguments, source)
-  if name == "suppress" and edit result is :unknown(unknown) {
-    unknown.checks.push("except BaseException")
-  }
+    var result = walker.call_hidden(:nothing, arguments, source, is_work)
+    if name == "suppress" and edit result is :unknown(unknown) {
+      unknown.checks.push("except BaseException")
+    }
 
-  if library.makes_parser(name) { :named(library.parser) } else { result }
+    if library.makes_parser(name) { :named(library.parser) } else { result }
+  })
 }
 
-// A call of code that isn't walked through, which may call any function that it's given.
-fn Walker.call_unseen(edit self, values: [Value], source: Source) -> Value {
-  @call_hidden(:nothing, values, source)
-}
-
-// The same, where the function itself may be the script's.
-fn Walker.call_hidden(edit self, function: Value, arguments: [Value], source: Source) -> Value {
+// A call of code that isn't walked through, which may call any function that it's given. `function`
+// is None unless it may be the script's.
+fn Walker.call_hidden(
+  edit self,
+  function: Value,
+  arguments: [Value],
+  source: Source,
+  is_work: Bool = true,
+) -> Value {
   (own, given) = (@checks_in([function]), @checks_in(arguments))
   may_refuse = own.has("__call__")
     or @checks_in(@world.memory.reach(arguments).summary.callables).has("__call__")
   has_reply = @release([function] + arguments, source)
   if may_refuse { @doubt_check(has_reply, source) }
-  @world.recent.note_work()
+  if is_work { @world.recent.note_work() }
+  @reaches[source] = :script
   @may_fail(any_error, source, source)
   checks = Set.of(own.filter(name => name != "__call__") + given).keys()
   :unknown(Unknown { origin: source, checks, has_reply })

@@ -26,7 +26,7 @@ fn Walker.print(edit self, call: Operation, at: Application) {
     return
   }
 
-  printed = Printed { line: at.source.line, text: printed_line(call) }
+  printed = Printed { line: at.source.line, text: printed_line(call), gist: gists(call.operands) }
   about = @world.recent.note_print(printed, outline.sites(@steps, at.site))
   if @planning is not none or @steps.is_empty() { return }
 
@@ -107,9 +107,15 @@ fn Walker.can_reach(self, ids: [Int]) -> Bool {
 }
 
 fn Walker.ask(edit self, prompt: Value, at: Application) -> Value {
-  wording = @wording(prompt, at.source)
-  place = Place { steps: @steps, site: at.site }
-  asking = Asking { place, line: at.source.line, wording, heading: @world.recent.heading }
+  asking = Asking {
+    wording: @wording(prompt, at.source),
+    place: Place { steps: @steps, site: at.site },
+    line: at.source.line,
+    heading: @world.recent.heading,
+    gist: gists([prompt]),
+  }
+
+  wording = asking.full_wording()
   question = Sighting { sites: outline.sites(@steps, at.site), wording }
   if @can_reach(@world.recent.filled) { @world.recent.has_kept = true }
   if @can_reach(@world.recent.earlier.get(question.sites)?.filled else []) {

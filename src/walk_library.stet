@@ -1,0 +1,62 @@
+// A library's call is work for a round of a loop, unless it only helps to print something.
+part of walk
+
+fn Walker.use_of(self, at: Application) -> Use {
+  if at.result_use is :returned { @frames.last()?.result_use else :other } else { at.result_use }
+}
+
+// `callee` is a library's function, or else the owner of the method with this name.
+fn Walker.reach_of(self, callee: Value, name: Str, arguments: [Value]) -> Reach {
+  given = @world.memory.reach(arguments).summary.callables
+  if callee is :closure(_) or given.any(each => each is :closure(_) | :class(_)) { return :script }
+  if given.any(each => each is :named(other) and library.reach(other) is :outside) {
+    return :outside
+  }
+
+  match @world.memory.resolve(callee) {
+    :named(function) => library.reach(function)
+    :unknown(Unknown { origin: some(origin), .. }) =>
+      library.method_reach(@reaches.get(origin) else :arguments, name)
+    else => :script
+  }
+}
+
+// Makes the call by `call`, which is told whether it's work.
+fn Walker.call_library(
+  edit self,
+  callee: Value,
+  name: Str,
+  arguments: [Value],
+  at: Application,
+  call: fn(edit Walker, Bool) -> Value fails Diverted | Refusal,
+) -> Value {
+  (reach, use) = (@reach_of(callee, name, arguments), @use_of(at))
+  is_keeping =
+    callee is not :named(_) and (library.changes_receiver(name) or library.changes_own_kind(name))
+  is_printing = use is not :other and reach is :arguments | :path and not is_keeping
+  gist: List<Text> = if is_printing { gists([callee]) + @gist_of(arguments) } else { [] }
+  var result = call(edit self, not is_printing)
+  @reaches[at.source] = reach
+  if edit result is :unknown(unknown) { unknown.add_gist(gist) }
+
+  // What it leads to may not be printed on every way, as far as a walk can tell.
+  if is_printing and use is :shapes_print {
+    @print(Operation { action: :call, operands: [:named("print"), result] }, at)
+  }
+
+  result
+}
+
+fn gists(values: [Value]) -> List<Text> {
+  values.flat_map(value => if value is :unknown(unknown) { copy unknown.gist } else { [] })
+}
+
+// What tells these values from others, once a library has made a text of them.
+fn Walker.gist_of(self, values: [Value]) -> List<Text> {
+  parts = values + values.flat_map(value => @world.memory.parts(value))
+  gists(parts) + parts.filter_map(part => match part {
+    :text(text) | :integer(text) | :float(text) => copy text
+    :unknown(unknown) => copy unknown.wording else "…"
+    else => none
+  })
+}
