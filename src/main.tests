@@ -950,3 +950,54 @@ test "a complaint that a silent module colours is still one" with scenarios {
     """
   expect_report(source, rows, report, silent: "termcolor")
 }
+
+test "each test that one function makes has its own column" with scenarios {
+  source = """
+    def make_test(part):
+        return lambda: input(f"Is the \{part} ok? ")
+    TESTS = \{"lid": make_test("lid"), "fan": make_test("fan")}
+    TESTS[input("Test: ")]()
+    """
+  rows = """
+    machine,test,is_the_lid_ok,is_the_fan_ok
+    A,fan,y,
+    B,lid,y,
+    C,fan,,n
+    """
+  report = """
+    A: missing: no answer for is_the_fan_ok ("Is the fan ok? ", line 2)
+    B: ready: 2 replies
+    C: ready: 2 replies
+    2 of 3 machines ready
+    """
+  expect_report(source, rows, report)
+}
+
+test "a test that one function makes keeps its column when another is dropped" with scenarios {
+  source = """
+    def make_test(part):
+        def test():
+            return input(f"Is the \{part} ok? ")
+        return test
+    tests = [make_test("lid"), make_test("fan")]
+    if input("Has a lid? ") == "n":
+        tests = tests[1:]
+    for test in tests:
+        test()
+    """
+  rows = """
+    machine,has_a_lid,is_the_lid_ok,is_the_fan_ok
+    A,y,y,n
+    B,n,y,
+    C,n,,y
+    D,y,,y
+    """
+  report = """
+    A: ready: 3 replies
+    B: missing: no answer for is_the_fan_ok ("Is the fan ok? ", line 3)
+    C: ready: 2 replies
+    D: missing: no answer for is_the_lid_ok ("Is the lid ok? ", line 3)
+    2 of 4 machines ready
+    """
+  expect_report(source, rows, report)
+}
