@@ -30,6 +30,8 @@ None.
   from `enumerate` varies, so it's not in a name. An item that a loop can add again has `#N` for each time that it
   comes. A dict's items go by their keys. An item that's partly typed in makes the loop go by round, and so do more
   than 2,000 items, or 20,000 rounds of such loops in all.
+- Functions from one piece of code are told apart by the calls and rounds that made them. If that's not enough, and
+  their prompts differ, the plan stops at any prompt but the one that the column is named after.
 - Questions that would share a name get `_2`, `_3` and so on, in the tree's order. So editing the script
   can renumber them.
 - A reply is rejected if the script comes straight back to the same question, having only tested the

@@ -48,6 +48,8 @@ table or a fact is wrong, or a file can't be read or written.
 - If a loop's possible items are all written in the script, and replies only decide which of them come or in
   what order, each has its own columns, such as `is_the_fan_ok`. The columns go by round if an item is typed
   in, if the list changes during its own loop, or if the loop is over positions, as in `range(len(parts))`.
+- Functions that one piece of code makes, such as `make_test("lid")` and `make_test("fan")`, each have their own
+  columns, as if they were written out.
 
 ## Shared columns
 This script's tree has `notes`, `notes_2` and `notes_3`, one on each branch.
@@ -197,6 +199,7 @@ scripts make the same comparison for one thing each.
 | In test/ | What it compares with real runs |
 |-|-|
 | checks.py | Checks in methods, enums and parsers: an answer that makes the script fail gets no file |
+| closures.py | Functions that one piece of code makes: they have the columns and replies of written-out ones |
 | facts.py | Generated scripts that pass on and change what true facts are about, with other facts for each machine |
 | handlers.py | Errors and their handlers |
 | items.py | Lists that replies shape: a column that's named after an item only answers for that item |

@@ -1,11 +1,20 @@
 // What a walk through the whole script finds, in the script's order.
-import ./values { Source, Value }
+import ./values { Source, Turn, Value }
 
 // A round of a loop, or else a call of a function, whose rounds are the calls that it makes of
 // itself. Rounds count from 1, and 0 stands for any of them.
-pub data Step { site: Int, function: Int?, round: Int }
+pub data Step { site: Int, function: Int?, round: Int, made_at: List<Turn> = [] }
 
-// Where a question is asked. A function's questions have a place for each call of it.
+// A function's calls of itself are left out, since the map has only one.
+pub fn turns(steps: [Step]) -> List<Turn> {
+  steps.map(step => Turn {
+    site: step.site,
+    round: if step.function is none { step.round } else { 0 },
+  })
+}
+
+// Where a question is asked. A function's questions have a place for each call of it, and for
+// each of its closures that the call may be of.
 pub data Place { steps: List<Step>, site: Int }
 
 // The sites that lead to something, whatever round it's in.

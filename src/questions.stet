@@ -2,7 +2,7 @@
 import ./headings { Label, Shared }
 import ./names
 import ./outline { Asking, Entry, Fork, ItemList, Loop, Place, Step, askings }
-import ./values { Source }
+import ./values { Source, Turn }
 
 pub type Questions {
   names: Map<Place, Text> = Map(),
@@ -11,6 +11,8 @@ pub type Questions {
 
   // The loops and calls that can have any number of rounds, and whether those are only retries.
   repeating: Map<List<Step>, Bool> = Map(),
+  repeating_turns: Set<List<Turn>> = Set(),  // the same, as a closure's `made_at` has them
+  disputed: Set<Place> = Set(),  // where the map has met different prompts
   busy_loops: Set<Int> = Set(),  // the sites of those with more than one question in a round
   unfollowable: Set<Source> = Set(),
   reply_tests: Set<Source> = Set(),
@@ -29,9 +31,12 @@ fn prompt_of(asking: Asking) -> Text {
 }
 
 fn Questions.name(edit self, place: Place, asking: Asking) {
-  if @names.has(place) { return }
-
   prompt = prompt_of(asking)
+  if @names.get(place) is some(known) {
+    if @prompts[known] != prompt { @disputed.add(place) }
+    return
+  }
+
   words = names.from_wording(prompt)
   preferred: Text = if words.is_empty() { "line_{asking.line}" } else { words }
   var name = preferred, number = 1
@@ -47,7 +52,22 @@ fn Questions.name(edit self, place: Place, asking: Asking) {
 // The steps to a loop or a call, as `repeating` would have them.
 fn Questions.any_round(self, steps: [Step]) -> List<Step> {
   last = steps.size - 1
-  @locate(Place { steps: copy steps[..last], site: 0 }).0.steps + [Step { ..steps[last], round: 0 }]
+  @locate(Place { steps: copy steps[..last], site: 0 }).0.steps + [@any_round_of(steps[last])]
+}
+
+fn Questions.any_round_of(self, step: Step) -> Step {
+  Step { ..step, round: 0, made_at: @any_time(step.made_at) }
+}
+
+// Where a closure was made, whatever round its loops were in, if they can have any number.
+pub fn Questions.any_time(self, made_at: [Turn]) -> List<Turn> {
+  var fixed = List<Turn>()
+  for turn in made_at {
+    fixed.push(Turn { ..turn, round: 0 })
+    if not @repeating_turns.has(fixed) { fixed[fixed.size - 1] = turn }
+  }
+
+  fixed
 }
 
 // Whether the last of these steps is a loop that gathers any number of replies.
@@ -55,7 +75,9 @@ pub fn Questions.gathers(self, steps: [Step]) -> Bool { @repeating.get(@any_roun
 
 // Notes that the last of these steps can have any number of rounds.
 fn Questions.add_repeating(edit self, steps: [Step], is_retry: Bool) {
-  edit only_retries = @repeating.get_or_insert(@any_round(steps), true)
+  fixed = @any_round(steps)
+  @repeating_turns.add(outline.turns(fixed))
+  edit only_retries = @repeating.get_or_insert(fixed, true)
   only_retries = only_retries and is_retry
 }
 
@@ -65,8 +87,10 @@ fn Questions.add_item_list(edit self, steps: [Step], list: ItemList) {
   if not list.may_repeat { return }
 
   last = steps.size - 1
+  var inner = steps + [steps[last]]
   for number in 1..=list.labels.size {
-    @add_repeating(steps[..last] + [Step { ..steps[last], round: number }, steps[last]], false)
+    inner[last].round = number
+    @add_repeating(inner, false)
   }
 }
 
@@ -132,7 +156,7 @@ pub fn Questions.new(entries: [Entry]) -> Questions {
 fn Questions.locate(self, place: Place) -> (Place, List<Int>) {
   var steps = List<Step>(), rounds = List<Int>()
   for step in place.steps {
-    steps.push(Step { ..step, round: 0 })
+    steps.push(@any_round_of(step))
     if @repeating.has(steps) {
       rounds.push(step.round)
     } else if step.function is none {
@@ -155,7 +179,28 @@ pub fn Questions.columns(self, place: Place) -> (Text, Shared)? {
 // Whether the tree may show this prompt at its place.
 pub fn Questions.has_prompt(self, asking: Asking) -> Bool {
   prompt = @prompts[@names.get(@locate(asking.place).0) else return false]
-  prompt == prompt_of(asking) or prompt.contains("…")
+  fits(prompt, prompt_of(asking))
+}
+
+// Whether a wording, with … for each part that varies, may stand for this prompt.
+fn fits(wording: Str, prompt: Str) -> Bool {
+  parts = wording.split_text("…").list()
+  if parts.size == 1 { return wording == prompt }
+
+  var rest = prompt.strip_prefix(parts[0]) else return false
+  for part in parts[1..parts.size - 1] {
+    if not part.is_empty() { rest = rest.cut_text(part).1 else return false }
+  }
+
+  rest.ends_with(parts[parts.size - 1])
+}
+
+expect fits("Is the … of … ok?", "Is the lid of LT1 ok?") and fits("……", "")
+expect not fits("Is the lid of … ok?", "Is the fan of LT1 ok?") and not fits("a…a", "a")
+
+// Whether the column for this place is for another question, which the map couldn't tell from it.
+pub fn Questions.is_mistaken(self, asking: Asking) -> Bool {
+  @disputed.has(@locate(asking.place).0) and not @has_prompt(asking)
 }
 
 pub fn Questions.is_unfollowable(self, source: Source) -> Bool { @unfollowable.has(source) }

@@ -48,11 +48,17 @@ pub fn Unknown.add_gist(edit self, parts: [Text]) {
   }
 }
 
+// A call, or a round of a loop, on the way to somewhere in the script.
+pub data Turn { site: Int, round: Int }
+
 pub data Closure {
   function: Size,
   scope: Int,
   defaults: List<Value>,
   bound: List<Value> = [],  // a method's `self`
+
+  // This tells it from others of the same function, in the map and in a plan alike.
+  made_at: List<Turn> = [],
 }
 
 pub data Instance {

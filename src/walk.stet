@@ -133,8 +133,10 @@ type Walker {
 
   // For the loops that the map walks item by item.
   item_depth: Int = 0,
+  item_start: Size = 0,  // how many steps lead to the outermost
   item_rounds: Int = 0,
   is_later_pass: Bool = false,
+  item_scopes: Map<List<Step>, Int> = Map(),  // of the calls in them that make closures
 }
 
 // A map lists what a value may be to name a loop's columns. A plan only needs it for command lines.
@@ -230,9 +232,7 @@ fn Walker.run(edit self, id: NodeId) -> Value {
     :cleanup(body, final) => @cleanup(body, final)
     :within(block) => @within(block)
     :raises(node, source) => @raise(node, source)
-    :define(function, defaults) => {
-      :closure(Closure { function, scope: @scope, defaults: @run_all(defaults) })
-    }
+    :define(function, defaults) => @define(function, @run_all(defaults))
     :define_class(class) => @define_class(class)
     :returns(node, source) => {
       value = @run(node)

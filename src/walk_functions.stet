@@ -19,6 +19,12 @@ type Frame {
 
 type InnerCall { world: World, arguments: Map<Text, Value>, is_retry: Bool }
 
+fn Walker.define(self, function: Size, take defaults: List<Value>) -> Value {
+  is_always_same = @scope == module_scope and defaults.is_empty()
+  made_at = outline.turns(if is_always_same { [] } else { @steps })
+  :closure(Closure { function, scope: @scope, defaults, made_at })
+}
+
 // Gives each parameter its value, or returns none if the call doesn't fit.
 fn Walker.match_arguments(
   edit self,
@@ -84,7 +90,8 @@ fn Walker.call_closure(
 
   // A function that calls itself asks the same questions again, as a loop does. The calls in
   // between are a part of the round that it leaves, so the next round makes them afresh.
-  var steps = @steps + [Step { site: at.site, function: closure.function, round: 1 }]
+  var steps = @steps
+    + [Step { site: at.site, function: closure.function, round: 1, made_at: closure.made_at }]
   same = @frames.find_last_where(
     frame => frame.closure == closure and @steps.first_items(frame.steps.size) == frame.steps
   )
@@ -131,7 +138,18 @@ fn Walker.enter(
 ) -> (Leg, List<InnerCall>) {
   script = @script
   function = script.functions[closure.function]
-  scope = @new_id()
+  var scope = @new_id()
+
+  // Each pass over a loop's items has to make the same closures, or it would never settle. But a
+  // round that stands for many makes new ones each time.
+  if function.makes_closures
+      and @item_depth > 0
+      and steps[min(@item_start, steps.size)..].all(step => step.round != 0) {
+    if @is_later_pass { scope = @item_scopes.get(steps) else scope }
+    @item_scopes[steps] = scope
+    _ = @spent_scopes.swap_remove(scope)
+  }
+
   @world.memory.scopes[scope] = Scope { parent: closure.scope }
   for name, value in arguments { @bind(scope, name, value) }
 

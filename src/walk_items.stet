@@ -21,6 +21,7 @@ fn Walker.label(self, item: Value, depth: Int = 0) -> Value? {
     :closure(closure) => :closure(Closure {
       ..closure,
       scope: module_scope,
+      made_at: @questions.any_time(closure.made_at),
       bound: try @labels(closure.bound, depth),
       defaults: try @labels(closure.defaults, depth),
     })
@@ -94,6 +95,7 @@ fn Walker.map_by_item(
   origin = @world.memory.reach([items.iterable]).summary.origin
   was_later_pass = @is_later_pass
   @doubts.push(Doubt { source: repeat.source, origin })
+  if @item_depth == 0 { @item_start = @steps.size }
   @item_depth += 1
 
   // The items may come in any order, so each round has to start from what any other leaves.

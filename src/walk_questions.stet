@@ -163,6 +163,7 @@ fn Walker.answer(edit self, asking: Asking, is_retry: Bool, source: Source) -> T
   if planning.stop is some(stop) { @stop(stop.obstacle) }
   if is_retry or @questions.is_retry(asking.place) { fail Refusal.asked_again(asking.line) }
   (column, shared) = @questions.columns(asking.place) else @stop(:unfollowable(source))
+  if @questions.is_mistaken(asking) { @stop(:unfollowable(source)) }
   if @unmapped_error is some(error_source) and not @questions.has_prompt(asking) {
     @stop(:unfollowable(error_source))
   }

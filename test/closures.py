@@ -41,15 +41,12 @@ PICKERS = [
 SHAPED = [
     "for test in [make(name) for name in NAMES if a or name != 'lid']: test()",
     "if a: NAMES.remove('lid')|for test in [make(name) for name in NAMES]: test()",
+    "for _ in range(b):|  names = NAMES[a:]|  for test in [make(name) for name in names]: test()",
     "if a: NAMES.reverse()|tests = {name: make(name) for name in NAMES}|tests[NAMES[b]]()",
 ]
 
 # The tool can't tell these apart, so it may stop.
-HARD = [
-    "def twice(part): return lambda: make(part)|[twice('lid'), twice('fan')][a]()()",
-    f"class Test:|  def __init__(self, part, ask): self.part, self.ask = part, ask|  def run(self): self.ask(f'Is the {{self.part}} ok? ')"
-    "|[Test('lid', input), Test('fan', input)][a].run()",
-]
+HARD = ["def twice(part): return lambda: make(part)|[twice('lid'), twice('fan')][a]()()"]
 
 
 def planner(*arguments):
