@@ -1001,3 +1001,26 @@ test "a test that one function makes keeps its column when another is dropped" w
     """
   expect_report(source, rows, report)
 }
+
+test "a question in the target of += is asked once" with scenarios {
+  source = """
+    class Bin:
+        count = 0
+    bins = \{"resale": Bin(), "scrap": Bin()}
+    bins[input("Bin: ")].count += 1
+    if bins["scrap"].count:
+        input("Reason: ")
+    input("Notes: ")
+    """
+  rows = """
+    machine,bin,reason,notes
+    A,scrap,dead,ok
+    B,resale,,ok
+    """
+  report = """
+    A: ready: 3 replies
+    B: ready: 2 replies
+    2 of 2 machines ready
+    """
+  expect_report(source, rows, report)
+}

@@ -258,3 +258,9 @@ test "an answer that fails is rejected, though an unknowable check comes before 
   script = "import os\nr = input('a')\nif not os.path.exists(r): exit({each(0, 1)})\nint(r)"
   expect planned(script, "a=x") == "x, fails with ValueError"
 }
+
+test "+= on an attribute takes one item off a list" {
+  script =
+    "class Part: faults = 0\ntodo = [Part(), Part()]\ntodo.pop().faults += 1\nif todo: input('a')"
+  expect planned(script, "a=1") == "1."
+}
