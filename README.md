@@ -205,6 +205,7 @@ scripts make the same comparison for one thing each.
 | items.py | Lists that replies shape: a column that's named after an item only answers for that item |
 | loops.py | Loops over collections that change |
 | managers.py | Context managers, and each way to leave one |
+| order.py | Each kind of statement: the calls in it are made as often as Python makes them, and in that order |
 | shell.py | Shell commands that may take the first reply |
 
 Enforced as it runs: the program can change nothing outside the output folder and can start no other

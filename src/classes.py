@@ -56,7 +56,8 @@ def dataclass_fields(node, definitions):
     for each in node.body if is_dataclass(node) else []:
         if isinstance(each, ast.AnnAssign) and "ClassVar" not in ast.unparse(each.annotation):
             is_field = isinstance(each.value, ast.Call) and last_name(each.value) == "field"
-            fields[each.target.id] = keywords(each.value) if is_field else {"default": each.value} if each.value else {}
+            fields[each.target.id] = options = keywords(each.value) if is_field else {"default": each.value} if each.value else {}
+            options["class"] = node.name
     return fields
 
 
@@ -65,11 +66,15 @@ def members(node, definitions):
     if not is_dataclass(node):
         return node.body
 
-    parameters, lines = ["self"], []
+    parameters, lines, attributes = ["self"], [], {}
     for name, options in dataclass_fields(node, definitions).items():
         default, factory = (options.get(key) and ast.unparse(options[key]) for key in ("default", "default_factory"))
+        is_computed = default and any(isinstance(each, ast.Call) for each in ast.walk(options["default"]))
+        if is_computed:  # That's done once, for the class's attribute.
+            attributes[name] = options["default"]
+            default = name if options["class"] == node.name else f"{options['class']}.{name}"
         if ast.unparse(options.get("init", ast.Constant(True))) == "False":
-            lines += [f"self.{name} = {default or f'({factory})()'}"] if default or factory else []
+            lines += [f"self.{name} = {default or f'({factory})()'}"] if default and not is_computed or factory else []
         else:
             parameters.append(f"{name}={default}" if default or factory else name)
             lines.append(f"self.{name} = ({factory})() if {name} is None else {name}" if factory else f"self.{name} = {name}")
@@ -77,6 +82,11 @@ def members(node, definitions):
     given = ast.parse(f"def __init__({', '.join(parameters)}):\n " + "\n ".join(lines) + "\n__eq__ = NotImplemented").body
     for each in ast.walk(ast.Module(given, [])):
         ast.copy_location(each, node)
-    own = [each for each in node.body if not (isinstance(each, ast.AnnAssign) and each.value and last_name(each.value) == "field")]
+    own = []
+    for each in node.body:
+        if not (isinstance(each, ast.AnnAssign) and each.value and last_name(each.value) == "field"):
+            own.append(each)
+        elif each.target.id in attributes:
+            own.append(ast.Assign([each.target], attributes[each.target.id]))
     names = {each.name for each in own if isinstance(each, ast.FunctionDef)}
     return own + [each for each, name in zip(given, ["__init__", "__eq__"]) if name not in names]

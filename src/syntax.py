@@ -382,6 +382,12 @@ class Translator(ast.NodeVisitor):
         is_kept = self.purposes.get(target, Purpose.keeps) == Purpose.keeps
         return self.operate(target, "setitem" if is_kept else "overwrite", owner, key, value)
 
+    def set_attribute(self, target, owner, value):
+        if target.attr == "stdin":
+            raise Unsupported
+        self.stored_attributes.add(target.attr)
+        return self.apply(target, Action.call, [self.named("setattr"), owner, self.literal(target.attr), value])
+
     def store_item(self, target, value):
         """The value goes by way of a variable that stands for the item, so that a loop can replace a reply in it."""
         holder = Variable(f"${ast.unparse(target)}", 0, False)
@@ -399,10 +405,8 @@ class Translator(ast.NodeVisitor):
 
         save, saved = self.temporary(value, target)  # Python works out the value before the target.
         match target:
-            case ast.Attribute() if target.attr != "stdin":
-                self.stored_attributes.add(target.attr)
-                operands = [self.named("setattr"), self.visit(target.value), self.literal(target.attr), saved]
-                return self.sequence(save, self.apply(target, Action.call, operands))
+            case ast.Attribute():
+                return self.sequence(save, self.set_attribute(target, self.visit(target.value), saved))
             case ast.Tuple(elts) | ast.List(elts):
                 unpack, items = self.temporary(self.operate(target, "unpack", saved, self.literal(len(elts))), target)
                 stores = [self.store(each, self.operate(target, "getitem", items, self.literal(at))) for at, each in enumerate(elts)]
@@ -428,9 +432,13 @@ class Translator(ast.NodeVisitor):
         def combined(current):
             return self.operate(node, "i" + OPERATORS[type(node.op)].rstrip("_"), current, self.visit(node.value))
 
-        if not isinstance(target, ast.Subscript):
+        if isinstance(target, ast.Name):
             return self.store(target, combined(self.visit(target)))
+        forms = self.forms(target)
         save_owner, owner = self.temporary(self.visit(target.value), target)
+        if isinstance(target, ast.Attribute):
+            current = self.with_facts(target, forms, self.apply(target, Action.attribute(target.attr), [owner]))
+            return self.sequence(save_owner, self.set_attribute(target, owner, combined(current)))
         save_key, key = self.temporary(self.visit(target.slice), target)
         value = combined(self.operate(target, "getitem", owner, key))
         return self.sequence(save_owner, save_key, self.set_item(target, owner, key, value))
