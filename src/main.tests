@@ -1024,3 +1024,26 @@ test "a question in the target of += is asked once" with scenarios {
     """
   expect_report(source, rows, report)
 }
+
+test "a regular expression's flags can be combined" with scenarios {
+  source = """
+    import re
+    if re.fullmatch(r"\\d+ gb", input("RAM: "), re.I | re.X):
+        input("Speed: ")
+    if re.match(r"^ssd$", input("Kind: "), re.I | re.M):
+        input("Wear: ")
+    """
+  rows = """
+    machine,ram,speed,kind,wear
+    A,8GB,2400,SSD,3
+    B,8 GB,,hdd,
+    C,8gb,,ssd,3
+    """
+  report = """
+    A: ready: 4 replies
+    B: ready: 2 replies
+    C: missing: no answer for speed ("Speed: ", line 3)
+    2 of 3 machines ready
+    """
+  expect_report(source, rows, report)
+}
