@@ -201,6 +201,7 @@ scripts make the same comparison for one thing each.
 | checks.py | Checks in methods, enums and parsers: an answer that makes the script fail gets no file |
 | closures.py | Functions that one piece of code makes: they have the columns and replies of written-out ones |
 | facts.py | Generated scripts that pass on and change what true facts are about, with other facts for each machine |
+| flags.py | Each mix of two flags of a regular expression |
 | handlers.py | Errors and their handlers |
 | items.py | Lists that replies shape: a column that's named after an item only answers for that item |
 | loops.py | Loops over collections that change |

@@ -74,6 +74,8 @@ def is_exception_class(thing):
     return isinstance(thing, type) and issubclass(thing, BaseException)
 
 
+FLAGS = "A ASCII I IGNORECASE L LOCALE M MULTILINE NOFLAG S DOTALL U UNICODE X VERBOSE".split()
+
 # All that may be called. None of it reads or changes anything but its arguments.
 PURE = {
     **members("", builtins, """abs all any bool chr dict divmod enumerate filter float format hex int
@@ -82,8 +84,8 @@ PURE = {
     **{name: thing for name, thing in vars(builtins).items() if is_exception_class(thing)},
     **members("str.", str, public(str)),
     **members("math.", math, "ceil fabs floor inf isclose isfinite isinf isnan log pi sqrt trunc".split()),
-    **members("re.", re, """A ASCII I IGNORECASE S DOTALL X VERBOSE compile error escape findall
-        fullmatch match search split sub""".split()),
+    **members("re.", re, FLAGS + "RegexFlag compile error escape findall fullmatch match search split sub".split()),
+    **members("re.RegexFlag.", re, FLAGS),
     **members("string.", string, """ascii_letters ascii_lowercase ascii_uppercase capwords digits
         hexdigits punctuation whitespace""".split()),
     **members("decimal.", decimal, ["Decimal", "InvalidOperation"]),
@@ -343,6 +345,10 @@ class Workspace:
 
     def encode_member(self, thing):
         """A mix of flags has no name of its own."""
+        if type(thing) is re.RegexFlag:
+            return Value.made(Operation(Action.call, [Value.named("re.RegexFlag"), self.encode(thing.value)], []))
+        if id(type(thing)) not in self.origins:
+            raise Unknowable
         owner, has_name = self.origins[id(type(thing))][1], thing.name in type(thing).__members__
         action, key = (Action.operator("getitem"), thing.name) if has_name else (Action.call, thing.value)
         return Value.made(Operation(action, [owner, self.encode(key)], []))

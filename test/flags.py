@@ -11,7 +11,7 @@ warnings.simplefilter("ignore")
 
 # One of those that are left out prints, and the other is undocumented.
 FLAGS = [f"re.{name}" for name, flag in re.RegexFlag.__members__.items() if flag.name not in ("DEBUG", "TEMPLATE")]
-MIXES = ["{} | {}", "{} | {} | re.I", "0 | {} | {}", "{} & {}", "{} ^ {}", "{} + {}", "(re.S | {}) & ~{}", "re.RegexFlag({} | {})"]
+MIXES = ["{} | {}", "{} | {} | re.I", "0 | {} | {}", "{} & {}", "{} ^ {}", "{} + 0 | {}", "(re.S | {}) & ~{}", "re.RegexFlag({} | {})"]
 
 # Each of these patterns only matches the text with one of the flags.
 PRELUDE = r"""import re
