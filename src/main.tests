@@ -1047,3 +1047,30 @@ test "a regular expression's flags can be combined" with scenarios {
     """
   expect_report(source, rows, report)
 }
+
+test "a counter that picks the prompt's drive from a stated list goes by round" with scenarios {
+  source = """
+    import glob
+    drives = glob.glob("/dev/sd?")
+    i = 0
+    while i < len(drives):
+        if input(f"Wipe \{drives[i]}? ") == "q":
+            break
+        print("noted")
+        i += 1
+    input("Notes: ")
+    """
+  rows = """
+    machine,wipe,wipe#2,notes
+    A,y,n,ok
+    B,q,,ok
+    C,y,q,ok
+    """
+  report = """
+    A: ready: 3 replies
+    B: ready: 2 replies
+    C: ready: 3 replies
+    3 of 3 machines ready
+    """
+  expect_report(source, rows, report, ["glob.glob('/dev/sd?') => ['/dev/sda', '/dev/sdb']"])
+}
