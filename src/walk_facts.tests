@@ -380,3 +380,50 @@ test "a fact may choose among the texts that the script sets, but not give anoth
   expect given(["name => '1'"], script) == "1 2."
   expect given(["name => '9'"], script) == "1, unknowable os.getuid()"
 }
+
+// Ways to step through `ds`, and to <ask> about item i until the reply is q.
+const stepping_loops: List<Text> = [
+  "i = 0\nwhile i < len(ds):\n  if <ask> == 'q': break\n  print('Noted')\n  i += 1",
+  "i = -1\nwhile True:\n  i = i + 1\n  if i == len(ds) or <ask> == 'q': break\n  print('Noted')",
+  "i, r = 0, ''\nwhile r != 'q' and i < len(ds):\n  r = <ask>\n  i += 1",
+  "def main(ds):\n  global i\n  i = 0\n  while i < len(ds):\n    if <ask> == 'q': return\n    i += 1\nmain(ds)",
+  "for i in range(len(ds)):\n  if <ask> == 'q': break\n  print('Noted')",
+  "for i in range(3):\n  if <ask> == 'q': break\n  print('Noted')",
+  "def step(i):\n  if i == len(ds) or <ask> == 'q': return\n  print('Noted')\n  step(i + 1)\nstep(0)",
+]
+
+test "a counter that picks the prompt's item isn't counting tries" {
+  ask = each(
+    "input(f'Wipe \{ds[i]}? ')",
+    "input('Wipe %s? ' % ds[-1 - i][:3])",
+    "[d := ds[i], input('Wipe ' + d.upper())][1]",
+    "[at := i + 1, input(f'Wipe \{os.path.basename(ds[at - 1])}')][1]",
+    "confirm(ds[i])",
+    "confirm_at(n=i)",
+    "input('Wipe ' + label(i))",
+  )
+
+  start = """
+    import os
+    ds = os.listdir()
+    def confirm(d): return input(f'Wipe \{d}? ')
+    def confirm_at(n): return confirm(ds[n])
+    def label(n): return ds[n]
+    """
+  script = "{start}\n{stepping_loops[each(0..stepping_loops.size)].replace("<ask>", ask)}"
+  fact = "os.listdir() => {each("['sda', 'sdb', 'sdc']", "['sda', 'sda', 'sda']")}"
+  expect planned(script, "wipe=y wipe#2=n wipe#3=q wipe_2=n wipe_3=q", [fact]) == "y n q."
+}
+
+test "a loop that steps through stated items still rejects a bad reply" {
+  code = each(
+    "while i < len(ds):\n  if input(f'Wipe \{ds[i]}') in 'yn': i += 1\n  elif i > 5: break\n  else: print('Bad')",
+    "while n < 3:\n  if input(f'Wipe \{ds[i]}') in 'yn': break\n  n += 1",
+    "while n < 2:\n  if input('Wipe') in 'yn': break\n  print(ds[n])\n  n += 1",
+    "hints, r = ['', ' (y or n)'], 'x'\nwhile r not in 'yn' and n < 2:\n  r = input('Wipe' + hints[n])\n  n += 1",
+  )
+
+  script = "import os\nds, i, n = os.listdir(), 0, 0\n{code}"
+  expect planned(script, "wipe=x wipe#2=y wipe#3=y", ["os.listdir() => ['sda', 'sdb']"])
+    == "x, asked again"
+}
