@@ -43,6 +43,8 @@ None.
   the same if they were made from the same texts and numbers.
 - A `for` over a fixed `range` counts tries if a reply can end it, and it has an `else` or prints something
   other than a title or a parting word. So does a `while`'s counter, unless its test compares it with a reply.
+- No counter counts tries if it picks the item that the prompt names, from a list that isn't written in the script. A
+  written one may be a prompt for each try, so there it's the prompts that decide.
 - A function that only calls itself with another fixed prompt, or a loop that only replaces the reply that it
   tested, is asking again too.
 - After several questions, what's printed at the top of every round isn't a complaint. A reply counts as kept if

@@ -104,7 +104,8 @@ something that changes during the run,** such as whether a drive has been plugge
 - **It holds for the values that its variables have when the route first uses it,** and not once the script has
   changed the thing itself. To tell calls apart, state one with its arguments' values, as in
   `os.path.exists('sda')` for `os.path.exists(path)`. That form wins.
-- **The tree and the columns are the same whatever is stated,** so a loop over a stated list goes by round.
+- **The tree and the columns are the same whatever is stated,** so a loop over a stated list goes by round. So does
+  one whose counter picks the item that the prompt names, as in `input(f"Wipe {drives[i]}? ")`.
 - A fact that can't be read, or one expression in two options or two columns, is refused. One that no route used
   gets a warning.
 

@@ -47,6 +47,11 @@ def counts_by_one(statement):
     return False
 
 
+def goes_both_ways(counter, stores):
+    steps = [statement for target, statement in stores if ast.unparse(target) == counter and counts_by_one(statement)]
+    return len({type(each.op if isinstance(each, ast.AugAssign) else each.value.op) for each in steps}) > 1
+
+
 def asking_calls(nodes):
     """The calls of input(), or failing that, of anything that might call it."""
     calls = [each for each in nodes if isinstance(each, ast.Call) and not isinstance(each.func, ast.Attribute)]
@@ -80,13 +85,16 @@ def titles_and_partings(loop):
     return set(same_scope(plain_prefix(loop.body) + partings))
 
 
-def may_count_tries(loop):
+def may_count_tries(loop, counters):
     """As in `for attempt in range(3)`, with a way out for a good reply and a word about a bad one."""
     if not (isinstance(loop.iter, ast.Call) and ast.unparse(loop.iter.func) == "range" and early_exits(loop)):
         return False
 
-    # An inner loop that asks has tries of its own, and what it prints is about those.
     inside = set(same_scope(loop.body))
+    if counters.picks_prompt(ast.unparse(loop.target), inside):
+        return False
+
+    # An inner loop that asks has tries of its own, and what it prints is about those.
     inner_loops = [set(same_scope([each])) for each in inside if isinstance(each, ast.While)]
     in_inner_tries = set().union(*filter(may_ask, inner_loops))
     complains = "print" in texts(reads(inside - in_inner_tries - titles_and_partings(loop)))
@@ -175,7 +183,7 @@ def asked_again(loop, before):
     return asking_at_end(loop.body) if again <= first else []
 
 
-def purposes_in_loop(loop, scope, before):
+def purposes_in_loop(loop, scope, before, counters):
     """`before` are the statements that lead up to the loop. The last may hold the reply that it starts by testing."""
     first_tries = list(assignments(before[-1:]))
     test = list(ast.walk(loop.test)) if isinstance(loop, ast.While) else []
@@ -193,7 +201,7 @@ def purposes_in_loop(loop, scope, before):
     working = read_inside | set_on_the_way_out(loop, test, inside) | {"_"}
     working |= texts(target for target, _ in assignments(asked_again(loop, before)))
     reply_can_end_it = early_exits(loop) or set_afresh & texts(reads(test))
-    may_retry = isinstance(loop, ast.While) or may_count_tries(loop)
+    may_retry = isinstance(loop, ast.While) or may_count_tries(loop, counters)
     for target, statement in stores:
         text = ast.unparse(target)
         read_earlier = texts(each for each in reads(inside) if each.lineno < statement.lineno or each in test)
@@ -205,7 +213,10 @@ def purposes_in_loop(loop, scope, before):
         elif text not in set_afresh:
             counts_tries = (counts_by_one(statement) and reply_can_end_it and text not in read_outside
                             and not is_counted_by_reply(text, test, outside))
-            yield target, Purpose.checks if counts_tries else Purpose.keeps
+            if counts_tries and counters.picks_prompt(text, inside):
+                yield target, Purpose.steps if goes_both_ways(text, stores) else Purpose.keeps
+            else:
+                yield target, Purpose.checks if counts_tries else Purpose.keeps
         elif may_retry and text in read_earlier and not builds_on(target, statement):
             yield target, Purpose.replaces
             yield from ((first, Purpose.checks) for first, _ in first_tries if ast.unparse(first) == text)
@@ -213,7 +224,7 @@ def purposes_in_loop(loop, scope, before):
             yield target, Purpose.checks if text in working or isinstance(statement, ast.NamedExpr) else Purpose.keeps
 
 
-def purposes(tree):
+def purposes(tree, counters):
     """The purpose of each target that's in a loop which may ask. The innermost such loop decides."""
     found = {}
     for owner in [tree, *(each for each in ast.walk(tree) if isinstance(each, DEFINITIONS))]:
@@ -221,7 +232,7 @@ def purposes(tree):
         before = statements_before_loops([owner, *scope])
         for loop in scope:
             if isinstance(loop, (ast.For, ast.While)):
-                found.update(purposes_in_loop(loop, scope, before[loop]))
+                found.update(purposes_in_loop(loop, scope, before[loop], counters))
     return found
 
 

@@ -9,6 +9,7 @@ import warnings
 from typing import NamedTuple
 
 import classes
+import counters
 import flow
 import lasting
 import printing
@@ -105,7 +106,9 @@ class Translator(ast.NodeVisitor):
         self.helpers = flow.Helpers(tree)
         self.refusals = refusals.Refusals(tree)
         self.uses = printing.Uses(tree, self.helpers)
-        self.purposes, self.refinements = retries.purposes(tree), retries.refinements(tree)
+        self.counters = counters.Counters(tree)
+        self.counting_arguments = self.counters.steps_in_calls()
+        self.purposes, self.refinements = retries.purposes(tree, self.counters), retries.refinements(tree)
         self.primings = retries.primings(tree, self.purposes, self.helpers)
         self.flags, self.held = lasting.find(tree, self.helpers)
         self.loop_sites = collections.defaultdict(lambda: next(self.numbers))
@@ -371,7 +374,9 @@ class Translator(ast.NodeVisitor):
         return self.assignment(node, variable, value, self.purposes.get(node, Purpose.keeps if variable.hops else Purpose.checks))
 
     def argument(self, node):
-        """A function that calls itself may pass on a flag. That's set in a copy of the parameter."""
+        """A function that calls itself may pass on a counter or a flag. That's set in a copy of the parameter."""
+        if node in self.counting_arguments:
+            return self.assignment(node, self.new_temporary(), self.visit(node), Purpose.keeps)
         if node not in self.flags:
             return self.visit(node)
         copy = self.new_temporary()
@@ -459,7 +464,7 @@ class Translator(ast.NodeVisitor):
     def each(self, node, items, target, body):
         item = self.new_temporary()
         store = self.store(target, self.read(item, target))
-        return self.loop(node, Iteration(items, item.name, retries.may_count_tries(node)), self.sequence(store, body()))
+        return self.loop(node, Iteration(items, item.name, retries.may_count_tries(node, self.counters)), self.sequence(store, body()))
 
     def loop_with_else(self, node, make_loop):
         """A flag says whether the `else` runs. A `finally` can cancel a `break`, so each round sets it again."""

@@ -13,8 +13,9 @@ pub data Variable {
 
 // What an assignment means for a loop that asks a question.
 pub type Purpose =
-  | checks    // It's only working, or a count of the tries.
-  | keeps     // It's something to show for the round.
+  | checks  // It's only working, or a count of the tries.
+  | keeps  // It's something to show for the round.
+  | steps  // It moves to another item, but may be undone. A plan can see if the prompt has changed.
   | replaces  // It's a new value for a variable that the loop has tested.
 
 // A value that lasts into a later round of a loop that asks. If it's set in a loop inside that one,

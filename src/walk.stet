@@ -442,7 +442,10 @@ fn Walker.assign(edit self, assignment: Assignment) -> Value {
   name = assignment.target.name
   scope = @world.memory.outer_scope(@scope, assignment.target.hops)
   value = @run_for(Holder { scope, name }, assignment)
-  if assignment.purpose is :keeps { @world.recent.note_change(scope) }
+  if assignment.purpose is :keeps or assignment.purpose is :steps and @planning is none {
+    @world.recent.note_change(scope)
+  }
+
   if assignment.held is some(held) { @world.recent.note_held_reply(held.inner_loop) }
   if assignment.flag is some(flag) and @world.memory.scope(scope).may_differ(name, value) {
     @world.recent.note_flag(flag.inner_loop)

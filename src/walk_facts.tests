@@ -418,9 +418,10 @@ test "a counter that picks the prompt's item isn't counting tries" {
 test "a loop that steps through stated items still rejects a bad reply" {
   code = each(
     "while i < len(ds):\n  if input(f'Wipe \{ds[i]}') in 'yn': i += 1\n  elif i > 5: break\n  else: print('Bad')",
+    "while i < len(ds):\n  i += 1\n  r = input(f'Wipe \{ds[i - 1]}')\n  if r == 'q': break\n  if r not in 'yn': print('Bad'); i -= 1",
     "while n < 3:\n  if input(f'Wipe \{ds[i]}') in 'yn': break\n  n += 1",
     "while n < 2:\n  if input('Wipe') in 'yn': break\n  print(ds[n])\n  n += 1",
-    "hints, r = ['', ' (y or n)'], 'x'\nwhile r not in 'yn' and n < 2:\n  r = input('Wipe' + hints[n])\n  n += 1",
+    "hints, r = ['', ' (y or n)'], 'x'\nwhile r not in 'yn' and n < 2:\n  r = input('Wipe' + hints[n])\n  if r == 'x': print('Bad')\n  n += 1",
   )
 
   script = "import os\nds, i, n = os.listdir(), 0, 0\n{code}"
