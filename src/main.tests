@@ -1074,3 +1074,30 @@ test "a counter that picks the prompt's drive from a stated list goes by round" 
     """
   expect_report(source, rows, report, ["glob.glob('/dev/sd?') => ['/dev/sda', '/dev/sdb']"])
 }
+
+test "a reply is still checked after a sort, a named tuple or a dict with defaults" with scenarios {
+  source = """
+    from collections import defaultdict, namedtuple
+    Drive = namedtuple("Drive", "name size")
+    drives = [Drive(input("Name: "), input("Size: "))]
+    drives.sort(key=lambda drive: drive.name)
+    total = sum(int(drive.size) for drive in drives)
+    laptop = defaultdict(str)
+    laptop["ram"] = input("RAM: ")
+    ram = int(laptop["ram"])
+    input("Notes: ")
+    """
+  rows = """
+    machine,name,size,ram,notes
+    A,sda,500,8,ok
+    B,sda,5OO,8,ok
+    C,sda,500,8G,ok
+    """
+  report = """
+    A: ready: 4 replies
+    B: rejected: after "5OO" for size, the script fails on line 5 (ValueError: invalid literal for int() with base 10: '5OO')
+    C: rejected: after "8G" for ram, the script fails on line 8 (ValueError: invalid literal for int() with base 10: '8G')
+    1 of 3 machines ready
+    """
+  expect_report(source, rows, report)
+}
