@@ -62,6 +62,9 @@ None.
 - An unknowable check of a reply stops the plan, even after the last question, until its fact is stated. In plain
   code, that's a condition that can lead to a failure, if a reply goes into it or decides whether it's tested. So
   is looking a reply up in a table from outside the script, unless a handler survives a missing key.
+- If a plan loses track of a reply, as in a library's collection, a check of it stops the plan. That's a conversion, a
+  lookup by it, a division by it, or taking one of the parts that it's split into. It doesn't if a handler survives
+  the error, or the value is one of a few that all pass. What a file or a program gives for a reply isn't the reply.
 - A method that only fails because a library call did, as in saving a file, isn't making a check.
 - In the script's own code that isn't followed, a check is a `raise`, an `assert`, a failing exit, a conversion such
   as `int` or a lookup in a table. If a reply may reach one, the plan stops, whether the answer is good or bad. A

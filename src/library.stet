@@ -139,6 +139,24 @@ pub fn converts(name: Str) -> Bool {
     or name.starts_with("ipaddress.")
 }
 
+// Whether an operator, a function or a method of this name gives a number or a Bool.
+pub fn gives_number(name: Str) -> Bool {
+  name is "abs" | "bool" | "Decimal" | "float" | "int" | "len" | "round" | "sum" | "floordiv"
+    | "neg" | "pow" | "sub" | "truediv" | "eq" | "ne" | "lt" | "le" | "gt" | "ge" | "in" | "is"
+    | "not_" | "truth"
+}
+
+// Whether a library's function or class of this name has its arguments' keys in its result, and its
+// keywords as more of them.
+pub fn keeps_keys(name: Str) -> Bool {
+  name is "ChainMap" | "Namespace" | "SimpleNamespace" | "copy" | "deepcopy" | "defaultdict"
+}
+
+// Whether a function or a method of this name gives parts of a text, which may be too few.
+pub fn splits(name: Str) -> Bool {
+  name is "findall" | "fullmatch" | "match" | "rsplit" | "search" | "split" | "splitlines"
+}
+
 // The methods that Python may call, for an operator, of its operands or of what they hold.
 pub fn implied_methods(operator: Str) -> List<Text> {
   match operator {

@@ -1,7 +1,7 @@
 // The script's variables and objects at one point of a walk. Where two ways through the script
 // meet, their memories are joined, and whatever they disagree on becomes unknown.
 import ./stocks { Stock }
-import ./values { Closure, Instance, Object, Operation, Source, Unknown, Value }
+import ./values { Closure, Held, Instance, Object, Operation, Source, Unknown, Value }
 
 // Scopes and objects are numbered together, in the order that they're made.
 pub const module_scope = 0
@@ -31,6 +31,8 @@ pub data Memory {
   stocks: Map<Int, Frozen<Stock>> = Map(),
   max_listed: Int = 0,      // the most items in a stock, or options for a value
   is_traced: Bool = false,  // whether it's for a plan with facts
+  is_plan: Bool = false,
+  stored: Map<Value, Set<Held>> = Map(),  // what's been put in unknown things, by their `home`
 }
 
 fn contents(object: Object) -> List<Value> {
@@ -127,6 +129,65 @@ pub fn Memory.reach(self, roots: [Value]) -> Reachable {
   found
 }
 
+// Unknown things that have one origin may be parts of each other, so they go by that.
+pub fn home(value: Value) -> Value {
+  if value is :unknown(unknown) { :unknown(Unknown { origin: unknown.origin }) } else { value }
+}
+
+// The replies that some values may be or hold, each under the innermost key that leads to it.
+pub fn Memory.held(self, roots: [Value]) -> List<Held> {
+  var found = Set<Held>(), seen = Set<(Int, Text?)>()
+  var waiting: List<(Value, Text?)> = roots.reversed().map(root => (root, none))
+  while waiting.pop() is some((value, key)) {
+    if @is_plan and value is :text(_) | :integer(_) | :float(_) { return [Held {}] }
+    if value is :object(id) {
+      if seen.has((id, key)) { continue }
+      seen.add((id, key))
+      if @object(id) is :dict(names, items) {
+        for at, name in reverse names {
+          waiting.push((items[at], if name is :text(text) { copy text } else { key }))
+          waiting.push((name, key))
+        }
+
+        continue
+      }
+    }
+
+    resolved = @resolve(value)
+    if resolved is not :unknown(_) | :named(_) {
+      waiting.append(@parts(value).reversed().map(part => (part, key)))
+      continue
+    }
+
+    // With no origin, it may be any value that the replies decide, and few of those are lists.
+    may_be_list = value is not :unknown(Unknown { origin: none, .. })
+    var inside: List<Held> = if resolved is :unknown(unknown) { copy unknown.held } else { [] }
+    if resolved is not :unknown(Unknown { is_number: true, .. })
+        and @stored.get(home(resolved)) is some(stored) {
+      inside.append(stored.keys().filter(each => may_be_list or each.key is not none))
+    }
+
+    for each in inside { found.add(Held { ..each, key: each.key else key }) }
+  }
+
+  found.keys()
+}
+
+// Notes that these are now in something unknown.
+pub fn Memory.store(edit self, owner: Value, held: [Held]) {
+  if held.is_empty() { return }
+
+  if owner is :object(id) {
+    :unknown(unknown) = copy @object(id) else return
+    @objects[id] =
+      Frozen.of(:unknown(Unknown { ..unknown, held: Set.of(unknown.held + held).keys() }))
+    if unknown.origin is none { return }
+  }
+
+  place = home(@resolve(owner))
+  if place is :unknown(_) | :named(_) { @stored.get_or_insert(place, Set()).extend(held) }
+}
+
 // What stands for something that's made from all of it.
 pub fn Reachable.unknown(self, origin: Source?) -> Unknown {
   Unknown { ..@summary, origin, has_reply: @has_reply and origin is not none }
@@ -171,15 +232,21 @@ pub fn Memory.leads_to_any(self, roots: [Value], ids: [Int]) -> Bool {
 pub fn Memory.blur(edit self, values: [Value], origin: Source?) -> Unknown {
   found = @reach(values)
   unknown = found.unknown(found.summary.origin else origin)
+  may_hold = @is_plan or found.has_unknown
+  held: List<Held> = if may_hold { @held(values) } else { [] }
+  inner = Map.of(
+    found.objects.keys(),
+    id => (id, if held.is_empty() { held } else { @held([:object(id)]) }),
+  )
   for id in found.objects {
     if stocks.of_object(@object(id)) is some(stock) and stock.items.size <= @max_listed {
       @stocks[id] = Frozen.of(stock)
     }
 
-    @objects[id] = Frozen.of(:unknown(unknown))
+    @objects[id] = Frozen.of(:unknown(Unknown { ..unknown, held: inner[id] }))
   }
 
-  unknown
+  Unknown { ..unknown, held }
 }
 
 // For values that may be changed unseen, along with all that they may hold.
@@ -354,6 +421,7 @@ fn Memory.join_objects(edit self, other: Memory, origin: Source?) {
     var values = other.parts(:object(id))
     values.extend([:object(id), :unknown(other.reach([:object(id)]).summary)])
     _ = @blur(values, origin)
+    @store(:object(id), other.held([:object(id)]))
   }
 
   // The other way is an `else`, which is the likelier to have left the order as it was written.
@@ -488,10 +556,12 @@ pub fn Memory.has_changed_in(self, pass: Pass) -> Bool {
   pass.earlier.objects.any((id, object) => not @has_object_like(id, object, pass))
     or pass.earlier.scopes.any((id, scope) => not @has_scope_like(id, scope, pass))
     or pass.earlier.stocks.any((id, stock) => not @has_stock_like(id, stock, pass))
+    or @stored != pass.earlier.stored
 }
 
 // Afterwards this memory holds for both ways. `origin` is what decides between them.
 pub fn Memory.join(edit self, other: Memory, origin: Source?) {
+  for place, held in other.stored { @stored.get_or_insert(place, Set()).add_all(held) }
   @join_objects(other, origin)
   for id, scope in other.scopes {
     if @scopes.has(id) { @join_scope(id, scope, origin) } else { @scopes[id] = scope }

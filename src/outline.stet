@@ -65,6 +65,10 @@ pub data Loop { source: Source, steps: List<Step>, kind: LoopKind, rounds: List<
 // `steps` lead to the call that's made again.
 pub data Recursion { name: Text, steps: List<Step>, is_retry: Bool }
 
+// An operand that may be a reply, of an operation that may fail on it. `calls` are the sites of the
+// calls that lead there.
+pub data ReplyCheck { calls: List<Int>, source: Source, operand: Int }
+
 pub type Entry =
   | question(Asking)
   | retry(Asking)  // the previous question, asked again
@@ -77,6 +81,7 @@ pub type Entry =
   | jump(Jump)
   | unfollowable(Source)
   | tests_reply(Source)  // a loop, a lookup or a conversion that a reply goes into
+  | checks_reply(ReplyCheck)
 
 pub fn Entry.children(self) -> List<Entry> {
   match self {
@@ -90,7 +95,8 @@ pub fn Entry.children(self) -> List<Entry> {
       | :recursion(_)
       | :jump(_)
       | :unfollowable(_)
-      | :tests_reply(_) => []
+      | :tests_reply(_)
+      | :checks_reply(_) => []
   }
 }
 

@@ -1,7 +1,7 @@
 // Gives each of the script's questions a name of its own.
 import ./headings { Label, Shared }
 import ./names
-import ./outline { Asking, Entry, Fork, ItemList, Loop, Place, Step, askings }
+import ./outline { Asking, Entry, Fork, ItemList, Loop, Place, ReplyCheck, Step, askings }
 import ./values { Source, Turn }
 
 pub type Questions {
@@ -16,6 +16,7 @@ pub type Questions {
   busy_loops: Set<Int> = Set(),  // the sites of those with more than one question in a round
   unfollowable: Set<Source> = Set(),
   reply_tests: Set<Source> = Set(),
+  reply_checks: Set<ReplyCheck> = Set(),
   item_lists: Map<List<Step>, ItemList> = Map(),  // for the loops that have columns for each item
 }
   // No two questions have the same name, so one's answer can't be given to the other.
@@ -129,6 +130,8 @@ fn Questions.add_fork(edit self, fork: Fork) {
 // Whether a reply goes into this condition, loop, lookup or conversion. Only the map can tell.
 pub fn Questions.tests_reply(self, source: Source) -> Bool { @reply_tests.has(source) }
 
+pub fn Questions.checks_reply(self, check: ReplyCheck) -> Bool { @reply_checks.has(check) }
+
 fn Questions.add(edit self, entries: [Entry]) {
   for entry in entries {
     match entry {
@@ -139,6 +142,7 @@ fn Questions.add(edit self, entries: [Entry]) {
       :repeat(repeat) => @add_loop(repeat)
       :fork(fork) => @add_fork(fork)
       :tests_reply(source) => @reply_tests.add(source)
+      :checks_reply(check) => @reply_checks.add(check)
       else => {}
     }
 

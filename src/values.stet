@@ -6,6 +6,9 @@ import ./library
 // A piece of the script, for messages.
 pub data Source { line: Int, text: Text }
 
+// A reply, or something that's made of one, inside a value. It may be under a key or an attribute.
+pub data Held { key: Text? = none, is_number: Bool = false }
+
 pub data Unknown {
   // Where it came from, outside the script. It's none if the replies alone decide the value, which
   // only happens while the script is being mapped.
@@ -30,6 +33,12 @@ pub data Unknown {
 
   // Whether a reply went into it too, though it has an origin.
   has_reply: Bool = false,
+
+  // The replies that it may be or hold. What a file or a program gives for a reply has none. A plan
+  // can't tell a reply from another text or number, so there this is for any of them.
+  held: List<Held> = [],
+  is_number: Bool = false,  // if so, it holds nothing that's put in something else of its origin
+  is_split: Bool = false,   // whether it's the parts of a text, or a match, which may be too few
 
   // The values that it's one of, if they can be listed.
   options: List<Value> = [],

@@ -7,7 +7,9 @@ import ./changes { Change, Changes, Mark, Root, Spot }
 import ./complaints { Verdicts }
 import ./library { Reach }
 import ./memory { Memory, Pass, Scope, module_scope }
-import ./outline { Asking, Call, Doubt, Entry, Fork, ItemList, LoopKind, Place, Recursion, Step }
+import ./outline {
+  Asking, Call, Doubt, Entry, Fork, ItemList, LoopKind, Place, Recursion, ReplyCheck, Step,
+}
 import ./questions { Questions }
 import ./recent { Holder, Printed, Recent, Round, Sighting }
 import ./route { Ending, Obstacle, Plan, Question, Refusal, Route }
@@ -19,7 +21,7 @@ import ./syntax {
   MemberKind, NodeId, Outcome, Parameters, Priming, Script, Stated, Use, Variable, With,
 }
 import ./values {
-  Action, Closure, Instance, Object, Operation, Python, Raised, Source, Unknown, Value,
+  Action, Closure, Held, Instance, Object, Operation, Python, Raised, Source, Unknown, Value,
 }
 
 part walk_changes
@@ -29,6 +31,7 @@ part walk_enums
 part walk_exceptions
 part walk_facts
 part walk_functions
+part walk_held
 part walk_items
 part walk_iterators
 part walk_library
@@ -120,8 +123,10 @@ type Walker {
   checked: Set<Source> = Set(),  // what's outside the script, and decides a check of a reply
   with_reply: Set<Source> = Set(),  // what's outside the script, and has been tested with a reply
   reaches: Map<Source, Reach> = Map(),  // of the calls that are the origins of unknown values
-  has_worked: Source? = none,  // the latest stated expression, if its fact was used
-  unmapped_error: Source? = none,  // a stated one that the map assumes away
+  // the homes of what methods have taken a part of, by the part's
+  owners: Map<Value, Value> = Map(),
+  has_worked: Source? = none,                // the latest stated expression, if its fact was used
+  unmapped_error: Source? = none,            // a stated one that the map assumes away
   arguments: Map<(Int, Int), Text> = Map(),  // as Python shows them, by depth of calls and id
   tracing: Tracing = Tracing {},
   held_stop: Stop? = none,
@@ -147,6 +152,7 @@ fn Walker.new(script: Script, questions: Questions, take planning: Planning?) ->
   var world = World {
     memory: Memory {
       max_listed: if planning is none { max_mapped_items } else { max_command_words },
+      is_plan: planning is not none,
       is_traced: planning is some(each) and not each.route.machine.facts.is_empty(),
     },
   }
@@ -295,7 +301,13 @@ fn Walker.branch(edit self, branch: Branch) -> Value {
   }
 
   found = @world.memory.reach([test])
-  origin = found.summary.origin
+  var origin = found.summary.origin
+
+  // A plan that has lost track of a reply, as in a zip() that's kept, has nothing else to blame.
+  if origin is none and @is_reply(test, 0, branch.source) and @planning is not none {
+    origin = branch.source
+  }
+
   @note_verdict(origin)
   @note_unknown_test(branch.source, origin)
   facts: List<Text> = if @planning is none { @facts(branch.mentions) } else { [] }
@@ -411,7 +423,10 @@ fn Walker.land(edit self, mark: Int, target: Target, take arrival: Arrival?) -> 
 
 fn Walker.load(edit self, variable: Variable, source: Source) -> Value {
   scope = @world.memory.scope(@world.memory.outer_scope(@scope, variable.hops))
-  if scope.volatile.has(variable.name) { return :unknown(Unknown { origin: source }) }
+  if scope.volatile.has(variable.name) {
+    held = @world.memory.held([scope.variables.get(variable.name) else :nothing])
+    return :unknown(Unknown { origin: source, held })
+  }
 
   value = scope.variables.get(variable.name) else {
     if variable.is_builtin { return @named(variable.name, source) }

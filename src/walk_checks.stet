@@ -168,9 +168,14 @@ fn function_and_items(operation: Operation) -> (Value, Value)? {
 // Python would call the function on each item, which isn't followed. A plan tries those calls on
 // the side, so that it only stops for answers that may fail.
 fn Walker.try_function(edit self, operation: Operation, source: Source) {
-  if @planning is none { return }
   (function, items) = function_and_items(operation) else return
-  if enum_of(function) is not none or not @checks_in([function]).has("__call__") { return }
+  has_checks = @checks_in([function]).has("__call__")
+  if has_checks or function is :named(name) and library.converts(name) {
+    is_reply = @is_reply(items, 1, source)
+    if is_reply { @doubt_lost(items, conversion_errors, source) }
+  }
+
+  if @planning is none or enum_of(function) is not none or not has_checks { return }
 
   (before, mark, mishaps) = (copy @world, @exits.size, replace(edit @mishaps, none))
   at = implied_call(source)
@@ -234,6 +239,6 @@ fn Walker.doubt_callbacks(edit self, operation: Operation, source: Source) {
   }
 
   if @checks_in(functions).has("__call__") {
-    @doubt_check(@release(functions, source) or found.has_reply, source)
+    @doubt_check(@release(functions, source).has_reply or found.has_reply, source)
   }
 }

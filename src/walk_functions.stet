@@ -291,9 +291,9 @@ fn Walker.call_any(
 }
 
 // Hands values to code that isn't walked through, which may change them or call them, now or later.
-// Returns whether a reply is among them.
-fn Walker.release(edit self, values: [Value], source: Source) -> ignorable Bool {
-  var has_reply = @world.memory.reach(values).has_reply
+// Returns what that code may make of them.
+fn Walker.release(edit self, values: [Value], source: Source) -> ignorable Unknown {
+  var has_reply = @world.memory.reach(values).has_reply, held = @world.memory.held(values)
   var callables = @world.memory.forget(values, source).callables, at = 0
   while at < callables.size {
     reached: List<Value> = match callables[at] {
@@ -307,7 +307,9 @@ fn Walker.release(edit self, values: [Value], source: Source) -> ignorable Bool 
     }
 
     if @world.memory.reach(reached).has_reply { has_reply = true }
-    for each in @world.memory.forget(reached, source).callables { callables.push_unique(each) }
+    forgotten = @world.memory.forget(reached, source)
+    held.extend(forgotten.held)
+    for each in forgotten.callables { callables.push_unique(each) }
     at += 1
   }
 
@@ -329,7 +331,7 @@ fn Walker.release(edit self, values: [Value], source: Source) -> ignorable Bool 
     })
   }
 
-  has_reply
+  Unknown { origin: source, has_reply, held: unkeyed(held) }
 }
 
 fn clean_exit() -> Raised {

@@ -264,3 +264,35 @@ test "+= on an attribute takes one item off a list" {
     "class Part: faults = 0\ntodo = [Part(), Part()]\ntodo.pop().faults += 1\nif todo: input('a')"
   expect planned(script, "a=1") == "1."
 }
+
+test "a reply that's only stored doesn't make a check of what's beside it" {
+  (make, store, limit) = each(
+    ("json.load(open('f'))", "d['owner'] = r", "d['limit'].strip()"),
+    ("json.load(open('f'))", "d['owners'].append(r)", "len(d) * 1.5"),
+    ("copy.deepcopy(dict(owner=r, limit='5'))", "print(d)", "d.get('limit')"),
+    ("types.SimpleNamespace(owner=r, limit='5')", "d.notes = r", "d.limit"),
+    ("[r, os.getcwd()]", "if r == 'y': d.reverse()", "d[1]"),
+    ("open(r).read()", "print(os.path.split(r)[1])", "re.search('[0-9]', d).group()"),
+    ("json.load(open('f'))", "print(r)", "d.get(r, 0)"),
+  )
+
+  script = "import copy, json, os, re, types\nr = input('a')\nd = {make}\n{store}\nint({limit})"
+  expect planned(script, "a=x") == "x."
+}
+
+test "a check that a plan has lost the reply for can be stated, or tried on each value" {
+  start = "import copy, os\nr = input('a')\n"
+  lost = start + "int(copy.copy(r))\ninput('b')"
+  expect planned(lost, "a=1 b=2") == "1, unfollowable int(copy.copy(r))"
+  expect planned(lost, "a=1 b=2", ["int(copy.copy(r)) => works"]) == "1 2."
+
+  listed = start + each("n = r if os.getuid() else '0'\nint(n)", "for n in \{r, '0'}: int(n)")
+  expect planned(listed, "a=1") == "1."
+  expect planned(listed, "a=x") == "x, unfollowable int(n)"
+}
+
+test "a reply that's lost track of may be a divisor, or a key once it's a number" {
+  check = each("9 / d[0]", "'ab'[d[0]]")
+  script = "import random\nd = [int(input('a'))]\nrandom.shuffle(d)\nfloat(d[0])\n{check}"
+  expect planned(script, "a=0") == "0, unfollowable {check}"
+}

@@ -7,6 +7,8 @@ fn Walker.use_of(self, at: Application) -> Use {
 
 // `callee` is a library's function, or else the owner of the method with this name.
 fn Walker.reach_of(self, callee: Value, name: Str, arguments: [Value]) -> Reach {
+  if callee is :named(function) and library.reach(function) is :outside { return :outside }
+
   given = @world.memory.reach(arguments).summary.callables
   if callee is :closure(_) or given.any(each => each is :closure(_) | :class(_)) { return :script }
   if given.any(each => each is :named(other) and library.reach(other) is :outside) {
@@ -37,7 +39,10 @@ fn Walker.call_library(
   gist: List<Text> = if is_printing { gists([callee]) + @gist_of(arguments) } else { [] }
   var result = call(edit self, not is_printing)
   @reaches[at.source] = reach
-  if edit result is :unknown(unknown) { unknown.add_gist(gist) }
+  if edit result is :unknown(unknown) {
+    unknown.add_gist(gist)
+    unknown = @with_library_held(unknown, callee, name, arguments, at)
+  }
 
   // What it leads to may not be printed on every way, as far as a walk can tell.
   if is_printing and use is :shapes_print {

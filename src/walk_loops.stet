@@ -181,6 +181,15 @@ type Summary {
 fn Walker.summarize(edit self, repeat: Loop, id: Int, items: Items?, mark: Int) -> Summary {
   var item: Value? = none, origin = origin_of(@exits[mark..])
   if items is some(source) {
+    // Only their order is unknown, so a check of each can still be tried.
+    var options = List<Value>()
+    if @planning is not none
+        and source.iterable is :object(set)
+        and @world.memory.object(set) is :set(members)
+        and members.all(each => each is :text(_)) {
+      options = @world.memory.options_among(copy members)
+    }
+
     unknown = @world.memory.forget(
       @world.memory.parts(source.iterable)
         + [source.listed]
@@ -189,7 +198,7 @@ fn Walker.summarize(edit self, repeat: Loop, id: Int, items: Items?, mark: Int) 
     )
     @world.memory.drop_stocks(@world.memory.possible_parts(source.iterable))
     origin = origin else unknown.origin
-    item = :unknown(unknown)
+    item = :unknown(Unknown { ..unknown, options })
     if @has_facts() {
       item = @traced(
         :unknown(unknown),

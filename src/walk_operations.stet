@@ -113,7 +113,8 @@ fn Walker.call_method(edit self, name: Str, operation: Operation, at: Applicatio
     }
     :unknown(Unknown { origin: some(_), .. }) | :closure(_) => {
       @doubt_result(operation, at.source)
-      has_reply = @release(operation.operands[..1], at.source)
+      @doubt_lost_replies(operation, at.source)
+      has_reply = @release(operation.operands[..1], at.source).has_reply
 
       // A fact about a `with`'s manager covers entering it.
       unfailing = if name == "__enter__" and @has_worked == at.source {
@@ -325,10 +326,12 @@ fn Walker.compute(
 // operands.
 fn Walker.unknown_result(edit self, operation: Operation, source: Source) -> Unknown {
   @doubt_result(operation, source)
+  @doubt_lost_replies(operation, source)
   @doubt_callbacks(operation, source)
   operands = operation.operands
   found = @world.memory.reach(operands)
   origin = if found.has_unknown { found.summary.origin } else { source }
+  held = @held_by_result(operation, origin)
   parts = operands.flat_map(operand => @world.memory.parts(operand))
   shared: List<Value> = match operation.action {
     :operator(name) if library.only_inspects(name) => []
@@ -353,6 +356,7 @@ fn Walker.unknown_result(edit self, operation: Operation, source: Source) -> Unk
   }
 
   var unknown = @world.memory.blur(shared, origin)
+  @note_stored(operation)
   if @restock(operation) is some(results) {
     unknown.options = @world.memory.options_among(results)
   } else if not shared.is_empty() {
@@ -370,7 +374,11 @@ fn Walker.unknown_result(edit self, operation: Operation, source: Source) -> Unk
   }
 
   if not found.summary.gist.is_empty() { unknown.add_gist(found.summary.gist + @gist_of(operands)) }
-  Unknown { ..unknown, origin, has_reply: found.unknown(origin).has_reply }
+  @holding(
+    Unknown { ..unknown, origin, has_reply: found.unknown(origin).has_reply },
+    held,
+    operation,
+  )
 }
 
 fn functions_in(value: Value) -> List<Value> {
@@ -427,11 +435,14 @@ fn Walker.call_hidden(
   (own, given) = (@checks_in([function]), @checks_in(arguments))
   may_refuse = own.has("__call__")
     or @checks_in(@world.memory.reach(arguments).summary.callables).has("__call__")
-  has_reply = @release([function] + arguments, source)
-  if may_refuse { @doubt_check(has_reply, source) }
+  made = @release([function] + arguments, source)
+  if may_refuse {
+    @doubt_check(made.has_reply or not made.held.is_empty(), source)
+  }
+
   if is_work { @world.recent.note_work() }
   @reaches[source] = :script
   @may_fail(any_error, source, source)
   checks = Set.of(own.filter(name => name != "__call__") + given).keys()
-  :unknown(Unknown { origin: source, checks, has_reply })
+  :unknown(Unknown { ..made, checks })
 }

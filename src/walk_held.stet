@@ -1,0 +1,253 @@
+// Follows the replies through what isn't known. If a plan has lost track of one that then gets to a
+// check, it stops. Only the map knows which values are replies, so it notes those checks.
+part of walk
+
+const conversion_errors: List<Text> = [
+  "ArithmeticError", "ValueError", "decimal.InvalidOperation", "Exception", "BaseException",
+]
+
+fn unkeyed(held: [Held]) -> List<Held> {
+  Set.of(held.map(each => Held { ..each, key: none })).keys()
+}
+
+fn under(key: Text?, held: [Held]) -> List<Held> {
+  held.map(each => Held { ..each, key: each.key else key })
+}
+
+// The last name of the operator, the function or the method.
+fn name_of(operation: Operation) -> Str {
+  match (operation.action, operation.operands[..]) {
+    (:operator(name) | :method(name), _) => name
+    (:call, [:named(name), ..]) => name.cut_last('.').1 else name
+    else => ""
+  }
+}
+
+fn is_number(value: Value) -> Bool {
+  value is :integer(_) | :float(_) | :unknown(Unknown { is_number: true, .. })
+}
+
+fn gives_number(operation: Operation) -> Bool {
+  match operation.action {
+    :operator("add" | "iadd") => operation.operands.any(each => is_number(each))
+    :operator("imul" | "mod" | "mul") => operation.operands.all(each => is_number(each))
+    :operator(name) => library.gives_number(name)
+    :call => name_of(operation) != "sub" and library.gives_number(name_of(operation))
+    :attribute(_) | :method(_) => false
+  }
+}
+
+// What a part of `owner` holds, if it's read by one of these keys. Other keys may be further in.
+fn Walker.held_at(self, owner: Value, keys: [Text]) -> List<Held> {
+  @world.memory.held([owner]).map(each => if each.key is some(key) and keys.has(key) {
+    Held { ..each, key: none }
+  } else {
+    each
+  })
+}
+
+// It's none unless the operation reads a part of something.
+fn Walker.held_by_part(self, operation: Operation) -> List<Held>? {
+  touch = try touch_of(operation)
+  name = name_of(operation)
+  if not touch.gives_part or name.starts_with("i") and touch.is_change { return none }
+
+  held = @held_at(touch.owner, touch.keys)
+  is_any_key = name is "getitem" | "get" | "pop" | "setdefault"
+      and operation.operands is [_, :unknown(_), ..]
+    or operation.action is :method("items" | "values")
+  defaults: [Value] = if operation.action is :method(_) {
+    operation.operands.last_items(max(operation.operands.size - 2, 0))
+  } else {
+    []
+  }
+
+  (if is_any_key { unkeyed(held) } else { held }) + @world.memory.held(defaults)
+}
+
+// For one of Python's own operations. A number that something outside has gone into isn't a reply.
+fn Walker.held_by_result(self, operation: Operation, origin: Source?) -> List<Held> {
+  if @held_by_part(operation) is some(held) {
+    is_picked = origin is none and operation.action is not :attribute(_)
+    return if is_picked { held + @world.memory.held(operation.operands[1..]) } else { held }
+  }
+
+  (name, held) = (name_of(operation), @world.memory.held(operation.operands))
+  if gives_number(operation) {
+    return if origin is none and not held.is_empty() { [Held { is_number: true }] } else { [] }
+  }
+
+  if name is "concat" | "format" | "format_map" | "mod" | "popitem" | "repr" | "str" {
+    unkeyed(held)
+  } else {
+    held
+  }
+}
+
+fn Walker.holding(self, take result: Unknown, held: [Held], operation: Operation) -> Unknown {
+  result.held = Set.of(held).keys()
+  result.is_number = gives_number(operation)
+  if @planning is none and held.any(each => each.key is none) {
+    result.has_reply = result.origin is not none
+    result.is_split = library.splits(name_of(operation))
+  }
+
+  result
+}
+
+fn Walker.note_stored(edit self, operation: Operation) {
+  touch = touch_of(operation) else return
+  if not touch.is_change { return }
+
+  if touch.keys is [key] {
+    @store(touch.owner, under(key, @world.memory.held(touch.stored)))
+  } else {
+    @store(touch.owner, @world.memory.held(operation.operands.filter(each => each != touch.owner)))
+  }
+}
+
+fn Walker.store(edit self, owner: Value, held: [Held]) {
+  @world.memory.store(owner, held)
+  if @owners.get(memory.home(owner)) is some(outer) { @world.memory.store(outer, held) }
+}
+
+fn Walker.held_by_arguments(self, name: Str, arguments: [Value], keywords: [Text]) -> List<Held> {
+  if not library.keeps_keys(name) or keywords.has("**") {
+    return unkeyed(@world.memory.held(arguments))
+  }
+
+  split = arguments.size - keywords.size
+  var held = @world.memory.held(arguments[..split])
+  for at, keyword in keywords {
+    held.append(under(keyword, @world.memory.held([arguments[split + at]])))
+  }
+
+  held
+}
+
+// For a call that's just been made, of a library's function or of a method of something unknown.
+fn Walker.with_library_held(
+  edit self,
+  take result: Unknown,
+  callee: Value,
+  name: Str,
+  arguments: [Value],
+  at: Application,
+) -> Unknown {
+  action: Action = if callee is :named(_) { :call } else { :method(name) }
+  operation = Operation { action, operands: [callee] + arguments }
+  reach = @reaches[at.source]
+  if action is :method(_) and (reach is :script or name is "put" | "write") {
+    @store(callee, unkeyed(@world.memory.held(arguments)))
+  } else {
+    @note_stored(operation)
+  }
+
+  var held = List<Held>()
+  if reach is :script {
+    held = unkeyed(result.held + @world.memory.held([callee]))
+  } else if @held_by_part(operation) is some(part) {
+    owner = memory.home(@world.memory.resolve(touch_of(operation)?.owner else callee))
+    @owners[memory.home(:unknown(result))] = @owners.get(owner) else owner
+    held = part
+  } else if reach is not :outside
+      or callee is :named(function) and library.changes_argument(function) {
+    held = @world.memory.held([callee]) + @held_by_arguments(name, arguments, at.keywords)
+  }
+
+  // A library's own search or split is none of a text's.
+  result = @holding(result, held, operation)
+  result.is_split = result.is_split and action is :method("rsplit" | "split" | "splitlines")
+  result
+}
+
+// Whether a reply may be in this operand of what's at `source`. In the map, this notes it if so.
+fn Walker.is_reply(edit self, value: Value, operand: Int, source: Source) -> Bool {
+  @is_noted(operand, source, @planning is none and not @world.memory.held([value]).is_empty())
+}
+
+fn Walker.is_noted(edit self, operand: Int, source: Source, holds_in_map: Bool) -> Bool {
+  calls = @steps.filter(step => step.function is not none).map(step => step.site)
+  check = ReplyCheck { calls, source, operand }
+  if @planning is not none { return @questions.checks_reply(check) }
+
+  if holds_in_map { @entries.push(:checks_reply(check)) }
+  holds_in_map
+}
+
+// Opens a check, if a plan has lost track of a text or a number that may be this value or its item.
+fn Walker.doubt_lost(edit self, value: Value, classes: [Text], source: Source) {
+  if @planning is none { return }
+
+  memory = @world.memory
+  lost = ([value] + memory.parts(value)).filter(each => memory.resolve(each) is :unknown(_))
+  if memory.held(lost).is_empty() { return }
+
+  origin = memory.reach(lost).summary.origin else source
+  @with_reply.add(origin)
+  @open_check(classes, source)
+}
+
+// The ways in which an operation may fail on an operand.
+type Hazard = conversion | lookup | division | too_few
+
+fn hazards(operation: Operation) -> List<(Size, Hazard)> {
+  match (operation.action, operation.operands[..]) {
+    (:call, [:named(name), _, ..]) if library.converts(name) => [(1, :conversion)]
+    (:call, [owner, _]) if is_enum(owner) => [(1, :lookup)]
+    (:operator("getitem"), [_, key]) if key is not :made(_) => [(0, :too_few), (1, :lookup)]
+    (:method("index"), [_, :text(_)]) => [(0, :conversion)]
+    (:method("index" | "pop" | "remove") | :operator("delitem"), [_, _]) => [(1, :lookup)]
+    (:operator("floordiv" | "ifloordiv" | "itruediv" | "truediv"), [_, _]) => [(1, :division)]
+    (:operator("unpack") | :method("group" | "groupdict" | "groups"), _) => [(0, :too_few)]
+    else => []
+  }
+}
+
+fn errors_of(hazard: Hazard, operation: Operation) -> List<Text> {
+  match (hazard, operation.action) {
+    (:division, _) => operator_errors
+    (:too_few, :method(_)) => ["AttributeError", "Exception", "BaseException"]
+    (_, :operator("getitem" | "delitem") | :method("pop")) => lookup_errors
+    else => conversion_errors
+  }
+}
+
+// Whether the map has a reply in the operand, of a kind that the operation may fail on.
+fn Walker.is_exposed(self, operation: Operation, at: Size, hazard: Hazard) -> Bool {
+  memory = @world.memory
+  if hazard is :too_few {
+    return operation.operands[at] is :unknown(unknown) and unknown.is_split
+  }
+
+  held = memory.held([operation.operands[at]]).filter(each => each.key is none)
+  if hazard is :conversion { return held.any(each => not each.is_number) }
+  if held.is_empty() { return false }
+
+  // A table that replies have filled is mostly read by its own keys.
+  table = operation.operands[0]
+  hazard is :division
+    or memory.resolve(table) is not :unknown(unknown)
+    or memory.held([table]).is_empty() and not library.has_every_key(unknown.origin?.text else "")
+}
+
+// Whether the operation works for each value that its operand may be, if those can be listed.
+fn Walker.works_for_options(self, operation: Operation, at: Size) -> Bool {
+  :unknown(unknown) = operation.operands[at] else return false
+  not unknown.options.is_empty() and unknown.options.all(option => {
+    var tried = copy operation
+    tried.operands[at] = option
+    objects = @world.memory.objects_in(@world.memory.reach(tried.operands))
+    Python.compute(tried, objects, @next_id) is :known(_, _)
+  })
+}
+
+// For an operation whose result isn't known.
+fn Walker.doubt_lost_replies(edit self, operation: Operation, source: Source) {
+  for (at, hazard) in hazards(operation) {
+    is_noted = @is_noted(at, source, @planning is none and @is_exposed(operation, at, hazard))
+    if is_noted and @planning is not none and not @works_for_options(operation, at) {
+      @doubt_lost(operation.operands[at], errors_of(hazard, operation), source)
+    }
+  }
+}
