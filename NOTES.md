@@ -77,6 +77,8 @@ None.
 - A script that only ends on Ctrl-C or at the end of its input can't be planned, since it always asks for more.
 - If a loop over `reversed()` changes the items that it has yet to reach, the rest of its items are unknowable. So
   they are if it changes a list under a `filter()` that's inside another iterator, other than by adding to its end.
+- A plan sorts by the script's own key or `__lt__`, unless there are over 10,000 items, or over 100 before the first
+  question.
 - A set's order is unknowable. So is a value of over 100,000 items, and what a loop works out past 10,000
   rounds, or a script past 100,000 rounds and calls in all or 100 calls deep.
 - A fact's variables include those that its functions read and don't change. For `self.path` or `row["path"]`, only

@@ -80,6 +80,11 @@ def members(node, definitions):
             lines.append(f"self.{name} = ({factory})() if {name} is None else {name}" if factory else f"self.{name} = {name}")
     lines.append("if hasattr(self, '__post_init__'): self.__post_init__()")
     given = ast.parse(f"def __init__({', '.join(parameters)}):\n " + "\n ".join(lines) + "\n__eq__ = NotImplemented").body
+    if any(ast.unparse(keywords(each).get("order", ast.Constant(False))) == "True" for each in node.decorator_list):
+        compared = [name for name, options in dataclass_fields(node, definitions).items()
+                    if ast.unparse(options.get("compare", ast.Constant(True))) != "False"]
+        mine, theirs = ("".join(f"{owner}.{name}, " for name in compared) for owner in ("self", "other"))
+        given += ast.parse(f"def __lt__(self, other): return ({mine}) < ({theirs})").body
     for each in ast.walk(ast.Module(given, [])):
         ast.copy_location(each, node)
     own = []
@@ -89,4 +94,4 @@ def members(node, definitions):
         elif each.target.id in attributes:
             own.append(ast.Assign([each.target], attributes[each.target.id]))
     names = {each.name for each in own if isinstance(each, ast.FunctionDef)}
-    return own + [each for each, name in zip(given, ["__init__", "__eq__"]) if name not in names]
+    return own + [each for each, name in zip(given, ["__init__", "__eq__", "__lt__"]) if name not in names]

@@ -131,6 +131,10 @@ pub fn only_reads(name: Str) -> Bool {
     | "writerows"
 }
 
+// Whether only a plan works out this function. To the map it's unknowable, so no column's name
+// comes from it.
+pub fn is_left_to_plan(name: Str) -> Bool { name is "operator.attrgetter" | "operator.itemgetter" }
+
 // Whether a function turns a text into something else, and fails if it can't.
 pub fn converts(name: Str) -> Bool {
   name is "datetime.date.fromisoformat" | "datetime.datetime.strptime" | "decimal.Decimal" | "float"

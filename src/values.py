@@ -62,6 +62,16 @@ class Unordered(set):
     __iter__ = __repr__ = pop = refuse
 
 
+class AttributeGetter:
+    """Stands for an operator.attrgetter, which a walk applies itself, since it could read what's hidden."""
+
+    def __init__(self, *names):
+        if not names or not all(type(name) is str for name in names):
+            raise Unknowable
+
+    __call__ = __repr__ = refuse
+
+
 def members(prefix, owner, names):
     return {prefix + name: getattr(owner, name) for name in names}
 
@@ -94,6 +104,8 @@ PURE = {
     "datetime.datetime.strptime": datetime.datetime.strptime,
     "datetime.date.fromisoformat": datetime.date.fromisoformat,
     "collections.OrderedDict": dict,  # Older scripts use it for what a dict now does. The rest is unknowable.
+    "operator.attrgetter": AttributeGetter,
+    "operator.itemgetter": operator.itemgetter,
     "exit": sys.exit,
     "quit": sys.exit,
     "sys.exit": sys.exit,
@@ -104,7 +116,8 @@ READS_THE_CLOCK = {"astimezone", "fromtimestamp", "now", "timestamp", "today", "
 
 ITERATORS = (enumerate, filter, map, zip, type(iter(())))
 VIEWS = (type({}.keys()), type({}.values()), type({}.items()))
-IMMUTABLE = (range, slice, re.Match, re.Pattern, decimal.Decimal, datetime.date, datetime.timedelta, enum.auto)
+IMMUTABLE = (range, slice, re.Match, re.Pattern, decimal.Decimal, datetime.date, datetime.timedelta, enum.auto,
+             AttributeGetter, operator.itemgetter)
 ENUM_ATTRIBUTES = {"__members__", "__name__", "_member_map_", "_member_names_", "_name_", "_value_", "_value2member_map_"}
 ENUMS = {}  # by their operations, since a member is only equal to one of the very same class
 
@@ -146,6 +159,13 @@ def good_items(iterable):
         for item in iterable:
             items.append(item)
     return tuple(items)
+
+
+def positions(name, keys, is_reversed):
+    """Where the items that have these keys are, in the order that the function of this name gives them."""
+    if name in ("max", "min"):
+        return (PURE[name](range(len(keys)), key=keys.__getitem__),)
+    return tuple(sorted(range(len(keys)), key=keys.__getitem__, reverse=is_reversed))
 
 
 def throw(error):
@@ -220,6 +240,7 @@ OPERATORS = {
     "good_items": good_items,
     "iterate": lambda items, *_sources: iter(items),
     "unpack": unpack,
+    "positions": positions,
     "raise": throw,
     "exception_class": exception_class,
     "class_names": class_names,

@@ -21,7 +21,8 @@ import ./syntax {
   MemberKind, NodeId, Outcome, Parameters, Priming, Script, Stated, Use, Variable, With,
 }
 import ./values {
-  Action, Closure, Held, Instance, Object, Operation, Python, Raised, Source, Unknown, Value,
+  Action, Closure, Computed, Held, Instance, Object, Operation, Python, Raised, Source, Unknown,
+  Value,
 }
 
 part walk_changes
@@ -39,6 +40,7 @@ part walk_loops
 part walk_managers
 part walk_operations
 part walk_questions
+part walk_sorting
 part walk_stocks
 part walk_variables
 

@@ -188,6 +188,8 @@ fn Walker.call(edit self, operation: Operation, at: Application) -> Value {
     :closure(closure) => @call_closure(closure, operation, at)
     :class(class) => @instantiate(class, operation, at)
     :made(_) if is_enum(operation.operands[0]) => @call_enum(operation, at)
+    :made(made) if made.operands is [:named("operator.attrgetter"), ..] and arguments is [owner] =>
+      @get_attributes(owner, texts(made.operands[1..]), at)
     :unknown(unknown) => @call_any(unknown.callables, unknown.origin, operation, at)
     else => @compute(operation, at.source)
   }
@@ -289,7 +291,17 @@ fn Walker.compute(
   if shortcuts.apply(operation, edit @world.memory) is some(value) { return value }
 
   found = @world.memory.reach(operation.operands)
-  match Python.compute(operation, @world.memory.objects_in(found), @next_id) {
+  is_left_to_plan = @planning is none
+    and operation.action is :call
+    and operation.operands[0] is :named(function)
+    and library.is_left_to_plan(function)
+  computed: Computed = if is_left_to_plan {
+    :outside
+  } else {
+    Python.compute(operation, @world.memory.objects_in(found), @next_id)
+  }
+
+  match computed {
     :known(value, objects) => {
       for id, object in objects {
         @world.memory.objects[id] = Frozen.of(object)
@@ -304,6 +316,7 @@ fn Walker.compute(
     :raised(raised) => @throw(raised, source)
     :exits(code, message) => @exit_with(code, message, source)
     :unknown(wording) => @fixed_result(operation)
+      else @sort(operation, source)
       else :unknown(Unknown { ..@unknown_result(operation, source), wording })
     :outside => {
       :named(name) = operation.operands[0] else panic("only a named function is outside")

@@ -8,6 +8,7 @@ import concurrent.futures
 import contextlib
 import io
 import os
+import re
 import subprocess
 import traceback
 from pathlib import Path
@@ -96,7 +97,8 @@ def failure(script, reply):
             exec(compile(script, "script", "exec"), {"input": lambda _: reply, "__name__": "__main__"})
     except (Exception, SystemExit) as error:
         line = [frame.lineno for frame in traceback.extract_tb(error.__traceback__) if frame.filename == "script"][-1]
-        return f"the script fails on line {line} ({type(error).__name__}: {error})".replace("(InvalidOp", "(decimal.InvalidOp")
+        message = re.sub(r"not enough values to unpack \((expected \d+), (got \d+)\)", r"\1 values to unpack, \2", str(error))
+        return f"the script fails on line {line} ({type(error).__name__}: {message})".replace("(InvalidOp", "(decimal.InvalidOp")
 
 
 def script_of(way, uses):
