@@ -128,12 +128,15 @@ pub fn is_failure_code(name: Str) -> Bool {
 // Whether a function or method of this name leaves its arguments as they are.
 pub fn only_reads(name: Str) -> Bool {
   name is "asdict" | "astuple" | "deepcopy" | "dump" | "dumps" | "pprint" | "write" | "writerow"
-    | "writerows"
+    | "writerows" | "critical" | "debug" | "error" | "exception" | "info" | "warning"
 }
 
 // Whether only a plan works out this function. To the map it's unknowable, so no column's name
 // comes from it.
-pub fn is_left_to_plan(name: Str) -> Bool { name is "operator.attrgetter" | "operator.itemgetter" }
+pub fn is_left_to_plan(name: Str) -> Bool {
+  name is "collections.defaultdict" | "collections.namedtuple" | "operator.attrgetter"
+    | "operator.itemgetter" | "shlex.split" | "typing.NamedTuple"
+}
 
 // Whether a function turns a text into something else, and fails if it can't.
 pub fn converts(name: Str) -> Bool {

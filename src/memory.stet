@@ -38,7 +38,7 @@ pub data Memory {
 fn contents(object: Object) -> List<Value> {
   match object {
     :list(items) | :set(items) => items
-    :dict(keys, items) => keys + items
+    :dict(keys, items) | :defaults(_, keys, items) => keys + items
     :unknown(unknown) => [:unknown(unknown)]
   }
 }

@@ -21,7 +21,7 @@ pub fn of_object(object: Object) -> Stock? {
     :list(items) => Stock { items, is_exact: true }
     :set(items) => Stock { kind: :set, items, is_exact: true }
     :dict(keys, values) => Stock { kind: :dict, items: keys, values, is_exact: true }
-    :unknown(_) => none
+    :unknown(_) | :defaults(_, _, _) => none
   }
 }
 

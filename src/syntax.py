@@ -640,7 +640,8 @@ class Translator(ast.NodeVisitor):
         opaque = self.define_opaque(node, node.name)
         runs_code = bool(node.decorator_list) or any(isinstance(each, ast.Call) for each in scopes.same_scope(node.body))
         if classes.can_follow(node, self.helpers):
-            definition = ClassDefinition(source(node), opaque, runs_code, [*map(self.visit, node.bases)], self.members(node))
+            annotated = [each.target.id for each in node.body if isinstance(each, ast.AnnAssign)]
+            definition = ClassDefinition(source(node), opaque, runs_code, [*map(self.visit, node.bases)], self.members(node), annotated)
             self.class_definitions[node.name] = node
             return self.assign(node, node.name, self.add(Node.define_class(definition)))
 

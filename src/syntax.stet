@@ -117,6 +117,7 @@ pub data ClassDefinition {
   runs_code: Bool,  // whether defining it makes any call
   bases: List<NodeId>,
   members: List<Member>,
+  annotated: List<Text>,  // the names that it gives types
 }
 
 // A variable, and the attributes or keys that are then read from it, as in `self.row["path"]`.

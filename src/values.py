@@ -1,6 +1,7 @@
 """Applies one of Python's own operations to plain data, so that its result is exactly Python's."""
 import ast
 import builtins
+import collections
 import contextlib
 import datetime
 import decimal
@@ -8,6 +9,7 @@ import enum
 import math
 import operator
 import re
+import shlex
 import string
 import sys
 import types
@@ -56,6 +58,12 @@ class PlainInstance(Placeholder):
         return True
 
 
+class Factory(Placeholder):
+    """A defaultdict's, which a walk calls itself."""
+
+    __call__ = refuse
+
+
 class Unordered(set):
     """A set's order differs from run to run, so whatever depends on it is unknown."""
 
@@ -84,6 +92,10 @@ def is_exception_class(thing):
     return isinstance(thing, type) and issubclass(thing, BaseException)
 
 
+def shell_words(text, *more, **options):
+    return refuse() if text is None else shlex.split(text, *more, **options)  # With None, it would read standard input.
+
+
 FLAGS = "A ASCII I IGNORECASE L LOCALE M MULTILINE NOFLAG S DOTALL U UNICODE X VERBOSE".split()
 
 # All that may be called. None of it reads or changes anything but its arguments.
@@ -104,6 +116,10 @@ PURE = {
     "datetime.datetime.strptime": datetime.datetime.strptime,
     "datetime.date.fromisoformat": datetime.date.fromisoformat,
     "collections.OrderedDict": dict,  # Older scripts use it for what a dict now does. The rest is unknowable.
+    "collections.defaultdict": collections.defaultdict,
+    "collections.namedtuple": collections.namedtuple,
+    "typing.NamedTuple": lambda name, fields=None, **_: collections.namedtuple(name, dict(fields or refuse())),
+    "shlex.split": shell_words,
     "operator.attrgetter": AttributeGetter,
     "operator.itemgetter": operator.itemgetter,
     "exit": sys.exit,
@@ -119,7 +135,8 @@ VIEWS = (type({}.keys()), type({}.values()), type({}.items()))
 IMMUTABLE = (range, slice, re.Match, re.Pattern, decimal.Decimal, datetime.date, datetime.timedelta, enum.auto,
              AttributeGetter, operator.itemgetter)
 ENUM_ATTRIBUTES = {"__members__", "__name__", "_member_map_", "_member_names_", "_name_", "_value_", "_value2member_map_"}
-ENUMS = {}  # by their operations, since a member is only equal to one of the very same class
+TUPLE_ATTRIBUTES = {"__name__", "_asdict", "_fields", "_make", "_replace"}
+CLASSES = {}  # by their operations, since a member is only equal to one of the very same class
 
 
 def is_builtin_error(thing):
@@ -186,14 +203,39 @@ def enum_class(name, bases, methods, names, values):
     for key, value in zip(names, values):
         body[key] = value
     made = enum.EnumType(name, kinds, body)
+    return with_methods(made, methods)
+
+
+def with_methods(made, methods):
     for each in methods:
         setattr(made, each, refuse if each.startswith("_") else property(refuse))
     return made
 
 
+def is_tuple_class(thing):
+    return type(thing) is type and issubclass(thing, tuple) and thing is not tuple
+
+
+def named_tuple(name, fields, defaults):
+    if not all(type(each) in (type(None), bool, int, float, str, bytes) or each == () for each in defaults):
+        raise Unknowable  # The class outlasts the workspace.
+    return collections.namedtuple(name, fields, defaults=defaults, rename=True)
+
+
+def tuple_subclass(name, base, methods):
+    """Its instances may have been given attributes."""
+    return with_methods(type(name, (base,), {"__getattr__": refuse}), methods)
+
+
+CLASS_MAKERS = {"enum": enum_class, "named_tuple": named_tuple, "tuple_subclass": tuple_subclass}
+
+
 def member(owner, name):
     is_enum = isinstance(owner, (enum.Enum, enum.EnumType))
-    is_hidden = name.startswith("_") and not (is_enum and name in ENUM_ATTRIBUTES)
+    is_tuple = is_tuple_class(owner) or is_tuple_class(type(owner))
+    if is_tuple and name in owner._fields:
+        return getattr(owner, name)
+    is_hidden = name.startswith("_") and not (is_enum and name in ENUM_ATTRIBUTES or is_tuple and name in TUPLE_ATTRIBUTES)
     if isinstance(owner, Placeholder) or is_hidden or name in READS_THE_CLOCK or name == "move_to_end":
         raise Unknowable
     found = getattr(owner, name)
@@ -318,13 +360,16 @@ class Workspace:
                 empty(Unordered).update(map(self.decode, items))
             case Object.dict(keys, items):
                 empty(dict).update(zip(map(self.decode, keys), map(self.decode, items)))
+            case Object.defaults(factory, keys, items):
+                empty(collections.defaultdict).update(zip(map(self.decode, keys), map(self.decode, items)))
+                self.built[number].default_factory = Factory(factory)
             case _:
                 return self.placeholder(Value.object(number))
         return self.built[number]
 
     def apply(self, operation):
-        if operation.action == Action.operator("enum"):
-            return self.enum(operation)
+        if isinstance(operation.action, Action.operator) and operation.action._0 in CLASS_MAKERS:
+            return self.made_class(operation)
         operands = [self.decode(each) for each in operation.operands]
         check_size(getattr(operation.action, "_0", ""), operands)
         split = len(operands) - len(operation.keywords)
@@ -346,14 +391,22 @@ class Workspace:
             raise Unknowable
         if any(function is each for each in IGNORES_ORDER) and "key" not in keywords:
             arguments = [list(set.__iter__(each)) if isinstance(each, set) else each for each in arguments]
+        if function is collections.defaultdict and arguments and (isinstance(arguments[0], Placeholder) or callable(arguments[0])):
+            arguments[0] = Factory(operation.operands[1])
         result = function(*arguments, **keywords)
         return iter(tuple(result)) if function is reversed else result
 
-    def enum(self, operation):
+    def made_class(self, operation):
         key = repr(operation)
-        if key not in ENUMS:
-            ENUMS[key] = enum_class(*map(self.decode, operation.operands[1:]))
-        return ENUMS[key]
+        if key not in CLASSES:
+            CLASSES[key] = CLASS_MAKERS[operation.action._0](*map(self.decode, operation.operands[1:]))
+        return CLASSES[key]
+
+    def encode_tuple_class(self, made):
+        parts = made.__name__, made._fields, tuple(made._field_defaults.values())
+        operation = Operation(Action.operator("named_tuple"), [Value.nothing, *map(self.encode, parts)], [])
+        self.made_class(operation)  # This refuses one that can't be made again.
+        return Value.made(operation)
 
     def encode_enum(self, made, operation):
         """However it was made, it's then made from its members' names and values."""
@@ -393,13 +446,16 @@ class Workspace:
             return Value.bytes(thing.hex())
         if kind is tuple:
             return Value.tuple([self.encode(each, depth + 1) for each in thing])
-        if kind in (Placeholder, PlainInstance):
+        if kind in (Factory, Placeholder, PlainInstance):
             return thing.stet_value
         if id(thing) in self.origins:
             return self.origins[id(thing)][1]
         if isinstance(thing, enum.Enum):
             return self.encode_member(thing)
-        if kind not in (list, set, dict):
+        if is_tuple_class(kind) and id(kind) in self.origins:
+            items = [self.encode(each, depth + 1) for each in tuple.__iter__(thing)]
+            return Value.made(Operation(Action.call, [self.origins[id(kind)][1], *items], []))
+        if kind not in (list, set, dict, collections.defaultdict):
             raise Unknowable
 
         number, self.next_id = self.next_id, self.next_id + 1
@@ -414,7 +470,9 @@ class Workspace:
             return Object.list([self.encode(each) for each in thing])
         if isinstance(thing, set):
             return Object.set([self.encode(each) for each in set.__iter__(thing)])
-        return Object.dict([self.encode(each) for each in thing], [self.encode(each) for each in thing.values()])
+        keys, items = [self.encode(each) for each in thing], [self.encode(each) for each in thing.values()]
+        factory = getattr(thing, "default_factory", None)
+        return Object.dict(keys, items) if factory is None else Object.defaults(self.encode(factory), keys, items)
 
     def encode_result(self, result, operation):
         if id(result) in self.origins:
@@ -423,6 +481,8 @@ class Workspace:
             if "type" in operation.keywords:
                 raise Unknowable
             return self.encode_enum(result, operation)
+        if is_tuple_class(result):
+            return self.encode_tuple_class(result)
         if type(result) is type(iter(())):  # reversed() keeps the items as they are now.
             items = self.encode(tuple(result))
             return Value.iterator(operation._replace(action=Action.operator("iterate"), operands=[items]))

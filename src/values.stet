@@ -122,6 +122,9 @@ pub type Object =
   | dict(keys: List<Value>, items: List<Value>)
   | unknown(Unknown)
 
+  // A defaultdict, on its way to Python or back. A walk keeps it as a dict.
+  | defaults(factory: Value, keys: List<Value>, items: List<Value>)
+
 // The first operand is the function for a call, and the receiver for a method or an attribute.
 pub type Action = operator(Text) | call | method(Text) | attribute(Text)
 

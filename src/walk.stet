@@ -28,6 +28,7 @@ import ./values {
 part walk_changes
 part walk_checks
 part walk_classes
+part walk_collections
 part walk_enums
 part walk_exceptions
 part walk_facts
@@ -122,6 +123,7 @@ type Walker {
   mishaps: List<Mishap>? = none,  // for the nearest `try`, if there is one
   handling: List<Caught> = [],
   classes: Map<Int, Class> = Map(),
+  factories: Map<Int, Value> = Map(),  // of the dicts that are defaultdicts
   checked: Set<Source> = Set(),  // what's outside the script, and decides a check of a reply
   with_reply: Set<Source> = Set(),  // what's outside the script, and has been tested with a reply
   reaches: Map<Source, Reach> = Map(),  // of the calls that are the origins of unknown values

@@ -244,7 +244,7 @@ fn Walker.apply_traced(edit self, operands: [Value], at: Application) -> Value {
         @change_object(id, texts([key]).first(), [items[position]])
       }
       :list(items) | :set(items) => @change_object(id, none, items)
-      :unknown(_) => {}
+      :unknown(_) | :defaults(_, _, _) => {}
     }
   }
 

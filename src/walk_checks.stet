@@ -88,7 +88,8 @@ fn Walker.doubt_result(edit self, operation: Operation, source: Source) {
   if @is_in_method() or is_enum(operation.operands[0]) {
     @doubt_check(is_outside and has_reply, source)
   } else if @planning is none {
-    if has_reply { @entries.push(:tests_reply(source)) }
+    table = @world.memory.reach(operation.operands[..1]).summary.origin?.text else ""
+    if has_reply and not library.has_every_key(table) { @entries.push(:tests_reply(source)) }
   } else if is_outside
       and operation.action is :operator("getitem")
       and operation.operands is [:named(_) | :unknown(_), :text(_) | :integer(_)]

@@ -28,8 +28,10 @@ fn Walker.define_class(edit self, class: ClassDefinition) -> Value {
   may_read = @script.functions[definition.function].effects.library_names.any(
     name => library.role(name) is :unfollowable
   )
+  is_tuple = @planning is not none and are_tuple_bases(bases)
+  is_made_by_python = is_tuple or are_enum_bases(bases)
   if may_read
-      or not are_enum_bases(bases)
+      or not is_made_by_python
         and not bases.all(base => base is :class(_) | :named("abc.ABC" | "object")) {
     return @define_unseen(definition, class)
   }
@@ -48,7 +50,7 @@ fn Walker.define_class(edit self, class: ClassDefinition) -> Value {
     }
   }
 
-  id = if are_enum_bases(bases) {
+  id = if is_made_by_python {
     @new_record([], [])
   } else {
     @new_record(attributes.keys(), attributes.values())
@@ -56,8 +58,15 @@ fn Walker.define_class(edit self, class: ClassDefinition) -> Value {
 
   made.order.insert(0, id)
   @classes[id] = made
-  if not are_enum_bases(bases) { return :class(id) }
-  @make_enum(id, bases, attributes) else @define_unseen(definition, class)
+  if not is_made_by_python { return :class(id) }
+
+  real = if is_tuple {
+    @make_tuple_class(id, bases[0], class.annotated, attributes)
+  } else {
+    @make_enum(id, bases, attributes)
+  }
+
+  real else @define_unseen(definition, class)
 }
 
 fn Walker.define_unseen(edit self, definition: Closure, class: ClassDefinition) -> Value {
@@ -71,14 +80,20 @@ fn Walker.define_unseen(edit self, definition: Closure, class: ClassDefinition) 
 fn class_of(value: Value) -> Int? {
   match value {
     :class(id) | :instance(Instance { class: id, .. }) => id
-    :made(_) if enum_of(value) is some(:made(operation)) => class_of(operation.operands[0])
+    :made(_) if real_class_of(value) is some(:made(operation)) => class_of(operation.operands[0])
     else => none
   }
 }
 
-fn is_class(value: Value) -> Bool { value is :class(_) or is_enum(value) }
+// The class that Python has made, if the value is an enum, a named tuple, or one of their own.
+fn real_class_of(value: Value) -> Value? { enum_of(value) else tuple_class_of(value) }
 
-// Whether the attribute is for the walk to find. Python finds an enum's, apart from its methods.
+fn is_class(value: Value) -> Bool {
+  value is :class(_) or is_enum(value) or is_tuple_class(value)
+}
+
+// Whether the attribute is for the walk to find. Python finds those of a class that it has
+// made, apart from its methods.
 fn Walker.owns(self, owner: Value, name: Str) -> Bool {
   class_of(owner) is some(class) and (owner is not :made(_) or @method(class, name) is not none)
 }
@@ -154,7 +169,7 @@ fn Walker.inherited(edit self, owner: Value, name: Str, after: Int?, at: Applica
     Method { kind, function } = method else continue
     if function is not :closure(_) and kind is not :static { @release([owner], at.source) }
     return match kind {
-      :class_method => bound(function, enum_of(owner) else :class(class))
+      :class_method => bound(function, real_class_of(owner) else :class(class))
       :getter if is_instance => @call(Operation { action: :call, operands: [function, owner] }, at)
       :method if is_instance => bound(function, owner)
       else => function
@@ -301,7 +316,7 @@ fn Walker.call_on_class(edit self, name: Str, arguments: [Value], at: Applicatio
   }
 
   [owner, ..] = arguments else return none
-  if enum_of(owner) is not none {
+  if real_class_of(owner) is not none {
     if name is not "getattr" | "hasattr" { return none }
     return @compute(Operation { action: :operator(name), operands: copy arguments }, at.source)
   }

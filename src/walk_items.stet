@@ -16,7 +16,7 @@ fn Walker.label(self, item: Value, depth: Int = 0) -> Value? {
     :tuple(parts) => :tuple(try @labels(parts, depth))
     :object(id) => match (try @first_contents.get(id)).value {
       :list(parts) | :set(parts) | :dict(_, parts) => :tuple(try @labels(parts, depth))
-      :unknown(_) => none
+      :unknown(_) | :defaults(_, _, _) => none
     }
     :closure(closure) => :closure(Closure {
       ..closure,

@@ -116,7 +116,7 @@ test "a loop fails where Python's would" {
 // How many items of lists and dicts have been copied to Python so far. That's what takes the time.
 fn items_sent() -> Int {
   Python.compute.calls.sum(call => call.args.objects.values().sum(object => match object {
-    :list(items) | :set(items) | :dict(_, items) => items.size
+    :list(items) | :set(items) | :dict(_, items) | :defaults(_, _, items) => items.size
     :unknown(_) => 0
   }))
 }

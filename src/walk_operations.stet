@@ -134,6 +134,13 @@ fn Walker.call_method(edit self, name: Str, operation: Operation, at: Applicatio
 
       result
     }
+    :made(_) if @has_field(operation.operands[0], name) => {
+      field = @compute(
+        Operation { action: :attribute(name), operands: copy operation.operands[..1] },
+        at.source,
+      )
+      @call(Operation { ..operation, action: :call, operands: [field] + arguments }, at)
+    }
     else => @compute(operation, at.source)
   }
 }
@@ -291,22 +298,17 @@ fn Walker.compute(
   if shortcuts.apply(operation, edit @world.memory) is some(value) { return value }
 
   found = @world.memory.reach(operation.operands)
-  is_left_to_plan = @planning is none
-    and operation.action is :call
-    and operation.operands[0] is :named(function)
-    and library.is_left_to_plan(function)
-  computed: Computed = if is_left_to_plan {
-    :outside
-  } else {
-    Python.compute(operation, @world.memory.objects_in(found), @next_id)
-  }
-
-  match computed {
+  match @ask_python(operation, found) {
     :known(value, objects) => {
       for id, object in objects {
-        @world.memory.objects[id] = Frozen.of(object)
+        @put_object(id, object)
         if not @first_contents.has(id) { @first_contents[id] = @world.memory.objects[id] }
         @next_id = max(@next_id, id + 1)
+      }
+
+      // Once a defaultdict is lost track of, its factory is called unseen.
+      if operation.operands is [:named("collections.defaultdict"), factory, ..] {
+        @release([factory], source)
       }
 
       // map() and filter() call their function later, when nobody is looking.
@@ -316,6 +318,7 @@ fn Walker.compute(
     :raised(raised) => @throw(raised, source)
     :exits(code, message) => @exit_with(code, message, source)
     :unknown(wording) => @fixed_result(operation)
+      else @fill_default(operation, source)
       else @sort(operation, source)
       else :unknown(Unknown { ..@unknown_result(operation, source), wording })
     :outside => {

@@ -18,7 +18,7 @@ fn Walker.sort(edit self, operation: Operation, source: Source) -> Value? {
   :bool(is_reversed) = (operation.keyword("reverse") else Value.bool(false)) else return none
   key = operation.keyword("key") else :nothing
   if @planning is none or key is :unknown(_) { return none }
-  if key is :nothing and not @world.memory.parts(items).any(each => each is :instance(_)) {
+  if key is :nothing and not @world.memory.parts(items).any(each => @has_own_order(each)) {
     return none
   }
 
@@ -37,6 +37,10 @@ fn Walker.sort(edit self, operation: Operation, source: Source) -> Value? {
   if name == "sorted" { return @operate("list", sorted, source) }
   all = @operate("slice", [:nothing], source)
   @operate("setitem", [items, all, :tuple(sorted)], source)
+}
+
+fn Walker.has_own_order(self, value: Value) -> Bool {
+  class_of(value) is some(class) and @method(class, "__lt__") is not none
 }
 
 fn Walker.operate(edit self, operator: Str, operands: [Value], source: Source) -> Value {
@@ -64,7 +68,7 @@ fn Walker.sorted_items(
     keys.push(found)
   }
 
-  positions = if keys.all(each => each is :instance(_)) {
+  positions = if keys.all(each => @has_own_order(each)) {
     try @positions_by_method(keys, is_reversed or name == "max", source)
   } else {
     order = @operate("positions", [:text(name), :tuple(keys), :bool(is_reversed)], source)
