@@ -172,8 +172,7 @@ fn Walker.try_function(edit self, operation: Operation, source: Source) {
   (function, items) = function_and_items(operation) else return
   has_checks = @checks_in([function]).has("__call__")
   if has_checks or function is :named(name) and library.converts(name) {
-    is_reply = @is_reply(items, 1, source)
-    if is_reply { @doubt_lost(items, conversion_errors, source) }
+    @doubt_items(items, source)
   }
 
   if @planning is none or enum_of(function) is not none or not has_checks { return }

@@ -175,17 +175,24 @@ fn Walker.is_noted(edit self, operand: Int, source: Source, holds_in_map: Bool) 
   holds_in_map
 }
 
-// Opens a check, if a plan has lost track of a text or a number that may be this value or its item.
-fn Walker.doubt_lost(edit self, value: Value, classes: [Text], source: Source) {
-  if @planning is none { return }
-
+// The value and its items, as far as they're unknown.
+fn Walker.unknown_parts(self, value: Value) -> List<Value> {
   memory = @world.memory
-  lost = ([value] + memory.parts(value)).filter(each => memory.resolve(each) is :unknown(_))
-  if memory.held(lost).is_empty() { return }
+  ([value] + memory.parts(value)).filter(each => memory.resolve(each) is :unknown(_))
+}
 
-  origin = memory.reach(lost).summary.origin else source
-  @with_reply.add(origin)
+// A plan has lost track of what's checked here, and it may be a reply.
+fn Walker.doubt_lost(edit self, lost: [Value], classes: [Text], source: Source) {
+  @with_reply.add(@world.memory.reach(lost).summary.origin else source)
   @open_check(classes, source)
+}
+
+// For a function that may refuse one of these items, and that Python calls on each.
+fn Walker.doubt_items(edit self, items: Value, source: Source) {
+  if not @is_reply(items, 1, source) or @planning is none { return }
+
+  lost = @unknown_parts(items)
+  if not @world.memory.held(lost).is_empty() { @doubt_lost(lost, conversion_errors, source) }
 }
 
 // The ways in which an operation may fail on an operand.
@@ -246,8 +253,12 @@ fn Walker.works_for_options(self, operation: Operation, at: Size) -> Bool {
 fn Walker.doubt_lost_replies(edit self, operation: Operation, source: Source) {
   for (at, hazard) in hazards(operation) {
     is_noted = @is_noted(at, source, @planning is none and @is_exposed(operation, at, hazard))
-    if is_noted and @planning is not none and not @works_for_options(operation, at) {
-      @doubt_lost(operation.operands[at], errors_of(hazard, operation), source)
+    if not is_noted or @planning is none { continue }
+
+    lost = @unknown_parts(operation.operands[at])
+    if @world.memory.held(lost).any(each => each.key is none)
+        and not @works_for_options(operation, at) {
+      @doubt_lost(lost, errors_of(hazard, operation), source)
     }
   }
 }

@@ -92,6 +92,14 @@ fn Walker.attribute(edit self, name: Str, operation: Operation, source: Source) 
 
   @doubt_method(operation.operands[0], name, source)
 
+  // As in sorted(sizes, key=sizes.get). Python looks the method up again when it's called.
+  if @planning is not none
+      and name == "get"
+      and operation.operands is [:object(id)]
+      and @world.memory.object(id) is :dict(_, _) {
+    return :made(operation)
+  }
+
   // This may be a method such as `append`, which could change its owner at any time.
   value = @compute(operation, source)
   if value is :unknown(_) { @release(operation.operands, source) }

@@ -43,6 +43,7 @@ FOLLOWED = [
     "def name(d): return d['name'].lower()|text = sorted([dict(name='B', size=r), dict(name='a')], key=name, reverse=True)[0]['size']",
     "text = sorted({'b': r, 'a': '1'}.items(), key=operator.itemgetter(0))[-1][1]",
     "sizes = {'b': r, 'a': '1'}|text = sizes[sorted(sizes, key=lambda name: sizes[name] == '1')[0]]",
+    "sizes = {'b': r, 'a': '1'}|text = sizes[max(sizes, key=sizes.get)]",
     "ds = [(1, r), (1, '1')]|ds.sort(key=lambda d: d[0], reverse=True)|text = ds[0][1]",
     "ds = [('b', r), ('a', '1')]|min(ds, key=lambda d: d[0])|text = max(ds, key=lambda d: d[0])[1]",
     "@dataclasses.dataclass|class D: name: str; size: str|ds = [D('b', r), D('a', '1')]|ds.sort(key=operator.attrgetter('name'))|text = ds[1].size",
