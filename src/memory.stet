@@ -307,9 +307,37 @@ pub fn aliases(value: Value) -> List<Value> {
 
 fn untraced(unknown: Unknown) -> Unknown { Unknown { ..unknown, id: none, may_be: [] } }
 
+// Two values are as good as one if they only differ in what their unknown parts were made from.
+fn merged(first: Value, second: Value) -> Value? {
+  match (first, second) {
+    (:unknown(one), :unknown(other)) => :unknown(try one.merged(other))
+    (:tuple(items), :tuple(others)) => :tuple(try all_merged(items, others))
+    else => if first == second { first } else { none }
+  }
+}
+
+fn all_merged(items: [Value], others: [Value]) -> List<Value>? {
+  if items.size != others.size { return none }
+
+  var both = List<Value>()
+  for at, item in items { both.push(try merged(item, others[at])) }
+  both
+}
+
+fn merged_object(first: Object, second: Object) -> Object? {
+  match (first, second) {
+    (:unknown(one), :unknown(other)) => :unknown(try one.merged(other))
+    (:list(items), :list(others)) => :list(try all_merged(items, others))
+    (:dict(keys, items), :dict(names, others)) if keys == names =>
+      :dict(keys, try all_merged(items, others))
+    else => none
+  }
+}
+
 // Returns a value that stands for both. `origin` is what decides between them.
 pub fn Memory.either(edit self, take first: Value, second: Value, origin: Source?) -> Value {
   if first == second { return first }
+  if merged(first, second) is some(both) { return both }
   may_be: List<Value> = if @is_traced {
     Set.of(aliases(first) + aliases(second)).keys()
   } else {
@@ -319,8 +347,8 @@ pub fn Memory.either(edit self, take first: Value, second: Value, origin: Source
   if @is_traced
       and first is :unknown(one)
       and second is :unknown(other)
-      and untraced(one) == untraced(other) {
-    return :unknown(Unknown { ..one, id: none, may_be })
+      and untraced(one).merged(untraced(other)) is some(both) {
+    return :unknown(Unknown { ..both, may_be })
   }
 
   // A tuple that the replies choose is kept whole, since it may be a loop's list or one of its
@@ -396,7 +424,12 @@ fn Memory.join_objects(edit self, other: Memory, origin: Source?) {
   @records.add_all(other.records)
   for id, object in other.objects {
     if not @objects.has(id) and other.stocks.get(id) is some(stock) { @stocks[id] = stock }
-    is_disputed = @objects.get_or_insert(id, object) != object
+    var is_disputed = @objects.get_or_insert(id, object) != object
+    if is_disputed and merged_object(@object(id), object.value) is some(both) {
+      @objects[id] = Frozen.of(both)
+      is_disputed = false
+    }
+
     if is_disputed
         and @records.has(id)
         and (@object(id), object.value) is (:dict(_, _), :dict(_, _)) {

@@ -60,6 +60,25 @@ pub fn Unknown.add_gist(edit self, parts: [Text]) {
 // A call, or a round of a loop, on the way to somewhere in the script.
 pub data Turn { site: Int, round: Int }
 
+// It's none unless the two only differ in what they were made from.
+pub fn Unknown.merged(self, other: Unknown) -> Unknown? {
+  var both = Unknown {
+    ..other,
+    gist: @gist,
+    held: @held,
+    is_number: @is_number,
+    is_split: @is_split,
+  }
+
+  if both != self { return none }
+
+  both.add_gist(other.gist)
+  both.held = Set.of(@held + other.held).keys()
+  both.is_number = @is_number and other.is_number
+  both.is_split = @is_split or other.is_split
+  both
+}
+
 pub data Closure {
   function: Size,
   scope: Int,
