@@ -1,6 +1,8 @@
 """Finds the calls whose results are only printed, by following each result to wherever the script uses it."""
 import ast
 import collections
+import functools
+from typing import NamedTuple
 
 import flow
 from classes import last_name
@@ -9,6 +11,14 @@ from stet import Use
 
 PRINTERS = {"input", "print", "stderr.write", "stdout.write", "sys.stderr.write", "sys.stdout.write", *flow.EXITS}
 ADDERS = {"add", "append", "extend", "insert"}
+MAX_STORES = 100  # Past this many for one variable, it would take too long to tell them apart.
+
+
+class Variable(NamedTuple):
+    """What one assignment puts in it, or with no `store`, any."""
+    name: str
+    owner: ast.AST
+    store: ast.AST = None
 
 
 def parameter_for(argument, call, function):
@@ -28,7 +38,8 @@ class Uses:
         self.tree, self.helpers = tree, helpers
         self.parents, self.owners = {}, {tree: tree}
         self.reads, self.stores, self.functions = (collections.defaultdict(list) for _ in range(3))
-        self.graphs, self.parameters, self.locals = {}, {}, {tree: set()}
+        self.parameters, self.locals = {}, {tree: set()}
+        self.next_uses, self.reads_of, self.steps_in = map(functools.cache, (self.next_uses, self.reads_of, self.steps_in))
         for node in ast.walk(tree):
             for child in ast.iter_child_nodes(node):
                 self.parents[child], self.owners[child] = node, node if isinstance(node, DEFINITIONS) else self.owners[node]
@@ -53,17 +64,20 @@ class Uses:
         return Use.returned if "returned" in uses else Use.shapes_print if "tested" in uses else Use.printed
 
     def follow(self, starts):
-        uses, seen, waiting = set(), set(), list(starts)
+        uses, seen, waiting = set(), set(starts), list(starts)
         while waiting and "other" not in uses:
-            if isinstance(node := waiting.pop(), str):
-                uses.add(node)
-            elif node not in seen:
-                seen.add(node)
-                waiting.extend(self.next_uses(node))
+            for each in self.next_uses(waiting.pop()):
+                if isinstance(each, str):
+                    uses.add(each)
+                elif each not in seen:
+                    seen.add(each)
+                    waiting.append(each)
         return uses
 
     def next_uses(self, node):
         """The uses that the value has here, and the expressions that it goes on to."""
+        if isinstance(node, Variable):
+            return self.reads_after(*node) if node.store else self.reads_of(node.name, node.owner)
         match parent := self.parents[node]:
             case ast.Call(function) if node is not function:
                 return self.as_argument(node, parent)
@@ -96,13 +110,13 @@ class Uses:
             return [call if each == "returned" else each for each in uses]
         match call.func:
             case ast.Attribute(ast.Name(collection), name) if name in ADDERS:
-                return self.reads_of(collection, self.owners[call])
+                return [Variable(collection, self.owners[call])]
         return ["printed" if ast.unparse(call.func) in PRINTERS else call]
 
     def of_parameter(self, function, name):
         if (function, name) not in self.parameters:
             self.parameters[function, name] = set()  # for a function that calls itself
-            self.parameters[function, name] = self.follow(self.reads_of(name, function)) if name else {"other"}
+            self.parameters[function, name] = self.follow([Variable(name, function)]) if name else {"other"}
         return self.parameters[function, name]
 
     def home(self, name, owner):
@@ -118,19 +132,16 @@ class Uses:
         stores = [each for target in targets for each in ast.walk(target) if isinstance(getattr(each, "ctx", None), ast.Store)]
         if any(isinstance(each, (ast.Attribute, ast.Subscript)) or isinstance(self.owners[each], ast.ClassDef) for each in stores):
             return ["other"]
-        return [read for each in stores if isinstance(each, ast.Name) for read in self.reads_after(each)]
+        return [Variable(each.id, self.owners[each], each if 1 < len(self.stores[each.id]) <= MAX_STORES else None)
+                for each in stores if isinstance(each, ast.Name)]
 
-    def reads_after(self, store):
+    def steps_in(self, owner):
+        """The step that each of its nodes is in."""
+        return {each: step for step in flow.Graph(owner, self.helpers).steps if step.node for each in ast.walk(step.node)}
+
+    def reads_after(self, name, owner, store):
         """The reads that may find this value. One variable often holds several things in turn."""
-        name, owner = store.id, self.owners[store]
-        reads = self.reads_of(name, owner)
-        if len(self.stores[name]) == 1 or isinstance(owner, ast.Lambda):
-            return reads
-
-        if owner not in self.graphs:
-            steps = flow.Graph(owner, self.helpers).steps
-            self.graphs[owner] = {each: step for step in steps if step.node for each in ast.walk(step.node)}
-        steps = self.graphs[owner]
+        reads, steps = self.reads_of(name, owner), self.steps_in(owner)
         if not (first := steps.get(store)):
             return reads
         later = flow.reached(first.nexts + first.on_error, lambda step: [] if name in step.stores else step.nexts + step.on_error)

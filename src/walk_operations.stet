@@ -304,6 +304,7 @@ fn Walker.compute(
   }
 
   if shortcuts.apply(operation, edit @world.memory) is some(value) { return value }
+  if @fill_default(operation, source) is some(value) { return value }
 
   found = @world.memory.reach(operation.operands)
   match @ask_python(operation, found) {
@@ -326,7 +327,6 @@ fn Walker.compute(
     :raised(raised) => @throw(raised, source)
     :exits(code, message) => @exit_with(code, message, source)
     :unknown(wording) => @fixed_result(operation)
-      else @fill_default(operation, source)
       else @sort(operation, source)
       else :unknown(Unknown { ..@unknown_result(operation, source), wording })
     :outside => {
