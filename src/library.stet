@@ -46,7 +46,7 @@ pub type Reach =
 
 // Each covers whatever is inside it, apart from what's `inside` after all.
 const outside: List<Text> = [
-  "asyncio", "atexit", "bz2.BZ2File", "concurrent", "csv", "ctypes", "dbm", "delattr", "fcntl",
+  "asyncio", "atexit", "bz2.BZ2File", "concurrent", "ctypes", "dbm", "delattr", "fcntl",
   "filecmp", "ftplib", "glob", "grp", "gzip.GzipFile", "http.client", "imaplib", "io.FileIO",
   "linecache", "logging", "lzma.LZMAFile", "mailbox", "mmap", "multiprocessing", "next",
   "operator.delitem", "operator.setitem", "os", "pathlib", "pwd", "setattr", "shelve", "shutil",
@@ -66,7 +66,8 @@ const inside: List<Text> = [
 fn sounds_outside(name: Str) -> Bool {
   name.split('_').any(word => {
     word is "call" | "connect" | "dump" | "execute" | "file" | "load" | "log" | "open" | "put"
-      | "read" | "readline" | "readlines" | "run" | "save" | "send" | "write"
+      | "read" | "readline" | "readlines" | "run" | "save" | "send" | "write" | "writerow"
+      | "writerows"
   })
 }
 
@@ -137,6 +138,8 @@ pub fn is_left_to_plan(name: Str) -> Bool {
   name is "collections.defaultdict" | "collections.namedtuple" | "operator.attrgetter"
     | "operator.itemgetter" | "shlex.split" | "typing.NamedTuple"
 }
+
+pub fn copies(name: Str) -> Bool { name is "copy" | "deepcopy" | "replace" }
 
 // Whether a function turns a text into something else, and fails if it can't.
 pub fn converts(name: Str) -> Bool {

@@ -312,3 +312,10 @@ test "a round that drops a named tuple is asking again" {
   expect planned(script, "a=1 b=2") == "1 2."
   expect planned(script, "a=x b=2 a#2=1 b#2=2") == "x 2, asked again"
 }
+
+test "a check in the method of a copied instance stops the plan" {
+  class = "import copy\nclass L:\n  def __init__(self, r): self.r = r\n  def size(self): int(self.r)\n  def show(self): print(self.r)\n"
+  start = class + "l = copy.deepcopy(L(input('a')))\n"
+  expect planned(start + "l.size()", "a=x") == "x, unfollowable l.size()"
+  expect planned(start + "l.show()", "a=x") == "x."
+}

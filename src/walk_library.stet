@@ -41,6 +41,10 @@ fn Walker.call_library(
   @reaches[at.source] = reach
   if edit result is :unknown(unknown) {
     unknown.add_gist(gist)
+    if library.copies(name) {
+      unknown.checks = Set.of(unknown.checks + @checks_of_instances(arguments)).keys()
+    }
+
     unknown = @with_library_held(unknown, callee, name, arguments, at)
   }
 
@@ -50,6 +54,12 @@ fn Walker.call_library(
   }
 
   result
+}
+
+// A copy of an instance isn't followed, but it has the same methods.
+fn Walker.checks_of_instances(self, values: [Value]) -> List<Text> {
+  classes = @world.memory.reach(values).summary.callables.filter_map(each => class_of(each))
+  @checks_in(classes.map(class => Value.class(class))).filter(name => name != "__call__")
 }
 
 fn gists(values: [Value]) -> List<Text> {

@@ -84,6 +84,7 @@ LOST = [
     "text = next(each for each in [r])",
     "text = {**SIZES, 'ram': r}['ram']",
     "text = os.path.basename(r)",
+    "import csv|text = next(csv.reader([r]))[0]",
     "class D(dict):|  def put(self, size): self.size = size|d = D()|d.put(r)|text = d.size",
     "d = {'ram': r}|if os.getpid(): d['ssd'] = 1|text = d['ram']",
     "for text in {r}: pass",
