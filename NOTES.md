@@ -4,7 +4,7 @@
 None.
 
 ## Rules that must always hold
-1. A reply file has exactly the replies that the script would ask for, in that order.
+1. A reply file has exactly the replies that the script would ask for, in that order, each from that question's column.
 2. Each reply is the machine's own answer to that question, unchanged, on one line.
 3. A machine with a missing or rejected answer has no reply file, not even one from an earlier run.
 4. Nothing is guessed: the plan stops at a question that depends on something that neither the source nor a

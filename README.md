@@ -112,10 +112,14 @@ something that changes during the run,** such as whether a drive has been plugge
 ## What it can follow
 It follows `input()` through conditions, loops, functions, comprehensions and exceptions, and works out
 text, bytes, numbers, lists, dicts, sets and regular expressions with Python's own rules. It follows the script's
-own classes, dataclasses, enums and context managers, and `parser.error(...)`. Files, the clock, the command
-line, other programs, a class that's based on a library's and most other library calls, such as
-`dict.fromkeys`, are unknowable. Unless a fact is stated, they stop a plan where a question or a check of a
-reply depends on them, even after the last question. So does a check in code that isn't followed, such as a generator.
+own classes, dataclasses, enums and context managers, and `parser.error(...)`. A plan also works out a sort by the
+script's own key, named tuples, `defaultdict` and `shlex.split`, though the tree shows those as unknowable.
+
+Files, the clock, the command line, other programs, any other class that's based on a library's and most other library
+calls, such as `dict.fromkeys`, are unknowable. Unless a fact is stated, they stop a plan where a question or a check of
+a reply depends on them, even after the last question. So does a check in code that isn't followed, such as a generator,
+and a check of a reply that has been through something unknowable, such as `int(laptop["ram"])` after a `deepcopy`.
+Only storing, printing or saving a reply stops nothing.
 
 A plan also stops at code that might ask questions out of sight: `sys.stdin`, `getpass`, `eval`, `match`,
 `import *`, starred unpacking, a class or generator that asks, or a module from outside Python's standard
@@ -130,6 +134,9 @@ The tool can only go by the source, so look at the tree before you trust a batch
   next question is asked, until you state `os.geteuid() => 0`.
 - **Outside a method, a library call is assumed not to fail.** After the last question, `uuid.UUID(reply)` stops
   nothing, even if a handler exits when it fails.
+- **A reply that's been through something unknowable is only watched for some checks:** a condition, a conversion, a
+  lookup or a division by it, and taking a part of its `split` or match. Any other use, such as `text[0]`, is assumed
+  not to fail. So is a check of what's read back from a file or a program.
 - **A fact can't add a question to the tree.** So a stated error from `os.system`, which is assumed never to fail,
   stops the plan if its handler asks. An `import` isn't an expression, and can't be stated.
 - **A library is assumed not to change what a fact is about,** apart from a few such as `random.shuffle`. The
@@ -209,6 +216,7 @@ scripts make the same comparison for one thing each.
 | managers.py | Context managers, and each way to leave one |
 | order.py | Each kind of statement: the calls in it are made as often as Python makes them, and in that order |
 | shell.py | Shell commands that may take the first reply |
+| travels.py | Ways in which a reply gets to its check: a bad one gets no file, and one that isn't checked stops nothing |
 
 Enforced as it runs: the program can change nothing outside the output folder and can start no other
 program, and its Python side is given no files and no network.

@@ -1,5 +1,10 @@
 # Reviews
 
+**Fixed:** bugs 1, 3, 4, 8 and 9. **Open:** bugs 2, 5, 6, 7 and 10 to 16, and the gaps for the owner. Of bug 2, only
+the case with a `set` has changed, and now stops the plan. Of the gaps, a title that only prints the time or the terminal's
+width no longer hides a refused reply, and a list of decorated functions has columns for each. The reviews are as they
+were written.
+
 ## 2027-01-09, at aa0afaf
 I planned about 200 small scripts with the built tool, and ran Python on the reply files. They covered shared columns
 (loose headings, rounds, nested loops, retries), loops that ask again, facts, checks of a reply and odd tables. I also
