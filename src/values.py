@@ -92,8 +92,8 @@ def is_exception_class(thing):
     return isinstance(thing, type) and issubclass(thing, BaseException)
 
 
-def shell_words(text, *more, **options):
-    return refuse() if text is None else shlex.split(text, *more, **options)  # With None, it would read standard input.
+def shell_words(s, *more, **options):
+    return refuse() if s is None else shlex.split(s, *more, **options)  # With None, it would read standard input.
 
 
 FLAGS = "A ASCII I IGNORECASE L LOCALE M MULTILINE NOFLAG S DOTALL U UNICODE X VERBOSE".split()
