@@ -1101,3 +1101,105 @@ test "a reply is still checked after a sort, a named tuple or a dict with defaul
     """
   expect_report(source, rows, report)
 }
+
+test "a report may be named after a reply and the day" with scenarios {
+  source = """
+    from datetime import date
+    from pathlib import Path
+    serial = input("Serial: ")
+    ram = int(input("RAM: "))
+    report = Path("reports") / f"\{serial}-\{date.today()}.txt"
+    report.write_text(input("Notes: "))
+    """
+  rows = """
+    machine,serial,ram,notes
+    A,S1,8,ok
+    B,S2,8G,ok
+    C,S3,16,
+    """
+  report = """
+    A: ready: 3 replies
+    B: rejected: after "8G" for ram, the script fails on line 4 (ValueError: invalid literal for int() with base 10: '8G')
+    C: missing: no answer for notes ("Notes: ", line 6)
+    1 of 3 machines ready
+    """
+  expect_report(source, rows, report)
+}
+
+test "a name that has been through a library may be joined to a folder" with scenarios {
+  source = """
+    import dataclasses, json, time
+    from pathlib import Path
+    from urllib.parse import quote
+    @dataclasses.dataclass
+    class Laptop:
+        serial: str
+        make: str
+        def save(self, folder):
+            record = dataclasses.asdict(self)
+            folder /= quote(self.make)
+            (folder / record["serial"]).write_text(json.dumps(record))
+            (folder / (self.serial + time.strftime("-%H%M.log"))).touch()
+    Laptop(input("Serial: "), input("Make: ")).save(Path.home() / "graded")
+    input("Notes: ")
+    """
+  rows = """
+    machine,serial,make,notes
+    A,S1,Dell,ok
+    """
+  report = """
+    A: ready: 3 replies
+    1 of 1 machine ready
+    """
+  expect_report(source, rows, report)
+}
+
+test "a fact can be stated of a report in a folder from the command line" with scenarios {
+  source = """
+    import argparse, glob, pathlib
+    parser = argparse.ArgumentParser()
+    parser.add_argument("--out", type=pathlib.Path, default="reports")
+    args = parser.parse_args()
+    serial = input("Serial: ")
+    count = len(glob.glob("reports/*"))
+    report = args.out / f"\{count}-\{serial}.txt"
+    if report.exists():
+        input("Overwrite? ")
+    report.write_text(input("Notes: "))
+    """
+  rows = """
+    machine,serial,overwrite,notes,fact: report.exists()
+    A,S1,y,ok,True
+    B,S2,,ok,False
+    C,S3,y,ok,
+    """
+  report = """
+    A: ready: 3 replies
+    B: ready: 2 replies
+    C: stopped after 1 reply: the question on line 9 depends on report.exists() (line 8)
+    2 of 3 machines ready
+    """
+  expect_report(source, rows, report)
+}
+
+test "a division by a lost reply stops the plan, and a join before it doesn't" with scenarios {
+  source = """
+    import copy, time
+    from pathlib import Path
+    laptop = copy.deepcopy(\{"serial": "", "cells": 0})
+    laptop["serial"] = input("Serial: ")
+    report = Path("reports") / f"\{laptop['serial']}-\{time.strftime('%F')}.txt"
+    laptop["cells"] = int(input("Cells: "))
+    report.write_text(str(48 / laptop["cells"]))
+    input("Notes: ")
+    """
+  rows = """
+    machine,serial,cells,notes
+    A,S1,0,ok
+    """
+  report = """
+    A: stopped after 2 replies: can't follow 48 / laptop['cells'] (line 7)
+    0 of 1 machine ready
+    """
+  expect_report(source, rows, report)
+}
