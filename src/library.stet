@@ -1,4 +1,5 @@
 // What's taken for granted about the parts of Python's library that reach outside the script.
+import ./values { Kind }
 
 pub type Role =
   | asks
@@ -79,19 +80,23 @@ pub fn reach(function: Str) -> Reach {
   if is_outside { :outside } else { :arguments }
 }
 
-// `owner` is the reach of the call that made the method's owner. What a file or a program gave may
-// be just a text or a table.
-pub fn method_reach(owner: Reach, name: Str) -> Reach {
-  is_for_data = is_text_method(name)
+// Whether a method of this name is a text's or a table's.
+pub fn is_for_data(name: Str) -> Bool {
+  is_text_method(name)
     or reads_receiver(name)
     or changes_receiver(name)
     or name is "capitalize" | "center" | "decode" | "encode" | "format" | "join" | "ljust"
       | "lstrip" | "partition" | "rjust" | "rsplit" | "rstrip" | "split" | "splitlines" | "title"
       | "zfill"
-    or name == "replace" and owner is not :path
+}
+
+// `owner` is the reach of the call that made the method's owner. What a file or a program gave may
+// be just a text or a table.
+pub fn method_reach(owner: Reach, name: Str) -> Reach {
+  is_data = is_for_data(name) or name == "replace" and owner is not :path
   match owner {
     :script => :script
-    :outside | :path if not is_for_data => :outside
+    :outside | :path if not is_data => :outside
     else => if name != "__call__" and sounds_outside(name) { :outside } else { :arguments }
   }
 }
@@ -154,6 +159,39 @@ pub fn gives_number(name: Str) -> Bool {
   name is "abs" | "bool" | "Decimal" | "float" | "int" | "len" | "round" | "sum" | "floordiv"
     | "neg" | "pow" | "sub" | "truediv" | "eq" | "ne" | "lt" | "le" | "gt" | "ge" | "in" | "is"
     | "not_" | "truth"
+}
+
+const path_classes: List<Text> = [
+  "pathlib.Path", "pathlib.PosixPath", "pathlib.PurePath", "pathlib.PurePosixPath",
+  "pathlib.PureWindowsPath", "pathlib.WindowsPath",
+]
+
+pub fn kind_of_call(function: Str) -> Kind {
+  (owner, last) = function.cut_last('.')
+  if owner == "operator" { return :unseen }
+  if path_classes.has(if last is some("cwd" | "home") { owner } else { function }) { return :path }
+
+  is_text = function is "chr" | "hex" | "json.dumps" | "os.fspath" | "re.escape" | "repr" | "str"
+      | "string.capwords" | "textwrap.shorten" | "unicodedata.normalize"
+    or owner == "os.path"
+      and last is some("abspath" | "basename" | "dirname" | "expanduser" | "normpath" | "relpath")
+    or last is some("quote" | "quote_plus" | "unquote")
+    or gives_text(last else function)
+  if is_text { return :text }
+  if gives_number(last else function) { :other } else { :unseen }
+}
+
+// Whether a method of this name gives a text, whatever it's called on.
+pub fn gives_text(name: Str) -> Bool {
+  name is "as_posix" | "capitalize" | "casefold" | "center" | "format" | "format_map" | "hexdigest"
+    | "isoformat" | "join" | "ljust" | "lower" | "lstrip" | "removeprefix" | "removesuffix"
+    | "rjust" | "rstrip" | "strftime" | "strip" | "sub" | "title" | "translate" | "upper" | "zfill"
+}
+
+// The same, for a path.
+pub fn gives_path(name: Str) -> Bool {
+  name is "absolute" | "expanduser" | "joinpath" | "relative_to" | "resolve" | "with_name"
+    | "with_stem" | "with_suffix"
 }
 
 // Whether a library's function or class of this name has its arguments' keys in its result, and its

@@ -162,7 +162,7 @@ pub fn Memory.held(self, roots: [Value]) -> List<Held> {
     // With no origin, it may be any value that the replies decide, and few of those are lists.
     may_be_list = value is not :unknown(Unknown { origin: none, .. })
     var inside: List<Held> = if resolved is :unknown(unknown) { copy unknown.held } else { [] }
-    if resolved is not :unknown(Unknown { is_number: true, .. })
+    if resolved is not :unknown(Unknown { is_number: true, .. } | Unknown { kind: :path, .. })
         and @stored.get(home(resolved)) is some(stored) {
       inside.append(stored.keys().filter(each => may_be_list or each.key is not none))
     }
@@ -366,7 +366,8 @@ pub fn Memory.either(edit self, take first: Value, second: Value, origin: Source
 
   is_failure = first.is_failure() and second.is_failure()
   unknown = @blur([first, second], origin)
-  :unknown(Unknown { ..unknown, is_failure, options: @options_among([first, second]), may_be })
+  (options, kind) = (@options_among([first, second]), values.kind_among([first, second]))
+  :unknown(Unknown { ..unknown, is_failure, options, may_be, kind })
 }
 
 // If a value is one of several tuples of the same size, this gives a tuple of what each may have.
@@ -383,7 +384,12 @@ pub fn Memory.by_position(edit self, value: Value) -> Value {
     if column is [same] { return same }
     is_failure = column.all(each => each.is_failure())
     blurred = @blur(column, unknown.origin)
-    :unknown(Unknown { ..blurred, is_failure, options: @options_among(column) })
+    :unknown(Unknown {
+      ..blurred,
+      is_failure,
+      options: @options_among(column),
+      kind: values.kind_among(column),
+    })
   }))
 }
 

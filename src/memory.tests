@@ -14,8 +14,13 @@ test "a join keeps what both ways agree on, and blames the condition for the res
   var joined = memory([("same", :text("a")), ("differs", :text("b"))])
   joined.join(memory([("same", :text("a")), ("differs", :text("c")), ("new", :nothing)]), origin)
   expect joined.get("same") == :text("a")
-  expect joined.get("differs")
-    == :unknown(Unknown { origin, is_failure: true, options: [:text("b"), :text("c")] })
+  expect joined.get("differs") == :unknown(Unknown {
+    origin,
+    is_failure: true,
+    options: [:text("b"), :text("c")],
+    kind: :text,
+  })
+
   expect joined.scope(module_scope).maybe_unset.keys() == ["new"]
 }
 

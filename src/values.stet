@@ -7,7 +7,25 @@ import ./library
 pub data Source { line: Int, text: Text }
 
 // A reply, or something that's made of one, inside a value. It may be under a key or an attribute.
-pub data Held { key: Text? = none, is_number: Bool = false }
+pub data Held {
+  key: Text? = none,
+  is_number: Bool = false,
+  is_joined: Bool = false,  // whether it was already lost when it was joined to a path
+}
+
+// What the source shows a value to be. One that's `other` is neither a path nor a text, as a number
+// or None isn't.
+pub type Kind = unseen | text | texts | path | paths | other
+
+pub fn Kind.either(self, other: Kind) -> Kind {
+  if self == other { self } else { :unseen }
+}
+
+pub table Kind.item(self) -> Kind {
+  :text or :texts => :text
+  :paths          => :path
+  else            => :unseen
+}
 
 pub data Unknown {
   // Where it came from, outside the script. It's none if the replies alone decide the value, which
@@ -39,6 +57,7 @@ pub data Unknown {
   held: List<Held> = [],
   is_number: Bool = false,  // if so, it holds nothing that's put in something else of its origin
   is_split: Bool = false,   // whether it's the parts of a text, or a match, which may be too few
+  kind: Kind = :unseen,
 
   // The values that it's one of, if they can be listed.
   options: List<Value> = [],
@@ -68,6 +87,7 @@ pub fn Unknown.merged(self, other: Unknown) -> Unknown? {
     held: @held,
     is_number: @is_number,
     is_split: @is_split,
+    kind: @kind,
   }
 
   if both != self { return none }
@@ -76,6 +96,7 @@ pub fn Unknown.merged(self, other: Unknown) -> Unknown? {
   both.held = Set.of(@held + other.held).keys()
   both.is_number = @is_number and other.is_number
   both.is_split = @is_split or other.is_split
+  both.kind = @kind.either(other.kind)
   both
 }
 
@@ -122,6 +143,24 @@ pub fn Value.is_failure(self) -> Bool {
     :unknown(unknown) => unknown.is_failure or unknown.wording is not none
     else => false
   }
+}
+
+pub fn Value.kind(self) -> Kind {
+  match self {
+    :text(_) => :text
+    :unknown(unknown) => unknown.kind
+    :closure(_) | :instance(_) | :named(_) => :unseen
+    :made(Operation { operands: [:made(_), ..], .. }) => :unseen  // An enum's member may be a text.
+    else => :other
+  }
+}
+
+// Of a value that's one of these. A script is taken to test for None before it uses the value.
+pub fn kind_among(choices: [Value]) -> Kind {
+  kinds = choices.filter(each => each != :nothing).map(each => each.kind())
+  var found = kinds.first() else :unseen
+  for kind in kinds { found = found.either(kind) }
+  found
 }
 
 // The values that this may be, if they can be listed. Numbers aren't, since a count has no end.

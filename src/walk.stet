@@ -21,8 +21,8 @@ import ./syntax {
   MemberKind, NodeId, Outcome, Parameters, Priming, Script, Stated, Use, Variable, With,
 }
 import ./values {
-  Action, Closure, Computed, Held, Instance, Object, Operation, Python, Raised, Source, Unknown,
-  Value,
+  Action, Closure, Computed, Held, Instance, Kind, Object, Operation, Python, Raised, Source,
+  Unknown, Value,
 }
 
 part walk_changes
@@ -36,6 +36,7 @@ part walk_functions
 part walk_held
 part walk_items
 part walk_iterators
+part walk_kinds
 part walk_library
 part walk_loops
 part walk_managers
@@ -129,6 +130,8 @@ type Walker {
   reaches: Map<Source, Reach> = Map(),  // of the calls that are the origins of unknown values
   // the homes of what methods have taken a part of, by the part's
   owners: Map<Value, Value> = Map(),
+  // of what's been put in unknown things, by their homes and its keys
+  stored_kinds: Map<Value, Map<Text, Kind>> = Map(),
   has_worked: Source? = none,                // the latest stated expression, if its fact was used
   unmapped_error: Source? = none,            // a stated one that the map assumes away
   arguments: Map<(Int, Int), Text> = Map(),  // as Python shows them, by depth of calls and id

@@ -31,7 +31,7 @@ fn gives_number(operation: Operation) -> Bool {
   match operation.action {
     :operator("add" | "iadd") => operation.operands.any(each => is_number(each))
     :operator("imul" | "mod" | "mul") => operation.operands.all(each => is_number(each))
-    :operator(name) => library.gives_number(name)
+    :operator(name) => library.gives_number(name) and not is_join(operation)
     :call => name_of(operation) != "sub" and library.gives_number(name_of(operation))
     :attribute(_) | :method(_) => false
   }
@@ -72,6 +72,8 @@ fn Walker.held_by_result(self, operation: Operation, origin: Source?) -> List<He
     return if is_picked { held + @world.memory.held(operation.operands[1..]) } else { held }
   }
 
+  if is_join(operation) { return @held_by_join(operation) }
+
   (name, held) = (name_of(operation), @world.memory.held(operation.operands))
   if gives_number(operation) {
     return if origin is none and not held.is_empty() { [Held { is_number: true }] } else { [] }
@@ -84,9 +86,21 @@ fn Walker.held_by_result(self, operation: Operation, origin: Source?) -> List<He
   }
 }
 
+// A reply that was lost on its way into the name is still watched in the path. The map tells that
+// by the name's origin, and to a plan any name may have one.
+fn Walker.held_by_join(self, operation: Operation) -> List<Held> {
+  (folder, name) = (operation.operands[..1], operation.operands[1..])
+  is_joined =
+    @planning is not none or name is not [:unknown(Unknown { origin: none, kind: :text, .. })]
+  held =
+    @world.memory.held(folder) + @world.memory.held(name).map(each => Held { ..each, is_joined })
+  if operation.action is :operator("itruediv") { held } else { held.filter(each => each.is_joined) }
+}
+
 fn Walker.holding(self, take result: Unknown, held: [Held], operation: Operation) -> Unknown {
   result.held = Set.of(held).keys()
   result.is_number = gives_number(operation)
+  if result.kind is :unseen { result.kind = @kind_of_result(operation) }
   if @planning is none and held.any(each => each.key is none) {
     result.has_reply = result.origin is not none
     result.is_split = library.splits(name_of(operation))
@@ -99,6 +113,7 @@ fn Walker.note_stored(edit self, operation: Operation) {
   touch = touch_of(operation) else return
   if not touch.is_change { return }
 
+  @note_stored_kind(touch, name_of(operation))
   if touch.keys is [key] {
     @store(touch.owner, under(key, @world.memory.held(touch.stored)))
   } else {
@@ -154,6 +169,16 @@ fn Walker.with_library_held(
       or callee is :named(function) and library.changes_argument(function) {
     held = @world.memory.held([callee]) + @held_by_arguments(name, arguments, at.keywords)
   }
+
+  // A path's other methods use the file.
+  if callee.kind() is :path {
+    held.retain(each => not each.is_joined)
+    if library.gives_path(name) or name == "as_posix" {
+      held.append(@world.memory.held([callee]).filter(each => each.is_joined))
+    }
+  }
+
+  @note_kinds(result, callee, name, arguments, at.keywords)
 
   // A library's own search or split is none of a text's.
   result = @holding(result, held, operation)
@@ -253,7 +278,7 @@ fn Walker.works_for_options(self, operation: Operation, at: Size) -> Bool {
 fn Walker.doubt_lost_replies(edit self, operation: Operation, source: Source) {
   for (at, hazard) in hazards(operation) {
     is_noted = @is_noted(at, source, @planning is none and @is_exposed(operation, at, hazard))
-    if not is_noted or @planning is none { continue }
+    if not is_noted or @planning is none or is_join(operation) { continue }
 
     lost = @unknown_parts(operation.operands[at])
     if @world.memory.held(lost).any(each => each.key is none)

@@ -190,7 +190,7 @@ fn Walker.summarize(edit self, repeat: Loop, id: Int, items: Items?, mark: Int) 
       options = @world.memory.options_among(copy members)
     }
 
-    unknown = @world.memory.forget(
+    var unknown = @world.memory.forget(
       @world.memory.parts(source.iterable)
         + [source.listed]
         + source.watched.flat_map(each => @world.memory.parts(:object(each.id))),
@@ -198,6 +198,7 @@ fn Walker.summarize(edit self, repeat: Loop, id: Int, items: Items?, mark: Int) 
     )
     @world.memory.drop_stocks(@world.memory.possible_parts(source.iterable))
     origin = origin else unknown.origin
+    unknown.kind = source.iterable.kind().item()
     item = :unknown(Unknown { ..unknown, options })
     if @has_facts() {
       item = @traced(

@@ -383,6 +383,7 @@ fn Walker.unknown_result(edit self, operation: Operation, source: Source) -> Unk
   @note_stored(operation)
   if @restock(operation) is some(results) {
     unknown.options = @world.memory.options_among(results)
+    if name_of(operation) is "get" | "getitem" | "pop" { unknown.kind = values.kind_among(results) }
   } else if not shared.is_empty() {
     @world.memory.drop_stocks(
       shared + operands.flat_map(operand => @world.memory.possible_parts(operand))

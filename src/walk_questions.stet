@@ -137,7 +137,7 @@ fn Walker.ask(edit self, prompt: Value, at: Application) -> Value {
   if @planning is not none { return :text(@answer(asking, is_retry, at.source)) }
 
   @entries.push(if is_retry { :retry(asking) } else { :question(asking) })
-  :unknown(Unknown { held: [Held {}] })
+  :unknown(Unknown { held: [Held {}], kind: :text })
 }
 
 // Tries one more round or call, to see whether it only asks again. The map then calls the same

@@ -29,11 +29,14 @@ PATHS = [
     "left = {'8': Path('a'), '0': Path('b')}[r]", "left = {'nt': Path('a')}.get(os.name, Path('b'))",
     "left = Path('a')|while os.path.exists(left): left /= 'new'", "for left in sorted(Path('.').glob('*.csv')): pass",
     "left = max(Path('.').iterdir())", "laptop['folder'] = Path.home()|left = laptop['folder']",
+    "left = copy.deepcopy({'out': Path('reports')})['out']",
     "class Job:|  def __init__(self): self.folder = Path('reports')|left = Job().folder",
 ]
 HIDDEN_PATHS = [
     "left = argparse.Namespace(**{'out': Path('reports')}).out / argparse.Namespace(shelf='a').shelf",
     "left = next(each for each in [Path('reports')])", "left = copy.deepcopy([Path(r)])[0]",
+    "job = copy.deepcopy({'out': None})|job.update(out=Path('reports'))|left = job['out']",
+    "class Job:|  def __init__(self): self.out = None|  def start(self): self.out = Path()|job = copy.deepcopy(Job())|job.start()|left = job.out",
 ]
 NUMBERS = [
     "left = 48", "left = decimal.Decimal('4.8')", "left = len(os.listdir())", "left = 48 if os.getpid() else 4.8",

@@ -1,0 +1,139 @@
+// Tells paths and texts from other values that aren't known, as far as the source shows them. That
+// decides whether a / joins a name to a folder or divides, so only a plan's stops depend on it.
+part of walk
+
+// Whether a / between these can only work as a join.
+table joins(left: Kind, right: Kind) -> Bool {
+  :path            | :unseen => true
+  :path or :unseen | :text   => true
+  :path or :unseen | :path   => true
+  :text            | :path   => true
+  _                | _       => false
+}
+
+fn is_join(operation: Operation) -> Bool {
+  operation.action is :operator("itruediv" | "truediv")
+    and operation.operands is [left, right]
+    and joins(left.kind(), right.kind())
+}
+
+fn kind_of_operator(name: Str, operands: [Value]) -> Kind {
+  kinds = operands.map(each => each.kind())
+  match (name, kinds[..]) {
+    ("concat" | "format", _) | ("imod" | "mod", [:text, _]) => :text
+    ("add" | "iadd" | "imul" | "mul", _) if kinds.has(:text) => :text
+    ("itruediv" | "truediv", [left, right]) if joins(left, right) => :path
+    ("add" | "iadd" | "itruediv" | "truediv", _) => if kinds.has(:other) { :other } else { :unseen }
+    ("imod" | "mod", [:other, _]) | ("imul" | "mul", [:other, :other]) => :other
+    ("getitem", [kind, _]) if kind is :paths | :text | :texts => if operands[1] is :made(_) {
+      kind
+    } else {
+      kind.item()
+    }
+    ("good_items" | "items" | "unpack", [kind, ..]) if kind is :paths | :texts => kind
+    else => if library.gives_number(name) { :other } else { :unseen }
+  }
+}
+
+fn kind_of_call(function: Str, arguments: [Value]) -> Kind {
+  first = arguments.first()?.kind() else :unseen
+  match function {
+    "copy.copy" | "copy.deepcopy" => first
+    "list" | "sorted" | "tuple" if first is :paths | :texts => first
+    "max" | "min" | "next" if arguments.size == 1 => first.item()
+    "re.split" => :texts
+    else => library.kind_of_call(function)
+  }
+}
+
+fn kind_of_method(name: Str, owner: Kind, arguments: [Value]) -> Kind {
+  match (name, arguments) {
+    ("glob" | "iterdir" | "rglob", _) if owner is :path => :paths
+    ("rsplit" | "split" | "splitlines", _) => :texts
+    ("replace", [old, _, ..]) if old.kind() is :text => :text
+    ("decode", [] | [:text("ascii" | "utf-8"), ..]) => :text
+    _ if library.gives_path(name) => :path
+    else => if library.gives_text(name) { :text } else { :unseen }
+  }
+}
+
+fn Walker.kind_of_result(self, operation: Operation) -> Kind {
+  if @kind_by_key(operation) is some(kind) { return kind }
+
+  match (operation.action, operation.operands[..]) {
+    (:operator(name), operands) => kind_of_operator(name, operands)
+    (:call, [:named(function), ..]) => kind_of_call(function, operation.operands[1..])
+    (:method(name), [owner, ..]) => kind_of_method(name, owner.kind(), operation.operands[1..])
+    (:attribute(name), [owner]) => match (name, owner.kind()) {
+      ("parent", :path) => :path
+      ("parents", :path) => :paths
+      ("name" | "stem" | "suffix", :path) | ("hex", _) => :text
+      else => :unseen
+    }
+    else => :unseen
+  }
+}
+
+// A text that's read back from something unknown isn't taken for one. It may be a reply as it was
+// typed, which a number can't be divided by.
+fn Walker.kind_by_key(self, operation: Operation) -> Kind? {
+  touch = try touch_of(operation)
+  kinds = try @stored_kinds.get(memory.home(@world.memory.resolve(touch.owner)))
+  kind = try kinds.get(try touch.keys.first())
+  if touch.gives_part and kind is not :text { kind } else { none }
+}
+
+// For a change to something unknown. With no key, it may be to any of what's there.
+fn Walker.note_stored_kind(edit self, touch: Touch, name: Str) {
+  place = memory.home(@world.memory.resolve(touch.owner))
+  if place is not :unknown(_) { return }
+
+  ([key], [.., value]) = (touch.keys[..], touch.stored[..]) else {
+    if touch.keys.is_empty() and name is not "add" | "append" | "extend" {
+      _ = @stored_kinds.swap_remove(place)
+    }
+
+    return
+  }
+
+  edit kind = @stored_kinds.get_or_insert(place, Map()).get_or_insert(key, value.kind())
+  kind = if @doubts.is_empty() { value.kind() } else { kind.either(value.kind()) }
+}
+
+// For a call that's just been made, of a library's function or of a method of something unknown.
+fn Walker.note_kinds(
+  edit self,
+  result: Unknown,
+  callee: Value,
+  name: Str,
+  arguments: [Value],
+  keywords: [Text],
+) {
+  if callee is :named(_) and (library.keeps_keys(name) or name == "asdict") {
+    @note_copied_kinds(result, arguments, keywords)
+  } else if callee.kind() is :unseen and not library.is_for_data(name) {
+    // A method that isn't followed may fill in what was None.
+    edit kinds = @stored_kinds.get(memory.home(callee)) else return
+    kinds.retain((_, kind) => kind is not :other)
+  }
+}
+
+// For a library's result that has its arguments' keys, and its keywords as more of them.
+fn Walker.note_copied_kinds(edit self, result: Unknown, arguments: [Value], keywords: [Text]) {
+  var keys = keywords.map(keyword => Value.text(keyword))
+  var items = copy arguments.last_items(keywords.size)
+  for id in @world.memory.reach(arguments).objects {
+    :dict(names, values) = @world.memory.object(id) else continue
+    keys.extend(names)
+    items.extend(values)
+  }
+
+  var kinds = Map<Text, Kind>()
+  for at, key in keys {
+    :text(name) = key else continue
+    edit kind = kinds.get_or_insert(name, items[at].kind())
+    kind = kind.either(items[at].kind())
+  }
+
+  @stored_kinds[memory.home(:unknown(result))] = kinds
+}
