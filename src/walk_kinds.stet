@@ -109,12 +109,34 @@ fn Walker.note_kinds(
   arguments: [Value],
   keywords: [Text],
 ) {
+  if keywords.has("**") { return }  // There's no telling which of the arguments they name.
+
   if callee is :named(_) and (library.keeps_keys(name) or name == "asdict") {
     @note_copied_kinds(result, arguments, keywords)
+  } else if name == "add_argument" {
+    @note_option(Operation { action: :call, operands: copy arguments, keywords: copy keywords })
+  } else if name == "parse_args" and copy @stored_kinds.get(:named(library.parser)) is some(kinds) {
+    @stored_kinds[memory.home(:unknown(result))] = kinds
   } else if callee.kind() is :unseen and not library.is_for_data(name) {
     // A method that isn't followed may fill in what was None.
     edit kinds = @stored_kinds.get(memory.home(callee)) else return
     kinds.retain((_, kind) => kind is not :other)
+  }
+}
+
+// As in add_argument("-o", "--out", type=Path). The kinds are the parser's until it's used.
+fn Walker.note_option(edit self, call: Operation) {
+  some(:named(class)) = call.keyword("type") else return
+  flags = texts(call.operands[..call.operands.size - call.keywords.size])
+  flag = flags.first_where(each => each.starts_with("--")) else flags.first() else return
+  name: Text = if call.keyword("dest") is some(:text(dest)) {
+    dest
+  } else {
+    flag.trim_chars("-").replace("-", "_")
+  }
+
+  if library.kind_of_call(class) is :path {
+    @stored_kinds.get_or_insert(:named(library.parser), Map())[name] = :path
   }
 }
 

@@ -29,12 +29,15 @@ PATHS = [
     "left = {'8': Path('a'), '0': Path('b')}[r]", "left = {'nt': Path('a')}.get(os.name, Path('b'))",
     "left = Path('a')|while os.path.exists(left): left /= 'new'", "for left in sorted(Path('.').glob('*.csv')): pass",
     "left = max(Path('.').iterdir())", "laptop['folder'] = Path.home()|left = laptop['folder']",
+    "parser = argparse.ArgumentParser()|parser.add_argument('-o', '--out-dir', type=Path, default='a')|left = parser.parse_args([]).out_dir",
+    "parser = argparse.ArgumentParser()|parser.add_argument('-o', dest='to', type=Path, default='a')|left = parser.parse_args([]).to",
     "left = copy.deepcopy({'out': Path('reports')})['out']",
     "class Job:|  def __init__(self): self.folder = Path('reports')|left = Job().folder",
 ]
 HIDDEN_PATHS = [
     "left = argparse.Namespace(**{'out': Path('reports')}).out / argparse.Namespace(shelf='a').shelf",
     "left = next(each for each in [Path('reports')])", "left = copy.deepcopy([Path(r)])[0]",
+    "parser = argparse.ArgumentParser()|parser.add_argument('-o', default=Path(), **{})|left = parser.parse_args([], argparse.Namespace(**{})).o",
     "job = copy.deepcopy({'out': None})|job.update(out=Path('reports'))|left = job['out']",
     "class Job:|  def __init__(self): self.out = None|  def start(self): self.out = Path()|job = copy.deepcopy(Job())|job.start()|left = job.out",
 ]
@@ -42,7 +45,10 @@ NUMBERS = [
     "left = 48", "left = decimal.Decimal('4.8')", "left = len(os.listdir())", "left = 48 if os.getpid() else 4.8",
     "left = time.time() - 1", "left = time.time() / 60", "left = laptop['cells']", "left = datetime.timedelta(days=1)",
 ]
-HIDDEN_NUMBERS = ["left = os.path.getsize('answers.csv')", "left = time.time() + time.time()"]
+HIDDEN_NUMBERS = [
+    "left = os.path.getsize('answers.csv')", "left = time.time() + time.time()",
+    "parser = argparse.ArgumentParser()|parser.add_argument('--wh', type=int, default=48)|left = parser.parse_args([]).wh",
+]
 
 # Each of these sets `right`, to something that a plan has lost track of.
 TEXTS = [
