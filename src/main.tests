@@ -1203,3 +1203,57 @@ test "a division by a lost reply stops the plan, and a join before it doesn't" w
     """
   expect_report(source, rows, report)
 }
+
+test "printing the first or last part of a split text stops nothing" with scenarios {
+  source = """
+    import datetime, os
+    due = datetime.datetime.now() + datetime.timedelta(days=int(input("Warranty days: ")))
+    print("Until", str(due).split(".")[0])
+    print("Type", os.path.basename(input("Photo: ")).rsplit(".", 1)[-1])
+    input("Notes: ")
+    """
+  rows = """
+    machine,warranty_days,photo,notes
+    A,90,lid.jpg,ok
+    B,3 months,lid.jpg,ok
+    """
+  report = """
+    A: ready: 3 replies
+    B: rejected: after "3 months" for warranty_days, the script fails on line 2 (ValueError: invalid literal for int() with base 10: '3 months')
+    1 of 2 machines ready
+    """
+  expect_report(source, rows, report)
+}
+
+test "any other part of a lost reply stops the plan, as does converting one" with scenarios {
+  source = """
+    import copy
+    laptop = copy.deepcopy(\{"ram": ""})
+    laptop["ram"] = input("RAM: ")
+    show = input("Show: ")
+    if show == "unit":
+        print(laptop["ram"].split(" ")[1])
+    elif show == "word":
+        print(laptop["ram"].split()[0])
+    elif show == "number":
+        print(int(laptop["ram"].split(" ")[0]))
+    else:
+        print(laptop["ram"].split(" ")[0])
+    input("Notes: ")
+    """
+  rows = """
+    machine,ram,show,notes
+    A,8GB,unit,ok
+    B,<enter>,word,ok
+    C,8GB,number,ok
+    D,8GB,first,ok
+    """
+  report = """
+    A: stopped after 2 replies: can't follow laptop['ram'].split(' ')[1] (line 6)
+    B: stopped after 2 replies: can't follow laptop['ram'].split()[0] (line 8)
+    C: stopped after 2 replies: can't follow int(laptop['ram'].split(' ')[0]) (line 10)
+    D: ready: 3 replies
+    1 of 4 machines ready
+    """
+  expect_report(source, rows, report)
+}
