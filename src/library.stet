@@ -205,6 +205,15 @@ pub fn splits(name: Str) -> Bool {
   name is "findall" | "fullmatch" | "match" | "rsplit" | "search" | "split" | "splitlines"
 }
 
+pub fn is_separator(name: Str) -> Bool {
+  name is "os.extsep" | "os.linesep" | "os.path.sep" | "os.pathsep" | "os.sep"
+}
+
+// Whether a list's method of this name leaves it with all of its items.
+pub fn keeps_items(name: Str) -> Bool {
+  name is "append" | "copy" | "count" | "extend" | "index" | "insert" | "reverse" | "sort"
+}
+
 // The methods that Python may call, for an operator, of its operands or of what they hold.
 pub fn implied_methods(operator: Str) -> List<Text> {
   match operator {

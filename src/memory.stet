@@ -1,7 +1,7 @@
 // The script's variables and objects at one point of a walk. Where two ways through the script
 // meet, their memories are joined, and whatever they disagree on becomes unknown.
 import ./stocks { Stock }
-import ./values { Closure, Held, Instance, Object, Operation, Source, Unknown, Value }
+import ./values { Closure, Held, Instance, Object, Operation, Source, Split, Unknown, Value }
 
 // Scopes and objects are numbered together, in the order that they're made.
 pub const module_scope = 0
@@ -33,6 +33,7 @@ pub data Memory {
   is_traced: Bool = false,  // whether it's for a plan with facts
   is_plan: Bool = false,
   stored: Map<Value, Set<Held>> = Map(),  // what's been put in unknown things, by their `home`
+  changed_splits: Set<Split> = Set(),  // the ones that have been blurred, and so may have changed
 }
 
 fn contents(object: Object) -> List<Value> {
@@ -71,7 +72,9 @@ pub fn Memory.parts(self, value: Value) -> List<Value> {
   match value {
     :tuple(items) => items
     :object(id) => contents(@object(id))
-    :made(operation) | :iterator(operation) => operation.operands
+    :made(operation) => operation.operands
+    // An iterator doesn't shorten the list that it reads.
+    :iterator(operation) => operation.operands.map(each => each.without_split())
     :unknown(unknown) => unknown.callables
     :closure(closure) => closure.bound
     :instance(instance) => if instance.fields is some(id) { [:object(id)] } else { [] }
@@ -92,6 +95,7 @@ pub data Reachable {
   summary: Unknown,
   has_unknown: Bool = false,
   has_reply: Bool = false,
+  splits: List<Split> = [],
 }
 
 // Leaves out which instance it is, since each round of a loop may make another.
@@ -114,6 +118,7 @@ pub fn Memory.reach(self, roots: [Value]) -> Reachable {
         found.summary.callables.push_unique(without_fields(value))
       :unknown(unknown) => {
         found.has_unknown = true
+        if unknown.split is some(split) { found.splits.push(split) }
         for name in unknown.checks { found.summary.checks.push_unique(name) }
         found.summary.add_gist(unknown.gist)
         if unknown.origin is none or unknown.has_reply { found.has_reply = true }
@@ -232,6 +237,7 @@ pub fn Memory.leads_to_any(self, roots: [Value], ids: [Int]) -> Bool {
 pub fn Memory.blur(edit self, values: [Value], origin: Source?) -> Unknown {
   found = @reach(values)
   unknown = found.unknown(found.summary.origin else origin)
+  @changed_splits.extend(found.splits)
   may_hold = @is_plan or found.has_unknown
   held: List<Held> = if may_hold { @held(values) } else { [] }
   inner = Map.of(
@@ -589,6 +595,12 @@ fn Memory.has_scope_like(self, id: Int, was: Scope, pass: Pass) -> Bool {
       )
 }
 
+// Each pass makes more splits, which only matter to a value that may be any of them.
+fn Pass.had_changed(self, split: Split) -> Bool {
+  is_new = split.id is some(id) and id >= @loop_id
+  @earlier.changed_splits.any(each => each == split or is_new and each.origin == split.origin)
+}
+
 // Whether a pass has changed anything that the memory had before it. What's been added since can
 // only be reached through such a change.
 pub fn Memory.has_changed_in(self, pass: Pass) -> Bool {
@@ -596,11 +608,13 @@ pub fn Memory.has_changed_in(self, pass: Pass) -> Bool {
     or pass.earlier.scopes.any((id, scope) => not @has_scope_like(id, scope, pass))
     or pass.earlier.stocks.any((id, stock) => not @has_stock_like(id, stock, pass))
     or @stored != pass.earlier.stored
+    or @changed_splits.any(split => not pass.had_changed(split))
 }
 
 // Afterwards this memory holds for both ways. `origin` is what decides between them.
 pub fn Memory.join(edit self, other: Memory, origin: Source?) {
   for place, held in other.stored { @stored.get_or_insert(place, Set()).add_all(held) }
+  @changed_splits.add_all(other.changed_splits)
   @join_objects(other, origin)
   for id, scope in other.scopes {
     if @scopes.has(id) { @join_scope(id, scope, origin) } else { @scopes[id] = scope }

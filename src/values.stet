@@ -27,6 +27,14 @@ pub table Kind.item(self) -> Kind {
   else            => :unseen
 }
 
+// The list that comes of splitting a text at a separator. It has a first and a last item, until
+// it's changed. Once ways have met it may have no id, and is then any such list of that origin.
+pub data Split { origin: Source?, id: Int? }
+
+pub fn Split.may_be(self, other: Split) -> Bool {
+  @origin == other.origin and (@id is none or other.id is none or @id == other.id)
+}
+
 pub data Unknown {
   // Where it came from, outside the script. It's none if the replies alone decide the value, which
   // only happens while the script is being mapped.
@@ -58,6 +66,7 @@ pub data Unknown {
   is_number: Bool = false,  // if so, it holds nothing that's put in something else of its origin
   is_split: Bool = false,   // whether it's the parts of a text, or a match, which may be too few
   kind: Kind = :unseen,
+  split: Split? = none,  // Only a plan notes this.
 
   // The values that it's one of, if they can be listed.
   options: List<Value> = [],
@@ -88,6 +97,7 @@ pub fn Unknown.merged(self, other: Unknown) -> Unknown? {
     is_number: @is_number,
     is_split: @is_split,
     kind: @kind,
+    split: @split,
   }
 
   if both != self { return none }
@@ -97,6 +107,14 @@ pub fn Unknown.merged(self, other: Unknown) -> Unknown? {
   both.is_number = @is_number and other.is_number
   both.is_split = @is_split or other.is_split
   both.kind = @kind.either(other.kind)
+  if @split != other.split {
+    both.split = if @split is none or other.split is none {
+      none
+    } else {
+      Split { origin: @origin, id: none }
+    }
+  }
+
   both
 }
 
@@ -153,6 +171,11 @@ pub fn Value.kind(self) -> Kind {
     :made(Operation { operands: [:made(_), ..], .. }) => :unseen  // An enum's member may be a text.
     else => :other
   }
+}
+
+// For handing a value to something that can't shorten it.
+pub fn Value.without_split(take self) -> Value {
+  if self is :unknown(unknown) { :unknown(Unknown { ..unknown, split: none }) } else { self }
 }
 
 // Of a value that's one of these. A script is taken to test for None before it uses the value.

@@ -21,7 +21,7 @@ import ./syntax {
   MemberKind, NodeId, Outcome, Parameters, Priming, Script, Stated, Use, Variable, With,
 }
 import ./values {
-  Action, Closure, Computed, Held, Instance, Kind, Object, Operation, Python, Raised, Source,
+  Action, Closure, Computed, Held, Instance, Kind, Object, Operation, Python, Raised, Source, Split,
   Unknown, Value,
 }
 

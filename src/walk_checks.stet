@@ -93,7 +93,8 @@ fn Walker.doubt_result(edit self, operation: Operation, source: Source) {
   } else if is_outside
       and operation.action is :operator("getitem")
       and operation.operands is [:named(_) | :unknown(_), :text(_) | :integer(_)]
-      and @questions.tests_reply(source) {
+      and @questions.tests_reply(source)
+      and not @is_no_check(operation) {
     @open_check(lookup_errors, source)
   }
 }

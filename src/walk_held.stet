@@ -97,10 +97,41 @@ fn Walker.held_by_join(self, operation: Operation) -> List<Held> {
   if operation.action is :operator("itruediv") { held } else { held.filter(each => each.is_joined) }
 }
 
-fn Walker.holding(self, take result: Unknown, held: [Held], operation: Operation) -> Unknown {
+// An empty text can't be split at, and None stands for any blank space.
+fn is_separator(value: Value) -> Bool {
+  match value {
+    :text(text) | :bytes(text) => not text.is_empty()
+    :named(name) => library.is_separator(name)
+    :unknown(Unknown { kind: :text, wording: some(text), .. }) =>
+      not text.replace("…", "").is_empty()
+    :unknown(unknown) =>
+      not unknown.options.is_empty() and unknown.options.all(each => is_separator(each))
+    else => false
+  }
+}
+
+// If it does, there's at least one part.
+fn splits_at_separator(operation: Operation) -> Bool {
+  positional = operation.operands[..operation.operands.size - operation.keywords.size]
+  (text, separator): (Value, Value?) = match (operation.action, positional) {
+    (:call, [:named("re.split"), :text(_) | :made(_), text, ..])
+      | (:method("split"), [:made(_), text, ..]) => return text.kind() is not :other
+    (:call, [:named("str.rsplit" | "str.split"), text, ..]) => (text, positional.get(2))
+    (:method("rsplit" | "split"), [text, ..]) => (text, positional.get(1))
+    else => return false
+  }
+
+  text.kind() is not :other and is_separator(separator else operation.keyword("sep") else :nothing)
+}
+
+fn Walker.holding(edit self, take result: Unknown, held: [Held], operation: Operation) -> Unknown {
   result.held = Set.of(held).keys()
   result.is_number = gives_number(operation)
   if result.kind is :unseen { result.kind = @kind_of_result(operation) }
+  if @planning is not none and splits_at_separator(operation) {
+    result.split = Split { origin: result.origin, id: @new_id() }
+  }
+
   if @planning is none and held.any(each => each.key is none) {
     result.has_reply = result.origin is not none
     result.is_split = library.splits(name_of(operation))
@@ -150,7 +181,11 @@ fn Walker.with_library_held(
   at: Application,
 ) -> Unknown {
   action: Action = if callee is :named(_) { :call } else { :method(name) }
-  operation = Operation { action, operands: [callee] + arguments }
+
+  // The keywords may have been spread, or be for what a property returns.
+  has_keywords = not at.keywords.has("**") and at.keywords.size <= arguments.size
+  keywords: List<Text> = if has_keywords { at.keywords } else { [] }
+  operation = Operation { action, operands: [callee] + arguments, keywords }
   reach = @reaches[at.source]
   if action is :method(_) and (reach is :script or name is "put" | "write") {
     @store(callee, unkeyed(@world.memory.held(arguments)))
@@ -178,7 +213,7 @@ fn Walker.with_library_held(
     }
   }
 
-  @note_kinds(result, callee, name, arguments, at.keywords)
+  @note_kinds(result, operation)
 
   // A library's own search or split is none of a text's.
   result = @holding(result, held, operation)
@@ -274,11 +309,19 @@ fn Walker.works_for_options(self, operation: Operation, at: Size) -> Bool {
   })
 }
 
+// Whether a plan can see that the operation works, whatever reply is in it.
+fn Walker.is_no_check(self, operation: Operation) -> Bool {
+  is_join(operation)
+    or operation.action is :operator("getitem")
+      and operation.operands is [:unknown(Unknown { split: some(split), .. }), :integer("0" | "-1")]
+      and not @world.memory.changed_splits.any(each => each.may_be(split))
+}
+
 // For an operation whose result isn't known.
 fn Walker.doubt_lost_replies(edit self, operation: Operation, source: Source) {
   for (at, hazard) in hazards(operation) {
     is_noted = @is_noted(at, source, @planning is none and @is_exposed(operation, at, hazard))
-    if not is_noted or @planning is none or is_join(operation) { continue }
+    if not is_noted or @planning is none or @is_no_check(operation) { continue }
 
     lost = @unknown_parts(operation.operands[at])
     if @world.memory.held(lost).any(each => each.key is none)

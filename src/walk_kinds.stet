@@ -101,20 +101,12 @@ fn Walker.note_stored_kind(edit self, touch: Touch, name: Str) {
 }
 
 // For a call that's just been made, of a library's function or of a method of something unknown.
-fn Walker.note_kinds(
-  edit self,
-  result: Unknown,
-  callee: Value,
-  name: Str,
-  arguments: [Value],
-  keywords: [Text],
-) {
-  if keywords.has("**") { return }  // There's no telling which of the arguments they name.
-
+fn Walker.note_kinds(edit self, result: Unknown, call: Operation) {
+  (callee, name) = (call.operands[0], name_of(call))
   if callee is :named(_) and (library.keeps_keys(name) or name == "asdict") {
-    @note_copied_kinds(result, arguments, keywords)
+    @note_copied_kinds(result, call.operands[1..], call.keywords)
   } else if name == "add_argument" {
-    @note_option(Operation { action: :call, operands: copy arguments, keywords: copy keywords })
+    @note_option(call)
   } else if name == "parse_args" and copy @stored_kinds.get(:named(library.parser)) is some(kinds) {
     @stored_kinds[memory.home(:unknown(result))] = kinds
   } else if callee.kind() is :unseen and not library.is_for_data(name) {

@@ -122,7 +122,9 @@ fn Walker.call_method(edit self, name: Str, operation: Operation, at: Applicatio
     :unknown(Unknown { origin: some(_), .. }) | :closure(_) => {
       @doubt_result(operation, at.source)
       @doubt_lost_replies(operation, at.source)
-      has_reply = @release(operation.operands[..1], at.source).has_reply
+      owner = operation.operands[0]
+      given = if library.keeps_items(name) { owner.without_split() } else { owner }
+      has_reply = @release([given], at.source).has_reply
 
       // A fact about a `with`'s manager covers entering it.
       unfailing = if name == "__enter__" and @has_worked == at.source {

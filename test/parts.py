@@ -33,17 +33,23 @@ SPLITS = [
 TAKES = [
     "parts[0]", "parts[-1]", "parts[1]", "parts[-2]", "parts[0 if r == '8' else -1]", "int(parts[0])", "float(parts[-1])",
     "{'8': 1}[parts[0]]", "parts[0].split()[0]", "first, last = parts",
-    "print(parts, ', '.join(map(str, [parts])))|parts[0], parts[-1]", "for _ in os.listdir(): parts[0]",
+    "print(parts, ', '.join(map(str, parts)))|parts[0], parts[-1]", "for _ in os.listdir(): parts[0]",
 ]
 
 # These come between `parts = text.split('.')` and taking a part.
-KEEPS = ["parts.reverse()", "parts.append('x')", "parts.count('')", "for each in parts: len(each)", "other = text.split('.')|other.pop()"]
+KEEPS = [
+    "parts.reverse()", "parts.append('x')", "parts.count('')", "for at, each in enumerate(parts): each.strip()", "other = text.split('.')|other.pop()",
+    "def cut(): return text.split('.')|cut().pop()|parts = cut()", "for _ in os.listdir():|  other = text.split('.')|  other[0], other.pop()",
+]
 CHANGES = [
     "parts.pop()", "parts.pop(0)", "del parts[0]", "parts[:1] = []", "other = parts|other.pop()", "[parts][0].pop()",
+    "for _, each in enumerate({0: parts, os.getpid(): []}.values()): each[:1] = []",
     "def drop(items): items.pop()|drop(parts)", "heapq.heappop(parts)", "laptop['parts'] = parts|laptop['parts'].pop()",
     "(parts if os.getpid() else ['x']).pop()", "if os.getpid(): parts.pop()", "drop = parts.pop|drop()",
     "list(parts.pop() for _ in 'a')", "next(parts.pop() for _ in 'a')", "while parts and not parts[-1:][0]: parts.pop()",
     "other = parts|other *= len(r)",
+    "def cut(): return text.split('.')|parts = cut()|other = parts if os.getpid() else cut()|other.pop()",
+    "def cut(): return text.split('.')|parts = cut()|for _ in os.listdir()[:2]:|  parts = cut()|  parts.pop()",
 ]
 OTHERS = [
     "for _ in os.listdir()[:2]:|  parts[0]|  parts[:1] = []", "text.split(r)[0]", "'a.b'.split(text)[0]", "text.split(text)[-1]",
