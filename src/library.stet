@@ -178,7 +178,12 @@ pub fn kind_of_call(function: Str) -> Kind {
     or last is some("quote" | "quote_plus" | "unquote")
     or gives_text(last else function)
   if is_text { return :text }
-  if gives_number(last else function) { :other } else { :unseen }
+
+  is_number = gives_number(last else function)
+    or owner is "math" | "statistics"
+    or function is "os.cpu_count" | "os.path.getsize" | "random.randint" | "random.random"
+      | "time.time"
+  if is_number { :other } else { :unseen }
 }
 
 // Whether a method of this name gives a text, whatever it's called on.

@@ -68,6 +68,7 @@ fn Walker.kind_of_result(self, operation: Operation) -> Kind {
       ("parent", :path) => :path
       ("parents", :path) => :paths
       ("name" | "stem" | "suffix", :path) | ("hex", _) => :text
+      ("days" | "free" | "seconds" | "st_size" | "total" | "used", _) => :other
       else => :unseen
     }
     else => :unseen
@@ -86,7 +87,7 @@ fn Walker.kind_by_key(self, operation: Operation) -> Kind? {
 // For a change to something unknown. With no key, it may be to any of what's there.
 fn Walker.note_stored_kind(edit self, touch: Touch, name: Str) {
   place = memory.home(@world.memory.resolve(touch.owner))
-  if place is not :unknown(_) { return }
+  if place is not :unknown(_) or name is "pop" | "setdefault" { return }
 
   ([key], [.., value]) = (touch.keys[..], touch.stored[..]) else {
     if touch.keys.is_empty() and name is not "add" | "append" | "extend" {

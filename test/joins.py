@@ -38,15 +38,17 @@ HIDDEN_PATHS = [
     "left = argparse.Namespace(**{'out': Path('reports')}).out / argparse.Namespace(shelf='a').shelf",
     "left = next(each for each in [Path('reports')])", "left = copy.deepcopy([Path(r)])[0]",
     "parser = argparse.ArgumentParser()|parser.add_argument('-o', default=Path(), **{})|left = parser.parse_args([], argparse.Namespace(**{})).o",
+    "left = types.SimpleNamespace(out=Path('reports')).__dict__.pop('out', None)",
     "job = copy.deepcopy({'out': None})|job.update(out=Path('reports'))|left = job['out']",
     "class Job:|  def __init__(self): self.out = None|  def start(self): self.out = Path()|job = copy.deepcopy(Job())|job.start()|left = job.out",
 ]
 NUMBERS = [
     "left = 48", "left = decimal.Decimal('4.8')", "left = len(os.listdir())", "left = 48 if os.getpid() else 4.8",
     "left = time.time() - 1", "left = time.time() / 60", "left = laptop['cells']", "left = datetime.timedelta(days=1)",
+    "left = os.path.getsize('answers.csv') * 8", "left = os.stat('answers.csv').st_size",
 ]
 HIDDEN_NUMBERS = [
-    "left = os.path.getsize('answers.csv')", "left = time.time() + time.time()",
+    "left = json.loads('48')", "left = os.getpid() + os.getpid()",
     "parser = argparse.ArgumentParser()|parser.add_argument('--wh', type=int, default=48)|left = parser.parse_args([]).wh",
 ]
 
