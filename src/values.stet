@@ -64,7 +64,8 @@ pub data Unknown {
   // can't tell a reply from another text or number, so there this is for any of them.
   held: List<Held> = [],
   is_number: Bool = false,  // if so, it holds nothing that's put in something else of its origin
-  is_split: Bool = false,   // whether it's the parts of a text, or a match, which may be too few
+  // whether it's a text's parts, one of them or a match, which may be short
+  is_split: Bool = false,
   kind: Kind = :unseen,
   split: Split? = none,  // Only a plan notes this.
 

@@ -124,6 +124,13 @@ fn splits_at_separator(operation: Operation) -> Bool {
   text.kind() is not :other and is_separator(separator else operation.keyword("sep") else :nothing)
 }
 
+// The part may be empty, so it's as likely to have too few items as the split was.
+fn takes_part(operation: Operation) -> Bool {
+  operation.action is :operator("getitem")
+    and operation.operands is [:unknown(Unknown { is_split: true, .. }), key]
+    and key is not :made(_)
+}
+
 fn Walker.holding(edit self, take result: Unknown, held: [Held], operation: Operation) -> Unknown {
   result.held = Set.of(held).keys()
   result.is_number = gives_number(operation)
@@ -134,7 +141,7 @@ fn Walker.holding(edit self, take result: Unknown, held: [Held], operation: Oper
 
   if @planning is none and held.any(each => each.key is none) {
     result.has_reply = result.origin is not none
-    result.is_split = library.splits(name_of(operation))
+    result.is_split = library.splits(name_of(operation)) or takes_part(operation)
   }
 
   result

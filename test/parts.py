@@ -32,7 +32,7 @@ SPLITS = [
 ]
 TAKES = [
     "parts[0]", "parts[-1]", "parts[1]", "parts[-2]", "parts[0 if r == '8' else -1]", "int(parts[0])", "float(parts[-1])",
-    "{'8': 1}[parts[0]]", "parts[0].split()[0]", "first, last = parts",
+    "{'8': 1}[parts[0]]", "parts[0].split()[0]", "parts[0][0]", "parts[-1][:1]", "first, last = parts",
     "print(parts, ', '.join(map(str, parts)))|parts[0], parts[-1]", "for _ in os.listdir(): parts[0]",
 ]
 
