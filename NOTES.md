@@ -1,7 +1,9 @@
 # Notes
 
 ## Open questions
-None.
+- Should a check of a path's name stop a plan, if the reply in it was never lost, as in `int((folder / reply).stem)`?
+  It doesn't, so a bad answer gets a reply file, against rule 8. Stopping there would also stop good answers, and
+  harmless uses such as `KINDS[report.suffix]`, whose plans are to stay as they are.
 
 ## Rules that must always hold
 1. A reply file has exactly the replies that the script would ask for, in that order, each from that question's column.
@@ -21,6 +23,7 @@ None.
 13. A shared column never overrides a filled cell under a question's own name.
 14. A table with no shared column gives the same plans as it did before there were any.
 15. No cell gives two of a plan's replies.
+16. Joining a path and a text stops no plan, even if there's a reply in either, if the source shows one of them.
 
 ## Other rules
 - A question's name is the words of its prompt, without hints in brackets or parts that vary. If that
@@ -65,6 +68,13 @@ None.
 - If a plan loses track of a reply, as in a library's collection, a check of it stops the plan. That's a conversion, a
   lookup by it, a division by it, or taking one of the parts that it's split into. It doesn't if a handler survives
   the error, or the value is one of a few that all pass. What a file or a program gives for a reply isn't the reply.
+- The source shows a path if it's from `pathlib`, another path, a join or an option with `type=Path`, also once it has been
+  put under a key or an attribute. It shows a text if it's formatted, added to a text, or from a text's method or a
+  well-known function such as `quote`. A text that's only read back from something unknowable isn't shown.
+- If a reply was lost before it was joined to a path, a check of that path's name stops the plan.
+- A split's `[0]` or `[-1]` is still a check if the separator may be empty or None, or if the list may have been changed
+  since, other than by a method that keeps its items. A split by a regular expression is at a separator too. An item of
+  a part, as in `[0][0]`, is a check.
 - A method that only fails because a library call did, as in saving a file, isn't making a check.
 - In the script's own code that isn't followed, a check is a `raise`, an `assert`, a failing exit, a conversion such
   as `int` or a lookup in a table. If a reply may reach one, the plan stops, whether the answer is good or bad. A

@@ -119,7 +119,8 @@ Files, the clock, the command line, other programs, any other class that's based
 calls, such as `dict.fromkeys`, are unknowable. Unless a fact is stated, they stop a plan where a question or a check of
 a reply depends on them, even after the last question. So does a check in code that isn't followed, such as a generator,
 and a check of a reply that has been through something unknowable, such as `int(laptop["ram"])` after a `deepcopy`.
-Only storing, printing or saving a reply stops nothing.
+Only storing, printing or saving a reply stops nothing. Nor does joining a name to a folder with `/` or `/=`, or taking
+`[0]` or `[-1]` of a text that's split at a given separator.
 
 A plan also stops at code that might ask questions out of sight: `sys.stdin`, `getpass`, `eval`, `match`,
 `import *`, starred unpacking, a class or generator that asks, or a module from outside Python's standard
@@ -135,8 +136,12 @@ The tool can only go by the source, so look at the tree before you trust a batch
 - **Outside a method, a library call is assumed not to fail.** After the last question, `uuid.UUID(reply)` stops
   nothing, even if a handler exits when it fails.
 - **A reply that's been through something unknowable is only watched for some checks:** a condition, a conversion, a
-  lookup or a division by it, and taking a part of its `split` or match. Any other use, such as `text[0]`, is assumed
-  not to fail. So is a check of what's read back from a file or a program.
+  lookup or a division by it, and taking a part of its `split` or match that may be missing. Any other use, such as
+  `text[0]`, is assumed not to fail. So is a check of what's read back from a file or a program.
+- **A `/` is only known for a join if the source shows that its left side is a path or its right side is text.** If it
+  shows neither, as in `settings.OUT / laptop["serial"]` after a `deepcopy`, it may be a division by the reply, and the
+  plan stops. Write `Path(settings.OUT)` or `f"{laptop['serial']}"`, or state that the expression `works`. If it shows
+  one side, the other is assumed to fit, unless it's seen to be something else, such as a number or None.
 - **A fact can't add a question to the tree.** So a stated error from `os.system`, which is assumed never to fail,
   stops the plan if its handler asks. An `import` isn't an expression, and can't be stated.
 - **A library is assumed not to change what a fact is about,** apart from a few such as `random.shuffle`. The
@@ -212,9 +217,11 @@ scripts make the same comparison for one thing each.
 | flags.py | Each mix of two flags of a regular expression |
 | handlers.py | Errors and their handlers |
 | items.py | Lists that replies shape: a column that's named after an item only answers for that item |
+| joins.py | Each kind of value on each side of `/`: a join stops nothing, and a division that fails gets no file |
 | loops.py | Loops over collections that change |
 | managers.py | Context managers, and each way to leave one |
 | order.py | Each kind of statement: the calls in it are made as often as Python makes them, and in that order |
+| parts.py | Each part of each kind of split: one that's always there stops nothing, and a missing one gets no file |
 | shell.py | Shell commands that may take the first reply |
 | travels.py | Ways in which a reply gets to its check: a bad one gets no file, and one that isn't checked stops nothing |
 
