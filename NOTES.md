@@ -1,29 +1,21 @@
 # Notes
 
-## Open questions
-- Should a check of a path's name stop a plan, if the reply in it was never lost, as in `int((folder / reply).stem)`?
-  It doesn't, so a bad answer gets a reply file, against rule 8. Stopping there would also stop good answers, and
-  harmless uses such as `KINDS[report.suffix]`, whose plans are to stay as they are.
-
 ## Rules that must always hold
-1. A reply file has exactly the replies that the script would ask for, in that order, each from that question's column.
-2. Each reply is the machine's own answer to that question, unchanged, on one line.
-3. A machine with a missing or rejected answer has no reply file, not even one from an earlier run.
-4. Nothing is guessed: the plan stops at a question that depends on something that neither the source nor a
-   stated fact tells.
+1. A reply file has exactly the replies that the script would ask for, in that order, provided that the stated facts
+   are true.
+2. Each reply is the machine's own answer from that question's column, unchanged, on one line. No cell gives two of a
+   plan's replies, and a shared column never overrides a filled cell under a question's own name.
+3. A machine with a missing or rejected answer has no reply file, not even one from an earlier run. Nor has one whose
+   answer makes the script's own code fail.
+4. Nothing is guessed: the plan stops at a question that depends on something that neither the source nor a stated fact
+   tells. No fact gets past code that might ask out of sight.
 5. The script is never run, nor is anything that's stated, and neither the script nor the table is ever changed.
-6. A plan only uses columns that the tree shows, or a shared column that stands for them. Where the tree says
-   that the script asks again, the reply is rejected.
+6. A plan only uses columns that the tree shows, or a shared column that stands for them. Where the tree says that the
+   script asks again, the reply is rejected.
 7. A column that's named after an item only ever answers for that item.
-8. A machine whose answer makes the script's own code fail never gets a reply file.
-9. A fact never overrides a reply, or anything that the script itself sets or works out.
-10. One machine's facts never reach another machine's plan.
-11. If the stated facts are true, a reply file has exactly the replies that the script would ask for.
-12. No fact gets past code that might ask out of sight, or changes the tree or a column's name.
-13. A shared column never overrides a filled cell under a question's own name.
-14. A table with no shared column gives the same plans as it did before there were any.
-15. No cell gives two of a plan's replies.
-16. Joining a path and a text stops no plan, even if there's a reply in either, if the source shows one of them.
+8. A fact never overrides a reply, or anything that the script itself sets or works out. It never changes the tree or a
+   column's name, and one machine's facts never reach another machine's plan.
+9. Joining a path and a text stops no plan, even if there's a reply in either, if the source shows one of them.
 
 ## Other rules
 - A question's name is the words of its prompt, without hints in brackets or parts that vary. If that
@@ -71,7 +63,8 @@
 - The source shows a path if it's from `pathlib`, another path, a join or an option with `type=Path`, also once it has been
   put under a key or an attribute. It shows a text if it's formatted, added to a text, or from a text's method or a
   well-known function such as `quote`. A text that's only read back from something unknowable isn't shown.
-- If a reply was lost before it was joined to a path, a check of that path's name stops the plan.
+- If a reply was lost before it was joined to a path, a check of that path's name stops the plan. If it wasn't lost,
+  as in `int((folder / reply).stem)`, the name isn't watched.
 - A split's `[0]` or `[-1]` is still a check if the separator may be empty or None, or if the list may have been changed
   since, other than by a method that keeps its items. A split by a regular expression is at a separator too. An item of
   a part, as in `[0][0]`, is a check.
