@@ -65,9 +65,15 @@ pub data Loop { source: Source, steps: List<Step>, kind: LoopKind, rounds: List<
 // `steps` lead to the call that's made again.
 pub data Recursion { name: Text, steps: List<Step>, is_retry: Bool }
 
-// An operand that may be a reply, of an operation that may fail on it. `calls` are the sites of the
-// calls that lead there.
-pub data ReplyCheck { calls: List<Int>, source: Source, operand: Int }
+// A place that a reply gets to. A plan can't tell a reply from any other text, so the map notes
+// these for it.
+pub type ReplyUse =
+  // A reply has a part in deciding this condition, loop, lookup or conversion.
+  | decides(Source)
+
+  // The reply itself may be in this operand. `calls` are the sites of the calls that lead there,
+  // since a helper may be given a reply by one caller and something else by the next.
+  | is_operand(position: Int, source: Source, calls: List<Int>)
 
 pub type Entry =
   | question(Asking)
@@ -80,8 +86,7 @@ pub type Entry =
   | recursion(Recursion)
   | jump(Jump)
   | unfollowable(Source)
-  | tests_reply(Source)  // a loop, a lookup or a conversion that a reply goes into
-  | checks_reply(ReplyCheck)
+  | uses_reply(ReplyUse)
 
 pub fn Entry.children(self) -> List<Entry> {
   match self {
@@ -95,8 +100,7 @@ pub fn Entry.children(self) -> List<Entry> {
       | :recursion(_)
       | :jump(_)
       | :unfollowable(_)
-      | :tests_reply(_)
-      | :checks_reply(_) => []
+      | :uses_reply(_) => []
   }
 }
 

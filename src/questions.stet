@@ -1,7 +1,7 @@
 // Gives each of the script's questions a name of its own.
 import ./headings { Label, Shared }
 import ./names
-import ./outline { Asking, Entry, Fork, ItemList, Loop, Place, ReplyCheck, Step, askings }
+import ./outline { Asking, Entry, Fork, ItemList, Loop, Place, ReplyUse, Step, askings }
 import ./values { Source, Turn }
 
 pub type Questions {
@@ -15,8 +15,7 @@ pub type Questions {
   disputed: Set<Place> = Set(),  // where the map has met different prompts
   busy_loops: Set<Int> = Set(),  // the sites of those with more than one question in a round
   unfollowable: Set<Source> = Set(),
-  reply_tests: Set<Source> = Set(),
-  reply_checks: Set<ReplyCheck> = Set(),
+  reply_uses: Set<ReplyUse> = Set(),
   item_lists: Map<List<Step>, ItemList> = Map(),  // for the loops that have columns for each item
 }
   // No two questions have the same name, so one's answer can't be given to the other.
@@ -119,18 +118,15 @@ pub fn Questions.is_busy_loop(self, site: Int) -> Bool { @busy_loops.has(site) }
 fn Questions.add_fork(edit self, fork: Fork) {
   if not fork.doubt.has_reply { return }
 
-  @reply_tests.add(fork.doubt.source)
+  @reply_uses.add(:decides(fork.doubt.source))
   for side in [fork.then[..], fork.otherwise[..]] {
     at = side.find_where(entry => entry is :fork(_) or not askings([entry]).is_empty())
       else continue
-    if side[at] is :fork(inner) { @reply_tests.add(inner.doubt.source) }
+    if side[at] is :fork(inner) { @reply_uses.add(:decides(inner.doubt.source)) }
   }
 }
 
-// Whether a reply goes into this condition, loop, lookup or conversion. Only the map can tell.
-pub fn Questions.tests_reply(self, source: Source) -> Bool { @reply_tests.has(source) }
-
-pub fn Questions.checks_reply(self, check: ReplyCheck) -> Bool { @reply_checks.has(check) }
+pub fn Questions.uses_reply(self, use: ReplyUse) -> Bool { @reply_uses.has(use) }
 
 fn Questions.add(edit self, entries: [Entry]) {
   for entry in entries {
@@ -141,8 +137,7 @@ fn Questions.add(edit self, entries: [Entry]) {
       :unfollowable(source) => @unfollowable.add(source)
       :repeat(repeat) => @add_loop(repeat)
       :fork(fork) => @add_fork(fork)
-      :tests_reply(source) => @reply_tests.add(source)
-      :checks_reply(check) => @reply_checks.add(check)
+      :uses_reply(use) => @reply_uses.add(use)
       else => {}
     }
 

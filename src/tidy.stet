@@ -117,7 +117,7 @@ fn trimmed(entries: [Entry], idle: [Jump]) -> List<Entry> {
           kept.push(entry)
         }
       }
-      :tests_reply(_) | :checks_reply(_) => {}
+      :uses_reply(_) => {}
       :printed(_) => panic("a finished map has none")
       :question(_) | :retry(_) | :recursion(_) | :unfollowable(_) => kept.push(entry)
     }

@@ -108,7 +108,7 @@ fn Drawing.entries(edit self, depth: Int, entries: [Entry]) {
         @line(depth, "ask again  {json.quote(asking.wording)}  (line {asking.line})")
       :starts_over(is_certain) =>
         @line(depth, if is_certain { "ask again" } else { "may ask again" })
-      :printed(_) | :tests_reply(_) | :checks_reply(_) => panic("a tidy map has none")
+      :printed(_) | :uses_reply(_) => panic("a tidy map has none")
       :recursion(recursion) if recursion.is_retry => @line(depth, "ask again")
       :recursion(recursion) => @line(depth, "go through {recursion.name}() again")
       :jump(:breaks) if @is_in_retry_loop => @line(depth, "accept the reply")

@@ -8,7 +8,7 @@ import ./complaints { Verdicts }
 import ./library { Reach }
 import ./memory { Memory, Pass, Scope, module_scope }
 import ./outline {
-  Asking, Call, Doubt, Entry, Fork, ItemList, LoopKind, Place, Recursion, ReplyCheck, Step,
+  Asking, Call, Doubt, Entry, Fork, ItemList, LoopKind, Place, Recursion, ReplyUse, Step,
 }
 import ./questions { Questions }
 import ./recent { Holder, Printed, Recent, Round, Sighting }
@@ -311,8 +311,9 @@ fn Walker.branch(edit self, branch: Branch) -> Value {
   var origin = found.summary.origin
 
   // A plan that has lost track of a reply, as in a zip() that's kept, has nothing else to blame.
-  if origin is none and @is_reply(test, 0, branch.source) and @planning is not none {
-    origin = branch.source
+  if origin is none {
+    @note_held(test, 0, branch.source)
+    if @map_had_reply(0, branch.source) { origin = branch.source }
   }
 
   @note_verdict(origin)

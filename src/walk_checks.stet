@@ -35,12 +35,17 @@ fn Walker.fail_in_method(edit self, raised: Raised, source: Source) {
 }
 
 fn Walker.note_unknown_test(edit self, source: Source, origin: Source?) {
-  if origin is some(outside) and @questions.tests_reply(source) { @with_reply.add(outside) }
+  if origin is some(outside) and @questions.uses_reply(:decides(source)) {
+    @with_reply.add(outside)
+  }
 }
 
 // The conditions around a test of a reply decide whether it's made.
 fn Walker.note_known_test(edit self, source: Source) {
-  if @planning is none or @doubts.is_empty() or not @questions.tests_reply(source) { return }
+  if @planning is none or @doubts.is_empty() or not @questions.uses_reply(:decides(source)) {
+    return
+  }
+
   for edit doubt in @doubts { doubt.has_reply = true }
 }
 
@@ -89,11 +94,13 @@ fn Walker.doubt_result(edit self, operation: Operation, source: Source) {
     @doubt_check(is_outside and has_reply, source)
   } else if @planning is none {
     table = @world.memory.reach(operation.operands[..1]).summary.origin?.text else ""
-    if has_reply and not library.has_every_key(table) { @entries.push(:tests_reply(source)) }
+    if has_reply and not library.has_every_key(table) {
+      @entries.push(:uses_reply(:decides(source)))
+    }
   } else if is_outside
       and operation.action is :operator("getitem")
       and operation.operands is [:named(_) | :unknown(_), :text(_) | :integer(_)]
-      and @questions.tests_reply(source)
+      and @questions.uses_reply(:decides(source))
       and not @is_no_check(operation) {
     @open_check(lookup_errors, source)
   }

@@ -228,18 +228,21 @@ fn Walker.with_library_held(
   result
 }
 
-// Whether a reply may be in this operand of what's at `source`. In the map, this notes it if so.
-fn Walker.is_reply(edit self, value: Value, operand: Int, source: Source) -> Bool {
-  @is_noted(operand, source, @planning is none and not @world.memory.held([value]).is_empty())
+fn Walker.use_as_operand(self, position: Int, source: Source) -> ReplyUse {
+  calls = @steps.filter(step => step.function is not none).map(step => step.site)
+  :is_operand(position, source, calls)
 }
 
-fn Walker.is_noted(edit self, operand: Int, source: Source, holds_in_map: Bool) -> Bool {
-  calls = @steps.filter(step => step.function is not none).map(step => step.site)
-  check = ReplyCheck { calls, source, operand }
-  if @planning is not none { return @questions.checks_reply(check) }
+// The map notes it if a reply may be anywhere in the value, which is this operand at `source`.
+fn Walker.note_held(edit self, value: Value, position: Int, source: Source) {
+  if @planning is none and not @world.memory.held([value]).is_empty() {
+    @entries.push(:uses_reply(@use_as_operand(position, source)))
+  }
+}
 
-  if holds_in_map { @entries.push(:checks_reply(check)) }
-  holds_in_map
+// Whether this is a plan, and its map noted that a reply may be in the operand.
+fn Walker.map_had_reply(self, position: Int, source: Source) -> Bool {
+  @planning is not none and @questions.uses_reply(@use_as_operand(position, source))
 }
 
 // The value and its items, as far as they're unknown.
@@ -256,7 +259,8 @@ fn Walker.doubt_lost(edit self, lost: [Value], classes: [Text], source: Source) 
 
 // For a function that may refuse one of these items, and that Python calls on each.
 fn Walker.doubt_items(edit self, items: Value, source: Source) {
-  if not @is_reply(items, 1, source) or @planning is none { return }
+  @note_held(items, 1, source)
+  if not @map_had_reply(1, source) { return }
 
   lost = @unknown_parts(items)
   if not @world.memory.held(lost).is_empty() { @doubt_lost(lost, conversion_errors, source) }
@@ -327,8 +331,11 @@ fn Walker.is_no_check(self, operation: Operation) -> Bool {
 // For an operation whose result isn't known.
 fn Walker.doubt_lost_replies(edit self, operation: Operation, source: Source) {
   for (at, hazard) in hazards(operation) {
-    is_noted = @is_noted(at, source, @planning is none and @is_exposed(operation, at, hazard))
-    if not is_noted or @planning is none or @is_no_check(operation) { continue }
+    if @planning is none and @is_exposed(operation, at, hazard) {
+      @entries.push(:uses_reply(@use_as_operand(at, source)))
+    }
+
+    if not @map_had_reply(at, source) or @is_no_check(operation) { continue }
 
     lost = @unknown_parts(operation.operands[at])
     if @world.memory.held(lost).any(each => each.key is none)
