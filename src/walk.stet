@@ -25,6 +25,7 @@ import ./values {
   Unknown, Value,
 }
 
+part walk_callbacks
 part walk_changes
 part walk_checks
 part walk_classes

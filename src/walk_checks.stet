@@ -2,6 +2,10 @@
 // question comes after it. In a method, an enum or a parser, any failure is taken for a check.
 part of walk
 
+const conversion_errors: List<Text> = [
+  "ArithmeticError", "ValueError", "decimal.InvalidOperation", "Exception", "BaseException",
+]
+
 // A check in plain code that may raise one of these classes. It stops a plan that nothing else
 // does.
 type OpenCheck { classes: List<Text>, stop: Stop }
@@ -124,129 +128,110 @@ fn Walker.doubt_check(edit self, is_of_reply: Bool, source: Source) {
   }
 }
 
-// The methods by which the script's own code may refuse something, if it's among these values. A
-// function's own variables count, since a decorator keeps what it wraps in one.
-fn Walker.checks_in(self, values: [Value]) -> List<Text> {
+fn Walker.use_as_operand(self, position: Int, source: Source) -> ReplyUse {
+  calls = @steps.filter(step => step.function is not none).map(step => step.site)
+  :is_operand(position, source, calls)
+}
+
+// The map notes it if a reply may be anywhere in the value, which is this operand at `source`.
+fn Walker.note_held(edit self, value: Value, position: Int, source: Source) {
+  if @planning is none and not @world.memory.held([value]).is_empty() {
+    @entries.push(:uses_reply(@use_as_operand(position, source)))
+  }
+}
+
+// Whether this is a plan, and its map noted that a reply may be in the operand.
+fn Walker.map_had_reply(self, position: Int, source: Source) -> Bool {
+  @planning is not none and @questions.uses_reply(@use_as_operand(position, source))
+}
+
+// The value and its items, as far as they're unknown.
+fn Walker.unknown_parts(self, value: Value) -> List<Value> {
   memory = @world.memory
-  found = memory.reach(values).summary
-  var checks = Set.of(found.checks), waiting = copy found.callables, at = 0
-  while at < waiting.size {
-    inner: List<Value> = match waiting[at] {
-      :closure(closure) => {
-        effects = @script.functions[closure.function].effects
-        checks.extend(effects.checks)
-        effects.reads.filter_map(variable => {
-          id = memory.outer_scope(closure.scope, variable.hops)
-          if id == module_scope { none } else { copy memory.scope(id).variables.get(variable.name) }
-        })
-      }
-      :class(class) => [:closure(@classes[class].definition)]
-      else => []
-    }
-
-    for each in inner.filter(each => each is :closure(_) | :class(_)) { waiting.push_unique(each) }
-    at += 1
-  }
-
-  checks.keys()
+  ([value] + memory.parts(value)).filter(each => memory.resolve(each) is :unknown(_))
 }
 
-// For a method of a class that isn't followed. Its instance may have been given a reply at any
-// time.
-fn Walker.doubt_method(edit self, owner: Value, name: Str, source: Source) {
-  checks: List<Text> = match owner {
-    :unknown(unknown) => unknown.checks
-    :closure(_) => @checks_in([owner])
+// A plan has lost track of what's checked here, and it may be a reply.
+fn Walker.doubt_lost(edit self, lost: [Value], classes: [Text], source: Source) {
+  @with_reply.add(@world.memory.reach(lost).summary.origin else source)
+  @open_check(classes, source)
+}
+
+// The ways in which an operation may fail on an operand.
+type Hazard = conversion | lookup | division | too_few
+
+fn hazards(operation: Operation) -> List<(Size, Hazard)> {
+  match (operation.action, operation.operands[..]) {
+    (:call, [:named(name), _, ..]) if library.converts(name) => [(1, :conversion)]
+    (:call, [owner, _]) if is_enum(owner) => [(1, :lookup)]
+    (:operator("getitem"), [_, key]) if key is not :made(_) => [(0, :too_few), (1, :lookup)]
+    (:method("index"), [_, :text(_)]) => [(0, :conversion)]
+    (:method("index" | "pop" | "remove") | :operator("delitem"), [_, _]) => [(1, :lookup)]
+    (:operator("floordiv" | "ifloordiv" | "itruediv" | "truediv"), [_, _]) => [(1, :division)]
+    (:operator("unpack") | :method("group" | "groupdict" | "groups"), _) => [(0, :too_few)]
     else => []
   }
-
-  if @world.has_asked and checks.has(name) { @stop_at_check(source) }
 }
 
-// The function and the items of a call such as map(f, items) or sorted(items, key=f).
-fn function_and_items(operation: Operation) -> (Value, Value)? {
-  positional = operation.operands[..operation.operands.size - operation.keywords.size]
-  match (operation.action, positional) {
-    (:call, [:named("filter" | "map"), function, items]) => (function, items)
-    (:call, [:named("max" | "min" | "sorted"), items]) | (:method("sort"), [items]) =>
-      (try operation.keyword("key"), items)
-    else => none
+fn errors_of(hazard: Hazard, operation: Operation) -> List<Text> {
+  match (hazard, operation.action) {
+    (:division, _) => operator_errors
+    (:too_few, :method(_)) => ["AttributeError", "Exception", "BaseException"]
+    (_, :operator("getitem" | "delitem") | :method("pop")) => lookup_errors
+    else => conversion_errors
   }
 }
 
-// Python would call the function on each item, which isn't followed. A plan tries those calls on
-// the side, so that it only stops for answers that may fail.
-fn Walker.try_function(edit self, operation: Operation, source: Source) {
-  (function, items) = function_and_items(operation) else return
-  has_checks = @checks_in([function]).has("__call__")
-  if has_checks or function is :named(name) and library.converts(name) {
-    @doubt_items(items, source)
+// Whether the map has a reply in the operand, of a kind that the operation may fail on.
+fn Walker.is_exposed(self, operation: Operation, at: Size, hazard: Hazard) -> Bool {
+  memory = @world.memory
+  if hazard is :too_few {
+    return operation.operands[at] is :unknown(unknown) and unknown.is_split
   }
 
-  if @planning is none or enum_of(function) is not none or not has_checks { return }
+  held = memory.held([operation.operands[at]]).filter(each => each.key is none)
+  if hazard is :conversion { return held.any(each => not each.is_number) }
+  if held.is_empty() { return false }
 
-  (before, mark, mishaps) = (copy @world, @exits.size, replace(edit @mishaps, none))
-  at = implied_call(source)
-  leg = @leg(walker => {
-    walker.release([function], source)  // This stops the plan if the function may ask.
-    walker.world = before
-    walker.exits.truncate(mark)
-    listed =
-      walker.compute(Operation { action: :operator("good_items"), operands: [items] }, source)
-    if listed is :tuple(values) {
-      for value in values {
-        _ = walker.call(Operation { action: :call, operands: [copy function, value] }, at)
-      }
-    }
+  // A table that replies have filled is mostly read by its own keys.
+  table = operation.operands[0]
+  hazard is :division
+    or memory.resolve(table) is not :unknown(unknown)
+    or memory.held([table]).is_empty() and not library.has_every_key(unknown.origin?.text else "")
+}
 
-    :nothing
+// Whether the operation works for each value that its operand may be, if those can be listed.
+fn Walker.works_for_options(self, operation: Operation, at: Size) -> Bool {
+  :unknown(unknown) = operation.operands[at] else return false
+  not unknown.options.is_empty() and unknown.options.all(option => {
+    var tried = copy operation
+    tried.operands[at] = option
+    objects = @world.memory.objects_in(@world.memory.reach(tried.operands))
+    Python.compute(tried, objects, @next_id) is :known(_, _)
   })
-
-  may_fail = leg.arrival is none or @exits.size > mark
-  @exits.truncate(mark)
-  @mishaps = mishaps
-  @world = before
-  if may_fail { _ = @lose_track(source) }
 }
 
-// For an unknown result of Python's, which may have come from a function or a special method.
-fn Walker.doubt_callbacks(edit self, operation: Operation, source: Source) {
-  operands = operation.operands
-  if operation.action is :operator(name) and operands is [owner, ..] {
-    @doubt_method(owner, if name == "overwrite" { "__setitem__" } else { "__{name}__" }, source)
-  }
+// Whether a plan can see that the operation works, whatever reply is in it.
+fn Walker.is_no_check(self, operation: Operation) -> Bool {
+  is_join(operation)
+    or operation.action is :operator("getitem")
+      and operation.operands is [:unknown(Unknown { split: some(split), .. }), :integer("0" | "-1")]
+      and not @world.memory.changed_splits.any(each => each.may_be(split))
+}
 
-  found = @world.memory.reach(operands)
-  implied: List<Text> = match operation.action {
-    :operator(name) => library.implied_methods(name)
-    :method("format") => library.implied_methods("format")
-    :call if operands[0] is not :named("isinstance" | "repr" | "str") =>
-      library.implied_methods("items")
-    else => []
-  }
+// For an operation whose result isn't known.
+fn Walker.doubt_lost_replies(edit self, operation: Operation, source: Source) {
+  for (at, hazard) in hazards(operation) {
+    if @planning is none and @is_exposed(operation, at, hazard) {
+      @entries.push(:uses_reply(@use_as_operand(at, source)))
+    }
 
-  for each in found.summary.callables {
-    :instance(instance) = each else continue
-    checks = @checks_in([:class(instance.class)])
-    if @world.has_asked and implied.any(name => checks.has(name)) { @stop_at_check(source) }
-  }
+    if not @map_had_reply(at, source) or @is_no_check(operation) { continue }
 
-  if operation.action is not :call | :method("sort" | "sub")
-      or function_and_items(operation) is not none {
-    return
-  }
-
-  is_ordering =
-    operation.action is :method("sort") or operands[0] is :named("max" | "min" | "sorted")
-  functions = if is_ordering {
-    found.summary.callables.filter_map(
-      each => class_of(each).map(class => @method(class, "__lt__")?.function) else none
-    )
-  } else {
-    operands[1..].filter(each => each is :closure(_))
-  }
-
-  if @checks_in(functions).has("__call__") {
-    @doubt_check(@release(functions, source).has_reply or found.has_reply, source)
+    lost = @unknown_parts(operation.operands[at])
+    if @world.memory.held(lost).any(each => each.key is none)
+        and not @works_for_options(operation, at) {
+      @doubt_lost(lost, errors_of(hazard, operation), source)
+    }
   }
 }

@@ -1,10 +1,6 @@
-// Follows the replies through what isn't known. If a plan has lost track of one that then gets to a
-// check, it stops. Only the map knows which values are replies, so it notes those checks.
+// Follows the replies themselves through what isn't known, so that walk_checks.stet can tell when
+// one gets to a check.
 part of walk
-
-const conversion_errors: List<Text> = [
-  "ArithmeticError", "ValueError", "decimal.InvalidOperation", "Exception", "BaseException",
-]
 
 fn unkeyed(held: [Held]) -> List<Held> {
   Set.of(held.map(each => Held { ..each, key: none })).keys()
@@ -226,121 +222,4 @@ fn Walker.with_library_held(
   result = @holding(result, held, operation)
   result.is_split = result.is_split and action is :method("rsplit" | "split" | "splitlines")
   result
-}
-
-fn Walker.use_as_operand(self, position: Int, source: Source) -> ReplyUse {
-  calls = @steps.filter(step => step.function is not none).map(step => step.site)
-  :is_operand(position, source, calls)
-}
-
-// The map notes it if a reply may be anywhere in the value, which is this operand at `source`.
-fn Walker.note_held(edit self, value: Value, position: Int, source: Source) {
-  if @planning is none and not @world.memory.held([value]).is_empty() {
-    @entries.push(:uses_reply(@use_as_operand(position, source)))
-  }
-}
-
-// Whether this is a plan, and its map noted that a reply may be in the operand.
-fn Walker.map_had_reply(self, position: Int, source: Source) -> Bool {
-  @planning is not none and @questions.uses_reply(@use_as_operand(position, source))
-}
-
-// The value and its items, as far as they're unknown.
-fn Walker.unknown_parts(self, value: Value) -> List<Value> {
-  memory = @world.memory
-  ([value] + memory.parts(value)).filter(each => memory.resolve(each) is :unknown(_))
-}
-
-// A plan has lost track of what's checked here, and it may be a reply.
-fn Walker.doubt_lost(edit self, lost: [Value], classes: [Text], source: Source) {
-  @with_reply.add(@world.memory.reach(lost).summary.origin else source)
-  @open_check(classes, source)
-}
-
-// For a function that may refuse one of these items, and that Python calls on each.
-fn Walker.doubt_items(edit self, items: Value, source: Source) {
-  @note_held(items, 1, source)
-  if not @map_had_reply(1, source) { return }
-
-  lost = @unknown_parts(items)
-  if not @world.memory.held(lost).is_empty() { @doubt_lost(lost, conversion_errors, source) }
-}
-
-// The ways in which an operation may fail on an operand.
-type Hazard = conversion | lookup | division | too_few
-
-fn hazards(operation: Operation) -> List<(Size, Hazard)> {
-  match (operation.action, operation.operands[..]) {
-    (:call, [:named(name), _, ..]) if library.converts(name) => [(1, :conversion)]
-    (:call, [owner, _]) if is_enum(owner) => [(1, :lookup)]
-    (:operator("getitem"), [_, key]) if key is not :made(_) => [(0, :too_few), (1, :lookup)]
-    (:method("index"), [_, :text(_)]) => [(0, :conversion)]
-    (:method("index" | "pop" | "remove") | :operator("delitem"), [_, _]) => [(1, :lookup)]
-    (:operator("floordiv" | "ifloordiv" | "itruediv" | "truediv"), [_, _]) => [(1, :division)]
-    (:operator("unpack") | :method("group" | "groupdict" | "groups"), _) => [(0, :too_few)]
-    else => []
-  }
-}
-
-fn errors_of(hazard: Hazard, operation: Operation) -> List<Text> {
-  match (hazard, operation.action) {
-    (:division, _) => operator_errors
-    (:too_few, :method(_)) => ["AttributeError", "Exception", "BaseException"]
-    (_, :operator("getitem" | "delitem") | :method("pop")) => lookup_errors
-    else => conversion_errors
-  }
-}
-
-// Whether the map has a reply in the operand, of a kind that the operation may fail on.
-fn Walker.is_exposed(self, operation: Operation, at: Size, hazard: Hazard) -> Bool {
-  memory = @world.memory
-  if hazard is :too_few {
-    return operation.operands[at] is :unknown(unknown) and unknown.is_split
-  }
-
-  held = memory.held([operation.operands[at]]).filter(each => each.key is none)
-  if hazard is :conversion { return held.any(each => not each.is_number) }
-  if held.is_empty() { return false }
-
-  // A table that replies have filled is mostly read by its own keys.
-  table = operation.operands[0]
-  hazard is :division
-    or memory.resolve(table) is not :unknown(unknown)
-    or memory.held([table]).is_empty() and not library.has_every_key(unknown.origin?.text else "")
-}
-
-// Whether the operation works for each value that its operand may be, if those can be listed.
-fn Walker.works_for_options(self, operation: Operation, at: Size) -> Bool {
-  :unknown(unknown) = operation.operands[at] else return false
-  not unknown.options.is_empty() and unknown.options.all(option => {
-    var tried = copy operation
-    tried.operands[at] = option
-    objects = @world.memory.objects_in(@world.memory.reach(tried.operands))
-    Python.compute(tried, objects, @next_id) is :known(_, _)
-  })
-}
-
-// Whether a plan can see that the operation works, whatever reply is in it.
-fn Walker.is_no_check(self, operation: Operation) -> Bool {
-  is_join(operation)
-    or operation.action is :operator("getitem")
-      and operation.operands is [:unknown(Unknown { split: some(split), .. }), :integer("0" | "-1")]
-      and not @world.memory.changed_splits.any(each => each.may_be(split))
-}
-
-// For an operation whose result isn't known.
-fn Walker.doubt_lost_replies(edit self, operation: Operation, source: Source) {
-  for (at, hazard) in hazards(operation) {
-    if @planning is none and @is_exposed(operation, at, hazard) {
-      @entries.push(:uses_reply(@use_as_operand(at, source)))
-    }
-
-    if not @map_had_reply(at, source) or @is_no_check(operation) { continue }
-
-    lost = @unknown_parts(operation.operands[at])
-    if @world.memory.held(lost).any(each => each.key is none)
-        and not @works_for_options(operation, at) {
-      @doubt_lost(lost, errors_of(hazard, operation), source)
-    }
-  }
 }
