@@ -94,7 +94,7 @@ pub data Reachable {
   objects: Set<Int>,
   summary: Unknown,
   has_unknown: Bool = false,
-  has_reply: Bool = false,
+  depends_on_reply: Bool = false,
   splits: List<Split> = [],
 }
 
@@ -121,7 +121,7 @@ pub fn Memory.reach(self, roots: [Value]) -> Reachable {
         if unknown.split is some(split) { found.splits.push(split) }
         for name in unknown.checks { found.summary.checks.push_unique(name) }
         found.summary.add_gist(unknown.gist)
-        if unknown.origin is none or unknown.has_reply { found.has_reply = true }
+        if unknown.origin is none or unknown.depends_on_reply { found.depends_on_reply = true }
         found.summary.origin = found.summary.origin else unknown.origin
       }
       else => {}
@@ -195,7 +195,7 @@ pub fn Memory.store(edit self, owner: Value, held: [Held]) {
 
 // What stands for something that's made from all of it.
 pub fn Reachable.unknown(self, origin: Source?) -> Unknown {
-  Unknown { ..@summary, origin, has_reply: @has_reply and origin is not none }
+  Unknown { ..@summary, origin, depends_on_reply: @depends_on_reply and origin is not none }
 }
 
 pub fn Memory.objects_in(self, found: Reachable) -> Map<Int, Object> {

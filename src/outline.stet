@@ -34,10 +34,10 @@ pub fn Asking.full_wording(self) -> Text { ([@wording] + @gist).join("\n") }
 // A condition that the source alone doesn't settle.
 pub data Doubt {
   source: Source,
-  origin: Source?,          // what it depends on outside the script, unless the replies settle it
-  opposite: Text? = none,   // a better way to negate it than with `not`
-  facts: List<Text> = [],   // the variables in it that are known, as in "high = 4"
-  has_reply: Bool = false,  // whether a reply has a part in deciding it
+  origin: Source?,  // what it depends on outside the script, unless the replies settle it
+  opposite: Text? = none,  // a better way to negate it than with `not`
+  facts: List<Text> = [],  // the variables in it that are known, as in "high = 4"
+  depends_on_reply: Bool = false,  // whether a reply has a part in deciding it
 }
 
 pub data Fork { doubt: Doubt, then: List<Entry>, otherwise: List<Entry> }

@@ -116,7 +116,7 @@ pub fn Questions.is_busy_loop(self, site: Int) -> Bool { @busy_loops.has(site) }
 
 // An `if` that opens a side of one on a reply is the same as an `and`.
 fn Questions.add_fork(edit self, fork: Fork) {
-  if not fork.doubt.has_reply { return }
+  if not fork.doubt.depends_on_reply { return }
 
   @reply_uses.add(:decides(fork.doubt.source))
   for side in [fork.then[..], fork.otherwise[..]] {

@@ -18,7 +18,7 @@ fn unknowable(origin: Source?) -> Text {
 }
 
 fn Drawing.fork(edit self, depth: Int, fork: Fork, keyword: Str) {
-  Doubt { source, origin, opposite, facts, has_reply: _ } = fork.doubt
+  Doubt { source, origin, opposite, facts, depends_on_reply: _ } = fork.doubt
   known: Text = if facts.is_empty() { "" } else { ", with {facts.join(", ")}" }
   note = "(line {source.line}{known}){unknowable(origin)}"
   if fork.then.is_empty() {

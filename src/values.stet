@@ -57,11 +57,12 @@ pub data Unknown {
   // One such as "except ValueError" is an error that it may catch, as a context manager.
   checks: List<Text> = [],
 
-  // Whether a reply went into it too, though it has an origin.
-  has_reply: Bool = false,
+  // Whether a reply had a part in it too, though it has an origin.
+  depends_on_reply: Bool = false,
 
-  // The replies that it may be or hold. What a file or a program gives for a reply has none. A plan
-  // can't tell a reply from another text or number, so there this is for any of them.
+  // The replies that it may be or hold. What a file or a program gives for a reply depends on it,
+  // but holds none. A plan can't tell a reply from another text or number, so there this is for any
+  // of them.
   held: List<Held> = [],
   is_number: Bool = false,  // if so, it holds nothing that's put in something else of its origin
   // whether it's a text's parts, one of them or a match, which may be short

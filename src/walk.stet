@@ -325,7 +325,7 @@ fn Walker.branch(edit self, branch: Branch) -> Value {
     origin,
     opposite: branch.opposite,
     facts,
-    has_reply: found.has_reply,
+    depends_on_reply: found.depends_on_reply,
   }
 
   var value =
@@ -333,7 +333,7 @@ fn Walker.branch(edit self, branch: Branch) -> Value {
 
   // As in `reply == "y" and os.path.exists("log")`.
   if origin is none and edit value is :unknown(unknown) and unknown.origin is not none {
-    unknown.has_reply = true
+    unknown.depends_on_reply = true
   }
 
   value

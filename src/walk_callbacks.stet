@@ -133,6 +133,6 @@ fn Walker.doubt_callbacks(edit self, operation: Operation, source: Source) {
   }
 
   if @checks_in(functions).has("__call__") {
-    @doubt_check(@release(functions, source).has_reply or found.has_reply, source)
+    @doubt_check(@release(functions, source).depends_on_reply or found.depends_on_reply, source)
   }
 }

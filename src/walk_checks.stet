@@ -1,10 +1,12 @@
 // Checks of a reply. If one depends on something that isn't followed, the plan stops, even where no
 // question comes after it. In a method, an enum or a parser, any failure is taken for a check.
+//
+// A reply gets to a check in one of two degrees. A value *depends on* it if it had any part in the
+// value, as in `os.path.exists(reply)`. A value *holds* it if the reply itself may still be in
+// there, as in `copy.copy(reply)`. Neither can stand in for the other. Watching every operation on
+// what only depends on a reply would stop at `int(open(reply).read())`, and watching only what
+// holds one would miss a condition on that file.
 part of walk
-
-const conversion_errors: List<Text> = [
-  "ArithmeticError", "ValueError", "decimal.InvalidOperation", "Exception", "BaseException",
-]
 
 // A check in plain code that may raise one of these classes. It stops a plan that nothing else
 // does.
@@ -50,7 +52,7 @@ fn Walker.note_known_test(edit self, source: Source) {
     return
   }
 
-  for edit doubt in @doubts { doubt.has_reply = true }
+  for edit doubt in @doubts { doubt.depends_on_reply = true }
 }
 
 fn Walker.is_with_reply(self, origin: Source?) -> Bool {
@@ -66,7 +68,7 @@ fn Walker.fail_in_plain_code(edit self, raised: Raised, source: Source) {
   if @planning is none or @handling.any(caught => caught.raised.is_empty()) { return }
 
   @note_known_test(source)
-  if @doubts.any(doubt => doubt.has_reply or @is_with_reply(doubt.origin))
+  if @doubts.any(doubt => doubt.depends_on_reply or @is_with_reply(doubt.origin))
       or is_deliberate(raised, source) and @exits.any(exit => @is_with_reply(exit.origin)) {
     @note_check()
   }
@@ -75,39 +77,6 @@ fn Walker.fail_in_plain_code(edit self, raised: Raised, source: Source) {
 fn Walker.open_check(edit self, classes: [Text], source: Source) {
   stop = Stop { obstacle: :unfollowable(source), replies: @certain_replies() }
   @open_checks.push(OpenCheck { classes: copy classes, stop })
-}
-
-// The operand that an operation would fail on, if it's the kind that scripts check a reply by.
-fn checked_operand(operation: Operation) -> Value? {
-  match (operation.action, operation.operands[..]) {
-    (:call, [:named(name), operand, ..]) if library.converts(name) => operand
-    (_, [owner, key, ..]) if is_enum(owner) => key
-    (:operator("getitem"), [_, key]) | (:method("index"), [_, key]) if key is not :made(_) => key
-    else => none
-  }
-}
-
-// For an operation whose result isn't known. Only the map can tell whether a reply goes into it.
-fn Walker.doubt_result(edit self, operation: Operation, source: Source) {
-  operand = checked_operand(operation) else return
-  origin = @world.memory.reach(operation.operands).summary.origin
-  is_outside = operation.action is not :call and operation.operands[0] is :named(_)
-    or origin is some(outside) and not library.has_every_key(outside.text)
-  has_reply = @world.memory.reach([operand]).has_reply
-  if @is_in_method() or is_enum(operation.operands[0]) {
-    @doubt_check(is_outside and has_reply, source)
-  } else if @planning is none {
-    table = @world.memory.reach(operation.operands[..1]).summary.origin?.text else ""
-    if has_reply and not library.has_every_key(table) {
-      @entries.push(:uses_reply(:decides(source)))
-    }
-  } else if is_outside
-      and operation.action is :operator("getitem")
-      and operation.operands is [:named(_) | :unknown(_), :text(_) | :integer(_)]
-      and @questions.uses_reply(:decides(source))
-      and not @is_no_check(operation) {
-    @open_check(lookup_errors, source)
-  }
 }
 
 // In a stated expression, the stop waits to see whether the fact tells what came of the check.
@@ -125,6 +94,90 @@ fn Walker.doubt_check(edit self, is_of_reply: Bool, source: Source) {
   if @planning is none and is_of_reply
       or @planning is not none and @questions.is_unfollowable(source) {
     @stop_at_check(source)
+  }
+}
+
+// The ways in which an operation may fail on an operand.
+type Hazard = conversion | lookup | division | too_few
+
+// The operations that may fail on a reply. `hazards` has the position of each operand that one may
+// fail on. Scripts check a reply by the usual ones on purpose.
+table Check   | is_usual: Bool | hazards: List<(Size, Hazard)> | errors: List<Text> {
+  conversion  | true           | [(1, :conversion)]            | conversion_errors
+  enum_value  | true           | [(1, :lookup)]                | conversion_errors
+  item        | true           | [(0, :too_few), (1, :lookup)] | lookup_errors
+  text_index  | true           | [(0, :conversion)]            | conversion_errors
+  index       | true           | [(1, :lookup)]                | conversion_errors
+  search      | false          | [(1, :lookup)]                | conversion_errors
+  removal     | false          | [(1, :lookup)]                | lookup_errors
+  division    | false          | [(1, :division)]              | operator_errors
+  unpacking   | false          | [(0, :too_few)]               | conversion_errors
+  match_group | false          | [(0, :too_few)]               | no_match_errors
+}
+
+fn check_of(operation: Operation) -> Check? {
+  match (operation.action, operation.operands[..]) {
+    (:call, [:named(name), _, ..]) if library.converts(name) => :conversion
+    (:call, [owner, _]) if is_enum(owner) => :enum_value
+    (:operator("getitem"), [_, key]) if key is not :made(_) => :item
+    (:method("index"), [_, :text(_)]) => :text_index
+    (:method("index"), [_, key]) if key is not :made(_) => :index
+    (:method("index" | "remove"), [_, _]) => :search
+    (:method("pop") | :operator("delitem"), [_, _]) => :removal
+    (:operator("floordiv" | "ifloordiv" | "itruediv" | "truediv"), [_, _]) => :division
+    (:operator("unpack"), _) => :unpacking
+    (:method("group" | "groupdict" | "groups"), _) => :match_group
+    else => none
+  }
+}
+
+// For an operation whose result isn't known. Any check is doubted if an operand holds a reply. A
+// usual one, like anything that's done with an enum, is also doubted if it only depends on one.
+fn Walker.doubt_operation(edit self, operation: Operation, source: Source) {
+  check = check_of(operation)
+  if check?.is_usual == true or operation.operands is [owner, _, ..] and is_enum(owner) {
+    @doubt_dependent_operand(operation, source)
+  }
+
+  if check is some(found) { @doubt_holding_operands(operation, found, source) }
+}
+
+// The reply may be known here, where the table or the function that checks it isn't.
+fn Walker.doubt_dependent_operand(edit self, operation: Operation, source: Source) {
+  origin = @world.memory.reach(operation.operands).summary.origin
+  is_outside = operation.action is not :call and operation.operands[0] is :named(_)
+    or origin is some(outside) and not library.has_every_key(outside.text)
+  depends_on_reply = @world.memory.reach(operation.operands[1..2]).depends_on_reply
+  if @is_in_method() or is_enum(operation.operands[0]) {
+    @doubt_check(is_outside and depends_on_reply, source)
+  } else if @planning is none {
+    table = @world.memory.reach(operation.operands[..1]).summary.origin?.text else ""
+    if depends_on_reply and not library.has_every_key(table) {
+      @entries.push(:uses_reply(:decides(source)))
+    }
+  } else if is_outside
+      and operation.action is :operator("getitem")
+      and operation.operands is [:named(_) | :unknown(_), :text(_) | :integer(_)]
+      and @questions.uses_reply(:decides(source))
+      and not @is_no_check(operation) {
+    @open_check(lookup_errors, source)
+  }
+}
+
+// Here it's the reply that a plan has lost track of.
+fn Walker.doubt_holding_operands(edit self, operation: Operation, check: Check, source: Source) {
+  for (at, hazard) in check.hazards {
+    if @planning is none and @is_exposed(operation, at, hazard) {
+      @entries.push(:uses_reply(@use_as_operand(at, source)))
+    }
+
+    if not @map_had_reply(at, source) or @is_no_check(operation) { continue }
+
+    lost = @unknown_parts(operation.operands[at])
+    if @world.memory.held(lost).any(each => each.key is none)
+        and not @works_for_options(operation, at) {
+      @doubt_lost(lost, check.errors, source)
+    }
   }
 }
 
@@ -155,31 +208,6 @@ fn Walker.unknown_parts(self, value: Value) -> List<Value> {
 fn Walker.doubt_lost(edit self, lost: [Value], classes: [Text], source: Source) {
   @with_reply.add(@world.memory.reach(lost).summary.origin else source)
   @open_check(classes, source)
-}
-
-// The ways in which an operation may fail on an operand.
-type Hazard = conversion | lookup | division | too_few
-
-fn hazards(operation: Operation) -> List<(Size, Hazard)> {
-  match (operation.action, operation.operands[..]) {
-    (:call, [:named(name), _, ..]) if library.converts(name) => [(1, :conversion)]
-    (:call, [owner, _]) if is_enum(owner) => [(1, :lookup)]
-    (:operator("getitem"), [_, key]) if key is not :made(_) => [(0, :too_few), (1, :lookup)]
-    (:method("index"), [_, :text(_)]) => [(0, :conversion)]
-    (:method("index" | "pop" | "remove") | :operator("delitem"), [_, _]) => [(1, :lookup)]
-    (:operator("floordiv" | "ifloordiv" | "itruediv" | "truediv"), [_, _]) => [(1, :division)]
-    (:operator("unpack") | :method("group" | "groupdict" | "groups"), _) => [(0, :too_few)]
-    else => []
-  }
-}
-
-fn errors_of(hazard: Hazard, operation: Operation) -> List<Text> {
-  match (hazard, operation.action) {
-    (:division, _) => operator_errors
-    (:too_few, :method(_)) => ["AttributeError", "Exception", "BaseException"]
-    (_, :operator("getitem" | "delitem") | :method("pop")) => lookup_errors
-    else => conversion_errors
-  }
 }
 
 // Whether the map has a reply in the operand, of a kind that the operation may fail on.
@@ -217,21 +245,4 @@ fn Walker.is_no_check(self, operation: Operation) -> Bool {
     or operation.action is :operator("getitem")
       and operation.operands is [:unknown(Unknown { split: some(split), .. }), :integer("0" | "-1")]
       and not @world.memory.changed_splits.any(each => each.may_be(split))
-}
-
-// For an operation whose result isn't known.
-fn Walker.doubt_lost_replies(edit self, operation: Operation, source: Source) {
-  for (at, hazard) in hazards(operation) {
-    if @planning is none and @is_exposed(operation, at, hazard) {
-      @entries.push(:uses_reply(@use_as_operand(at, source)))
-    }
-
-    if not @map_had_reply(at, source) or @is_no_check(operation) { continue }
-
-    lost = @unknown_parts(operation.operands[at])
-    if @world.memory.held(lost).any(each => each.key is none)
-        and not @works_for_options(operation, at) {
-      @doubt_lost(lost, errors_of(hazard, operation), source)
-    }
-  }
 }

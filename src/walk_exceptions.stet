@@ -19,6 +19,13 @@ const attribute_errors: List<Text> = ["AttributeError"]
 // A handler for one of these is looking out for a bad value, and not for a full disk.
 const value_errors: List<Text> = ["IndexError", "KeyError", "LookupError", "ValueError"]
 
+const conversion_errors: List<Text> = [
+  "ArithmeticError", "ValueError", "decimal.InvalidOperation", "Exception", "BaseException",
+]
+
+// What comes of reading a match that wasn't found.
+const no_match_errors: List<Text> = ["AttributeError", "Exception", "BaseException"]
+
 const lookup_errors: List<Text> = [
   "IndexError", "KeyError", "LookupError", "Exception", "BaseException",
 ]

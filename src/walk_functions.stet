@@ -293,7 +293,8 @@ fn Walker.call_any(
 // Hands values to code that isn't walked through, which may change them or call them, now or later.
 // Returns what that code may make of them.
 fn Walker.release(edit self, values: [Value], source: Source) -> ignorable Unknown {
-  var has_reply = @world.memory.reach(values).has_reply, held = @world.memory.held(values)
+  var depends_on_reply = @world.memory.reach(values).depends_on_reply
+  var held = @world.memory.held(values)
   var callables = @world.memory.forget(values, source).callables, at = 0
   while at < callables.size {
     reached: List<Value> = match callables[at] {
@@ -306,7 +307,7 @@ fn Walker.release(edit self, values: [Value], source: Source) -> ignorable Unkno
       else => []
     }
 
-    if @world.memory.reach(reached).has_reply { has_reply = true }
+    if @world.memory.reach(reached).depends_on_reply { depends_on_reply = true }
     forgotten = @world.memory.forget(reached, source)
     held.extend(forgotten.held)
     for each in forgotten.callables { callables.push_unique(each) }
@@ -331,7 +332,7 @@ fn Walker.release(edit self, values: [Value], source: Source) -> ignorable Unkno
     })
   }
 
-  Unknown { origin: source, has_reply, held: unkeyed(held) }
+  Unknown { origin: source, depends_on_reply, held: unkeyed(held) }
 }
 
 fn clean_exit() -> Raised {

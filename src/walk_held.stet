@@ -136,7 +136,7 @@ fn Walker.holding(edit self, take result: Unknown, held: [Held], operation: Oper
   }
 
   if @planning is none and held.any(each => each.key is none) {
-    result.has_reply = result.origin is not none
+    result.depends_on_reply = result.origin is not none
     result.is_split = library.splits(name_of(operation)) or takes_part(operation)
   }
 

@@ -208,7 +208,7 @@ fn Walker.summarize(edit self, repeat: Loop, id: Int, items: Items?, mark: Int) 
       )
     }
 
-    if unknown.has_reply { @entries.push(:uses_reply(:decides(repeat.source))) }
+    if unknown.depends_on_reply { @entries.push(:uses_reply(:decides(repeat.source))) }
     @note_unknown_test(repeat.source, origin)
   }
 

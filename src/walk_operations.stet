@@ -120,11 +120,10 @@ fn Walker.call_method(edit self, name: Str, operation: Operation, at: Applicatio
       @call(Operation { ..operation, action: :call, operands: [function] + arguments }, at)
     }
     :unknown(Unknown { origin: some(_), .. }) | :closure(_) => {
-      @doubt_result(operation, at.source)
-      @doubt_lost_replies(operation, at.source)
+      @doubt_operation(operation, at.source)
       owner = operation.operands[0]
       given = if library.keeps_items(name) { owner.without_split() } else { owner }
-      has_reply = @release([given], at.source).has_reply
+      depends_on_reply = @release([given], at.source).depends_on_reply
 
       // A fact about a `with`'s manager covers entering it.
       unfailing = if name == "__enter__" and @has_worked == at.source {
@@ -136,7 +135,7 @@ fn Walker.call_method(edit self, name: Str, operation: Operation, at: Applicatio
       var result = @call_outside(operation.operands[0], name, arguments, at)
       if unfailing is not none { @mishaps = unfailing }
       if edit result is :unknown(unknown) {
-        unknown.has_reply = unknown.has_reply or has_reply
+        unknown.depends_on_reply = unknown.depends_on_reply or depends_on_reply
         for each in @checks_in(operation.operands[..1]) {
           if each != "__call__" { unknown.checks.push_unique(each) }
         }
@@ -334,7 +333,7 @@ fn Walker.compute(
     :outside => {
       :named(name) = operation.operands[0] else panic("only a named function is outside")
       if library.converts(name) and @is_in_method() {
-        @doubt_check(found.has_reply and found.summary.origin is none, source)
+        @doubt_check(found.depends_on_reply and found.summary.origin is none, source)
       }
 
       last_name = name.cut_last('.').1 else name
@@ -351,8 +350,7 @@ fn Walker.compute(
 // Forgets whatever the operation may have changed, and whatever its result may share with its
 // operands.
 fn Walker.unknown_result(edit self, operation: Operation, source: Source) -> Unknown {
-  @doubt_result(operation, source)
-  @doubt_lost_replies(operation, source)
+  @doubt_operation(operation, source)
   @doubt_callbacks(operation, source)
   operands = operation.operands
   found = @world.memory.reach(operands)
@@ -402,7 +400,7 @@ fn Walker.unknown_result(edit self, operation: Operation, source: Source) -> Unk
 
   if not found.summary.gist.is_empty() { unknown.add_gist(found.summary.gist + @gist_of(operands)) }
   @holding(
-    Unknown { ..unknown, origin, has_reply: found.unknown(origin).has_reply },
+    Unknown { ..unknown, origin, depends_on_reply: found.unknown(origin).depends_on_reply },
     held,
     operation,
   )
@@ -418,7 +416,10 @@ fn functions_in(value: Value) -> List<Value> {
 
 // The result of a call that only looks at its arguments.
 fn Walker.made_from(self, arguments: [Value], source: Source) -> Value {
-  :unknown(Unknown { origin: source, has_reply: @world.memory.reach(arguments).has_reply })
+  :unknown(Unknown {
+    origin: source,
+    depends_on_reply: @world.memory.reach(arguments).depends_on_reply,
+  })
 }
 
 // A call of `callee` in Python's library, or of its method if it's what that returned.
@@ -464,7 +465,7 @@ fn Walker.call_hidden(
     or @checks_in(@world.memory.reach(arguments).summary.callables).has("__call__")
   made = @release([function] + arguments, source)
   if may_refuse {
-    @doubt_check(made.has_reply or not made.held.is_empty(), source)
+    @doubt_check(made.depends_on_reply or not made.held.is_empty(), source)
   }
 
   if is_work { @world.recent.note_work() }
