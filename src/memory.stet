@@ -118,7 +118,7 @@ pub fn Memory.reach(self, roots: [Value]) -> Reachable {
         found.summary.callables.push_unique(without_fields(value))
       :unknown(unknown) => {
         found.has_unknown = true
-        if unknown.split is some(split) { found.splits.push(split) }
+        if unknown.maker is :separating(split) { found.splits.push(split) }
         for name in unknown.checks { found.summary.checks.push_unique(name) }
         found.summary.add_gist(unknown.gist)
         if unknown.origin is none or unknown.depends_on_reply { found.depends_on_reply = true }
@@ -167,7 +167,7 @@ pub fn Memory.held(self, roots: [Value]) -> List<Held> {
     // With no origin, it may be any value that the replies decide, and few of those are lists.
     may_be_list = value is not :unknown(Unknown { origin: none, .. })
     var inside: List<Held> = if resolved is :unknown(unknown) { copy unknown.held } else { [] }
-    if resolved is not :unknown(Unknown { is_number: true, .. } | Unknown { kind: :path, .. })
+    if resolved is not :unknown(Unknown { maker: :arithmetic, .. } | Unknown { kind: :path, .. })
         and @stored.get(home(resolved)) is some(stored) {
       inside.append(stored.keys().filter(each => may_be_list or each.key is not none))
     }

@@ -35,6 +35,32 @@ pub fn Split.may_be(self, other: Split) -> Bool {
   @origin == other.origin and (@id is none or other.id is none or @id == other.id)
 }
 
+// The operation that has just made an unknown value, where that bears on a check of it. This isn't
+// its Kind, which is only what the source shows: `a / b` is arithmetic even if it may be a path,
+// and time.time() gives a number by no arithmetic.
+pub type Maker =
+  | other
+
+  // An operator, a comparison or a conversion that gives a number or a Bool. Its result holds
+  // nothing that's put in something else of its origin.
+  | arithmetic
+
+  // In the map, it's a reply's parts, one of those or a match, which may have too few items.
+  | cutting
+
+  // In a plan, it's a split that's sure of a first and a last item.
+  | separating(Split)
+
+// What can still be said, of a value from this origin that either may have made.
+fn Maker.either(self, other: Maker, origin: Source?) -> Maker {
+  match (self, other) {
+    _ if self == other => self
+    (:cutting, _) | (_, :cutting) => :cutting
+    (:separating(_), :separating(_)) => :separating(Split { origin, id: none })
+    else => :other
+  }
+}
+
 pub data Unknown {
   // Where it came from, outside the script. It's none if the replies alone decide the value, which
   // only happens while the script is being mapped.
@@ -64,11 +90,8 @@ pub data Unknown {
   // but holds none. A plan can't tell a reply from another text or number, so there this is for any
   // of them.
   held: List<Held> = [],
-  is_number: Bool = false,  // if so, it holds nothing that's put in something else of its origin
-  // whether it's a text's parts, one of them or a match, which may be short
-  is_split: Bool = false,
   kind: Kind = :unseen,
-  split: Split? = none,  // Only a plan notes this.
+  maker: Maker = :other,
 
   // The values that it's one of, if they can be listed.
   options: List<Value> = [],
@@ -92,31 +115,13 @@ pub data Turn { site: Int, round: Int }
 
 // It's none unless the two only differ in what they were made from.
 pub fn Unknown.merged(self, other: Unknown) -> Unknown? {
-  var both = Unknown {
-    ..other,
-    gist: @gist,
-    held: @held,
-    is_number: @is_number,
-    is_split: @is_split,
-    kind: @kind,
-    split: @split,
-  }
-
+  var both = Unknown { ..other, gist: @gist, held: @held, kind: @kind, maker: @maker }
   if both != self { return none }
 
   both.add_gist(other.gist)
   both.held = Set.of(@held + other.held).keys()
-  both.is_number = @is_number and other.is_number
-  both.is_split = @is_split or other.is_split
   both.kind = @kind.either(other.kind)
-  if @split != other.split {
-    both.split = if @split is none or other.split is none {
-      none
-    } else {
-      Split { origin: @origin, id: none }
-    }
-  }
-
+  both.maker = @maker.either(other.maker, @origin)
   both
 }
 
@@ -177,7 +182,8 @@ pub fn Value.kind(self) -> Kind {
 
 // For handing a value to something that can't shorten it.
 pub fn Value.without_split(take self) -> Value {
-  if self is :unknown(unknown) { :unknown(Unknown { ..unknown, split: none }) } else { self }
+  if edit self is :unknown(unknown) and unknown.maker is :separating(_) { unknown.maker = :other }
+  self
 }
 
 // Of a value that's one of these. A script is taken to test for None before it uses the value.

@@ -21,8 +21,8 @@ import ./syntax {
   MemberKind, NodeId, Outcome, Parameters, Priming, Script, Stated, Use, Variable, With,
 }
 import ./values {
-  Action, Closure, Computed, Held, Instance, Kind, Object, Operation, Python, Raised, Source, Split,
-  Unknown, Value,
+  Action, Closure, Computed, Held, Instance, Kind, Maker, Object, Operation, Python, Raised, Source,
+  Split, Unknown, Value,
 }
 
 part walk_callbacks

@@ -214,7 +214,7 @@ fn Walker.doubt_lost(edit self, lost: [Value], classes: [Text], source: Source) 
 fn Walker.is_exposed(self, operation: Operation, at: Size, hazard: Hazard) -> Bool {
   memory = @world.memory
   if hazard is :too_few {
-    return operation.operands[at] is :unknown(unknown) and unknown.is_split
+    return operation.operands[at] is :unknown(unknown) and unknown.maker is :cutting
   }
 
   held = memory.held([operation.operands[at]]).filter(each => each.key is none)
@@ -243,6 +243,7 @@ fn Walker.works_for_options(self, operation: Operation, at: Size) -> Bool {
 fn Walker.is_no_check(self, operation: Operation) -> Bool {
   is_join(operation)
     or operation.action is :operator("getitem")
-      and operation.operands is [:unknown(Unknown { split: some(split), .. }), :integer("0" | "-1")]
+      and operation.operands
+        is [:unknown(Unknown { maker: :separating(split), .. }), :integer("0" | "-1")]
       and not @world.memory.changed_splits.any(each => each.may_be(split))
 }

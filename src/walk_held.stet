@@ -20,7 +20,7 @@ fn name_of(operation: Operation) -> Str {
 }
 
 fn is_number(value: Value) -> Bool {
-  value is :integer(_) | :float(_) | :unknown(Unknown { is_number: true, .. })
+  value is :integer(_) | :float(_) | :unknown(Unknown { maker: :arithmetic, .. })
 }
 
 fn gives_number(operation: Operation) -> Bool {
@@ -123,21 +123,36 @@ fn splits_at_separator(operation: Operation) -> Bool {
 // The part may be empty, so it's as likely to have too few items as the split was.
 fn takes_part(operation: Operation) -> Bool {
   operation.action is :operator("getitem")
-    and operation.operands is [:unknown(Unknown { is_split: true, .. }), key]
+    and operation.operands is [:unknown(Unknown { maker: :cutting, .. }), key]
     and key is not :made(_)
 }
 
-fn Walker.holding(edit self, take result: Unknown, held: [Held], operation: Operation) -> Unknown {
-  result.held = Set.of(held).keys()
-  result.is_number = gives_number(operation)
-  if result.kind is :unseen { result.kind = @kind_of_result(operation) }
-  if @planning is not none and splits_at_separator(operation) {
-    result.split = Split { origin: result.origin, id: @new_id() }
-  }
+// Whether one of Python's own operations gives parts of its operand, which may be too few.
+fn cuts(operation: Operation) -> Bool {
+  library.splits(name_of(operation)) or takes_part(operation)
+}
 
-  if @planning is none and held.any(each => each.key is none) {
-    result.depends_on_reply = result.origin is not none
-    result.is_split = library.splits(name_of(operation)) or takes_part(operation)
+// Fills in what the operation's result holds, what kind it is and what made it.
+fn Walker.described(
+  edit self,
+  take result: Unknown,
+  operation: Operation,
+  held: [Held],
+  is_cut: Bool,
+) -> Unknown {
+  result.held = Set.of(held).keys()
+  if result.kind is :unseen { result.kind = @kind_of_result(operation) }
+
+  is_of_reply = @planning is none and held.any(each => each.key is none)
+  if is_of_reply { result.depends_on_reply = result.origin is not none }
+  result.maker = if gives_number(operation) {
+    :arithmetic
+  } else if is_of_reply and is_cut {
+    :cutting
+  } else if @planning is not none and splits_at_separator(operation) {
+    :separating(Split { origin: result.origin, id: @new_id() })
+  } else {
+    :other
   }
 
   result
@@ -219,7 +234,6 @@ fn Walker.with_library_held(
   @note_kinds(result, operation)
 
   // A library's own search or split is none of a text's.
-  result = @holding(result, held, operation)
-  result.is_split = result.is_split and action is :method("rsplit" | "split" | "splitlines")
-  result
+  is_cut = action is :method("rsplit" | "split" | "splitlines")
+  @described(result, operation, held, is_cut)
 }

@@ -399,11 +399,9 @@ fn Walker.unknown_result(edit self, operation: Operation, source: Source) -> Unk
   }
 
   if not found.summary.gist.is_empty() { unknown.add_gist(found.summary.gist + @gist_of(operands)) }
-  @holding(
-    Unknown { ..unknown, origin, depends_on_reply: found.unknown(origin).depends_on_reply },
-    held,
-    operation,
-  )
+  unknown.origin = origin
+  unknown.depends_on_reply = found.unknown(origin).depends_on_reply
+  @described(unknown, operation, held, cuts(operation))
 }
 
 fn functions_in(value: Value) -> List<Value> {
