@@ -45,11 +45,13 @@ fn Walker.held_at(self, owner: Value, keys: [Text]) -> List<Held> {
 // It's none unless the operation reads a part of something.
 fn Walker.held_by_part(self, operation: Operation) -> List<Held>? {
   touch = try touch_of(operation)
-  name = name_of(operation)
-  if not touch.gives_part or name.starts_with("i") and touch.is_change { return none }
+
+  // An operator such as += gives all of its owner, with more in it.
+  is_in_place = operation.action is :operator(_) and touch.is_change
+  if not touch.gives_part or is_in_place { return none }
 
   held = @held_at(touch.owner, touch.keys)
-  is_any_key = name is "getitem" | "get" | "pop" | "setdefault"
+  is_any_key = name_of(operation) is "getitem" | "get" | "pop" | "setdefault"
       and operation.operands is [_, :unknown(_), ..]
     or operation.action is :method("items" | "values")
   defaults: [Value] = if operation.action is :method(_) {
@@ -175,65 +177,58 @@ fn Walker.store(edit self, owner: Value, held: [Held]) {
   if @owners.get(memory.home(owner)) is some(outer) { @world.memory.store(outer, held) }
 }
 
-fn Walker.held_by_arguments(self, name: Str, arguments: [Value], keywords: [Text]) -> List<Held> {
-  if not library.keeps_keys(name) or keywords.has("**") {
-    return unkeyed(@world.memory.held(arguments))
+// Notes what a library's call has put in the thing that it's called on, or has taken out of it.
+fn Walker.note_library_call(edit self, call: Operation, reach: Reach, result: Unknown) {
+  callee = call.operands[0]
+  if call.action is :method(name) and (reach is :script or name is "put" | "write") {
+    @store(callee, unkeyed(@world.memory.held(call.operands[1..])))
+  } else {
+    @note_stored(call)
   }
 
-  split = arguments.size - keywords.size
-  var held = @world.memory.held(arguments[..split])
-  for at, keyword in keywords {
-    held.append(under(keyword, @world.memory.held([arguments[split + at]])))
+  if reach is not :script and touch_of(call) is some(touch) and touch.gives_part {
+    owner = memory.home(@world.memory.resolve(touch.owner))
+    @owners[memory.home(:unknown(result))] = @owners.get(owner) else owner
+  }
+}
+
+// What's in a library's result. What it gets from a file or a program isn't the reply.
+fn Walker.held_by_library(
+  self,
+  call: Operation,
+  reach: Reach,
+  result: Unknown,
+  is_spread: Bool,
+) -> List<Held> {
+  callee = call.operands[0]
+  if reach is :script { return unkeyed(result.held + @world.memory.held([callee])) }
+  if @held_by_part(call) is some(held) { return held }
+
+  changes_argument = callee is :named(function) and library.changes_argument(function)
+  if reach is :outside and not changes_argument { return [] }
+  @world.memory.held([callee]) + @held_by_arguments(call, is_spread)
+}
+
+// If a dict of keywords `is_spread`, there's no telling which key an argument is under.
+fn Walker.held_by_arguments(self, call: Operation, is_spread: Bool) -> List<Held> {
+  if is_spread or not library.keeps_keys(name_of(call)) {
+    return unkeyed(@world.memory.held(call.operands[1..]))
+  }
+
+  split = call.operands.size - call.keywords.size
+  var held = @world.memory.held(call.operands[1..split])
+  for at, keyword in call.keywords {
+    held.append(under(keyword, @world.memory.held([call.operands[split + at]])))
   }
 
   held
 }
 
-// For a call that's just been made, of a library's function or of a method of something unknown.
-fn Walker.with_library_held(
-  edit self,
-  take result: Unknown,
-  callee: Value,
-  name: Str,
-  arguments: [Value],
-  at: Application,
-) -> Unknown {
-  action: Action = if callee is :named(_) { :call } else { :method(name) }
-
-  // The keywords may have been spread, or be for what a property returns.
-  has_keywords = not at.keywords.has("**") and at.keywords.size <= arguments.size
-  keywords: List<Text> = if has_keywords { at.keywords } else { [] }
-  operation = Operation { action, operands: [callee] + arguments, keywords }
-  reach = @reaches[at.source]
-  if action is :method(_) and (reach is :script or name is "put" | "write") {
-    @store(callee, unkeyed(@world.memory.held(arguments)))
-  } else {
-    @note_stored(operation)
-  }
-
-  var held = List<Held>()
-  if reach is :script {
-    held = unkeyed(result.held + @world.memory.held([callee]))
-  } else if @held_by_part(operation) is some(part) {
-    owner = memory.home(@world.memory.resolve(touch_of(operation)?.owner else callee))
-    @owners[memory.home(:unknown(result))] = @owners.get(owner) else owner
-    held = part
-  } else if reach is not :outside
-      or callee is :named(function) and library.changes_argument(function) {
-    held = @world.memory.held([callee]) + @held_by_arguments(name, arguments, at.keywords)
-  }
-
-  // A path's other methods use the file.
-  if callee.kind() is :path {
-    held.retain(each => not each.is_joined)
-    if library.gives_path(name) or name == "as_posix" {
-      held.append(@world.memory.held([callee]).filter(each => each.is_joined))
-    }
-  }
-
-  @note_kinds(result, operation)
-
-  // A library's own search or split is none of a text's.
-  is_cut = action is :method("rsplit" | "split" | "splitlines")
-  @described(result, operation, held, is_cut)
+// A reply that was joined to a path is only in what another path or a text is made of. The path's
+// other methods use the file.
+fn Walker.held_by_path_call(self, call: Operation, held: [Held]) -> List<Held> {
+  name = name_of(call)
+  others = held.filter(each => not each.is_joined)
+  if not library.gives_path(name) and name != "as_posix" { return others }
+  others + @world.memory.held(call.operands[..1]).filter(each => each.is_joined)
 }

@@ -45,7 +45,7 @@ fn Walker.call_library(
       unknown.checks = Set.of(unknown.checks + @checks_of_instances(arguments)).keys()
     }
 
-    unknown = @with_library_held(unknown, callee, name, arguments, at)
+    unknown = @library_result(unknown, as_operation(callee, name, arguments, at), reach, at)
   }
 
   // What it leads to may not be printed on every way, as far as a walk can tell.
@@ -54,6 +54,33 @@ fn Walker.call_library(
   }
 
   result
+}
+
+fn as_operation(callee: Value, name: Str, arguments: [Value], at: Application) -> Operation {
+  action: Action = if callee is :named(_) { :call } else { :method(name) }
+
+  // The keywords may have been spread, or be for what a property returns.
+  has_keywords = not at.keywords.has("**") and at.keywords.size <= arguments.size
+  keywords: List<Text> = if has_keywords { at.keywords } else { [] }
+  Operation { action, operands: [callee] + arguments, keywords }
+}
+
+// Follows the replies and the kinds of value through a call that's just been made.
+fn Walker.library_result(
+  edit self,
+  take result: Unknown,
+  call: Operation,
+  reach: Reach,
+  at: Application,
+) -> Unknown {
+  @note_library_call(call, reach, result)
+  var held = @held_by_library(call, reach, result, is_spread: at.keywords.has("**"))
+  if call.operands[0].kind() is :path { held = @held_by_path_call(call, held) }
+  @note_kinds(result, call)
+
+  // A library's own search or split is none of a text's.
+  is_cut = call.action is :method("rsplit" | "split" | "splitlines")
+  @described(result, call, held, is_cut)
 }
 
 // A copy of an instance isn't followed, but it has the same methods.
