@@ -220,9 +220,14 @@ pub type Action = operator(Text) | call | method(Text) | attribute(Text)
 // `keywords` names the last operands.
 pub data Operation { action: Action, operands: List<Value>, keywords: List<Text> = [] }
 
+// The operands that no keyword names, beginning with the function or the receiver.
+pub fn Operation.positional(self) -> [Value] { @operands[..@operands.size - @keywords.size] }
+
+// The rest, in the order of `keywords`.
+pub fn Operation.keyword_values(self) -> [Value] { @operands[@operands.size - @keywords.size..] }
+
 pub fn Operation.keyword(self, name: Str) -> Value? {
-  at = try @keywords.find_where(keyword => keyword == name)
-  @operands[@operands.size - @keywords.size + at]
+  @keyword_values()[try @keywords.find_where(keyword => keyword == name)]
 }
 
 pub data Raised {

@@ -42,8 +42,7 @@ fn Walker.doubt_method(edit self, owner: Value, name: Str, source: Source) {
 
 // The function and the items of a call such as map(f, items) or sorted(items, key=f).
 fn function_and_items(operation: Operation) -> (Value, Value)? {
-  positional = operation.operands[..operation.operands.size - operation.keywords.size]
-  match (operation.action, positional) {
+  match (operation.action, operation.positional()) {
     (:call, [:named("filter" | "map"), function, items]) => (function, items)
     (:call, [:named("max" | "min" | "sorted"), items]) | (:method("sort"), [items]) =>
       (try operation.keyword("key"), items)
@@ -77,8 +76,7 @@ fn Walker.try_function(edit self, operation: Operation, source: Source) {
     walker.release([function], source)  // This stops the plan if the function may ask.
     walker.world = before
     walker.exits.truncate(mark)
-    listed =
-      walker.compute(Operation { action: :operator("good_items"), operands: [items] }, source)
+    listed = walker.operate("good_items", [items], source)
     if listed is :tuple(values) {
       for value in values {
         _ = walker.call(Operation { action: :call, operands: [copy function, value] }, at)

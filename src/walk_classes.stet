@@ -142,10 +142,7 @@ fn Walker.field(edit self, record: Int, name: Str, may_have: Bool, source: Sourc
   }
 
   if not (@world.memory.stock(record)?.items.has(:text(name)) else may_have) { return none }
-  @compute(
-    Operation { action: :operator("getitem"), operands: [:object(record), :text(name)] },
-    source,
-  )
+  @operate("getitem", [:object(record), :text(name)], source)
 }
 
 fn bound(take function: Value, receiver: Value) -> Value {
@@ -249,10 +246,7 @@ fn Walker.set_attribute(
 }
 
 fn Walker.set_field(edit self, record: Int, name: Str, value: Value, source: Source) -> Value {
-  _ = @compute(
-    Operation { action: :operator("setitem"), operands: [:object(record), :text(name), value] },
-    source,
-  )
+  _ = @operate("setitem", [:object(record), :text(name), value], source)
   :nothing
 }
 
@@ -318,7 +312,7 @@ fn Walker.call_on_class(edit self, name: Str, arguments: [Value], at: Applicatio
   [owner, ..] = arguments else return none
   if real_class_of(owner) is not none {
     if name is not "getattr" | "hasattr" { return none }
-    return @compute(Operation { action: :operator(name), operands: copy arguments }, at.source)
+    return @operate(name, arguments, at.source)
   }
 
   class = try class_of(owner)

@@ -64,7 +64,7 @@ fn Walker.raise(edit self, node: NodeId?, source: Source) -> never {
       @world.memory.reach([value]).summary.callables.filter(each => each is :closure(_)),
       source,
     )
-    _ = @compute(Operation { action: :operator("raise"), operands: [value] }, source)
+    _ = @operate("raise", [value], source)
     @throw(unknown_error(source), source)
   }
 
@@ -91,9 +91,7 @@ fn Walker.exit_with(edit self, code: Value, message: Str, source: Source) -> nev
 
 // As parser.error(message) or parser.exit(status) does.
 fn Walker.exit_by_parser(edit self, name: Str, call: Operation, source: Source) -> never {
-  status = call.keyword("status")
-    else call.operands[..call.operands.size - call.keywords.size].get(1)
-    else :integer("0")
+  status = call.keyword("status") else call.positional().get(1) else :integer("0")
   code: Value = if name.ends_with(".error") { :integer("2") } else { status }
   if code.is_failure() { @note_check() }
   @exit_with(code, printed_line(Operation { action: :call, operands: [:nothing, code] }), source)
@@ -121,8 +119,8 @@ fn may_come_from_library(class: Str) -> Bool {
 
 // The handler's classes are worked out in the current world.
 fn Walker.net(edit self, handler: Handler) -> Net {
-  operation = Operation { action: :operator("class_names"), operands: [@run(handler.classes)] }
-  names = @world.memory.parts(@compute(operation, handler.source))
+  classes = @run(handler.classes)
+  names = @world.memory.parts(@operate("class_names", [classes], handler.source))
     .map(name => if name is :text(text) { copy text } else { panic("the operator gives texts") })
 
   // The script's own classes only come from its own code.
@@ -132,7 +130,7 @@ fn Walker.net(edit self, handler: Handler) -> Net {
     none => may_come_from_library(name)
   })
 
-  has_unknown_class = @world.memory.reach(operation.operands).has_unknown
+  has_unknown_class = @world.memory.reach([classes]).has_unknown
   Net { names, may_catch_unknown, has_unknown_class }
 }
 

@@ -88,7 +88,7 @@ fn Walker.pass_on(edit self, failures: Failures) {
 // It's none if the fact is at odds with what's known of the value.
 fn Walker.told_value(edit self, form: Form, value: Value, source: Source) -> Value? {
   some(:gives(literal)) = @fact(form) else return value
-  stated = @compute(Operation { action: :operator("literal"), operands: [:text(literal)] }, source)
+  stated = @operate("literal", [:text(literal)], source)
   if @fits(value, stated) { @fill(value, stated) } else { none }
 }
 

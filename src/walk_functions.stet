@@ -32,15 +32,14 @@ fn Walker.match_arguments(
   defaults: [Value],
   call: Operation,
 ) -> Map<Text, Value>? {
-  first_keyword = call.operands.size - call.keywords.size
-  positional = call.operands[1..first_keyword]
+  positional = call.positional()[1..]
   count = min(positional.size, parameters.positional.size)
   names = parameters.positional + parameters.keyword_only
   var values = Map<Text, Value>(), extra = Map<Value, Value>()
   for at in 0..count { values[names[at]] = positional[at] }
   for at, keyword in call.keywords {
     if values.has(keyword) { return none }
-    value = call.operands[first_keyword + at]
+    value = call.keyword_values()[at]
     if names.has(keyword) { values[keyword] = value } else { extra[:text(keyword)] = value }
   }
 

@@ -110,7 +110,7 @@ fn is_separator(value: Value) -> Bool {
 
 // If it does, there's at least one part.
 fn splits_at_separator(operation: Operation) -> Bool {
-  positional = operation.operands[..operation.operands.size - operation.keywords.size]
+  positional = operation.positional()
   (text, separator): (Value, Value?) = match (operation.action, positional) {
     (:call, [:named("re.split"), :text(_) | :made(_), text, ..])
       | (:method("split"), [:made(_), text, ..]) => return text.kind() is not :other
@@ -215,10 +215,9 @@ fn Walker.held_by_arguments(self, call: Operation, is_spread: Bool) -> List<Held
     return unkeyed(@world.memory.held(call.operands[1..]))
   }
 
-  split = call.operands.size - call.keywords.size
-  var held = @world.memory.held(call.operands[1..split])
+  var held = @world.memory.held(call.positional()[1..])
   for at, keyword in call.keywords {
-    held.append(under(keyword, @world.memory.held([call.operands[split + at]])))
+    held.append(under(keyword, @world.memory.held([call.keyword_values()[at]])))
   }
 
   held

@@ -103,8 +103,7 @@ fn Walker.list_items(edit self, edit items: Items, source: Source) {
 
   ids = @world.memory.reach([items.iterable]).objects.keys()
   items.listed_from = Map.of(ids, id => (id, @world.memory.objects[id]))
-  items.listed =
-    @compute(Operation { action: :operator("good_items"), operands: [items.iterable] }, source)
+  items.listed = @operate("good_items", [items.iterable], source)
 }
 
 // Whether the listing is still right. A map goes on naming a loop's questions after the items as
@@ -129,9 +128,7 @@ fn Walker.next_item(edit self, edit items: Items, source: Source) -> Next {
     if values.size > max_rounds { return :unknown }
     item = values.get(items.used) else {
       // If an iterator's next item can't be worked out, its error is only raised now.
-      if items.iterable is :iterator(_) {
-        _ = @compute(Operation { action: :operator("items"), operands: [items.iterable] }, source)
-      }
+      if items.iterable is :iterator(_) { _ = @operate("items", [items.iterable], source) }
 
       return :ran_out
     }

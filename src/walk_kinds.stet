@@ -105,7 +105,7 @@ fn Walker.note_stored_kind(edit self, touch: Touch, name: Str) {
 fn Walker.note_kinds(edit self, result: Unknown, call: Operation) {
   (callee, name) = (call.operands[0], name_of(call))
   if callee is :named(_) and (library.keeps_keys(name) or name == "asdict") {
-    @note_copied_kinds(result, call.operands[1..], call.keywords)
+    @note_copied_kinds(result, call)
   } else if name == "add_argument" {
     @note_option(call)
   } else if name == "parse_args" and copy @stored_kinds.get(:named(library.parser)) is some(kinds) {
@@ -120,7 +120,7 @@ fn Walker.note_kinds(edit self, result: Unknown, call: Operation) {
 // As in add_argument("-o", "--out", type=Path). The kinds are the parser's until it's used.
 fn Walker.note_option(edit self, call: Operation) {
   some(:named(class)) = call.keyword("type") else return
-  flags = texts(call.operands[..call.operands.size - call.keywords.size])
+  flags = texts(call.positional())
   flag = flags.first_where(each => each.starts_with("--")) else flags.first() else return
   name: Text = if call.keyword("dest") is some(:text(dest)) {
     dest
@@ -134,10 +134,10 @@ fn Walker.note_option(edit self, call: Operation) {
 }
 
 // For a library's result that has its arguments' keys, and its keywords as more of them.
-fn Walker.note_copied_kinds(edit self, result: Unknown, arguments: [Value], keywords: [Text]) {
-  var keys = keywords.map(keyword => Value.text(keyword))
-  var items = copy arguments.last_items(keywords.size)
-  for id in @world.memory.reach(arguments).objects {
+fn Walker.note_copied_kinds(edit self, result: Unknown, call: Operation) {
+  var keys = call.keywords.map(keyword => Value.text(keyword))
+  var items = copy call.keyword_values()
+  for id in @world.memory.reach(call.operands[1..]).objects {
     :dict(names, values) = @world.memory.object(id) else continue
     keys.extend(names)
     items.extend(values)

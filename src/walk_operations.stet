@@ -78,7 +78,7 @@ fn Walker.truth(edit self, value: Value, source: Source) -> Value {
     :instance(instance)
       if not ["__bool__", "__len__"].any(name => @defines(instance.class, name)) => :bool(true)
     else => {
-      result = @compute(Operation { action: :operator("truth"), operands: [value] }, source)
+      result = @operate("truth", [value], source)
       if result is :integer(digits) { :bool(digits != "0") } else { result }  // as from __len__
     }
   }
@@ -266,6 +266,11 @@ fn is_keeping(action: Action) -> Bool {
   }
 }
 
+// Applies one of the operators in values.py.
+fn Walker.operate(edit self, operator: Str, take operands: List<Value>, source: Source) -> Value {
+  @compute(Operation { action: :operator(operator), operands }, source)
+}
+
 // A call that Python makes, and the script doesn't spell out.
 fn implied_call(source: Source) -> Application {
   Application { site: 0, source, action: :call, operands: [], keywords: [], is_spread: false }
@@ -364,7 +369,7 @@ fn Walker.unknown_result(edit self, operation: Operation, source: Source) -> Unk
     :method(name) if library.changes_receiver(name) => operands
     :method("get") => parts + operands[1..]
     :call if operands[0] is :named("min" | "max") => operands
-    :call if operands[0] is :named("dict") => parts + operands.last_items(operation.keywords.size)
+    :call if operands[0] is :named("dict") => parts + operation.keyword_values()
     else => parts
   }
 

@@ -6,10 +6,7 @@ fn Walker.wording(edit self, value: Value, source: Source) -> Text {
   shown = if value is :text(_) {
     value
   } else {
-    @compute(
-      Operation { action: :operator("format"), operands: [value, :text("s"), :text("")] },
-      source,
-    )
+    @operate("format", [value, :text("s"), :text("")], source)
   }
 
   match shown {
@@ -37,7 +34,7 @@ fn Walker.print(edit self, call: Operation, at: Application) {
 
 // What a call prints, with … for each part that isn't a known text or a whole number.
 fn printed_line(call: Operation) -> Text {
-  parts = call.operands[1..call.operands.size - call.keywords.size].map(part => match part {
+  parts = call.positional()[1..].map(part => match part {
     :text(text) | :integer(text) | :unknown(Unknown { wording: some(text), .. }) => copy text
     else => "…"
   })

@@ -8,7 +8,7 @@ const max_sorted_unasked = 100
 // For sort(), sorted(), min() and max(). If the order is unknown, this changes nothing.
 fn Walker.sort(edit self, operation: Operation, source: Source) -> Value? {
   name = name_of(operation)
-  positional = operation.operands[..operation.operands.size - operation.keywords.size]
+  positional = operation.positional()
   items = match (operation.action, positional) {
     (:method("sort"), [list]) | (:call, [:named("max" | "min" | "sorted"), list]) => list
     (:call, [:named("max" | "min"), _, _, ..]) => Value.tuple(copy positional[1..])
@@ -41,10 +41,6 @@ fn Walker.sort(edit self, operation: Operation, source: Source) -> Value? {
 
 fn Walker.has_own_order(self, value: Value) -> Bool {
   class_of(value) is some(class) and @method(class, "__lt__") is not none
-}
-
-fn Walker.operate(edit self, operator: Str, operands: [Value], source: Source) -> Value {
-  @compute(Operation { action: :operator(operator), operands: copy operands }, source)
 }
 
 // For min() and max(), only the first counts.
