@@ -30,7 +30,7 @@ pub data Memory {
   // a stock, or among an unknown value's options, are unknown too.
   stocks: Map<Int, Frozen<Stock>> = Map(),
   max_listed: Int = 0,      // the most items in a stock, or options for a value
-  is_traced: Bool = false,  // whether it's for a plan with facts
+  has_facts: Bool = false,  // whether it's for a plan with facts, which traces unknown values
   is_plan: Bool = false,
   stored: Map<Value, Set<Held>> = Map(),  // what's been put in unknown things, by their `home`
   changed_splits: Set<Split> = Set(),  // the ones that have been blurred, and so may have changed
@@ -344,13 +344,13 @@ fn merged_object(first: Object, second: Object) -> Object? {
 pub fn Memory.either(edit self, take first: Value, second: Value, origin: Source?) -> Value {
   if first == second { return first }
   if merged(first, second) is some(both) { return both }
-  may_be: List<Value> = if @is_traced {
+  may_be: List<Value> = if @has_facts {
     Set.of(aliases(first) + aliases(second)).keys()
   } else {
     []
   }
 
-  if @is_traced
+  if @has_facts
       and first is :unknown(one)
       and second is :unknown(other)
       and untraced(one).merged(untraced(other)) is some(both) {

@@ -36,7 +36,7 @@ pub data Doubt {
   source: Source,
   origin: Source?,  // what it depends on outside the script, unless the replies settle it
   opposite: Text? = none,  // a better way to negate it than with `not`
-  facts: List<Text> = [],  // the variables in it that are known, as in "high = 4"
+  known: List<Text> = [],  // the variables in it that are known, as in "high = 4"
   depends_on_reply: Bool = false,  // whether a reply has a part in deciding it
 }
 

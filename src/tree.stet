@@ -18,9 +18,9 @@ fn unknowable(origin: Source?) -> Text {
 }
 
 fn Drawing.fork(edit self, depth: Int, fork: Fork, keyword: Str) {
-  Doubt { source, origin, opposite, facts, depends_on_reply: _ } = fork.doubt
-  known: Text = if facts.is_empty() { "" } else { ", with {facts.join(", ")}" }
-  note = "(line {source.line}{known}){unknowable(origin)}"
+  Doubt { source, origin, opposite, known, depends_on_reply: _ } = fork.doubt
+  values: Text = if known.is_empty() { "" } else { ", with {known.join(", ")}" }
+  note = "(line {source.line}{values}){unknowable(origin)}"
   if fork.then.is_empty() {
     @line(depth, "{keyword} {opposite else "not ({source.text})"}:  {note}")
     return @entries(depth + 1, fork.otherwise)

@@ -161,7 +161,7 @@ fn Walker.new(script: Script, questions: Questions, take planning: Planning?) ->
     memory: Memory {
       max_listed: if planning is none { max_mapped_items } else { max_command_words },
       is_plan: planning is not none,
-      is_traced: planning is some(each) and not each.route.machine.facts.is_empty(),
+      has_facts: planning is some(each) and not each.route.machine.facts.is_empty(),
     },
   }
 
@@ -319,12 +319,12 @@ fn Walker.branch(edit self, branch: Branch) -> Value {
 
   @note_verdict(origin)
   @note_unknown_test(branch.source, origin)
-  facts: List<Text> = if @planning is none { @facts(branch.mentions) } else { [] }
+  known: List<Text> = if @planning is none { @known_values(branch.mentions) } else { [] }
   doubt = Doubt {
     source: branch.source,
     origin,
     opposite: branch.opposite,
-    facts,
+    known,
     depends_on_reply: found.depends_on_reply,
   }
 
@@ -346,16 +346,16 @@ fn Walker.repr(self, value: Value) -> Text? {
   if shown is :known(:text(text), _) { text } else { none }
 }
 
-const max_fact_size = 80
+const max_shown_size = 80
 
 // The values of those variables that are known, and short enough to show.
-fn Walker.facts(self, variables: [Variable]) -> List<Text> {
+fn Walker.known_values(self, variables: [Variable]) -> List<Text> {
   memory = @world.memory
   variables.filter_map(variable => {
     value = try memory.scope(memory.outer_scope(@scope, variable.hops)).variables.get(variable.name)
-    if memory.parts(value).size > max_fact_size { return none }
+    if memory.parts(value).size > max_shown_size { return none }
     text = try @repr(value)
-    if text.size > max_fact_size or value is :named(_) or is_enum(value) { return none }
+    if text.size > max_shown_size or value is :named(_) or is_enum(value) { return none }
     "{variable.name.cut('$').0} = {text}"
   })
 }

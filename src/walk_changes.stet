@@ -217,7 +217,7 @@ fn Walker.traced(edit self, take result: Value, operation: Operation, site: Int)
 
 fn Walker.traced_truth(edit self, value: Value, source: Source) -> Value {
   result = @truth(value, source)
-  if result is :bool(_) or not @has_facts() { return result }
+  if result is :bool(_) or not @world.memory.has_facts { return result }
 
   if @look_at(value) and edit @tracing.sight is some(sight) { sight.has_own_test = true }
   @traced(result, Operation { action: :operator("truth"), operands: [value] }, 0)

@@ -200,7 +200,7 @@ fn Walker.summarize(edit self, repeat: Loop, id: Int, items: Items?, mark: Int) 
     origin = origin else unknown.origin
     unknown.kind = source.iterable.kind().item()
     item = :unknown(Unknown { ..unknown, options })
-    if @has_facts() {
+    if @world.memory.has_facts {
       item = @traced(
         :unknown(unknown),
         Operation { action: :operator("items"), operands: [source.iterable] },

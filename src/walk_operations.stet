@@ -3,7 +3,7 @@ part of walk
 
 fn Walker.apply(edit self, at: Application) -> Value {
   operands = @run_all(at.operands)
-  if @has_facts() { @apply_traced(operands, at) } else { @apply_to(operands, at) }
+  if @world.memory.has_facts { @apply_traced(operands, at) } else { @apply_to(operands, at) }
 }
 
 fn Walker.apply_to(edit self, operands: [Value], at: Application) -> Value {

@@ -23,10 +23,6 @@ fn Pin.join(edit self, other: Pin) {
 // go by their sites, so that the walk settles.
 type Summarizing { first_id: Int, ids: Map<Int, Int> = Map() }
 
-fn Walker.has_facts(self) -> Bool {
-  @planning is some(planning) and not planning.route.machine.facts.is_empty()
-}
-
 fn is_anonymous(value: Value) -> Bool { value is :unknown(Unknown { id: none, .. }) }
 
 fn with_id(take value: Value, id: Int) -> Value {
@@ -40,13 +36,16 @@ fn Walker.id_at(edit self, site: Int) -> Int {
 }
 
 fn Walker.identify(edit self, take value: Value) -> Value {
-  if not is_anonymous(value) or not @has_facts() or @summarizing is not none { return value }
+  if not is_anonymous(value) or not @world.memory.has_facts or @summarizing is not none {
+    return value
+  }
+
   with_id(value, @new_id())
 }
 
 // Where ways meet, a variable or a field that they disagree on gets a value of its own.
 fn Walker.identify_all(edit self) {
-  if not @has_facts() or @summarizing is not none { return }
+  if not @world.memory.has_facts or @summarizing is not none { return }
 
   var id = @next_id
   for _, edit scope in @world.memory.scopes {
