@@ -108,48 +108,30 @@ type Walker {
   questions: read Questions,
   planning: Planning?,  // none while mapping
   world: World,
-  scope: Int = module_scope,
   next_id: Int = module_scope + 1,
+  effort: Int = 0,
+  entries: List<Entry> = [],
+
+  // What's around the node that's being walked.
+  scope: Int = module_scope,
   steps: List<Step> = [],
   frames: List<Frame> = [],
-  rounds: List<Round> = [],
-  outgoing: List<Holder> = [],     // the variables that are about to lose their values
-  spent_scopes: Set<Int> = Set(),  // of the calls that are over, but are still in memory
-  effort: Int = 0,
-  questions_met: Int = 0,
-  replacing: Holder? = none,  // the variable whose new value is being worked out
-  restart: Int? = none,  // the next id, if the statement that's being walked starts a round over
-  verdicts: Verdicts = Verdicts {},
-  doubts: List<Doubt> = [],  // the conditions around the walk
+  doubts: List<Doubt> = [],  // the conditions that aren't known
+  handling: List<Caught> = [],
+
+  // The ways that have left it.
   exits: List<Exit> = [],
   mishaps: List<Mishap>? = none,  // for the nearest `try`, if there is one
-  handling: List<Caught> = [],
-  classes: Map<Int, Class> = Map(),
-  factories: Map<Int, Value> = Map(),  // of the dicts that are defaultdicts
-  checked: Set<Source> = Set(),  // what's outside the script, and decides a check of a reply
-  with_reply: Set<Source> = Set(),  // what's outside the script, and has been tested with a reply
-  reaches: Map<Source, Reach> = Map(),  // of the calls that are the origins of unknown values
-  // the homes of what methods have taken a part of, by the part's
-  owners: Map<Value, Value> = Map(),
-  // of what's been put in unknown things, by their homes and its keys
-  stored_kinds: Map<Value, Map<Text, Kind>> = Map(),
-  has_worked: Source? = none,                // the latest stated expression, if its fact was used
-  unmapped_error: Source? = none,            // a stated one that the map assumes away
-  arguments: Map<(Int, Int), Text> = Map(),  // as Python shows them, by depth of calls and id
-  tracing: Tracing = Tracing {},
-  held_stop: Stop? = none,
-  summarizing: Summarizing? = none,
-  open_checks: List<OpenCheck> = [],
-  entries: List<Entry> = [],
-  first_contents: Map<Int, Frozen<Object>> = Map(),  // what each object was made with
-  changes: Map<Int, Int> = Map(),  // how often the items of each unknown object have been changed
 
-  // For the loops that the map walks item by item.
-  item_depth: Int = 0,
-  item_start: Size = 0,  // how many steps lead to the outermost
-  item_rounds: Int = 0,
-  is_later_pass: Bool = false,
-  item_scopes: Map<List<Step>, Int> = Map(),  // of the calls in them that make closures
+  // Each of these is the business of the part that declares its type.
+  by_item: ByItem = ByItem {},
+  checks: Checks = Checks {},
+  classes: Map<Int, Class> = Map(),
+  factories: Factories = Map(),
+  retrying: Retrying = Retrying {},
+  stating: Stating = Stating {},
+  tracing: Tracing = Tracing {},
+  unknowns: Unknowns = Unknowns {},
 }
 
 // A map lists what a value may be to name a loop's columns. A plan only needs it for command lines.
@@ -172,9 +154,12 @@ fn Walker.new(script: Script, questions: Questions, take planning: Planning?) ->
 fn map_with(script: Script, questions: Questions) -> List<Entry> {
   var walker = Walker(script, questions, none)
   var leg = walker.follow(script.body) catch Refusal(_) { panic("a map has no answers to refuse") }
-  if edit leg.arrival is some(end) { walker.verdicts.note(edit end.world.recent, []) }
-  for edit exit in walker.exits { walker.verdicts.note(edit exit.arrival.world.recent, []) }
-  walker.verdicts.apply(leg.entries)
+  if edit leg.arrival is some(end) { walker.retrying.verdicts.note(edit end.world.recent, []) }
+  for edit exit in walker.exits {
+    walker.retrying.verdicts.note(edit exit.arrival.world.recent, [])
+  }
+
+  walker.retrying.verdicts.apply(leg.entries)
 }
 
 // The first walk finds the loops that ask several questions, which the second needs to know.
@@ -204,7 +189,7 @@ fn Walker.finish(edit self, body: NodeId) -> Ending {
     if raised.is_clean_exit { continue }
     decider = exit.origin
       else if is_deliberate(raised, exit.source) { origin_of(@exits) } else { none }
-    if can_succeed and decider is some(origin) and @checked.has(origin) {
+    if can_succeed and decider is some(origin) and @checks.deciders.has(origin) {
       return :stopped(:unfollowable(origin))
     }
 
@@ -214,7 +199,7 @@ fn Walker.finish(edit self, body: NodeId) -> Ending {
 
   if not can_succeed { return :refused(:never_ends) }
 
-  check = @open_checks.first() else return :complete
+  check = @checks.open.first() else return :complete
   edit planning = @planning else panic("only a plan finishes")
   planning.stop = check.stop
   :stopped(check.stop.obstacle)
@@ -477,34 +462,6 @@ fn Walker.assign(edit self, assignment: Assignment) -> Value {
 
   if @world.memory.scope(scope).exposed.has(name) { @release([value], assignment.source) }
   @bind(scope, name, value)
-  value
-}
-
-// Works out an assignment's value, and keeps track of which variable has the latest reply.
-fn Walker.run_for(edit self, target: Holder, assignment: Assignment) -> Value {
-  met_before = @questions_met
-
-  // A loop with several questions may just be using one variable for them all.
-  is_replacement = assignment.purpose is :replaces
-    and @world.recent.holder == target
-    and not @questions.is_busy_loop(@steps[@steps.size - 1].site)
-  if is_replacement { @replacing = target }
-  pending = @outgoing.size
-  if not assignment.is_refinement { @outgoing.push(target) }
-  value = @run(assignment.value) catch Diverted {} {
-    @replacing = none
-    @outgoing.truncate(pending)
-    fail Diverted {}
-  }
-
-  @outgoing.truncate(pending)
-  if @replacing == target { @replacing = none }
-  if @questions_met > met_before {
-    @world.recent.holder = target
-  } else if @world.recent.holder == target and not assignment.is_refinement {
-    @world.recent.holder = none
-  }
-
   value
 }
 

@@ -291,13 +291,13 @@ fn Walker.change_object(edit self, id: Int, key: Text?, stored: [Value]) {
   }
 
   is_forgotten = @world.memory.object(id) is :unknown(_)
-  if not is_forgotten and not @world.has_asked and @summarizing is none { return }
+  if not is_forgotten and not @world.has_asked and @stating.summarizing is none { return }
 
   is_certain = @doubts.is_empty() and not stored.any(value => @is_gap(value))
   is_own = is_certain and (is_forgotten or key is not none and @world.has_asked)
     or @has_part_of_reply(stored + stored.flat_map(value => @world.memory.parts(value)))
   mark = Mark {
-    id: if is_forgotten or @summarizing is not none { @new_id() } else { none },
+    id: if is_forgotten or @stating.summarizing is not none { @new_id() } else { none },
     is_own,
   }
 
@@ -334,7 +334,11 @@ fn Walker.stand_in_for(edit self, spots: [Spot], stated: Value, first: Int) {
 
 // If a round changes something, a fact that it used may not hold for the next.
 fn Walker.outside_changes(self) -> Int {
-  if @summarizing is some(summary) { @tracing.changes.count_since(summary.first_id) } else { 0 }
+  if @stating.summarizing is some(summary) {
+    @tracing.changes.count_since(summary.first_id)
+  } else {
+    0
+  }
 }
 
 // What one stated expression has come across, so has any that it's in.

@@ -12,19 +12,27 @@ part of walk
 // does.
 type OpenCheck { classes: List<Text>, stop: Stop }
 
+type Checks {
+  // What's outside the script, and decides a check of a reply or has been tested with a reply.
+  deciders: Set<Source> = Set(),
+  tested_with_reply: Set<Source> = Set(),
+  open: List<OpenCheck> = [],
+  held_stop: Stop? = none,  // It's waiting for the end of a stated expression.
+}
+
 fn Walker.is_in_method(self) -> Bool {
   @frames.any(frame => @script.functions[frame.closure.function].is_method)
 }
 
 // A check fails here, so whatever outside the script decides that the walk gets here decides it.
 fn Walker.note_check(edit self) {
-  @checked.extend(@doubts.filter_map(doubt => doubt.origin))
-  @checked.extend(@exits.filter_map(exit => exit.origin))
+  @checks.deciders.extend(@doubts.filter_map(doubt => doubt.origin))
+  @checks.deciders.extend(@exits.filter_map(exit => exit.origin))
 }
 
 // A method may leave it to its caller to fail, by what it returns.
 fn Walker.note_verdict(edit self, origin: Source?) {
-  if origin is some(source) and @is_in_method() { @checked.add(source) }
+  if origin is some(source) and @is_in_method() { @checks.deciders.add(source) }
 }
 
 // A method that fails because it couldn't save something is no more a check than the saving is.
@@ -42,7 +50,7 @@ fn Walker.fail_in_method(edit self, raised: Raised, source: Source) {
 
 fn Walker.note_unknown_test(edit self, source: Source, origin: Source?) {
   if origin is some(outside) and @questions.uses_reply(:decides(source)) {
-    @with_reply.add(outside)
+    @checks.tested_with_reply.add(outside)
   }
 }
 
@@ -56,7 +64,7 @@ fn Walker.note_known_test(edit self, source: Source) {
 }
 
 fn Walker.is_with_reply(self, origin: Source?) -> Bool {
-  origin is some(outside) and @with_reply.has(outside)
+  origin is some(outside) and @checks.tested_with_reply.has(outside)
 }
 
 fn is_deliberate(raised: Raised, source: Source) -> Bool {
@@ -76,7 +84,7 @@ fn Walker.fail_in_plain_code(edit self, raised: Raised, source: Source) {
 
 fn Walker.open_check(edit self, classes: [Text], source: Source) {
   stop = Stop { obstacle: :unfollowable(source), replies: @certain_replies() }
-  @open_checks.push(OpenCheck { classes: copy classes, stop })
+  @checks.open.push(OpenCheck { classes: copy classes, stop })
 }
 
 // In a stated expression, the stop waits to see whether the fact tells what came of the check.
@@ -86,7 +94,8 @@ fn Walker.stop_at_check(edit self, source: Source) {
     return
   }
 
-  @held_stop = @held_stop else Stop { obstacle: :unfollowable(source), replies: @certain_replies() }
+  @checks.held_stop = @checks.held_stop
+    else Stop { obstacle: :unfollowable(source), replies: @certain_replies() }
 }
 
 // A check can't be followed here. The map says if it's of a reply, and then a plan stops.
@@ -206,7 +215,7 @@ fn Walker.unknown_parts(self, value: Value) -> List<Value> {
 
 // A plan has lost track of what's checked here, and it may be a reply.
 fn Walker.doubt_lost(edit self, lost: [Value], classes: [Text], source: Source) {
-  @with_reply.add(@world.memory.reach(lost).summary.origin else source)
+  @checks.tested_with_reply.add(@world.memory.reach(lost).summary.origin else source)
   @open_check(classes, source)
 }
 

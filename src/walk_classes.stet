@@ -117,7 +117,7 @@ fn Walker.instantiate(edit self, class: Int, call: Operation, at: Application) -
     @throw(error("TypeError", "{@class_name(class)}() takes no arguments"), at.source)
   }
 
-  @first_contents[fields] = @world.memory.objects[fields]
+  @by_item.first_contents[fields] = @world.memory.objects[fields]
   instance
 }
 

@@ -2,6 +2,9 @@
 // tuple, as for an enum. A defaultdict's factory may be the script's, so the walk calls it.
 part of walk
 
+// Of the dicts that are defaultdicts, by their ids.
+type Factories = Map<Int, Value>
+
 fn Walker.ask_python(self, operation: Operation, found: memory.Reachable) -> Computed {
   if @planning is none
       and operation.action is :call

@@ -82,7 +82,7 @@ fn Walker.exit_with(edit self, code: Value, message: Str, source: Source) -> nev
   is_clean_exit = not code.is_failure() and not reports_error
   if is_clean_exit
       and code is :unknown(Unknown { origin: some(origin), .. })
-      and @with_reply.has(origin) {
+      and @checks.tested_with_reply.has(origin) {
     @open_check(["SystemExit", "BaseException"], origin)
   }
 
@@ -218,9 +218,9 @@ fn Walker.take_thrown(edit self, start: Int, end: Int) -> List<Exit> {
 fn Walker.attempt(edit self, attempt: Attempt) -> Value {
   start = @exits.size
   outer = replace(edit @mishaps, some([]))
-  first_check = @open_checks.size
+  first_check = @checks.open.size
   Leg { arrival, entries: body_entries } = @follow(attempt.body)
-  checks = @open_checks.split_off(first_check)
+  checks = @checks.open.split_off(first_check)
   mishaps = replace(edit @mishaps, outer) else panic("it was set above")
   end = @exits.size
   is_only_way = arrival is none and end == start + 1
@@ -242,7 +242,7 @@ fn Walker.attempt(edit self, attempt: Attempt) -> Value {
     if leg.arrival is some(handled) { arrivals.push(handled) }
   }
 
-  @open_checks = @open_checks[..first_check] + uncaught.checks + @open_checks[first_check..]
+  @checks.open = @checks.open[..first_check] + uncaught.checks + @checks.open[first_check..]
   @exits.append(take uncaught.thrown)
   for edit exit in @exits[start..] { exit.origin = exit.origin else origin }
   for mishap in take uncaught.mishaps { @add_mishap(mishap) }

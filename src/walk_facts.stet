@@ -2,6 +2,13 @@
 // can't be followed stops the plan. The fact then only fills in what that walk couldn't tell.
 part of walk
 
+type Stating {
+  has_worked: Source? = none,                // the latest stated expression, if its fact was used
+  unmapped_error: Source? = none,            // a stated one that the map assumes away
+  arguments: Map<(Int, Int), Text> = Map(),  // as Python shows them, by depth of calls and id
+  summarizing: Summarizing? = none,
+}
+
 // The ways on which an expression has failed, or may have.
 type Failures { mishaps: List<Mishap>, thrown: List<Exit>, checks: List<OpenCheck>, stop: Stop? }
 
@@ -22,20 +29,20 @@ fn Walker.run_stated(edit self, stated: Stated) -> Value {
 
   depth = @frames.size
   for argument in forms.flat_map(form => form.arguments) {
-    _ = @arguments.swap_remove((depth, argument.id))
+    _ = @stating.arguments.swap_remove((depth, argument.id))
   }
 
   snapshots = forms.map(form => @snapshot(form))
-  (mark, first_check) = (@exits.size, @open_checks.size)
-  (outer, outer_stop) = (replace(edit @mishaps, some([])), @held_stop.take())
+  (mark, first_check) = (@exits.size, @checks.open.size)
+  (outer, outer_stop) = (replace(edit @mishaps, some([])), @checks.held_stop.take())
   (first_id, outer_sight) = (@next_id, replace(edit @tracing.sight, Sight {}))
   leg = @follow(stated.node)
   @entries.append(leg.entries)
   failures = Failures {
     mishaps: replace(edit @mishaps, outer) else panic("it was set above"),
     thrown: @exits.split_off(mark),
-    checks: @open_checks.split_off(first_check),
-    stop: replace(edit @held_stop, outer_stop),
+    checks: @checks.open.split_off(first_check),
+    stop: replace(edit @checks.held_stop, outer_stop),
   }
 
   Arrival { world, value } = leg.arrival else {
@@ -45,7 +52,7 @@ fn Walker.run_stated(edit self, stated: Stated) -> Value {
   }
 
   @world = world
-  @has_worked = none
+  @stating.has_worked = none
   is_own = @look_at(value)
   sight = @end_sight(outer_sight)
   if not is_own and not sight.has_own_test and (not failures.is_empty() or @has_gaps(value)) {
@@ -66,23 +73,23 @@ fn Walker.run_stated(edit self, stated: Stated) -> Value {
 
 fn Walker.run_argument(edit self, id: Int, node: NodeId) -> Value {
   value = @run(node)
-  if @repr(value) is some(text) { @arguments[(@frames.size, id)] = text }
+  if @repr(value) is some(text) { @stating.arguments[(@frames.size, id)] = text }
   value
 }
 
 fn Walker.has_arguments(self, form: Form) -> Bool {
   form.arguments.all(
-    each => @arguments.get((@frames.size, each.id)) is some(text) and each.shown.has(text)
+    each => @stating.arguments.get((@frames.size, each.id)) is some(text) and each.shown.has(text)
   )
 }
 
 fn Walker.pass_on(edit self, failures: Failures) {
   for mishap in failures.mishaps { @add_mishap(mishap) }
   @exits.extend(failures.thrown)
-  @open_checks.extend(failures.checks)
+  @checks.open.extend(failures.checks)
   stop = failures.stop else return
   if @tracing.sight is none { @stop_after(stop.replies, stop.obstacle) }
-  @held_stop = @held_stop else stop
+  @checks.held_stop = @checks.held_stop else stop
 }
 
 // It's none if the fact is at odds with what's known of the value.
@@ -103,7 +110,7 @@ fn Walker.use_fact(edit self, form: Form, failures: Failures, source: Source) {
     @exits.append(failures.thrown.filter(exit => exit.target.is_clean_exit()))
   }
 
-  @has_worked = source
+  @stating.has_worked = source
 }
 
 // The error comes from wherever in the expression it may, which has to be after all its questions.
@@ -122,7 +129,9 @@ fn Walker.fail_as_stated(edit self, classes: [Text], failures: Failures, source:
     }
   }
 
-  if arrivals.is_empty() or not may_come_from_library(classes[0]) { @unmapped_error = source }
+  if arrivals.is_empty() or not may_come_from_library(classes[0]) {
+    @stating.unmapped_error = source
+  }
 
   asked = @world.replies
   if not arrivals.is_empty() { _ = @meet(arrivals, source) }

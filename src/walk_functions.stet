@@ -96,11 +96,11 @@ fn Walker.call_closure(
   )
   if same is some(earlier) {
     steps = copy @frames[earlier].steps
-    if function.restarts { @spent_scopes.add(@frames[earlier].scope) }
+    if function.restarts { @retrying.spent_scopes.add(@frames[earlier].scope) }
     if @planning is none {
       edit frame = @frames[earlier]
       is_retry = frame.may_retry
-        and (@questions_met == frame.questions_met + 1 and not @world.recent.has_kept
+        and (@retrying.questions_met == frame.questions_met + 1 and not @world.recent.has_kept
           or frame.opening is some(sites) and @world.recent.would_start_over(sites))
       frame.recursions.push(InnerCall { world: @world, arguments, is_retry })
       @entries.push(:recursion(Recursion { name: function.name, steps, is_retry }))
@@ -137,18 +137,7 @@ fn Walker.enter(
 ) -> (Leg, List<InnerCall>) {
   script = @script
   function = script.functions[closure.function]
-  var scope = @new_id()
-
-  // Each pass over a loop's items has to make the same closures, or it would never settle. But a
-  // round that stands for many makes new ones each time.
-  if function.makes_closures
-      and @item_depth > 0
-      and steps[min(@item_start, steps.size)..].all(step => step.round != 0) {
-    if @is_later_pass { scope = @item_scopes.get(steps) else scope }
-    @item_scopes[steps] = scope
-    _ = @spent_scopes.swap_remove(scope)
-  }
-
+  scope = if function.makes_closures { @scope_for_closures(steps) } else { @new_id() }
   @world.memory.scopes[scope] = Scope { parent: closure.scope }
   for name, value in arguments { @bind(scope, name, value) }
 
@@ -159,19 +148,22 @@ fn Walker.enter(
     closure,
     scope,
     steps: copy steps,
-    questions_met: @questions_met,
+    questions_met: @retrying.questions_met,
     may_retry,
     result_use,
   })
 
   if function.restarts {
-    @rounds.push(Round { site: steps[steps.size - 1].site, first_id: scope })
+    @retrying.rounds.push(Round { site: steps[steps.size - 1].site, first_id: scope })
   }
 
   var leg = @follow(function.body else panic("the caller has checked"))
-  if function.restarts { _ = @rounds.pop() }
+  if function.restarts { _ = @retrying.rounds.pop() }
   finished = @frames.pop() else panic("it was pushed")
-  if function.makes_closures and finished.recursions.is_empty() { @spent_scopes.add(scope) }
+  if function.makes_closures and finished.recursions.is_empty() {
+    @retrying.spent_scopes.add(scope)
+  }
+
   @scope = outer_scope
   @steps = outer_steps
 

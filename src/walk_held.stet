@@ -174,7 +174,7 @@ fn Walker.note_stored(edit self, operation: Operation) {
 
 fn Walker.store(edit self, owner: Value, held: [Held]) {
   @world.memory.store(owner, held)
-  if @owners.get(memory.home(owner)) is some(outer) { @world.memory.store(outer, held) }
+  if @unknowns.owners.get(memory.home(owner)) is some(outer) { @world.memory.store(outer, held) }
 }
 
 // Notes what a library's call has put in the thing that it's called on, or has taken out of it.
@@ -188,7 +188,7 @@ fn Walker.note_library_call(edit self, call: Operation, reach: Reach, result: Un
 
   if reach is not :script and touch_of(call) is some(touch) and touch.gives_part {
     owner = memory.home(@world.memory.resolve(touch.owner))
-    @owners[memory.home(:unknown(result))] = @owners.get(owner) else owner
+    @unknowns.owners[memory.home(:unknown(result))] = @unknowns.owners.get(owner) else owner
   }
 }
 

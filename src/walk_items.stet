@@ -8,13 +8,23 @@ const max_item_rounds = 20_000
 
 const max_label_depth = 8
 
+type ByItem {
+  depth: Int = 0,   // how many loops around the walk are being mapped item by item
+  start: Size = 0,  // how many steps lead to the outermost
+  rounds: Int = 0,
+  is_later_pass: Bool = false,
+  scopes: Map<List<Step>, Int> = Map(),  // of the calls in them that make closures
+  first_contents: Map<Int, Frozen<Object>> = Map(),  // what each object was made with
+  changes: Map<Int, Int> = Map(),  // how often the items of each unknown object have been changed
+}
+
 // What an item goes by in the map and in a plan, whose objects have different ids. A list or a dict
 // goes by what it was made with. It's none for anything that the script doesn't spell out.
 fn Walker.label(self, item: Value, depth: Int = 0) -> Value? {
   if depth > max_label_depth { return none }
   match item {
     :tuple(parts) => :tuple(try @labels(parts, depth))
-    :object(id) => match (try @first_contents.get(id)).value {
+    :object(id) => match (try @by_item.first_contents.get(id)).value {
       :list(parts) | :set(parts) | :dict(_, parts) => :tuple(try @labels(parts, depth))
       :unknown(_) | :defaults(_, _, _) => none
     }
@@ -59,7 +69,7 @@ fn Walker.possible_items(self, items: Items) -> (ItemList, List<Value>)? {
   pool = try @pool(items.iterable)
   if pool.kind is :set
       or pool.is_exact and items.listed is :tuple(_)
-      or @item_rounds + pool.items.size > max_item_rounds {
+      or @by_item.rounds + pool.items.size > max_item_rounds {
     return none
   }
 
@@ -91,12 +101,12 @@ fn Walker.map_by_item(
 ) -> (LoopKind, List<List<Entry>>)? {
   (list, values) = try @possible_items(items)
   (before, mark, mishaps) = (copy @world, @exits.size, copy @mishaps)
-  changes = sources(items.iterable).map(source => (source, @changes.get(source) else 0))
+  changes = sources(items.iterable).map(source => (source, @by_item.changes.get(source) else 0))
   origin = @world.memory.reach([items.iterable]).summary.origin
-  was_later_pass = @is_later_pass
+  was_later_pass = @by_item.is_later_pass
   @doubts.push(Doubt { source: repeat.source, origin })
-  if @item_depth == 0 { @item_start = @steps.size }
-  @item_depth += 1
+  if @by_item.depth == 0 { @by_item.start = @steps.size }
+  @by_item.depth += 1
 
   // The items may come in any order, so each round has to start from what any other leaves.
   var rounds = List<List<Entry>>(), is_settled = false
@@ -115,17 +125,17 @@ fn Walker.map_by_item(
     }
 
     if list.may_repeat { @world.memory.note_repeats(earlier.memory) }
-    @item_rounds += values.size
-    @is_later_pass = true
+    @by_item.rounds += values.size
+    @by_item.is_later_pass = true
     is_settled = not @world.differs_from(earlier, id, pass)
     if is_settled { break }
   }
 
-  @is_later_pass = was_later_pass
-  @item_depth -= 1
+  @by_item.is_later_pass = was_later_pass
+  @by_item.depth -= 1
   _ = @doubts.pop()
   is_unchanged = changes.all(
-    ((source, count)) => (@changes.get(source) else 0) == count
+    ((source, count)) => (@by_item.changes.get(source) else 0) == count
       and @world.memory.stock(source) is not none
   )
   if is_settled and is_unchanged { return (:by_item(list, origin), rounds) }
@@ -134,6 +144,20 @@ fn Walker.map_by_item(
   @exits.truncate(mark)
   @mishaps = mishaps
   none
+}
+
+// The id of the scope for a call that makes closures. Each pass over a loop's items has to make the
+// same ones, or it would never settle. But a round that stands for many makes new ones each time.
+fn Walker.scope_for_closures(edit self, steps: [Step]) -> Int {
+  var scope = @new_id()
+  if @by_item.depth == 0 or steps[min(@by_item.start, steps.size)..].any(step => step.round == 0) {
+    return scope
+  }
+
+  if @by_item.is_later_pass { scope = @by_item.scopes.get(steps) else scope }
+  @by_item.scopes[steps] = scope
+  _ = @retrying.spent_scopes.swap_remove(scope)
+  scope
 }
 
 // `time` is which time the item has come, if it may come any number of times.

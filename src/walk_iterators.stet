@@ -70,12 +70,12 @@ fn Watched.holds_for(self, now: Object, used: Int) -> Bool {
 }
 
 fn Walker.items_of(edit self, iterable: Value, source: Source) -> Items {
-  var items = Items { iterable, questions_met: @questions_met }
+  var items = Items { iterable, questions_met: @retrying.questions_met }
   @list_items(edit items, source)
   if items.listed is :tuple(_)
       and iterable is :iterator(operation)
       and operation.operands is [:named("filter"), test, inner] {
-    items = Items { iterable: inner, test, questions_met: @questions_met }
+    items = Items { iterable: inner, test, questions_met: @retrying.questions_met }
     @list_items(edit items, source)
   }
 
@@ -111,7 +111,8 @@ fn Walker.list_items(edit self, edit items: Items, source: Source) {
 fn Walker.keeps_watch(self, edit items: Items) -> Bool {
   for edit each in items.watched {
     now = @world.memory.objects[each.id]
-    is_named = @planning is none and each.is_reversed and @questions_met > items.questions_met
+    is_named =
+      @planning is none and each.is_reversed and @retrying.questions_met > items.questions_met
     if now == each.object or is_named and now.value is :unknown(_) { continue }
     if not each.holds_for(now.value, items.used) { return false }
     if not each.is_reversed { each.object = now }

@@ -79,7 +79,7 @@ fn Walker.kind_of_result(self, operation: Operation) -> Kind {
 // typed, which a number can't be divided by.
 fn Walker.kind_by_key(self, operation: Operation) -> Kind? {
   touch = try touch_of(operation)
-  kinds = try @stored_kinds.get(memory.home(@world.memory.resolve(touch.owner)))
+  kinds = try @unknowns.stored_kinds.get(memory.home(@world.memory.resolve(touch.owner)))
   kind = try kinds.get(try touch.keys.first())
   if touch.gives_part and kind is not :text { kind } else { none }
 }
@@ -91,13 +91,13 @@ fn Walker.note_stored_kind(edit self, touch: Touch, name: Str) {
 
   ([key], [.., value]) = (touch.keys[..], touch.stored[..]) else {
     if touch.keys.is_empty() and name is not "add" | "append" | "extend" {
-      _ = @stored_kinds.swap_remove(place)
+      _ = @unknowns.stored_kinds.swap_remove(place)
     }
 
     return
   }
 
-  edit kind = @stored_kinds.get_or_insert(place, Map()).get_or_insert(key, value.kind())
+  edit kind = @unknowns.stored_kinds.get_or_insert(place, Map()).get_or_insert(key, value.kind())
   kind = if @doubts.is_empty() { value.kind() } else { kind.either(value.kind()) }
 }
 
@@ -108,11 +108,12 @@ fn Walker.note_kinds(edit self, result: Unknown, call: Operation) {
     @note_copied_kinds(result, call)
   } else if name == "add_argument" {
     @note_option(call)
-  } else if name == "parse_args" and copy @stored_kinds.get(:named(library.parser)) is some(kinds) {
-    @stored_kinds[memory.home(:unknown(result))] = kinds
+  } else if name == "parse_args"
+      and copy @unknowns.stored_kinds.get(:named(library.parser)) is some(kinds) {
+    @unknowns.stored_kinds[memory.home(:unknown(result))] = kinds
   } else if callee.kind() is :unseen and not library.is_for_data(name) {
     // A method that isn't followed may fill in what was None.
-    edit kinds = @stored_kinds.get(memory.home(callee)) else return
+    edit kinds = @unknowns.stored_kinds.get(memory.home(callee)) else return
     kinds.retain((_, kind) => kind is not :other)
   }
 }
@@ -129,7 +130,7 @@ fn Walker.note_option(edit self, call: Operation) {
   }
 
   if library.kind_of_call(class) is :path {
-    @stored_kinds.get_or_insert(:named(library.parser), Map())[name] = :path
+    @unknowns.stored_kinds.get_or_insert(:named(library.parser), Map())[name] = :path
   }
 }
 
@@ -150,5 +151,5 @@ fn Walker.note_copied_kinds(edit self, result: Unknown, call: Operation) {
     kind = kind.either(items[at].kind())
   }
 
-  @stored_kinds[memory.home(:unknown(result))] = kinds
+  @unknowns.stored_kinds[memory.home(:unknown(result))] = kinds
 }

@@ -1,6 +1,14 @@
 // A library's call is work for a round of a loop, unless it only helps to print something.
 part of walk
 
+// What's been learned of the unknown things that calls have given. They go by their origins, which
+// is all that memory.home leaves of them.
+type Unknowns {
+  reaches: Map<Source, Reach> = Map(),                // of the calls that they came from
+  owners: Map<Value, Value> = Map(),                  // what a method has taken each out of
+  stored_kinds: Map<Value, Map<Text, Kind>> = Map(),  // of what's been put in each, by key
+}
+
 fn Walker.use_of(self, at: Application) -> Use {
   if at.result_use is :returned { @frames.last()?.result_use else :other } else { at.result_use }
 }
@@ -18,7 +26,7 @@ fn Walker.reach_of(self, callee: Value, name: Str, arguments: [Value]) -> Reach 
   match @world.memory.resolve(callee) {
     :named(function) => library.reach(function)
     :unknown(Unknown { origin: some(origin), .. }) =>
-      library.method_reach(@reaches.get(origin) else :arguments, name)
+      library.method_reach(@unknowns.reaches.get(origin) else :arguments, name)
     else => :script
   }
 }
@@ -38,7 +46,7 @@ fn Walker.call_library(
   is_printing = use is not :other and reach is :arguments | :path and not is_keeping
   gist: List<Text> = if is_printing { gists([callee]) + @gist_of(arguments) } else { [] }
   var result = call(edit self, not is_printing)
-  @reaches[at.source] = reach
+  @unknowns.reaches[at.source] = reach
   if edit result is :unknown(unknown) {
     unknown.add_gist(gist)
     if library.copies(name) {

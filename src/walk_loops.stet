@@ -68,10 +68,10 @@ fn Walker.repeat(edit self, repeat: Loop) -> Value {
       @exits.truncate(mark)
     }
 
-    is_outermost = @summarizing is none
-    if is_outermost { @summarizing = Summarizing { first_id: @next_id } }
+    is_outermost = @stating.summarizing is none
+    if is_outermost { @stating.summarizing = Summarizing { first_id: @next_id } }
     summary = @summarize(repeat, id, items, mark)
-    if is_outermost { @summarizing = none }
+    if is_outermost { @stating.summarizing = none }
     is_retry =
       @planning is none and items is none and @only_retries(repeat, rounds.first() else [], summary)
     kind = if is_retry { :retries } else { :repeats(summary.origin) }
@@ -107,7 +107,7 @@ fn Walker.round(edit self, repeat: Loop, number: Int, item: Value?) -> Leg {
 
   @effort += 1
   @steps.push(Step { site: repeat.site, function: none, round: number })
-  @rounds.push(Round { site: repeat.site, first_id: @next_id })
+  @retrying.rounds.push(Round { site: repeat.site, first_id: @next_id })
   leg = @leg(walker => {
     mark = walker.exits.size
     body = walker.follow(repeat.body)
@@ -115,7 +115,7 @@ fn Walker.round(edit self, repeat: Loop, number: Int, item: Value?) -> Leg {
     walker.land(mark, :next_round, body.arrival)
   })
 
-  _ = @rounds.pop()
+  _ = @retrying.rounds.pop()
   _ = @steps.pop()
   leg
 }

@@ -126,7 +126,7 @@ fn Walker.call_method(edit self, name: Str, operation: Operation, at: Applicatio
       depends_on_reply = @release([given], at.source).depends_on_reply
 
       // A fact about a `with`'s manager covers entering it.
-      unfailing = if name == "__enter__" and @has_worked == at.source {
+      unfailing = if name == "__enter__" and @stating.has_worked == at.source {
         copy @mishaps
       } else {
         none
@@ -302,7 +302,7 @@ fn Walker.compute(
   @try_function(operation, source)
   if is_keeping(operation.action) {
     match operation.operands[0] {
-      :object(id) => @world.recent.note_filled(id, @rounds)
+      :object(id) => @world.recent.note_filled(id, @retrying.rounds)
       :unknown(_) if operation.action is :method(_) | :operator("setitem") =>
         @world.recent.note_work()
       else => {}
@@ -317,7 +317,10 @@ fn Walker.compute(
     :known(value, objects) => {
       for id, object in objects {
         @put_object(id, object)
-        if not @first_contents.has(id) { @first_contents[id] = @world.memory.objects[id] }
+        if not @by_item.first_contents.has(id) {
+          @by_item.first_contents[id] = @world.memory.objects[id]
+        }
+
         @next_id = max(@next_id, id + 1)
       }
 
@@ -472,7 +475,7 @@ fn Walker.call_hidden(
   }
 
   if is_work { @world.recent.note_work() }
-  @reaches[source] = :script
+  @unknowns.reaches[source] = :script
   @may_fail(any_error, source, source)
   checks = Set.of(own.filter(name => name != "__call__") + given).keys()
   :unknown(Unknown { ..made, checks })

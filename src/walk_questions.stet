@@ -1,6 +1,17 @@
 // What happens when a walk meets a question.
 part of walk
 
+// What tells a question that's asked again from a new one, and is the same on every way.
+type Retrying {
+  questions_met: Int = 0,
+  rounds: List<Round> = [],
+  replacing: Holder? = none,  // the variable whose new value is being worked out
+  outgoing: List<Holder> = [],  // the variables that are about to lose their values
+  spent_scopes: Set<Int> = Set(),  // of the calls that are over, but are still in memory
+  restart: Int? = none,  // the next id, if the statement that's being walked starts a round over
+  verdicts: Verdicts = Verdicts {},
+}
+
 // What's known of the text that Python would show for a value.
 fn Walker.wording(edit self, value: Value, source: Source) -> Text {
   shown = if value is :text(_) {
@@ -56,7 +67,7 @@ fn Walker.uncertainty(self) -> Source? {
 // If the question starts a round over, this gives the id from which things are newer than that
 // round.
 fn Walker.starts_over(self, question: Sighting) -> Int? {
-  if @restart is not none { return @restart }
+  if @retrying.restart is not none { return @retrying.restart }
   recent = @world.recent
   earlier = try recent.earlier.get(question.sites)
   if earlier.wording != question.wording or not recent.would_start_over(question.sites) {
@@ -66,22 +77,50 @@ fn Walker.starts_over(self, question: Sighting) -> Int? {
   earlier.first_newer_id
 }
 
+// Works out an assignment's value, and keeps track of which variable has the latest reply.
+fn Walker.run_for(edit self, target: Holder, assignment: Assignment) -> Value {
+  met_before = @retrying.questions_met
+
+  // A loop with several questions may just be using one variable for them all.
+  is_replacement = assignment.purpose is :replaces
+    and @world.recent.holder == target
+    and not @questions.is_busy_loop(@steps[@steps.size - 1].site)
+  if is_replacement { @retrying.replacing = target }
+  pending = @retrying.outgoing.size
+  if not assignment.is_refinement { @retrying.outgoing.push(target) }
+  value = @run(assignment.value) catch Diverted {} {
+    @retrying.replacing = none
+    @retrying.outgoing.truncate(pending)
+    fail Diverted {}
+  }
+
+  @retrying.outgoing.truncate(pending)
+  if @retrying.replacing == target { @retrying.replacing = none }
+  if @retrying.questions_met > met_before {
+    @world.recent.holder = target
+  } else if @world.recent.holder == target and not assignment.is_refinement {
+    @world.recent.holder = none
+  }
+
+  value
+}
+
 fn Walker.ask_for_loop(edit self, priming: Priming) -> Value {
   if priming.is_again and @world.recent.has_only_complained(priming.loop_site) {
-    @restart = @next_id
+    @retrying.restart = @next_id
   }
 
   if priming.is_again and @questions.is_busy_loop(priming.loop_site) {
-    @verdicts.note(edit @world.recent, [priming.loop_site])
+    @retrying.verdicts.note(edit @world.recent, [priming.loop_site])
   }
 
   @world.recent.primed[priming.loop_site] = @next_id
   value = @run(priming.statement) catch Diverted {} {
-    @restart = none
+    @retrying.restart = none
     fail Diverted {}
   }
 
-  @restart = none
+  @retrying.restart = none
   value
 }
 
@@ -92,9 +131,9 @@ fn Walker.can_reach(self, ids: [Int]) -> Bool {
 
   var values = List<Value>()
   for id, scope in @world.memory.scopes {
-    if @spent_scopes.has(id) { continue }
+    if @retrying.spent_scopes.has(id) { continue }
     for name, value in scope.variables {
-      if not name.starts_with("$") and not @outgoing.has(Holder { scope: id, name }) {
+      if not name.starts_with("$") and not @retrying.outgoing.has(Holder { scope: id, name }) {
         values.push(value)
       }
     }
@@ -120,16 +159,16 @@ fn Walker.ask(edit self, prompt: Value, at: Application) -> Value {
   }
 
   @world.refused_at = @world.refused_at else @starts_over(question)
-  is_retry = @world.refused_at is not none or @world.recent.is_retry(question, @replacing)
+  is_retry = @world.refused_at is not none or @world.recent.is_retry(question, @retrying.replacing)
   is_same = @world.recent.earlier.get(question.sites)?.wording == wording
-  @verdicts.note(
+  @retrying.verdicts.note(
     edit @world.recent,
     if is_same { question.sites } else { [] },
     may_vary: wording.contains("…"),
   )
   if @world.refused_at is none { @world.recent.note_question(question, @next_id) }
   for edit frame in @frames { frame.opening = frame.opening else question.sites }
-  @questions_met += 1
+  @retrying.questions_met += 1
   @world.has_asked = true
   if @planning is not none { return :text(@answer(asking, is_retry, at.source)) }
 
@@ -161,7 +200,7 @@ fn Walker.answer(edit self, asking: Asking, is_retry: Bool, source: Source) -> T
   if is_retry or @questions.is_retry(asking.place) { fail Refusal.asked_again(asking.line) }
   (column, shared) = @questions.columns(asking.place) else @stop(:unfollowable(source))
   if @questions.is_mistaken(asking) { @stop(:unfollowable(source)) }
-  if @unmapped_error is some(error_source) and not @questions.has_prompt(asking) {
+  if @stating.unmapped_error is some(error_source) and not @questions.has_prompt(asking) {
     @stop(:unfollowable(error_source))
   }
 

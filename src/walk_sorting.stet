@@ -22,14 +22,14 @@ fn Walker.sort(edit self, operation: Operation, source: Source) -> Value? {
     return none
   }
 
-  (before, mark, first_check) = (copy @world, @exits.size, @open_checks.size)
+  (before, mark, first_check) = (copy @world, @exits.size, @checks.open.size)
   @release([key], source)  // This stops the plan if the key may ask.
   @world = copy before
   @exits.truncate(mark)
   sorted = @sorted_items(items, key, name, is_reversed, source) else {
     @world = before
     @exits.truncate(mark)
-    @open_checks.truncate(first_check)
+    @checks.open.truncate(first_check)
     return none
   }
 

@@ -29,7 +29,7 @@ fn Walker.stock(self, id: Int) -> Stock? {
   var stock = try @world.memory.stock(id)
   if stock.is_jumbled
       and stock.kind is :list
-      and @first_contents.get(id)?.value is some(:list(first)) {
+      and @by_item.first_contents.get(id)?.value is some(:list(first)) {
     stock.items.sort_by(item => first.find(item) else first.size)
   }
 
@@ -199,7 +199,7 @@ fn in_order(take stock: Stock) -> Stock {
 
 fn Walker.sum(edit self, first: Value, second: Value) -> List<Value>? {
   var sum = try @pool(first)
-  if sum.kind is :dict or not sum.add(try @pool(second), @is_later_pass) { return none }
+  if sum.kind is :dict or not sum.add(try @pool(second), @by_item.is_later_pass) { return none }
   @new_stock(sum)
 }
 
@@ -235,7 +235,7 @@ fn Walker.change_stocks(edit self, operation: Operation) -> List<Value>? {
     if before.kind is not :dict
         or after.items != before.items
         or operation.action is not :operator("setitem" | "overwrite") {
-      @changes.increment(id)
+      @by_item.changes.increment(id)
     }
 
     if after.items.size > @world.memory.max_listed { return none }
@@ -266,12 +266,12 @@ fn Walker.changed_stock(edit self, before: Stock, operation: Operation) -> Stock
     }
     (:method("extend" | "update") | :operator("iadd" | "ior"), [more])
         | (:operator("setitem" | "overwrite"), [:made(_), more]) => {
-      if is_dict or not stock.add(try @pool(more), @is_later_pass) { return none }
+      if is_dict or not stock.add(try @pool(more), @by_item.is_later_pass) { return none }
     }
     (:method("add" | "append"), [item])
         | (:method("insert") | :operator("setitem" | "overwrite"), [_, item]) => {
       at_front = operation.operands is [_, :integer("0"), _]
-      if not stock.add(Stock { items: [item] }, @is_later_pass, at_front) { return none }
+      if not stock.add(Stock { items: [item] }, @by_item.is_later_pass, at_front) { return none }
     }
     (:method("discard" | "remove"), [item]) => if not stock.may_repeat and item is not :unknown(_) {
       stock.remove(item)
@@ -292,7 +292,7 @@ fn Walker.changed_stock(edit self, before: Stock, operation: Operation) -> Stock
 // In an item's own round, what's looked up in a dict or a list is as known as if the loop's list
 // were fixed. That puts the item's name in the prompt.
 fn Walker.fixed_result(self, operation: Operation) -> Value? {
-  if @item_depth == 0 { return none }
+  if @by_item.depth == 0 { return none }
   [:object(id), key, ..] = operation.operands else return none
   stock = try @stock(id)
   match operation.action {

@@ -32,11 +32,11 @@ fn with_id(take value: Value, id: Int) -> Value {
 
 fn Walker.id_at(edit self, site: Int) -> Int {
   id = @new_id()
-  if edit @summarizing is some(summary) { summary.ids.get_or_insert(site, id) } else { id }
+  if edit @stating.summarizing is some(summary) { summary.ids.get_or_insert(site, id) } else { id }
 }
 
 fn Walker.identify(edit self, take value: Value) -> Value {
-  if not is_anonymous(value) or not @world.memory.has_facts or @summarizing is not none {
+  if not is_anonymous(value) or not @world.memory.has_facts or @stating.summarizing is not none {
     return value
   }
 
@@ -45,7 +45,7 @@ fn Walker.identify(edit self, take value: Value) -> Value {
 
 // Where ways meet, a variable or a field that they disagree on gets a value of its own.
 fn Walker.identify_all(edit self) {
-  if not @world.memory.has_facts or @summarizing is not none { return }
+  if not @world.memory.has_facts or @stating.summarizing is not none { return }
 
   var id = @next_id
   for _, edit scope in @world.memory.scopes {
@@ -70,7 +70,7 @@ fn Walker.identify_all(edit self) {
 }
 
 fn Walker.is_varying(self, id: Int) -> Bool {
-  @summarizing is some(summary) and id >= summary.first_id
+  @stating.summarizing is some(summary) and id >= summary.first_id
 }
 
 fn Walker.peek(self, variable: Variable, from: Int) -> Value {
@@ -148,7 +148,7 @@ fn Walker.holds_for(self, form: Form, now: Snapshot) -> Bool {
   if now.last_change is some(id) and @is_varying(id) { return false }
 
   pin = @world.pins.get(form.expression)
-    else return @summarizing is none
+    else return @stating.summarizing is none
       or now.own is not none and now.behind.all((_, each) => each is not none)
 
   now.own is some(values)
