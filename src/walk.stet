@@ -30,6 +30,7 @@ part walk_changes
 part walk_checks
 part walk_classes
 part walk_collections
+part walk_commands
 part walk_enums
 part walk_exceptions
 part walk_facts

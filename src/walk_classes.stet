@@ -291,8 +291,17 @@ fn Walker.with_any(
   })
 }
 
-// Python's own functions that look at a class or its attributes. It's none for any other call.
-fn Walker.call_on_class(edit self, name: Str, arguments: [Value], at: Application) -> Value? {
+// Python's own functions that deal with a class or its attributes. It's none for any other call.
+fn Walker.call_on_class(edit self, name: Str, call: Operation, at: Application) -> Value? {
+  arguments = call.operands[1..]
+  if name == "setattr" and arguments is [target, :text(attribute), value] {
+    return @with_owner(target, attribute, at, (walker, owner) => {
+      if walker.owns(owner, attribute) { return walker.set_attribute(owner, attribute, value, at) }
+      for method in [attribute, "__setattr__"] { walker.doubt_method(owner, method, at.source) }
+      walker.compute(call, at.source)
+    })
+  }
+
   if name == "isinstance" and arguments is [value, :class(class)] {
     if value is :unknown(_) | :named(_) or @world.memory.resolve(value) is :unknown(_) {
       return none

@@ -281,6 +281,30 @@ fn Walker.call_any(
   })
 }
 
+// A call of code that isn't walked through, which may call any function that it's given. `function`
+// is None unless it may be the script's.
+fn Walker.call_hidden(
+  edit self,
+  function: Value,
+  arguments: [Value],
+  source: Source,
+  is_work: Bool = true,
+) -> Value {
+  (own, given) = (@checks_in([function]), @checks_in(arguments))
+  may_refuse = own.has("__call__")
+    or @checks_in(@world.memory.reach(arguments).summary.callables).has("__call__")
+  made = @release([function] + arguments, source)
+  if may_refuse {
+    @doubt_check(made.depends_on_reply or not made.held.is_empty(), source)
+  }
+
+  if is_work { @world.recent.note_work() }
+  @unknowns.reaches[source] = :script
+  @may_fail(any_error, source, source)
+  checks = Set.of(own.filter(name => name != "__call__") + given).keys()
+  :unknown(Unknown { ..made, checks })
+}
+
 // Hands values to code that isn't walked through, which may change them or call them, now or later.
 // Returns what that code may make of them.
 fn Walker.release(edit self, values: [Value], source: Source) -> ignorable Unknown {

@@ -1,4 +1,5 @@
-// A library's call is work for a round of a loop, unless it only helps to print something.
+// Calls of a library, and of the methods of what it gives. Such a call is work for a round of a
+// loop, unless it only helps to print something.
 part of walk
 
 // What's been learned of the unknown things that calls have given. They go by their origins, which
@@ -29,6 +30,69 @@ fn Walker.reach_of(self, callee: Value, name: Str, arguments: [Value]) -> Reach 
       library.method_reach(@unknowns.reaches.get(origin) else :arguments, name)
     else => :script
   }
+}
+
+// A call of a method of something that a library has made, or of a class that isn't followed.
+fn Walker.call_unknown_method(edit self, name: Str, call: Operation, at: Application) -> Value {
+  @doubt_operation(call, at.source)
+  owner = call.operands[0]
+  given = if library.keeps_items(name) { owner.without_split() } else { owner }
+  depends_on_reply = @release([given], at.source).depends_on_reply
+
+  // A fact about a `with`'s manager covers entering it.
+  unfailing = if name == "__enter__" and @stating.has_worked == at.source {
+    copy @mishaps
+  } else {
+    none
+  }
+
+  var result = @call_outside(owner, name, call.operands[1..], at)
+  if unfailing is not none { @mishaps = unfailing }
+  if edit result is :unknown(unknown) {
+    unknown.depends_on_reply = unknown.depends_on_reply or depends_on_reply
+    for each in @checks_in([owner]) {
+      if each != "__call__" { unknown.checks.push_unique(each) }
+    }
+  }
+
+  result
+}
+
+// The result of a call that only looks at its arguments.
+fn Walker.made_from(self, arguments: [Value], source: Source) -> Value {
+  :unknown(Unknown {
+    origin: source,
+    depends_on_reply: @world.memory.reach(arguments).depends_on_reply,
+  })
+}
+
+// A call of `callee` in Python's library, or of its method if it's what that returned.
+fn Walker.call_outside(
+  edit self,
+  callee: Value,
+  name: Str,
+  arguments: [Value],
+  at: Application,
+) -> Value {
+  source = at.source
+  @call_library(callee, name, arguments, at, (walker, is_work) => {
+    if library.is_text_method(name) {
+      walker.may_fail(any_error, source, source)
+      return walker.made_from(arguments, source)
+    }
+
+    if library.only_reads(name) {
+      callables = walker.world.memory.reach(arguments).summary.callables
+      return walker.call_hidden(:nothing, callables, source, is_work)
+    }
+
+    var result = walker.call_hidden(:nothing, arguments, source, is_work)
+    if name == "suppress" and edit result is :unknown(unknown) {
+      unknown.checks.push("except BaseException")
+    }
+
+    if library.makes_parser(name) { :named(library.parser) } else { result }
+  })
 }
 
 // Makes the call by `call`, which is told whether it's work.

@@ -1,4 +1,4 @@
-// Operators, methods, and calls of anything that the script doesn't define.
+// Sends each operator, attribute and call to the part that deals with it, or else to Python.
 part of walk
 
 fn Walker.apply(edit self, at: Application) -> Value {
@@ -119,30 +119,8 @@ fn Walker.call_method(edit self, name: Str, operation: Operation, at: Applicatio
       function = @named("{owner}.{name}", at.source)
       @call(Operation { ..operation, action: :call, operands: [function] + arguments }, at)
     }
-    :unknown(Unknown { origin: some(_), .. }) | :closure(_) => {
-      @doubt_operation(operation, at.source)
-      owner = operation.operands[0]
-      given = if library.keeps_items(name) { owner.without_split() } else { owner }
-      depends_on_reply = @release([given], at.source).depends_on_reply
-
-      // A fact about a `with`'s manager covers entering it.
-      unfailing = if name == "__enter__" and @stating.has_worked == at.source {
-        copy @mishaps
-      } else {
-        none
-      }
-
-      var result = @call_outside(operation.operands[0], name, arguments, at)
-      if unfailing is not none { @mishaps = unfailing }
-      if edit result is :unknown(unknown) {
-        unknown.depends_on_reply = unknown.depends_on_reply or depends_on_reply
-        for each in @checks_in(operation.operands[..1]) {
-          if each != "__call__" { unknown.checks.push_unique(each) }
-        }
-      }
-
-      result
-    }
+    :unknown(Unknown { origin: some(_), .. }) | :closure(_) =>
+      @call_unknown_method(name, operation, at)
     :made(_) if @has_field(operation.operands[0], name) => {
       field = @compute(
         Operation { action: :attribute(name), operands: copy operation.operands[..1] },
@@ -155,106 +133,36 @@ fn Walker.call_method(edit self, name: Str, operation: Operation, at: Applicatio
 }
 
 fn Walker.call(edit self, operation: Operation, at: Application) -> Value {
-  arguments = operation.operands[1..]
-  if operation.operands[0] is :named(name) and @call_on_class(name, arguments, at) is some(value) {
-    return value
-  }
-
   match @world.memory.resolve(operation.operands[0]) {
-    :named("setattr") if arguments is [target, :text(name), value] => @with_owner(
-      target,
-      name,
-      at,
-      (walker, owner) => {
-        if walker.owns(owner, name) { return walker.set_attribute(owner, name, value, at) }
-        for method in [name, "__setattr__"] { walker.doubt_method(owner, method, at.source) }
-        walker.compute(operation, at.source)
-      },
-    )
-    :named(name) if @takes_reply(name, operation) => @lose_track(at.source)
-    :named(name) if library.is_parser_exit(name) => @exit_by_parser(name, operation, at.source)
-    :named(name) => match library.role(name) {
-      :asks if arguments.size <= 1 and operation.keywords.is_empty() =>
-        @ask(arguments.first() else :text(""), at)
-      :asks => @throw(error("TypeError", "input() takes only a prompt"), at.source)
-      :prints => {
-        for each in arguments.filter(each => class_of(each) is not none) {
-          _ = @wording(each, at.source)
-        }
-
-        @print(operation, at)
-        if name == "print" { :nothing } else { :unknown(Unknown { origin: at.source }) }
-      }
-      :harmless => {
-        if name == "os.system" and not @clears_screen(arguments) { @world.recent.note_work() }
-
-        @made_from(arguments, at.source)
-      }
-      :unfollowable => @lose_track(at.source)
-      :other if name == "open" and arguments.first() is some(:integer("0") | :text("/dev/stdin")) =>
-        @lose_track(at.source)
-      :other if library.runs_program(name) and @clears_screen(arguments) => {
-        // Unlike any other program, this leaves nothing to show for a round of a loop.
-        @release(arguments[1..], at.source)
-        @may_fail(any_error, at.source, at.source)
-        :unknown(Unknown { origin: at.source })
-      }
-      :other => @compute(operation, at.source, at)
-    }
+    :named(name) => @call_on_class(name, operation, at) else @call_named(name, operation, at)
     :closure(closure) => @call_closure(closure, operation, at)
     :class(class) => @instantiate(class, operation, at)
     :made(_) if is_enum(operation.operands[0]) => @call_enum(operation, at)
-    :made(made) if made.operands is [:named("operator.attrgetter"), ..] and arguments is [owner] =>
-      @get_attributes(owner, texts(made.operands[1..]), at)
+    :made(_) => @call_attribute_getter(operation, at) else @compute(operation, at.source)
     :unknown(unknown) => @call_any(unknown.callables, unknown.origin, operation, at)
     else => @compute(operation, at.source)
   }
 }
 
-// Whether a call starts a shell that reads a line. At its first question Python reads ahead, so
-// after that there's nothing left for a shell to take.
-fn Walker.takes_reply(self, name: Str, call: Operation) -> Bool {
-  if @world.has_asked
-      or not library.always_uses_shell(name) and not name.starts_with("subprocess.") {
-    return false
+// A call of a built-in or an import.
+fn Walker.call_named(edit self, name: Str, call: Operation, at: Application) -> Value {
+  if @takes_reply(name, call) { return @lose_track(at.source) }
+  if library.is_parser_exit(name) { @exit_by_parser(name, call, at.source) }
+
+  arguments = call.operands[1..]
+  match library.role(name) {
+    :asks => @call_input(call, at)
+    :prints => @call_printer(name, call, at)
+    :harmless => {
+      if name == "os.system" and not @clears_screen(arguments) { @world.recent.note_work() }
+      @made_from(arguments, at.source)
+    }
+    :unfollowable => @lose_track(at.source)
+    :other if opens_stdin(name, arguments) => @lose_track(at.source)
+    :other if library.runs_program(name) and @clears_screen(arguments) =>
+      @clear_screen(arguments, at.source)
+    :other => @compute(call, at.source, at)
   }
-
-  command = call.keyword("args")
-    else call.keyword("command")
-    else call.keyword("cmd")
-    else call.operands.get(1)
-    else return false
-  uses_shell =
-    library.always_uses_shell(name) or call.keyword("shell") is some(flag) and flag != :bool(false)
-  choices(command).any(choice => {
-    words = @command_words(choice)
-    uses_shell
-        and words.first() is some(line)
-        and wordings(line).any(each => shell.line_reads(each))
-      or shell.program_reads(words.map(word => wordings(word).join("\n")))
-  })
-}
-
-// A command is either one line or a list of words.
-fn Walker.command_words(self, command: Value) -> List<Value> {
-  if command is :object(_) | :tuple(_) { @world.memory.possible_parts(command) } else { [command] }
-}
-
-// What's known of each text that a value may be.
-fn wordings(value: Value) -> List<Text> {
-  (value.options() else []).filter_map(option => match option {
-    :text(text) | :unknown(Unknown { wording: some(text), .. }) => copy text
-    else => none
-  })
-}
-
-// Whether a program's command line only clears the screen.
-fn Walker.clears_screen(self, arguments: [Value]) -> Bool {
-  command = arguments.first() else return false
-  choices(command).all(choice => {
-    @command_words(choice) is [line]
-      and choices(line).all(each => each is :text(text) and library.clears_screen(text))
-  })
 }
 
 // Whether this puts something in, or takes it out of, a list, a set or a dict.
@@ -418,65 +326,4 @@ fn functions_in(value: Value) -> List<Value> {
     :unknown(unknown) => unknown.callables
     else => []
   }
-}
-
-// The result of a call that only looks at its arguments.
-fn Walker.made_from(self, arguments: [Value], source: Source) -> Value {
-  :unknown(Unknown {
-    origin: source,
-    depends_on_reply: @world.memory.reach(arguments).depends_on_reply,
-  })
-}
-
-// A call of `callee` in Python's library, or of its method if it's what that returned.
-fn Walker.call_outside(
-  edit self,
-  callee: Value,
-  name: Str,
-  arguments: [Value],
-  at: Application,
-) -> Value {
-  source = at.source
-  @call_library(callee, name, arguments, at, (walker, is_work) => {
-    if library.is_text_method(name) {
-      walker.may_fail(any_error, source, source)
-      return walker.made_from(arguments, source)
-    }
-
-    if library.only_reads(name) {
-      callables = walker.world.memory.reach(arguments).summary.callables
-      return walker.call_hidden(:nothing, callables, source, is_work)
-    }
-
-    var result = walker.call_hidden(:nothing, arguments, source, is_work)
-    if name == "suppress" and edit result is :unknown(unknown) {
-      unknown.checks.push("except BaseException")
-    }
-
-    if library.makes_parser(name) { :named(library.parser) } else { result }
-  })
-}
-
-// A call of code that isn't walked through, which may call any function that it's given. `function`
-// is None unless it may be the script's.
-fn Walker.call_hidden(
-  edit self,
-  function: Value,
-  arguments: [Value],
-  source: Source,
-  is_work: Bool = true,
-) -> Value {
-  (own, given) = (@checks_in([function]), @checks_in(arguments))
-  may_refuse = own.has("__call__")
-    or @checks_in(@world.memory.reach(arguments).summary.callables).has("__call__")
-  made = @release([function] + arguments, source)
-  if may_refuse {
-    @doubt_check(made.depends_on_reply or not made.held.is_empty(), source)
-  }
-
-  if is_work { @world.recent.note_work() }
-  @unknowns.reaches[source] = :script
-  @may_fail(any_error, source, source)
-  checks = Set.of(own.filter(name => name != "__call__") + given).keys()
-  :unknown(Unknown { ..made, checks })
 }

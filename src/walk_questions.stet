@@ -27,6 +27,16 @@ fn Walker.wording(edit self, value: Value, source: Source) -> Text {
   }
 }
 
+fn Walker.call_printer(edit self, name: Str, call: Operation, at: Application) -> Value {
+  // An instance's __str__ may fail, or do anything else.
+  for each in call.operands[1..].filter(each => class_of(each) is not none) {
+    _ = @wording(each, at.source)
+  }
+
+  @print(call, at)
+  if name == "print" { :nothing } else { :unknown(Unknown { origin: at.source }) }
+}
+
 fn Walker.print(edit self, call: Operation, at: Application) {
   if call.keyword("file") is some(file)
       and file is not :nothing | :named("sys.stdout" | "sys.stderr") {
@@ -140,6 +150,18 @@ fn Walker.can_reach(self, ids: [Int]) -> Bool {
   }
 
   @world.memory.leads_to_any(values, ids)
+}
+
+fn opens_stdin(function: Str, arguments: [Value]) -> Bool {
+  function == "open" and arguments.first() is some(:integer("0") | :text("/dev/stdin"))
+}
+
+fn Walker.call_input(edit self, call: Operation, at: Application) -> Value {
+  if call.operands.size > 2 or not call.keywords.is_empty() {
+    @throw(error("TypeError", "input() takes only a prompt"), at.source)
+  }
+
+  @ask(call.operands.get(1) else :text(""), at)
 }
 
 fn Walker.ask(edit self, prompt: Value, at: Application) -> Value {

@@ -103,10 +103,12 @@ fn Walker.positions_by_method(
   positions
 }
 
-// A call of what operator.attrgetter() gave for these names.
-fn Walker.get_attributes(edit self, owner: Value, names: [Text], at: Application) -> Value {
+// It's none unless this is a call of what operator.attrgetter() gave.
+fn Walker.call_attribute_getter(edit self, call: Operation, at: Application) -> Value? {
+  [:made(getter), owner] = call.operands else return none
+  [:named("operator.attrgetter"), ..] = getter.operands else return none
   var found = List<Value>()
-  for path in names {
+  for path in texts(getter.operands[1..]) {
     var value = copy owner
     for name in path.split('.') {
       value =
