@@ -1,4 +1,5 @@
-// Checks in the script's own code that only Python or a library calls, and so isn't walked through.
+// The script's own code that only Python or a library calls, and so isn't walked through. It may
+// check a reply, or change whatever it can reach.
 part of walk
 
 // The methods by which the script's own code may refuse something, if it's among these values. A
@@ -133,4 +134,44 @@ fn Walker.doubt_callbacks(edit self, operation: Operation, source: Source) {
   if @checks_in(functions).has("__call__") {
     @doubt_check(@release(functions, source).depends_on_reply or found.depends_on_reply, source)
   }
+}
+
+fn functions_in(value: Value) -> List<Value> {
+  match value {
+    :closure(_) | :class(_) | :named(_) => [value]
+    :unknown(unknown) => unknown.callables
+    else => []
+  }
+}
+
+// For the functions that Python may have called on its way to a result that isn't known.
+fn Walker.release_called(edit self, operation: Operation, source: Source, reads_items: Bool) {
+  operands = operation.operands
+
+  // A function that's passed to sorted() or the like gets called.
+  if operation.action is :call | :method("sort") and operands[0] != :named("isinstance") {
+    @release(operands[1..].flat_map(operand => functions_in(operand)), source)
+  }
+
+  // So may an instance's __iter__.
+  if operation.action is :call | :operator("good_items" | "items" | "unpack") and reads_items {
+    @release(operands.filter(operand => operand is :instance(_)), source)
+  }
+}
+
+// For the functions that a known result keeps, to call them later, when nobody is looking.
+fn Walker.release_deferred(
+  edit self,
+  operation: Operation,
+  result: Value,
+  found: memory.Reachable,
+  source: Source,
+) {
+  // A defaultdict does that once it's lost track of.
+  if operation.operands is [:named("collections.defaultdict"), factory, ..] {
+    @release([factory], source)
+  }
+
+  // So do map() and filter().
+  if result is :iterator(_) { @release(found.summary.callables, source) }
 }

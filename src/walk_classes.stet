@@ -348,6 +348,8 @@ fn Walker.call_on_class(edit self, name: Str, call: Operation, at: Application) 
 
 // The method that Python calls for an operation on an instance, with its operands, if there is one.
 fn Walker.special_method(self, operation: Operation) -> Operation? {
+  if operation.operands.all(each => class_of(each) is none) { return none }
+
   (names, operands): (List<Text>, [Value]) = match (operation.action, operation.operands[..]) {
     (:call, [:named("str"), _]) => (["__str__", "__repr__"], operation.operands[1..])
     (:call, [:named(name), _]) if name is "float" | "int" | "len" | "repr" =>

@@ -32,6 +32,21 @@ fn Walker.reach_of(self, callee: Value, name: Str, arguments: [Value]) -> Reach 
   }
 }
 
+// A call of a function that Python may not be asked to make. `found` is what its operands lead to.
+fn Walker.call_unknown_function(
+  edit self,
+  call: Operation,
+  found: memory.Reachable,
+  at: Application,
+) -> Value {
+  :named(function) = call.operands[0] else panic("only a named function is outside")
+  if library.converts(function) and @is_in_method() {
+    @doubt_check(found.depends_on_reply and found.summary.origin is none, at.source)
+  }
+
+  @call_outside(call.operands[0], name_of(call), call.operands[1..], at)
+}
+
 // A call of a method of something that a library has made, or of a class that isn't followed.
 fn Walker.call_unknown_method(edit self, name: Str, call: Operation, at: Application) -> Value {
   @doubt_operation(call, at.source)

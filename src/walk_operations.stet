@@ -165,15 +165,6 @@ fn Walker.call_named(edit self, name: Str, call: Operation, at: Application) -> 
   }
 }
 
-// Whether this puts something in, or takes it out of, a list, a set or a dict.
-fn is_keeping(action: Action) -> Bool {
-  match action {
-    :operator(name) => library.changes_operand(name) and name != "overwrite"
-    :method(name) => library.changes_receiver(name)
-    :call | :attribute(_) => false
-  }
-}
-
 // Applies one of the operators in values.py.
 fn Walker.operate(edit self, operator: Str, take operands: List<Value>, source: Source) -> Value {
   @compute(Operation { action: :operator(operator), operands }, source)
@@ -192,53 +183,19 @@ fn Walker.compute(
   source: Source,
   written: Application? = none,
 ) -> Value {
-  if operation.operands.any(each => class_of(each) is not none)
-      and @special_method(operation) is some(call) {
-    return @call(call, implied_call(source))
-  }
-
-  if operation.action is :operator("getitem" | "items" | "mod" | "truth" | "unpack")
-      and operation.operands.any(
-        each => each is :unknown(unknown) and unknown.options is [:tuple(_), ..]
-      ) {
-    operands = operation.operands.map(each => @world.memory.by_position(each))
-    if operands != operation.operands {
-      return @compute(Operation { action: copy operation.action, operands }, source)
-    }
-  }
+  if @special_method(operation) is some(call) { return @call(call, implied_call(source)) }
+  if @with_tuples_by_position(operation) is some(other) { return @compute(other, source) }
 
   @try_function(operation, source)
-  if is_keeping(operation.action) {
-    match operation.operands[0] {
-      :object(id) => @world.recent.note_filled(id, @retrying.rounds)
-      :unknown(_) if operation.action is :method(_) | :operator("setitem") =>
-        @world.recent.note_work()
-      else => {}
-    }
-  }
-
+  @note_keeping(operation)
   if shortcuts.apply(operation, edit @world.memory) is some(value) { return value }
   if @fill_default(operation, source) is some(value) { return value }
 
   found = @world.memory.reach(operation.operands)
   match @ask_python(operation, found) {
     :known(value, objects) => {
-      for id, object in objects {
-        @put_object(id, object)
-        if not @by_item.first_contents.has(id) {
-          @by_item.first_contents[id] = @world.memory.objects[id]
-        }
-
-        @next_id = max(@next_id, id + 1)
-      }
-
-      // Once a defaultdict is lost track of, its factory is called unseen.
-      if operation.operands is [:named("collections.defaultdict"), factory, ..] {
-        @release([factory], source)
-      }
-
-      // map() and filter() call their function later, when nobody is looking.
-      if value is :iterator(_) { @release(found.summary.callables, source) }
+      @put_objects(objects)
+      @release_deferred(operation, value, found, source)
       with_sources(value, operation)
     }
     :raised(raised) => @throw(raised, source)
@@ -246,20 +203,19 @@ fn Walker.compute(
     :unknown(wording) => @fixed_result(operation)
       else @sort(operation, source)
       else :unknown(Unknown { ..@unknown_result(operation, source), wording })
-    :outside => {
-      :named(name) = operation.operands[0] else panic("only a named function is outside")
-      if library.converts(name) and @is_in_method() {
-        @doubt_check(found.depends_on_reply and found.summary.origin is none, source)
-      }
+    :outside => @call_unknown_function(operation, found, written else implied_call(source))
+  }
+}
 
-      last_name = name.cut_last('.').1 else name
-      @call_outside(
-        :named(name),
-        last_name,
-        operation.operands[1..],
-        written else implied_call(source),
-      )
+// Keeps the objects that Python has made or changed.
+fn Walker.put_objects(edit self, objects: Map<Int, Object>) {
+  for id, object in objects {
+    @put_object(id, object)
+    if not @by_item.first_contents.has(id) {
+      @by_item.first_contents[id] = @world.memory.objects[id]
     }
+
+    @next_id = max(@next_id, id + 1)
   }
 }
 
@@ -268,12 +224,33 @@ fn Walker.compute(
 fn Walker.unknown_result(edit self, operation: Operation, source: Source) -> Unknown {
   @doubt_operation(operation, source)
   @doubt_callbacks(operation, source)
-  operands = operation.operands
-  found = @world.memory.reach(operands)
+
+  // These have to be read before anything is forgotten.
+  found = @world.memory.reach(operation.operands)
   origin = if found.has_unknown { found.summary.origin } else { source }
   held = @held_by_result(operation, origin)
+  shared = @shared_with_result(operation)
+
+  @release_called(operation, source, reads_items: not shared.is_empty())
+  var result = @world.memory.blur(shared, origin)
+  @note_stored(operation)
+  @follow_stocks(edit result, operation, shared)
+  @may_fail_in(operation.action, source, origin)
+
+  result.origin = origin
+  result.depends_on_reply = found.unknown(origin).depends_on_reply
+  if not found.summary.gist.is_empty() {
+    result.add_gist(found.summary.gist + @gist_of(operation.operands))
+  }
+
+  @described(result, operation, held, cuts(operation))
+}
+
+// What the operation may change, or its result may be or hold.
+fn Walker.shared_with_result(self, operation: Operation) -> List<Value> {
+  operands = operation.operands
   parts = operands.flat_map(operand => @world.memory.parts(operand))
-  shared: List<Value> = match operation.action {
+  match operation.action {
     :operator(name) if library.only_inspects(name) => []
     :call if operands is [:named("isinstance" | "repr" | "str"), :instance(_), ..] => []
     :operator(name) if library.changes_operand(name) or library.holds_operands(name) => operands
@@ -282,48 +259,5 @@ fn Walker.unknown_result(edit self, operation: Operation, source: Source) -> Unk
     :call if operands[0] is :named("min" | "max") => operands
     :call if operands[0] is :named("dict") => parts + operation.keyword_values()
     else => parts
-  }
-
-  // A function that's passed to sorted() or the like gets called.
-  if operation.action is :call | :method("sort") and operands[0] != :named("isinstance") {
-    @release(operands[1..].flat_map(operand => functions_in(operand)), source)
-  }
-
-  // So may an instance's __iter__.
-  if operation.action is :call | :operator("good_items" | "items" | "unpack")
-      and not shared.is_empty() {
-    @release(operands.filter(operand => operand is :instance(_)), source)
-  }
-
-  var unknown = @world.memory.blur(shared, origin)
-  @note_stored(operation)
-  if @restock(operation) is some(results) {
-    unknown.options = @world.memory.options_among(results)
-    if name_of(operation) is "get" | "getitem" | "pop" { unknown.kind = values.kind_among(results) }
-  } else if not shared.is_empty() {
-    @world.memory.drop_stocks(
-      shared + operands.flat_map(operand => @world.memory.possible_parts(operand))
-    )
-  }
-
-  match operation.action {
-    :operator(name) if library.only_inspects(name) => {}
-    :operator("unpack" | "items" | "good_items") | :call | :method(_) =>
-      @may_fail(any_error, source, origin)
-    :operator(_) => @may_fail(operator_errors, source, origin)
-    :attribute(_) => @may_fail(attribute_errors, source, origin)
-  }
-
-  if not found.summary.gist.is_empty() { unknown.add_gist(found.summary.gist + @gist_of(operands)) }
-  unknown.origin = origin
-  unknown.depends_on_reply = found.unknown(origin).depends_on_reply
-  @described(unknown, operation, held, cuts(operation))
-}
-
-fn functions_in(value: Value) -> List<Value> {
-  match value {
-    :closure(_) | :class(_) | :named(_) => [value]
-    :unknown(unknown) => unknown.callables
-    else => []
   }
 }

@@ -134,6 +134,27 @@ fn Walker.ask_for_loop(edit self, priming: Priming) -> Value {
   value
 }
 
+// Whether this puts something in, or takes it out of, a list, a set or a dict.
+fn is_keeping(action: Action) -> Bool {
+  match action {
+    :operator(name) => library.changes_operand(name) and name != "overwrite"
+    :method(name) => library.changes_receiver(name)
+    :call | :attribute(_) => false
+  }
+}
+
+// To keep something is to have something to show for a round of a loop.
+fn Walker.note_keeping(edit self, operation: Operation) {
+  if not is_keeping(operation.action) { return }
+
+  match operation.operands[0] {
+    :object(id) => @world.recent.note_filled(id, @retrying.rounds)
+    :unknown(_) if operation.action is :method(_) | :operator("setitem") =>
+      @world.recent.note_work()
+    else => {}
+  }
+}
+
 // Whether the script can still get at any of these objects. The translator's own variables start
 // with $.
 fn Walker.can_reach(self, ids: [Int]) -> Bool {

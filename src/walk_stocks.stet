@@ -146,6 +146,37 @@ fn Walker.picks(self, from: Value, key: Value) -> List<Value>? {
   if found.is_empty() { [:nothing] } else { found }
 }
 
+// An operand that's one of several tuples of a size is read as one tuple, of what each may have.
+// It's none if the operation has no such operand.
+fn Walker.with_tuples_by_position(edit self, operation: Operation) -> Operation? {
+  if operation.action is not :operator("getitem" | "items" | "mod" | "truth" | "unpack")
+      or not operation.operands.any(
+        each => each is :unknown(unknown) and unknown.options is [:tuple(_), ..]
+      ) {
+    return none
+  }
+
+  operands = operation.operands.map(each => @world.memory.by_position(each))
+  if operands == operation.operands {
+    none
+  } else {
+    Operation { action: copy operation.action, operands }
+  }
+}
+
+// For an operation whose result isn't known, and may share these values. This lists what the result
+// may be, or else drops the stocks that it could change unseen.
+fn Walker.follow_stocks(edit self, edit result: Unknown, operation: Operation, shared: [Value]) {
+  if @restock(operation) is some(results) {
+    result.options = @world.memory.options_among(results)
+    if name_of(operation) is "get" | "getitem" | "pop" { result.kind = values.kind_among(results) }
+  } else if not shared.is_empty() {
+    @world.memory.drop_stocks(
+      shared + operation.operands.flat_map(operand => @world.memory.possible_parts(operand))
+    )
+  }
+}
+
 // Updates the stocks for an operation whose operands have been blurred, and returns the values that
 // its result may be, or share something with. It's none for an operation that isn't followed here.
 fn Walker.restock(edit self, operation: Operation) -> List<Value>? {
