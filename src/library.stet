@@ -154,11 +154,11 @@ pub fn converts(name: Str) -> Bool {
     or name.starts_with("ipaddress.")
 }
 
-// Whether an operator, a function or a method of this name gives a number or a Bool.
+// Whether a function of this last name gives a number or a Bool. The later ones are the module
+// operator's, apart from `sub`, which is far likelier to be re's.
 pub fn gives_number(name: Str) -> Bool {
-  name is "abs" | "bool" | "Decimal" | "float" | "int" | "len" | "round" | "sum" | "floordiv"
-    | "neg" | "pow" | "sub" | "truediv" | "eq" | "ne" | "lt" | "le" | "gt" | "ge" | "in" | "is"
-    | "not_" | "truth"
+  name is "abs" | "bool" | "Decimal" | "float" | "int" | "len" | "round" | "sum" | "eq" | "floordiv"
+    | "ge" | "gt" | "le" | "lt" | "ne" | "neg" | "not_" | "pow" | "truediv" | "truth"
 }
 
 const path_classes: List<Text> = [
@@ -219,17 +219,6 @@ pub fn keeps_items(name: Str) -> Bool {
   name is "append" | "copy" | "count" | "extend" | "index" | "insert" | "reverse" | "sort"
 }
 
-// The methods that Python may call, for an operator, of its operands or of what they hold.
-pub fn implied_methods(operator: Str) -> List<Text> {
-  match operator {
-    "eq" | "ne" | "in" => ["__eq__", "__ne__", "__hash__"]
-    "lt" | "le" | "gt" | "ge" => ["__lt__", "__le__", "__gt__", "__ge__"]
-    "good_items" | "items" | "unpack" => ["__iter__", "__next__"]
-    "format" | "mod" => ["__format__", "__repr__", "__str__"]
-    else => ["__r{operator}__", "__r{operator.strip_prefix("i") else operator}__"]
-  }
-}
-
 // Whether the code that made a dict, such as `defaultdict(list)`, gave it a value for any key.
 pub fn has_every_key(code: Str) -> Bool {
   code.contains("defaultdict(") or code.contains("Counter(")
@@ -269,19 +258,6 @@ pub fn reads_receiver(name: Str) -> Bool {
   name is "copy" | "items" | "keys" | "pop" | "popitem" | "setdefault" | "values"
     or name.starts_with("get")
     or name.starts_with("has_")
-}
-
-// Whether an operator can change its first operand.
-pub fn changes_operand(name: Str) -> Bool {
-  name is "setitem" | "overwrite" | "delitem" | "iadd" | "isub" | "imul" | "iand" | "ior" | "ixor"
-}
-
-// Whether an operator's result has the operands themselves in it.
-pub fn holds_operands(name: Str) -> Bool { name is "dict" | "list" | "set" | "tuple" }
-
-// Whether an operator's result is a new Bool or text, which shares nothing with its operands.
-pub fn only_inspects(name: Str) -> Bool {
-  name is "eq" | "ne" | "in" | "is" | "not_" | "truth" | "format" | "concat"
 }
 
 expect role("sys.stdin.readline") == :unfollowable

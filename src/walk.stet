@@ -7,6 +7,7 @@ import ./changes { Change, Changes, Mark, Root, Spot }
 import ./complaints { Verdicts }
 import ./library { Reach }
 import ./memory { Memory, Pass, Scope, module_scope }
+import ./operators
 import ./outline {
   Asking, Call, Doubt, Entry, Fork, ItemList, LoopKind, Place, Recursion, ReplyUse, Step,
 }

@@ -103,10 +103,10 @@ fn Walker.doubt_callbacks(edit self, operation: Operation, source: Source) {
 
   found = @world.memory.reach(operands)
   implied: List<Text> = match operation.action {
-    :operator(name) => library.implied_methods(name)
-    :method("format") => library.implied_methods("format")
+    :operator(name) => operators.implied_methods(name)
+    :method("format") => operators.implied_methods("format")
     :call if operands[0] is not :named("isinstance" | "repr" | "str") =>
-      library.implied_methods("items")
+      operators.implied_methods("items")
     else => []
   }
 

@@ -65,12 +65,13 @@ fn touch_of(operation: Operation) -> Touch? {
       stored: copy rest[1..],
     }
     (:operator(name), [owner, more])
-      if library.changes_operand(name) and more is not :integer(_) | :float(_) | :text(_) => Touch {
-        owner,
-        gives_part: true,
-        is_change: true,
-        stored: [more],
-      }
+      if operators.changes_operand(name)
+        and more is not :integer(_) | :float(_) | :text(_) => Touch {
+          owner,
+          gives_part: true,
+          is_change: true,
+          stored: [more],
+        }
     (:method("get"), [owner, ..]) => Touch { owner, keys: texts(rest), gives_part: true }
     (:method("pop" | "setdefault"), [owner, ..]) => Touch {
       owner,

@@ -45,7 +45,7 @@ fn Walker.may_fail(edit self, classes: [Text], source: Source, origin: Source?) 
 // For one of Python's own operations, whose result isn't known.
 fn Walker.may_fail_in(edit self, action: Action, source: Source, origin: Source?) {
   match action {
-    :operator(name) if library.only_inspects(name) => {}
+    :operator(name) if operators.only_inspects(name) => {}
     :operator("unpack" | "items" | "good_items") | :call | :method(_) =>
       @may_fail(any_error, source, origin)
     :operator(_) => @may_fail(operator_errors, source, origin)

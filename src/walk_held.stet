@@ -27,8 +27,8 @@ fn gives_number(operation: Operation) -> Bool {
   match operation.action {
     :operator("add" | "iadd") => operation.operands.any(each => is_number(each))
     :operator("imul" | "mod" | "mul") => operation.operands.all(each => is_number(each))
-    :operator(name) => library.gives_number(name) and not is_join(operation)
-    :call => name_of(operation) != "sub" and library.gives_number(name_of(operation))
+    :operator(name) => operators.gives_number(name) and not is_join(operation)
+    :call => library.gives_number(name_of(operation))
     :attribute(_) | :method(_) => false
   }
 }

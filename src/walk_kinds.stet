@@ -2,37 +2,10 @@
 // decides whether a / joins a name to a folder or divides, so only a plan's stops depend on it.
 part of walk
 
-// Whether a / between these can only work as a join.
-table joins(left: Kind, right: Kind) -> Bool {
-  :path            | :unseen => true
-  :path or :unseen | :text   => true
-  :path or :unseen | :path   => true
-  :text            | :path   => true
-  _                | _       => false
-}
-
 fn is_join(operation: Operation) -> Bool {
   operation.action is :operator("itruediv" | "truediv")
     and operation.operands is [left, right]
-    and joins(left.kind(), right.kind())
-}
-
-fn kind_of_operator(name: Str, operands: [Value]) -> Kind {
-  kinds = operands.map(each => each.kind())
-  match (name, kinds[..]) {
-    ("concat" | "format", _) | ("imod" | "mod", [:text, _]) => :text
-    ("add" | "iadd" | "imul" | "mul", _) if kinds.has(:text) => :text
-    ("itruediv" | "truediv", [left, right]) if joins(left, right) => :path
-    ("add" | "iadd" | "itruediv" | "truediv", _) => if kinds.has(:other) { :other } else { :unseen }
-    ("imod" | "mod", [:other, _]) | ("imul" | "mul", [:other, :other]) => :other
-    ("getitem", [kind, _]) if kind is :paths | :text | :texts => if operands[1] is :made(_) {
-      kind
-    } else {
-      kind.item()
-    }
-    ("good_items" | "items" | "unpack", [kind, ..]) if kind is :paths | :texts => kind
-    else => if library.gives_number(name) { :other } else { :unseen }
-  }
+    and operators.joins(left.kind(), right.kind())
 }
 
 fn kind_of_call(function: Str, arguments: [Value]) -> Kind {
@@ -61,7 +34,7 @@ fn Walker.kind_of_result(self, operation: Operation) -> Kind {
   if @kind_by_key(operation) is some(kind) { return kind }
 
   match (operation.action, operation.operands[..]) {
-    (:operator(name), operands) => kind_of_operator(name, operands)
+    (:operator(name), operands) => operators.kind_of_result(name, operands)
     (:call, [:named(function), ..]) => kind_of_call(function, operation.operands[1..])
     (:method(name), [owner, ..]) => kind_of_method(name, owner.kind(), operation.operands[1..])
     (:attribute(name), [owner]) => match (name, owner.kind()) {

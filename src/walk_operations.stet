@@ -251,9 +251,9 @@ fn Walker.shared_with_result(self, operation: Operation) -> List<Value> {
   operands = operation.operands
   parts = operands.flat_map(operand => @world.memory.parts(operand))
   match operation.action {
-    :operator(name) if library.only_inspects(name) => []
+    :operator(name) if operators.only_inspects(name) => []
     :call if operands is [:named("isinstance" | "repr" | "str"), :instance(_), ..] => []
-    :operator(name) if library.changes_operand(name) or library.holds_operands(name) => operands
+    :operator(name) if operators.changes_operand(name) or operators.holds_operands(name) => operands
     :method(name) if library.changes_receiver(name) => operands
     :method("get") => parts + operands[1..]
     :call if operands[0] is :named("min" | "max") => operands

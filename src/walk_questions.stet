@@ -137,7 +137,7 @@ fn Walker.ask_for_loop(edit self, priming: Priming) -> Value {
 // Whether this puts something in, or takes it out of, a list, a set or a dict.
 fn is_keeping(action: Action) -> Bool {
   match action {
-    :operator(name) => library.changes_operand(name) and name != "overwrite"
+    :operator(name) => operators.changes_operand(name) and name != "overwrite"
     :method(name) => library.changes_receiver(name)
     :call | :attribute(_) => false
   }
