@@ -1,5 +1,7 @@
 // What's taken for granted about the parts of Python's library that reach outside the script.
-import ./values { Kind }
+import ./values { Kind, Value }
+
+part library_methods
 
 pub type Role =
   | asks
@@ -78,16 +80,6 @@ pub fn reach(function: Str) -> Reach {
     or changes_argument(function)
     or sounds_outside(function.cut_last('.').1 else function)
   if is_outside { :outside } else { :arguments }
-}
-
-// Whether a method of this name is a text's or a table's.
-pub fn is_for_data(name: Str) -> Bool {
-  is_text_method(name)
-    or reads_receiver(name)
-    or changes_receiver(name)
-    or name is "capitalize" | "center" | "decode" | "encode" | "format" | "join" | "ljust"
-      | "lstrip" | "partition" | "rjust" | "rsplit" | "rstrip" | "split" | "splitlines" | "title"
-      | "zfill"
 }
 
 // `owner` is the reach of the call that made the method's owner. What a file or a program gave may
@@ -176,7 +168,7 @@ pub fn kind_of_call(function: Str) -> Kind {
     or owner == "os.path"
       and last is some("abspath" | "basename" | "dirname" | "expanduser" | "normpath" | "relpath")
     or last is some("quote" | "quote_plus" | "unquote")
-    or gives_text(last else function)
+    or method(last else function).gives is :text
   if is_text { return :text }
 
   is_number = gives_number(last else function)
@@ -184,19 +176,6 @@ pub fn kind_of_call(function: Str) -> Kind {
     or function is "os.cpu_count" | "os.path.getsize" | "random.randint" | "random.random"
       | "time.time"
   if is_number { :other } else { :unseen }
-}
-
-// Whether a method of this name gives a text, whatever it's called on.
-pub fn gives_text(name: Str) -> Bool {
-  name is "as_posix" | "capitalize" | "casefold" | "center" | "format" | "format_map" | "hexdigest"
-    | "isoformat" | "join" | "ljust" | "lower" | "lstrip" | "removeprefix" | "removesuffix"
-    | "rjust" | "rstrip" | "strftime" | "strip" | "sub" | "title" | "translate" | "upper" | "zfill"
-}
-
-// The same, for a path.
-pub fn gives_path(name: Str) -> Bool {
-  name is "absolute" | "expanduser" | "joinpath" | "relative_to" | "resolve" | "with_name"
-    | "with_stem" | "with_suffix"
 }
 
 // Whether a library's function or class of this name has its arguments' keys in its result, and its
@@ -207,16 +186,11 @@ pub fn keeps_keys(name: Str) -> Bool {
 
 // Whether a function or a method of this name gives parts of a text, which may be too few.
 pub fn splits(name: Str) -> Bool {
-  name is "findall" | "fullmatch" | "match" | "rsplit" | "search" | "split" | "splitlines"
+  splits_text(name) or name is "findall" | "fullmatch" | "match" | "search"
 }
 
 pub fn is_separator(name: Str) -> Bool {
   name is "os.extsep" | "os.linesep" | "os.path.sep" | "os.pathsep" | "os.sep"
-}
-
-// Whether a list's method of this name leaves it with all of its items.
-pub fn keeps_items(name: Str) -> Bool {
-  name is "append" | "copy" | "count" | "extend" | "index" | "insert" | "reverse" | "sort"
 }
 
 // Whether the code that made a dict, such as `defaultdict(list)`, gave it a value for any key.
@@ -224,40 +198,9 @@ pub fn has_every_key(code: Str) -> Bool {
   code.contains("defaultdict(") or code.contains("Counter(")
 }
 
-// Whether a library may call a method of this name on what it's given, other than to look at it.
-pub fn may_call_method(name: Str) -> Bool {
-  name is "__call__" | "__enter__" | "__exit__" | "__getitem__" | "__iter__" | "__next__"
-    | "__setitem__" | "close" | "flush" | "read" | "readline" | "run" | "write"
-}
-
-// Whether a method of this name is a text's, and so does nothing outside the script.
-pub fn is_text_method(name: Str) -> Bool {
-  name is "casefold" | "endswith" | "lower" | "startswith" | "strip" | "upper"
-}
-
-// Whether a list's, set's or dict's method or operator of this name can change it.
-pub fn changes_receiver(name: Str) -> Bool {
-  name is "add" | "append" | "clear" | "discard" | "extend" | "insert" | "move_to_end" | "pop"
-      | "popitem" | "remove" | "reverse" | "setdefault" | "sort" | "update"
-    or name.ends_with("_update")
-}
-
-// The same, for the library's own collections and a ConfigParser.
-pub fn changes_own_kind(name: Str) -> Bool {
-  name is "__delitem__" | "__setattr__" | "__setitem__" | "appendleft" | "popleft" | "read_dict"
-    | "remove_option" | "remove_section" | "rotate" | "set"
-}
-
 // Whether a function can change its first argument.
 pub fn changes_argument(name: Str) -> Bool {
   name is "bisect.insort" | "heapq.heapify" | "heapq.heappop" | "heapq.heappush" | "random.shuffle"
-}
-
-// Whether a collection's method of this name gives some of what it holds.
-pub fn reads_receiver(name: Str) -> Bool {
-  name is "copy" | "items" | "keys" | "pop" | "popitem" | "setdefault" | "values"
-    or name.starts_with("get")
-    or name.starts_with("has_")
 }
 
 expect role("sys.stdin.readline") == :unfollowable

@@ -180,7 +180,7 @@ fn Walker.store(edit self, owner: Value, held: [Held]) {
 // Notes what a library's call has put in the thing that it's called on, or has taken out of it.
 fn Walker.note_library_call(edit self, call: Operation, reach: Reach, result: Unknown) {
   callee = call.operands[0]
-  if call.action is :method(name) and (reach is :script or name is "put" | "write") {
+  if call.action is :method(name) and (reach is :script or library.takes_in(name)) {
     @store(callee, unkeyed(@world.memory.held(call.operands[1..])))
   } else {
     @note_stored(call)
@@ -226,8 +226,7 @@ fn Walker.held_by_arguments(self, call: Operation, is_spread: Bool) -> List<Held
 // A reply that was joined to a path is only in what another path or a text is made of. The path's
 // other methods use the file.
 fn Walker.held_by_path_call(self, call: Operation, held: [Held]) -> List<Held> {
-  name = name_of(call)
   others = held.filter(each => not each.is_joined)
-  if not library.gives_path(name) and name != "as_posix" { return others }
+  if not library.keeps_path(name_of(call)) { return others }
   others + @world.memory.held(call.operands[..1]).filter(each => each.is_joined)
 }

@@ -19,24 +19,14 @@ fn kind_of_call(function: Str, arguments: [Value]) -> Kind {
   }
 }
 
-fn kind_of_method(name: Str, owner: Kind, arguments: [Value]) -> Kind {
-  match (name, arguments) {
-    ("glob" | "iterdir" | "rglob", _) if owner is :path => :paths
-    ("rsplit" | "split" | "splitlines", _) => :texts
-    ("replace", [old, _, ..]) if old.kind() is :text => :text
-    ("decode", [] | [:text("ascii" | "utf-8"), ..]) => :text
-    _ if library.gives_path(name) => :path
-    else => if library.gives_text(name) { :text } else { :unseen }
-  }
-}
-
 fn Walker.kind_of_result(self, operation: Operation) -> Kind {
   if @kind_by_key(operation) is some(kind) { return kind }
 
   match (operation.action, operation.operands[..]) {
     (:operator(name), operands) => operators.kind_of_result(name, operands)
     (:call, [:named(function), ..]) => kind_of_call(function, operation.operands[1..])
-    (:method(name), [owner, ..]) => kind_of_method(name, owner.kind(), operation.operands[1..])
+    (:method(name), [owner, ..]) =>
+      library.kind_of_method(name, owner.kind(), operation.operands[1..])
     (:attribute(name), [owner]) => match (name, owner.kind()) {
       ("parent", :path) => :path
       ("parents", :path) => :paths

@@ -91,7 +91,7 @@ fn Walker.call_outside(
 ) -> Value {
   source = at.source
   @call_library(callee, name, arguments, at, (walker, is_work) => {
-    if library.is_text_method(name) {
+    if library.is_harmless_method(name) {
       walker.may_fail(any_error, source, source)
       return walker.made_from(arguments, source)
     }
@@ -166,7 +166,7 @@ fn Walker.library_result(
   @note_kinds(result, call)
 
   // A library's own search or split is none of a text's.
-  is_cut = call.action is :method("rsplit" | "split" | "splitlines")
+  is_cut = call.action is :method(name) and library.splits_text(name)
   @described(result, call, held, is_cut)
 }
 
