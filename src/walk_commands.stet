@@ -4,10 +4,7 @@ part of walk
 // Whether a call starts a shell that reads a line. At its first question Python reads ahead, so
 // after that there's nothing left for a shell to take.
 fn Walker.takes_reply(self, name: Str, call: Operation) -> Bool {
-  if @world.has_asked
-      or not library.always_uses_shell(name) and not name.starts_with("subprocess.") {
-    return false
-  }
+  if @world.has_asked or not library.may_start_shell(name) { return false }
 
   command = call.keyword("args")
     else call.keyword("command")

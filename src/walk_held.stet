@@ -14,7 +14,7 @@ fn under(key: Text?, held: [Held]) -> List<Held> {
 fn name_of(operation: Operation) -> Str {
   match (operation.action, operation.operands[..]) {
     (:operator(name) | :method(name), _) => name
-    (:call, [:named(name), ..]) => name.cut_last('.').1 else name
+    (:call, [:named(name), ..]) => library.last_name(name)
     else => ""
   }
 }

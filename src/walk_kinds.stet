@@ -8,32 +8,15 @@ fn is_join(operation: Operation) -> Bool {
     and operators.joins(left.kind(), right.kind())
 }
 
-fn kind_of_call(function: Str, arguments: [Value]) -> Kind {
-  first = arguments.first()?.kind() else :unseen
-  match function {
-    "copy.copy" | "copy.deepcopy" => first
-    "list" | "sorted" | "tuple" if first is :paths | :texts => first
-    "max" | "min" | "next" if arguments.size == 1 => first.item()
-    "re.split" => :texts
-    else => library.kind_of_call(function)
-  }
-}
-
 fn Walker.kind_of_result(self, operation: Operation) -> Kind {
   if @kind_by_key(operation) is some(kind) { return kind }
 
   match (operation.action, operation.operands[..]) {
     (:operator(name), operands) => operators.kind_of_result(name, operands)
-    (:call, [:named(function), ..]) => kind_of_call(function, operation.operands[1..])
+    (:call, [:named(function), ..]) => library.kind_of_call(function, operation.operands[1..])
     (:method(name), [owner, ..]) =>
       library.kind_of_method(name, owner.kind(), operation.operands[1..])
-    (:attribute(name), [owner]) => match (name, owner.kind()) {
-      ("parent", :path) => :path
-      ("parents", :path) => :paths
-      ("name" | "stem" | "suffix", :path) | ("hex", _) => :text
-      ("days" | "free" | "seconds" | "st_size" | "total" | "used", _) => :other
-      else => :unseen
-    }
+    (:attribute(name), [owner]) => library.kind_of_attribute(name, owner.kind())
     else => :unseen
   }
 }
@@ -67,11 +50,11 @@ fn Walker.note_stored_kind(edit self, touch: Touch, name: Str) {
 // For a call that's just been made, of a library's function or of a method of something unknown.
 fn Walker.note_kinds(edit self, result: Unknown, call: Operation) {
   (callee, name) = (call.operands[0], name_of(call))
-  if callee is :named(_) and (library.keeps_keys(name) or name == "asdict") {
+  if callee is :named(_) and library.keeps_kinds(name) {
     @note_copied_kinds(result, call)
-  } else if name == "add_argument" {
+  } else if library.adds_option(name) {
     @note_option(call)
-  } else if name == "parse_args"
+  } else if library.parses_options(name)
       and copy @unknowns.stored_kinds.get(:named(library.parser)) is some(kinds) {
     @unknowns.stored_kinds[memory.home(:unknown(result))] = kinds
   } else if callee.kind() is :unseen and not library.is_for_data(name) {
@@ -92,7 +75,7 @@ fn Walker.note_option(edit self, call: Operation) {
     flag.trim_chars("-").replace("-", "_")
   }
 
-  if library.kind_of_call(class) is :path {
+  if library.kind_of_call(class, []) is :path {
     @unknowns.stored_kinds.get_or_insert(:named(library.parser), Map())[name] = :path
   }
 }

@@ -102,7 +102,7 @@ fn Walker.call_outside(
     }
 
     var result = walker.call_hidden(:nothing, arguments, source, is_work)
-    if name == "suppress" and edit result is :unknown(unknown) {
+    if library.swallows_errors(name) and edit result is :unknown(unknown) {
       unknown.checks.push("except BaseException")
     }
 
