@@ -1,6 +1,7 @@
 """Tells which of the script's classes can be followed, and spells out what their decorators do."""
 import ast
 
+from pieces import last_name
 from scopes import free_names
 
 # These change how an instance is made, or how its attributes are found.
@@ -8,11 +9,6 @@ UNFOLLOWED_METHODS = {"__new__", "__getattr__", "__getattribute__", "__setattr__
 # These make no difference to whether a call fails.
 IDLE_DECORATORS = {"abstractmethod", "final", "override", "total_ordering", "unique", "wraps"}
 KINDS = {"staticmethod": "static", "classmethod": "class_method", "property": "getter", "cached_property": "getter", "setter": "setter"}
-
-
-def last_name(node):
-    """Such as "dataclass" for `dataclasses.dataclass(frozen=True)`."""
-    return ast.unparse(node.func if isinstance(node, ast.Call) else node).rpartition(".")[2]
 
 
 def keywords(node):

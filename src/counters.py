@@ -1,9 +1,8 @@
 """Finds the counters that pick the item which a prompt names, as in `input(f"Wipe {drives[i]}? ")`. They don't count tries."""
 import ast
-import collections
 
-from classes import last_name
-from retries import assignments, reads, texts
+from definitions import arguments, positional_names
+from pieces import assignments, last_name, texts, texts_loaded
 from scopes import local_names, same_scope
 from stated import is_literal
 
@@ -21,11 +20,8 @@ def written_lists(tree):
 class Counters:
     """Functions go by their names alone."""
 
-    def __init__(self, tree):
-        self.written, self.functions, self.calls = written_lists(tree), collections.defaultdict(list), {}
-        for each in ast.walk(tree):
-            if isinstance(each, ast.FunctionDef):
-                self.functions[each.name].append(each)
+    def __init__(self, tree, definitions):
+        self.written, self.functions, self.calls = written_lists(tree), definitions.by_name(ast.FunctionDef), {}
 
     def picks_prompt(self, counter, nodes):
         return "prompt" in self.follow(nodes, {counter}, set())
@@ -37,7 +33,7 @@ class Counters:
             for target, statement in assignments(nodes):
                 if self.has_item(statement.value, counts, items):
                     items.add(ast.unparse(target))
-                elif counts & texts(reads(ast.walk(statement.value))):
+                elif counts & texts_loaded(statement.value):
                     counts.add(ast.unparse(target))
 
         found = set()
@@ -54,7 +50,7 @@ class Counters:
     def has_item(self, expression, counts, items):
         def is_item(node):
             match node:
-                case ast.Subscript(owner, key) if counts & texts(reads(ast.walk(key))):
+                case ast.Subscript(owner, key) if counts & texts_loaded(key):
                     return not (is_literal(owner) or ast.unparse(owner) in self.written)
                 case ast.Call():
                     return "returned" in self.follow_call(node, counts, items)
@@ -65,8 +61,8 @@ class Counters:
     def follow_call(self, call, counts, items):
         found = set()
         for function in self.functions.get(last_name(call), []):
-            given = arguments(call, function)
-            inner_counts = counts - local_names(function) | {name for name, value in given.items() if counts & texts(reads(ast.walk(value)))}
+            given = given_to(function, call)
+            inner_counts = counts - local_names(function) | {name for name, value in given.items() if counts & texts_loaded(value)}
             inner_items = items - local_names(function) | {name for name, value in given.items() if self.has_item(value, counts, items)}
             if (key := (function, frozenset(inner_counts), frozenset(inner_items))) not in self.calls:
                 self.calls[key] = set()  # for a function that calls itself
@@ -80,11 +76,11 @@ class Counters:
         for function in (each for named in self.functions.values() for each in named):
             inside = list(same_scope(function.body))
             for call in (each for each in inside if isinstance(each, ast.Call) and ast.unparse(each.func) == function.name):
-                found |= {value for name, value in arguments(call, function).items()
+                found |= {value for name, value in given_to(function, call).items()
                           if isinstance(value, ast.BinOp) and self.picks_prompt(name, inside)}
         return found
 
 
-def arguments(call, function):
-    names = [each.arg for each in function.args.posonlyargs + function.args.args]
-    return dict(zip(names[isinstance(call.func, ast.Attribute):], call.args)) | {each.arg: each.value for each in call.keywords}
+def given_to(function, call):
+    """Whatever is called as an attribute is taken for a method, whose first parameter is its owner."""
+    return dict(arguments(call, positional_names(function)[isinstance(call.func, ast.Attribute):]))

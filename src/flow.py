@@ -2,7 +2,9 @@
 import ast
 from typing import NamedTuple
 
-from scopes import FUNCTIONS, body_of, free_names, local_names
+from definitions import arguments
+from pieces import stores_in
+from scopes import DEFS, FUNCTIONS, body_of, free_names, local_names
 
 EXITS = {"exit", "quit", "sys.exit", "SystemExit"}
 
@@ -14,8 +16,8 @@ def is_exit(node):
     return not (node.args and isinstance(node.args[0], ast.Constant) and node.args[0].value)
 
 
-def reads_in(node):
-    """The names and items that it reads. A prompt decides nothing, so it's left out."""
+def depends_on(node):
+    """The names and items that its outcome can depend on. A prompt is left out, and so is the owner of `row['size']`."""
     match node:
         case ast.Name(name, ast.Load()):
             return {name}
@@ -23,21 +25,15 @@ def reads_in(node):
             return {"input"}
         case ast.Subscript(ast.Name(), ast.Constant(), context):
             return {ast.unparse(node)} if isinstance(context, ast.Load) else set()
-    return set().union(*map(reads_in, ast.iter_child_nodes(node)))
-
-
-def stores_in(node):
-    return [each for each in ast.walk(node) if isinstance(each, (ast.Name, ast.Subscript)) and isinstance(each.ctx, ast.Store)]
+    return set().union(*map(depends_on, ast.iter_child_nodes(node)))
 
 
 class Helpers:
     """What the script's functions read, by their names."""
 
-    def __init__(self, tree):
-        functions = [each for each in ast.walk(tree) if isinstance(each, FUNCTIONS) and hasattr(each, "name")]
-        self.reads = {each.name: set() for each in functions}
-        for each in functions:
-            self.reads[each.name] |= free_names([each]) | {"$exit" for inner in ast.walk(each) if is_exit(inner)}
+    def __init__(self, definitions):
+        self.reads = {name: free_names(functions) | {"$exit" for each in functions for inner in ast.walk(each) if is_exit(inner)}
+                      for name, functions in definitions.by_name(*DEFS).items()}
 
     def expand(self, names):
         found, waiting = set(), list(names)
@@ -86,7 +82,7 @@ class Graph:
         return isinstance(self.owner, FUNCTIONS) and variable not in local_names(self.owner)
 
     def add(self, context, node=None, nexts=()):
-        self.steps.append(Step(node, self.helpers.expand(reads_in(node)) if node else set(), context, nexts))
+        self.steps.append(Step(node, self.helpers.expand(depends_on(node)) if node else set(), context, nexts))
         return self.steps[-1]
 
     def block(self, context, statements, after):
@@ -104,7 +100,7 @@ class Graph:
                 return self.add(context, nexts=[then if value else otherwise])
             case ast.UnaryOp(ast.Not(), operand):
                 return self.test(context, operand, otherwise, then)
-            case ast.BoolOp(op, values) if len(set(map(frozenset, map(reads_in, values)))) > 1:
+            case ast.BoolOp(op, values) if len(set(map(frozenset, map(depends_on, values)))) > 1:
                 rest = self.test(context, values[-1], then, otherwise)
                 for each in reversed(values[:-1]):
                     rest = self.test(context, each, *((rest, otherwise) if isinstance(op, ast.And) else (then, rest)))
@@ -132,11 +128,13 @@ class Graph:
         step = self.add(context, node, [after])
         calls = [each for each in ast.walk(node) if isinstance(each, ast.Call)]
         if own := [each for each in calls if ast.unparse(each.func) == getattr(self.owner, "name", None)]:
+            # It's called by its bare name, so no `self` is skipped. Only a parameter that can be given
+            # both ways is taken for a variable of the loop.
             names = [each.arg for each in self.owner.args.args]
-            arguments = dict(zip(names, own[0].args)) | {each.arg: each.value for each in own[0].keywords if each.arg in names}
-            step.reads = set().union(*map(reads_in, arguments.values()))
+            given = {name: value for name, value in arguments(own[0], names) if name in names}
+            step.reads = set().union(*map(depends_on, given.values()))
             step.asks, step.nexts = "input" in step.reads, [self.heads[self.owner]]
-            step.stores = {name: value for name, value in arguments.items() if ast.unparse(value) != name}
+            step.stores = {name: value for name, value in given.items() if ast.unparse(value) != name}
         elif any(map(is_exit, calls)):
             step.nexts = [self.end]
         elif "$exit" in step.reads:

@@ -5,7 +5,7 @@ from typing import NamedTuple
 import flow
 from flow import reached
 from retries import builds_on, early_exits
-from scopes import FUNCTIONS, same_scope
+from scopes import DEFS, same_scope
 
 
 class Lasting(NamedTuple):
@@ -83,14 +83,14 @@ class Rounds:
 
     def is_yet_to_be_checked(self, store, variable):
         """Whether the rest of the round can still find the reply, or one that came with it, to be bad."""
-        guards = {name for test in store.context.guards for name in flow.reads_in(test)}
+        guards = {name for test in store.context.guards for name in flow.depends_on(test)}
         rest = reached(store.nexts, lambda step: [] if step is self.head else self.nexts(step))
         if any(len(step.nexts) == 2 and any(map(step.uses, self.replies - guards - {variable})) for step in rest):
             return True
 
         # Or a way out follows in its own block, so that it's only accepted by leaving.
         later = set(same_scope(store.context.later))
-        tested = flow.reads_in(self.loop.test) if isinstance(self.loop, ast.While) else set()
+        tested = flow.depends_on(self.loop.test) if isinstance(self.loop, ast.While) else set()
         return bool(later & set(early_exits(self.loop))) or any(step.node in later and tested & step.stores.keys() for step in rest)
 
     def holds_reply(self, store, variable):
@@ -117,13 +117,13 @@ def is_afresh(step, target, loop):
     return not isinstance(target, ast.BinOp)
 
 
-def find(tree, helpers):
+def find(tree, definitions, helpers):
     """Returns the targets that set flags, and those that hold replies. The innermost loop decides.
 
     An argument of a function that calls itself counts as a target.
     """
     flags, held = {}, {}
-    for owner in [tree, *(each for each in ast.walk(tree) if isinstance(each, FUNCTIONS) and hasattr(each, "name"))]:
+    for owner in [tree, *definitions.of_kind(*DEFS)]:
         graph = flow.Graph(owner, helpers)
         for loop, head in graph.heads.items():
             if not any(head in step.nexts for step in graph.steps if loop in step.context.loops):

@@ -5,7 +5,8 @@ import functools
 from typing import NamedTuple
 
 import flow
-from classes import last_name
+from definitions import arguments, positional_names
+from pieces import last_name
 from scopes import DEFINITIONS, FUNCTIONS, local_names
 from stet import Use
 
@@ -22,22 +23,24 @@ class Variable(NamedTuple):
 
 
 def parameter_for(argument, call, function):
-    """Any that can't be told is taken to be the function's *args or **options."""
-    names = [each.arg for each in function.args.posonlyargs + function.args.args]
-    if isinstance(argument, ast.keyword):
-        is_named = argument.arg in names + [each.arg for each in function.args.kwonlyargs]
-        return argument.arg if is_named else function.args.kwarg and function.args.kwarg.arg
-    at = call.args.index(argument) + (isinstance(call.func, ast.Attribute) and names[:1] in (["self"], ["cls"]))
-    return names[at] if at < len(names) else function.args.vararg and function.args.vararg.arg
+    """Any that can't be told is taken to be the function's *args or **options.
+
+    Only `self` or `cls` is taken for a method's owner, so that what a static method prints is found too.
+    """
+    names = positional_names(function)
+    has_owner = isinstance(call.func, ast.Attribute) and names[:1] in (["self"], ["cls"])
+    value, spare = (argument.value, function.args.kwarg) if isinstance(argument, ast.keyword) else (argument, function.args.vararg)
+    name = next((name for name, each in arguments(call, names[has_owner:]) if each is value), None)
+    return name if name in names + [each.arg for each in function.args.kwonlyargs] else spare and spare.arg
 
 
 class Uses:
     """A use is "printed", "tested", "returned" or "other". Functions and methods go by their names alone."""
 
-    def __init__(self, tree, helpers):
-        self.tree, self.helpers = tree, helpers
+    def __init__(self, tree, definitions, helpers):
+        self.tree, self.helpers, self.functions = tree, helpers, definitions.by_name(ast.FunctionDef, ast.Lambda)
         self.parents, self.owners = {}, {tree: tree}
-        self.reads, self.stores, self.functions = (collections.defaultdict(list) for _ in range(3))
+        self.reads, self.stores = collections.defaultdict(list), collections.defaultdict(list)
         self.parameters, self.locals = {}, {tree: set()}
         self.next_uses, self.reads_of, self.steps_in = map(functools.cache, (self.next_uses, self.reads_of, self.steps_in))
         for node in ast.walk(tree):
@@ -52,10 +55,6 @@ class Uses:
                     self.stores[name].append(node)
                 case ast.AugAssign(ast.Name(name) as target):
                     self.reads[name].append(target)
-                case ast.FunctionDef(name):
-                    self.functions[name].append(node)
-                case ast.Assign([ast.Name(name)], ast.Lambda() as function):
-                    self.functions[name].append(function)
 
     def of(self, call):
         uses = self.follow([call]) if call in self.parents else set()  # A dataclass's own calls aren't in the script.

@@ -2,9 +2,9 @@
 import ast
 import builtins
 
-from classes import last_name
 from flow import EXITS
-from scopes import FUNCTIONS, bound_names, same_scope
+from pieces import last_name
+from scopes import DEFS, FUNCTIONS, bound_names, same_scope
 
 CONVERSIONS = {"Decimal", "float", "fromisoformat", "index", "int", "strptime"}
 CONSTRUCTORS = {"__call__", "__init__", "__new__", "__post_init__"}
@@ -47,19 +47,19 @@ def error_name(name):
 class Refusals:
     """Functions, classes and methods go by their names alone."""
 
-    def __init__(self, tree):
+    def __init__(self, tree, definitions):
         self.tables = bound_names(list(same_scope(tree.body)))
         self.parsers = {ast.unparse(target) for each in ast.walk(tree) if isinstance(each, ast.Assign)
                         and last_name(each.value).endswith("Parser") for target in each.targets}
-        self.classes = {each.name: each for each in ast.walk(tree) if isinstance(each, ast.ClassDef)}
-        definitions = [each for each in ast.walk(tree) if isinstance(each, (*FUNCTIONS, ast.ClassDef)) and hasattr(each, "name")]
+        self.classes = {name: classes[-1] for name, classes in definitions.by_name(ast.ClassDef).items()}
+        defined = definitions.of_kind(*DEFS, ast.ClassDef)
         self.variables = {each.id for each in same_scope(tree.body) if isinstance(each, ast.Name) and isinstance(each.ctx, ast.Store)}
         self.has_suppress = any(isinstance(each, ast.Call) and last_name(each) == "suppress" for each in ast.walk(tree))
         self.swallowers = set()
-        while more := {each.name for each in definitions if each.name not in self.swallowers and self.catches(each)}:
+        while more := {each.name for each in defined if each.name not in self.swallowers and self.catches(each)}:
             self.swallowers |= more
         self.names = set()
-        while more := {each.name for each in definitions if each.name not in self.names and "__call__" in self.checks(each)}:
+        while more := {each.name for each in defined if each.name not in self.names and "__call__" in self.checks(each)}:
             self.names |= more
 
     def is_refusal(self, node):

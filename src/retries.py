@@ -8,33 +8,16 @@ import builtins
 import itertools
 
 import flow
+from pieces import assignments, loads, texts, texts_loaded
 from scopes import DEFINITIONS, body_of, same_scope
 from stet import Purpose
-
-
-def reads(nodes):
-    return [each for each in nodes if isinstance(each, (ast.Name, ast.Subscript)) and isinstance(each.ctx, ast.Load)]
-
-
-def texts(nodes):
-    return {ast.unparse(each) for each in nodes}
-
-
-def assignments(nodes):
-    """Yields each target with its statement."""
-    for node in nodes:
-        if isinstance(node, (ast.Assign, ast.AugAssign, ast.AnnAssign, ast.NamedExpr)) and node.value:
-            for target in node.targets if isinstance(node, ast.Assign) else [node.target]:
-                for each in ast.walk(target):
-                    if isinstance(each, (ast.Name, ast.Subscript)) and isinstance(each.ctx, ast.Store):
-                        yield each, node
 
 
 def builds_on(target, statement):
     """Whether the new value comes from the old one. Quoting it in a prompt doesn't count."""
     if isinstance(statement, ast.AugAssign):
         return True
-    used = texts(reads(ast.walk(statement.value)))
+    used = texts_loaded(statement.value)
     return ast.unparse(target) in used and ("input" not in used or isinstance(statement.value, ast.BinOp))
 
 
@@ -72,7 +55,7 @@ def early_exits(loop):
 def plain_prefix(statements):
     """The statements before the first that has a block or asks."""
     def is_plain(statement):
-        return isinstance(statement, (ast.Expr, ast.Assign)) and "input" not in texts(reads(ast.walk(statement)))
+        return isinstance(statement, (ast.Expr, ast.Assign)) and "input" not in texts_loaded(statement)
 
     return list(itertools.takewhile(is_plain, statements))
 
@@ -97,7 +80,7 @@ def may_count_tries(loop, counters):
     # An inner loop that asks has tries of its own, and what it prints is about those.
     inner_loops = [set(same_scope([each])) for each in inside if isinstance(each, ast.While)]
     in_inner_tries = set().union(*filter(may_ask, inner_loops))
-    complains = "print" in texts(reads(inside - in_inner_tries - titles_and_partings(loop)))
+    complains = "print" in texts(loads(inside - in_inner_tries - titles_and_partings(loop)))
     return complains or bool(loop.orelse and not in_inner_tries)
 
 
@@ -125,7 +108,7 @@ def end(node):
 
 def moves_on(item, assigned):
     """Whether it may be another item in each round, as `sizes[n]` and `sizes[len(sizes)]` are."""
-    return assigned & texts(reads(ast.walk(item))) or ast.unparse(item.value) in texts(reads(ast.walk(item.slice)))
+    return assigned & texts_loaded(item) or ast.unparse(item.value) in texts_loaded(item.slice)
 
 
 def tracks_extreme(target, statement, nodes):
@@ -142,7 +125,7 @@ def tracks_extreme(target, statement, nodes):
 def set_on_the_way_out(loop, test, inside):
     """The targets that are set between the question and each way out, so that a bad reply leaves nothing in them."""
     questions, stores = asking_calls(inside), list(assignments(inside))
-    tested = texts(reads(test))
+    tested = texts(loads(test))
     flags = [statement for target, statement in stores if ast.unparse(target) in tested and not counts_by_one(statement)]
     if any(each in test for each in questions):
         return set()
@@ -167,7 +150,7 @@ def statements_before_loops(nodes):
 def is_counted_by_reply(counter, test, outside):
     """As in `while done < drives`, where an earlier question gave the number of rounds."""
     replies = texts(target for target, statement in assignments(outside) if may_ask(ast.walk(statement.value)))
-    comparisons = [texts(reads(ast.walk(each))) for each in test if isinstance(each, (ast.Compare, ast.Name))]
+    comparisons = [texts_loaded(each) for each in test if isinstance(each, (ast.Compare, ast.Name))]
     return any(counter in names and names & replies for names in comparisons)
 
 
@@ -192,7 +175,7 @@ def purposes_in_loop(loop, scope, before, counters):
         return
 
     outside = set(scope) - set(inside)
-    read_inside, read_outside = texts(reads(inside)), texts(reads(outside))
+    read_inside, read_outside = texts(loads(inside)), texts(loads(outside))
     stores = list(assignments(inside))
     assigned = {each.id for each in inside + [*ast.walk(getattr(loop, "target", ast.Pass()))]
                 if isinstance(each, ast.Name) and isinstance(each.ctx, ast.Store)}
@@ -200,14 +183,14 @@ def purposes_in_loop(loop, scope, before, counters):
                        if not builds_on(target, statement) and not tracks_extreme(target, statement, inside))
     working = read_inside | set_on_the_way_out(loop, test, inside) | {"_"}
     working |= texts(target for target, _ in assignments(asked_again(loop, before)))
-    reply_can_end_it = early_exits(loop) or set_afresh & texts(reads(test))
+    reply_can_end_it = early_exits(loop) or set_afresh & texts(loads(test))
     may_retry = isinstance(loop, ast.While) or may_count_tries(loop, counters)
     for target, statement in stores:
         text = ast.unparse(target)
-        read_earlier = texts(each for each in reads(inside) if each.lineno < statement.lineno or each in test)
+        read_earlier = texts(each for each in loads(inside) if each.lineno < statement.lineno or each in test)
         # After `grade = raw.upper()`, to test grade is to test raw.
         read_earlier |= texts(each for tested, first in first_tries if ast.unparse(tested) in read_earlier
-                              for each in reads(ast.walk(first.value)))
+                              for each in loads(ast.walk(first.value)))
         if isinstance(target, ast.Subscript) and moves_on(target, assigned):
             yield target, Purpose.keeps
         elif text not in set_afresh:
@@ -246,7 +229,7 @@ def primings(tree, purposes, helpers):
         again = asked_again(loop, before)
         others = [each for each in [getattr(loop, "test", ast.Pass()), *loop.body] if each not in again]
         replaces = any(purposes.get(target) == Purpose.replaces for target, _ in assignments(again))
-        if replaces and "input" not in helpers.expand(set().union(*map(flow.reads_in, others))):
+        if replaces and "input" not in helpers.expand(set().union(*map(flow.depends_on, others))):
             found |= {asking_at_end(before)[0]: (loop, False), again[0]: (loop, True)}
     return found
 

@@ -1,7 +1,8 @@
 """Finds which names a piece of the script binds, and which it takes from the scopes around it."""
 import ast
 
-FUNCTIONS = (ast.FunctionDef, ast.AsyncFunctionDef, ast.Lambda)
+DEFS = (ast.FunctionDef, ast.AsyncFunctionDef)
+FUNCTIONS = (*DEFS, ast.Lambda)
 DEFINITIONS = (*FUNCTIONS, ast.ClassDef)
 
 

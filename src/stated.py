@@ -91,18 +91,19 @@ def has_arguments(written, stated, values):
             and all(is_argument(each.value, other.value) for each, other in zip(written.keywords, stated.keywords)))
 
 
-def reads(node, keys):
+def key_paths(node, keys):
+    """Yields each name that it reads, with the attributes and keys that are then read from that."""
     match node:
         case ast.Name(name, ast.Load()):
             yield name, keys
         case ast.Attribute(owner, key) | ast.Subscript(owner, ast.Constant(str(key))):
-            yield from reads(owner, [key.encode(errors="replace").decode(), *keys])
+            yield from key_paths(owner, [key.encode(errors="replace").decode(), *keys])
         case ast.Call(ast.Attribute(owner), arguments, keywords):
             for each in [owner, *arguments, *keywords]:
-                yield from reads(each, [])
+                yield from key_paths(each, [])
         case _:
             for each in ast.iter_child_nodes(node):
-                yield from reads(each, [])
+                yield from key_paths(each, [])
 
 
 def accesses(tree):
@@ -110,4 +111,4 @@ def accesses(tree):
     own = {each.id for node in ast.walk(tree) if isinstance(node, ast.comprehension)
            for each in ast.walk(node.target) if isinstance(each, ast.Name)}
     outer = free_names([tree]) - own
-    return [(name, keys) for name, keys in reads(tree, []) if name in outer]
+    return [(name, keys) for name, keys in key_paths(tree, []) if name in outer]

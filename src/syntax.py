@@ -17,6 +17,8 @@ import refusals
 import retries
 import scopes
 import stated
+from definitions import Definitions, positional_names
+from pieces import last_name
 from stet import (Access, Action, Application, Argument, Assignment, Attempt, BadScript, Branch, ClassDefinition,
                   Effects, Form, Function, Handler, Iteration, Lasting, Loop, Member, MemberKind, Node, Parameters, Priming,
                   Purpose, Script, Source, Stated, Unknown, Use, Value, Variable, With)
@@ -103,14 +105,15 @@ class Translator(ast.NodeVisitor):
     def __init__(self, tree, silent_modules, expressions):
         self.facts = {text: stated.tree_of(text) for text in expressions}
         self.arguments = {}  # the ids of those that a fact states by their values
-        self.helpers = flow.Helpers(tree)
-        self.refusals = refusals.Refusals(tree)
-        self.uses = printing.Uses(tree, self.helpers)
-        self.counters = counters.Counters(tree)
+        definitions = Definitions(tree)
+        self.helpers = flow.Helpers(definitions)
+        self.refusals = refusals.Refusals(tree, definitions)
+        self.uses = printing.Uses(tree, definitions, self.helpers)
+        self.counters = counters.Counters(tree, definitions)
         self.counting_arguments = self.counters.steps_in_calls()
         self.purposes, self.refinements = retries.purposes(tree, self.counters), retries.refinements(tree)
         self.primings = retries.primings(tree, self.purposes, self.helpers)
-        self.flags, self.held = lasting.find(tree, self.helpers)
+        self.flags, self.held = lasting.find(tree, definitions, self.helpers)
         self.loop_sites = collections.defaultdict(lambda: next(self.numbers))
         self.silent_modules = {*sys.stdlib_module_names, *silent_modules}
         self.module_names = scopes.bound_names(list(scopes.same_scope(tree.body)))
@@ -341,7 +344,7 @@ class Translator(ast.NodeVisitor):
         if opens_stdin(node):
             return self.add(Node.unfollowable(source(node)))
         keywords = [each.arg or "**" for each in node.keywords]
-        if "**" in keywords and classes.last_name(node) == "format":
+        if "**" in keywords and last_name(node) == "format":
             return self.generic_visit(node)
         if self.in_method and ast.unparse(node) == f"vars({self.in_method[1]})":
             return self.apply(node, Action.attribute("__dict__"), [self.visit(node.args[0])])
@@ -591,7 +594,7 @@ class Translator(ast.NodeVisitor):
     def define(self, node, name, outside_class=None):
         """A method's body is in the scope outside its class, though its defaults aren't."""
         arguments, inside = node.args, list(scopes.same_scope(scopes.body_of(node)))
-        positional = [each.arg for each in arguments.posonlyargs + arguments.args]
+        positional = positional_names(node)
         keyword_only = [each.arg for each in arguments.kwonlyargs]
         defaults = dict(zip(positional[len(positional) - len(arguments.defaults):], arguments.defaults))
         defaults |= {name: value for name, value in zip(keyword_only, arguments.kw_defaults) if value}
@@ -619,7 +622,7 @@ class Translator(ast.NodeVisitor):
 
     def decorated(self, function, decorators):
         for decorator in reversed(decorators):
-            if classes.last_name(decorator) not in classes.IDLE_DECORATORS:
+            if last_name(decorator) not in classes.IDLE_DECORATORS:
                 function = self.apply(decorator, Action.call, [self.visit(decorator), function])
         return function
 
