@@ -5,21 +5,21 @@ The scripts call `probe` for things that the source can't tell, and each is run 
 different results from it. To search for longer, pass the first seed and the number of scripts.
 """
 import collections
-import csv
 import itertools
 import json
-import os
 import random
 import re
-import subprocess
 import sys
 import types
 from pathlib import Path
 from unittest import mock
 
+import harness
+
 MACHINES = 12
 SHARING_MACHINES = 4  # more, which leave most of their answers to the shared columns
 RUNS = 6
+OPTIONS = ["--silent", "probe"]
 REPLIES = ["y", "y", "n", "n", "0", "1", "2", "2", " Y ", "é", ""]
 GOOD = ("y", "n", "0", "1", "2")
 
@@ -246,15 +246,11 @@ def really_run(code, replies, seed):
                bool(failures), refused, printed, kept[:len(replies) + 1])
 
 
-def planner(*arguments, warnings=""):
-    result = subprocess.run([os.environ["PROGRAM"], "--silent", "probe", *arguments], capture_output=True, text=True)
-    assert result.returncode in (0, 1) and result.stderr == warnings, result.stderr
-    return result.stdout
-
-
-def read_tree():
+def read_tree(script):
     """The tree's questions, by name."""
-    lines = re.findall(r'^ *\? (\w+)((?:#N)*)  (".*")  \(line (\d+)\)$', planner("tree", "script.py"), re.M)
+    drawn = harness.tree(script, *OPTIONS)
+    assert not drawn.stderr, drawn.stderr
+    lines = re.findall(r'^ *\? (\w+)((?:#N)*)  (".*")  \(line (\d+)\)$', drawn.stdout, re.M)
     return {name: Shown(numbers.count("N"), json.loads(wording), int(line)) for name, numbers, wording, line in lines}
 
 
@@ -279,8 +275,8 @@ def shared_heading(column, tree):
     return prompt.strip() + mark + rounds if is_shared and is_in_tree(column, tree) else None
 
 
-def write_table(tree, chance):
-    """Each question also gets a column for a round that the tree doesn't show. Returns the warnings about those too."""
+def make_table(tree, chance):
+    """Each question also gets a column for a round that the tree doesn't show. Returns the answers, the rows and the warnings."""
     columns = {name + "#1" * shown.numbers + "#2" for name, shown in tree.items()}
     for name, shown in tree.items():
         for rounds in itertools.product("123", repeat=min(shown.numbers, 2)):
@@ -296,13 +292,11 @@ def write_table(tree, chance):
         for answers in table.values():
             if chance.random() < 0.9:
                 answers[heading] = chance.choice(REPLIES)
-    with open("answers.csv", "w", newline="", encoding="utf-8") as file:
-        writer = csv.DictWriter(file, ["machine", *headings])
-        writer.writerow({"machine": "machine"} | headings)
-        for machine, answers in table.items():
-            writer.writerow({"machine": machine} | {column: reply or "<enter>" for column, reply in answers.items()})
-    return table, "".join(f"prompt-planner: warning: the column {column} isn't a question of the script's\n"
-                          for column in sorted(columns) if not is_in_tree(column, tree))
+    rows = [["machine", *headings.values()]]
+    for machine, answers in table.items():
+        rows.append([machine, *((answers[column] or "<enter>") if column in answers else "" for column in headings)])
+    return table, rows, "".join(f"prompt-planner: warning: the column {column} isn't a question of the script's\n"
+                                for column in sorted(columns) if not is_in_tree(column, tree))
 
 
 def check_machine(code, has_probes, tree, positions, answers, route):
@@ -366,12 +360,12 @@ def check_machine(code, has_probes, tree, positions, answers, route):
 def check_script(seed):
     generator = Generator(seed)
     script = generator.script()
-    Path("script.py").write_text(script, encoding="utf-8")
     route = ""
     try:
-        tree, positions = read_tree(), {}
-        table, warnings = write_table(tree, generator.random)
-        planner("plan", "script.py", "answers.csv", "out", warnings=warnings)
+        tree, positions = read_tree(script), {}
+        table, rows, warnings = make_table(tree, generator.random)
+        report = harness.plan(script, rows, *OPTIONS)
+        assert report.stderr == warnings, report.stderr
         routes = re.split(r"\n(?=m)", Path("out/routes.txt").read_text(encoding="utf-8"))
         for answers, route in zip(table.values(), routes, strict=True):
             yield from check_machine(compile(script, "script.py", "exec"), generator.has_probes, tree, positions, answers, route)

@@ -6,9 +6,10 @@ name the same error and line as Python, and the good answer has to be ready.
 """
 import contextlib
 import os
-import subprocess
 import traceback
 from pathlib import Path
+
+import harness
 
 PRELUDE = """\
 import abc, argparse, contextlib, dataclasses, enum, functools, json, os, sys
@@ -119,19 +120,17 @@ def failure(script, reply):
         return f"the script fails on line {line} ({type(error).__name__}: {error})".replace("\n", "\ufffd")
 
 
-def plan(place, check):
+def try_check(place, check):
     script = PRELUDE + "r = input('a')\n" + place.replace("|", "\n").replace("CHECK", check) + "\n"
-    Path("script.py").write_text(script)
-    report = subprocess.run([os.environ["PROGRAM"], "plan", "script.py", "answers.csv", "out"], capture_output=True, text=True)
+    report = harness.plan(script, [["machine", "a"], ["good", "8"], ["bad", "x"]])
     assert not failure(script, "8") and failure(script, "x"), script
     assert report.returncode == 1 and not Path("out/bad.replies").exists(), f"{script}\n{report.stdout}{report.stderr}"
-    return script, *report.stdout.splitlines()[:2]
+    return script, *harness.summaries(report)
 
 
-Path("answers.csv").write_text("machine,a\ngood,8\nbad,x\n")
 for place in FOLLOWED + TRIED + UNFOLLOWED:
     for check in CHECKS if "CHECK" in place else [""]:
-        script, good, bad = plan(place, check)
+        script, good, bad = try_check(place, check)
         shown = f"{script}\n{good}\n{bad}"
         must_be_ready = place in FOLLOWED or place in TRIED and "exit" not in check
         assert good == "good: ready: 1 reply" or good.startswith("good: stopped") and not must_be_ready, shown

@@ -5,10 +5,10 @@ The columns have to be those of the same script with each test written out. Ever
 so the run shows which part each column has answered for.
 """
 import itertools
-import os
 import re
-import subprocess
 from pathlib import Path
+
+import harness
 
 NAMES = ["lid", "fan", "pen"]
 ASK = "input(f'Is the {part} ok? ') and input('Why? ')"
@@ -49,19 +49,13 @@ SHAPED = [
 HARD = ["def twice(part): return lambda: make(part)|[twice('lid'), twice('fan')][a]()()"]
 
 
-def planner(*arguments):
-    return subprocess.run([os.environ["PROGRAM"], *arguments], capture_output=True, text=True).stdout
-
-
 def check(code, may_stop=False):
     """Returns the tree's columns, and each machine's replies."""
     script = f"NAMES = {NAMES}\na, b = int(input('a')), int(input('b'))\n" + code.replace("|", "\n") + "\n"
-    Path("script.py").write_text(script)
-    columns = re.findall(r"\? ([\w#]+)  ", planner("tree", "script.py"))[2:]
+    columns = re.findall(r"\? ([\w#]+)  ", harness.tree(script).stdout)[2:]
     names = list(dict.fromkeys(column.partition("#")[0] for column in columns))
     rows = [[f"m{a}{b}", str(a), str(b), *names] for a, b in itertools.product([0, 1], repeat=2)]
-    Path("answers.csv").write_text("".join(",".join(row) + "\n" for row in [["machine", "a", "b", *names], *rows]))
-    report, plans = planner("plan", "script.py", "answers.csv", "out"), []
+    report, plans = harness.plan(script, [["machine", "a", "b", *names], *rows]).stdout, []
     for machine, *_ in rows:
         if may_stop and f"{machine}: stopped" in report:
             continue

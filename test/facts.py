@@ -6,18 +6,18 @@ changes what the facts are about. To search for longer, pass the first seed and 
 """
 import collections
 import copy
-import csv
 import io
 import itertools
-import os
 import random
 import re
-import subprocess
 import sys
 import types
 from pathlib import Path
 
+import harness
+
 MACHINES = 16
+OPTIONS = ["--silent", "probe"]
 PRELUDE = """\
 import probe, sys
 args, config, disks = probe.options(), probe.load(), probe.disks()
@@ -134,12 +134,6 @@ class Machine:
         return prompts, "ends"
 
 
-def planner(*arguments):
-    result = subprocess.run([os.environ["PROGRAM"], "--silent", "probe", *arguments], capture_output=True, text=True)
-    assert result.returncode in (0, 1), result.stderr
-    return result.stdout
-
-
 def check_machine(script, machine, route):
     status = route.split()[1].rstrip(":")
     steps = re.findall(r'^  (\S+) \("(\w+)", line \d+\): "(\w)"$', route, re.M)
@@ -166,20 +160,17 @@ def check_machine(script, machine, route):
 def check_script(seed):
     chance = random.Random(seed)
     script, machines = generate(chance), [Machine(chance) for _ in range(MACHINES)]
-    Path("script.py").write_text(script)
-    tree = planner("tree", "script.py")
+    tree = harness.tree(script, *OPTIONS).stdout
     columns = sorted({re.sub(r"(#1)+$", "", "#".join([name, *rounds])) for name, marks in re.findall(r"\? (\w+)((?:#N)*)", tree)
                       for rounds in itertools.product("123", repeat=marks.count("N"))})
     expressions = list(machines[0].facts(script))
-    with open("answers.csv", "w", newline="") as file:
-        csv.writer(file).writerow(["machine", *columns, *(f"fact: {each}" for each in expressions)])
-        for at, machine in enumerate(machines):
-            share = chance.choice([0.5, 0.8, 1])
-            machine.stated = {each: value for each, value in machine.facts(script).items() if chance.random() < share}
-            csv.writer(file).writerow([f"m{at}", *(machine.answers[each] for each in columns),
-                                       *(machine.stated.get(each, "") for each in expressions)])
+    rows = [["machine", *columns, *(f"fact: {each}" for each in expressions)]]
+    for at, machine in enumerate(machines):
+        share = chance.choice([0.5, 0.8, 1])
+        machine.stated = {each: value for each, value in machine.facts(script).items() if chance.random() < share}
+        rows.append([f"m{at}", *(machine.answers[each] for each in columns), *(machine.stated.get(each, "") for each in expressions)])
 
-    planner("plan", "script.py", "answers.csv", "out")
+    harness.plan(script, rows, *OPTIONS)
     assert Path("out/questions.txt").read_text() == tree
     for machine, route in zip(machines, re.split(r"\n(?=m)", Path("out/routes.txt").read_text()), strict=True):
         try:

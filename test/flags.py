@@ -1,11 +1,10 @@
 #!/usr/bin/env python3
 """Combines each two of the flags that Python's re has, in each way, and compares the plans with Python."""
 import itertools
-import os
 import re
-import subprocess
 import warnings
-from pathlib import Path
+
+import harness
 
 warnings.simplefilter("ignore")
 
@@ -32,8 +31,6 @@ exec(PRELUDE, variables)
 for at, case in enumerate(cases):
     script += f"if case == {at} and matches({case}) == {eval(f'matches({case})', variables)}: agrees = True\n"
 
-Path("script.py").write_text(script + "if agrees: input('agrees')\n", encoding="utf-8")
-Path("answers.csv").write_text("case,agrees\n" + "".join(f"{at},y\n" for at in range(len(cases))))
-report = subprocess.run([os.environ["PROGRAM"], "plan", "script.py", "answers.csv", "out"], capture_output=True, text=True).stdout
+report = harness.plan(script + "if agrees: input('agrees')\n", [["case", "agrees"], *([at, "y"] for at in range(len(cases)))]).stdout
 wrong = [case for at, case in enumerate(cases) if f"{at}: ready: 2 replies" not in report.splitlines()]
 assert not wrong, f"{len(wrong)} of {len(cases)} differ, such as {wrong[:5]}"

@@ -1,8 +1,8 @@
 #!/usr/bin/env python3
 """Raises each kind of error under each kind of handler, and compares the plans with real runs under Python."""
-import os
-import subprocess
 from pathlib import Path
+
+import harness
 
 PRELUDE = """\
 import decimal, os, re, select, socket, subprocess
@@ -36,9 +36,8 @@ for at, handler in enumerate(HANDLERS):
 
 columns = [f"{outcome} {at}" for at in range(len(HANDLERS)) for outcome in ("caught", "missed")]
 rows = [["error", *columns], *([str(at), *columns] for at in range(len(ERRORS)))]
-Path("script.py").write_text(script)
-Path("answers.csv").write_text("".join(",".join(row) + "\n" for row in rows))
-subprocess.run([os.environ["PROGRAM"], "plan", "script.py", "answers.csv", "out"], check=True)
+report = harness.plan(script, rows)
+assert report.returncode == 0, report.stdout
 
 for at, error in enumerate(ERRORS):
     replies = []

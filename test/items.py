@@ -4,10 +4,10 @@
 Every answer names its own column, so the run shows which part each column has answered for.
 """
 import itertools
-import os
 import re
-import subprocess
 from pathlib import Path
+
+import harness
 
 NAMES = ["lid", "fan", "pen", "dock"]
 
@@ -58,13 +58,11 @@ ROUND = """
 
 columns = [column.format(name) for name in NAMES for column in ("is_the_{}_ok", "describe_the_{}")]
 rows = [[f"m{a}{b}", str(a), str(b), *columns] for a, b in itertools.product([0, 1], repeat=2)]
-Path("answers.csv").write_text("".join(",".join(row) + "\n" for row in [["machine", "a", "b", *columns], *rows]))
 
 for shape, (item, loop) in [*itertools.product(SHAPES, KINDS), *itertools.product(TEXT_SHAPES, KINDS[:1])]:
     script = "".join(f"{name.upper()} = {item.replace('<>', name)}\n" for name in NAMES)
     script += "a, b = int(input('a')), int(input('b'))\n" + shape.replace("|", "\n") + "\n" + loop + ROUND
-    Path("script.py").write_text(script)
-    report = subprocess.run([os.environ["PROGRAM"], "plan", "script.py", "answers.csv", "out"], capture_output=True, text=True)
+    report = harness.plan(script, [["machine", "a", "b", *columns], *rows])
     assert report.returncode == 0, f"{script}\n{report.stdout}{report.stderr}"
     assert not re.search(r"\? \w+_\d", Path("out/questions.txt").read_text()), f"{script}\nhas two sets of columns for a part"
     for machine, a, b, *_ in rows:

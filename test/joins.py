@@ -5,9 +5,9 @@ An answer that makes the script fail must never get a file. If the source shows 
 the right is a text, an answer on which the script works has to be ready.
 """
 import concurrent.futures
-import os
-import subprocess
 from pathlib import Path
+
+import harness
 
 PRELUDE = """\
 import argparse, base64, copy, dataclasses, datetime, decimal, fractions, glob, hashlib, json, os, pathlib, re, time, types, uuid
@@ -126,14 +126,13 @@ def compare(number, left, shown, others):
     """The first reply picks the use, so that one run of the tool covers them all."""
     branches = [f"if use == '{at}':|  " + use.replace("|", "|  ") for at, use in enumerate(shown + others)]
     script = PRELUDE + "|".join([left, *branches, ""]).replace("|", "\n")
-    Path(f"{number}.py").write_text(script)
     rows = [(at, answer) for at in range(len(branches)) for answer in ANSWERS]
-    Path(f"{number}.csv").write_text("machine,use,a\n" + "".join(f"m{at}-{answer},{at},{answer}\n" for at, answer in rows))
-    report = subprocess.run([os.environ["PROGRAM"], "plan", f"{number}.py", f"{number}.csv", f"out{number}"], capture_output=True, text=True)
+    table = [["machine", "use", "a"], *([f"m{at}-{answer}", at, answer] for at, answer in rows)]
+    report = harness.plan(script, table, folder=f"batch{number}")
     assert not report.stderr, f"{left}\n{report.stderr}"
 
     code, found = compile(script, "script", "exec"), []
-    for (at, answer), line in zip(rows, report.stdout.splitlines()[:-1], strict=True):
+    for (at, answer), line in zip(rows, harness.summaries(report), strict=True):
         is_good = works(code, [str(at), answer])
         is_right = line.endswith("ready: 2 replies") == is_good or is_good and at >= len(shown)
         found.append((is_good, None if is_right else f"{left}  ->  {(shown + others)[at]}\n  {line}"))

@@ -1,8 +1,8 @@
 #!/usr/bin/env python3
 """Goes through each kind of collection while changing it in each way, and compares the plans with Python."""
-import os
-import subprocess
 from pathlib import Path
+
+import harness
 
 LIST_CHANGES = ["pass", "c.append('7')", "c.append('x')", "c.pop()", "c.pop(0)", "c[-1] = '7'", "c.clear()"]
 EARLIER_CHANGES = ["c[0] = '7'", "c[1] = ''", "c.insert(0, '')", "c.reverse()", "c.remove(item)"]
@@ -49,9 +49,7 @@ for at, case in enumerate(cases):
     exec("if True:\n" + case, variables)
     script += f"if case == {at}:\n{case}    agrees = seen == {variables['seen']}\n"
 
-Path("script.py").write_text(script + "if agrees: input('agrees')\n")
-Path("answers.csv").write_text("case,agrees\n" + "".join(f"{at},y\n" for at in range(len(cases))))
-subprocess.run([os.environ["PROGRAM"], "plan", "script.py", "answers.csv", "out"], stdout=subprocess.DEVNULL)
+harness.plan(script + "if agrees: input('agrees')\n", [["case", "agrees"], *([at, "y"] for at in range(len(cases)))])
 
 
 def is_right(at, case):

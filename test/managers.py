@@ -2,9 +2,9 @@
 """Leaves each kind of context manager in each way, and compares the plans with real runs under Python."""
 import contextlib
 import os
-import subprocess
 import traceback
-from pathlib import Path
+
+import harness
 
 PRELUDE = """\
 import contextlib, sys
@@ -85,13 +85,12 @@ def run(script, answer):
     return f"ready: {len(replies)} repl"
 
 
-Path("answers.csv").write_text("machine,first,a,b,c\n" + "".join(f"{each},y,{each},y,y\n" for each in ANSWERS))
+rows = [["machine", "first", "a", "b", "c"], *([each, "y", each, "y", "y"] for each in ANSWERS)]
 for manager in FOLLOWED + UNFOLLOWED + CHECKING:
     for use in USES + [STACKED] * (manager in UNFOLLOWED):
         script = f"{PRELUDE}first = input('first')|{manager}|{use}|".replace("|", "\n")
-        Path("script.py").write_text(script)
-        report = subprocess.run([os.environ["PROGRAM"], "plan", "script.py", "answers.csv", "out"], capture_output=True, text=True)
-        for answer, line in zip(ANSWERS, report.stdout.splitlines()[:-1], strict=True):
+        report = harness.plan(script, rows)
+        for answer, line in zip(ANSWERS, harness.summaries(report), strict=True):
             may_stop = manager in CHECKING or manager in UNFOLLOWED and answer != "8"
             wanted = run(script, answer)
             assert line.startswith(f"{answer}: {wanted}") or may_stop and line.startswith(f"{answer}: stopped"), f"{script}\n{line}\n{wanted}"

@@ -1,10 +1,9 @@
 #!/usr/bin/env python3
 """Puts a call in each part of each kind of statement. A plan has to make those calls as often as Python, and in its order."""
 import itertools
-import os
 import re
-import subprocess
-from pathlib import Path
+
+import harness
 
 PRELUDE = """\
 import dataclasses
@@ -43,8 +42,6 @@ for at, case in enumerate(cases):
     exec(f"{PRELUDE}if True:\n    {code}", variables)
     script += f"if case == {at}:\n    {code}\n    agrees = calls == {variables['calls']}\n"
 
-Path("script.py").write_text(script + "if agrees: input('agrees')\n")
-Path("answers.csv").write_text("case,agrees\n" + "".join(f"{at},y\n" for at in range(len(cases))))
-report = subprocess.run([os.environ["PROGRAM"], "plan", "script.py", "answers.csv", "out"], capture_output=True, text=True).stdout
+report = harness.plan(script + "if agrees: input('agrees')\n", [["case", "agrees"], *([at, "y"] for at in range(len(cases)))]).stdout
 wrong = [case for at, case in enumerate(cases) if f"{at}: ready: 2 replies" not in report.splitlines()]
 assert not wrong, f"{len(wrong)} of {len(cases)} differ: {wrong}"

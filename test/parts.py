@@ -5,9 +5,8 @@ An answer that makes the script fail must never get a file. If the script works 
 ready, apart from where the list has been changed or the separator isn't known.
 """
 import concurrent.futures
-import os
-import subprocess
-from pathlib import Path
+
+import harness
 
 PRELUDE = """\
 import copy, heapq, os, re
@@ -80,10 +79,8 @@ def compare(number, way, shown, others):
     uses = shown + others
     branches = [f"{'el' * (at > 0)}if use == '{at}':|  " + use.replace("|", "|  ") for at, use in enumerate(uses)]
     script = PRELUDE + "|".join([way, *branches, ""]).replace("|", "\n")
-    Path(f"{number}.py").write_text(script)
-    rows = [f"m{at}-{place},{at},{answer or '<enter>'}\n" for at in range(len(uses)) for place, answer in enumerate(ANSWERS)]
-    Path(f"{number}.csv").write_text("machine,use,a\n" + "".join(rows))
-    report = subprocess.run([os.environ["PROGRAM"], "plan", f"{number}.py", f"{number}.csv", f"out{number}"], capture_output=True, text=True)
+    rows = [[f"m{at}-{place}", at, answer or "<enter>"] for at in range(len(uses)) for place, answer in enumerate(ANSWERS)]
+    report = harness.plan(script, [["machine", "use", "a"], *rows], folder=f"batch{number}")
     assert not report.stderr, f"{way}\n{report.stderr}"
 
     code, lines, found = compile(script, "script", "exec"), iter(report.stdout.splitlines()), []

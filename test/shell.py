@@ -3,10 +3,11 @@
 
 The plan has to stop just if the shell takes a reply, or would on Windows.
 """
-import os
 import subprocess
 import sys
 from pathlib import Path
+
+import harness
 
 LINES = [
     "read x", "echo Ready to read", "echo a; read x", "true && read x", "false || read x", "echo a\nread x",
@@ -30,9 +31,8 @@ WAYS = [
 
 
 def check(statement, reads_on_windows=False):
-    Path("script.py").write_text(f"import os, subprocess\nfrom subprocess import run\n{statement}\nprint('got', input('a'))\n")
-    Path("answers.csv").write_text("machine,first,a\nm,1,2\n")
-    report = subprocess.run([os.environ["PROGRAM"], "plan", "script.py", "answers.csv", "out"], capture_output=True, text=True)
+    script = f"import os, subprocess\nfrom subprocess import run\n{statement}\nprint('got', input('a'))\n"
+    report = harness.plan(script, [["machine", "first", "a"], ["m", "1", "2"]])
     replies = "1\n2\n" if "first" in statement else "2\n"
     Path("replies").write_text(replies)
     with open("replies") as file:

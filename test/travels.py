@@ -7,11 +7,10 @@ same error and line as Python, and the good answer has to be ready. With no chec
 import concurrent.futures
 import contextlib
 import io
-import os
 import re
-import subprocess
 import traceback
-from pathlib import Path
+
+import harness
 
 PRELUDE = """\
 import argparse, collections, configparser, copy, dataclasses, decimal, enum, heapq, json, logging, operator, os, random, re
@@ -110,19 +109,16 @@ def script_of(way, uses):
 
 
 def plan(number, way):
-    Path(f"{number}.py").write_text(script_of(way, CHECKS + USES))
-    report = subprocess.run([os.environ["PROGRAM"], "plan", f"{number}.py", "answers.csv", f"out{number}"], capture_output=True, text=True)
-    return dict(line.split(": ", 1) for line in report.stdout.splitlines()[:-1]) or report.stderr
+    rows = [[f"{name}{at}", at, reply] for at in range(len(CHECKS + USES)) for name, reply in [("good", "8"), ("bad", "x")]]
+    report = harness.plan(script_of(way, CHECKS + USES), [["machine", "use", "a"], *rows], folder=f"batch{number}")
+    return dict(line.split(": ", 1) for line in harness.summaries(report))
 
 
-rows = [f"{name}{at},{at},{reply}\n" for at in range(len(CHECKS + USES)) for name, reply in [("good", "8"), ("bad", "x")]]
-Path("answers.csv").write_text("machine,use,a\n" + "".join(rows))
 with concurrent.futures.ThreadPoolExecutor(4) as pool:
     reports = list(pool.map(plan, range(len(FOLLOWED + LOST)), FOLLOWED + LOST))
 
 wrong = []
 for way, report in zip(FOLLOWED + LOST, reports):
-    assert isinstance(report, dict), f"{way}\n{report}"
     for at, use in enumerate(CHECKS + USES):
         script = script_of(way, CHECKS + USES).replace("input('use')", f"'{at}'")
         assert not failure(script, "8") and bool(failure(script, "x")) == (use in CHECKS), (way, use)
