@@ -4,11 +4,9 @@
 An answer that makes the script fail must never get a file. Where the place is followed, the plan has to
 name the same error and line as Python, and the good answer has to be ready.
 """
-import contextlib
-import os
-import traceback
 from pathlib import Path
 
+import comparing
 import harness
 
 PRELUDE = """\
@@ -110,20 +108,10 @@ UNFOLLOWED = [
 ]
 
 
-def failure(script, reply):
-    """How the script fails, in the plan's words, or None."""
-    try:
-        with open(os.devnull, "w") as null, contextlib.redirect_stderr(null), contextlib.redirect_stdout(null):
-            exec(compile(script, "script", "exec"), {"input": lambda _: reply, "__name__": "__main__"})
-    except (Exception, SystemExit) as error:
-        line = [frame.lineno for frame in traceback.extract_tb(error.__traceback__) if frame.filename == "script"][-1]
-        return f"the script fails on line {line} ({type(error).__name__}: {error})".replace("\n", "\ufffd")
-
-
 def try_check(place, check):
     script = PRELUDE + "r = input('a')\n" + place.replace("|", "\n").replace("CHECK", check) + "\n"
     report = harness.plan(script, [["machine", "a"], ["good", "8"], ["bad", "x"]])
-    assert not failure(script, "8") and failure(script, "x"), script
+    assert not comparing.failure(script, "8") and comparing.failure(script, "x"), script
     assert report.returncode == 1 and not Path("out/bad.replies").exists(), f"{script}\n{report.stdout}{report.stderr}"
     return script, *harness.summaries(report)
 
@@ -134,4 +122,4 @@ for place in FOLLOWED + TRIED + UNFOLLOWED:
         shown = f"{script}\n{good}\n{bad}"
         must_be_ready = place in FOLLOWED or place in TRIED and "exit" not in check
         assert good == "good: ready: 1 reply" or good.startswith("good: stopped") and not must_be_ready, shown
-        assert bad == f'bad: rejected: after "x" for a, {failure(script, "x")}' or bad.startswith("bad: stopped") and place not in FOLLOWED, shown
+        assert bad == f'bad: rejected: after "x" for a, {comparing.failure(script, "x")}' or bad.startswith("bad: stopped") and place not in FOLLOWED, shown

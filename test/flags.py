@@ -4,7 +4,7 @@ import itertools
 import re
 import warnings
 
-import harness
+import comparing
 
 warnings.simplefilter("ignore")
 
@@ -31,6 +31,4 @@ exec(PRELUDE, variables)
 for at, case in enumerate(cases):
     script += f"if case == {at} and matches({case}) == {eval(f'matches({case})', variables)}: agrees = True\n"
 
-report = harness.plan(script + "if agrees: input('agrees')\n", [["case", "agrees"], *([at, "y"] for at in range(len(cases)))]).stdout
-wrong = [case for at, case in enumerate(cases) if f"{at}: ready: 2 replies" not in report.splitlines()]
-assert not wrong, f"{len(wrong)} of {len(cases)} differ, such as {wrong[:5]}"
+comparing.expect_agreement(script, cases)

@@ -4,10 +4,9 @@
 An answer that makes the script fail must never get a file. If the source shows that the left side is a path or that
 the right is a text, an answer on which the script works has to be ready.
 """
-import concurrent.futures
 from pathlib import Path
 
-import harness
+import comparing
 
 PRELUDE = """\
 import argparse, base64, copy, dataclasses, datetime, decimal, fractions, glob, hashlib, json, os, pathlib, re, time, types, uuid
@@ -113,37 +112,7 @@ CASES = [
     (PATHS[:1], after_join(USES) + FOLLOWED, after_join(CHECKS)),
 ]
 
-
-def works(script, replies):
-    try:
-        exec(script, {"input": lambda _: replies.pop(0), "print": lambda *_: None, "__file__": "script.py"})
-    except Exception:
-        return False
-    return True
-
-
-def compare(number, left, shown, others):
-    """The first reply picks the use, so that one run of the tool covers them all."""
-    branches = [f"if use == '{at}':|  " + use.replace("|", "|  ") for at, use in enumerate(shown + others)]
-    script = PRELUDE + "|".join([left, *branches, ""]).replace("|", "\n")
-    rows = [(at, answer) for at in range(len(branches)) for answer in ANSWERS]
-    table = [["machine", "use", "a"], *([f"m{at}-{answer}", at, answer] for at, answer in rows)]
-    report = harness.plan(script, table, folder=f"batch{number}")
-    assert not report.stderr, f"{left}\n{report.stderr}"
-
-    code, found = compile(script, "script", "exec"), []
-    for (at, answer), line in zip(rows, harness.summaries(report), strict=True):
-        is_good = works(code, [str(at), answer])
-        is_right = line.endswith("ready: 2 replies") == is_good or is_good and at >= len(shown)
-        found.append((is_good, None if is_right else f"{left}  ->  {(shown + others)[at]}\n  {line}"))
-    return found
-
-
-Path("answers.csv").write_text("machine\n")
-scripts = [(left, shown, others) for lefts, shown, others in CASES for left in lefts]
-with concurrent.futures.ThreadPoolExecutor(4) as pool:
-    results = [each for found in pool.map(compare, range(len(scripts)), *zip(*scripts)) for each in found]
-
-wrong = [message for _, message in results if message]
-assert not wrong, "\n".join([*wrong, f"{len(wrong)} of {len(results)} differ"])
-assert sum(is_good for is_good, _ in results) > len(results) / 2, "too few of the scripts work"
+Path("answers.csv").write_text("machine\n")  # Some of the left sides look for this file.
+trials = comparing.try_uses(PRELUDE, [(left, shown, others) for lefts, shown, others in CASES for left in lefts], ANSWERS)
+comparing.expect_right(trials, must_be_ready=lambda trial: trial.is_shown)
+assert sum(trial.works for trial in trials) > len(trials) / 2, "too few of the scripts work"

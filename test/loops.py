@@ -1,8 +1,6 @@
 #!/usr/bin/env python3
 """Goes through each kind of collection while changing it in each way, and compares the plans with Python."""
-from pathlib import Path
-
-import harness
+import comparing
 
 LIST_CHANGES = ["pass", "c.append('7')", "c.append('x')", "c.pop()", "c.pop(0)", "c[-1] = '7'", "c.clear()"]
 EARLIER_CHANGES = ["c[0] = '7'", "c[1] = ''", "c.insert(0, '')", "c.reverse()", "c.remove(item)"]
@@ -49,13 +47,4 @@ for at, case in enumerate(cases):
     exec("if True:\n" + case, variables)
     script += f"if case == {at}:\n{case}    agrees = seen == {variables['seen']}\n"
 
-harness.plan(script + "if agrees: input('agrees')\n", [["case", "agrees"], *([at, "y"] for at in range(len(cases)))])
-
-
-def is_right(at, case):
-    replies, partial = Path(f"out/{at}.replies"), Path(f"out/{at}.partial")
-    return replies.exists() and replies.read_text() == f"{at}\ny\n" or case in may_stop and partial.exists()
-
-
-wrong = [case for at, case in enumerate(cases) if not is_right(at, case)]
-assert not wrong, f"{len(wrong)} of {len(cases)} differ, such as\n{wrong[0]}"
+comparing.expect_agreement(script, cases, may_stop)

@@ -2,8 +2,8 @@
 """Leaves each kind of context manager in each way, and compares the plans with real runs under Python."""
 import contextlib
 import os
-import traceback
 
+import comparing
 import harness
 
 PRELUDE = """\
@@ -80,8 +80,7 @@ def run(script, answer):
             exec(compile(script, "script", "exec"), {"input": ask})
     except (Exception, SystemExit) as error:
         if getattr(error, "code", 1):
-            line = [frame.lineno for frame in traceback.extract_tb(error.__traceback__) if frame.filename == "script"][-1]
-            return f'rejected: after "{replies[-1]}" for a, the script fails on line {line} ({type(error).__name__}'
+            return f'rejected: after "{replies[-1]}" for a, the script fails on line {comparing.failing_line(error)} ({type(error).__name__}'
     return f"ready: {len(replies)} repl"
 
 

@@ -3,7 +3,7 @@
 import itertools
 import re
 
-import harness
+import comparing
 
 PRELUDE = """\
 import dataclasses
@@ -42,6 +42,4 @@ for at, case in enumerate(cases):
     exec(f"{PRELUDE}if True:\n    {code}", variables)
     script += f"if case == {at}:\n    {code}\n    agrees = calls == {variables['calls']}\n"
 
-report = harness.plan(script + "if agrees: input('agrees')\n", [["case", "agrees"], *([at, "y"] for at in range(len(cases)))]).stdout
-wrong = [case for at, case in enumerate(cases) if f"{at}: ready: 2 replies" not in report.splitlines()]
-assert not wrong, f"{len(wrong)} of {len(cases)} differ: {wrong}"
+comparing.expect_agreement(script, cases)

@@ -4,9 +4,7 @@
 An answer that makes the script fail must never get a file. If the script works for every answer, they all have to be
 ready, apart from where the list has been changed or the separator isn't known.
 """
-import concurrent.futures
-
-import harness
+import comparing
 
 PRELUDE = """\
 import copy, heapq, os, re
@@ -65,36 +63,9 @@ CASES = [
     ("for _, each in (pairs := zip('a', [r])): parts = each.split(os.sep)", TAKES[:2], TAKES[2:]),
 ]
 
+# The uses are chained, since some of them change the list.
+trials = comparing.try_uses(PRELUDE, CASES, ANSWERS, is_chained=True)
 
-def works(script, replies):
-    try:
-        exec(script, {"input": lambda _: replies.pop(0), "print": lambda *_: None})
-    except Exception:
-        return False
-    return True
-
-
-def compare(number, way, shown, others):
-    """The first reply picks the use, so that one run of the tool covers them all."""
-    uses = shown + others
-    branches = [f"{'el' * (at > 0)}if use == '{at}':|  " + use.replace("|", "|  ") for at, use in enumerate(uses)]
-    script = PRELUDE + "|".join([way, *branches, ""]).replace("|", "\n")
-    rows = [[f"m{at}-{place}", at, answer or "<enter>"] for at in range(len(uses)) for place, answer in enumerate(ANSWERS)]
-    report = harness.plan(script, [["machine", "use", "a"], *rows], folder=f"batch{number}")
-    assert not report.stderr, f"{way}\n{report.stderr}"
-
-    code, lines, found = compile(script, "script", "exec"), iter(report.stdout.splitlines()), []
-    for at, use in enumerate(uses):
-        good = [works(code, [str(at), answer]) for answer in ANSWERS]
-        for answer, is_good, line in zip(ANSWERS, good, lines):
-            is_right = line.endswith("ready: 2 replies") == is_good or is_good and not (all(good) and use in shown)
-            found.append((all(good), None if is_right else f"{way}  ->  {use}\n  {answer!r}: {line}"))
-    return found
-
-
-with concurrent.futures.ThreadPoolExecutor(4) as pool:
-    results = [each for found in pool.map(compare, range(len(CASES)), *zip(*CASES)) for each in found]
-
-wrong = [message for _, message in results if message]
-assert not wrong, "\n".join([*wrong, f"{len(wrong)} of {len(results)} differ"])
-assert sum(always_works for always_works, _ in results) > len(results) / 5, "too few of the scripts work"
+# A plan has lost the reply, so it can only be ready for a use that works whatever the answer is.
+comparing.expect_right(trials, must_be_ready=lambda trial: trial.is_shown and trial.always_works)
+assert sum(trial.always_works for trial in trials) > len(trials) / 5, "too few of the scripts work"

@@ -5,11 +5,8 @@ An answer that makes the script fail must never get a file. Where the way is fol
 same error and line as Python, and the good answer has to be ready. With no check, both have to be ready.
 """
 import concurrent.futures
-import contextlib
-import io
-import re
-import traceback
 
+import comparing
 import harness
 
 PRELUDE = """\
@@ -91,26 +88,13 @@ LOST = [
 ]
 
 
-def failure(script, reply):
-    """How the script fails, in the plan's words, or None."""
-    try:
-        with contextlib.redirect_stdout(io.StringIO()):
-            exec(compile(script, "script", "exec"), {"input": lambda _: reply, "__name__": "__main__"})
-    except (Exception, SystemExit) as error:
-        line = [frame.lineno for frame in traceback.extract_tb(error.__traceback__) if frame.filename == "script"][-1]
-        message = re.sub(r"not enough values to unpack \((expected \d+), (got \d+)\)", r"\1 values to unpack, \2", str(error))
-        return f"the script fails on line {line} ({type(error).__name__}: {message})".replace("(InvalidOp", "(decimal.InvalidOp")
-
-
-def script_of(way, uses):
-    """The first reply picks the use, so that one run of the tool covers them all."""
-    branches = [f"if use == '{at}':|  " + use.replace("|", "|  ") for at, use in enumerate(uses)]
-    return PRELUDE + "|".join(["use, r = input('use'), input('a')", way, *branches, ""]).replace("|", "\n")
+def script_of(way):
+    return PRELUDE + comparing.with_uses(f"use, r = input('use'), input('a')|{way}", CHECKS + USES)
 
 
 def plan(number, way):
     rows = [[f"{name}{at}", at, reply] for at in range(len(CHECKS + USES)) for name, reply in [("good", "8"), ("bad", "x")]]
-    report = harness.plan(script_of(way, CHECKS + USES), [["machine", "use", "a"], *rows], folder=f"batch{number}")
+    report = harness.plan(script_of(way), [["machine", "use", "a"], *rows], folder=f"batch{number}")
     return dict(line.split(": ", 1) for line in harness.summaries(report))
 
 
@@ -120,11 +104,11 @@ with concurrent.futures.ThreadPoolExecutor(4) as pool:
 wrong = []
 for way, report in zip(FOLLOWED + LOST, reports):
     for at, use in enumerate(CHECKS + USES):
-        script = script_of(way, CHECKS + USES).replace("input('use')", f"'{at}'")
-        assert not failure(script, "8") and bool(failure(script, "x")) == (use in CHECKS), (way, use)
+        script = script_of(way).replace("input('use')", f"'{at}'")
+        assert not comparing.failure(script, "8") and bool(comparing.failure(script, "x")) == (use in CHECKS), (way, use)
         good, bad, ready = report[f"good{at}"], report[f"bad{at}"], "ready: 2 replies"
         may_stop = way in LOST and use in CHECKS
-        expected = f'rejected: after "x" for a, {failure(script, "x")}' if use in CHECKS else ready
+        expected = f'rejected: after "x" for a, {comparing.failure(script, "x")}' if use in CHECKS else ready
         if not all(found == right or may_stop and found.startswith("stopped") for found, right in [(good, ready), (bad, expected)]):
             wrong.append(f"{way}  ->  {use}\n  good: {good}\n  bad: {bad}")
 assert not wrong, "\n".join([*wrong, f"{len(wrong)} of {len(reports) * len(CHECKS + USES)} differ"])
