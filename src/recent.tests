@@ -499,7 +499,7 @@ test "a round that fills in its own dict or list, and drops it, has kept nothing
   expect tree_of(script).contains("ask again")
 }
 
-test "so has a round with one question" {
+test "a round with one question that fills in its own dict, and drops it, has kept nothing" {
   script = "while True:\n  d = \{}\n  d['size'] = input('Size')\n  if d['size'].isdigit(): break"
   expect planned(script, "size=x size#2=1") == "x, asked again"
   expect tree_of(script).contains("? size  ")
