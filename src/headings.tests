@@ -4,7 +4,7 @@ import ./walk
 
 // The columns that a heading could mean, with a - for a round that can't come up.
 fn meant(script: Str, heading: Str) -> Text {
-  labels = Questions(walk.map(Parser.parse(script, []))).labels()
+  labels = Questions(walk.map(Parser.parse(script, [], []))).labels()
   meanings(heading.trim(), labels).map(each => each.column() else "-").join(" ")
 }
 
@@ -104,7 +104,7 @@ test "a printed question is put together as print does it" {
 }
 
 fn key_in(script: Str, heading: Str) -> Key? {
-  key(heading, Questions(walk.map(Parser.parse(script, []))).labels())
+  key(heading, Questions(walk.map(Parser.parse(script, [], []))).labels())
 }
 
 test "only the very same prompts share a column" {

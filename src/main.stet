@@ -28,7 +28,7 @@ Options is cli.Cli {
 type BadInput { path: Path, line: Int?, problem: Text }
 
 fn parse_script(path: Path, source: [u8], options: Options, expressions: [Text] = []) -> Script {
-  Parser.parse_with_facts(source, options.silent_modules, expressions) catch syntax.BadScript(e) {
+  Parser.parse(source, options.silent_modules, expressions) catch syntax.BadScript(e) {
     fail BadInput { path, line: e.line, problem: e.problem }
   }
 }

@@ -762,11 +762,7 @@ def outcome(text):
     return stated.outcome(text)
 
 
-def parse(source, silent_modules):
-    return parse_with_facts(source, silent_modules, [])
-
-
-def parse_with_facts(source, silent_modules, expressions):
+def parse(source, silent_modules, expressions):
     try:
         tree = ast.parse(bytes(source))
         compile(tree, "script", "exec", dont_inherit=True)  # This finds errors such as a stray `break`.

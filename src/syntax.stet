@@ -168,10 +168,8 @@ pub type Outcome = gives(literal: Text) | raises(classes: List<Text>) | works
 
 pub port Parser {
   // `silent_modules` are modules from outside Python's standard library that ask no questions.
-  parse(source: [u8], silent_modules: [Text]) readonly -> Script fails BadScript
-
-  // The same, with a Stated node wherever a fact's expression is. That changes no site.
-  parse_with_facts(source: [u8], silent_modules: [Text], expressions: [Text]) readonly -> Script
+  // There's a Stated node wherever one of the facts' `expressions` is, which changes no site.
+  parse(source: [u8], silent_modules: [Text], expressions: [Text]) readonly -> Script
     fails BadScript
 
   // These read the two sides of a fact. An expression comes back as Python would write it.

@@ -10,14 +10,14 @@ import ./walk
 const silent_modules: List<Text> = ["termcolor"]
 
 pub fn tree_of(source: Str) -> Text {
-  entries = walk.map(Parser.parse(source, silent_modules))
+  entries = walk.map(Parser.parse(source, silent_modules, []))
   tree.draw(entries, Questions(entries)).trim_end()
 }
 
 // `answers` is like "grade=A size#2=500". The result is the replies, and then how the plan ends.
 pub fn planned(source: Str, answers: Str, options: [Text] = []) -> Text {
   stated = facts.read_options(options)
-  script = Parser.parse_with_facts(source, silent_modules, stated.keys())
+  script = Parser.parse(source, silent_modules, stated.keys())
   pairs = answers.split(' ').filter(word => not word.is_empty()).map(word => word.cut('='))
   machine = Machine {
     name: "LT1",

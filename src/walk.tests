@@ -2,7 +2,7 @@ import ./syntax { Parser }
 import ./trial { planned }
 
 // The prompts and the unfollowable code that a walk meets. A ! marks what's unknowable.
-fn met(source: Str) -> List<Text> { describe(map(Parser.parse(source, [])), "") }
+fn met(source: Str) -> List<Text> { describe(map(Parser.parse(source, [], [])), "") }
 
 fn describe(entries: [Entry], mark: Str) -> List<Text> {
   entries.flat_map(entry => match entry {
