@@ -158,3 +158,20 @@ test "a bad table, or an input among the outputs, changes nothing" with scenario
       == "prompt-planner: twice.csv:3: LT1 is in the table twice\n"
   })
 }
+
+test "a script for Python 2 is refused at its line" with scenarios {
+  with_tool(() => {
+    write_file("s.py", "grade = raw_input(\"Grade: \")\nprint \"Grade\", grade\n")
+    result = run_command("tree s.py")
+    expect result.exit_code == 2 and result.stdout == "" and result.stderr.contains("s.py:2")
+  })
+}
+
+test "two machines can't have names that only differ in case" with scenarios {
+  with_tool(() => {
+    write_file("s.py", "input(\"Grade: \")\n")
+    write_file("a.csv", "machine,grade\nLT1,A\nlt1,B\n")
+    stderr = "prompt-planner: a.csv:3: lt1 is in the table twice\n"
+    expect plan_with([]) == CommandResult { exit_code: 2, stderr }
+  })
+}

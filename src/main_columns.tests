@@ -305,3 +305,66 @@ test "a shared cell only answers once, if a route asks its prompt twice" with sc
     """
   expect_report("for drive in range(2): input('Size: ')", rows, report)
 }
+
+test "a spreadsheet's table is read as it was saved, and a later batch leaves its files"
+    with scenarios {
+  source = """
+    if input("Powers on? [y/n] ") == "y":
+        input("Weight (kg): ")
+    input("Notes: ")
+    """
+  rows: List<Text> = [
+    "\u{feff}machine;POWERS ON;Weight (kg):;notes;Pallet;",
+    "A;y;1,5;\"lid; hinge\";P1;",
+    "B;n;;\"dead\r\nno charger\";P1;",
+    "C; y;;<Enter>;P2;\r\n",
+  ]
+  report = """
+    A: ready: 3 replies
+    B: rejected: the answer for notes ("Notes: ", line 3) has a line break
+    C: ready: 2 replies
+    2 of 3 machines ready
+
+    """
+  with_tool(() => {
+    write_file("s.py", source)
+    write_file("a.csv", rows.join("\r\n"))
+    stderr = "prompt-planner: warning: the column Pallet isn't a question of the script's\n"
+    expect plan_with([]) == CommandResult { exit_code: 1, stdout: report, stderr }
+    expect read_file("out/C.replies") == " y\n\n"
+
+    write_file("b.csv", "machine,powers_on,notes\nC,n,dead\n")
+    expect run_command("plan s.py b.csv out") == CommandResult {
+      exit_code: 0,
+      stdout: "C: ready: 2 replies\n1 of 1 machine ready\n",
+      stderr: "prompt-planner: warning: the folder has 1 reply file from another batch, such as A.replies\n",
+    }
+
+    expect read_file("out/A.replies") == "y\n1,5\nlid; hinge\n"
+  })
+}
+
+test "a question in two loops has a number for each" with scenarios {
+  source = """
+    faults = []
+    for drive in range(int(input("Drives: "))):
+        for number in range(int(input("Faults: "))):
+            faults.append(input("Fault: "))
+    print(faults)
+    """
+  rows = """
+    machine,drives,faults,fault,faults#2,fault#2,fault#2#2
+    A,2,0,,2,noisy,slow
+    B,2,1,bent,2,noisy,
+    C,1,2,bent,,noisy,
+    D,0,,,,,
+    """
+  report = """
+    A: ready: 5 replies
+    B: missing: after "noisy" for fault#2, the script goes round again, with no answer for fault#2#2 ("Fault: ", line 4)
+    C: missing: after "bent" for fault, the script goes round again, with no answer for fault#1#2 ("Fault: ", line 4)
+    D: ready: 1 reply
+    2 of 4 machines ready
+    """
+  expect_report(source, rows, report)
+}

@@ -96,3 +96,40 @@ test "a regular expression's flags can be combined" with scenarios {
     """
   expect_report(source, rows, report)
 }
+
+test "one batch may have each way for a route to end" with scenarios {
+  source = """
+    import sys
+    for attempt in range(3):
+        grade = input("Grade: ")
+        if grade in ("A", "B", "S", "W"):
+            break
+        print("No such grade")
+    else:
+        sys.exit("Too many tries")
+    if grade == "S":
+        sys.exit(0)
+    while grade == "W":
+        pass
+    if grade == "B":
+        import repairs
+    input("Notes: ")
+    """
+  rows = """
+    machine,grade,notes
+    M1,A,ok
+    M2,Z,ok
+    M3,S,
+    M4,W,ok
+    M5,B,ok
+    """
+  report = """
+    M1: ready: 2 replies
+    M2: rejected: after "Z" for grade, the script asks again on line 3
+    M3: ready: 1 reply
+    M4: rejected: after "W" for grade, the script never ends
+    M5: stopped after 1 reply: can't follow import repairs (line 14)
+    2 of 5 machines ready
+    """
+  expect_report(source, rows, report)
+}

@@ -31,5 +31,32 @@ test "each question is under the conditions that lead to it" {
     """
 }
 
+test "one tree may have a retry, a counted loop and an unknowable condition" {
+  script = """
+    import os
+    while True:
+        grade = input("Grade [A/B]: ")
+        if grade in ("A", "B"):
+            break
+        print("Give A or B")
+    for drive in range(int(input("Drives: "))):
+        input("Size (GB): ")
+    if os.path.exists("BAT0"):
+        print("Is the battery swollen?")
+        input("> ")
+    """
+  expect tree_of(script) == """
+    ? grade  "Grade [A/B]: "  (line 3)
+      until a reply is accepted:  (line 2)
+        if grade in ('A', 'B'):  (line 4)
+          accept the reply
+    ? drives  "Drives: "  (line 7)
+    for drive in range(int(input('Drives: '))):  (line 7)
+      ? size#N  "Size (GB): "  (line 8)
+    if os.path.exists('BAT0'):  (line 9)  [unknowable: os.path.exists('BAT0'), line 9]
+      ? is_the_battery_swollen  "> "  (line 11)
+    """
+}
+
 expect tree_of("print('hello')") == "no questions"
 expect tree_of("import helpers") == "can't follow import helpers  (line 1)"
