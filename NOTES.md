@@ -18,17 +18,37 @@
 9. Joining a path and a text stops no plan, even if there's a reply in either, if the source shows one of them.
 
 ## Other rules
+
+### Names and columns
 - A question's name is the words of its prompt, without hints in brackets or parts that vary. If that
   leaves nothing, it's the line printed before it that ends in `?` or `:`, if every way there prints the
   same one, or else `line_N`.
+- Questions that would share a name get `_2`, `_3` and so on, in the tree's order. So editing the script
+  can renumber them.
 - In a loop with columns for each item, the tree has the items in the order in which they're written. The number
   from `enumerate` varies, so it's not in a name. An item that a loop can add again has `#N` for each time that it
   comes. A dict's items go by their keys. An item that's partly typed in makes the loop go by round, and so do more
   than 2,000 items, or 20,000 rounds of such loops in all.
 - Functions from one piece of code are told apart by the calls and rounds that made them. If that's not enough, and
   their prompts differ, the plan stops at any prompt but the one that the column is named after.
-- Questions that would share a name get `_2`, `_3` and so on, in the tree's order. So editing the script
-  can renumber them.
+
+### The table and the folder
+- The table is UTF-8, separated by commas, semicolons, tabs or bars. Answers aren't trimmed. A column that
+  matches no question, or a round that its question can't have, gets a warning and answers nothing.
+- A heading may be the prompt itself, unless that's another question's name. Failing both, it may differ from
+  a prompt in case and punctuation, or leave out its hints, but not give other hints.
+- To share a column, prompts have to have the same spaces too. A question that's named after a printed line has that as
+  its prompt.
+- A shared column for a round that none of its questions can have is like any other column that answers nothing. So
+  two of those each get a warning, unless their headings are the same (ignoring case).
+- A heading that starts with `fact:`, in any case, is a fact's, unless it's a question's prompt. An option and a
+  column each get their own warning if no route used them, but a column with no filled cell gets none.
+- The whole table is refused, and the folder left as it was, if a heading could mean questions with different
+  prompts, two shared columns are for the same prompt and round, two other columns or two machines have the same
+  name (ignoring case), a row has the wrong number of cells, or a machine's name can't be a file's.
+- Reply files of machines that aren't in the table are left in the folder, with a warning.
+
+### Asking again
 - A reply is rejected if the script comes straight back to the same question, having only tested the
   reply, printed, cleared the screen or counted the try. Calls of `logging`'s own functions, `time.sleep`
   and `platform.system` don't count as doing more. In a loop that also gathers replies, it has to have
@@ -38,33 +58,30 @@
   the same if they were made from the same texts and numbers.
 - A `for` over a fixed `range` counts tries if a reply can end it, and it has an `else` or prints something
   other than a title or a parting word. So does a `while`'s counter, unless its test compares it with a reply.
-- No counter counts tries if it picks the item that the prompt names, from a list that isn't written in the script. A
-  written one may be a prompt for each try, so there it's the prompts that decide.
+- A counter that picks the prompt's item from a list that's written in the script may still count tries, since the list
+  may be a prompt for each try. There it's the prompts that decide.
 - A function that only calls itself with another fixed prompt, or a loop that only replaces the reply that it
   tested, is asking again too.
 - After several questions, what's printed at the top of every round isn't a complaint. A reply counts as kept if
   it's left in a variable for later rounds or the code after the loop, unless the round goes on to check it.
 - A round that only fills in a dict, a list or an instance of its own making has kept nothing, if no variable leads
   to it when the question comes again. A function's call of itself only drops it if nothing comes after the call.
-- A flag only counts as kept in a round that changes it, and not if all that it can decide is a failing exit.
-- If a loop keeps anything, writes a file, makes another call that reaches outside the script or changes its
-  prompt, going round isn't by itself a rejection. The tree shows `#N`, and the plan
-  goes on to the next round's column.
-- An answer with a line break is rejected, and so are answers that leave the script running forever.
-- Answers that make the script fail are rejected, even if something unknowable might have ended it first.
+- A flag doesn't count as kept if all that it can decide is a failing exit.
+
+### Failures and checks of a reply
+- An answer with a line break is rejected. So are answers that leave the script running forever, and those that make it
+  fail, even if something unknowable might have ended it first.
 - An exit code that may be 0, for all that the source tells, is taken as 0, unless it's from an error's handler,
   or an unknowable check of a reply chooses between it and a failure.
-- An unknowable check of a reply stops the plan, even after the last question, until its fact is stated. In plain
-  code, that's a condition that can lead to a failure, if a reply goes into it or decides whether it's tested. So
-  is looking a reply up in a table from outside the script, unless a handler survives a missing key.
-- If a plan loses track of a reply, as in a library's collection, a check of it stops the plan. That's a conversion, a
-  lookup by it, a division by it, or taking one of the parts that it's split into. It doesn't if a handler survives
-  the error, or the value is one of a few that all pass. What a file or a program gives for a reply isn't the reply.
+- In plain code, an unknowable check of a reply is a condition that can lead to a failure, if a reply goes into it or
+  decides whether it's tested. So is looking a reply up in a table from outside the script, unless a handler survives a
+  missing key.
+- A check of a reply that a plan has lost track of stops nothing if a handler survives the error, or if the value is one of
+  a few that all pass.
 - The source shows a path if it's from `pathlib`, another path, a join or an option with `type=Path`, also once it has been
   put under a key or an attribute. It shows a text if it's formatted, added to a text, or from a text's method or a
   well-known function such as `quote`. A text that's only read back from something unknowable isn't shown.
-- If a reply was lost before it was joined to a path, a check of that path's name stops the plan. If it wasn't lost,
-  as in `int((folder / reply).stem)`, the name isn't watched.
+- If a reply was lost before it was joined to a path, a check of that path's name stops the plan.
 - A split's `[0]` or `[-1]` is still a check if the separator may be empty or None, or if the list may have been changed
   since, other than by a method that keeps its items. A split by a regular expression is at a separator too. An item of
   a part, as in `[0][0]`, is a check.
@@ -77,13 +94,16 @@
 - A library's context manager is assumed to let errors through, unless it's `contextlib.suppress`. The script's own
   `__exit__` is followed. If a manager that isn't followed, such as a generator, may catch an error that the
   answers lead to, the plan stops.
-- A script that only ends on Ctrl-C or at the end of its input can't be planned, since it always asks for more.
+
+### What is unknowable
 - If a loop over `reversed()` changes the items that it has yet to reach, the rest of its items are unknowable. So
   they are if it changes a list under a `filter()` that's inside another iterator, other than by adding to its end.
 - A plan sorts by the script's own key or `__lt__`, unless there are over 10,000 items, or over 100 before the first
   question.
 - A set's order is unknowable. So is a value of over 100,000 items, and what a loop works out past 10,000
   rounds, or a script past 100,000 rounds and calls in all or 100 calls deep.
+
+### Facts
 - A fact's variables include those that its functions read and don't change. For `self.path` or `row["path"]`, only
   that part counts. Two unknowable values are only the same if one was copied from the other. A fact isn't used for
   a value that varies in an unknowable loop, nor after ways that may have first used it for different values.
@@ -97,17 +117,3 @@
   the tree doesn't show in that place.
 - A value with known parts, such as `(reply, os.getcwd())`, only takes a fact that agrees with them.
 - Any call in a stated expression may have values for some or all of its arguments. The form with the most wins.
-- A heading that starts with `fact:`, in any case, is a fact's, unless it's a question's prompt. An option and a
-  column each get their own warning if no route used them, but a column with no filled cell gets none.
-- A heading may be the prompt itself, unless that's another question's name. Failing both, it may differ from
-  a prompt in case and punctuation, or leave out its hints, but not give other hints.
-- Questions only share a column if their prompts are the same to the letter, including spaces. Parts that vary
-  count as the same, as the tree shows them. A question that's named after a printed line has that as its prompt.
-- A shared column for a round that none of its questions can have is like any other column that answers nothing. So
-  two of those each get a warning, unless their headings are the same (ignoring case).
-- The table is UTF-8, separated by commas, semicolons, tabs or bars. Answers aren't trimmed. A column that
-  matches no question, or a round that its question can't have, gets a warning and answers nothing.
-- The whole table is refused, and the folder left as it was, if a heading could mean questions with different
-  prompts, two shared columns are for the same prompt and round, two other columns or two machines have the same
-  name (ignoring case), a row has the wrong number of cells, or a machine's name can't be a file's.
-- Reply files of machines that aren't in the table are left in the folder, with a warning.
