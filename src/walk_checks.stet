@@ -3,9 +3,9 @@
 //
 // A reply gets to a check in one of two degrees. A value *depends on* it if it had any part in the
 // value, as in `os.path.exists(reply)`. A value *holds* it if the reply itself may still be in
-// there, as in `copy.copy(reply)`. Neither can stand in for the other. Watching every operation on
-// what only depends on a reply would stop at `int(open(reply).read())`, and watching only what
-// holds one would miss a condition on that file.
+// there, as in `copy.copy(reply)`. Neither can stand in for the other. Treating what only depends
+// on a reply as if it held one would stop at `open(reply).read().split()[1]`, and watching only
+// what holds one would miss a condition on that file.
 part of walk
 
 // A check in plain code that may raise one of these classes. It stops a plan that nothing else
